@@ -1,0 +1,21 @@
+# Notes
+
+## Open questions about the spec
+- **May an untouched constraint swap one read for another?** If `total = a + b` mentions no changed
+  field, reading `total` could replace reading `a` and `b`. But that constraint would then have
+  caused a read, which the spec forbids. So "never causes a read" wins over "fewest": an untouched
+  constraint can only strike fields off the list.
+- **How exact must "fewest" be?** Finding it is NP-hard. The search has a limit on its effort, which
+  the caller can change. Past that limit it reads more fields, and the verdict is still right.
+- **Can an increment overflow?** Not here: numbers are whole and of any size. With 64-bit numbers,
+  every increment would need a read. If storage has a range, write it as a constraint.
+
+## Rules that must always hold
+1. If my stored record is valid, the final verdict is the one I'd get by loading all of it, applying
+   the update and checking every constraint. That goes for an accept or a reject with no read, too.
+2. The guard passes on a valid record exactly when my update is allowed on it, so a write under the
+   guard can't spoil the record, whatever other writers did since I read it.
+3. The fields that I'm asked to read are all that the verdict and the guard look at.
+4. A constraint that mentions no changed field never causes a read.
+5. Clearing a field removes it, and a field that I don't mention stays as it is.
+6. I'm not asked for more fields than it takes to decide.
