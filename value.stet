@@ -1,0 +1,91 @@
+// What a record holds.
+
+import big
+
+// Numbers are whole and of any size, so an increment can't overflow.
+pub type Value = null | bool(Bool) | number(big.Integer) | text(Text) | list(List<Value>)
+
+pub type Kind = null | bool | number | text | list
+
+// A field that has no entry is absent, which isn't the same as holding :null.
+pub type Record = Map<Text, Value>
+
+pub fn Value.of_int(n: Int) -> Value { :number(big.Integer.from_int(n)) }
+
+pub fn Value.kind(self) -> Kind {
+  match self {
+    :null => :null
+    :bool(_) => :bool
+    :number(_) => :number
+    :text(_) => :text
+    :list(_) => :list
+  }
+}
+
+// A number that can be taken from a value of one kind. A text's length counts Unicode code points.
+pub table Measure | kind: Kind {
+  number          | :number
+  text_length     | :text
+  list_length     | :list
+}
+
+// Returns 0 for a value of another kind.
+pub fn Measure.of(self, value: Value) -> big.Integer {
+  claim result.value() == measure_of(self, value)
+
+  match (self, value) {
+    (:number, :number(n)) => n
+    (:text_length, :text(text)) => big.Integer.from_int(text.char_count())
+    (:list_length, :list(items)) => big.Integer.from_int(items.size)
+    else => big.Integer.from_int(0)
+  }
+}
+
+// Returns 0 for a field that's absent or of another kind.
+pub fn Measure.of_field(self, record: Record, field: Str) -> big.Integer {
+  claim result.value() == measure_in(self, record, field)
+
+  if record.get(field) is some(value) { @of(value) } else { big.Integer.from_int(0) }
+}
+
+pub fn has_kind(record: Record, field: Str, kind: Kind) -> Bool {
+  record.get(field) is some(value) and value.kind() == kind
+}
+
+pub fn has_same_text(record: Record, first: Str, second: Str) -> Bool {
+  record.get(first) is some(:text(a)) and record.get(second) is some(:text(b)) and a == b
+}
+
+pub fn has_no_repeats(items: [Value]) -> Bool {
+  claim result == are_distinct(items)
+
+  var seen = Set<Value>()
+  for at, item in items {
+    invariant are_distinct(items[..at])
+    invariant every other: Value { seen.has(other) == items[..at].has(other) }
+
+    if seen.has(item) { return false }
+    seen.add(item)
+  }
+
+  true
+}
+
+pub spec fn measure_of(measure: Measure, value: Value) -> Int {
+  match (measure, value) {
+    (:number, :number(n)) => n.value()
+    (:text_length, :text(text)) => text.char_count()
+    (:list_length, :list(items)) => items.size
+    else => 0
+  }
+}
+
+pub spec fn measure_in(measure: Measure, record: Record, field: Str) -> Int {
+  if record.get(field) is some(value) { measure_of(measure, value) } else { 0 }
+}
+
+pub spec fn are_distinct(items: [Value]) -> Bool {
+  every j in 0..items.size {
+    every i in 0..j { items[i] != items[j] }
+  }
+}
