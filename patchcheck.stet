@@ -3,6 +3,7 @@
 pub module
 
 import ./constraint
+import ./update
 import ./value
 
 pub type Value = value.Value
@@ -13,3 +14,8 @@ pub type Constraint = constraint.Constraint
 pub type Condition = constraint.Condition
 pub type Amount = constraint.Amount
 pub type Relation = constraint.Relation
+
+pub type Update = update.Update
+pub type Change = update.Change
+pub type RepeatedField = update.RepeatedField
+pub type WrongKind = update.WrongKind

@@ -1,0 +1,105 @@
+// Partial updates, and what they do to a record.
+
+import ./value { Record, Value, has_kind, measure_in }
+
+// An increment treats an absent field as 0, and an append treats one as an empty list. Neither fits
+// a field that holds any other kind of value, including :null.
+pub type Change = set(Value) | clear | increment(Int) | append(List<Value>)
+
+// A field that has no change stays as it is.
+pub type Update { pub readonly changes: Map<Text, Change> }
+
+// An update names a field twice, so one of the changes would be lost.
+pub data RepeatedField { field: Text }
+
+RepeatedField is Shown {
+  fn text(self) -> LogLine { "the update changes {@field} twice" }
+}
+
+// An increment or an append met a value of another kind.
+pub data WrongKind { field: Text }
+
+WrongKind is Shown {
+  fn text(self) -> LogLine { "{@field} holds the wrong kind of value for its change" }
+}
+
+pub fn Update.new(take pairs: List<(Text, Change)>) -> Update fails RepeatedField {
+  var changes = Map<Text, Change>()
+  for (field, change) in take pairs {
+    if changes.has(field) { fail RepeatedField { field } }
+    changes[field] = change
+  }
+
+  Update { changes }
+}
+
+// Returns the record as it is after the update. This checks no constraints.
+pub fn Update.apply(self, record: Record) -> Record fails WrongKind {
+  claim succeeds == @fits(record)
+  claim if succeeds { @turns(record, result) }
+
+  var after = record
+  for field, change in @changes {
+    invariant every other: Text {
+      if _rest.has(other) or not @changes.has(other) {
+        after.get(other) == record.get(other)
+      } else {
+        @changes[other].fits(record, other) and @changes[other].turns(other, record, after)
+      }
+    }
+
+    match change {
+      :set(value) => after[field] = value
+      :clear => after.swap_remove(field)
+      :increment(step) => after[field] = match record.get(field) {
+        none => Value.of_int(step)
+        some(:number(n)) => :number(n.add_int(step))
+        else => fail WrongKind { field }
+      }
+      :append(added) => after[field] = match record.get(field) {
+        none => :list(added)
+        some(:list(items)) => :list(items + added)
+        else => fail WrongKind { field }
+      }
+    }
+  }
+
+  after
+}
+
+pub spec fn Update.fits(self, record: Record) -> Bool {
+  every field, change in @changes { change.fits(record, field) }
+}
+
+pub spec fn Change.fits(self, record: Record, field: Str) -> Bool {
+  match self {
+    :set(_) | :clear => true
+    :increment(_) => not record.has(field) or has_kind(record, field, :number)
+    :append(_) => not record.has(field) or has_kind(record, field, :list)
+  }
+}
+
+// What an update means: it fits the record `before`, and leaves the record `after`.
+pub spec fn Update.turns(self, before: Record, after: Record) -> Bool {
+  every field: Text {
+    match @changes.get(field) {
+      some(change) => change.fits(before, field) and change.turns(field, before, after)
+      none => after.get(field) == before.get(field)
+    }
+  }
+}
+
+pub spec fn Change.turns(self, field: Str, before: Record, after: Record) -> Bool {
+  match self {
+    :set(value) => after.get(field) == value
+    :clear => not after.has(field)
+    :increment(step) => after.get(field) is some(:number(n))
+      and n.value() == measure_in(:number, before, field) + step
+    :append(added) =>
+      after.get(field) is some(:list(items)) and items == items_in(before, field) + added
+  }
+}
+
+pub spec fn items_in(record: Record, field: Str) -> [Value] {
+  if record.get(field) is some(:list(items)) { items } else { [] }
+}

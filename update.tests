@@ -1,0 +1,37 @@
+fn sample() -> Record {
+  Map.of_pairs([("count", Value.of_int(5)), ("note", :null), ("tags", :list([:text("a")]))])
+}
+
+fn after(field: Str, change: Change) -> Record { Update([(field, change)]).apply(sample()) }
+
+test "clearing a field, setting it to null and leaving it out all differ" {
+  expect after("count", :clear).get("count") is none
+  expect after("count", :set(:null)).get("count") == :null
+  expect after("note", :clear).get("count") == Value.of_int(5)
+}
+
+test "an increment and an append build on what's stored" {
+  expect after("count", :increment(-7))["count"] == Value.of_int(-2)
+  expect after("tags", :append([:text("b")]))["tags"] == :list([:text("a"), :text("b")])
+}
+
+test "an increment and an append start an absent field" {
+  expect after("new", :increment(0))["new"] == Value.of_int(0)
+  expect after("new", :append([]))["new"] == :list([])
+}
+
+test "an increment goes past 64 bits" {
+  expect after("count", :increment(Int.max_value()))["count"] is :number(n)
+    and "{n}" == "9223372036854775812"
+}
+
+test "an increment or an append doesn't fit another kind of value" {
+  expect after(each("note", "tags"), :increment(1)) fails WrongKind { .. }
+  expect after("count", :append([])) fails WrongKind { field: "count" }
+}
+
+test "an update can't name a field twice" {
+  expect Update([("a", :clear), ("b", :clear), ("a", :increment(1))]) fails RepeatedField {
+    field: "a",
+  }
+}
