@@ -1,0 +1,150 @@
+// Conditions on a stored record, in a form that's simple for storage to test and for this package
+// to reason about.
+
+import big
+import ./sum { Sum }
+import ./value { Kind, Record, Value, are_distinct, has_no_repeats, has_same_text }
+
+// An empty :all always passes, and an empty :any never does.
+pub type Guard = all(List<Guard>) | any(List<Guard>) | check(Check)
+
+// In :field and :same_text, the Bool is the answer that's wanted.
+pub type Check = field(Text, Test, Bool) | same_text(Text, Text, Bool) | not_negative(Sum)
+
+// The last four look at a list's items. A field that's absent or isn't a list has no items.
+pub type Test =
+  | present
+  | kind(Kind)
+  | equals(Value)
+  | contains(Value)
+  | distinct
+  | items_of_kind(Kind)
+  | items_among(List<Value>)
+
+pub fn Guard.passes(self, record: Record) -> Bool {
+  match self {
+    :all(parts) => parts.all(part => part.passes(record))
+    :any(parts) => parts.any(part => part.passes(record))
+    :check(check) => check.passes(record)
+  }
+}
+
+pub fn Check.passes(self, record: Record) -> Bool {
+  match self {
+    :field(field, test, wanted) => wanted == match record.get(field) {
+      some(value) => test.accepts(value)
+      none => test.accepts_absence()
+    }
+    :same_text(first, second, wanted) => wanted == has_same_text(record, first, second)
+    :not_negative(sum) => not sum.total(record).negative
+  }
+}
+
+pub fn Test.accepts(self, value: Value) -> Bool {
+  match self {
+    :present => true
+    :kind(kind) => value.kind() == kind
+    :equals(other) => value == other
+    :contains(item) => value is :list(items) and items.has(item)
+    :distinct => if value is :list(items) { has_no_repeats(items) } else { true }
+    :items_of_kind(kind) => if value is :list(items) {
+      items.all(item => item.kind() == kind)
+    } else {
+      true
+    }
+    :items_among(values) => if value is :list(items) {
+      items.all(item => values.has(item))
+    } else {
+      true
+    }
+  }
+}
+
+pub table Test.accepts_absence(self) -> Bool {
+  :present or :kind(_) or :equals(_) or :contains(_) => false
+  :distinct or :items_of_kind(_) or :items_among(_)  => true
+}
+
+pub fn Guard.constant(passes: Bool) -> Guard {
+  if passes { :all([]) } else { :any([]) }
+}
+
+pub fn Guard.is_always(self) -> Bool { self is :all(parts) and parts.is_empty() }
+
+pub fn Guard.is_never(self) -> Bool { self is :any(parts) and parts.is_empty() }
+
+pub fn is_so(field: Str, take test: Test) -> Guard { :check(:field(field, test, true)) }
+
+pub fn is_not_so(field: Str, take test: Test) -> Guard { :check(:field(field, test, false)) }
+
+pub fn not_negative(take sum: Sum) -> Guard {
+  if sum.terms.is_empty() {
+    Guard.constant(not sum.constant.negative)
+  } else {
+    :check(:not_negative(sum))
+  }
+}
+
+pub fn is_zero(sum: Sum) -> Guard { all_of([not_negative(sum), not_negative(sum.negated())]) }
+
+// Like :all, but it folds constants away and flattens what's nested.
+pub fn all_of(take parts: List<Guard>) -> Guard {
+  var kept = List<Guard>()
+  for part in take parts {
+    if part.is_never() { return part }
+    match take part {
+      :all(inner) => kept.append(inner)
+      other => kept.push(other)
+    }
+  }
+
+  if kept.size == 1 { kept.remove(0) } else { :all(kept) }
+}
+
+pub fn any_of(take parts: List<Guard>) -> Guard {
+  var kept = List<Guard>()
+  for part in take parts {
+    if part.is_always() { return part }
+    match take part {
+      :any(inner) => kept.append(inner)
+      other => kept.push(other)
+    }
+  }
+
+  if kept.size == 1 { kept.remove(0) } else { :any(kept) }
+}
+
+pub fn Guard.negated(self) -> Guard {
+  match self {
+    :all(parts) => :any(parts.map(part => part.negated()))
+    :any(parts) => :all(parts.map(part => part.negated()))
+    :check(check) => :check(check.negated())
+  }
+}
+
+pub fn Check.negated(self) -> Check {
+  match self {
+    :field(field, test, wanted) => :field(field, test, not wanted)
+    :same_text(first, second, wanted) => :same_text(first, second, not wanted)
+    :not_negative(sum) => :not_negative(sum.negated().plus(big.Integer.from_int(-1)))
+  }
+}
+
+// The fields that the guard looks at, in order of their names.
+pub fn Guard.fields(self) -> List<Text> {
+  var found = Set<Text>()
+  @add_fields(edit found)
+  found.keys().sorted()
+}
+
+fn Guard.add_fields(self, edit found: Set<Text>) {
+  match self {
+    :all(parts) | :any(parts) => for part in parts { part.add_fields(edit found) }
+    :check(:field(field, _, _)) => found.add(field)
+    :check(:same_text(first, second, _)) => {
+      found.add(first)
+      found.add(second)
+    }
+    :check(:not_negative(sum)) => for term in sum.terms { found.add(term.field) }
+  }
+}

@@ -1,0 +1,72 @@
+// Random records, conditions and updates for tests. They draw on few fields and values, so that
+// they often meet.
+
+import random
+import ./constraint { Amount, Condition, Relation }
+import ./update { Change, Update }
+import ./value { Kind, Record, Value }
+
+pub const field_names: List<Text> = ["a", "b", "c"]
+
+pub fn pick<T: Copy + Owned>(edit rng: random.Rng, choices: [T]) -> T {
+  choices[rng.below(choices.size)]
+}
+
+pub fn some_item(edit rng: random.Rng) -> Value {
+  pick(edit rng, [:text("x"), :text("yé"), Value.of_int(1)])
+}
+
+pub fn some_items(edit rng: random.Rng) -> List<Value> {
+  List.filled_by(rng.below(3), _ => some_item(edit rng))
+}
+
+pub fn some_value(edit rng: random.Rng) -> Value {
+  match rng.below(9) {
+    0 => :null
+    1 => :bool(rng.below(2) == 0)
+    2 | 3 => :text(pick(edit rng, ["", "x", "yé"]))
+    4 | 5 => :list(some_items(edit rng))
+    else => Value.of_int(rng.below(6) - 2)
+  }
+}
+
+pub fn some_record(edit rng: random.Rng) -> Record {
+  var record = Record()
+  for field in field_names {
+    if rng.below(6) > 0 { record[field] = some_value(edit rng) }
+  }
+
+  record
+}
+
+pub fn some_amount(edit rng: random.Rng, depth: Int) -> Amount {
+  field = pick(edit rng, field_names)
+  match rng.below(if depth > 0 { 9 } else { 7 }) {
+    0..=2 => :constant(rng.below(6) - 2)
+    3 | 4 => :number(field)
+    5 => :text_length(field)
+    6 => :list_length(field)
+    7 => :sum(List.filled_by(rng.below(4), _ => some_amount(edit rng, depth - 1)))
+    else => :times(rng.below(6) - 2, some_amount(edit rng, depth - 1))
+  }
+}
+
+pub fn some_condition(edit rng: random.Rng, depth: Int) -> Condition {
+  field = pick(edit rng, field_names)
+  match rng.below(if depth > 0 { 22 } else { 12 }) {
+    0 => :present(field)
+    1 => :kind(field, pick(edit rng, Kind.all))
+    2 | 3 => :one_of(field, List.filled_by(1 + rng.below(3), _ => some_value(edit rng)))
+    4..=6 =>
+      :compare(some_amount(edit rng, 2), pick(edit rng, Relation.all), some_amount(edit rng, 1))
+    7 => :same_text(field, pick(edit rng, field_names))
+    8 => :contains(field, some_item(edit rng))
+    9 => :distinct(field)
+    10 => :items_of_kind(field, pick(edit rng, [:text, :number]))
+    11 => :items_among(field, some_items(edit rng))
+    12 | 13 => :all(List.filled_by(rng.below(3), _ => some_condition(edit rng, depth - 1)))
+    14..=16 => :any(List.filled_by(rng.below(4), _ => some_condition(edit rng, depth - 1)))
+    17 | 18 => :negate(some_condition(edit rng, depth - 1))
+    else => :implies(some_condition(edit rng, depth - 1), some_condition(edit rng, depth - 1))
+  }
+}
