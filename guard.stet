@@ -4,6 +4,7 @@
 import big
 import ./sum { Sum }
 import ./value { Kind, Record, Value, are_distinct, has_no_repeats, has_same_text }
+import ./wording
 
 // An empty :all always passes, and an empty :any never does.
 pub type Guard = all(List<Guard>) | any(List<Guard>) | check(Check)
@@ -20,6 +21,10 @@ pub type Test =
   | distinct
   | items_of_kind(Kind)
   | items_among(List<Value>)
+
+pub Guard is Shown {
+  fn text(self) -> Text { wording.guard_text(self) }
+}
 
 pub fn Guard.passes(self, record: Record) -> Bool {
   match self {
