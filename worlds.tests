@@ -70,3 +70,18 @@ pub fn some_condition(edit rng: random.Rng, depth: Int) -> Condition {
     else => :implies(some_condition(edit rng, depth - 1), some_condition(edit rng, depth - 1))
   }
 }
+
+pub fn some_change(edit rng: random.Rng) -> Change {
+  match rng.below(7) {
+    0..=2 => :set(some_value(edit rng))
+    3 => :clear
+    4 | 5 => :increment(rng.below(5) - 2)
+    else => :append(some_items(edit rng))
+  }
+}
+
+pub fn some_update(edit rng: random.Rng) -> Update {
+  var fields = copy field_names
+  rng.shuffle(edit fields)
+  Update(fields[..1 + rng.below(2)].map(field => (field, some_change(edit rng))))
+}
