@@ -153,3 +153,8 @@ fn Guard.add_fields(self, edit found: Set<Text>) {
     :check(:not_negative(sum)) => for term in sum.terms { found.add(term.field) }
   }
 }
+
+// The parts that all have to pass for this guard to.
+pub fn Guard.clauses(self) -> List<Guard> {
+  if self is :all(parts) { parts.flat_map(part => part.clauses()) } else { [self] }
+}

@@ -3,6 +3,10 @@
 pub module
 
 import ./constraint
+import ./guard
+import ./plan
+import ./schema
+import ./sum
 import ./update
 import ./value
 
@@ -19,3 +23,17 @@ pub type Update = update.Update
 pub type Change = update.Change
 pub type RepeatedField = update.RepeatedField
 pub type WrongKind = update.WrongKind
+
+pub type Schema = schema.Schema
+pub type Plan = plan.Plan
+pub type Answer = plan.Answer
+pub type Verdict = plan.Verdict
+pub type Reason = plan.Reason
+pub type Problem = plan.Problem
+
+pub type Guard = guard.Guard
+pub type Check = guard.Check
+pub type Test = guard.Test
+pub type Sum = sum.Sum
+pub type Term = sum.Term
+pub type Measure = value.Measure

@@ -1,0 +1,66 @@
+fn rule(name: Str, take condition: Condition) -> Constraint { Constraint { name, condition } }
+
+fn at_least(field: Str, n: Int) -> Condition { :compare(:number(field), :at_least, :constant(n)) }
+
+fn numbers(pairs: [(Text, Int)]) -> Record {
+  Map.of(pairs, ((field, n)) => (field, Value.of_int(n)))
+}
+
+fn shop() -> Schema {
+  Schema([
+    rule("reserved isn't negative", at_least("reserved", 0)),
+    rule("within stock", :compare(:number("reserved"), :at_most, :number("stock"))),
+    rule("has a title", :compare(:text_length("title"), :greater, :constant(0))),
+    rule("note is text", :implies(:present("note"), :kind("note", :text))),
+    rule("sale has an end", :implies(:one_of("status", [:text("sale")]), :present("ends"))),
+    rule("tags differ", :distinct("tags")),
+  ])
+}
+
+fn plan_for(field: Str, change: Change) -> Plan { shop().plan(Update([(field, change)])) }
+
+test "an update that settles its constraints needs no read" {
+  expect plan_for("title", :set(:text("Lamp"))).answer == :accept
+  expect plan_for("title", :set(:text(""))).answer == :reject(:certain([:broken("has a title")]))
+  expect plan_for("unconstrained", :clear).answer == :accept
+  expect shop().plan(Update([])).answer == :accept
+}
+
+test "the guard of a settled update is a constant" {
+  expect plan_for("title", :set(:text("Lamp"))).guard == :all([])
+  expect plan_for("title", :clear).guard == :any([])
+}
+
+test "a read settles the rest" {
+  plan = plan_for("reserved", :set(Value.of_int(4)))
+  expect plan.answer == :read(["stock"]) and "{plan.guard}" == "stock >= 4"
+  expect plan.decide(numbers([("stock", 4)])) == :accept
+  expect plan.decide(numbers([("stock", 3)])) == :reject(:certain([:broken("within stock")]))
+}
+
+test "clearing a field, setting it to null and leaving it out are different requests" {
+  on_sale = ("status", Change.set(:text("sale")))
+  expect shop().plan(Update([on_sale])).answer == :read(["ends"])
+  expect shop().plan(Update([on_sale, ("ends", :set(:null))])).answer == :accept
+  expect shop().plan(Update([on_sale, ("ends", :clear)])).answer
+    == :reject(:certain([:broken("sale has an end")]))
+
+  expect plan_for("note", :clear).answer == :accept
+  expect plan_for("note", :set(:null)).answer == :reject(:certain([:broken("note is text")]))
+}
+
+test "a rejection lists each constraint that the update alone breaks" {
+  plan = shop().plan(Update([("title", :clear), ("reserved", :set(:null)), ("ends", :clear)]))
+  expect plan.answer == :reject(:certain([
+    :broken("reserved isn't negative"),
+    :broken("within stock"),
+    :broken("has a title"),
+  ]))
+}
+
+test "an increment of a field of unknown kind has to read it" {
+  plan = plan_for("views", :increment(1))
+  expect plan.answer == :read(["views"])
+  expect plan.decide(Record()) == :accept and plan.decide(numbers([("views", 7)])) == :accept
+  expect plan.decide(Map.of_pairs([("views", :null)])) == :reject(:certain([:wrong_kind("views")]))
+}

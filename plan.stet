@@ -1,0 +1,69 @@
+// What's left to do about an update, once all that can be settled without a read has been.
+
+import ./guard { Guard }
+import ./value { Record }
+
+// :broken names a constraint. :wrong_kind names a field that an increment or an append doesn't fit.
+pub type Problem = broken(Text) | wrong_kind(Text)
+
+// Fewer fields can show that an update is refused than it takes to say why. So :certain lists
+// problems that the update does have, perhaps among others, and :one_of has at least one of them.
+pub type Reason = certain(List<Problem>) | one_of(List<Problem>)
+
+pub type Verdict = accept | reject(Reason)
+
+pub type Answer = accept | reject(Reason) | read(List<Text>)
+
+// The update has this problem on a valid record unless the guard passes on it.
+pub data Risk { problem: Problem, guard: Guard }
+
+pub type Plan {
+  pub readonly answer: Answer,
+
+  // Passes on a valid record exactly when the update is allowed on it.
+  pub readonly guard: Guard,
+  risks: List<Risk>,
+}
+
+// On a valid record, the guard has to pass exactly when all of the risks' guards do.
+pub fn plan_of(take guard: Guard, take risks: List<Risk>) -> Plan {
+  answer: Answer = if guard.fields() is [_, ..] {
+    :read(guard.fields())
+  } else if guard.passes(Record()) {
+    :accept
+  } else {
+    :reject(blame(risks, [], Record()))
+  }
+
+  Plan { answer, guard, risks }
+}
+
+// The fields to read before calling `decide`, in order of their names.
+pub fn Plan.fields(self) -> [Text] {
+  if @answer is :read(fields) { fields } else { [] }
+}
+
+// Gives the final verdict. `stored` has to have each of `fields()` that the stored record has,
+// since one that's left out counts as absent. Other fields are ignored.
+pub fn Plan.decide(self, stored: Record) -> Verdict {
+  if @guard.passes(stored) { :accept } else { :reject(blame(@risks, @fields(), stored)) }
+}
+
+// Says why an update is refused, going only by the fields that were read.
+fn blame(risks: [Risk], fields: [Text], stored: Record) -> Reason {
+  were_read = Set.of(fields)
+  var certain = Set<Problem>(), possible = Set<Problem>()
+  for risk in risks {
+    if not risk.guard.fields().all(field => were_read.has(field)) {
+      possible.add(risk.problem)
+    } else if not risk.guard.passes(stored) {
+      certain.add(risk.problem)
+    }
+  }
+
+  // If a change doesn't fit, there's no new record for a constraint to judge.
+  misfits = certain.keys().filter(problem => problem is :wrong_kind(_))
+  if not misfits.is_empty() { return :certain(misfits) }
+  if not certain.is_empty() { return :certain(certain.keys()) }
+  if possible.size == 1 { :certain(possible.keys()) } else { :one_of(possible.keys()) }
+}

@@ -1,0 +1,64 @@
+import random
+import ./value { Value }
+import ./worlds { some_condition, some_record, some_update }
+
+// The constraints are drawn until they hold of one record, so that at least that one is valid.
+fn some_constraints(edit rng: random.Rng, valid: Record) -> List<Constraint> {
+  var constraints = List<Constraint>()
+  count = 1 + rng.below(4)
+  while constraints.size < count {
+    condition = some_condition(edit rng, 2)
+    if condition.holds(valid) {
+      constraints.push(Constraint { name: "{constraints.size}", condition })
+    }
+  }
+
+  constraints
+}
+
+// Applies the update and checks everything.
+fn real_problems(schema: Schema, update: Update, record: Record) -> List<Problem> {
+  misfits = update.changes.filter_map((field, change) => {
+    _ = Update([(field, change)]).apply(record) catch _ { return Problem.wrong_kind(field) }
+    none
+  })
+
+  if not misfits.is_empty() { return misfits }
+  schema.broken_by(update.apply(record)).map(name => :broken(name))
+}
+
+fn expect_right(plan: Plan, problems: [Problem], record: Record) {
+  verdict = plan.decide(record.filter((field, _) => plan.fields().has(field)))
+  expect (verdict == :accept) == problems.is_empty()
+  expect plan.decide(record) == verdict
+  expect plan.guard.passes(record) == problems.is_empty()
+  match plan.answer {
+    :accept => expect verdict == :accept
+    :reject(reason) => expect verdict == :reject(reason)
+    :read(fields) => expect not fields.is_empty()
+  }
+
+  // What a constraint makes of a change that doesn't fit is left open.
+  fits = not problems.any(problem => problem is :wrong_kind(_))
+  match verdict {
+    :accept => {}
+    :reject(:certain(named)) => expect not named.is_empty()
+      and named.all(each => problems.has(each) or (not fits and each is :broken(_)))
+    :reject(:one_of(named)) => expect not fits or named.any(each => problems.has(each))
+  }
+}
+
+test "on a valid record, the verdict is that of applying the update and checking everything" {
+  var rng = random.new(each(0..4))
+  for _ in 0..250 {
+    first = some_record(edit rng)
+    schema = Schema(some_constraints(edit rng, first))
+    update = some_update(edit rng)
+    plan = schema.plan(update)
+    for record in List.filled_by(40, _ => some_record(edit rng)) + [first] {
+      if schema.broken_by(record).is_empty() {
+        expect_right(plan, real_problems(schema, update, record), record)
+      }
+    }
+  }
+}
