@@ -69,6 +69,17 @@ pub fn Sum.scaled(self, factor: big.Integer) -> Sum {
 
 pub fn Sum.negated(self) -> Sum { @scaled(big.Integer.from_int(-1)) }
 
+pub fn Sum.has_opposite_terms(self, other: Sum) -> Bool {
+  if @terms.size != other.terms.size { return false }
+  for at, term in @terms {
+    twin = other.terms[at]
+    if term.times.negative == twin.times.negative or not term.is_like(twin) { return false }
+    if term.times.magnitude != twin.times.magnitude { return false }
+  }
+
+  true
+}
+
 pub fn Sum.total(self, record: Record) -> big.Integer {
   var total = @constant
   for term in @terms {
