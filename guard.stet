@@ -158,3 +158,10 @@ fn Guard.add_fields(self, edit found: Set<Text>) {
 pub fn Guard.clauses(self) -> List<Guard> {
   if self is :all(parts) { parts.flat_map(part => part.clauses()) } else { [self] }
 }
+
+pub fn Guard.checks(self) -> List<Check> {
+  match self {
+    :all(parts) | :any(parts) => parts.flat_map(part => part.checks())
+    :check(check) => [check]
+  }
+}
