@@ -25,6 +25,7 @@ pub type RepeatedField = update.RepeatedField
 pub type WrongKind = update.WrongKind
 
 pub type Schema = schema.Schema
+pub type Limits = schema.Limits
 pub type Plan = plan.Plan
 pub type Answer = plan.Answer
 pub type Verdict = plan.Verdict

@@ -64,3 +64,38 @@ test "an increment of a field of unknown kind has to read it" {
   expect plan.decide(Record()) == :accept and plan.decide(numbers([("views", 7)])) == :accept
   expect plan.decide(Map.of_pairs([("views", :null)])) == :reject(:certain([:wrong_kind("views")]))
 }
+
+test "an increment in the safe direction needs no read" {
+  expect plan_for("stock", :increment(3)).answer == :accept
+  expect "{plan_for("stock", :increment(-3)).guard}" == "stock >= reserved + 3"
+  expect "{plan_for("reserved", :increment(-3)).guard}" == "reserved >= 3"
+}
+
+test "equal increments of both sides of a comparison cancel" {
+  expect shop().plan(Update([("stock", :increment(2)), ("reserved", :increment(2))])).answer
+    == :accept
+}
+
+test "a value that's safe on every valid record needs no read" {
+  expect plan_for("reserved", :set(Value.of_int(0))).answer == :accept
+}
+
+test "a change that fits no valid record is rejected with no read" {
+  expect plan_for("title", :increment(1)).answer == :reject(:certain([:wrong_kind("title")]))
+}
+
+test "constraints that can't all be met are rejected together" {
+  schema = Schema([
+    rule("above", :compare(:number("low"), :at_most, :number("value"))),
+    rule("below", :compare(:number("value"), :at_most, :number("high"))),
+  ])
+
+  update = Update([("low", :set(Value.of_int(5))), ("high", :set(Value.of_int(4)))])
+  expect schema.plan(update).answer == :reject(:one_of([:broken("above"), :broken("below")]))
+}
+
+test "with no effort, a plan reads more and still decides" {
+  plan = shop().plan(Update([("stock", :increment(3))]), Limits { steps: 0 })
+  expect plan.answer == :read(["reserved", "stock"])
+  expect plan.decide(numbers([("reserved", 1), ("stock", 1)])) == :accept
+}

@@ -1,12 +1,24 @@
 // A record's constraints, prepared so that many updates can be checked against them.
 
+import ./assumptions { Assumptions, positions_under, users_of }
 import ./constraint { Constraint }
 import ./guard { Guard, all_of }
 import ./plan { Plan, Problem, Risk, Verdict, plan_of }
 import ./rewind { fits_guard, rewind }
+import ./shrink { pruned }
 import ./translate { translate }
 import ./update { Update }
 import ./value { Record }
+
+// How hard a plan looks for fewer fields to read. Reaching a limit can cost reads, but it never
+// changes a verdict.
+pub data Limits {
+  // The work that's allowed on each clause of a constraint, and on each cluster of related ones.
+  steps: Size = 1_000_000,
+
+  // How many clauses of other constraints are assumed at once. The nearest are chosen.
+  clauses: Size = 100,
+}
 
 pub type Schema {
   pub readonly constraints: List<Constraint>,
@@ -18,12 +30,7 @@ pub type Schema {
 
 pub fn Schema.new(take constraints: List<Constraint>) -> Schema {
   guards = constraints.map(constraint => translate(constraint.condition))
-  var users = Map<Text, List<Size>>()
-  for at, guard in guards {
-    for field in guard.fields() { users.get_or_insert(field, []).push(at) }
-  }
-
-  Schema { constraints, guards, users }
+  Schema { constraints, users: users_of(guards), guards }
 }
 
 // The names of the constraints that a whole record breaks. It's valid if there are none.
@@ -32,36 +39,50 @@ pub fn Schema.broken_by(self, record: Record) -> List<Text> {
 }
 
 // Works out what has to be read to validate an update, assuming that the stored record is valid.
-pub fn Schema.plan(self, update: Update) -> Plan {
-  risks = @risks_of(update, @touched_by(update))
-  plan_of(all_of(risks.map(risk => risk.guard)), risks)
+pub fn Schema.plan(self, update: Update, limits: Limits = Limits {}) -> Plan {
+  touched = @touched_by(update)
+  nearby = Assumptions(touched.map(at => @guards[at]))
+  risks = @risks_of(update, touched, nearby, limits)
+  goal = all_of(risks.map(risk => risk.guard))
+  clusters = nearby.clusters(goal.clauses(), limits.clauses)
+  plan_of(all_of(clusters.map(each => pruned(each.goal, each.known, limits.steps))), risks)
 }
 
 // The positions of the constraints that look at a changed field, in order.
 fn Schema.touched_by(self, update: Update) -> List<Size> {
   var touched = Set<Size>()
-  for field, _ in update.changes {
-    if @users.get(field) is some(positions) { touched.extend(positions) }
-  }
-
+  for field, _ in update.changes { touched.extend(positions_under(@users, field)) }
   touched.keys().sorted()
 }
 
-fn Schema.risks_of(self, update: Update, touched: [Size]) -> List<Risk> {
+// Each way in which the update might be refused.
+fn Schema.risks_of(
+  self,
+  update: Update,
+  touched: [Size],
+  nearby: Assumptions,
+  limits: Limits,
+) -> List<Risk> {
   var risks = List<Risk>()
   for field, change in update.changes {
-    risks.push(Risk { problem: :wrong_kind(field), guard: fits_guard(field, change) })
+    guard = pruned_alone(fits_guard(field, change), Guard.constant(true), nearby, limits)
+    if not guard.is_always() { risks.push(Risk { problem: :wrong_kind(field), guard }) }
   }
 
   for at in touched {
     for clause in @guards[at].clauses() {
-      before = rewind(clause, update)
-      if before != clause {
-        risks.push(Risk { problem: :broken(@constraints[at].name), guard: before })
+      guard = pruned_alone(rewind(clause, update), clause, nearby, limits)
+      if not guard.is_always() {
+        risks.push(Risk { problem: :broken(@constraints[at].name), guard })
       }
     }
   }
 
-  risks.retain(risk => not risk.guard.is_always())
   risks
+}
+
+// Simplifies one goal by the clause that it came from, and by what's known of each of its fields.
+fn pruned_alone(goal: Guard, source: Guard, nearby: Assumptions, limits: Limits) -> Guard {
+  if goal == source or goal.is_always() { return Guard.constant(true) }
+  pruned(goal, all_of([source, nearby.about_each(goal.fields(), limits.clauses)]), limits.steps)
 }

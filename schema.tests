@@ -54,7 +54,15 @@ test "on a valid record, the verdict is that of applying the update and checking
     first = some_record(edit rng)
     schema = Schema(some_constraints(edit rng, first))
     update = some_update(edit rng)
-    plan = schema.plan(update)
+
+    // Some plans run out of effort partway through.
+    limits = if rng.below(3) > 0 {
+      Limits {}
+    } else {
+      Limits { steps: rng.below(400), clauses: rng.below(5) }
+    }
+
+    plan = schema.plan(update, limits)
     for record in List.filled_by(40, _ => some_record(edit rng)) + [first] {
       if schema.broken_by(record).is_empty() {
         expect_right(plan, real_problems(schema, update, record), record)
