@@ -1,5 +1,6 @@
 // A set of checks that are supposed to pass.
 
+import ./bounds { eliminate }
 import ./consequences { consequence, joint_consequence, outcome }
 import ./effort { Effort }
 import ./guard { Check, Guard, all_of, any_of }
@@ -95,4 +96,12 @@ fn leaves_no_kind(known: [Check], field: Str) -> Bool {
   known.size > Kind.all.size
     and known.has(:field(field, :present, true))
     and Kind.all.all(kind => known.has(:field(field, :kind(kind), false)))
+}
+
+// What the facts say about just these fields. Sums come first, since they tend to say the most.
+pub fn Facts.about(self, fields: Set<Text>, edit effort: Effort) -> List<Check> {
+  var checks = Set<Check>()
+  for bound in eliminate(@bounds, fields, edit effort) { checks.add(:not_negative(bound)) }
+  for _, known in @by_field { checks.extend(known) }
+  checks.keys().filter(check => Guard.check(check).fields().all(field => fields.has(field)))
 }

@@ -99,3 +99,30 @@ test "with no effort, a plan reads more and still decides" {
   expect plan.answer == :read(["reserved", "stock"])
   expect plan.decide(numbers([("reserved", 1), ("stock", 1)])) == :accept
 }
+
+fn adds_up(parts: [Text], total: Str) -> Constraint {
+  rule("{total} adds up", :compare(:sum(parts.map(part => :number(part))), :equal, :number(total)))
+}
+
+test "an old total is read in place of its parts" {
+  schema = Schema([adds_up(List.filled_by(10, i => "part{i}"), "total")])
+  plan = schema.plan(Update([("part0", :increment(5)), ("total", :set(Value.of_int(100)))]))
+  expect plan.answer == :read(["total"])
+  expect plan.decide(numbers([("total", 95)])) == :accept
+  expect plan.decide(numbers([("total", each(94, 96))]))
+    == :reject(:certain([:broken("total adds up")]))
+}
+
+test "a field isn't read if another's limit is always as strict" {
+  schema = Schema([
+    rule("ordered", :all([
+      :compare(:number("bid"), :at_most, :number("limit")),
+      :compare(:number("limit"), :at_most, :number("credit")),
+    ])),
+    rule("covered", :compare(:number("bid"), :at_most, :number("credit"))),
+  ])
+
+  plan = schema.plan(Update([("bid", :set(Value.of_int(7)))]))
+  expect plan.answer == :read(["limit"]) and "{plan.guard}" == "limit >= 7"
+  expect plan.decide(numbers([("limit", 6)])) == :reject(:certain([:broken("ordered")]))
+}

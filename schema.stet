@@ -5,7 +5,7 @@ import ./constraint { Constraint }
 import ./guard { Guard, all_of }
 import ./plan { Plan, Problem, Risk, Verdict, plan_of }
 import ./rewind { fits_guard, rewind }
-import ./shrink { pruned }
+import ./shrink { pruned, with_fewest_fields }
 import ./translate { translate }
 import ./update { Update }
 import ./value { Record }
@@ -45,7 +45,10 @@ pub fn Schema.plan(self, update: Update, limits: Limits = Limits {}) -> Plan {
   risks = @risks_of(update, touched, nearby, limits)
   goal = all_of(risks.map(risk => risk.guard))
   clusters = nearby.clusters(goal.clauses(), limits.clauses)
-  plan_of(all_of(clusters.map(each => pruned(each.goal, each.known, limits.steps))), risks)
+  guards = clusters.map(
+    each => with_fewest_fields(each.goal, each.known, each.known.fields(), limits.steps)
+  )
+  plan_of(all_of(guards), risks)
 }
 
 // The positions of the constraints that look at a changed field, in order.

@@ -1,8 +1,9 @@
 // Simplifies a goal, given what's known of a valid record. On the records where that's true, each
 // function's result passes exactly when its goal does.
 
-import ./guard { Guard, all_of }
+import ./guard { Check, Guard, all_of, not_negative }
 import ./solver { Case, Solver }
+import ./sum { Sum, Term }
 
 // Settles the goal if it can, and otherwise drops the parts that make no difference.
 pub fn pruned(goal: Guard, known: Guard, steps: Size) -> Guard {
@@ -23,4 +24,141 @@ fn prune(goal: Guard, valid: Case, edit solver: Solver) -> Guard {
   }
 
   all_of(clauses)
+}
+
+// Rewrites the goal to look at as few fields as it can, chosen from its own and the spare ones.
+pub fn with_fewest_fields(goal: Guard, known: Guard, spare: [Text], steps: Size) -> Guard {
+  var solver = Solver(steps)
+  valid = solver.case_of(known)
+  simpler = prune(goal, valid, edit solver)
+  task = Task { goal: simpler, known, valid }
+
+  // Dropping one field at a time is quick, and keeps its gains if the effort then runs out.
+  var best = simpler
+  for field in simpler.fields() {
+    fields = best.fields()
+    if fields.size <= 1 or solver.effort.is_spent() { return best }
+    if fields.has(field)
+        and task.over(fields.filter(each => each != field), edit solver) is some(guard) {
+      best = guard
+    }
+  }
+
+  choices = Set.of(goal.fields()).union(Set.of(spare)).keys().sorted()
+  count = best.fields().size
+  if count <= 1 or count == choices.size { return best }
+  task.over_fewer_than(count, choices, edit solver) else best
+}
+
+// `valid` is `known`, as the solver has prepared it.
+type Task { goal: Guard, known: Guard, valid: Case }
+
+// Tries the smallest sets of fields first. Each has the fields that no others can stand in for.
+fn Task.over_fewer_than(self, count: Size, choices: [Text], edit solver: Solver) -> Guard? {
+  own = Set.of(@goal.fields())
+  var needed = List<Text>(), optional = List<Text>()
+  for field in choices {
+    if solver.effort.is_spent() or needed.size >= count { return none }
+    if own.has(field) and not @is_settled_by(choices.filter(each => each != field), edit solver) {
+      needed.push(field)
+    } else {
+      optional.push(field)
+    }
+  }
+
+  for extra in 0..count - needed.size {
+    var picks = List.filled_by(extra, i => i)
+    loop {
+      if solver.effort.is_spent() { return none }
+      if @over(needed + picks.map(at => optional[at]), edit solver) is some(guard) { return guard }
+      if not advance(edit picks, optional.size) { break }
+    }
+  }
+
+  none
+}
+
+// Moves to the next way of picking that many of `count` positions, or returns false after the last.
+fn advance(edit picks: List<Int>, count: Size) -> Bool {
+  for i in reverse 0..picks.size {
+    if picks[i] < count - (picks.size - i) {
+      first = picks[i] + 1
+      for later in i..picks.size { picks[later] = first + (later - i) }
+      return true
+    }
+  }
+
+  false
+}
+
+// Whether two valid records that agree on these fields must also agree on the goal.
+fn Task.is_settled_by(self, fields: [Text], edit solver: Solver) -> Bool {
+  shared_fields = Set.of(fields)
+  solver.effort.spend(fields.size)
+  one = renamed(all_of([@goal, @known]), shared_fields, '1')
+  other = renamed(all_of([@goal.negated(), @known]), shared_fields, '2')
+  both = solver.case_of(all_of([one, other]))
+  solver.rules_out(both, Guard.constant(true))
+}
+
+// Rewrites the goal over just these fields. Each pass finds a valid record that the goal refuses
+// and the clauses so far don't, and adds a clause that refuses all the records like it.
+fn Task.over(self, fields: [Text], edit solver: Solver) -> Guard? {
+  if not @is_settled_by(fields, edit solver) { return none }
+  kept = Set.of(fields)
+  var clauses = List<Guard>()
+  loop {
+    match solver.search(@valid, all_of([@goal.negated(), all_of(clauses)])) {
+      :impossible => return prune(all_of(clauses), @valid, edit solver)
+      :gave_up => return none
+      :possible(facts) => {
+        checks = facts.about(kept, edit solver.effort)
+        clauses.push(try @clause_against(checks, edit solver))
+      }
+    }
+  }
+}
+
+// Returns a clause that the goal implies, which says that some of these checks don't all pass. It
+// has as few of them as it can, so that it refuses more.
+fn Task.clause_against(self, take checks: List<Check>, edit solver: Solver) -> Guard? {
+  if not @is_refused_under(checks, edit solver) { return none }
+  for at in reverse 0..checks.size {
+    if solver.effort.is_spent() { break }
+    check = checks.remove(at)
+    if not @is_refused_under(checks, edit solver) { checks.insert(at, check) }
+  }
+
+  all_of(checks.map(check => :check(check))).negated()
+}
+
+fn Task.is_refused_under(self, checks: [Check], edit solver: Solver) -> Bool {
+  solver.rules_out(@valid, all_of([all_of(checks.map(check => :check(check))), @goal]))
+}
+
+// Gives one of two records its own copy of each field that they don't share. Every name gets a
+// prefix, so a copy can't be mistaken for a real field.
+fn renamed(guard: Guard, shared_fields: Set<Text>, prefix: Char) -> Guard {
+  match guard {
+    :all(parts) => :all(parts.map(part => renamed(part, shared_fields, prefix)))
+    :any(parts) => :any(parts.map(part => renamed(part, shared_fields, prefix)))
+    :check(:field(field, test, wanted)) =>
+      :check(:field(new_name(field, shared_fields, prefix), test, wanted))
+    :check(:same_text(first, second, wanted)) => :check(
+      :same_text(
+        new_name(first, shared_fields, prefix),
+        new_name(second, shared_fields, prefix),
+        wanted,
+      )
+    )
+    :check(:not_negative(sum)) => {
+      terms =
+        sum.terms.map(term => Term { ..term, field: new_name(term.field, shared_fields, prefix) })
+      not_negative(Sum.of_all([Sum { terms, constant: sum.constant }]))
+    }
+  }
+}
+
+fn new_name(field: Str, shared_fields: Set<Text>, prefix: Char) -> Text {
+  "{if shared_fields.has(field) { '0' } else { prefix }}{field}"
 }
