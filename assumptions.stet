@@ -4,6 +4,7 @@ import ./guard { Guard, all_of }
 
 pub type Assumptions {
   clauses: List<Guard>,
+  distinct: Set<Guard>,
 
   // For each field, the positions of the clauses that look at it. Those that look at the fewest
   // other fields come first.
@@ -21,7 +22,11 @@ pub fn Assumptions.new(guards: [Guard]) -> Assumptions {
   field_counts: List<Size> = clauses.map(clause => clause.fields().size)
   var users = users_of(clauses)
   for _, edit positions in users { positions.sort_by_int(at => field_counts[at]) }
-  Assumptions { clauses, users, field_counts }
+  Assumptions { clauses, distinct, users, field_counts }
+}
+
+pub fn Assumptions.include(self, guard: Guard) -> Bool {
+  guard.clauses().all(clause => @distinct.has(clause))
 }
 
 // For each field, the positions of the guards that look at it.

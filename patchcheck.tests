@@ -126,3 +126,23 @@ test "a field isn't read if another's limit is always as strict" {
   expect plan.answer == :read(["limit"]) and "{plan.guard}" == "limit >= 7"
   expect plan.decide(numbers([("limit", 6)])) == :reject(:certain([:broken("ordered")]))
 }
+
+test "an untouched constraint causes no read, and can spare one" {
+  expect plan_for("status", :set(:text("draft"))).answer == :accept
+  expect plan_for("stock", :set(Value.of_int(-1))).answer
+    == :reject(:certain([:broken("within stock")]))
+
+  schema =
+    Schema(shop().constraints + [rule("few", :compare(:number("reserved"), :less, :constant(10)))])
+  expect schema.plan(Update([("stock", :set(Value.of_int(9)))])).answer == :accept
+  expect schema.plan(Update([("stock", :set(Value.of_int(8)))])).answer == :read(["reserved"])
+}
+
+test "an untouched constraint doesn't bring in a field of its own" {
+  schema = Schema([
+    rule("fits", :compare(:sum([:number("a"), :number("b")]), :at_most, :number("limit"))),
+    adds_up(["a", "b"], "total"),
+  ])
+
+  expect schema.plan(Update([("limit", :set(Value.of_int(9)))])).answer == :read(["a", "b"])
+}

@@ -26,11 +26,12 @@ pub type Schema {
   // Each constraint's guard, and for each field, the positions of the guards that look at it.
   guards: List<Guard>,
   users: Map<Text, List<Size>>,
+  assumptions: Assumptions,
 }
 
 pub fn Schema.new(take constraints: List<Constraint>) -> Schema {
   guards = constraints.map(constraint => translate(constraint.condition))
-  Schema { constraints, users: users_of(guards), guards }
+  Schema { constraints, users: users_of(guards), assumptions: Assumptions(guards), guards }
 }
 
 // The names of the constraints that a whole record breaks. It's valid if there are none.
@@ -44,11 +45,19 @@ pub fn Schema.plan(self, update: Update, limits: Limits = Limits {}) -> Plan {
   nearby = Assumptions(touched.map(at => @guards[at]))
   risks = @risks_of(update, touched, nearby, limits)
   goal = all_of(risks.map(risk => risk.guard))
-  clusters = nearby.clusters(goal.clauses(), limits.clauses)
-  guards = clusters.map(
-    each => with_fewest_fields(each.goal, each.known, each.known.fields(), limits.steps)
-  )
-  plan_of(all_of(guards), risks)
+
+  // The touched constraints alone choose the fields. The rest can then only strike some off, so
+  // they never cause a read, even by using up the effort.
+  chosen = all_of(nearby.clusters(goal.clauses(), limits.clauses).map(each => {
+    with_fewest_fields(each.goal, each.known, each.known.fields(), limits.steps)
+  }))
+
+  guard = all_of(@assumptions.clusters(chosen.clauses(), limits.clauses).map(each => {
+    if nearby.include(each.known) { return each.goal }
+    with_fewest_fields(each.goal, each.known, [], limits.steps)
+  }))
+
+  plan_of(guard, risks)
 }
 
 // The positions of the constraints that look at a changed field, in order.

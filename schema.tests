@@ -16,6 +16,11 @@ fn some_constraints(edit rng: random.Rng, valid: Record) -> List<Constraint> {
   constraints
 }
 
+// Some plans run out of effort partway through.
+fn some_limits(edit rng: random.Rng) -> Limits {
+  if rng.below(3) > 0 { Limits {} } else { Limits { steps: rng.below(400), clauses: rng.below(5) } }
+}
+
 // Applies the update and checks everything.
 fn real_problems(schema: Schema, update: Update, record: Record) -> List<Problem> {
   misfits = update.changes.filter_map((field, change) => {
@@ -54,19 +59,26 @@ test "on a valid record, the verdict is that of applying the update and checking
     first = some_record(edit rng)
     schema = Schema(some_constraints(edit rng, first))
     update = some_update(edit rng)
-
-    // Some plans run out of effort partway through.
-    limits = if rng.below(3) > 0 {
-      Limits {}
-    } else {
-      Limits { steps: rng.below(400), clauses: rng.below(5) }
-    }
-
-    plan = schema.plan(update, limits)
+    plan = schema.plan(update, some_limits(edit rng))
     for record in List.filled_by(40, _ => some_record(edit rng)) + [first] {
       if schema.broken_by(record).is_empty() {
         expect_right(plan, real_problems(schema, update, record), record)
       }
     }
+  }
+}
+
+test "taking the untouched constraints away takes no read away" {
+  var rng = random.new(each(10..14))
+  for _ in 0..250 {
+    schema = Schema(some_constraints(edit rng, some_record(edit rng)))
+    update = some_update(edit rng)
+    limits = some_limits(edit rng)
+    touched = schema.constraints.filter(each => {
+      translate(each.condition).fields().any(field => update.changes.has(field))
+    })
+
+    without = Schema(touched).plan(update, limits)
+    expect schema.plan(update, limits).fields().all(field => without.fields().has(field))
   }
 }
