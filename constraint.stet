@@ -2,7 +2,8 @@
 
 import big
 import ./value {
-  Kind, Measure, Record, Value, are_distinct, has_kind, has_no_repeats, has_same_text, measure_in,
+  Kind, Measure, Record, Value, are_among, are_distinct, has_kind, has_no_repeats, has_same_text,
+  measure_in,
 }
 
 pub data Constraint { name: Text, condition: Condition }
@@ -54,7 +55,7 @@ pub fn Condition.holds(self, record: Record) -> Bool {
     :items_of_kind(field, kind) =>
       record.get(field) is some(:list(items)) and items.all(item => item.kind() == kind)
     :items_among(field, values) =>
-      record.get(field) is some(:list(items)) and items.all(item => values.has(item))
+      record.get(field) is some(:list(items)) and are_among(items, values)
   }
 }
 

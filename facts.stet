@@ -9,11 +9,14 @@ import ./value { Kind }
 
 pub type Facts {
   // The checks that aren't sums, under each field that they look at.
-  pub readonly by_field: Map<Text, List<Check>>,
+  by_field: Map<Text, List<Check>>,
   pub readonly bounds: List<Sum>,
+
+  // Roughly how much work it takes to copy the facts.
+  pub readonly weight: Size,
 }
 
-pub fn Facts.new() -> Facts { Facts { by_field: Map(), bounds: [] } }
+pub fn Facts.new() -> Facts { Facts { by_field: Map(), bounds: [], weight: 0 } }
 
 // Replaces each check that the facts settle with its answer.
 pub fn Facts.simplify(self, guard: Guard, edit effort: Effort) -> Guard {
@@ -30,7 +33,7 @@ pub fn Facts.simplify(self, guard: Guard, edit effort: Effort) -> Guard {
 
 // Whether the check passes, if one fact is enough to tell.
 pub fn Facts.answer(self, check: Check, edit effort: Effort) -> Bool? {
-  effort.spend(1)
+  effort.spend(check.weight())
   if effort.is_spent() { return none }
   match check {
     :field(field, _, _) | :same_text(field, _, _) => {
@@ -66,6 +69,7 @@ fn answer_from(fact: Check, check: Check) -> Bool? {
 
 // Adds a fact, and returns what else then has to pass.
 pub fn Facts.add(edit self, check: Check, edit effort: Effort) -> Guard {
+  @weight += check.weight()
   var follows: List<Guard> = [consequence(check)]
   match check {
     :field(field, _, _) => follows.push(@add_under(field, check, edit effort))

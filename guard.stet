@@ -3,7 +3,7 @@
 
 import big
 import ./sum { Sum }
-import ./value { Kind, Record, Value, are_distinct, has_no_repeats, has_same_text }
+import ./value { Kind, Record, Value, are_among, are_distinct, has_no_repeats, has_same_text }
 import ./wording
 
 // An empty :all always passes, and an empty :any never does.
@@ -57,11 +57,7 @@ pub fn Test.accepts(self, value: Value) -> Bool {
     } else {
       true
     }
-    :items_among(values) => if value is :list(items) {
-      items.all(item => values.has(item))
-    } else {
-      true
-    }
+    :items_among(values) => if value is :list(items) { are_among(items, values) } else { true }
   }
 }
 
@@ -132,6 +128,15 @@ pub fn Check.negated(self) -> Check {
     :field(field, test, wanted) => :field(field, test, not wanted)
     :same_text(first, second, wanted) => :same_text(first, second, not wanted)
     :not_negative(sum) => :not_negative(sum.negated().plus(big.Integer.from_int(-1)))
+  }
+}
+
+// Roughly how much work it takes to copy or compare the check.
+pub fn Check.weight(self) -> Size {
+  match self {
+    :field(_, :items_among(values) | :equals(:list(values)), _) => max(values.size, 1)
+    :field(_, _, _) | :same_text(_, _, _) => 1
+    :not_negative(sum) => max(sum.terms.size, 1)
   }
 }
 

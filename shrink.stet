@@ -70,7 +70,9 @@ fn Task.over_fewer_than(self, count: Size, choices: [Text], edit solver: Solver)
     var picks = List.filled_by(extra, i => i)
     loop {
       if solver.effort.is_spent() { return none }
-      if @over(needed + picks.map(at => optional[at]), edit solver) is some(guard) { return guard }
+      var fields = picks.map(at => optional[at])
+      fields.extend(needed)
+      if @over(fields, edit solver) is some(guard) { return guard }
       if not advance(edit picks, optional.size) { break }
     }
   }

@@ -33,7 +33,7 @@ pub fn Solver.rules_out(edit self, case: Case, take guard: Guard) -> Bool {
 // Looks for a record in the case on which the guard passes.
 pub fn Solver.search(edit self, case: Case, take guard: Guard) -> Finding {
   if @effort.is_spent() { return :gave_up }
-  @effort.spend(case.facts.by_field.size)
+  @effort.spend(case.facts.weight)
   var left = @narrowed(case, guard)
   loop {
     if left.rest.is_never() { return :impossible }

@@ -71,6 +71,13 @@ pub fn has_no_repeats(items: [Value]) -> Bool {
   true
 }
 
+pub fn are_among(items: [Value], values: [Value]) -> Bool {
+  claim result == every item in items { values.has(item) }
+
+  allowed = Set.of(values)
+  items.all(item => allowed.has(item))
+}
+
 pub spec fn measure_of(measure: Measure, value: Value) -> Int {
   match (measure, value) {
     (:number, :number(n)) => n.value()

@@ -1,0 +1,89 @@
+// Plans updates at sizes that the other tests don't reach, checks the answers and prints the times.
+
+import patchcheck { Answer, Change, Condition, Constraint, Schema, Update, Value }
+
+const size = 20_000
+
+data WrongAnswer { case_name: Text }
+
+fn schema_of(conditions: [Condition]) -> Schema {
+  Schema(conditions.map(condition => Constraint { name: "rule", condition }))
+}
+
+fn at_most(small: Str, large: Str) -> Condition {
+  :compare(:number(small), :at_most, :number(large))
+}
+
+fn not_negative(field: Str) -> Condition { :compare(:number(field), :at_least, :constant(0)) }
+
+fn names(count: Size) -> List<Text> { List.filled_by(count, i => "f{i}") }
+
+fn expect_reads(case_name: Str, schema: Schema, changes: List<(Text, Change)>, count: Size) {
+  update = Update(changes)
+  start = Clock.monotonic()
+  plan = schema.plan(update)
+  Console.print("{case_name}: {plan.fields().size} to read, in {Clock.monotonic() - start}")
+  if plan.answer is :reject(_) or plan.fields().size != count { fail WrongAnswer { case_name } }
+}
+
+fn main() {
+  separate = schema_of(names(size).map(field => not_negative(field)))
+  expect_reads("two of many fields", separate, [("f1", :increment(1)), ("f2", :increment(-1))], 1)
+  expect_reads("every field", separate, names(size).map(field => (field, :increment(-1))), size)
+
+  chain = schema_of(List.filled_by(size, i => at_most("f{i}", "f{i + 1}")))
+  expect_reads("a chain", chain, [("f500", :increment(1)), ("f900", :set(Value.of_int(5)))], 4)
+  expect_reads(
+    "much of a chain",
+    chain,
+    List.filled_by(200, i => ("f{i * 90 + 1}", :increment(1))),
+    400,
+  )
+
+  hub = schema_of(names(size).map(field => at_most(field, "limit")))
+  expect_reads("under a shared limit", hub, [("f7", :increment(1))], 2)
+  expect_reads("a shared limit rises", hub, [("limit", :increment(1))], 0)
+  expect_reads("a shared limit falls", hub, [("limit", :increment(-1))], size + 1)
+
+  is_done = Condition.one_of("status", [:text("done")])
+  staged = schema_of(names(size).map(field => :implies(is_done, not_negative(field))))
+  expect_reads("under a shared status", staged, [("f7", :increment(-1))], 2)
+
+  whole = schema_of([:implies(is_done, :all(names(size).map(field => :present(field))))])
+  expect_reads("one huge constraint", whole, [("f7", :set(:null))], 0)
+
+  total =
+    schema_of([:compare(:sum(names(size).map(field => :number(field))), :at_most, :constant(9))])
+  expect_reads("a long sum falls", total, [("f7", :increment(-1))], 0)
+  expect_reads("a long sum rises", total, [("f7", :increment(1))], size)
+
+  parts =
+    schema_of([:compare(:sum(names(30).map(field => :number(field))), :equal, :number("total"))])
+  expect_reads(
+    "a stored total",
+    parts,
+    [("f7", :increment(1)), ("total", :set(Value.of_int(9)))],
+    1,
+  )
+
+  // Twelve guests can't leave one of twelve seats free, but the search gives up before it sees
+  // that.
+  seats: List<Value> = names(12).map(seat => :text(seat))
+  var seating: List<Condition> = names(12).map(field => :one_of(field, seats))
+  for i in 0..12 {
+    for j in 0..i { seating.push(:negate(:same_text("f{i}", "f{j}"))) }
+  }
+
+  seating.push(:implies(is_done, :all(names(12).map(field => :negate(:one_of(field, [seats[0]]))))))
+  expect_reads("a hard question", schema_of(seating), [("status", :set(:text("done")))], 12)
+
+  words: List<Value> = names(size).map(word => :text(word))
+  lists = schema_of([:distinct("tags"), :one_of("code", words), :items_among("codes", words)])
+  expect_reads("a long append", lists, [("tags", :append(words))], 1)
+  expect_reads(
+    "a long list of choices",
+    lists,
+    [("code", :set(:text("f77"))), ("codes", :append(words))],
+    0,
+  )
+}
