@@ -1,12 +1,13 @@
 // Constraints as their authors write them, and how to check one against a whole record.
 
 import big
+import json { Json }
 import ./value {
   Kind, Measure, Record, Value, are_among, are_distinct, has_kind, has_no_repeats, has_same_text,
   measure_in,
 }
 
-pub data Constraint { name: Text, condition: Condition }
+pub data Constraint is Json { name: Text, condition: Condition }
 
 // A test of a field is false if the field is absent or of another kind than the test is about. So
 // for a field that's optional, write `:implies(:present(field), …)`.

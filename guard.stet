@@ -2,6 +2,7 @@
 // to reason about.
 
 import big
+import json { Json }
 import ./sum { Sum }
 import ./value { Kind, Record, Value, are_among, are_distinct, has_no_repeats, has_same_text }
 import ./wording
@@ -21,6 +22,8 @@ pub type Test =
   | distinct
   | items_of_kind(Kind)
   | items_among(List<Value>)
+
+pub Guard is Json
 
 pub Guard is Shown {
   fn text(self) -> Text { wording.guard_text(self) }

@@ -1,5 +1,6 @@
 // Partial updates, and what they do to a record.
 
+import json { Json }
 import ./value { Record, Value, has_kind, measure_in }
 
 // An increment treats an absent field as 0, and an append treats one as an empty list. Neither fits
@@ -8,6 +9,15 @@ pub type Change = set(Value) | clear | increment(Int) | append(List<Value>)
 
 // A field that has no change stays as it is.
 pub type Update { pub readonly changes: Map<Text, Change> }
+
+// In JSON, an update is an object with a member for each change.
+pub Update is Json
+
+pub Update is StandIn {
+  fn stand_in(self) -> Map<Text, Change> { @changes }
+
+  fn from_stand_in(take changes: Map<Text, Change>) -> Update? { Update { changes } }
+}
 
 // An update names a field twice, so one of the changes would be lost.
 pub data RepeatedField { field: Text }

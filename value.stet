@@ -1,6 +1,7 @@
 // What a record holds.
 
 import big
+import json { Json }
 
 // Numbers are whole and of any size, so an increment can't overflow.
 pub type Value = null | bool(Bool) | number(big.Integer) | text(Text) | list(List<Value>)
@@ -11,6 +12,42 @@ pub type Kind = null | bool | number | text | list
 pub type Record = Map<Text, Value>
 
 pub fn Value.of_int(n: Int) -> Value { :number(big.Integer.from_int(n)) }
+
+// A value is written as plain JSON.
+pub Value is Json
+
+pub Value is StandIn {
+  fn stand_in(self) -> json.Tree { tree_of(self) }
+
+  rejection = "must be null, true, false, a whole number, a string or a list of those"
+
+  fn from_stand_in(take tree: json.Tree) -> Value? { value_of(tree) }
+}
+
+fn tree_of(value: Value) -> json.Tree {
+  match value {
+    :null => :null
+    :bool(truth) => :bool(truth)
+    :number(n) => :number(json.Number.of(n.decimal()) else panic("digits are a JSON number"))
+    :text(text) => :text(text)
+    :list(items) => :list(items.map(item => tree_of(item)))
+  }
+}
+
+fn value_of(tree: json.Tree) -> Value? {
+  match tree {
+    :null => Value.null
+    :bool(truth) => Value.bool(truth)
+    :number(number) => Value.number(try big.Integer.parse_decimal(number.source))
+    :text(text) => Value.text(text)
+    :list(trees) => {
+      var items = List<Value>()
+      for item in trees { items.push(try value_of(item)) }
+      Value.list(items)
+    }
+    :object(_) => none
+  }
+}
 
 pub fn Value.kind(self) -> Kind {
   match self {
