@@ -3,8 +3,10 @@
 
 import big
 import json { Json }
-import ./sum { Sum }
-import ./value { Kind, Record, Value, are_among, are_distinct, has_no_repeats, has_same_text }
+import ./sum { Sum, is_negative }
+import ./value {
+  Kind, Record, Value, are_among, are_distinct, are_distinct, has_no_repeats, has_same_text,
+}
 import ./wording
 
 // An empty :all always passes, and an empty :any never does.
@@ -30,6 +32,8 @@ pub Guard is Shown {
 }
 
 pub fn Guard.passes(self, record: Record) -> Bool {
+  claim result == @holds_in(record)
+
   match self {
     :all(parts) => parts.all(part => part.passes(record))
     :any(parts) => parts.any(part => part.passes(record))
@@ -38,17 +42,21 @@ pub fn Guard.passes(self, record: Record) -> Bool {
 }
 
 pub fn Check.passes(self, record: Record) -> Bool {
+  claim result == @holds_in(record)
+
   match self {
     :field(field, test, wanted) => wanted == match record.get(field) {
       some(value) => test.accepts(value)
       none => test.accepts_absence()
     }
     :same_text(first, second, wanted) => wanted == has_same_text(record, first, second)
-    :not_negative(sum) => not sum.total(record).negative
+    :not_negative(sum) => not is_negative(sum.total(record))
   }
 }
 
 pub fn Test.accepts(self, value: Value) -> Bool {
+  claim result == @holds_of(value)
+
   match self {
     :present => true
     :kind(kind) => value.kind() == kind
@@ -70,6 +78,8 @@ pub table Test.accepts_absence(self) -> Bool {
 }
 
 pub fn Guard.constant(passes: Bool) -> Guard {
+  claim every record: Record { result.holds_in(record) == passes }
+
   if passes { :all([]) } else { :any([]) }
 }
 
@@ -82,17 +92,27 @@ pub fn is_so(field: Str, take test: Test) -> Guard { :check(:field(field, test, 
 pub fn is_not_so(field: Str, take test: Test) -> Guard { :check(:field(field, test, false)) }
 
 pub fn not_negative(take sum: Sum) -> Guard {
+  claim every record: Record { result.holds_in(record) == ((old sum).value_in(record) >= 0) }
+
   if sum.terms.is_empty() {
-    Guard.constant(not sum.constant.negative)
+    Guard.constant(not is_negative(sum.constant))
   } else {
     :check(:not_negative(sum))
   }
 }
 
-pub fn is_zero(sum: Sum) -> Guard { all_of([not_negative(sum), not_negative(sum.negated())]) }
+pub fn is_zero(sum: Sum) -> Guard {
+  claim every record: Record { result.holds_in(record) == (sum.value_in(record) == 0) }
+
+  all_of([not_negative(sum), not_negative(sum.negated())])
+}
 
 // Like :all, but it folds constants away and flattens what's nested.
 pub fn all_of(take parts: List<Guard>) -> Guard {
+  claim every record: Record {
+    result.holds_in(record) == every part in old parts { part.holds_in(record) }
+  }
+
   var kept = List<Guard>()
   for part in take parts {
     if part.is_never() { return part }
@@ -106,6 +126,10 @@ pub fn all_of(take parts: List<Guard>) -> Guard {
 }
 
 pub fn any_of(take parts: List<Guard>) -> Guard {
+  claim every record: Record {
+    result.holds_in(record) == any part in old parts { part.holds_in(record) }
+  }
+
   var kept = List<Guard>()
   for part in take parts {
     if part.is_always() { return part }
@@ -119,6 +143,8 @@ pub fn any_of(take parts: List<Guard>) -> Guard {
 }
 
 pub fn Guard.negated(self) -> Guard {
+  claim every record: Record { result.holds_in(record) != @holds_in(record) }
+
   match self {
     :all(parts) => :any(parts.map(part => part.negated()))
     :any(parts) => :all(parts.map(part => part.negated()))
@@ -127,6 +153,8 @@ pub fn Guard.negated(self) -> Guard {
 }
 
 pub fn Check.negated(self) -> Check {
+  claim every record: Record { result.holds_in(record) != @holds_in(record) }
+
   match self {
     :field(field, test, wanted) => :field(field, test, not wanted)
     :same_text(first, second, wanted) => :same_text(first, second, not wanted)
@@ -164,6 +192,10 @@ fn Guard.add_fields(self, edit found: Set<Text>) {
 
 // The parts that all have to pass for this guard to.
 pub fn Guard.clauses(self) -> List<Guard> {
+  claim every record: Record {
+    @holds_in(record) == every clause in result { clause.holds_in(record) }
+  }
+
   if self is :all(parts) { parts.flat_map(part => part.clauses()) } else { [self] }
 }
 
@@ -171,5 +203,42 @@ pub fn Guard.checks(self) -> List<Check> {
   match self {
     :all(parts) | :any(parts) => parts.flat_map(part => part.checks())
     :check(check) => [check]
+  }
+}
+
+// What a guard means.
+pub spec fn Guard.holds_in(self, record: Record) -> Bool {
+  match self {
+    :all(parts) => every part in parts { part.holds_in(record) }
+    :any(parts) => any part in parts { part.holds_in(record) }
+    :check(check) => check.holds_in(record)
+  }
+}
+
+pub spec fn Check.holds_in(self, record: Record) -> Bool {
+  match self {
+    :field(field, test, wanted) => wanted == test.holds_in(record, field)
+    :same_text(first, second, wanted) => wanted == has_same_text(record, first, second)
+    :not_negative(sum) => sum.value_in(record) >= 0
+  }
+}
+
+pub spec fn Test.holds_in(self, record: Record, field: Str) -> Bool {
+  if record.get(field) is some(value) { @holds_of(value) } else { @accepts_absence() }
+}
+
+pub spec fn Test.holds_of(self, value: Value) -> Bool {
+  match self {
+    :present => true
+    :kind(kind) => value.kind() == kind
+    :equals(other) => value == other
+    :contains(item) => value is :list(items) and items.has(item)
+    :distinct => if value is :list(items) { are_distinct(items) }
+    :items_of_kind(kind) => if value is :list(items) {
+      every item in items { item.kind() == kind }
+    }
+    :items_among(values) => if value is :list(items) {
+      every item in items { values.has(item) }
+    }
   }
 }

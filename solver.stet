@@ -39,6 +39,8 @@ pub fn Solver.search(edit self, case: Case, take guard: Guard) -> Finding {
     if left.rest.is_never() { return :impossible }
     if @effort.is_spent() { return :gave_up }
     check = @best_check(left.rest) else return :possible(left.facts)
+
+    // allow(may-not-terminate): each level spends effort, and as many steps as there are facts.
     finding = @search(left, :check(check))
     if finding is not :impossible { return finding }
     @dead_ends.increment(check)
@@ -75,6 +77,8 @@ fn absorb(edit facts: Facts, take guard: Guard, edit effort: Effort) -> Guard {
   match take guard {
     :all(parts) => {
       var left = List<Guard>()
+
+      // allow(may-not-terminate): it walks down the guard.
       for part in take parts { left.push(absorb(edit facts, part, edit effort)) }
       all_of(left)
     }

@@ -28,8 +28,17 @@ pub fn Sum.of_field(measure: Measure, field: Str) -> Sum {
 // Adds up sums. The result has its terms in order, with no repeats and no zeros, so that two
 // spellings of one sum compare equal.
 pub fn Sum.of_all(take parts: List<Sum>) -> Sum {
+  claim every record: Record {
+    result.value_in(record) == (old parts).sum(part => part.value_in(record))
+  }
+
   var terms = List<Term>(), constant = big.Integer.from_int(0)
-  for part in take parts {
+  for at, part in take parts {
+    invariant every record: Record {
+      total_of(terms, record) + constant.value()
+        == (old parts)[..at].sum(each => each.value_in(record))
+    }
+
     constant = constant.add(part.constant)
     terms.append(take part.terms)
   }
@@ -38,9 +47,14 @@ pub fn Sum.of_all(take parts: List<Sum>) -> Sum {
 }
 
 fn collected(take terms: List<Term>) -> List<Term> {
+  claim every record: Record { total_of(result, record) == total_of(old terms, record) }
+
   terms.sort_by(term => (term.field[..], Int(term.measure)))
   var merged = List<Term>()
-  for term in take terms {
+  spec sorted = terms
+  for at, term in take terms {
+    invariant every record: Record { total_of(merged, record) == total_of(sorted[..at], record) }
+
     if edit merged.last() is some(last) and last.is_like(term) {
       last.times = last.times.add(term.times)
     } else {
@@ -52,24 +66,60 @@ fn collected(take terms: List<Term>) -> List<Term> {
   merged
 }
 
+pub fn is_negative(n: big.Integer) -> Bool {
+  claim result == (n.value() < 0)
+
+  n.compare(big.Integer.from_int(0)) < 0
+}
+
 pub fn Term.is_like(self, other: Term) -> Bool {
   @measure == other.measure and @field == other.field
 }
 
 pub fn Sum.plus(take self, n: big.Integer) -> Sum {
+  claim every record: Record {
+    result.value_in(record) == (old self).value_in(record) + n.value()
+  }
+
   Sum { terms: take @terms, constant: @constant.add(n) }
 }
 
 pub fn Sum.scaled(self, factor: big.Integer) -> Sum {
-  Sum {
-    terms: @terms.map(term => Term { ..term, times: term.times.mul(factor) }),
-    constant: @constant.mul(factor),
+  claim every record: Record {
+    result.value_in(record) == @value_in(record) * factor.value()
   }
+
+  var terms = List<Term>()
+  for at, term in @terms {
+    invariant every record: Record {
+      total_of(terms, record) == total_of(@terms[..at], record) * factor.value()
+    }
+
+    terms.push(term.scaled(factor))
+  }
+
+  Sum { terms, constant: @constant.mul(factor) }
 }
 
-pub fn Sum.negated(self) -> Sum { @scaled(big.Integer.from_int(-1)) }
+fn Term.scaled(self, factor: big.Integer) -> Term {
+  claim every record: Record {
+    result.value_in(record) == @value_in(record) * factor.value()
+  }
+
+  Term { ..self, times: @times.mul(factor) }
+}
+
+pub fn Sum.negated(self) -> Sum {
+  claim every record: Record { result.value_in(record) == -@value_in(record) }
+
+  @scaled(big.Integer.from_int(-1))
+}
 
 pub fn Sum.has_opposite_terms(self, other: Sum) -> Bool {
+  claim every record: Record {
+    if result { total_of(@terms, record) == -total_of(other.terms, record) }
+  }
+
   if @terms.size != other.terms.size { return false }
   for at, term in @terms {
     twin = other.terms[at]
@@ -81,6 +131,8 @@ pub fn Sum.has_opposite_terms(self, other: Sum) -> Bool {
 }
 
 pub fn Sum.total(self, record: Record) -> big.Integer {
+  claim result.value() == @value_in(record)
+
   var total = @constant
   for term in @terms {
     total = total.add(term.times.mul(term.measure.of_field(record, term.field)))
@@ -90,9 +142,13 @@ pub fn Sum.total(self, record: Record) -> big.Integer {
 }
 
 pub spec fn Sum.value_in(self, record: Record) -> Int {
-  @terms.sum(term => term.value_in(record)) + @constant.value()
+  total_of(@terms, record) + @constant.value()
 }
 
 pub spec fn Term.value_in(self, record: Record) -> Int {
   @times.value() * measure_in(@measure, record, @field)
+}
+
+pub spec fn total_of(terms: [Term], record: Record) -> Int {
+  terms.sum(term => term.value_in(record))
 }

@@ -1,14 +1,17 @@
 // Turns a condition into a guard that passes on the same records.
 
 import big
-import ./constraint { Amount, Condition, Relation }
+import ./constraint { Amount, Condition, Relation, amount_in, are_related, is_defined, meets }
+import ./value { Record }
 import ./guard { Guard, Test, all_of, any_of, is_so, is_zero, not_negative }
 import ./sum { Sum }
 
 pub fn translate(condition: Condition) -> Guard {
+  claim every record: Record { result.holds_in(record) == meets(record, condition) }
+
   match condition {
-    :all(parts) => all_of(parts.map(part => translate(part)))
-    :any(parts) => any_of(parts.map(part => translate(part)))
+    :all(parts) => all_of(translate_each(parts))
+    :any(parts) => any_of(translate_each(parts))
     :negate(inner) => translate(inner).negated()
     :implies(premise, conclusion) => any_of([translate(premise).negated(), translate(conclusion)])
     :present(field) => is_so(field, :present)
@@ -26,11 +29,22 @@ pub fn translate(condition: Condition) -> Guard {
   }
 }
 
+fn translate_each(conditions: [Condition]) -> List<Guard> {
+  claim result.size == conditions.size
+  claim every record: Record {
+    every at, condition in conditions { result[at].holds_in(record) == meets(record, condition) }
+  }
+
+  conditions.map(condition => translate(condition))
+}
+
 fn is_list_with(field: Str, take test: Test) -> Guard {
   :all([is_so(field, :kind(:list)), is_so(field, test)])
 }
 
 fn kinds_in(amount: Amount) -> Guard {
+  claim every record: Record { result.holds_in(record) == is_defined(amount, record) }
+
   match amount {
     :constant(_) => Guard.constant(true)
     :number(field) => is_so(field, :kind(:number))
@@ -42,6 +56,8 @@ fn kinds_in(amount: Amount) -> Guard {
 }
 
 fn sum_of(amount: Amount) -> Sum {
+  claim every record: Record { result.value_in(record) == amount_in(amount, record) }
+
   match amount {
     :constant(n) => Sum.of_int(n)
     :number(field) => Sum.of_field(:number, field)
@@ -53,6 +69,10 @@ fn sum_of(amount: Amount) -> Sum {
 }
 
 fn relates_to_zero(sum: Sum, relation: Relation) -> Guard {
+  claim every record: Record {
+    result.holds_in(record) == are_related(sum.value_in(record), relation, 0)
+  }
+
   match relation {
     :less => not_negative(sum).negated()
     :at_most => not_negative(sum.negated())
