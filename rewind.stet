@@ -3,14 +3,20 @@
 import big
 import ./guard { Check, Guard, Test, all_of, any_of, is_not_so, is_so, is_zero, not_negative }
 import ./sum { Sum, Term }
-import ./update { Change, Update }
-import ./value { Measure, Value }
+import ./update { Change, Update, items_in }
+import ./value { Measure, Record, Value, has_same_text, measure_in }
 
 // The result passes on a record that the update fits exactly when `guard` passes after the update.
 pub fn rewind(guard: Guard, update: Update) -> Guard {
+  claim every before: Record {
+    every after: Record {
+      if update.turns(before, after) { result.holds_in(before) == guard.holds_in(after) }
+    }
+  }
+
   match guard {
-    :all(parts) => all_of(parts.map(part => rewind(part, update)))
-    :any(parts) => any_of(parts.map(part => rewind(part, update)))
+    :all(parts) => all_of(rewind_each(parts, update))
+    :any(parts) => any_of(rewind_each(parts, update))
     :check(:field(field, test, wanted)) => as_wanted(rewind_test(field, test, update), wanted)
     :check(:same_text(first, second, wanted)) =>
       as_wanted(rewind_same_text(first, second, update), wanted)
@@ -18,8 +24,23 @@ pub fn rewind(guard: Guard, update: Update) -> Guard {
   }
 }
 
+fn rewind_each(guards: [Guard], update: Update) -> List<Guard> {
+  claim result.size == guards.size
+  claim every before: Record {
+    every after: Record {
+      if update.turns(before, after) {
+        every at, guard in guards { result[at].holds_in(before) == guard.holds_in(after) }
+      }
+    }
+  }
+
+  guards.map(guard => rewind(guard, update))
+}
+
 // Passes on the records that a change to this field fits.
 pub fn fits_guard(field: Str, change: Change) -> Guard {
+  claim every record: Record { result.holds_in(record) == change.fits(record, field) }
+
   match change {
     :set(_) | :clear => Guard.constant(true)
     :increment(_) => :any([is_not_so(field, :present), is_so(field, :kind(:number))])
@@ -32,6 +53,12 @@ fn as_wanted(take guard: Guard, wanted: Bool) -> Guard {
 }
 
 fn rewind_test(field: Str, test: Test, update: Update) -> Guard {
+  claim every before: Record {
+    every after: Record {
+      if update.turns(before, after) { result.holds_in(before) == test.holds_in(after, field) }
+    }
+  }
+
   change = update.changes.get(field) else return is_so(field, test)
   match change {
     :set(value) => Guard.constant(test.accepts(value))
@@ -42,7 +69,19 @@ fn rewind_test(field: Str, test: Test, update: Update) -> Guard {
 }
 
 fn before_increment(field: Str, test: Test, step: Int) -> Guard {
+  claim every before: Record {
+    every after: Record {
+      if Change.increment(step).turns(field, before, after) {
+        result.holds_in(before) == test.holds_in(after, field)
+      }
+    }
+  }
+
   if test is :equals(:number(target)) {
+    prove every n: big.Integer { (n == target) == (n.value() == target.value()) } by {
+      n.equals_by_value(target)
+    }
+
     return is_zero(Sum.of_field(:number, field).plus(target.neg().add_int(step)))
   }
 
@@ -51,6 +90,14 @@ fn before_increment(field: Str, test: Test, step: Int) -> Guard {
 }
 
 fn before_append(field: Str, test: Test, added: [Value]) -> Guard {
+  claim every before: Record {
+    every after: Record {
+      if after.get(field) is some(:list(items)) and items == items_in(before, field) + added {
+        result.holds_in(before) == test.holds_in(after, field)
+      }
+    }
+  }
+
   added_pass = Guard.constant(test.accepts(:list(added)))
   match test {
     :present | :kind(_) => added_pass
@@ -66,6 +113,10 @@ fn before_append(field: Str, test: Test, added: [Value]) -> Guard {
 }
 
 fn becomes_list(field: Str, target: [Value], added: [Value]) -> Guard {
+  claim every before: Record {
+    result.holds_in(before) == (items_in(before, field) + added == target)
+  }
+
   kept = target.size - added.size
   if kept < 0 or target[kept..] != added { return Guard.constant(false) }
 
@@ -78,6 +129,14 @@ fn becomes_list(field: Str, target: [Value], added: [Value]) -> Guard {
 }
 
 fn rewind_same_text(first: Str, second: Str, update: Update) -> Guard {
+  claim every before: Record {
+    every after: Record {
+      if update.turns(before, after) {
+        result.holds_in(before) == has_same_text(after, first, second)
+      }
+    }
+  }
+
   if update.changes.get(first) is some(change) { return matches_change(second, change, update) }
   if update.changes.get(second) is some(change) { return matches_change(first, change, update) }
   :check(:same_text(first, second, true))
@@ -90,11 +149,25 @@ fn matches_change(field: Str, change: Change, update: Update) -> Guard {
 }
 
 fn rewind_sum(sum: Sum, update: Update) -> Sum {
+  claim every before: Record {
+    every after: Record {
+      if update.turns(before, after) { result.value_in(before) == sum.value_in(after) }
+    }
+  }
+
   parts = sum.terms.map(term => rewind_measure(term.measure, term.field, update).scaled(term.times))
   Sum.of_all(parts).plus(sum.constant)
 }
 
 fn rewind_measure(measure: Measure, field: Str, update: Update) -> Sum {
+  claim every before: Record {
+    every after: Record {
+      if update.turns(before, after) {
+        result.value_in(before) == measure_in(measure, after, field)
+      }
+    }
+  }
+
   stored = Sum.of_field(measure, field)
   change = update.changes.get(field) else return stored
   match (change, measure) {
