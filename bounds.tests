@@ -1,5 +1,5 @@
 import random
-import ./value { Record, Value }
+import ./value { Value }
 
 // The bound that a * x + b * y + c * z + constant isn't negative.
 fn bound(a: Int, b: Int, c: Int, constant: Int) -> Sum {

@@ -4,10 +4,17 @@
 import big
 import ./guard { Check, Guard, Test, all_of, any_of, is_not_so, is_so, is_zero, not_negative }
 import ./sum { Sum }
-import ./value { Measure, Value }
+import ./value { Measure, Record, Value, has_kind, has_same_text, measure_in }
 
 // The outcome of a test on a field, if it's settled by the outcome of a known one on that field.
 pub fn outcome(test: Test, known: Test, known_outcome: Bool) -> Bool? {
+  claim if result is some(found) {
+    (if known.accepts_absence() == known_outcome { test.accepts_absence() == found })
+      and every value: Value {
+        if known.holds_of(value) == known_outcome { test.holds_of(value) == found }
+      }
+  }
+
   if test == known { return known_outcome }
   match (known, known_outcome, test) {
     (:present, false, _) => test.accepts_absence()
@@ -23,6 +30,10 @@ pub fn outcome(test: Test, known: Test, known_outcome: Bool) -> Bool? {
 
 // A guard that passes wherever the check does.
 pub fn consequence(check: Check) -> Guard {
+  claim every record: Record {
+    if check.holds_in(record) { result.holds_in(record) }
+  }
+
   match check {
     :field(field, :equals(value), true) => measures_as(field, value)
     :field(field, :equals(value), false) =>
@@ -48,6 +59,10 @@ pub fn consequence(check: Check) -> Guard {
 }
 
 fn measures_as(field: Str, value: Value) -> Guard {
+  claim every record: Record {
+    if record.get(field) == value { result.holds_in(record) }
+  }
+
   measure =
     Measure.all.first_where(each => each.kind == value.kind()) else return Guard.constant(true)
   is_zero(Sum.of_field(measure, field).plus(measure.of(value).neg()))
@@ -55,14 +70,26 @@ fn measures_as(field: Str, value: Value) -> Guard {
 
 // What's known of a field that has this value's kind, but isn't this value.
 fn differs_within_kind(field: Str, value: Value) -> Guard {
+  claim every record: Record {
+    if has_kind(record, field, value.kind()) and record.get(field) != value {
+      result.holds_in(record)
+    }
+  }
+
   match value {
     :null => Guard.constant(false)
     :bool(truth) => is_so(field, :equals(:bool(not truth)))
-    :number(n) => is_zero(Sum.of_field(:number, field).plus(n.neg())).negated()
-    :text(text) => if text.is_empty() {
-      is_at_least(:text_length, field, 1)
-    } else {
-      Guard.constant(true)
+    :number(n) => {
+      prove every other: big.Integer { (other == n) == (other.value() == n.value()) } by {
+        other.equals_by_value(n)
+      }
+
+      is_zero(Sum.of_field(:number, field).plus(n.neg())).negated()
+    }
+    :text(text) => {
+      prove every other: Text { other.size == 0 or other.char_count() >= 1 }
+
+      if text.is_empty() { is_at_least(:text_length, field, 1) } else { Guard.constant(true) }
     }
     :list(items) => if items.is_empty() {
       is_at_least(:list_length, field, 1)
@@ -74,6 +101,8 @@ fn differs_within_kind(field: Str, value: Value) -> Guard {
 
 // What's true of a measure in every record.
 fn range_of(measure: Measure, field: Str) -> Guard {
+  claim every record: Record { result.holds_in(record) }
+
   kind_or_zero = any_of([is_so(field, :kind(measure.kind)), is_zero(Sum.of_field(measure, field))])
   if measure == :number {
     kind_or_zero
@@ -83,11 +112,21 @@ fn range_of(measure: Measure, field: Str) -> Guard {
 }
 
 fn is_at_least(measure: Measure, field: Str, least: u8) -> Guard {
+  claim every record: Record {
+    result.holds_in(record) == (measure_in(measure, record, field) >= least)
+  }
+
   not_negative(Sum.of_field(measure, field).plus(big.Integer.from_int(-Int(least))))
 }
 
 // A guard that passes wherever both checks do. To get all that's known, try them in both orders.
 pub fn joint_consequence(known: Check, other: Check) -> Guard? {
+  claim every record: Record {
+    if result is some(guard) and known.holds_in(record) and other.holds_in(record) {
+      guard.holds_in(record)
+    }
+  }
+
   match (known, other) {
     (:field(field, known_test, known_outcome), :field(other_field, test, wanted))
       if field == other_field and outcome(test, known_test, known_outcome) == (not wanted) =>
@@ -102,6 +141,10 @@ pub fn joint_consequence(known: Check, other: Check) -> Guard? {
 
 // The same check, made of another field that's known to hold the same value.
 fn moved(check: Check, from: Str, to: Str) -> Check {
+  claim every record: Record {
+    if has_same_text(record, from, to) { result.holds_in(record) == check.holds_in(record) }
+  }
+
   match check {
     :field(field, test, wanted) if field == from => :field(to, test, wanted)
     :same_text(first, second, wanted) if first == from => :same_text(to, second, wanted)

@@ -1,11 +1,11 @@
 // A set of checks that are supposed to pass.
 
-import ./bounds { eliminate }
+import ./bounds { are_met, eliminate }
 import ./consequences { consequence, joint_consequence, outcome }
 import ./effort { Effort }
 import ./guard { Check, Guard, all_of, any_of }
-import ./sum { Sum }
-import ./value { Kind }
+import ./sum { Sum, is_negative }
+import ./value { Kind, Record }
 
 pub type Facts {
   // The checks that aren't sums, under each field that they look at.
@@ -16,13 +16,21 @@ pub type Facts {
   pub readonly weight: Size,
 }
 
-pub fn Facts.new() -> Facts { Facts { by_field: Map(), bounds: [], weight: 0 } }
+pub fn Facts.new() -> Facts {
+  claim every record: Record { result.holds_in(record) }
+
+  Facts { by_field: Map(), bounds: [], weight: 0 }
+}
 
 // Replaces each check that the facts settle with its answer.
 pub fn Facts.simplify(self, guard: Guard, edit effort: Effort) -> Guard {
+  claim every record: Record {
+    if @holds_in(record) { result.holds_in(record) == guard.holds_in(record) }
+  }
+
   match guard {
-    :all(parts) => all_of(parts.map(part => @simplify(part, edit effort)))
-    :any(parts) => any_of(parts.map(part => @simplify(part, edit effort)))
+    :all(parts) => all_of(@simplify_each(parts, edit effort))
+    :any(parts) => any_of(@simplify_each(parts, edit effort))
     :check(check) => if @answer(check, edit effort) is some(passes) {
       Guard.constant(passes)
     } else {
@@ -31,8 +39,35 @@ pub fn Facts.simplify(self, guard: Guard, edit effort: Effort) -> Guard {
   }
 }
 
+fn Facts.simplify_each(self, guards: [Guard], edit effort: Effort) -> List<Guard> {
+  claim result.size == guards.size
+  claim every record: Record {
+    if @holds_in(record) {
+      every at, guard in guards { result[at].holds_in(record) == guard.holds_in(record) }
+    }
+  }
+
+  var simpler = List<Guard>()
+  for done, guard in guards {
+    invariant simpler.size == done
+    invariant every record: Record {
+      if @holds_in(record) {
+        every at in 0..done { simpler[at].holds_in(record) == guards[at].holds_in(record) }
+      }
+    }
+
+    simpler.push(@simplify(guard, edit effort))
+  }
+
+  simpler
+}
+
 // Whether the check passes, if one fact is enough to tell.
 pub fn Facts.answer(self, check: Check, edit effort: Effort) -> Bool? {
+  claim every record: Record {
+    if result is some(passes) and @holds_in(record) { check.holds_in(record) == passes }
+  }
+
   effort.spend(check.weight())
   if effort.is_spent() { return none }
   match check {
@@ -47,7 +82,7 @@ pub fn Facts.answer(self, check: Check, edit effort: Effort) -> Bool? {
       effort.spend(@bounds.size)
       for bound in @bounds {
         if bound.terms == sum.terms and bound.constant.compare(sum.constant) <= 0 { return true }
-        if bound.has_opposite_terms(sum) and bound.constant.add(sum.constant).negative {
+        if bound.has_opposite_terms(sum) and is_negative(bound.constant.add(sum.constant)) {
           return false
         }
       }
@@ -58,6 +93,10 @@ pub fn Facts.answer(self, check: Check, edit effort: Effort) -> Bool? {
 }
 
 fn answer_from(fact: Check, check: Check) -> Bool? {
+  claim every record: Record {
+    if result is some(passes) and fact.holds_in(record) { check.holds_in(record) == passes }
+  }
+
   match (fact, check) {
     (:field(known_field, known, known_outcome), :field(field, test, wanted))
       if known_field == field => (try outcome(test, known, known_outcome)) == wanted
@@ -69,6 +108,12 @@ fn answer_from(fact: Check, check: Check) -> Bool? {
 
 // Adds a fact, and returns what else then has to pass.
 pub fn Facts.add(edit self, check: Check, edit effort: Effort) -> Guard {
+  claim every record: Record {
+    if (old self).holds_in(record) and check.holds_in(record) {
+      @holds_in(record) and result.holds_in(record)
+    }
+  }
+
   @weight += check.weight()
   var follows: List<Guard> = [consequence(check)]
   match check {
@@ -84,10 +129,22 @@ pub fn Facts.add(edit self, check: Check, edit effort: Effort) -> Guard {
 }
 
 fn Facts.add_under(edit self, field: Str, check: Check, edit effort: Effort) -> Guard {
+  claim every record: Record {
+    if (old self).holds_in(record) and check.holds_in(record) {
+      @holds_in(record) and result.holds_in(record)
+    }
+  }
+
   edit known = @by_field.get_or_insert(field, [])
   effort.spend(known.size)
   var follows = List<Guard>()
   for fact in known {
+    invariant every record: Record {
+      if (old self).holds_in(record) and check.holds_in(record) {
+        every guard in follows { guard.holds_in(record) }
+      }
+    }
+
     if joint_consequence(fact, check) is some(guard) { follows.push(guard) }
     if joint_consequence(check, fact) is some(guard) { follows.push(guard) }
   }
@@ -97,6 +154,12 @@ fn Facts.add_under(edit self, field: Str, check: Check, edit effort: Effort) -> 
 }
 
 fn leaves_no_kind(known: [Check], field: Str) -> Bool {
+  claim every record: Record {
+    if result {
+      any check in known { not check.holds_in(record) }
+    }
+  }
+
   known.size > Kind.all.size
     and known.has(:field(field, :present, true))
     and Kind.all.all(kind => known.has(:field(field, :kind(kind), false)))
@@ -108,4 +171,10 @@ pub fn Facts.about(self, fields: Set<Text>, edit effort: Effort) -> List<Check> 
   for bound in eliminate(@bounds, fields, edit effort) { checks.add(:not_negative(bound)) }
   for _, known in @by_field { checks.extend(known) }
   checks.keys().filter(check => Guard.check(check).fields().all(field => fields.has(field)))
+}
+
+pub spec fn Facts.holds_in(self, record: Record) -> Bool {
+  are_met(@bounds, record) and every _, checks in @by_field {
+    every check in checks { check.holds_in(record) }
+  }
 }

@@ -1,6 +1,5 @@
 import random
 import ./translate { translate }
-import ./value { Record }
 import ./worlds { some_condition, some_record }
 
 // A check that passes on the record.

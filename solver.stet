@@ -4,6 +4,7 @@ import ./bounds { are_in_conflict }
 import ./effort { Effort }
 import ./facts { Facts }
 import ./guard { Check, Guard, all_of }
+import ./value { Record }
 
 // The records on which some facts and a guard all pass.
 pub type Case { pub readonly facts: Facts, rest: Guard }
@@ -23,19 +24,35 @@ pub type Solver {
 pub fn Solver.new(steps: Size) -> Solver { Solver { effort: Effort(steps), dead_ends: Map() } }
 
 pub fn Solver.case_of(edit self, take guard: Guard) -> Case {
+  claim every record: Record {
+    if (old guard).holds_in(record) { result.holds_in(record) }
+  }
+
   @narrowed(Case { facts: Facts(), rest: Guard.constant(true) }, guard)
 }
 
 pub fn Solver.rules_out(edit self, case: Case, take guard: Guard) -> Bool {
+  claim every record: Record {
+    if result and case.holds_in(record) { not (old guard).holds_in(record) }
+  }
+
   @search(case, guard) is :impossible
 }
 
 // Looks for a record in the case on which the guard passes.
 pub fn Solver.search(edit self, case: Case, take guard: Guard) -> Finding {
+  claim every record: Record {
+    if result is :impossible and case.holds_in(record) { not (old guard).holds_in(record) }
+  }
+
   if @effort.is_spent() { return :gave_up }
   @effort.spend(case.facts.weight)
   var left = @narrowed(case, guard)
   loop {
+    invariant every record: Record {
+      if case.holds_in(record) and (old guard).holds_in(record) { left.holds_in(record) }
+    }
+
     if left.rest.is_never() { return :impossible }
     if @effort.is_spent() { return :gave_up }
     check = @best_check(left.rest) else return :possible(left.facts)
@@ -50,9 +67,19 @@ pub fn Solver.search(edit self, case: Case, take guard: Guard) -> Finding {
 
 // Adds a guard to a case, and turns each check that then has to pass into a fact.
 fn Solver.narrowed(edit self, take case: Case, take guard: Guard) -> Case {
+  claim every record: Record {
+    if (old case).holds_in(record) and (old guard).holds_in(record) { result.holds_in(record) }
+  }
+
   var facts = take case.facts, rest = all_of([guard, take case.rest])
   old_bounds = facts.bounds.size
   loop {
+    invariant every record: Record {
+      if (old case).holds_in(record) and (old guard).holds_in(record) {
+        facts.holds_in(record) and rest.holds_in(record)
+      }
+    }
+
     rest = facts.simplify(rest, edit @effort)
     if @effort.is_spent() or not has_bare_check(rest) { break }
     rest = absorb(edit facts, rest, edit @effort)
@@ -74,12 +101,27 @@ fn has_bare_check(guard: Guard) -> Bool {
 
 // Adds the checks that the guard insists on to the facts, and returns what else has to pass.
 fn absorb(edit facts: Facts, take guard: Guard, edit effort: Effort) -> Guard {
+  claim every record: Record {
+    if (old facts).holds_in(record) and (old guard).holds_in(record) {
+      facts.holds_in(record) and result.holds_in(record)
+    }
+  }
+
   match take guard {
     :all(parts) => {
       var left = List<Guard>()
 
-      // allow(may-not-terminate): it walks down the guard.
-      for part in take parts { left.push(absorb(edit facts, part, edit effort)) }
+      for part in take parts {
+        invariant every record: Record {
+          if (old facts).holds_in(record) and (old guard).holds_in(record) {
+            facts.holds_in(record) and every each in left { each.holds_in(record) }
+          }
+        }
+
+        // allow(may-not-terminate): it walks down the guard.
+        left.push(absorb(edit facts, part, edit effort))
+      }
+
       all_of(left)
     }
     :any(parts) => :any(parts)
@@ -101,4 +143,8 @@ fn first_check(guard: Guard) -> Check? {
     :all(parts) | :any(parts) => first_check(try parts.first())
     :check(check) => check
   }
+}
+
+pub spec fn Case.holds_in(self, record: Record) -> Bool {
+  @facts.holds_in(record) and @rest.holds_in(record)
 }
