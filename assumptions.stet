@@ -1,6 +1,7 @@
 // What may be assumed of a valid record, and which of that bears on a guard.
 
-import ./guard { Guard, all_of }
+import ./guard { Guard, all_hold, all_of }
+import ./value { Record }
 
 pub type Assumptions {
   clauses: List<Guard>,
@@ -16,8 +17,21 @@ pub type Assumptions {
 pub data Cluster { goal: Guard, known: Guard }
 
 pub fn Assumptions.new(guards: [Guard]) -> Assumptions {
+  claim every record: Record {
+    if all_hold(guards, record) { result.hold_in(record) }
+  }
+
   var distinct = Set<Guard>()
-  for guard in guards { distinct.extend(guard.clauses()) }
+  for guard in guards {
+    invariant every record: Record {
+      if all_hold(guards, record) {
+        every clause in distinct { clause.holds_in(record) }
+      }
+    }
+
+    distinct.extend(guard.clauses())
+  }
+
   clauses = distinct.keys()
   field_counts: List<Size> = clauses.map(clause => clause.fields().size)
   var users = users_of(clauses)
@@ -31,9 +45,31 @@ pub fn Assumptions.include(self, guard: Guard) -> Bool {
 
 // For each field, the positions of the guards that look at it.
 pub fn users_of(guards: [Guard]) -> Map<Text, List<Size>> {
+  claim every field: Text {
+    every at: Size {
+      positions_under(result, field).has(at) == (at < guards.size and guards[at].mentions(field))
+    }
+  }
+
   var users = Map<Text, List<Size>>()
   for at, guard in guards {
-    for field in guard.fields() { users.get_or_insert(field, []).push(at) }
+    invariant every field: Text {
+      every i: Size {
+        positions_under(users, field).has(i) == (i < at and guards[i].mentions(field))
+      }
+    }
+
+    fields = guard.fields()
+    for done, name in fields {
+      invariant every field: Text {
+        every i: Size {
+          positions_under(users, field).has(i)
+            == ((i < at and guards[i].mentions(field)) or (i == at and fields[..done].has(field)))
+        }
+      }
+
+      users.get_or_insert(name, []).push(at)
+    }
   }
 
   users
@@ -41,48 +77,107 @@ pub fn users_of(guards: [Guard]) -> Map<Text, List<Size>> {
 
 // What's assumed of each of the fields by itself, up to a number of clauses for each.
 pub fn Assumptions.about_each(self, fields: [Text], max_clauses: Size) -> Guard {
+  claim every record: Record {
+    if @hold_in(record) { result.holds_in(record) }
+  }
+
   var chosen = List<Size>()
   for field in fields {
     positions = @users.get(field) else continue
     chosen.extend(positions.first_items(max_clauses).filter(at => @field_counts[at] == 1))
   }
 
-  @all_at(chosen)
+  all_at(@clauses, chosen)
 }
 
 // Splits some goals into clusters that can be worked on separately. Two goals are in one cluster if
 // they share a field, or if its assumptions, which are the nearest ones, link their fields.
 pub fn Assumptions.clusters(self, goals: [Guard], max_clauses: Size) -> List<Cluster> {
-  goal_users = users_of(goals)
-  var clusters = List<Cluster>(), is_placed = List.filled(goals.size, false)
-  for seed, goal in goals {
-    if is_placed[seed] { continue }
-    is_placed[seed] = true
-    var members: List<Guard> = [goal], chosen = Set<Size>()
-    var waiting = Deque<Text>(), seen = Set<Text>()
-    enqueue(goal, edit waiting, edit seen)
-    while waiting.pop_front() is some(field) {
-      for at in positions_under(goal_users, field) {
-        if is_placed[at] { continue }
-        is_placed[at] = true
-        members.push(goals[at])
-        enqueue(goals[at], edit waiting, edit seen)
-      }
+  claim every record: Record {
+    all_hold(goals, record) == every cluster in result { cluster.goal.holds_in(record) }
+  }
 
-      for at in positions_under(@users, field) {
-        if chosen.size >= max_clauses { break }
-        if chosen.add(at) { enqueue(@clauses[at], edit waiting, edit seen) }
+  claim every record: Record {
+    if @hold_in(record) {
+      every cluster in result { cluster.known.holds_in(record) }
+    }
+  }
+
+  goal_users = users_of(goals)
+  var clusters = List<Cluster>(), placed = Set<Size>()
+  for seed in 0..goals.size {
+    invariant every at in 0..seed { placed.has(at) }
+    invariant every at in placed { at < goals.size }
+    invariant every record: Record {
+      (every at in placed { goals[at].holds_in(record) })
+        == every cluster in clusters { cluster.goal.holds_in(record) }
+    }
+
+    invariant every record: Record {
+      if @hold_in(record) {
+        every cluster in clusters { cluster.known.holds_in(record) }
       }
     }
 
-    clusters.push(Cluster { goal: all_of(members), known: @all_at(chosen.keys()) })
+    if placed.has(seed) { continue }
+    (members, chosen) = @reach(seed, goals, goal_users, placed, max_clauses)
+    placed.extend(members)
+    clusters.push(Cluster { goal: all_at(goals, members), known: all_at(@clauses, chosen) })
   }
 
   clusters
 }
 
-fn Assumptions.all_at(self, positions: [Size]) -> Guard {
-  all_of(positions.map(at => @clauses[at]))
+// Spreads out from one goal, a field at a time. Returns the positions of the goals that it meets
+// and that aren't placed yet, and of the clauses that it passes through.
+fn Assumptions.reach(
+  self,
+  seed: Size,
+  goals: [Guard],
+  goal_users: Map<Text, List<Size>>,
+  placed: Set<Size>,
+  max_clauses: Size,
+) -> (List<Size>, List<Size>) {
+  claim result.0.has(seed)
+
+  var members = Set<Size>(), chosen = Set<Size>(), waiting = Deque<Text>(), seen = Set<Text>()
+  members.add(seed)
+  enqueue(goals[seed], edit waiting, edit seen)
+  while waiting.pop_front() is some(field) {
+    invariant members.has(seed)
+
+    for at in positions_under(goal_users, field) {
+      invariant members.has(seed)
+
+      if not placed.has(at) and members.add(at) { enqueue(goals[at], edit waiting, edit seen) }
+    }
+
+    for at in positions_under(@users, field) {
+      if chosen.size >= max_clauses { break }
+      if chosen.add(at) { enqueue(@clauses[at], edit waiting, edit seen) }
+    }
+  }
+
+  (members.keys(), chosen.keys())
+}
+
+fn all_at(guards: [Guard], positions: [Size]) -> Guard {
+  claim every at in positions { at < guards.size }
+  claim every record: Record {
+    result.holds_in(record) == every at in positions { guards[at].holds_in(record) }
+  }
+
+  var parts = List<Guard>()
+  for done, at in positions {
+    invariant every each in positions[..done] { each < guards.size }
+    invariant every record: Record {
+      all_hold(parts, record) == every each in positions[..done] { guards[each].holds_in(record) }
+    }
+
+    parts.push(guards[at])
+  }
+
+  all_of(parts)
 }
 
 pub fn positions_under(users: Map<Text, List<Size>>, field: Str) -> [Size] {
@@ -94,3 +189,5 @@ fn enqueue(guard: Guard, edit waiting: Deque<Text>, edit seen: Set<Text>) {
     if seen.add(field) { waiting.push_back(field) }
   }
 }
+
+pub spec fn Assumptions.hold_in(self, record: Record) -> Bool { all_hold(@clauses, record) }

@@ -166,11 +166,13 @@ fn leaves_no_kind(known: [Check], field: Str) -> Bool {
 }
 
 // What the facts say about just these fields. Sums come first, since they tend to say the most.
-pub fn Facts.about(self, fields: Set<Text>, edit effort: Effort) -> List<Check> {
+pub fn Facts.about(self, fields: Set<Text>, edit effort: Effort) -> List<Guard> {
   var checks = Set<Check>()
   for bound in eliminate(@bounds, fields, edit effort) { checks.add(:not_negative(bound)) }
   for _, known in @by_field { checks.extend(known) }
-  checks.keys().filter(check => Guard.check(check).fields().all(field => fields.has(field)))
+  checks
+    .map(check => Guard.check(check))
+    .filter(guard => guard.fields().all(field => fields.has(field)))
 }
 
 pub spec fn Facts.holds_in(self, record: Record) -> Bool {

@@ -109,9 +109,7 @@ pub fn is_zero(sum: Sum) -> Guard {
 
 // Like :all, but it folds constants away and flattens what's nested.
 pub fn all_of(take parts: List<Guard>) -> Guard {
-  claim every record: Record {
-    result.holds_in(record) == every part in old parts { part.holds_in(record) }
-  }
+  claim every record: Record { result.holds_in(record) == all_hold(old parts, record) }
 
   var kept = List<Guard>()
   for part in take parts {
@@ -173,14 +171,26 @@ pub fn Check.weight(self) -> Size {
 
 // The fields that the guard looks at, in order of their names.
 pub fn Guard.fields(self) -> List<Text> {
+  claim every field: Text { result.has(field) == @mentions(field) }
+
   var found = Set<Text>()
   @add_fields(edit found)
   found.keys().sorted()
 }
 
 fn Guard.add_fields(self, edit found: Set<Text>) {
+  claim every field: Text {
+    found.has(field) == ((old found).has(field) or @mentions(field))
+  }
+
   match self {
-    :all(parts) | :any(parts) => for part in parts { part.add_fields(edit found) }
+    :all(parts) | :any(parts) => for at, part in parts {
+      invariant every field: Text {
+        found.has(field) == ((old found).has(field) or any_mentions(parts[..at], field))
+      }
+
+      part.add_fields(edit found)
+    }
     :check(:field(field, _, _)) => found.add(field)
     :check(:same_text(first, second, _)) => {
       found.add(first)
@@ -192,9 +202,7 @@ fn Guard.add_fields(self, edit found: Set<Text>) {
 
 // The parts that all have to pass for this guard to.
 pub fn Guard.clauses(self) -> List<Guard> {
-  claim every record: Record {
-    @holds_in(record) == every clause in result { clause.holds_in(record) }
-  }
+  claim every record: Record { @holds_in(record) == all_hold(result, record) }
 
   if self is :all(parts) { parts.flat_map(part => part.clauses()) } else { [self] }
 }
@@ -213,6 +221,10 @@ pub spec fn Guard.holds_in(self, record: Record) -> Bool {
     :any(parts) => any part in parts { part.holds_in(record) }
     :check(check) => check.holds_in(record)
   }
+}
+
+pub spec fn all_hold(guards: [Guard], record: Record) -> Bool {
+  every guard in guards { guard.holds_in(record) }
 }
 
 pub spec fn Check.holds_in(self, record: Record) -> Bool {
@@ -240,5 +252,39 @@ pub spec fn Test.holds_of(self, value: Value) -> Bool {
     :items_among(values) => if value is :list(items) {
       every item in items { values.has(item) }
     }
+  }
+}
+
+pub spec fn Guard.mentions(self, field: Str) -> Bool {
+  match self {
+    :all(parts) | :any(parts) => any part in parts { part.mentions(field) }
+    :check(:field(name, _, _)) => name == field
+    :check(:same_text(first, second, _)) => first == field or second == field
+    :check(:not_negative(sum)) => sum.mentions(field)
+  }
+}
+
+pub spec fn any_mentions(guards: [Guard], field: Str) -> Bool {
+  any guard in guards { guard.mentions(field) }
+}
+
+// A guard can't tell apart two records that agree on its fields.
+pub proof fn sees_only_its_fields(guard: Guard, one: Record, other: Record) {
+  require every field: Text {
+    if guard.mentions(field) { one.get(field) == other.get(field) }
+  }
+
+  claim guard.holds_in(one) == guard.holds_in(other)
+
+  match guard {
+    :all(parts) | :any(parts) => prove every part in parts {
+      part.holds_in(one) == part.holds_in(other)
+    } by {
+      sees_only_its_fields(part, one, other)
+    }
+    :check(:not_negative(sum)) => prove every term in sum.terms {
+      term.value_in(one) == term.value_in(other)
+    }
+    :check(_) => {}
   }
 }

@@ -1,23 +1,36 @@
 // Simplifies a goal, given what's known of a valid record. On the records where that's true, each
 // function's result passes exactly when its goal does.
 
-import ./guard { Check, Guard, all_of, not_negative }
+import ./guard { Guard, all_hold, all_of, not_negative }
 import ./solver { Case, Solver }
 import ./sum { Sum, Term }
+import ./value { Record }
 
 // Settles the goal if it can, and otherwise drops the parts that make no difference.
 pub fn pruned(goal: Guard, known: Guard, steps: Size) -> Guard {
+  claim every record: Record {
+    if known.holds_in(record) { result.holds_in(record) == goal.holds_in(record) }
+  }
+
   var solver = Solver(steps)
   valid = solver.case_of(known)
   prune(goal, valid, edit solver)
 }
 
 fn prune(goal: Guard, valid: Case, edit solver: Solver) -> Guard {
+  claim every record: Record {
+    if valid.holds_in(record) { result.holds_in(record) == goal.holds_in(record) }
+  }
+
   simpler = valid.facts.simplify(goal, edit solver.effort)
   if solver.rules_out(valid, simpler.negated()) { return Guard.constant(true) }
   if solver.rules_out(valid, simpler) { return Guard.constant(false) }
   var clauses = simpler.clauses(), at: Size = 0
   while at < clauses.size and clauses.size > 1 and not solver.effort.is_spent() {
+    invariant every record: Record {
+      if valid.holds_in(record) { all_hold(clauses, record) == goal.holds_in(record) }
+    }
+
     var only_this_fails = clauses
     only_this_fails[at] = clauses[at].negated()
     if solver.rules_out(valid, all_of(only_this_fails)) { _ = clauses.remove(at) } else { at += 1 }
@@ -28,6 +41,10 @@ fn prune(goal: Guard, valid: Case, edit solver: Solver) -> Guard {
 
 // Rewrites the goal to look at as few fields as it can, chosen from its own and the spare ones.
 pub fn with_fewest_fields(goal: Guard, known: Guard, spare: [Text], steps: Size) -> Guard {
+  claim every record: Record {
+    if known.holds_in(record) { result.holds_in(record) == goal.holds_in(record) }
+  }
+
   var solver = Solver(steps)
   valid = solver.case_of(known)
   simpler = prune(goal, valid, edit solver)
@@ -36,6 +53,10 @@ pub fn with_fewest_fields(goal: Guard, known: Guard, spare: [Text], steps: Size)
   // Dropping one field at a time is quick, and keeps its gains if the effort then runs out.
   var best = simpler
   for field in simpler.fields() {
+    invariant every record: Record {
+      if known.holds_in(record) { best.holds_in(record) == goal.holds_in(record) }
+    }
+
     fields = best.fields()
     if fields.size <= 1 or solver.effort.is_spent() { return best }
     if fields.has(field)
@@ -55,6 +76,12 @@ type Task { goal: Guard, known: Guard, valid: Case }
 
 // Tries the smallest sets of fields first. Each has the fields that no others can stand in for.
 fn Task.over_fewer_than(self, count: Size, choices: [Text], edit solver: Solver) -> Guard? {
+  claim every record: Record {
+    if result is some(guard) and @valid.holds_in(record) {
+      guard.holds_in(record) == @goal.holds_in(record)
+    }
+  }
+
   own = Set.of(@goal.fields())
   var needed = List<Text>(), optional = List<Text>()
   for field in choices {
@@ -106,10 +133,20 @@ fn Task.is_settled_by(self, fields: [Text], edit solver: Solver) -> Bool {
 // Rewrites the goal over just these fields. Each pass finds a valid record that the goal refuses
 // and the clauses so far don't, and adds a clause that refuses all the records like it.
 fn Task.over(self, fields: [Text], edit solver: Solver) -> Guard? {
+  claim every record: Record {
+    if result is some(guard) and @valid.holds_in(record) {
+      guard.holds_in(record) == @goal.holds_in(record)
+    }
+  }
+
   if not @is_settled_by(fields, edit solver) { return none }
   kept = Set.of(fields)
   var clauses = List<Guard>()
   loop {
+    invariant every record: Record {
+      if @valid.holds_in(record) and @goal.holds_in(record) { all_hold(clauses, record) }
+    }
+
     match solver.search(@valid, all_of([@goal.negated(), all_of(clauses)])) {
       :impossible => return prune(all_of(clauses), @valid, edit solver)
       :gave_up => return none
@@ -123,19 +160,36 @@ fn Task.over(self, fields: [Text], edit solver: Solver) -> Guard? {
 
 // Returns a clause that the goal implies, which says that some of these checks don't all pass. It
 // has as few of them as it can, so that it refuses more.
-fn Task.clause_against(self, take checks: List<Check>, edit solver: Solver) -> Guard? {
-  if not @is_refused_under(checks, edit solver) { return none }
-  for at in reverse 0..checks.size {
-    if solver.effort.is_spent() { break }
-    check = checks.remove(at)
-    if not @is_refused_under(checks, edit solver) { checks.insert(at, check) }
+fn Task.clause_against(self, take checks: List<Guard>, edit solver: Solver) -> Guard? {
+  claim every record: Record {
+    if result is some(clause) and @valid.holds_in(record) and @goal.holds_in(record) {
+      clause.holds_in(record)
+    }
   }
 
-  all_of(checks.map(check => :check(check))).negated()
+  if not @is_refused_under(checks, edit solver) { return none }
+  for at in reverse 0..checks.size {
+    invariant every record: Record {
+      if @valid.holds_in(record) and @goal.holds_in(record) { not all_hold(checks, record) }
+    }
+
+    if solver.effort.is_spent() { break }
+    var fewer = checks
+    _ = fewer.remove(at)
+    if @is_refused_under(fewer, edit solver) { checks = fewer }
+  }
+
+  all_of(checks).negated()
 }
 
-fn Task.is_refused_under(self, checks: [Check], edit solver: Solver) -> Bool {
-  solver.rules_out(@valid, all_of([all_of(checks.map(check => :check(check))), @goal]))
+fn Task.is_refused_under(self, checks: [Guard], edit solver: Solver) -> Bool {
+  claim every record: Record {
+    if result and @valid.holds_in(record) and @goal.holds_in(record) {
+      not all_hold(checks, record)
+    }
+  }
+
+  solver.rules_out(@valid, all_of([all_of(checks), @goal]))
 }
 
 // Gives one of two records its own copy of each field that they don't share. Every name gets a

@@ -152,3 +152,7 @@ pub spec fn Term.value_in(self, record: Record) -> Int {
 pub spec fn total_of(terms: [Term], record: Record) -> Int {
   terms.sum(term => term.value_in(record))
 }
+
+pub spec fn Sum.mentions(self, field: Str) -> Bool {
+  any term in @terms { term.field == field }
+}
