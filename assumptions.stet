@@ -45,11 +45,7 @@ pub fn Assumptions.include(self, guard: Guard) -> Bool {
 
 // For each field, the positions of the guards that look at it.
 pub fn users_of(guards: [Guard]) -> Map<Text, List<Size>> {
-  claim every field: Text {
-    every at: Size {
-      positions_under(result, field).has(at) == (at < guards.size and guards[at].mentions(field))
-    }
-  }
+  claim is_index(result, guards)
 
   var users = Map<Text, List<Size>>()
   for at, guard in guards {
@@ -191,3 +187,11 @@ fn enqueue(guard: Guard, edit waiting: Deque<Text>, edit seen: Set<Text>) {
 }
 
 pub spec fn Assumptions.hold_in(self, record: Record) -> Bool { all_hold(@clauses, record) }
+
+pub spec fn is_index(users: Map<Text, List<Size>>, guards: [Guard]) -> Bool {
+  every field: Text {
+    every at: Size {
+      positions_under(users, field).has(at) == (at < guards.size and guards[at].mentions(field))
+    }
+  }
+}

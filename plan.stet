@@ -1,6 +1,6 @@
 // What's left to do about an update, once all that can be settled without a read has been.
 
-import ./guard { Guard }
+import ./guard { Guard, all_of, sees_only_its_fields }
 import ./value { Record }
 
 // :broken names a constraint. :wrong_kind names a field that an increment or an append doesn't fit.
@@ -24,11 +24,39 @@ pub type Plan {
   pub readonly guard: Guard,
   risks: List<Risk>,
 }
+  // An answer that asks for no read is the guard's answer on every record. Otherwise it asks for
+  // just the guard's fields.
+  claim match @answer {
+    :accept => every record: Record { @guard.holds_in(record) }
+    :reject(_) => every record: Record { not @guard.holds_in(record) }
+    :read(fields) => fields.size > 0
+  }
+
+  claim every field: Text {
+    @guard.mentions(field) == (@answer is :read(fields) and fields.has(field))
+  }
+
+pub fn all_avoided(risks: [Risk]) -> Guard {
+  claim every record: Record { result.holds_in(record) == are_avoided(risks, record) }
+
+  guards = risks.map(risk => risk.guard)
+  prove every at, risk in risks { guards[at] == risk.guard }
+  all_of(guards)
+}
 
 // On a valid record, the guard has to pass exactly when all of the risks' guards do.
 pub fn plan_of(take guard: Guard, take risks: List<Risk>) -> Plan {
-  answer: Answer = if guard.fields() is [_, ..] {
-    :read(guard.fields())
+  claim result.guard == old guard
+
+  fields = guard.fields()
+  prove every record: Record {
+    if fields.is_empty() { guard.holds_in(record) == guard.holds_in(Record()) }
+  } by {
+    sees_only_its_fields(guard, record, Record())
+  }
+
+  answer: Answer = if not fields.is_empty() {
+    :read(fields)
   } else if guard.passes(Record()) {
     :accept
   } else {
@@ -46,6 +74,8 @@ pub fn Plan.fields(self) -> [Text] {
 // Gives the final verdict. `stored` has to have each of `fields()` that the stored record has,
 // since one that's left out counts as absent. Other fields are ignored.
 pub fn Plan.decide(self, stored: Record) -> Verdict {
+  claim (result is :accept) == @guard.holds_in(stored)
+
   if @guard.passes(stored) { :accept } else { :reject(blame(@risks, @fields(), stored)) }
 }
 
@@ -66,4 +96,8 @@ fn blame(risks: [Risk], fields: [Text], stored: Record) -> Reason {
   if not misfits.is_empty() { return :certain(misfits) }
   if not certain.is_empty() { return :certain(certain.keys()) }
   if possible.size == 1 { :certain(possible.keys()) } else { :one_of(possible.keys()) }
+}
+
+pub spec fn are_avoided(risks: [Risk], record: Record) -> Bool {
+  every risk in risks { risk.guard.holds_in(record) }
 }

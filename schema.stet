@@ -1,9 +1,9 @@
 // A record's constraints, prepared so that many updates can be checked against them.
 
-import ./assumptions { Assumptions, positions_under, users_of }
-import ./constraint { Constraint }
-import ./guard { Guard, all_of }
-import ./plan { Plan, Problem, Risk, Verdict, plan_of }
+import ./assumptions { Assumptions, is_index, positions_under, users_of }
+import ./constraint { Constraint, meets }
+import ./guard { Guard, all_hold, all_of, sees_only_its_fields }
+import ./plan { Plan, Risk, all_avoided, are_avoided, plan_of }
 import ./rewind { fits_guard, rewind }
 import ./shrink { pruned, with_fewest_fields }
 import ./translate { translate }
@@ -28,42 +28,79 @@ pub type Schema {
   users: Map<Text, List<Size>>,
   assumptions: Assumptions,
 }
+  claim @guards.size == @constraints.size
+  claim every record: Record {
+    every at, guard in @guards {
+      guard.holds_in(record) == meets(record, @constraints[at].condition)
+    }
+  }
+  claim is_index(@users, @guards)
+  claim every record: Record {
+    if all_hold(@guards, record) { @assumptions.hold_in(record) }
+  }
 
 pub fn Schema.new(take constraints: List<Constraint>) -> Schema {
+  claim result.constraints == old constraints
+
   guards = constraints.map(constraint => translate(constraint.condition))
   Schema { constraints, users: users_of(guards), assumptions: Assumptions(guards), guards }
 }
 
 // The names of the constraints that a whole record breaks. It's valid if there are none.
 pub fn Schema.broken_by(self, record: Record) -> List<Text> {
-  @constraints.filter_map(each => if each.condition.holds(record) { none } else { each.name })
+  claim result.is_empty() == @allows(record)
+
+  var names = List<Text>()
+  for constraint in @constraints {
+    if not constraint.condition.holds(record) { names.push(constraint.name) }
+  }
+
+  names
 }
 
 // Works out what has to be read to validate an update, assuming that the stored record is valid.
 pub fn Schema.plan(self, update: Update, limits: Limits = Limits {}) -> Plan {
+  // On a valid record, the guard passes exactly when the update fits and leaves the record valid.
+  claim every before: Record {
+    if @allows(before) and not update.fits(before) { not result.guard.holds_in(before) }
+  }
+
+  claim every before: Record {
+    every after: Record {
+      if @allows(before) and update.turns(before, after) {
+        result.guard.holds_in(before) == @allows(after)
+      }
+    }
+  }
+
   touched = @touched_by(update)
   nearby = Assumptions(touched.map(at => @guards[at]))
   risks = @risks_of(update, touched, nearby, limits)
-  goal = all_of(risks.map(risk => risk.guard))
+  goal = all_avoided(risks)
 
   // The touched constraints alone choose the fields. The rest can then only strike some off, so
   // they never cause a read, even by using up the effort.
-  chosen = all_of(nearby.clusters(goal.clauses(), limits.clauses).map(each => {
-    with_fewest_fields(each.goal, each.known, each.known.fields(), limits.steps)
-  }))
-
-  guard = all_of(@assumptions.clusters(chosen.clauses(), limits.clauses).map(each => {
-    if nearby.include(each.known) { return each.goal }
-    with_fewest_fields(each.goal, each.known, [], limits.steps)
-  }))
-
-  plan_of(guard, risks)
+  chosen = choose_fields(goal, nearby, limits)
+  plan_of(strike_off_fields(chosen, @assumptions, nearby, limits), risks)
 }
 
 // The positions of the constraints that look at a changed field, in order.
 fn Schema.touched_by(self, update: Update) -> List<Size> {
+  claim every at: Size {
+    result.has(at) == (at < @guards.size and is_touched(@guards[at], update))
+  }
+
   var touched = Set<Size>()
-  for field, _ in update.changes { touched.extend(positions_under(@users, field)) }
+  for field, _ in update.changes {
+    invariant every at: Size {
+      touched.has(at)
+        == (at < @guards.size
+          and any name, _ in update.changes { not _rest.has(name) and @guards[at].mentions(name) })
+    }
+
+    touched.extend(positions_under(@users, field))
+  }
+
   touched.keys().sorted()
 }
 
@@ -75,19 +112,90 @@ fn Schema.risks_of(
   nearby: Assumptions,
   limits: Limits,
 ) -> List<Risk> {
+  proved require every at in touched { at < @guards.size }
+
+  claim every before: Record {
+    if nearby.hold_in(before) and not update.fits(before) { not are_avoided(result, before) }
+  }
+
+  claim every before: Record {
+    every after: Record {
+      if all_hold(@guards, before) and nearby.hold_in(before) and update.turns(before, after) {
+        are_avoided(result, before) == every at in touched { @guards[at].holds_in(after) }
+      }
+    }
+  }
+
+  var risks = risks_of_misfit(update, nearby, limits)
+  for done, at in touched {
+    invariant every before: Record {
+      if nearby.hold_in(before) and not update.fits(before) { not are_avoided(risks, before) }
+    }
+
+    invariant every before: Record {
+      every after: Record {
+        if all_hold(@guards, before) and nearby.hold_in(before) and update.turns(before, after) {
+          are_avoided(risks, before)
+            == every each in touched[..done] { @guards[each].holds_in(after) }
+        }
+      }
+    }
+
+    risks.append(risks_of_breaking(@constraints[at].name, @guards[at], update, nearby, limits))
+  }
+
+  risks
+}
+
+fn risks_of_misfit(update: Update, nearby: Assumptions, limits: Limits) -> List<Risk> {
+  claim every record: Record {
+    if nearby.hold_in(record) { are_avoided(result, record) == update.fits(record) }
+  }
+
   var risks = List<Risk>()
   for field, change in update.changes {
+    invariant every record: Record {
+      if nearby.hold_in(record) {
+        are_avoided(risks, record)
+          == every name, each in update.changes { _rest.has(name) or each.fits(record, name) }
+      }
+    }
+
     guard = pruned_alone(fits_guard(field, change), Guard.constant(true), nearby, limits)
     if not guard.is_always() { risks.push(Risk { problem: :wrong_kind(field), guard }) }
   }
 
-  for at in touched {
-    for clause in @guards[at].clauses() {
-      guard = pruned_alone(rewind(clause, update), clause, nearby, limits)
-      if not guard.is_always() {
-        risks.push(Risk { problem: :broken(@constraints[at].name), guard })
+  risks
+}
+
+fn risks_of_breaking(
+  name: Str,
+  constraint: Guard,
+  update: Update,
+  nearby: Assumptions,
+  limits: Limits,
+) -> List<Risk> {
+  claim every before: Record {
+    every after: Record {
+      if constraint.holds_in(before) and nearby.hold_in(before) and update.turns(before, after) {
+        are_avoided(result, before) == constraint.holds_in(after)
       }
     }
+  }
+
+  var risks = List<Risk>()
+  clauses = constraint.clauses()
+  for done, clause in clauses {
+    invariant every before: Record {
+      every after: Record {
+        if constraint.holds_in(before) and nearby.hold_in(before) and update.turns(before, after) {
+          are_avoided(risks, before) == all_hold(clauses[..done], after)
+        }
+      }
+    }
+
+    guard = pruned_alone(rewind(clause, update), clause, nearby, limits)
+    if not guard.is_always() { risks.push(Risk { problem: :broken(name), guard }) }
   }
 
   risks
@@ -95,6 +203,81 @@ fn Schema.risks_of(
 
 // Simplifies one goal by the clause that it came from, and by what's known of each of its fields.
 fn pruned_alone(goal: Guard, source: Guard, nearby: Assumptions, limits: Limits) -> Guard {
+  claim every record: Record {
+    if source.holds_in(record) and nearby.hold_in(record) {
+      result.holds_in(record) == goal.holds_in(record)
+    }
+  }
+
   if goal == source or goal.is_always() { return Guard.constant(true) }
   pruned(goal, all_of([source, nearby.about_each(goal.fields(), limits.clauses)]), limits.steps)
+}
+
+// Rewrites the goal over the fewest of its own fields and those of the assumptions.
+fn choose_fields(goal: Guard, nearby: Assumptions, limits: Limits) -> Guard {
+  claim every record: Record {
+    if nearby.hold_in(record) { result.holds_in(record) == goal.holds_in(record) }
+  }
+
+  clusters = nearby.clusters(goal.clauses(), limits.clauses)
+  guards = clusters.map(
+    each => with_fewest_fields(each.goal, each.known, each.known.fields(), limits.steps)
+  )
+  prove every record: Record {
+    if nearby.hold_in(record) {
+      every at, each in clusters { guards[at].holds_in(record) == each.goal.holds_in(record) }
+    }
+  }
+
+  all_of(guards)
+}
+
+// Rewrites the goal over the fewest of its own fields, where there's more to assume than was tried.
+fn strike_off_fields(
+  goal: Guard,
+  assumptions: Assumptions,
+  tried: Assumptions,
+  limits: Limits,
+) -> Guard {
+  claim every record: Record {
+    if assumptions.hold_in(record) { result.holds_in(record) == goal.holds_in(record) }
+  }
+
+  clusters = assumptions.clusters(goal.clauses(), limits.clauses)
+  guards = clusters.map(each => {
+    if tried.include(each.known) {
+      each.goal
+    } else {
+      with_fewest_fields(each.goal, each.known, [], limits.steps)
+    }
+  })
+
+  prove every record: Record {
+    if assumptions.hold_in(record) {
+      every at, each in clusters { guards[at].holds_in(record) == each.goal.holds_in(record) }
+    }
+  }
+
+  all_of(guards)
+}
+
+// Whether a record is valid.
+pub spec fn Schema.allows(self, record: Record) -> Bool {
+  every constraint in @constraints { meets(record, constraint.condition) }
+}
+
+spec fn is_touched(guard: Guard, update: Update) -> Bool {
+  any field, _ in update.changes { guard.mentions(field) }
+}
+
+proof fn untouched_is_unmoved(guard: Guard, update: Update, before: Record, after: Record) {
+  about is_touched(guard, update), update.turns(before, after)
+
+  claim if update.turns(before, after) and not is_touched(guard, update) {
+    guard.holds_in(before) == guard.holds_in(after)
+  }
+
+  if update.turns(before, after) and not is_touched(guard, update) {
+    sees_only_its_fields(guard, before, after)
+  }
 }

@@ -1,4 +1,5 @@
 import random
+import ./plan { Problem }
 import ./value { Value }
 import ./worlds { some_condition, some_record, some_update }
 

@@ -44,31 +44,31 @@ pub fn Update.new(take pairs: List<(Text, Change)>) -> Update fails RepeatedFiel
 }
 
 // Returns the record as it is after the update. This checks no constraints.
-pub fn Update.apply(self, record: Record) -> Record fails WrongKind {
-  claim succeeds == @fits(record)
-  claim if succeeds { @turns(record, result) }
+pub fn Update.apply(self, take record: Record) -> Record fails WrongKind {
+  claim succeeds == @fits(old record)
+  claim if succeeds { @turns(old record, result) }
 
   var after = record
   for field, change in @changes {
     invariant every other: Text {
       if _rest.has(other) or not @changes.has(other) {
-        after.get(other) == record.get(other)
+        after.get(other) == (old record).get(other)
       } else {
-        @changes[other].fits(record, other) and @changes[other].turns(other, record, after)
+        @changes[other].fits(old record, other) and @changes[other].turns(other, old record, after)
       }
     }
 
     match change {
       :set(value) => after[field] = value
       :clear => after.swap_remove(field)
-      :increment(step) => after[field] = match record.get(field) {
+      :increment(step) => after[field] = match after.get(field) {
         none => Value.of_int(step)
         some(:number(n)) => :number(n.add_int(step))
         else => fail WrongKind { field }
       }
-      :append(added) => after[field] = match record.get(field) {
+      :append(added) => after[field] = match after.get(field) {
         none => :list(added)
-        some(:list(items)) => :list(items + added)
+        some(:list(items)) => :list(copy items + added)
         else => fail WrongKind { field }
       }
     }
