@@ -1,6 +1,6 @@
 // What may be assumed of a valid record, and which of that bears on a guard.
 
-import ./guard { Guard, all_hold, all_of }
+import ./guard { Guard, all_hold, all_of, any_mentions }
 import ./value { Record }
 
 pub type Assumptions {
@@ -21,8 +21,18 @@ pub fn Assumptions.new(guards: [Guard]) -> Assumptions {
     if all_hold(guards, record) { result.hold_in(record) }
   }
 
+  claim every name: Text {
+    if result.mentions(name) { any_mentions(guards, name) }
+  }
+
   var distinct = Set<Guard>()
   for guard in guards {
+    invariant every name: Text {
+      every clause in distinct {
+        if clause.mentions(name) { any_mentions(guards, name) }
+      }
+    }
+
     invariant every record: Record {
       if all_hold(guards, record) {
         every clause in distinct { clause.holds_in(record) }
@@ -99,11 +109,25 @@ pub fn Assumptions.clusters(self, goals: [Guard], max_clauses: Size) -> List<Clu
     }
   }
 
+  claim every name: Text {
+    every cluster in result {
+      (if cluster.goal.mentions(name) { any_mentions(goals, name) })
+        and if cluster.known.mentions(name) { @mentions(name) }
+    }
+  }
+
   goal_users = users_of(goals)
   var clusters = List<Cluster>(), placed = Set<Size>()
   for seed in 0..goals.size {
     invariant every at in 0..seed { placed.has(at) }
     invariant every at in placed { at < goals.size }
+    invariant every name: Text {
+      every cluster in clusters {
+        (if cluster.goal.mentions(name) { any_mentions(goals, name) })
+          and if cluster.known.mentions(name) { @mentions(name) }
+      }
+    }
+
     invariant every record: Record {
       (every at in placed { goals[at].holds_in(record) })
         == every cluster in clusters { cluster.goal.holds_in(record) }
@@ -163,8 +187,16 @@ fn all_at(guards: [Guard], positions: [Size]) -> Guard {
     result.holds_in(record) == every at in positions { guards[at].holds_in(record) }
   }
 
+  claim every name: Text {
+    if result.mentions(name) { any_mentions(guards, name) }
+  }
+
   var parts = List<Guard>()
   for done, at in positions {
+    invariant every name: Text {
+      if any_mentions(parts, name) { any_mentions(guards, name) }
+    }
+
     invariant every each in positions[..done] { each < guards.size }
     invariant every record: Record {
       all_hold(parts, record) == every each in positions[..done] { guards[each].holds_in(record) }
@@ -195,3 +227,5 @@ pub spec fn is_index(users: Map<Text, List<Size>>, guards: [Guard]) -> Bool {
     }
   }
 }
+
+pub spec fn Assumptions.mentions(self, field: Str) -> Bool { any_mentions(@clauses, field) }

@@ -161,3 +161,24 @@ pub spec fn are_related(left: Int, relation: Relation, right: Int) -> Bool {
     :greater => left > right
   }
 }
+
+pub spec fn Condition.mentions(self, field: Str) -> Bool {
+  match self {
+    :all(parts) | :any(parts) => any part in parts { part.mentions(field) }
+    :negate(inner) => inner.mentions(field)
+    :implies(premise, conclusion) => premise.mentions(field) or conclusion.mentions(field)
+    :compare(left, _, right) => left.mentions(field) or right.mentions(field)
+    :same_text(first, second) => first == field or second == field
+    :present(name) | :kind(name, _) | :one_of(name, _) | :contains(name, _) => name == field
+    :distinct(name) | :items_of_kind(name, _) | :items_among(name, _) => name == field
+  }
+}
+
+pub spec fn Amount.mentions(self, field: Str) -> Bool {
+  match self {
+    :constant(_) => false
+    :number(name) | :text_length(name) | :list_length(name) => name == field
+    :sum(parts) => any part in parts { part.mentions(field) }
+    :times(_, inner) => inner.mentions(field)
+  }
+}

@@ -3,7 +3,7 @@
 import ./bounds { are_met, eliminate }
 import ./consequences { consequence, joint_consequence, outcome }
 import ./effort { Effort }
-import ./guard { Check, Guard, all_of, any_of }
+import ./guard { Check, Guard, all_of, any_mentions, any_of }
 import ./sum { Sum, is_negative }
 import ./value { Kind, Record }
 
@@ -28,6 +28,10 @@ pub fn Facts.simplify(self, guard: Guard, edit effort: Effort) -> Guard {
     if @holds_in(record) { result.holds_in(record) == guard.holds_in(record) }
   }
 
+  claim every name: Text {
+    if result.mentions(name) { guard.mentions(name) }
+  }
+
   match guard {
     :all(parts) => all_of(@simplify_each(parts, edit effort))
     :any(parts) => any_of(@simplify_each(parts, edit effort))
@@ -47,9 +51,17 @@ fn Facts.simplify_each(self, guards: [Guard], edit effort: Effort) -> List<Guard
     }
   }
 
+  claim every name: Text {
+    if any_mentions(result, name) { any_mentions(guards, name) }
+  }
+
   var simpler = List<Guard>()
   for done, guard in guards {
     invariant simpler.size == done
+    invariant every name: Text {
+      if any_mentions(simpler, name) { any_mentions(guards, name) }
+    }
+
     invariant every record: Record {
       if @holds_in(record) {
         every at in 0..done { simpler[at].holds_in(record) == guards[at].holds_in(record) }
@@ -167,6 +179,10 @@ fn leaves_no_kind(known: [Check], field: Str) -> Bool {
 
 // What the facts say about just these fields. Sums come first, since they tend to say the most.
 pub fn Facts.about(self, fields: Set<Text>, edit effort: Effort) -> List<Guard> {
+  claim every name: Text {
+    if any_mentions(result, name) { fields.has(name) }
+  }
+
   var checks = Set<Check>()
   for bound in eliminate(@bounds, fields, edit effort) { checks.add(:not_negative(bound)) }
   for _, known in @by_field { checks.extend(known) }

@@ -79,6 +79,7 @@ pub table Test.accepts_absence(self) -> Bool {
 
 pub fn Guard.constant(passes: Bool) -> Guard {
   claim every record: Record { result.holds_in(record) == passes }
+  claim every name: Text { not result.mentions(name) }
 
   if passes { :all([]) } else { :any([]) }
 }
@@ -93,6 +94,9 @@ pub fn is_not_so(field: Str, take test: Test) -> Guard { :check(:field(field, te
 
 pub fn not_negative(take sum: Sum) -> Guard {
   claim every record: Record { result.holds_in(record) == ((old sum).value_in(record) >= 0) }
+  claim every name: Text {
+    if result.mentions(name) { (old sum).mentions(name) }
+  }
 
   if sum.terms.is_empty() {
     Guard.constant(not is_negative(sum.constant))
@@ -103,6 +107,9 @@ pub fn not_negative(take sum: Sum) -> Guard {
 
 pub fn is_zero(sum: Sum) -> Guard {
   claim every record: Record { result.holds_in(record) == (sum.value_in(record) == 0) }
+  claim every name: Text {
+    if result.mentions(name) { sum.mentions(name) }
+  }
 
   all_of([not_negative(sum), not_negative(sum.negated())])
 }
@@ -110,6 +117,9 @@ pub fn is_zero(sum: Sum) -> Guard {
 // Like :all, but it folds constants away and flattens what's nested.
 pub fn all_of(take parts: List<Guard>) -> Guard {
   claim every record: Record { result.holds_in(record) == all_hold(old parts, record) }
+  claim every name: Text {
+    if result.mentions(name) { any_mentions(old parts, name) }
+  }
 
   var kept = List<Guard>()
   for part in take parts {
@@ -128,6 +138,10 @@ pub fn any_of(take parts: List<Guard>) -> Guard {
     result.holds_in(record) == any part in old parts { part.holds_in(record) }
   }
 
+  claim every name: Text {
+    if result.mentions(name) { any_mentions(old parts, name) }
+  }
+
   var kept = List<Guard>()
   for part in take parts {
     if part.is_always() { return part }
@@ -142,6 +156,9 @@ pub fn any_of(take parts: List<Guard>) -> Guard {
 
 pub fn Guard.negated(self) -> Guard {
   claim every record: Record { result.holds_in(record) != @holds_in(record) }
+  claim every name: Text {
+    if result.mentions(name) { @mentions(name) }
+  }
 
   match self {
     :all(parts) => :any(parts.map(part => part.negated()))
@@ -152,6 +169,9 @@ pub fn Guard.negated(self) -> Guard {
 
 pub fn Check.negated(self) -> Check {
   claim every record: Record { result.holds_in(record) != @holds_in(record) }
+  claim every name: Text {
+    if result.mentions(name) { @mentions(name) }
+  }
 
   match self {
     :field(field, test, wanted) => :field(field, test, not wanted)
@@ -203,6 +223,9 @@ fn Guard.add_fields(self, edit found: Set<Text>) {
 // The parts that all have to pass for this guard to.
 pub fn Guard.clauses(self) -> List<Guard> {
   claim every record: Record { @holds_in(record) == all_hold(result, record) }
+  claim every name: Text {
+    if any_mentions(result, name) { @mentions(name) }
+  }
 
   if self is :all(parts) { parts.flat_map(part => part.clauses()) } else { [self] }
 }
@@ -258,9 +281,15 @@ pub spec fn Test.holds_of(self, value: Value) -> Bool {
 pub spec fn Guard.mentions(self, field: Str) -> Bool {
   match self {
     :all(parts) | :any(parts) => any part in parts { part.mentions(field) }
-    :check(:field(name, _, _)) => name == field
-    :check(:same_text(first, second, _)) => first == field or second == field
-    :check(:not_negative(sum)) => sum.mentions(field)
+    :check(check) => check.mentions(field)
+  }
+}
+
+pub spec fn Check.mentions(self, field: Str) -> Bool {
+  match self {
+    :field(name, _, _) => name == field
+    :same_text(first, second, _) => first == field or second == field
+    :not_negative(sum) => sum.mentions(field)
   }
 }
 

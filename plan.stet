@@ -38,6 +38,9 @@ pub type Plan {
 
 pub fn all_avoided(risks: [Risk]) -> Guard {
   claim every record: Record { result.holds_in(record) == are_avoided(risks, record) }
+  claim every name: Text {
+    if result.mentions(name) { depend_on(risks, name) }
+  }
 
   guards = risks.map(risk => risk.guard)
   prove every at, risk in risks { guards[at] == risk.guard }
@@ -100,4 +103,8 @@ fn blame(risks: [Risk], fields: [Text], stored: Record) -> Reason {
 
 pub spec fn are_avoided(risks: [Risk], record: Record) -> Bool {
   every risk in risks { risk.guard.holds_in(record) }
+}
+
+pub spec fn depend_on(risks: [Risk], field: Str) -> Bool {
+  any risk in risks { risk.guard.mentions(field) }
 }

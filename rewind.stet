@@ -14,6 +14,10 @@ pub fn rewind(guard: Guard, update: Update) -> Guard {
     }
   }
 
+  claim every name: Text {
+    if result.mentions(name) { guard.mentions(name) }
+  }
+
   match guard {
     :all(parts) => all_of(rewind_each(parts, update))
     :any(parts) => any_of(rewind_each(parts, update))
@@ -34,12 +38,21 @@ fn rewind_each(guards: [Guard], update: Update) -> List<Guard> {
     }
   }
 
+  claim every name: Text {
+    every at, guard in result {
+      if guard.mentions(name) { guards[at].mentions(name) }
+    }
+  }
+
   guards.map(guard => rewind(guard, update))
 }
 
 // Passes on the records that a change to this field fits.
 pub fn fits_guard(field: Str, change: Change) -> Guard {
   claim every record: Record { result.holds_in(record) == change.fits(record, field) }
+  claim every name: Text {
+    if result.mentions(name) { name == field and change.builds_on_stored() }
+  }
 
   match change {
     :set(_) | :clear => Guard.constant(true)
@@ -59,6 +72,10 @@ fn rewind_test(field: Str, test: Test, update: Update) -> Guard {
     }
   }
 
+  claim every name: Text {
+    if result.mentions(name) { name == field }
+  }
+
   change = update.changes.get(field) else return is_so(field, test)
   match change {
     :set(value) => Guard.constant(test.accepts(value))
@@ -75,6 +92,10 @@ fn before_increment(field: Str, test: Test, step: Int) -> Guard {
         result.holds_in(before) == test.holds_in(after, field)
       }
     }
+  }
+
+  claim every name: Text {
+    if result.mentions(name) { name == field }
   }
 
   if test is :equals(:number(target)) {
@@ -98,6 +119,10 @@ fn before_append(field: Str, test: Test, added: [Value]) -> Guard {
     }
   }
 
+  claim every name: Text {
+    if result.mentions(name) { name == field }
+  }
+
   added_pass = Guard.constant(test.accepts(:list(added)))
   match test {
     :present | :kind(_) => added_pass
@@ -115,6 +140,10 @@ fn before_append(field: Str, test: Test, added: [Value]) -> Guard {
 fn becomes_list(field: Str, target: [Value], added: [Value]) -> Guard {
   claim every before: Record {
     result.holds_in(before) == (items_in(before, field) + added == target)
+  }
+
+  claim every name: Text {
+    if result.mentions(name) { name == field }
   }
 
   kept = target.size - added.size
@@ -137,6 +166,10 @@ fn rewind_same_text(first: Str, second: Str, update: Update) -> Guard {
     }
   }
 
+  claim every name: Text {
+    if result.mentions(name) { name == first or name == second }
+  }
+
   if update.changes.get(first) is some(change) { return matches_change(second, change, update) }
   if update.changes.get(second) is some(change) { return matches_change(first, change, update) }
   :check(:same_text(first, second, true))
@@ -155,6 +188,10 @@ fn rewind_sum(sum: Sum, update: Update) -> Sum {
     }
   }
 
+  claim every name: Text {
+    if result.mentions(name) { sum.mentions(name) }
+  }
+
   parts = sum.terms.map(term => rewind_measure(term.measure, term.field, update).scaled(term.times))
   Sum.of_all(parts).plus(sum.constant)
 }
@@ -166,6 +203,10 @@ fn rewind_measure(measure: Measure, field: Str, update: Update) -> Sum {
         result.value_in(before) == measure_in(measure, after, field)
       }
     }
+  }
+
+  claim every name: Text {
+    if result.mentions(name) { name == field }
   }
 
   stored = Sum.of_field(measure, field)

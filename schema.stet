@@ -3,7 +3,7 @@
 import ./assumptions { Assumptions, is_index, positions_under, users_of }
 import ./constraint { Constraint, meets }
 import ./guard { Guard, all_hold, all_of, sees_only_its_fields }
-import ./plan { Plan, Risk, all_avoided, are_avoided, plan_of }
+import ./plan { Plan, Risk, all_avoided, are_avoided, depend_on, plan_of }
 import ./rewind { fits_guard, rewind }
 import ./shrink { pruned, with_fewest_fields }
 import ./translate { translate }
@@ -32,6 +32,11 @@ pub type Schema {
   claim every record: Record {
     every at, guard in @guards {
       guard.holds_in(record) == meets(record, @constraints[at].condition)
+    }
+  }
+  claim every name: Text {
+    every at, guard in @guards {
+      if guard.mentions(name) { @constraints[at].condition.mentions(name) }
     }
   }
   claim is_index(@users, @guards)
@@ -70,6 +75,15 @@ pub fn Schema.plan(self, update: Update, limits: Limits = Limits {}) -> Plan {
       if @allows(before) and update.turns(before, after) {
         result.guard.holds_in(before) == @allows(after)
       }
+    }
+  }
+
+  // A field is read only for an increment or an append to it, or for a constraint that mentions
+  // both it and a changed field.
+  claim every name in result.fields() {
+    is_built_on(name, update) or any constraint in @constraints {
+      constraint.condition.mentions(name)
+        and any field, _ in update.changes { constraint.condition.mentions(field) }
     }
   }
 
@@ -126,8 +140,20 @@ fn Schema.risks_of(
     }
   }
 
+  claim every name: Text {
+    if depend_on(result, name) {
+      is_built_on(name, update) or any each in touched { @guards[each].mentions(name) }
+    }
+  }
+
   var risks = risks_of_misfit(update, nearby, limits)
   for done, at in touched {
+    invariant every name: Text {
+      if depend_on(risks, name) {
+        is_built_on(name, update) or any each in touched { @guards[each].mentions(name) }
+      }
+    }
+
     invariant every before: Record {
       if nearby.hold_in(before) and not update.fits(before) { not are_avoided(risks, before) }
     }
@@ -152,8 +178,16 @@ fn risks_of_misfit(update: Update, nearby: Assumptions, limits: Limits) -> List<
     if nearby.hold_in(record) { are_avoided(result, record) == update.fits(record) }
   }
 
+  claim every name: Text {
+    if depend_on(result, name) { is_built_on(name, update) }
+  }
+
   var risks = List<Risk>()
   for field, change in update.changes {
+    invariant every name: Text {
+      if depend_on(risks, name) { is_built_on(name, update) }
+    }
+
     invariant every record: Record {
       if nearby.hold_in(record) {
         are_avoided(risks, record)
@@ -183,9 +217,17 @@ fn risks_of_breaking(
     }
   }
 
+  claim every field: Text {
+    if depend_on(result, field) { constraint.mentions(field) }
+  }
+
   var risks = List<Risk>()
   clauses = constraint.clauses()
   for done, clause in clauses {
+    invariant every field: Text {
+      if depend_on(risks, field) { constraint.mentions(field) }
+    }
+
     invariant every before: Record {
       every after: Record {
         if constraint.holds_in(before) and nearby.hold_in(before) and update.turns(before, after) {
@@ -209,6 +251,10 @@ fn pruned_alone(goal: Guard, source: Guard, nearby: Assumptions, limits: Limits)
     }
   }
 
+  claim every name: Text {
+    if result.mentions(name) { goal.mentions(name) }
+  }
+
   if goal == source or goal.is_always() { return Guard.constant(true) }
   pruned(goal, all_of([source, nearby.about_each(goal.fields(), limits.clauses)]), limits.steps)
 }
@@ -217,6 +263,10 @@ fn pruned_alone(goal: Guard, source: Guard, nearby: Assumptions, limits: Limits)
 fn choose_fields(goal: Guard, nearby: Assumptions, limits: Limits) -> Guard {
   claim every record: Record {
     if nearby.hold_in(record) { result.holds_in(record) == goal.holds_in(record) }
+  }
+
+  claim every name: Text {
+    if result.mentions(name) { goal.mentions(name) or nearby.mentions(name) }
   }
 
   clusters = nearby.clusters(goal.clauses(), limits.clauses)
@@ -243,6 +293,10 @@ fn strike_off_fields(
     if assumptions.hold_in(record) { result.holds_in(record) == goal.holds_in(record) }
   }
 
+  claim every name: Text {
+    if result.mentions(name) { goal.mentions(name) }
+  }
+
   clusters = assumptions.clusters(goal.clauses(), limits.clauses)
   guards = clusters.map(each => {
     if tried.include(each.known) {
@@ -264,6 +318,10 @@ fn strike_off_fields(
 // Whether a record is valid.
 pub spec fn Schema.allows(self, record: Record) -> Bool {
   every constraint in @constraints { meets(record, constraint.condition) }
+}
+
+spec fn is_built_on(field: Str, update: Update) -> Bool {
+  update.changes.get(field) is some(change) and change.builds_on_stored()
 }
 
 spec fn is_touched(guard: Guard, update: Update) -> Bool {

@@ -1,7 +1,7 @@
 // Simplifies a goal, given what's known of a valid record. On the records where that's true, each
 // function's result passes exactly when its goal does.
 
-import ./guard { Guard, all_hold, all_of, not_negative }
+import ./guard { Guard, all_hold, all_of, any_mentions, not_negative }
 import ./solver { Case, Solver }
 import ./sum { Sum, Term }
 import ./value { Record }
@@ -10,6 +10,10 @@ import ./value { Record }
 pub fn pruned(goal: Guard, known: Guard, steps: Size) -> Guard {
   claim every record: Record {
     if known.holds_in(record) { result.holds_in(record) == goal.holds_in(record) }
+  }
+
+  claim every name: Text {
+    if result.mentions(name) { goal.mentions(name) }
   }
 
   var solver = Solver(steps)
@@ -22,11 +26,19 @@ fn prune(goal: Guard, valid: Case, edit solver: Solver) -> Guard {
     if valid.holds_in(record) { result.holds_in(record) == goal.holds_in(record) }
   }
 
+  claim every name: Text {
+    if result.mentions(name) { goal.mentions(name) }
+  }
+
   simpler = valid.facts.simplify(goal, edit solver.effort)
   if solver.rules_out(valid, simpler.negated()) { return Guard.constant(true) }
   if solver.rules_out(valid, simpler) { return Guard.constant(false) }
   var clauses = simpler.clauses(), at: Size = 0
   while at < clauses.size and clauses.size > 1 and not solver.effort.is_spent() {
+    invariant every name: Text {
+      if any_mentions(clauses, name) { goal.mentions(name) }
+    }
+
     invariant every record: Record {
       if valid.holds_in(record) { all_hold(clauses, record) == goal.holds_in(record) }
     }
@@ -45,6 +57,10 @@ pub fn with_fewest_fields(goal: Guard, known: Guard, spare: [Text], steps: Size)
     if known.holds_in(record) { result.holds_in(record) == goal.holds_in(record) }
   }
 
+  claim every name: Text {
+    if result.mentions(name) { goal.mentions(name) or spare.has(name) }
+  }
+
   var solver = Solver(steps)
   valid = solver.case_of(known)
   simpler = prune(goal, valid, edit solver)
@@ -53,6 +69,10 @@ pub fn with_fewest_fields(goal: Guard, known: Guard, spare: [Text], steps: Size)
   // Dropping one field at a time is quick, and keeps its gains if the effort then runs out.
   var best = simpler
   for field in simpler.fields() {
+    invariant every name: Text {
+      if best.mentions(name) { goal.mentions(name) }
+    }
+
     invariant every record: Record {
       if known.holds_in(record) { best.holds_in(record) == goal.holds_in(record) }
     }
@@ -82,9 +102,17 @@ fn Task.over_fewer_than(self, count: Size, choices: [Text], edit solver: Solver)
     }
   }
 
+  claim every name: Text {
+    if result is some(guard) and guard.mentions(name) { choices.has(name) }
+  }
+
   own = Set.of(@goal.fields())
   var needed = List<Text>(), optional = List<Text>()
   for field in choices {
+    invariant every name: Text {
+      if needed.has(name) or optional.has(name) { choices.has(name) }
+    }
+
     if solver.effort.is_spent() or needed.size >= count { return none }
     if own.has(field) and not @is_settled_by(choices.filter(each => each != field), edit solver) {
       needed.push(field)
@@ -139,10 +167,18 @@ fn Task.over(self, fields: [Text], edit solver: Solver) -> Guard? {
     }
   }
 
+  claim every name: Text {
+    if result is some(guard) and guard.mentions(name) { fields.has(name) }
+  }
+
   if not @is_settled_by(fields, edit solver) { return none }
   kept = Set.of(fields)
   var clauses = List<Guard>()
   loop {
+    invariant every name: Text {
+      if any_mentions(clauses, name) { fields.has(name) }
+    }
+
     invariant every record: Record {
       if @valid.holds_in(record) and @goal.holds_in(record) { all_hold(clauses, record) }
     }
@@ -167,8 +203,16 @@ fn Task.clause_against(self, take checks: List<Guard>, edit solver: Solver) -> G
     }
   }
 
+  claim every name: Text {
+    if result is some(clause) and clause.mentions(name) { any_mentions(old checks, name) }
+  }
+
   if not @is_refused_under(checks, edit solver) { return none }
   for at in reverse 0..checks.size {
+    invariant every name: Text {
+      if any_mentions(checks, name) { any_mentions(old checks, name) }
+    }
+
     invariant every record: Record {
       if @valid.holds_in(record) and @goal.holds_in(record) { not all_hold(checks, record) }
     }

@@ -19,6 +19,10 @@ pub fn Sum.of_field(measure: Measure, field: Str) -> Sum {
     result.value_in(record) == measure_in(measure, record, field)
   }
 
+  claim every name: Text {
+    if result.mentions(name) { name == field }
+  }
+
   Sum {
     terms: [Term { times: big.Integer.from_int(1), measure, field }],
     constant: big.Integer.from_int(0),
@@ -32,8 +36,20 @@ pub fn Sum.of_all(take parts: List<Sum>) -> Sum {
     result.value_in(record) == (old parts).sum(part => part.value_in(record))
   }
 
+  claim every name: Text {
+    if result.mentions(name) {
+      any part in old parts { part.mentions(name) }
+    }
+  }
+
   var terms = List<Term>(), constant = big.Integer.from_int(0)
   for at, part in take parts {
+    invariant every name: Text {
+      if has_term(terms, name) {
+        any each in old parts { each.mentions(name) }
+      }
+    }
+
     invariant every record: Record {
       total_of(terms, record) + constant.value()
         == (old parts)[..at].sum(each => each.value_in(record))
@@ -48,11 +64,18 @@ pub fn Sum.of_all(take parts: List<Sum>) -> Sum {
 
 fn collected(take terms: List<Term>) -> List<Term> {
   claim every record: Record { total_of(result, record) == total_of(old terms, record) }
+  claim every name: Text {
+    if has_term(result, name) { has_term(old terms, name) }
+  }
 
   terms.sort_by(term => (term.field[..], Int(term.measure)))
   var merged = List<Term>()
   spec sorted = terms
   for at, term in take terms {
+    invariant every name: Text {
+      if has_term(merged, name) { has_term(sorted, name) }
+    }
+
     invariant every record: Record { total_of(merged, record) == total_of(sorted[..at], record) }
 
     if edit merged.last() is some(last) and last.is_like(term) {
@@ -81,6 +104,8 @@ pub fn Sum.plus(take self, n: big.Integer) -> Sum {
     result.value_in(record) == (old self).value_in(record) + n.value()
   }
 
+  claim result.terms == old @terms
+
   Sum { terms: take @terms, constant: @constant.add(n) }
 }
 
@@ -89,8 +114,16 @@ pub fn Sum.scaled(self, factor: big.Integer) -> Sum {
     result.value_in(record) == @value_in(record) * factor.value()
   }
 
+  claim every name: Text {
+    if result.mentions(name) { @mentions(name) }
+  }
+
   var terms = List<Term>()
   for at, term in @terms {
+    invariant every name: Text {
+      if has_term(terms, name) { @mentions(name) }
+    }
+
     invariant every record: Record {
       total_of(terms, record) == total_of(@terms[..at], record) * factor.value()
     }
@@ -106,11 +139,16 @@ fn Term.scaled(self, factor: big.Integer) -> Term {
     result.value_in(record) == @value_in(record) * factor.value()
   }
 
+  claim result.field == @field
+
   Term { ..self, times: @times.mul(factor) }
 }
 
 pub fn Sum.negated(self) -> Sum {
   claim every record: Record { result.value_in(record) == -@value_in(record) }
+  claim every name: Text {
+    if result.mentions(name) { @mentions(name) }
+  }
 
   @scaled(big.Integer.from_int(-1))
 }
@@ -153,6 +191,8 @@ pub spec fn total_of(terms: [Term], record: Record) -> Int {
   terms.sum(term => term.value_in(record))
 }
 
-pub spec fn Sum.mentions(self, field: Str) -> Bool {
-  any term in @terms { term.field == field }
+pub spec fn Sum.mentions(self, field: Str) -> Bool { has_term(@terms, field) }
+
+spec fn has_term(terms: [Term], field: Str) -> Bool {
+  any term in terms { term.field == field }
 }

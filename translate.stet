@@ -8,6 +8,9 @@ import ./sum { Sum }
 
 pub fn translate(condition: Condition) -> Guard {
   claim every record: Record { result.holds_in(record) == meets(record, condition) }
+  claim every name: Text {
+    if result.mentions(name) { condition.mentions(name) }
+  }
 
   match condition {
     :all(parts) => all_of(translate_each(parts))
@@ -35,6 +38,12 @@ fn translate_each(conditions: [Condition]) -> List<Guard> {
     every at, condition in conditions { result[at].holds_in(record) == meets(record, condition) }
   }
 
+  claim every name: Text {
+    every at, guard in result {
+      if guard.mentions(name) { conditions[at].mentions(name) }
+    }
+  }
+
   conditions.map(condition => translate(condition))
 }
 
@@ -44,6 +53,9 @@ fn is_list_with(field: Str, take test: Test) -> Guard {
 
 fn kinds_in(amount: Amount) -> Guard {
   claim every record: Record { result.holds_in(record) == is_defined(amount, record) }
+  claim every name: Text {
+    if result.mentions(name) { amount.mentions(name) }
+  }
 
   match amount {
     :constant(_) => Guard.constant(true)
@@ -57,6 +69,9 @@ fn kinds_in(amount: Amount) -> Guard {
 
 fn sum_of(amount: Amount) -> Sum {
   claim every record: Record { result.value_in(record) == amount_in(amount, record) }
+  claim every name: Text {
+    if result.mentions(name) { amount.mentions(name) }
+  }
 
   match amount {
     :constant(n) => Sum.of_int(n)
@@ -71,6 +86,10 @@ fn sum_of(amount: Amount) -> Sum {
 fn relates_to_zero(sum: Sum, relation: Relation) -> Guard {
   claim every record: Record {
     result.holds_in(record) == are_related(sum.value_in(record), relation, 0)
+  }
+
+  claim every name: Text {
+    if result.mentions(name) { sum.mentions(name) }
   }
 
   match relation {

@@ -77,6 +77,8 @@ pub fn Update.apply(self, take record: Record) -> Record fails WrongKind {
   after
 }
 
+pub spec fn Change.builds_on_stored(self) -> Bool { self is :increment(_) | :append(_) }
+
 pub spec fn Update.fits(self, record: Record) -> Bool {
   every field, change in @changes { change.fits(record, field) }
 }
