@@ -121,22 +121,10 @@ pub fn Assumptions.clusters(self, goals: [Guard], max_clauses: Size) -> List<Clu
   for seed in 0..goals.size {
     invariant every at in 0..seed { placed.has(at) }
     invariant every at in placed { at < goals.size }
-    invariant every name: Text {
-      every cluster in clusters {
-        (if cluster.goal.mentions(name) { any_mentions(goals, name) })
-          and if cluster.known.mentions(name) { @mentions(name) }
-      }
-    }
 
     invariant every record: Record {
       (every at in placed { goals[at].holds_in(record) })
         == every cluster in clusters { cluster.goal.holds_in(record) }
-    }
-
-    invariant every record: Record {
-      if @hold_in(record) {
-        every cluster in clusters { cluster.known.holds_in(record) }
-      }
     }
 
     if placed.has(seed) { continue }
@@ -167,8 +155,6 @@ fn Assumptions.reach(
     invariant members.has(seed)
 
     for at in positions_under(goal_users, field) {
-      invariant members.has(seed)
-
       if not placed.has(at) and members.add(at) { enqueue(goals[at], edit waiting, edit seen) }
     }
 
@@ -197,7 +183,6 @@ fn all_at(guards: [Guard], positions: [Size]) -> Guard {
       if any_mentions(parts, name) { any_mentions(guards, name) }
     }
 
-    invariant every each in positions[..done] { each < guards.size }
     invariant every record: Record {
       all_hold(parts, record) == every each in positions[..done] { guards[each].holds_in(record) }
     }

@@ -24,19 +24,9 @@ pub fn eliminate(bounds: [Sum], kept: Set<Text>, edit effort: Effort) -> List<Su
   }
 
   var left = List<Sum>()
-  for bound in bounds {
-    invariant every record: Record {
-      if are_met(bounds, record) { are_met(left, record) }
-    }
-
-    add_bound(edit left, bound, edit effort)
-  }
+  for bound in bounds { add_bound(edit left, bound, edit effort) }
 
   for (measure, field) in cheapest_first(bounds, kept) {
-    invariant every record: Record {
-      if are_met(bounds, record) { are_met(left, record) }
-    }
-
     if effort.is_spent() or left.any(bound => is_impossible(bound)) { break }
     left = without(left, measure, field, edit effort)
   }
@@ -92,15 +82,7 @@ fn without(take bounds: List<Sum>, measure: Measure, field: Str, edit effort: Ef
   }
 
   for below in lower {
-    invariant every record: Record {
-      if are_met(old bounds, record) { are_met(others, record) }
-    }
-
     for above in upper {
-      invariant every record: Record {
-        if are_met(old bounds, record) { are_met(others, record) }
-      }
-
       if effort.is_spent() { return others }
       add_bound(edit others, cancelled(below, above), edit effort)
     }

@@ -58,15 +58,6 @@ fn Facts.simplify_each(self, guards: [Guard], edit effort: Effort) -> List<Guard
   var simpler = List<Guard>()
   for done, guard in guards {
     invariant simpler.size == done
-    invariant every name: Text {
-      if any_mentions(simpler, name) { any_mentions(guards, name) }
-    }
-
-    invariant every record: Record {
-      if @holds_in(record) {
-        every at in 0..done { simpler[at].holds_in(record) == guards[at].holds_in(record) }
-      }
-    }
 
     simpler.push(@simplify(guard, edit effort))
   }

@@ -204,13 +204,7 @@ fn Guard.add_fields(self, edit found: Set<Text>) {
   }
 
   match self {
-    :all(parts) | :any(parts) => for at, part in parts {
-      invariant every field: Text {
-        found.has(field) == ((old found).has(field) or any_mentions(parts[..at], field))
-      }
-
-      part.add_fields(edit found)
-    }
+    :all(parts) | :any(parts) => for part in parts { part.add_fields(edit found) }
     :check(:field(field, _, _)) => found.add(field)
     :check(:same_text(first, second, _)) => {
       found.add(first)

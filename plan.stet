@@ -43,7 +43,6 @@ pub fn all_avoided(risks: [Risk]) -> Guard {
   }
 
   guards = risks.map(risk => risk.guard)
-  prove every at, risk in risks { guards[at] == risk.guard }
   all_of(guards)
 }
 

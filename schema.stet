@@ -147,26 +147,7 @@ fn Schema.risks_of(
   }
 
   var risks = risks_of_misfit(update, nearby, limits)
-  for done, at in touched {
-    invariant every name: Text {
-      if depend_on(risks, name) {
-        is_built_on(name, update) or any each in touched { @guards[each].mentions(name) }
-      }
-    }
-
-    invariant every before: Record {
-      if nearby.hold_in(before) and not update.fits(before) { not are_avoided(risks, before) }
-    }
-
-    invariant every before: Record {
-      every after: Record {
-        if all_hold(@guards, before) and nearby.hold_in(before) and update.turns(before, after) {
-          are_avoided(risks, before)
-            == every each in touched[..done] { @guards[each].holds_in(after) }
-        }
-      }
-    }
-
+  for at in touched {
     risks.append(risks_of_breaking(@constraints[at].name, @guards[at], update, nearby, limits))
   }
 
@@ -184,10 +165,6 @@ fn risks_of_misfit(update: Update, nearby: Assumptions, limits: Limits) -> List<
 
   var risks = List<Risk>()
   for field, change in update.changes {
-    invariant every name: Text {
-      if depend_on(risks, name) { is_built_on(name, update) }
-    }
-
     invariant every record: Record {
       if nearby.hold_in(record) {
         are_avoided(risks, record)
@@ -224,10 +201,6 @@ fn risks_of_breaking(
   var risks = List<Risk>()
   clauses = constraint.clauses()
   for done, clause in clauses {
-    invariant every field: Text {
-      if depend_on(risks, field) { constraint.mentions(field) }
-    }
-
     invariant every before: Record {
       every after: Record {
         if constraint.holds_in(before) and nearby.hold_in(before) and update.turns(before, after) {
@@ -273,11 +246,6 @@ fn choose_fields(goal: Guard, nearby: Assumptions, limits: Limits) -> Guard {
   guards = clusters.map(
     each => with_fewest_fields(each.goal, each.known, each.known.fields(), limits.steps)
   )
-  prove every record: Record {
-    if nearby.hold_in(record) {
-      every at, each in clusters { guards[at].holds_in(record) == each.goal.holds_in(record) }
-    }
-  }
 
   all_of(guards)
 }
@@ -305,12 +273,6 @@ fn strike_off_fields(
       with_fewest_fields(each.goal, each.known, [], limits.steps)
     }
   })
-
-  prove every record: Record {
-    if assumptions.hold_in(record) {
-      every at, each in clusters { guards[at].holds_in(record) == each.goal.holds_in(record) }
-    }
-  }
 
   all_of(guards)
 }

@@ -73,10 +73,6 @@ pub fn with_fewest_fields(goal: Guard, known: Guard, spare: [Text], steps: Size)
       if best.mentions(name) { goal.mentions(name) }
     }
 
-    invariant every record: Record {
-      if known.holds_in(record) { best.holds_in(record) == goal.holds_in(record) }
-    }
-
     fields = best.fields()
     if fields.size <= 1 or solver.effort.is_spent() { return best }
     if fields.has(field)

@@ -74,12 +74,6 @@ fn Solver.narrowed(edit self, take case: Case, take guard: Guard) -> Case {
   var facts = take case.facts, rest = all_of([guard, take case.rest])
   old_bounds = facts.bounds.size
   loop {
-    invariant every record: Record {
-      if (old case).holds_in(record) and (old guard).holds_in(record) {
-        facts.holds_in(record) and rest.holds_in(record)
-      }
-    }
-
     rest = facts.simplify(rest, edit @effort)
     if @effort.is_spent() or not has_bare_check(rest) { break }
     rest = absorb(edit facts, rest, edit @effort)

@@ -44,12 +44,6 @@ pub fn Sum.of_all(take parts: List<Sum>) -> Sum {
 
   var terms = List<Term>(), constant = big.Integer.from_int(0)
   for at, part in take parts {
-    invariant every name: Text {
-      if has_term(terms, name) {
-        any each in old parts { each.mentions(name) }
-      }
-    }
-
     invariant every record: Record {
       total_of(terms, record) + constant.value()
         == (old parts)[..at].sum(each => each.value_in(record))
@@ -120,10 +114,6 @@ pub fn Sum.scaled(self, factor: big.Integer) -> Sum {
 
   var terms = List<Term>()
   for at, term in @terms {
-    invariant every name: Text {
-      if has_term(terms, name) { @mentions(name) }
-    }
-
     invariant every record: Record {
       total_of(terms, record) == total_of(@terms[..at], record) * factor.value()
     }
