@@ -146,3 +146,40 @@ test "an untouched constraint doesn't bring in a field of its own" {
 
   expect schema.plan(Update([("limit", :set(Value.of_int(9)))])).answer == :read(["a", "b"])
 }
+
+test "setting one part of a total reads that part and the total" {
+  schema = Schema([adds_up(List.filled_by(10, i => "part{i}"), "total")])
+  plan = schema.plan(Update([("part0", :set(Value.of_int(5))), ("total", :set(Value.of_int(9)))]))
+  expect plan.answer == :read(["part0", "total"])
+  expect plan.decide(numbers([("part0", 1), ("total", 5)])) == :accept
+  expect plan.decide(numbers([("part0", 1), ("total", 6)])) is :reject(_)
+}
+
+test "an append reads its list only if the old items matter" {
+  schema = Schema([
+    rule("texts", :implies(:present("log"), :items_of_kind("log", :text))),
+    rule("not empty", :compare(:list_length("lines"), :at_least, :constant(1))),
+    rule("counted", :compare(:list_length("lines"), :equal, :number("count"))),
+    rule("short", :compare(:list_length("tags"), :at_most, :constant(2))),
+  ])
+
+  one = Change.append([:text("x")])
+  three = Change.append([:null, :null, :null])
+  expect schema.plan(Update([("log", one)])).answer == :accept
+  expect schema.plan(Update([("log", three)])).answer == :reject(:certain([:broken("texts")]))
+  expect schema.plan(Update([("lines", one), ("count", :increment(1))])).answer == :accept
+  expect schema.plan(Update([("lines", one)])).answer == :reject(:certain([:broken("counted")]))
+  expect schema.plan(Update([("lines", one), ("count", :set(Value.of_int(4)))])).fields().size == 1
+  expect "{schema.plan(Update([("tags", one)])).guard}" == "list_length(tags) <= 1"
+  expect schema.plan(Update([("tags", three)])).answer == :reject(:certain([:broken("short")]))
+}
+
+test "increments at the ends of an Int are exact" {
+  expect plan_for("stock", :increment(Int.max_value())).answer == :accept
+  expect "{plan_for("stock", :increment(Int.min_value())).guard}"
+    == "stock >= reserved + 9223372036854775808"
+}
+
+test "an empty schema accepts whatever fits" {
+  expect Schema([]).plan(Update([("", :set(:null)), ("a", :clear)])).answer == :accept
+}
