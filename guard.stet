@@ -77,7 +77,7 @@ pub table Test.accepts_absence(self) -> Bool {
   :distinct or :items_of_kind(_) or :items_among(_)  => true
 }
 
-pub fn Guard.constant(passes: Bool) -> Guard {
+internal fn Guard.constant(passes: Bool) -> Guard {
   claim every record: Record { result.holds_in(record) == passes }
   claim every name: Text { not result.mentions(name) }
 
@@ -154,7 +154,7 @@ pub fn any_of(take parts: List<Guard>) -> Guard {
   if kept.size == 1 { kept.remove(0) } else { :any(kept) }
 }
 
-pub fn Guard.negated(self) -> Guard {
+internal fn Guard.negated(self) -> Guard {
   claim every record: Record { result.holds_in(record) != @holds_in(record) }
   claim every name: Text {
     if result.mentions(name) { @mentions(name) }
@@ -167,7 +167,7 @@ pub fn Guard.negated(self) -> Guard {
   }
 }
 
-pub fn Check.negated(self) -> Check {
+internal fn Check.negated(self) -> Check {
   claim every record: Record { result.holds_in(record) != @holds_in(record) }
   claim every name: Text {
     if result.mentions(name) { @mentions(name) }
@@ -181,7 +181,7 @@ pub fn Check.negated(self) -> Check {
 }
 
 // Roughly how much work it takes to copy or compare the check.
-pub fn Check.weight(self) -> Size {
+internal fn Check.weight(self) -> Size {
   match self {
     :field(_, :items_among(values) | :equals(:list(values)), _) => max(values.size, 1)
     :field(_, _, _) | :same_text(_, _, _) => 1
@@ -215,7 +215,7 @@ fn Guard.add_fields(self, edit found: Set<Text>) {
 }
 
 // The parts that all have to pass for this guard to.
-pub fn Guard.clauses(self) -> List<Guard> {
+internal fn Guard.clauses(self) -> List<Guard> {
   claim every record: Record { @holds_in(record) == all_hold(result, record) }
   claim every name: Text {
     if any_mentions(result, name) { @mentions(name) }
@@ -224,7 +224,7 @@ pub fn Guard.clauses(self) -> List<Guard> {
   if self is :all(parts) { parts.flat_map(part => part.clauses()) } else { [self] }
 }
 
-pub fn Guard.checks(self) -> List<Check> {
+internal fn Guard.checks(self) -> List<Check> {
   match self {
     :all(parts) | :any(parts) => parts.flat_map(part => part.checks())
     :check(check) => [check]

@@ -8,13 +8,13 @@ pub data Term { times: big.Integer, measure: Measure, field: Text }
 
 pub data Sum { terms: List<Term>, constant: big.Integer }
 
-pub fn Sum.of_int(n: Int) -> Sum {
+internal fn Sum.of_int(n: Int) -> Sum {
   claim result.terms.size == 0 and result.constant.value() == n
 
   Sum { terms: [], constant: big.Integer.from_int(n) }
 }
 
-pub fn Sum.of_field(measure: Measure, field: Str) -> Sum {
+internal fn Sum.of_field(measure: Measure, field: Str) -> Sum {
   claim every record: Record {
     result.value_in(record) == measure_in(measure, record, field)
   }
@@ -31,7 +31,7 @@ pub fn Sum.of_field(measure: Measure, field: Str) -> Sum {
 
 // Adds up sums. The result has its terms in order, with no repeats and no zeros, so that two
 // spellings of one sum compare equal.
-pub fn Sum.of_all(take parts: List<Sum>) -> Sum {
+internal fn Sum.of_all(take parts: List<Sum>) -> Sum {
   claim every record: Record {
     result.value_in(record) == (old parts).sum(part => part.value_in(record))
   }
@@ -89,11 +89,11 @@ pub fn is_negative(n: big.Integer) -> Bool {
   n.compare(big.Integer.from_int(0)) < 0
 }
 
-pub fn Term.is_like(self, other: Term) -> Bool {
+internal fn Term.is_like(self, other: Term) -> Bool {
   @measure == other.measure and @field == other.field
 }
 
-pub fn Sum.plus(take self, n: big.Integer) -> Sum {
+internal fn Sum.plus(take self, n: big.Integer) -> Sum {
   claim every record: Record {
     result.value_in(record) == (old self).value_in(record) + n.value()
   }
@@ -103,7 +103,7 @@ pub fn Sum.plus(take self, n: big.Integer) -> Sum {
   Sum { terms: take @terms, constant: @constant.add(n) }
 }
 
-pub fn Sum.scaled(self, factor: big.Integer) -> Sum {
+internal fn Sum.scaled(self, factor: big.Integer) -> Sum {
   claim every record: Record {
     result.value_in(record) == @value_in(record) * factor.value()
   }
@@ -134,7 +134,7 @@ fn Term.scaled(self, factor: big.Integer) -> Term {
   Term { ..self, times: @times.mul(factor) }
 }
 
-pub fn Sum.negated(self) -> Sum {
+internal fn Sum.negated(self) -> Sum {
   claim every record: Record { result.value_in(record) == -@value_in(record) }
   claim every name: Text {
     if result.mentions(name) { @mentions(name) }
@@ -143,7 +143,7 @@ pub fn Sum.negated(self) -> Sum {
   @scaled(big.Integer.from_int(-1))
 }
 
-pub fn Sum.has_opposite_terms(self, other: Sum) -> Bool {
+internal fn Sum.has_opposite_terms(self, other: Sum) -> Bool {
   claim every record: Record {
     if result { total_of(@terms, record) == -total_of(other.terms, record) }
   }

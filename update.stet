@@ -22,14 +22,14 @@ pub Update is StandIn {
 // An update names a field twice, so one of the changes would be lost.
 pub data RepeatedField { field: Text }
 
-RepeatedField is Shown {
+pub RepeatedField is Shown {
   fn text(self) -> LogLine { "the update changes {@field} twice" }
 }
 
 // An increment or an append met a value of another kind.
 pub data WrongKind { field: Text }
 
-WrongKind is Shown {
+pub WrongKind is Shown {
   fn text(self) -> LogLine { "{@field} holds the wrong kind of value for its change" }
 }
 
