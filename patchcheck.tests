@@ -183,3 +183,12 @@ test "increments at the ends of an Int are exact" {
 test "an empty schema accepts whatever fits" {
   expect Schema([]).plan(Update([("", :set(:null)), ("a", :clear)])).answer == :accept
 }
+
+test "answers and verdicts can be printed" {
+  plan = plan_for("reserved", :increment(1))
+  expect "{plan.answer}" == "read reserved, stock"
+  expect "{plan.decide(numbers([("reserved", 1), ("stock", 1)]))}"
+    == `reject, as it breaks "within stock"`
+  expect "{Reason.one_of([:broken("a"), :wrong_kind("b")])}"
+    == `it breaks "a" or "b" holds the wrong kind of value`
+}

@@ -1,5 +1,6 @@
 // What's left to do about an update, once all that can be settled without a read has been.
 
+import json
 import ./guard { Guard, all_of, sees_only_its_fields }
 import ./value { Record }
 
@@ -13,6 +14,43 @@ pub type Reason = certain(List<Problem>) | one_of(List<Problem>)
 pub type Verdict = accept | reject(Reason)
 
 pub type Answer = accept | reject(Reason) | read(List<Text>)
+
+pub Problem is Shown {
+  fn text(self) -> Text {
+    match self {
+      :broken(name) => "it breaks {json.quote(name)}"
+      :wrong_kind(field) => "{json.quote(field)} holds the wrong kind of value"
+    }
+  }
+}
+
+pub Reason is Shown {
+  fn text(self) -> Text {
+    match self {
+      :certain(problems) => problems.map(problem => "{problem}").join(" and ")
+      :one_of(problems) => problems.map(problem => "{problem}").join(" or ")
+    }
+  }
+}
+
+pub Verdict is Shown {
+  fn text(self) -> Text {
+    match self {
+      :accept => "accept"
+      :reject(reason) => "reject, as {reason}"
+    }
+  }
+}
+
+pub Answer is Shown {
+  fn text(self) -> Text {
+    match self {
+      :accept => "accept"
+      :reject(reason) => "reject, as {reason}"
+      :read(fields) => "read {fields.join(", ")}"
+    }
+  }
+}
 
 // The update has this problem on a valid record unless the guard passes on it.
 pub data Risk { problem: Problem, guard: Guard }

@@ -2,6 +2,7 @@
 
 import big
 import json { Json }
+import ./wording
 
 // Numbers are whole and of any size, so an increment can't overflow.
 pub type Value = null | bool(Bool) | number(big.Integer) | text(Text) | list(List<Value>)
@@ -12,6 +13,10 @@ pub type Kind = null | bool | number | text | list
 pub type Record = Map<Text, Value>
 
 pub fn Value.of_int(n: Int) -> Value { :number(big.Integer.from_int(n)) }
+
+pub Value is Shown {
+  fn text(self) -> Text { wording.value_text(self) }
+}
 
 // A value is written as plain JSON.
 pub Value is Json

@@ -33,7 +33,7 @@ fn submit(title: Str, take changes: List<(Text, Change)>, schema: Schema, edit s
   update = Update(changes)
   plan = schema.plan(update)
   match plan.decide(storage.read(plan.fields())) {
-    :reject(reason) => Console.print("{title}: read {plan.fields()}, rejected for {reason}")
+    :reject(reason) => Console.print("{title}: read {plan.fields()}, rejected as {reason}")
     :accept => {
       outcome = if storage.write_if(plan.guard, update) { "written" } else { "overtaken" }
       Console.print("{title}: read {plan.fields()}, {outcome} under the guard {plan.guard}")
