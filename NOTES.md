@@ -19,3 +19,16 @@
 4. A constraint that mentions no changed field never causes a read.
 5. Clearing a field removes it, and a field that I don't mention stays as it is.
 6. I'm not asked for more fields than it takes to decide.
+
+## Other rules
+- All the fields are asked for at once. There's no second round, even if one value would make another
+  needless. They're listed in order of their names.
+- An increment or an append reads its own field unless the constraints settle its kind, even if no
+  constraint mentions it.
+- An increment by 0, or an append of nothing, still creates a field that's absent.
+- If a change doesn't fit its field, there's no new record. A rejection then names just the misfits
+  that it knows of, and if it knows of none, it may name a constraint instead.
+- Constraints' names needn't differ. A rejection lists a name once.
+- Constraints that no record can meet aren't refused. No record is then valid, so plans mean nothing.
+- In JSON, a value can't be an object, a number with a point or an exponent, or one of more than
+  5,000 digits, which is the limit of `big`'s reader.

@@ -1,3 +1,123 @@
 # patchcheck
 
-Works out the fewest stored fields that it takes to validate a partial update.
+Validates a change to a few fields of a large record without loading the record. You give it your
+constraints and an update. Assuming that the stored record is valid, it answers *accept*, *reject*
+or *read these fields*, and gives you a guard for storage to test as it writes. It does no input or
+output of its own.
+
+Add it to a Stet program with `stet add DIR local/patchcheck`, where DIR is this folder.
+
+```stet
+import local/patchcheck { Constraint, Record, Schema, Update, Value }
+
+fn main() {
+  // Build this once. Its size has little effect on how long a plan takes.
+  schema = Schema([
+    Constraint {
+      name: "within stock",
+      condition: :compare(:number("reserved"), :at_most, :number("stock")),
+    },
+  ])
+
+  restock = schema.plan(Update([("stock", :increment(3))]))
+  Console.print("{restock.answer}")  // accept
+
+  reserve = schema.plan(Update([("reserved", :set(Value.of_int(4)))]))
+  Console.print("{reserve.answer}")  // read stock
+
+  // Fetch reserve.fields() from storage. Leave out only those that the record doesn't have.
+  fetched: Record = Map.of_pairs([("stock", Value.of_int(5))])
+  match reserve.decide(fetched) {
+    :accept => Console.print("write if {reserve.guard}")  // write if stock >= 4
+    :reject(reason) => Console.print("refused: {reason}")
+  }
+}
+```
+
+**Always write under the guard,** in the same atomic step, as with SQL's `UPDATE … WHERE`. Another
+writer may have changed the record since you read it. If storage can test the guard, you may also
+skip the read altogether. demo/main.stet shows all of this, with two writers who race.
+
+## Records and updates
+A `Record` maps field names to values: `:null`, `:bool`, `:number`, `:text` or `:list`. Numbers are
+whole and of any size, so keep money in cents. Records are flat. To use a nested one, name each leaf,
+as in `address.city`, and change only leaves, since a dot means nothing here.
+
+| Change | What it does |
+|-|-|
+| `:set(value)` | Stores the value, which may be `:null`. |
+| `:clear` | Removes the field. That differs from setting it to `:null`, and from leaving it out. |
+| `:increment(n)` | Adds to a number. An absent field counts as 0. |
+| `:append(values)` | Adds items to the end of a list. An absent field counts as empty. |
+
+An increment or an append to any other kind of value is rejected. `Update(…)` fails if a field is
+named twice. Your storage has to apply changes as `update.apply(record)` does.
+
+## Constraints
+| Condition | Holds if |
+|-|-|
+| `:all(conditions)`, `:any(conditions)`, `:negate(c)`, `:implies(c, d)` | The usual logic says so. |
+| `:present(field)` | The field is there, even as `:null`. |
+| `:kind(field, kind)` | It's a `:null`, `:bool`, `:number`, `:text` or `:list`. |
+| `:one_of(field, values)` | It's one of the values. |
+| `:compare(amount, relation, amount)` | One is `:less`, `:at_most`, `:equal`, `:at_least` or `:greater`. |
+| `:same_text(field, field)` | Both are texts, and equal. |
+| `:contains(field, value)`, `:distinct(field)` | It's a list with that item, or with no repeats. |
+| `:items_of_kind(field, kind)`, `:items_among(field, values)` | It's a list of just such items. |
+
+An amount is `:constant(n)`, `:number(field)`, `:text_length(field)` in Unicode code points,
+`:list_length(field)`, `:sum(amounts)` or `:times(n, amount)`. A test or a comparison is false if a
+field is absent or of the wrong kind, so for an optional field, write `:implies(:present(field), …)`.
+
+`schema.broken_by(record)` checks a whole record. Use it on new records, and on old ones when you add
+a constraint, because **a plan means nothing for a record that isn't valid.**
+
+## Answers and guards
+A rejection names constraints that would be `:broken`, and fields of the `:wrong_kind`. Those listed
+under `:certain` all apply, though others may too. Under `:one_of`, at least one applies, and the
+fields that were read didn't show which.
+
+A `Guard` is a tree of `:all`, `:any` and three sorts of check, which you can turn into your storage's
+query language (see guard.stet). In a guard, a field that's absent or of another kind counts as 0 in
+a sum and as empty in a test of items, and no check is ever "unknown", so SQL needs `COALESCE`. The
+text of a guard is only for people. `guard.passes(record)` tests one in memory.
+
+Constraints, updates, records and guards can be read and written with `json`. A guard's own numbers
+are written in quotes.
+
+    {"name": "no overdraft", "condition": {"compare": [{"number": "balance"}, "at_least", {"constant": 0}]}}
+    {"balance": {"increment": -30}, "note": "clear", "agent": {"set": null}}
+
+## How few fields
+A plan looks for the smallest set that settles the verdict on every valid record, among the fields
+of the constraints that mention a changed field. So if ten parts add up to a total, and you increment
+one and set the total, it reads only the old total. Other constraints can then strike fields off.
+
+That search is NP-hard, so `schema.plan(update, Limits { steps: …, clauses: … })` bounds its time and
+memory. It also misses some facts, such as those about divisibility, or that a list with two given
+items is two long. Either way it reads more than it had to, and the verdict is still right.
+
+With 20,000 constraints, a plan for one or two fields took about 0.1 ms where the constraints were
+independent, 5 ms where they were all linked, and up to 0.5 s where it touched every one
+(test/large.stet).
+
+## What's proved
+For any constraints, update and limits, and for calls that return (proved.stet and `Schema.plan`):
+- On a valid record, the final verdict is that of applying the update and checking every constraint,
+  given only the fields that the plan asks for. So is an accept or a reject that needs no read.
+- On a valid record, the guard passes exactly when the update is allowed. Any series of writes under
+  their guards leaves it valid. The guard looks at just the fields that the plan asks for.
+- A field is read only if it's incremented or appended to, or if some constraint mentions both it and
+  a changed field.
+- Applying an update removes a cleared field, and leaves an unmentioned one as it was.
+
+These rest on the claims of Stet's own `big` and standard libraries.
+
+## What's only tested
+- That the fields are the fewest, and that a plan needs none when the update alone decides. Both are
+  compared with trying every record, for small schemas of numbers and choices, and have examples for
+  lists.
+- That adding a constraint that mentions no changed field never adds a read.
+- Which problems a rejection names, building an `Update`, JSON, and the text of a guard.
+- That planning ends, and doesn't panic. A condition that's nested many thousands deep can overflow
+  the stack.
