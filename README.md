@@ -82,11 +82,24 @@ query language (see guard.stet). In a guard, a field that's absent or of another
 a sum and as empty in a test of items, and no check is ever "unknown", so SQL needs `COALESCE`. The
 text of a guard is only for people. `guard.passes(record)` tests one in memory.
 
-Constraints, updates, records and guards can be read and written with `json`. A guard's own numbers
-are written in quotes.
+Constraints, updates, records and guards can be read and written with `json`.
 
     {"name": "no overdraft", "condition": {"compare": [{"number": "balance"}, "at_least", {"constant": 0}]}}
     {"balance": {"increment": -30}, "note": "clear", "agent": {"set": null}}
+
+A guard is `{"all": [GUARD, …]}`, `{"any": [GUARD, …]}` or `{"check": CHECK}`. An empty `all` passes,
+and an empty `any` doesn't.
+
+| CHECK | Passes if |
+|-|-|
+| `{"field": ["a", TEST, true]}` | The field passes the test, or with `false`, if it doesn't. |
+| `{"same_text": ["a", "b", true]}` | Both are texts and equal, or with `false`, if that isn't so. |
+| `{"not_negative": {"terms": [TERM, …], "constant": "-30"}}` | The terms and the constant add up to 0 or more. |
+
+A TEST is `"present"`, `{"kind": "text"}`, `{"equals": VALUE}`, `{"contains": VALUE}`, `"distinct"`,
+`{"items_of_kind": "text"}` or `{"items_among": [VALUE, …]}`. A TERM is
+`{"times": "2", "measure": "number", "field": "a"}`, and its measure may also be `text_length` or
+`list_length`. A sum's numbers are in quotes, and a VALUE is plain JSON.
 
 ## How few fields
 A plan looks for the smallest set that settles the verdict on every valid record, among the fields

@@ -1,8 +1,11 @@
 // Constraints, updates, records and guards as JSON, through the package's public names.
 
+import big
 import json
 import random
-import ./patchcheck { Constraint, Guard, Record, Schema, Update, Value }
+import ./patchcheck {
+  Condition, Constraint, Guard, Record, Relation, Schema, Sum, Term, Test, Update, Value,
+}
 import ./worlds { some_condition, some_record, some_update }
 
 fn read_update(text: Str) -> Update { json.decode<Update>(text) }
@@ -54,4 +57,116 @@ test "what's written reads back the same" {
     expect json.decode<Record>(json.encode_deep(record)) == record
     expect json.decode<Guard>(json.encode_deep(guard)) == guard
   }
+}
+
+// Storage and saved constraints depend on the spellings below. Renaming a case or a field of these
+// types changes its JSON, so don't mend these tests to match.
+fn expect_guard(guard: Guard, text: Str) {
+  expect json.encode_deep(guard) == text
+  expect json.decode_strict<Guard>(text) == guard
+}
+
+fn expect_test(test: Test, text: Str) {
+  for wanted in [true, false] {
+    expect_guard(
+      :check(:field("a", test, wanted)),
+      `{"check":{"field":["a",` + "{text},{wanted}" + "]}}",
+    )
+  }
+}
+
+test "a guard's tree is spelled as storage expects" {
+  expect_guard(:all([]), `{"all":[]}`)
+  expect_guard(:any([]), `{"any":[]}`)
+  expect_guard(
+    :all([
+      :any([:check(:same_text("a", "b", true)), :check(:same_text("c", "a", false))]),
+      :all([]),
+    ]),
+    `{"all":[{"any":[{"check":{"same_text":["a","b",true]}},{"check":{"same_text":["c","a",false]}}]},{"all":[]}]}`,
+  )
+}
+
+test "each test of a field is spelled as storage expects" {
+  expect_test(:present, `"present"`)
+  expect_test(:kind(:null), `{"kind":"null"}`)
+  expect_test(:kind(:bool), `{"kind":"bool"}`)
+  expect_test(:kind(:number), `{"kind":"number"}`)
+  expect_test(:kind(:text), `{"kind":"text"}`)
+  expect_test(:kind(:list), `{"kind":"list"}`)
+  expect_test(:equals(:null), `{"equals":null}`)
+  expect_test(:equals(:bool(false)), `{"equals":false}`)
+  expect_test(:equals(Value.of_int(-7)), `{"equals":-7}`)
+  expect_test(:equals(:text("é\"\n")), `{"equals":"é\"\n"}`)
+  expect_test(:equals(:list([:null, :list([])])), `{"equals":[null,[]]}`)
+  expect_test(:contains(:text("7")), `{"contains":"7"}`)
+  expect_test(:distinct, `"distinct"`)
+  expect_test(:items_of_kind(:text), `{"items_of_kind":"text"}`)
+  expect_test(:items_among([:bool(true), Value.of_int(1)]), `{"items_among":[true,1]}`)
+}
+
+test "a sum is spelled as storage expects, with all of its digits" {
+  huge = big.Integer.parse_decimal("-18446744073709551616") else panic("it's a number")
+  terms = [
+    Term { times: big.Integer.from_int(2), measure: :number, field: "a" },
+    Term { times: big.Integer.from_int(-1), measure: :text_length, field: "b" },
+    Term { times: huge, measure: :list_length, field: "c" },
+  ]
+
+  expect_guard(
+    :check(:not_negative(Sum { terms, constant: huge })),
+    `{"check":{"not_negative":{"terms":[{"times":"2","measure":"number","field":"a"},`
+      + `{"times":"-1","measure":"text_length","field":"b"},`
+      + `{"times":"-18446744073709551616","measure":"list_length","field":"c"}],`
+      + `"constant":"-18446744073709551616"}}}`,
+  )
+}
+
+fn expect_condition(condition: Condition, spelling: Str) {
+  constraint = Constraint { name: "rule", condition }
+  text = `{"name":"rule","condition":` + spelling + "}"
+  expect json.encode_deep(constraint) == text
+  expect json.decode_strict<Constraint>(text) == constraint
+}
+
+test "each condition keeps its spelling" {
+  expect_condition(:all([:any([])]), `{"all":[{"any":[]}]}`)
+  expect_condition(:negate(:present("a")), `{"negate":{"present":"a"}}`)
+  expect_condition(
+    :implies(:kind("a", :list), :distinct("a")),
+    `{"implies":[{"kind":["a","list"]},{"distinct":"a"}]}`,
+  )
+  expect_condition(:one_of("a", [:null, :text("x")]), `{"one_of":["a",[null,"x"]]}`)
+  expect_condition(:same_text("a", "b"), `{"same_text":["a","b"]}`)
+  expect_condition(:contains("a", Value.of_int(1)), `{"contains":["a",1]}`)
+  expect_condition(:items_of_kind("a", :text), `{"items_of_kind":["a","text"]}`)
+  expect_condition(:items_among("a", [:bool(true)]), `{"items_among":["a",[true]]}`)
+  expect_condition(
+    :compare(:sum([:times(2, :text_length("a")), :list_length("b")]), :less, :number("c")),
+    `{"compare":[{"sum":[{"times":[2,{"text_length":"a"}]},{"list_length":"b"}]},"less",{"number":"c"}]}`,
+  )
+}
+
+test "each relation keeps its spelling" {
+  (relation, word) = each(
+    (Relation.less, "less"),
+    (Relation.at_most, "at_most"),
+    (Relation.equal, "equal"),
+    (Relation.at_least, "at_least"),
+    (Relation.greater, "greater"),
+  )
+
+  expect_condition(
+    :compare(:constant(-1), relation, :constant(2)),
+    `{"compare":[{"constant":-1},"` + word + `",{"constant":2}]}`,
+  )
+}
+
+test "each change keeps its spelling" {
+  update =
+    Update([("a", :set(:null)), ("b", :clear), ("c", :increment(-3)), ("d", :append([:text("x")]))])
+
+  text = `{"a":{"set":null},"b":"clear","c":{"increment":-3},"d":{"append":["x"]}}`
+  expect json.encode_deep(update) == text
+  expect read_update(text).changes == update.changes
 }
