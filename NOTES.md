@@ -19,6 +19,8 @@
 4. A constraint that mentions no changed field never causes a read.
 5. Clearing a field removes it, and a field that I don't mention stays as it is.
 6. I'm not asked for more fields than it takes to decide.
+7. A rejection doesn't mislead me: I have every problem that it calls certain, and at least one of
+   those that it lists under `:one_of`.
 
 ## Other rules
 - All the fields are asked for at once. There's no second round, even if one value would make another
@@ -26,8 +28,9 @@
 - An increment or an append reads its own field unless the constraints settle its kind, even if no
   constraint mentions it.
 - An increment by 0, or an append of nothing, still creates a field that's absent.
-- If a change doesn't fit its field, there's no new record. A rejection then names just the misfits
-  that it knows of, and if it knows of none, it may name a constraint instead.
+- If a change doesn't fit its field, there's no new record, so no constraint counts as broken. While
+  a change may not fit, a rejection lists it and the constraints under `:one_of`, even a constraint
+  on another field. No field is read just to say why.
 - Constraints' names needn't differ. A rejection lists a name once.
 - Constraints that no record can meet aren't refused. No record is then valid, so plans mean nothing.
 - In JSON, a value can't be an object, a number with a point or an exponent, or one of more than

@@ -84,6 +84,25 @@ test "a change that fits no valid record is rejected with no read" {
   expect plan_for("title", :increment(1)).answer == :reject(:certain([:wrong_kind("title")]))
 }
 
+test "a constraint isn't blamed for certain while a change may not fit" {
+  is_short = Condition.compare(:text_length("code"), :at_most, :constant(8))
+  schema = Schema([rule("short code", :implies(:present("code"), is_short))])
+
+  // A stored code is a text, which an increment doesn't fit. An absent one would become a number.
+  plan = schema.plan(Update([("code", :increment(1))]))
+  reason = Reason.one_of([:wrong_kind("code"), :broken("short code")])
+  expect plan.answer == :reject(reason)
+  expect plan.decide(Map.of_pairs([("code", :text("x"))])) == :reject(reason)
+}
+
+test "a constraint is blamed for certain once every change is known to fit" {
+  plan = shop().plan(Update([("reserved", :set(Value.of_int(4))), ("views", :increment(1))]))
+  expect plan.answer == :read(["stock", "views"])
+  expect plan.decide(numbers([("stock", 3)])) == :reject(:certain([:broken("within stock")]))
+  expect plan.decide(Map.of_pairs([("stock", Value.of_int(3)), ("views", :null)]))
+    == :reject(:certain([:wrong_kind("views")]))
+}
+
 test "constraints that can't all be met are rejected together" {
   schema = Schema([
     rule("above", :compare(:number("low"), :at_most, :number("value"))),

@@ -122,20 +122,27 @@ pub fn Plan.decide(self, stored: Record) -> Verdict {
 // Says why an update is refused, going only by the fields that were read.
 fn blame(risks: [Risk], fields: [Text], stored: Record) -> Reason {
   were_read = Set.of(fields)
-  var certain = Set<Problem>(), possible = Set<Problem>()
+  var met = Set<Problem>(), unknown = Set<Problem>()
   for risk in risks {
     if not risk.guard.fields().all(field => were_read.has(field)) {
-      possible.add(risk.problem)
+      unknown.add(risk.problem)
     } else if not risk.guard.passes(stored) {
-      certain.add(risk.problem)
+      met.add(risk.problem)
     }
   }
 
-  // If a change doesn't fit, there's no new record for a constraint to judge.
-  misfits = certain.keys().filter(problem => problem is :wrong_kind(_))
+  if met.is_empty() { return at_least_one_of(unknown.keys()) }
+
+  // If a change doesn't fit, there's no new record for a constraint to judge. So a constraint is
+  // only certain to be broken if every change is known to fit.
+  misfits = met.keys().filter(problem => problem is :wrong_kind(_))
   if not misfits.is_empty() { return :certain(misfits) }
-  if not certain.is_empty() { return :certain(certain.keys()) }
-  if possible.size == 1 { :certain(possible.keys()) } else { :one_of(possible.keys()) }
+  doubts = unknown.keys().filter(problem => problem is :wrong_kind(_))
+  if doubts.is_empty() { :certain(met.keys()) } else { :one_of(doubts + met.keys()) }
+}
+
+fn at_least_one_of(take problems: List<Problem>) -> Reason {
+  if problems.size == 1 { :certain(problems) } else { :one_of(problems) }
 }
 
 pub spec fn are_avoided(risks: [Risk], record: Record) -> Bool {

@@ -44,13 +44,11 @@ fn expect_right(plan: Plan, problems: [Problem], record: Record) {
     :read(fields) => expect not fields.is_empty()
   }
 
-  // What a constraint makes of a change that doesn't fit is left open.
-  fits = not problems.any(problem => problem is :wrong_kind(_))
   match verdict {
     :accept => {}
-    :reject(:certain(named)) => expect not named.is_empty()
-      and named.all(each => problems.has(each) or (not fits and each is :broken(_)))
-    :reject(:one_of(named)) => expect not fits or named.any(each => problems.has(each))
+    :reject(:certain(named)) =>
+      expect not named.is_empty() and named.all(each => problems.has(each))
+    :reject(:one_of(named)) => expect named.size > 1 and named.any(each => problems.has(each))
   }
 }
 
