@@ -1,5 +1,6 @@
 // What may be assumed of a valid record, and which of that bears on a guard.
 
+import ./effort { Limits }
 import ./guard { Guard, all_hold, all_of, any_mentions }
 import ./value { Record }
 
@@ -88,17 +89,19 @@ pub fn Assumptions.about_each(self, fields: [Text], max_clauses: Size) -> Guard 
   }
 
   var chosen = List<Size>()
-  for field in fields {
-    positions = @users.get(field) else continue
-    chosen.extend(positions.first_items(max_clauses).filter(at => @field_counts[at] == 1))
-  }
-
+  for field in fields { chosen.extend(@only_about(field).first_items(max_clauses)) }
   all_at(@clauses, chosen)
+}
+
+// The positions of the clauses that look at this field and no other.
+fn Assumptions.only_about(self, field: Str) -> [Size] {
+  positions = positions_under(@users, field)
+  positions[..positions.partition_point(at => @field_counts[at] == 1)]
 }
 
 // Splits some goals into clusters that can be worked on separately. Two goals are in one cluster if
 // they share a field, or if its assumptions, which are the nearest ones, link their fields.
-pub fn Assumptions.clusters(self, goals: [Guard], max_clauses: Size) -> List<Cluster> {
+pub fn Assumptions.clusters(self, goals: [Guard], limits: Limits) -> List<Cluster> {
   claim every record: Record {
     all_hold(goals, record) == every cluster in result { cluster.goal.holds_in(record) }
   }
@@ -117,7 +120,7 @@ pub fn Assumptions.clusters(self, goals: [Guard], max_clauses: Size) -> List<Clu
   }
 
   goal_users = users_of(goals)
-  var clusters = List<Cluster>(), placed = Set<Size>()
+  var clusters = List<Cluster>(), placed = Set<Size>(), visits = Map<Text, Int>()
   for seed in 0..goals.size {
     invariant every at in 0..seed { placed.has(at) }
     invariant every at in placed { at < goals.size }
@@ -128,7 +131,7 @@ pub fn Assumptions.clusters(self, goals: [Guard], max_clauses: Size) -> List<Clu
     }
 
     if placed.has(seed) { continue }
-    (members, chosen) = @reach(seed, goals, goal_users, placed, max_clauses)
+    (members, chosen) = @reach(seed, goals, goal_users, placed, edit visits, limits)
     placed.extend(members)
     clusters.push(Cluster { goal: all_at(goals, members), known: all_at(@clauses, chosen) })
   }
@@ -137,14 +140,16 @@ pub fn Assumptions.clusters(self, goals: [Guard], max_clauses: Size) -> List<Clu
 }
 
 // Spreads out from one goal, a field at a time. Returns the positions of the goals that it meets
-// and that aren't placed yet, and of the clauses that it passes through.
+// and that aren't placed yet, and of the clauses that it passes through. `visits` counts the
+// clusters that have reached each field.
 fn Assumptions.reach(
   self,
   seed: Size,
   goals: [Guard],
   goal_users: Map<Text, List<Size>>,
   placed: Set<Size>,
-  max_clauses: Size,
+  edit visits: Map<Text, Int>,
+  limits: Limits,
 ) -> (List<Size>, List<Size>) {
   claim result.0.has(seed)
 
@@ -154,12 +159,19 @@ fn Assumptions.reach(
   while waiting.pop_front() is some(field) {
     invariant members.has(seed)
 
-    for at in positions_under(goal_users, field) {
-      if not placed.has(at) and members.add(at) { enqueue(goals[at], edit waiting, edit seen) }
+    earlier_visits = visits.get(field) else 0
+    visits.increment(field)
+
+    // The first cluster to reach a field takes all of its goals.
+    if earlier_visits == 0 {
+      for at in positions_under(goal_users, field) {
+        if not placed.has(at) and members.add(at) { enqueue(goals[at], edit waiting, edit seen) }
+      }
     }
 
-    for at in positions_under(@users, field) {
-      if chosen.size >= max_clauses { break }
+    is_worn = earlier_visits >= limits.visits
+    for at in if is_worn { @only_about(field) } else { positions_under(@users, field) } {
+      if chosen.size >= limits.clauses { break }
       if chosen.add(at) { enqueue(@clauses[at], edit waiting, edit seen) }
     }
   }

@@ -9,7 +9,7 @@ fn sample() -> Assumptions {
 }
 
 test "goals are clustered through the assumptions that link them" {
-  expect sample().clusters([has("a"), has("y"), has("c")], 10) == [
+  expect sample().clusters([has("a"), has("y"), has("c")], Limits {}) == [
     Cluster {
       goal: :all([has("a"), has("c")]),
       known: :all([has("a"), link("a", "b"), link("b", "c")]),
@@ -19,9 +19,22 @@ test "goals are clustered through the assumptions that link them" {
 }
 
 test "a limit keeps the nearest assumptions, and all the goals" {
-  expect sample().clusters([has("a"), has("c")], 1) == [
+  expect sample().clusters([has("a"), has("c")], Limits { clauses: 1 }) == [
     Cluster { goal: has("a"), known: has("a") },
     Cluster { goal: has("c"), known: link("b", "c") },
+  ]
+}
+
+test "only the first clusters look past a field that many share" {
+  goals = ["a", "b", "c", "d", "e", "f"].map(field => has(field))
+  spokes = ["a", "b", "c", "d", "e", "f"].map(field => link(field, "hub"))
+  clusters = Assumptions(spokes + [has("hub")]).clusters(goals, Limits { clauses: 3, visits: 2 })
+  expect clusters.map(cluster => cluster.known) == [
+    :all([spokes[0], has("hub"), spokes[1]]),
+    :all([spokes[2], has("hub"), spokes[0]]),
+    :all([spokes[3], has("hub")]),
+    :all([spokes[4], has("hub")]),
+    :all([spokes[5], has("hub")]),
   ]
 }
 

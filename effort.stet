@@ -1,5 +1,20 @@
 // Keeps a search that can take exponential time from running for long.
 
+// How hard a plan looks for fewer fields to read. Reaching a limit can cost reads, but it never
+// changes a verdict.
+pub data Limits {
+  // The work that's allowed on each clause of a constraint, and on each cluster of related ones.
+  steps: Size = 1_000_000,
+
+  // How many clauses of other constraints are assumed at once. The nearest are chosen.
+  clauses: Size = 100,
+
+  // How many clusters may look past one field to its neighbors. Later ones assume only what's said
+  // of that field alone. Without this, each of thousands of fields that hang on one status would be
+  // weighed against the same hundred others.
+  visits: Size = 20,
+}
+
 // A step is about the work of looking at one check, or at one term of a sum.
 pub type Effort { steps_left: Size }
 

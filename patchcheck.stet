@@ -3,6 +3,7 @@
 pub module
 
 import ./constraint
+import ./effort
 import ./guard
 import ./plan
 import ./schema
@@ -25,7 +26,7 @@ pub type RepeatedField = update.RepeatedField
 pub type WrongKind = update.WrongKind
 
 pub type Schema = schema.Schema
-pub type Limits = schema.Limits
+pub type Limits = effort.Limits
 pub type Plan = plan.Plan
 pub type Answer = plan.Answer
 pub type Verdict = plan.Verdict

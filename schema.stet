@@ -2,6 +2,7 @@
 
 import ./assumptions { Assumptions, is_index, positions_under, users_of }
 import ./constraint { Constraint, meets }
+import ./effort { Limits }
 import ./guard { Guard, all_hold, all_of, sees_only_its_fields }
 import ./plan { Plan, Risk, all_avoided, are_avoided, depend_on, plan_of }
 import ./rewind { fits_guard, rewind }
@@ -9,16 +10,6 @@ import ./shrink { pruned, with_fewest_fields }
 import ./translate { translate }
 import ./update { Update }
 import ./value { Record }
-
-// How hard a plan looks for fewer fields to read. Reaching a limit can cost reads, but it never
-// changes a verdict.
-pub data Limits {
-  // The work that's allowed on each clause of a constraint, and on each cluster of related ones.
-  steps: Size = 1_000_000,
-
-  // How many clauses of other constraints are assumed at once. The nearest are chosen.
-  clauses: Size = 100,
-}
 
 pub type Schema {
   pub readonly constraints: List<Constraint>,
@@ -242,7 +233,7 @@ fn choose_fields(goal: Guard, nearby: Assumptions, limits: Limits) -> Guard {
     if result.mentions(name) { goal.mentions(name) or nearby.mentions(name) }
   }
 
-  clusters = nearby.clusters(goal.clauses(), limits.clauses)
+  clusters = nearby.clusters(goal.clauses(), limits)
   guards = clusters.map(
     each => with_fewest_fields(each.goal, each.known, each.known.fields(), limits.steps)
   )
@@ -265,7 +256,7 @@ fn strike_off_fields(
     if result.mentions(name) { goal.mentions(name) }
   }
 
-  clusters = assumptions.clusters(goal.clauses(), limits.clauses)
+  clusters = assumptions.clusters(goal.clauses(), limits)
   guards = clusters.map(each => {
     if tried.include(each.known) {
       each.goal

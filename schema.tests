@@ -19,7 +19,11 @@ fn some_constraints(edit rng: random.Rng, valid: Record) -> List<Constraint> {
 
 // Some plans run out of effort partway through.
 fn some_limits(edit rng: random.Rng) -> Limits {
-  if rng.below(3) > 0 { Limits {} } else { Limits { steps: rng.below(400), clauses: rng.below(5) } }
+  if rng.below(3) > 0 {
+    Limits {}
+  } else {
+    Limits { steps: rng.below(400), clauses: rng.below(5), visits: rng.below(3) }
+  }
 }
 
 // Applies the update and checks everything.

@@ -5,6 +5,7 @@ import patchcheck { Answer, Change, Condition, Constraint, Schema, Update, Value
 const size = 20_000
 
 data WrongAnswer { case_name: Text }
+data TooSlow { case_name: Text }
 
 fn schema_of(conditions: [Condition]) -> Schema {
   Schema(conditions.map(condition => Constraint { name: "rule", condition }))
@@ -18,18 +19,48 @@ fn not_negative(field: Str) -> Condition { :compare(:number(field), :at_least, :
 
 fn names(count: Size) -> List<Text> { List.filled_by(count, i => "f{i}") }
 
-fn expect_reads(case_name: Str, schema: Schema, changes: List<(Text, Change)>, count: Size) {
+// Returns how long the plan took.
+fn time_reads(
+  case_name: Str,
+  schema: Schema,
+  changes: List<(Text, Change)>,
+  count: Size,
+) -> Duration {
   update = Update(changes)
   start = Clock.monotonic()
   plan = schema.plan(update)
-  Console.print("{case_name}: {plan.fields().size} to read, in {Clock.monotonic() - start}")
+  time = Clock.monotonic() - start
+  Console.print("{case_name}: {plan.fields().size} to read, in {time}")
   if plan.answer is :reject(_) or plan.fields().size != count { fail WrongAnswer { case_name } }
+  time
+}
+
+fn expect_reads(case_name: Str, schema: Schema, changes: List<(Text, Change)>, count: Size) {
+  _ = time_reads(case_name, schema, changes, count)
+}
+
+fn expect_reads_within(
+  limit: Duration,
+  case_name: Str,
+  schema: Schema,
+  changes: List<(Text, Change)>,
+  count: Size,
+) {
+  if time_reads(case_name, schema, changes, count) > limit { fail TooSlow { case_name } }
 }
 
 fn main() {
   separate = schema_of(names(size).map(field => not_negative(field)))
   expect_reads("two of many fields", separate, [("f1", :increment(1)), ("f2", :increment(-1))], 1)
-  expect_reads("every field", separate, names(size).map(field => (field, :increment(-1))), size)
+
+  // Touching every constraint through one shared field takes about twice as long as this, and took
+  // 40 to 170 times as long without `Limits.visits`. A ratio holds on a slow machine too.
+  limit = time_reads(
+    "every field",
+    separate,
+    names(size).map(field => (field, :increment(-1))),
+    size,
+  ) * 20
 
   chain = schema_of(List.filled_by(size, i => at_most("f{i}", "f{i + 1}")))
   expect_reads("a chain", chain, [("f500", :increment(1)), ("f900", :set(Value.of_int(5)))], 4)
@@ -44,10 +75,13 @@ fn main() {
   expect_reads("under a shared limit", hub, [("f7", :increment(1))], 2)
   expect_reads("a shared limit rises", hub, [("limit", :increment(1))], 0)
   expect_reads("a shared limit falls", hub, [("limit", :increment(-1))], size + 1)
+  expect_reads_within(limit, "a shared limit is set", hub, [("limit", :set(Value.of_int(5)))], size)
 
   is_done = Condition.one_of("status", [:text("done")])
   staged = schema_of(names(size).map(field => :implies(is_done, not_negative(field))))
   expect_reads("under a shared status", staged, [("f7", :increment(-1))], 2)
+  finish = ("status", Change.set(:text("done")))
+  expect_reads_within(limit, "a shared status is set", staged, [finish], size)
 
   whole = schema_of([:implies(is_done, :all(names(size).map(field => :present(field))))])
   expect_reads("one huge constraint", whole, [("f7", :set(:null))], 0)
@@ -75,7 +109,7 @@ fn main() {
   }
 
   seating.push(:implies(is_done, :all(names(12).map(field => :negate(:one_of(field, [seats[0]]))))))
-  expect_reads("a hard question", schema_of(seating), [("status", :set(:text("done")))], 12)
+  expect_reads("a hard question", schema_of(seating), [finish], 12)
 
   words: List<Value> = names(size).map(word => :text(word))
   lists = schema_of([:distinct("tags"), :one_of("code", words), :items_among("codes", words)])
