@@ -35,3 +35,48 @@ test "past the limit on visits, what's said of a status alone still spares reads
   // Only the first cluster, which the limit on clauses cuts short, reads anything.
   expect reads_to_finish(300) == reads_to_finish(60)
 }
+
+fn adds_up(count: Size) -> Condition {
+  :compare(:sum(List.filled_by(count, i => :number("f{i}"))), :equal, :number("total"))
+}
+
+fn with_parts(count: Size, rule: Condition) -> Schema {
+  schema_of(List.filled_by(count, i => not_negative("f{i}")) + [rule])
+}
+
+fn grow_total() -> Update {
+  Update([("f0", :increment(1)), ("total", :set(Value.of_int(9)))])
+}
+
+test "a total that always adds up is read in place of its parts, however many" {
+  count: Size = each(2, 30, 35, 150)
+  schema = with_parts(count, adds_up(count))
+  plan = schema.plan(grow_total())
+  expect plan.answer == :read(["total"])
+  expect [7, 8, 9].map(n => plan.decide(Map.of_pairs([("total", Value.of_int(n))])) is :accept)
+    == [false, true, false]
+
+  if count > 2 {
+    set_part = Update([("f0", :set(Value.of_int(1))), ("total", :set(Value.of_int(9)))])
+    expect schema.plan(set_part).answer == :read(["f0", "total"])
+  }
+}
+
+fn reads_when_done(count: Size, limits: Limits = Limits {}) -> Size {
+  with_parts(count, :implies(is_status("done"), adds_up(count)))
+    .plan(grow_total(), limits)
+    .fields().size
+}
+
+test "a total that adds up only under a condition is found while the steps last" {
+  expect reads_when_done(28) == 2
+  expect reads_when_done(29) == 30
+  expect reads_when_done(29, Limits { steps: 2_000_000 }) == 2
+}
+
+test "a negative total is refused with no read while its parts' clauses are within the limit" {
+  update = Update([("total", :set(Value.of_int(-1)))])
+  expect with_parts(48, adds_up(48)).plan(update).answer is :reject(_)
+  expect with_parts(49, adds_up(49)).plan(update).answer == :read(["total"])
+  expect with_parts(49, adds_up(49)).plan(update, Limits { clauses: 110 }).answer is :reject(_)
+}

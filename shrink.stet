@@ -4,6 +4,7 @@
 import ./guard { Guard, all_hold, all_of, any_mentions, not_negative }
 import ./solver { Case, Solver }
 import ./sum { Sum, Term }
+import ./totals { with_totals }
 import ./value { Record }
 
 // Settles the goal if it can, and otherwise drops the parts that make no difference.
@@ -61,16 +62,17 @@ pub fn with_fewest_fields(goal: Guard, known: Guard, spare: [Text], steps: Size)
     if result.mentions(name) { goal.mentions(name) or spare.has(name) }
   }
 
+  choices = Set.of(goal.fields()).union(Set.of(spare)).keys().sorted()
   var solver = Solver(steps)
   valid = solver.case_of(known)
-  simpler = prune(goal, valid, edit solver)
+  simpler = prune(with_totals(goal, known, choices, steps), valid, edit solver)
   task = Task { goal: simpler, known, valid }
 
   // Dropping one field at a time is quick, and keeps its gains if the effort then runs out.
   var best = simpler
   for field in simpler.fields() {
     invariant every name: Text {
-      if best.mentions(name) { goal.mentions(name) }
+      if best.mentions(name) { choices.has(name) }
     }
 
     fields = best.fields()
@@ -81,7 +83,6 @@ pub fn with_fewest_fields(goal: Guard, known: Guard, spare: [Text], steps: Size)
     }
   }
 
-  choices = Set.of(goal.fields()).union(Set.of(spare)).keys().sorted()
   count = best.fields().size
   if count <= 1 or count == choices.size { return best }
   task.over_fewer_than(count, choices, edit solver) else best

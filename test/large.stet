@@ -91,8 +91,9 @@ fn main() {
   expect_reads("a long sum falls", total, [("f7", :increment(-1))], 0)
   expect_reads("a long sum rises", total, [("f7", :increment(1))], size)
 
-  parts =
-    schema_of([:compare(:sum(names(30).map(field => :number(field))), :equal, :number("total"))])
+  adds_up =
+    Condition.compare(:sum(names(size).map(field => :number(field))), :equal, :number("total"))
+  parts = schema_of(names(size).map(field => not_negative(field)) + [adds_up])
   expect_reads(
     "a stored total",
     parts,
