@@ -1,9 +1,8 @@
 // Compares the fields that a plan reads with what trying every record shows to be needed.
 
 import random
-import ./patchcheck {
-  Amount, Change, Condition, Constraint, Record, Relation, Schema, Update, Value,
-}
+import ./brute_force { World, schema_of, sufficient_sets }
+import ./patchcheck { Amount, Change, Condition, Kind, Record, Relation, Update, Value }
 import ./worlds { pick }
 
 const numbers: List<Text> = ["a", "b", "c"]
@@ -87,29 +86,6 @@ fn some_change(edit rng: random.Rng, field: Str) -> Change {
   }
 }
 
-fn schema_of(conditions: [Condition]) -> Schema {
-  Schema(conditions.map(condition => Constraint { name: "rule", condition }))
-}
-
-// The sets of fields on which no two valid records agree while their verdicts differ.
-fn sufficient_sets(schema: Schema, update: Update, records: [Record]) -> List<List<Text>> {
-  valid = records.filter(record => schema.broken_by(record).is_empty())
-  verdicts = valid.map(record => schema.broken_by(update.apply(record)).is_empty())
-  var sets = List<List<Text>>()
-  for bits in 0..16 {
-    chosen = fields.filter(field => (bits >> (fields.find(field) else 0)) & 1 == 1)
-    var seen = Map<List<Value?>, Bool>(), suffices = true
-    for at, record in valid {
-      view: List<Value?> = chosen.map(field => record.get(field))
-      if seen.get_or_insert(view, verdicts[at]) != verdicts[at] { suffices = false }
-    }
-
-    if suffices { sets.push(chosen) }
-  }
-
-  sets
-}
-
 test "when every constraint is touched, no smaller set of fields would do" {
   var rng = random.new(each(0..4))
   records = all_records()
@@ -117,7 +93,7 @@ test "when every constraint is touched, no smaller set of fields would do" {
     schema = schema_of([:all(domains() + some_rules(edit rng, records))])
     update = some_update(edit rng)
     reads = copy schema.plan(update).fields()
-    sets = sufficient_sets(schema, update, records)
+    sets = sufficient_sets(schema, update, fields, records)
     expect sets.has(reads) and sets.all(set => set.size >= reads.size)
   }
 }
@@ -129,7 +105,192 @@ test "no field that's read could be left out" {
     schema = schema_of(domains() + some_rules(edit rng, records))
     update = some_update(edit rng)
     reads = copy schema.plan(update).fields()
-    sets = sufficient_sets(schema, update, records)
+    sets = sufficient_sets(schema, update, fields, records)
     expect sets.filter(set => set.all(field => reads.has(field))) == [reads]
   }
+}
+
+fn texts(words: [Text]) -> List<Value> { words.map(word => :text(word)) }
+
+fn up_to_three() -> List<Value> { List.filled_by(4, n => Value.of_int(n)) }
+
+fn or_absent(values: [Value]) -> List<Value?> {
+  var choices: List<Value?> = [none]
+  for value in values { choices.push(value) }
+  choices
+}
+
+fn setting(values: [Value]) -> List<Change> { values.map(value => :set(value)) }
+
+// If the amount's field is of the right kind, the amount is from 0 to `most`.
+fn bounded(amount: Amount, most: Int) -> Condition {
+  :negate(:any([
+    :compare(amount, :less, :constant(0)),
+    :compare(amount, :greater, :constant(most)),
+  ]))
+}
+
+fn comparisons(left: Amount, rights: [Amount]) -> List<Condition> {
+  rights.flat_map(right => Relation.all.map(relation => Condition.compare(left, relation, right)))
+}
+
+// Numbers that may be absent, null or of another kind.
+fn loose_numbers() -> World {
+  others: List<Value> = [:null, :text("x")]
+  steps: List<Change> = [:clear, :increment(-1), :increment(0), :increment(1), :append([])]
+  var tests = List<Condition>()
+  for at, field in numbers {
+    (next, last) = (Amount.number(numbers[(at + 1) % 3]), Amount.number(numbers[(at + 2) % 3]))
+    tests.extend(comparisons(:number(field), [:constant(at + 1), next, :sum([next, last])]))
+    for kind in [Kind.number, :null, :text] { tests.extend([:present(field), :kind(field, kind)]) }
+
+    tests.extend([:one_of(field, [:null, Value.of_int(0)]), :one_of(field, [Value.of_int(2)])])
+  }
+
+  World {
+    values: Map.of(
+      numbers,
+      field => (field, or_absent(up_to_three() + others + [:bool(true), :list([])])),
+    ),
+    domains: numbers.map(field => bounded(:number(field), 3)),
+    tests,
+    changes: Map.of(numbers, field => (field, setting(up_to_three() + others) + steps)),
+  }
+}
+
+// Texts that are compared with each other, with given ones and by length. Each length has as many
+// texts that no test names as there are fields.
+fn three_texts() -> World {
+  named = texts(["", "x", "yé"])
+  var tests = List<Condition>()
+  for at, field in numbers {
+    next = numbers[(at + 1) % 3]
+    tests.extend(comparisons(:text_length(field), [:constant(1), :text_length(next)]))
+    for text in named {
+      tests.extend([:one_of(field, [text]), :same_text(field, next)])
+    }
+
+    tests.extend([:present(field), :kind(field, :text), :one_of(field, named[1..])])
+  }
+
+  unnamed = texts(["p", "q", "r", "pp", "qq", "rr"])
+  World {
+    values: Map.of(
+      numbers,
+      field => (field, or_absent(named + unnamed + [Value.of_int(0)] + [:null])),
+    ),
+    domains: numbers.map(field => bounded(:text_length(field), 2)),
+    tests,
+    changes: Map.of(numbers, field => (field, setting(named + [:null]) + [:clear, :increment(1)])),
+  }
+}
+
+// Each list of up to `most` of the items, in one order.
+fn bags(items: [Value], most: Size) -> List<List<Value>> {
+  var lists: List<List<Value>> = [[]]
+  if most == 0 { return lists }
+  for at, item in items {
+    lists.extend(bags(items[at..], most - 1).map(rest => [item] + rest))
+  }
+
+  lists
+}
+
+// Two lists, a text and a number, which are tested only for their sizes.
+fn lengths() -> World {
+  lists: List<Value> = bags([:null], 3).map(items => :list(items))
+  appends: List<Change> = bags([:null], 2).map(items => :append(items))
+  words = texts(["", "é", "xy"])
+  (a, b) = (Amount.list_length("a"), Amount.list_length("b"))
+  (text, count) = (Amount.text_length("text"), Amount.number("count"))
+  World {
+    values: Map.of_pairs([
+      ("a", or_absent(lists + [:null])),
+      ("b", or_absent(lists + [:null])),
+      ("text", or_absent(words)),
+      ("count", or_absent(up_to_three())),
+    ]),
+    domains: [
+      bounded(a, 3),
+      bounded(b, 3),
+      bounded(text, 2),
+      bounded(count, 3),
+      :implies(:present("text"), :kind("text", :text)),
+      :implies(:present("count"), :kind("count", :number)),
+    ],
+    tests: comparisons(a, [:constant(1), :constant(2), b, count, text])
+      + comparisons(count, [:constant(2), b, text, :sum([a, b])])
+      + ["a", "b", "text", "count"].map(field => Condition.present(field))
+      + [:kind("a", :list), :one_of("a", [:list([])]), :one_of("text", [:text("")])],
+    changes: Map.of_pairs([
+      ("a", setting(lists) + appends + appends + [:clear]),
+      ("b", setting(lists[..2]) + appends + [:clear]),
+      ("text", setting(words) + [:clear]),
+      ("count", setting(up_to_three()) + [:increment(1), :increment(2), :increment(-1), :clear]),
+    ]),
+  }
+}
+
+// A list whose items are tested, and a number. There are enough items that no test names to fill a
+// list with texts, or with numbers, and have no repeats.
+fn items() -> World {
+  (x, y, one) = (Value.text("x"), Value.text("y"), Value.of_int(1))
+  unnamed = texts(["p", "q", "r"]) + [Value.of_int(2), Value.of_int(3), Value.of_int(4), :null]
+  lists: List<Value> = bags([x, y, one] + unnamed, 3).map(items => :list(items))
+  given = bags([x, y, one], 2)
+  tests: List<Condition> = [
+    :present("list"),
+    :kind("list", :list),
+    :one_of("list", [:list([])]),
+    :contains("list", x),
+    :contains("list", y),
+    :contains("list", one),
+    :distinct("list"),
+    :items_of_kind("list", :text),
+    :items_of_kind("list", :number),
+    :items_among("list", [x]),
+    :items_among("list", [x, y]),
+    :items_among("list", [y, one]),
+    :compare(:number("count"), :at_least, :constant(2)),
+  ]
+
+  World {
+    values: Map.of_pairs([
+      ("list", or_absent(lists + [:null])),
+      ("count", up_to_three().map(n => some(n))),
+    ]),
+    domains: [
+      bounded(:list_length("list"), 3),
+      bounded(:number("count"), 3),
+      :kind("count", :number),
+    ],
+    tests: tests
+      + tests
+      + comparisons(:list_length("list"), [:constant(1), :constant(2), :number("count")]),
+    changes: Map.of_pairs([
+      (
+        "list",
+        given.map(items => Change.append(items)) + setting([:list([]), :list([x, y])]) + [:clear],
+      ),
+      ("count", setting(up_to_three()) + [:increment(1), :increment(-1)]),
+    ]),
+  }
+}
+
+test "the fewest fields are read for numbers that may be absent, null or of another kind" {
+  expect loose_numbers().misses(each(1, 2, 3), 400) == []
+}
+
+test "the fewest fields are read for appends and lengths" {
+  expect lengths().misses(each(1, 2, 3), 400) == []
+}
+
+// The solver doesn't know that there's only one empty text.
+test "the fewest fields are read for texts that are compared, with few exceptions" {
+  expect three_texts().misses(1, 1500).size == 2
+}
+
+// The solver doesn't count a list's items.
+test "the fewest fields are read for tests of a list's items, with few exceptions" {
+  expect items().misses(1, 1500).size == 7
 }

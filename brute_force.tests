@@ -1,0 +1,118 @@
+// Finds out which fields an update needs read, by trying every record of a small world.
+
+import json
+import random
+import ./patchcheck { Change, Condition, Constraint, Record, Schema, Update, Value }
+import ./worlds { pick }
+
+// A world has to have a record for each case that its tests can tell apart and its domains allow.
+// Otherwise trying its records shows too little to be needed.
+pub data World {
+  // The values of each field, where none means that it's absent.
+  values: Map<Text, List<Value?>>,
+
+  // These are in every schema. Rules are made of the tests, and updates of the changes.
+  domains: List<Condition>,
+  tests: List<Condition>,
+  changes: Map<Text, List<Change>>,
+}
+
+fn World.records(self) -> List<Record> {
+  var records: List<Record> = [Record()]
+  for field, values in @values {
+    records = records.flat_map(record => values.map(value => with_field(record, field, value)))
+  }
+
+  records
+}
+
+fn with_field(take record: Record, field: Str, take value: Value?) -> Record {
+  if value is some(present) { record[field] = present }
+  record
+}
+
+fn World.some_rule(self, edit rng: random.Rng) -> Condition {
+  (first, second) = (pick(edit rng, @tests), pick(edit rng, @tests))
+  match rng.below(8) {
+    0..=2 => first
+    3 => :negate(first)
+    4 => :any([first, second])
+    else => :implies(first, second)
+  }
+}
+
+// The spec assumes a valid stored record, so some record has to meet the rules.
+fn World.some_rules(self, edit rng: random.Rng, records: [Record]) -> List<Condition> {
+  loop {
+    rules = List.filled_by(1 + rng.below(3), _ => @some_rule(edit rng))
+    if records.any(record => rules.all(rule => rule.holds(record))) { return rules }
+  }
+}
+
+fn World.some_update(self, edit rng: random.Rng) -> Update {
+  var order = @changes.keys()
+  rng.shuffle(edit order)
+  Update(order[..1 + rng.below(2)].map(field => (field, pick(edit rng, @changes[field]))))
+}
+
+pub fn schema_of(conditions: [Condition]) -> Schema {
+  Schema(conditions.map(condition => Constraint { name: "rule", condition }))
+}
+
+fn is_allowed(schema: Schema, update: Update, record: Record) -> Bool {
+  after = update.apply(record) catch _ { return false }
+  schema.broken_by(after).is_empty()
+}
+
+// The sets of fields on which no two valid records agree while their verdicts differ.
+pub fn sufficient_sets(
+  schema: Schema,
+  update: Update,
+  fields: [Text],
+  records: [Record],
+) -> List<List<Text>> {
+  valid = records.filter(record => schema.broken_by(record).is_empty())
+  verdicts = valid.map(record => is_allowed(schema, update, record))
+  var sets = List<List<Text>>()
+  for bits in 0..(1 << fields.size) {
+    chosen = fields.filter(field => (bits >> (fields.find(field) else 0)) & 1 == 1)
+    var seen = Map<List<Value?>, Bool>(), suffices = true
+    for at, record in valid {
+      view: List<Value?> = chosen.map(field => record.get(field))
+      if seen.get_or_insert(view, verdicts[at]) != verdicts[at] {
+        suffices = false
+        break
+      }
+    }
+
+    if suffices { sets.push(chosen) }
+  }
+
+  sets
+}
+
+// Draws some schemas and updates, and describes each plan that doesn't read the fewest fields.
+// Where the update alone decides, that's none.
+pub fn World.misses(self, seed: u64, count: Size) -> List<Text> {
+  var rng = random.new(seed), misses = List<Text>()
+  records = @records()
+  fields = @values.keys().sorted()
+  for _ in 0..count {
+    rules = @some_rules(edit rng, records)
+    update = @some_update(edit rng)
+    schema = schema_of(@domains + rules)
+    sets = sufficient_sets(schema, update, fields, records)
+
+    // As one constraint, all the rules are touched, so any field may be chosen. As several, an
+    // untouched one can only strike fields off.
+    joined = copy schema_of([:all(@domains + rules)]).plan(update).fields()
+    apart = copy schema.plan(update).fields()
+    is_smallest = sets.has(joined) and sets.all(set => set.size >= joined.size)
+    is_minimal = sets.filter(set => set.all(field => apart.has(field))) == [apart]
+    if not is_smallest or not is_minimal {
+      misses.push("{rules} {json.encode_deep(update)}: {joined}, {apart}, {sets}")
+    }
+  }
+
+  misses
+}
