@@ -52,10 +52,19 @@ pub fn consequence(check: Check) -> Guard {
     :same_text(first, second, false) => if first == second {
       is_not_so(first, :kind(:text))
     } else {
-      Guard.constant(true)
+      are_not_both_empty(first, second)
     }
     :not_negative(sum) => all_of(sum.terms.map(term => range_of(term.measure, term.field)))
   }
+}
+
+// There's only one empty text, so texts that differ can't both be empty.
+fn are_not_both_empty(first: Str, second: Str) -> Guard {
+  claim every record: Record {
+    if not has_same_text(record, first, second) { result.holds_in(record) }
+  }
+
+  any_of([is_not_so(first, :equals(:text(""))), is_not_so(second, :equals(:text("")))])
 }
 
 fn measures_as(field: Str, value: Value) -> Guard {

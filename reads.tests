@@ -285,9 +285,8 @@ test "the fewest fields are read for appends and lengths" {
   expect lengths().misses(each(1, 2, 3), 400) == []
 }
 
-// The solver doesn't know that there's only one empty text.
-test "the fewest fields are read for texts that are compared, with few exceptions" {
-  expect three_texts().misses(1, 1500).size == 2
+test "the fewest fields are read for texts that are compared" {
+  expect three_texts().misses(each(1, 2), 1500) == []
 }
 
 // The solver doesn't count a list's items.

@@ -1,5 +1,5 @@
 import random
-import ./constraint { Condition }
+import ./constraint { Amount, Condition }
 import ./translate { translate }
 import ./value { Kind, Value }
 import ./worlds { some_condition, some_record }
@@ -39,6 +39,13 @@ test "fields that are the same text pass the same tests" {
     :negate(:same_text("a", "b")),
   ])
   expect finding_for(chain + [holds_value("a", :text("x"))]) is :possible(_)
+}
+
+test "there's only one empty text" {
+  lengths = Amount.sum([:text_length("a"), :text_length("b")])
+  differ = Condition.negate(:same_text("a", "b"))
+  expect is_impossible([differ, :compare(lengths, :equal, :constant(0))])
+  expect finding_for([differ, :compare(lengths, :equal, :constant(1))]) is :possible(_)
 }
 
 test "a conflict is found behind many choices that have nothing to do with it" {
