@@ -3,6 +3,7 @@
 
 import big
 import ./guard { Check, Guard, Test, all_of, any_of, is_not_so, is_so, is_zero, not_negative }
+import ./items { has_at_most }
 import ./sum { Sum }
 import ./value { Measure, Record, Value, has_kind, has_same_text, measure_in }
 
@@ -38,9 +39,7 @@ pub fn consequence(check: Check) -> Guard {
     :field(field, :equals(value), true) => measures_as(field, value)
     :field(field, :equals(value), false) =>
       any_of([is_not_so(field, :kind(value.kind())), differs_within_kind(field, value)])
-    :field(field, :contains(_), true) => is_at_least(:list_length, field, 1)
     :field(field, :distinct, false) => is_at_least(:list_length, field, 2)
-    :field(field, :items_of_kind(_) | :items_among(_), false) => is_at_least(:list_length, field, 1)
     :field(_, _, _) => Guard.constant(true)
     :same_text(first, second, true) => {
       gap = Sum.of_all([
@@ -140,6 +139,10 @@ pub fn joint_consequence(known: Check, other: Check) -> Guard? {
     (:field(field, known_test, known_outcome), :field(other_field, test, wanted))
       if field == other_field and outcome(test, known_test, known_outcome) == (not wanted) =>
         Guard.constant(false)
+    (
+      :field(field, :items_of_kind(kind), true),
+      :field(other_field, :items_of_kind(other_kind), true),
+    ) if field == other_field and kind != other_kind => has_at_most(field, 0)
     (:same_text(a, b, true), :field(_, _, _) | :same_text(_, _, _)) =>
       all_of([:check(moved(other, a, b)), :check(moved(other, b, a))])
     (:same_text(a, b, false), :field(field, :equals(:text(text)), true))

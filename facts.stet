@@ -4,6 +4,7 @@ import ./bounds { are_met, eliminate }
 import ./consequences { consequence, joint_consequence, outcome }
 import ./effort { Effort }
 import ./guard { Check, Guard, all_of, any_mentions, any_of }
+import ./items { consequence_for_items, is_about_items }
 import ./sum { Sum, is_negative }
 import ./value { Kind, Record }
 
@@ -153,6 +154,11 @@ fn Facts.add_under(edit self, field: Str, check: Check, edit effort: Effort) -> 
   }
 
   known.push(check)
+  if is_about_items(check) {
+    for fact in known { effort.spend(fact.weight()) }
+    follows.push(consequence_for_items(known, field))
+  }
+
   if leaves_no_kind(known, field) { Guard.constant(false) } else { all_of(follows) }
 }
 

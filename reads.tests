@@ -289,7 +289,6 @@ test "the fewest fields are read for texts that are compared" {
   expect three_texts().misses(each(1, 2), 1500) == []
 }
 
-// The solver doesn't count a list's items.
-test "the fewest fields are read for tests of a list's items, with few exceptions" {
-  expect items().misses(1, 1500).size == 7
+test "the fewest fields are read for tests of a list's items" {
+  expect items().misses(each(1, 2), 1500) == []
 }
