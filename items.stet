@@ -20,17 +20,7 @@ pub fn consequence_for_items(known: [Check], field: Str) -> Guard {
   clues = clues_about(field, known)
   at_least = has_at_least(field, clues.fewest_items())
   candidates = clues.candidates() else return at_least
-  var follows: List<Guard> = [at_least]
-  if clues.is_distinct or candidates.is_empty() {
-    follows.push(has_at_most(field, candidates.size))
-  }
-
-  // A test that fails has to fail on one of the candidates.
-  for test in clues.unexplained() {
-    follows.push(has_one_of(field, sifted(candidates, test, false)))
-  }
-
-  all_of(follows)
+  all_of([at_least, clues.longest(field, candidates), clues.culprits(field, candidates)])
 }
 
 type Clues {
@@ -100,8 +90,79 @@ fn Clues.fewest_items(self) -> Int {
     }
   }
 
-  strays = if @unexplained().is_empty() { 0 } else { 1 }
-  @required.size + strays + if @has_repeats { 1 } else { 0 }
+  unexplained = @unexplained()
+  count = @required.size + min(unexplained.size, 1) + if @has_repeats { 1 } else { 0 }
+  prove every record: Record {
+    every field: Text {
+      if @describe(items_in(record, field)) { items_in(record, field).size >= count }
+    }
+  } by {
+    items = items_in(record, field)
+    if unexplained.first() is some(test)
+        and items.first_where(item => not admits(test, item)) is some(stray) {
+      has_room_for(@required.keys() + [stray], items)
+    } else {
+      has_room_for(@required.keys(), items)
+    }
+  }
+
+  count
+}
+
+// A list is at least as long as some different values that it has, and longer if it has repeats.
+proof fn has_room_for(values: [Value], items: [Value]) {
+  require values.all_distinct(value => value), every value in values { items.has(value) }
+
+  claim values.size <= items.size
+  claim values.size < items.size or are_distinct(items)
+
+  pigeonhole(values, value => value, items)
+}
+
+fn Clues.longest(self, field: Str, candidates: [Value]) -> Guard {
+  claim every record: Record {
+    if @describe(items_in(record, field)) and are_drawn_from(items_in(record, field), candidates) {
+      result.holds_in(record)
+    }
+  }
+
+  if not @is_distinct and not candidates.is_empty() { return Guard.constant(true) }
+  prove every record: Record {
+    if @describe(items_in(record, field)) and are_drawn_from(items_in(record, field), candidates) {
+      items_in(record, field).size <= candidates.size
+    }
+  } by {
+    if @is_distinct {
+      has_room_for(items_in(record, field), candidates)
+    } else {
+      prove items_in(record, field).first() is none
+    }
+  }
+
+  has_at_most(field, candidates.size)
+}
+
+// A test that fails has to fail on one of the candidates.
+fn Clues.culprits(self, field: Str, candidates: [Value]) -> Guard {
+  claim every record: Record {
+    if @describe(items_in(record, field)) and are_drawn_from(items_in(record, field), candidates) {
+      result.holds_in(record)
+    }
+  }
+
+  var guards = List<Guard>()
+  for test in @unexplained() {
+    invariant every record: Record {
+      if @describe(items_in(record, field))
+          and are_drawn_from(items_in(record, field), candidates) {
+        every guard in guards { guard.holds_in(record) }
+      }
+    }
+
+    guards.push(has_one_of(field, sifted(candidates, test, false)))
+  }
+
+  all_of(guards)
 }
 
 // The values that an item could be, if they can be listed.
@@ -175,6 +236,10 @@ spec fn admits(test: Test, item: Value) -> Bool {
     :items_among(values) => values.has(item)
     else => true
   }
+}
+
+spec fn are_drawn_from(items: [Value], values: [Value]) -> Bool {
+  every item in items { values.has(item) }
 }
 
 spec fn Clues.allow(self, item: Value) -> Bool {

@@ -44,6 +44,13 @@ fn zeros_in(known: Guard) -> List<Sum> {
   :all(clauses) = known else return []
   var bounds = Set<Sum>(), zeros = List<Sum>()
   for clause in clauses {
+    invariant every record: Record {
+      if known.holds_in(record) {
+        (every bound in bounds { bound.value_in(record) >= 0 })
+          and every zero in zeros { zero.value_in(record) == 0 }
+      }
+    }
+
     :check(:not_negative(sum)) = clause else continue
     if sum.terms.size < 2 { continue }
     if bounds.has(sum.negated()) { zeros.push(sum) }
