@@ -74,6 +74,13 @@ pub type Plan {
     @guard.mentions(field) == (@answer is :read(fields) and fields.has(field))
   }
 
+  // A rejection that needs no read gives a reason that the risks bear out on every record.
+  claim every record: Record {
+    if @answer is :reject(reason) and not are_avoided(@risks, record) {
+      is_borne_out(reason, @risks, record)
+    }
+  }
+
 pub fn all_avoided(risks: [Risk]) -> Guard {
   claim every record: Record { result.holds_in(record) == are_avoided(risks, record) }
   claim every name: Text {
@@ -87,6 +94,7 @@ pub fn all_avoided(risks: [Risk]) -> Guard {
 // On a valid record, the guard has to pass exactly when all of the risks' guards do.
 pub fn plan_of(take guard: Guard, take risks: List<Risk>) -> Plan {
   claim result.guard == old guard
+  claim result.all_risks() == old risks
 
   fields = guard.fields()
   prove every record: Record {
@@ -115,30 +123,85 @@ pub fn Plan.fields(self) -> [Text] {
 // since one that's left out counts as absent. Other fields are ignored.
 pub fn Plan.decide(self, stored: Record) -> Verdict {
   claim (result is :accept) == @guard.holds_in(stored)
+  claim every record: Record {
+    if result is :reject(reason)
+        and agree_on(@fields(), stored, record)
+        and not are_avoided(@risks, record) {
+      is_borne_out(reason, @risks, record)
+    }
+  }
 
   if @guard.passes(stored) { :accept } else { :reject(blame(@risks, @fields(), stored)) }
 }
 
 // Says why an update is refused, going only by the fields that were read.
 fn blame(risks: [Risk], fields: [Text], stored: Record) -> Reason {
-  were_read = Set.of(fields)
-  var met = Set<Problem>(), unknown = Set<Problem>()
-  for risk in risks {
-    if not risk.guard.fields().all(field => were_read.has(field)) {
-      unknown.add(risk.problem)
-    } else if not risk.guard.passes(stored) {
-      met.add(risk.problem)
+  claim every record: Record {
+    if agree_on(fields, stored, record) and not are_avoided(risks, record) {
+      is_borne_out(result, risks, record)
     }
   }
 
-  if met.is_empty() { return at_least_one_of(unknown.keys()) }
+  (met, unknown) = sort_out(risks, fields, stored)
+  if met.is_empty() { return at_least_one_of(unknown) }
 
   // If a change doesn't fit, there's no new record for a constraint to judge. So a constraint is
   // only certain to be broken if every change is known to fit.
-  misfits = met.keys().filter(problem => problem is :wrong_kind(_))
+  misfits = met.filter(problem => problem is :wrong_kind(_))
   if not misfits.is_empty() { return :certain(misfits) }
-  doubts = unknown.keys().filter(problem => problem is :wrong_kind(_))
-  if doubts.is_empty() { :certain(met.keys()) } else { :one_of(doubts + met.keys()) }
+  doubts = unknown.filter(problem => problem is :wrong_kind(_))
+  if doubts.is_empty() { :certain(met) } else { :one_of(doubts + met) }
+}
+
+// The problems whose risks the fields show to be met, and those whose risks look at other fields.
+fn sort_out(risks: [Risk], fields: [Text], stored: Record) -> (List<Problem>, List<Problem>) {
+  claim every record: Record {
+    if agree_on(fields, stored, record) {
+      (every problem in result.0 { is_met(problem, risks, record) }) and every risk in risks {
+        risk.guard.holds_in(record) or result.0.has(risk.problem) or result.1.has(risk.problem)
+      }
+    }
+  }
+
+  were_read = Set.of(fields)
+  var met = Set<Problem>(), unknown = Set<Problem>()
+  for done, risk in risks {
+    invariant every record: Record {
+      if agree_on(fields, stored, record) {
+        (every problem in met { is_met(problem, risks, record) }) and every each in risks[..done] {
+          each.guard.holds_in(record) or met.has(each.problem) or unknown.has(each.problem)
+        }
+      }
+    }
+
+    match outcome_on(risk.guard, were_read, stored) {
+      none => unknown.add(risk.problem)
+      some(passes) => if not passes { met.add(risk.problem) }
+    }
+  }
+
+  (met.keys(), unknown.keys())
+}
+
+// Whether the guard passes, if it looks only at fields that were read.
+fn outcome_on(guard: Guard, were_read: Set<Text>, stored: Record) -> Bool? {
+  claim every record: Record {
+    if result is some(passes)
+        and every field in were_read { stored.get(field) == record.get(field) } {
+      guard.holds_in(record) == passes
+    }
+  }
+
+  if not guard.fields().all(field => were_read.has(field)) { return none }
+  prove every record: Record {
+    if every field in were_read { stored.get(field) == record.get(field) } {
+      guard.holds_in(record) == guard.holds_in(stored)
+    }
+  } by {
+    sees_only_its_fields(guard, stored, record)
+  }
+
+  guard.passes(stored)
 }
 
 fn at_least_one_of(take problems: List<Problem>) -> Reason {
@@ -151,4 +214,33 @@ pub spec fn are_avoided(risks: [Risk], record: Record) -> Bool {
 
 pub spec fn depend_on(risks: [Risk], field: Str) -> Bool {
   any risk in risks { risk.guard.mentions(field) }
+}
+
+internal spec fn Plan.all_risks(self) -> [Risk] { @risks }
+
+pub spec fn agree_on(fields: [Text], one: Record, other: Record) -> Bool {
+  every field in fields { one.get(field) == other.get(field) }
+}
+
+pub spec fn is_met(problem: Problem, risks: [Risk], record: Record) -> Bool {
+  any risk in risks { risk.problem == problem and not risk.guard.holds_in(record) }
+}
+
+pub spec fn has_no_misfit(risks: [Risk], record: Record) -> Bool {
+  every risk in risks {
+    if risk.problem is :wrong_kind(_) { risk.guard.holds_in(record) }
+  }
+}
+
+// The risk of breaking a constraint means nothing on a record that the update doesn't fit.
+pub spec fn is_shown(problem: Problem, risks: [Risk], record: Record) -> Bool {
+  is_met(problem, risks, record) and (problem is :wrong_kind(_) or has_no_misfit(risks, record))
+}
+
+pub spec fn is_borne_out(reason: Reason, risks: [Risk], record: Record) -> Bool {
+  match reason {
+    :certain(problems) => problems.size > 0
+      and every problem in problems { is_shown(problem, risks, record) }
+    :one_of(problems) => any problem in problems { is_shown(problem, risks, record) }
+  }
 }

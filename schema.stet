@@ -4,7 +4,7 @@ import ./assumptions { Assumptions, is_index, positions_under, users_of }
 import ./constraint { Constraint, meets }
 import ./effort { Limits }
 import ./guard { Guard, all_hold, all_of, sees_only_its_fields }
-import ./plan { Plan, Risk, all_avoided, are_avoided, depend_on, plan_of }
+import ./plan { Plan, Risk, all_avoided, are_avoided, depend_on, has_no_misfit, plan_of }
 import ./rewind { fits_guard, rewind }
 import ./shrink { pruned, with_fewest_fields }
 import ./translate { translate }
@@ -45,6 +45,7 @@ pub fn Schema.new(take constraints: List<Constraint>) -> Schema {
 // The names of the constraints that a whole record breaks. It's valid if there are none.
 pub fn Schema.broken_by(self, record: Record) -> List<Text> {
   claim result.is_empty() == @allows(record)
+  claim every name: Text { result.has(name) == @has_broken(name, record) }
 
   var names = List<Text>()
   for constraint in @constraints {
@@ -65,6 +66,25 @@ pub fn Schema.plan(self, update: Update, limits: Limits = Limits {}) -> Plan {
     every after: Record {
       if @allows(before) and update.turns(before, after) {
         result.guard.holds_in(before) == @allows(after)
+      }
+    }
+  }
+
+  // The risks, from which a rejection takes its reason, show only problems that the update has.
+  claim every before: Record {
+    if @allows(before) {
+      result.guard.holds_in(before) == are_avoided(result.all_risks(), before)
+    }
+  }
+
+  claim every before: Record {
+    if @allows(before) { show_misfits(result.all_risks(), update, before) }
+  }
+
+  claim every before: Record {
+    every after: Record {
+      if @allows(before) and update.turns(before, after) {
+        @is_broken_as_shown(result.all_risks(), before, after)
       }
     }
   }
@@ -131,6 +151,18 @@ fn Schema.risks_of(
     }
   }
 
+  claim every before: Record {
+    if nearby.hold_in(before) { show_misfits(result, update, before) }
+  }
+
+  claim every before: Record {
+    every after: Record {
+      if all_hold(@guards, before) and nearby.hold_in(before) and update.turns(before, after) {
+        @is_broken_as_shown(result, before, after)
+      }
+    }
+  }
+
   claim every name: Text {
     if depend_on(result, name) {
       is_built_on(name, update) or any each in touched { @guards[each].mentions(name) }
@@ -139,6 +171,18 @@ fn Schema.risks_of(
 
   var risks = risks_of_misfit(update, nearby, limits)
   for at in touched {
+    invariant every before: Record {
+      if nearby.hold_in(before) { show_misfits(risks, update, before) }
+    }
+
+    invariant every before: Record {
+      every after: Record {
+        if all_hold(@guards, before) and nearby.hold_in(before) and update.turns(before, after) {
+          @is_broken_as_shown(risks, before, after)
+        }
+      }
+    }
+
     risks.append(risks_of_breaking(@constraints[at].name, @guards[at], update, nearby, limits))
   }
 
@@ -148,6 +192,11 @@ fn Schema.risks_of(
 fn risks_of_misfit(update: Update, nearby: Assumptions, limits: Limits) -> List<Risk> {
   claim every record: Record {
     if nearby.hold_in(record) { are_avoided(result, record) == update.fits(record) }
+  }
+
+  claim every risk in result { risk.problem is :wrong_kind(_) }
+  claim every record: Record {
+    if nearby.hold_in(record) { show_only_real_misfits(result, update, record) }
   }
 
   claim every name: Text {
@@ -161,6 +210,10 @@ fn risks_of_misfit(update: Update, nearby: Assumptions, limits: Limits) -> List<
         are_avoided(risks, record)
           == every name, each in update.changes { _rest.has(name) or each.fits(record, name) }
       }
+    }
+
+    invariant every record: Record {
+      if nearby.hold_in(record) { show_only_real_misfits(risks, update, record) }
     }
 
     guard = pruned_alone(fits_guard(field, change), Guard.constant(true), nearby, limits)
@@ -185,6 +238,7 @@ fn risks_of_breaking(
     }
   }
 
+  claim every risk in result { risk.problem is :broken(blamed) and blamed == name }
   claim every field: Text {
     if depend_on(result, field) { constraint.mentions(field) }
   }
@@ -271,6 +325,35 @@ fn strike_off_fields(
 // Whether a record is valid.
 pub spec fn Schema.allows(self, record: Record) -> Bool {
   every constraint in @constraints { meets(record, constraint.condition) }
+}
+
+pub spec fn Schema.has_broken(self, name: Str, record: Record) -> Bool {
+  any constraint in @constraints {
+    constraint.name == name and not meets(record, constraint.condition)
+  }
+}
+
+// Each risk of breaking a constraint that's met before the update names one that's broken after it.
+spec fn Schema.is_broken_as_shown(self, risks: [Risk], before: Record, after: Record) -> Bool {
+  every risk in risks {
+    if risk.problem is :broken(name) and not risk.guard.holds_in(before) {
+      @has_broken(name, after)
+    }
+  }
+}
+
+// Some risk of a wrong kind is met if the update doesn't fit, and each that's met is real.
+spec fn show_misfits(risks: [Risk], update: Update, record: Record) -> Bool {
+  (update.fits(record) or not has_no_misfit(risks, record))
+    and show_only_real_misfits(risks, update, record)
+}
+
+spec fn show_only_real_misfits(risks: [Risk], update: Update, record: Record) -> Bool {
+  every risk in risks {
+    if risk.problem is :wrong_kind(field) and not risk.guard.holds_in(record) {
+      update.changes.get(field) is some(change) and not change.fits(record, field)
+    }
+  }
 }
 
 spec fn is_built_on(field: Str, update: Update) -> Bool {
