@@ -18,7 +18,7 @@
 3. The fields that I'm asked to read are all that the verdict and the guard look at.
 4. A constraint that mentions no changed field never causes a read.
 5. Clearing a field removes it, and a field that I don't mention stays as it is.
-6. I'm not asked for more fields than it takes to decide.
+6. I'm not asked for more fields than it takes to decide, and for none if my update decides alone.
 7. A rejection doesn't mislead me: I have every problem that it calls certain, and at least one of
    those that it lists under `:one_of`.
 

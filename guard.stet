@@ -80,6 +80,7 @@ pub table Test.accepts_absence(self) -> Bool {
 internal fn Guard.constant(passes: Bool) -> Guard {
   claim every record: Record { result.holds_in(record) == passes }
   claim every name: Text { not result.mentions(name) }
+  claim result.is_always() or result.is_never()
 
   if passes { :all([]) } else { :any([]) }
 }
@@ -117,6 +118,7 @@ pub fn is_zero(sum: Sum) -> Guard {
 // Like :all, but it folds constants away and flattens what's nested.
 pub fn all_of(take parts: List<Guard>) -> Guard {
   claim every record: Record { result.holds_in(record) == all_hold(old parts, record) }
+  claim if any part in old parts { part.is_never() } { result.is_never() }
   claim every name: Text {
     if result.mentions(name) { any_mentions(old parts, name) }
   }
@@ -192,6 +194,7 @@ internal fn Check.weight(self) -> Size {
 // The fields that the guard looks at, in order of their names.
 pub fn Guard.fields(self) -> List<Text> {
   claim every field: Text { result.has(field) == @mentions(field) }
+  claim result.all_distinct(field => field)
 
   var found = Set<Text>()
   @add_fields(edit found)

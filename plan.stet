@@ -83,6 +83,7 @@ pub type Plan {
 
 pub fn all_avoided(risks: [Risk]) -> Guard {
   claim every record: Record { result.holds_in(record) == are_avoided(risks, record) }
+  claim if has_sure_risk(risks) { result.is_never() }
   claim every name: Text {
     if result.mentions(name) { depend_on(risks, name) }
   }
@@ -94,6 +95,8 @@ pub fn all_avoided(risks: [Risk]) -> Guard {
 // On a valid record, the guard has to pass exactly when all of the risks' guards do.
 pub fn plan_of(take guard: Guard, take risks: List<Risk>) -> Plan {
   claim result.guard == old guard
+  claim result.fields() == (old guard).fields()
+  claim if (old guard).is_never() { result.answer is :reject(_) }
   claim result.all_risks() == old risks
 
   fields = guard.fields()
@@ -210,6 +213,10 @@ fn at_least_one_of(take problems: List<Problem>) -> Reason {
 
 pub spec fn are_avoided(risks: [Risk], record: Record) -> Bool {
   every risk in risks { risk.guard.holds_in(record) }
+}
+
+pub spec fn has_sure_risk(risks: [Risk]) -> Bool {
+  any risk in risks { risk.guard.is_never() }
 }
 
 pub spec fn depend_on(risks: [Risk], field: Str) -> Bool {

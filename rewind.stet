@@ -15,7 +15,7 @@ pub fn rewind(guard: Guard, update: Update) -> Guard {
   }
 
   claim every name: Text {
-    if result.mentions(name) { guard.mentions(name) }
+    if result.mentions(name) { guard.mentions(name) and not update.overwrites(name) }
   }
 
   match guard {
@@ -40,7 +40,7 @@ fn rewind_each(guards: [Guard], update: Update) -> List<Guard> {
 
   claim every name: Text {
     every at, guard in result {
-      if guard.mentions(name) { guards[at].mentions(name) }
+      if guard.mentions(name) { guards[at].mentions(name) and not update.overwrites(name) }
     }
   }
 
@@ -73,7 +73,7 @@ fn rewind_test(field: Str, test: Test, update: Update) -> Guard {
   }
 
   claim every name: Text {
-    if result.mentions(name) { name == field }
+    if result.mentions(name) { name == field and not update.overwrites(name) }
   }
 
   change = update.changes.get(field) else return is_so(field, test)
@@ -167,7 +167,9 @@ fn rewind_same_text(first: Str, second: Str, update: Update) -> Guard {
   }
 
   claim every name: Text {
-    if result.mentions(name) { name == first or name == second }
+    if result.mentions(name) {
+      (name == first or name == second) and not update.overwrites(name)
+    }
   }
 
   if update.changes.get(first) is some(change) { return matches_change(second, change, update) }
@@ -189,7 +191,7 @@ fn rewind_sum(sum: Sum, update: Update) -> Sum {
   }
 
   claim every name: Text {
-    if result.mentions(name) { sum.mentions(name) }
+    if result.mentions(name) { sum.mentions(name) and not update.overwrites(name) }
   }
 
   parts = sum.terms.map(term => rewind_measure(term.measure, term.field, update).scaled(term.times))
@@ -206,7 +208,7 @@ fn rewind_measure(measure: Measure, field: Str, update: Update) -> Sum {
   }
 
   claim every name: Text {
-    if result.mentions(name) { name == field }
+    if result.mentions(name) { name == field and not update.overwrites(name) }
   }
 
   stored = Sum.of_field(measure, field)

@@ -4,7 +4,9 @@ import ./assumptions { Assumptions, is_index, positions_under, users_of }
 import ./constraint { Constraint, meets }
 import ./effort { Limits }
 import ./guard { Guard, all_hold, all_of, sees_only_its_fields }
-import ./plan { Plan, Risk, all_avoided, are_avoided, depend_on, has_no_misfit, plan_of }
+import ./plan {
+  Plan, Risk, all_avoided, are_avoided, depend_on, has_no_misfit, has_sure_risk, plan_of,
+}
 import ./rewind { fits_guard, rewind }
 import ./shrink { pruned, with_fewest_fields }
 import ./translate { translate }
@@ -92,21 +94,97 @@ pub fn Schema.plan(self, update: Update, limits: Limits = Limits {}) -> Plan {
   // A field is read only for an increment or an append to it, or for a constraint that mentions
   // both it and a changed field.
   claim every name in result.fields() {
-    is_built_on(name, update) or any constraint in @constraints {
-      constraint.condition.mentions(name)
-        and any field, _ in update.changes { constraint.condition.mentions(field) }
+    is_built_on(name, update) or @links_to_change(name, update)
+  }
+
+  // It reads no more fields than the update leaves open. So if it leaves none, it reads none.
+  claim every names: List<Text> {
+    if @leaves_open_only(names, update) { result.fields().size <= names.size }
+  }
+
+  // If the new values break a constraint by themselves, that's settled with no read.
+  claim every before: Record {
+    every after: Record {
+      every constraint in @constraints {
+        if @allows(before)
+            and update.turns(before, after)
+            and is_overwritten(constraint, update)
+            and not meets(after, constraint.condition) {
+          result.answer is :reject(_)
+        }
+      }
     }
   }
 
   touched = @touched_by(update)
   nearby = Assumptions(touched.map(at => @guards[at]))
   risks = @risks_of(update, touched, nearby, limits)
+  prove every before: Record {
+    every after: Record {
+      every at, constraint in @constraints {
+        if @allows(before)
+            and update.turns(before, after)
+            and is_overwritten(constraint, update)
+            and not meets(after, constraint.condition) {
+          has_sure_risk(risks)
+        }
+      }
+    }
+  } by {
+    prove sees_only_new_values(@guards[at], update)
+    prove is_touched(@guards[at], update)
+    prove touched.has(at)
+  }
+
+  plan_of(guard_against(risks, @assumptions, nearby, limits), risks)
+}
+
+// Passes on a valid record exactly when all the risks are avoided, and looks at few fields.
+fn guard_against(
+  risks: [Risk],
+  assumptions: Assumptions,
+  nearby: Assumptions,
+  limits: Limits,
+) -> Guard {
+  claim every record: Record {
+    if assumptions.hold_in(record) and nearby.hold_in(record) {
+      result.holds_in(record) == are_avoided(risks, record)
+    }
+  }
+
+  claim every name: Text {
+    if result.mentions(name) { depend_on(risks, name) or nearby.mentions(name) }
+  }
+
+  claim every names: List<Text> {
+    if every name: Text {
+      if depend_on(risks, name) { names.has(name) }
+    } {
+      result.fields().size <= names.size
+    }
+  }
+
+  claim if has_sure_risk(risks) { result.is_never() }
+
   goal = all_avoided(risks)
+  if goal.is_never() { return goal }
 
   // The touched constraints alone choose the fields. The rest can then only strike some off, so
   // they never cause a read, even by using up the effort.
   chosen = choose_fields(goal, nearby, limits)
-  plan_of(strike_off_fields(chosen, @assumptions, nearby, limits), risks)
+  guard = strike_off_fields(chosen, assumptions, nearby, limits)
+  proof pigeonhole(guard.fields(), field => field, chosen.fields())
+  prove every names: List<Text> {
+    if every name: Text {
+      if depend_on(risks, name) { names.has(name) }
+    } {
+      goal.fields().size <= names.size
+    }
+  } by {
+    pigeonhole(goal.fields(), field => field, names)
+  }
+
+  guard
 }
 
 // The positions of the constraints that look at a changed field, in order.
@@ -165,12 +243,37 @@ fn Schema.risks_of(
 
   claim every name: Text {
     if depend_on(result, name) {
-      is_built_on(name, update) or any each in touched { @guards[each].mentions(name) }
+      is_built_on(name, update)
+        or (not update.overwrites(name) and any each in touched { @guards[each].mentions(name) })
+    }
+  }
+
+  claim every before: Record {
+    every after: Record {
+      if all_hold(@guards, before) and nearby.hold_in(before) and update.turns(before, after) {
+        every at in touched {
+          if sees_only_new_values(@guards[at], update) and not @guards[at].holds_in(after) {
+            has_sure_risk(result)
+          }
+        }
+      }
     }
   }
 
   var risks = risks_of_misfit(update, nearby, limits)
-  for at in touched {
+  for done, at in touched {
+    invariant every before: Record {
+      every after: Record {
+        if all_hold(@guards, before) and nearby.hold_in(before) and update.turns(before, after) {
+          every each in touched[..done] {
+            if sees_only_new_values(@guards[each], update) and not @guards[each].holds_in(after) {
+              has_sure_risk(risks)
+            }
+          }
+        }
+      }
+    }
+
     invariant every before: Record {
       if nearby.hold_in(before) { show_misfits(risks, update, before) }
     }
@@ -240,7 +343,11 @@ fn risks_of_breaking(
 
   claim every risk in result { risk.problem is :broken(blamed) and blamed == name }
   claim every field: Text {
-    if depend_on(result, field) { constraint.mentions(field) }
+    if depend_on(result, field) { constraint.mentions(field) and not update.overwrites(field) }
+  }
+
+  claim if sees_only_new_values(constraint, update) {
+    every risk in result { risk.guard.is_never() }
   }
 
   var risks = List<Risk>()
@@ -273,8 +380,20 @@ fn pruned_alone(goal: Guard, source: Guard, nearby: Assumptions, limits: Limits)
     if result.mentions(name) { goal.mentions(name) }
   }
 
-  if goal == source or goal.is_always() { return Guard.constant(true) }
-  pruned(goal, all_of([source, nearby.about_each(goal.fields(), limits.clauses)]), limits.steps)
+  claim (any name: Text { goal.mentions(name) }) or result.is_always() or result.is_never()
+
+  if goal == source { return Guard.constant(true) }
+  fields = goal.fields()
+  if fields.is_empty() {
+    prove every record: Record { goal.holds_in(record) == goal.holds_in(Record()) } by {
+      sees_only_its_fields(goal, record, Record())
+    }
+
+    return Guard.constant(goal.passes(Record()))
+  }
+
+  prove goal.mentions(fields[0])
+  pruned(goal, all_of([source, nearby.about_each(fields, limits.clauses)]), limits.steps)
 }
 
 // Rewrites the goal over the fewest of its own fields and those of the assumptions.
@@ -287,12 +406,16 @@ fn choose_fields(goal: Guard, nearby: Assumptions, limits: Limits) -> Guard {
     if result.mentions(name) { goal.mentions(name) or nearby.mentions(name) }
   }
 
+  claim result.fields().size <= goal.fields().size
+
   clusters = nearby.clusters(goal.clauses(), limits)
   guards = clusters.map(
     each => with_fewest_fields(each.goal, each.known, each.known.fields(), limits.steps)
   )
 
-  all_of(guards)
+  // Each cluster only gives up its fields for fewer. Counting them again holds any search to that.
+  chosen = all_of(guards)
+  if chosen.fields().size <= goal.fields().size { chosen } else { goal }
 }
 
 // Rewrites the goal over the fewest of its own fields, where there's more to assume than was tried.
@@ -353,6 +476,38 @@ spec fn show_only_real_misfits(risks: [Risk], update: Update, record: Record) ->
     if risk.problem is :wrong_kind(field) and not risk.guard.holds_in(record) {
       update.changes.get(field) is some(change) and not change.fits(record, field)
     }
+  }
+}
+
+// Whether these names include each field whose old value could matter. Those are the fields that
+// are incremented or appended to, and the unchanged ones that share a constraint with a changed
+// one.
+spec fn Schema.leaves_open_only(self, names: [Text], update: Update) -> Bool {
+  every name: Text {
+    if is_built_on(name, update)
+        or (not update.changes.has(name) and @links_to_change(name, update)) {
+      names.has(name)
+    }
+  }
+}
+
+spec fn Schema.links_to_change(self, name: Str, update: Update) -> Bool {
+  any constraint in @constraints {
+    constraint.condition.mentions(name)
+      and any field, _ in update.changes { constraint.condition.mentions(field) }
+  }
+}
+
+// Whether the update sets or clears each field of the constraint.
+spec fn is_overwritten(constraint: Constraint, update: Update) -> Bool {
+  every name: Text {
+    if constraint.condition.mentions(name) { update.overwrites(name) }
+  }
+}
+
+spec fn sees_only_new_values(guard: Guard, update: Update) -> Bool {
+  every name: Text {
+    if guard.mentions(name) { update.overwrites(name) }
   }
 }
 

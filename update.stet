@@ -79,6 +79,11 @@ pub fn Update.apply(self, take record: Record) -> Record fails WrongKind {
 
 pub spec fn Change.builds_on_stored(self) -> Bool { self is :increment(_) | :append(_) }
 
+// Whether the field's new state is known without its old one.
+pub spec fn Update.overwrites(self, field: Str) -> Bool {
+  @changes.get(field) is some(change) and not change.builds_on_stored()
+}
+
 pub spec fn Update.fits(self, record: Record) -> Bool {
   every field, change in @changes { change.fits(record, field) }
 }
