@@ -34,8 +34,25 @@ pub WrongKind is Shown {
 }
 
 pub fn Update.new(take pairs: List<(Text, Change)>) -> Update fails RepeatedField {
+  // It has each change that was given, a clear included, and no other.
+  claim succeeds == (old pairs).all_distinct(pair => pair.0)
+  claim if succeeds {
+    every pair in old pairs { result.changes.get(pair.0) == pair.1 }
+  }
+
+  claim if succeeds {
+    every field, _ in result.changes {
+      any pair in old pairs { pair.0 == field }
+    }
+  }
+
   var changes = Map<Text, Change>()
-  for (field, change) in take pairs {
+  for at, (field, change) in take pairs {
+    invariant every name, _ in changes {
+      any i in 0..at { (old pairs)[i].0 == name }
+    }
+
+    prove (old pairs)[at].0 == field
     if changes.has(field) { fail RepeatedField { field } }
     changes[field] = change
   }
