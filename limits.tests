@@ -80,3 +80,24 @@ test "a negative total is refused with no read while its parts' clauses are with
   expect with_parts(49, adds_up(49)).plan(update).answer == :read(["total"])
   expect with_parts(49, adds_up(49)).plan(update, Limits { clauses: 110 }).answer is :reject(_)
 }
+
+// The next two updates break their constraint on every valid record, which the solver misses.
+test "facts about divisibility cost a read" {
+  is_even = Condition.compare(:number("a"), :equal, :times(2, :number("half")))
+  is_odd = Condition.compare(:number("a"), :equal, :sum([:times(2, :number("b")), :constant(1)]))
+  plan = schema_of([is_even, :implies(is_status("done"), is_odd)])
+    .plan(Update([("status", :set(:text("done")))]))
+  expect plan.answer is :read(_)
+}
+
+test "comparing a whole list with one that isn't empty costs a read" {
+  is_other = Condition.negate(:one_of("tags", [:list([:null])]))
+  plan = schema_of([
+    :contains("tags", :null),
+    :compare(:list_length("tags"), :equal, :constant(1)),
+    :implies(is_status("done"), is_other),
+  ]).plan(Update([("status", :set(:text("done")))]))
+
+  expect plan.answer == :read(["tags"])
+  expect plan.decide(Map.of_pairs([("tags", :list([:null]))])) is :reject(_)
+}

@@ -1,0 +1,42 @@
+// What a guard means to storage, as README.md gives it. The claims share `accepts_absence`,
+// `Value.kind` and `has_same_text` with the code, so they wouldn't notice those changing.
+
+import ./value { Measure }
+
+// The field "a" when it's absent, and then with a value of each kind.
+fn records() -> List<Record> {
+  values: List<Value> = [:null, :bool(false), Value.of_int(2), :text("xé"), :list([:null, :null])]
+  [Record()] + values.map(value => Map.of_pairs([("a", value)]))
+}
+
+// A letter for each record, which is y if the check passes. Its negation has to do the opposite.
+fn outcomes(check: Check) -> Text {
+  expect records().all(record => check.negated().passes(record) != check.passes(record))
+  records().map(record => if check.passes(record) { "y" } else { "n" }).join("")
+}
+
+fn outcomes_of(test: Test) -> Text { outcomes(:field("a", test, true)) }
+
+test "an absent field has no kind and no value" {
+  expect outcomes_of(:present) == "nyyyyy"
+  expect Kind.all.map(kind => outcomes_of(:kind(kind)))
+    == ["nynnnn", "nnynnn", "nnnynn", "nnnnyn", "nnnnny"]
+  expect outcomes_of(:equals(:null)) == "nynnnn"
+  expect outcomes(:same_text("a", "a", true)) == "nnnnyn"
+  expect outcomes(:same_text("a", "b", true)) == "nnnnnn"
+}
+
+test "a field that's absent or isn't a list has no items" {
+  expect outcomes_of(:contains(:null)) == "nnnnny"
+  expect outcomes_of(:distinct) == "yyyyyn"
+  expect outcomes_of(:items_of_kind(:text)) == "yyyyyn"
+  expect outcomes_of(:items_among([])) == "yyyyyn"
+}
+
+test "a field that's absent or of another kind counts as 0 in a sum" {
+  totals = Measure.all.map(measure => {
+    records().map(record => "{Sum.of_field(measure, "a").total(record)}").join("")
+  })
+
+  expect totals == ["000200", "000020", "000002"]
+}
