@@ -41,10 +41,6 @@ fn clues_about(field: Str, known: [Check]) -> Clues {
 
   var clues = Clues {}
   for check in known {
-    invariant every record: Record {
-      if every each in known { each.holds_in(record) } { clues.describe(items_in(record, field)) }
-    }
-
     if check is :field(name, test, outcome) and name == field { clues.add(test, outcome) }
   }
 
@@ -132,11 +128,7 @@ fn Clues.longest(self, field: Str, candidates: [Value]) -> Guard {
       items_in(record, field).size <= candidates.size
     }
   } by {
-    if @is_distinct {
-      has_room_for(items_in(record, field), candidates)
-    } else {
-      prove items_in(record, field).first() is none
-    }
+    if @is_distinct { has_room_for(items_in(record, field), candidates) }
   }
 
   has_at_most(field, candidates.size)

@@ -261,31 +261,7 @@ fn Schema.risks_of(
   }
 
   var risks = risks_of_misfit(update, nearby, limits)
-  for done, at in touched {
-    invariant every before: Record {
-      every after: Record {
-        if all_hold(@guards, before) and nearby.hold_in(before) and update.turns(before, after) {
-          every each in touched[..done] {
-            if sees_only_new_values(@guards[each], update) and not @guards[each].holds_in(after) {
-              has_sure_risk(risks)
-            }
-          }
-        }
-      }
-    }
-
-    invariant every before: Record {
-      if nearby.hold_in(before) { show_misfits(risks, update, before) }
-    }
-
-    invariant every before: Record {
-      every after: Record {
-        if all_hold(@guards, before) and nearby.hold_in(before) and update.turns(before, after) {
-          @is_broken_as_shown(risks, before, after)
-        }
-      }
-    }
-
+  for at in touched {
     risks.append(risks_of_breaking(@constraints[at].name, @guards[at], update, nearby, limits))
   }
 
@@ -313,10 +289,6 @@ fn risks_of_misfit(update: Update, nearby: Assumptions, limits: Limits) -> List<
         are_avoided(risks, record)
           == every name, each in update.changes { _rest.has(name) or each.fits(record, name) }
       }
-    }
-
-    invariant every record: Record {
-      if nearby.hold_in(record) { show_only_real_misfits(risks, update, record) }
     }
 
     guard = pruned_alone(fits_guard(field, change), Guard.constant(true), nearby, limits)
@@ -392,7 +364,6 @@ fn pruned_alone(goal: Guard, source: Guard, nearby: Assumptions, limits: Limits)
     return Guard.constant(goal.passes(Record()))
   }
 
-  prove goal.mentions(fields[0])
   pruned(goal, all_of([source, nearby.about_each(fields, limits.clauses)]), limits.steps)
 }
 

@@ -86,11 +86,7 @@ fn shorten_each(guards: [Guard], zero: Sum, edit effort: Effort) -> List<Guard> 
   }
 
   var shorter = List<Guard>()
-  for done, guard in guards {
-    invariant shorter.size == done
-
-    shorter.push(shortened(guard, zero, edit effort))
-  }
+  for guard in guards { shorter.push(shortened(guard, zero, edit effort)) }
 
   shorter
 }

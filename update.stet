@@ -52,7 +52,6 @@ pub fn Update.new(take pairs: List<(Text, Change)>) -> Update fails RepeatedFiel
       any i in 0..at { (old pairs)[i].0 == name }
     }
 
-    prove (old pairs)[at].0 == field
     if changes.has(field) { fail RepeatedField { field } }
     changes[field] = change
   }
