@@ -6,7 +6,10 @@
   caused a read, which the spec forbids. So "never causes a read" wins over "fewest": an untouched
   constraint can only strike fields off the list.
 - **How exact must "fewest" be?** Finding it is NP-hard. The search has a limit on its effort, which
-  the caller can change. Past that limit it reads more fields, and the verdict is still right.
+  the caller can change. Past that limit it reads more fields, and the verdict is still right. The
+  limits apply to each cluster of related fields, and none caps a whole plan's time.
+- **Is a constraint broken if another change doesn't fit?** Not here, since there's no new record. So
+  a rejection may say `:one_of` for a constraint that would be broken either way.
 - **Can an increment overflow?** Not here: numbers are whole and of any size. With 64-bit numbers,
   every increment would need a read. If storage has a range, write it as a constraint.
 

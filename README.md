@@ -11,7 +11,7 @@ Add it to a Stet program with `stet add DIR local/patchcheck`, where DIR is this
 import local/patchcheck { Constraint, Record, Schema, Update, Value }
 
 fn main() {
-  // Build this once. Its size has little effect on how long a plan takes.
+  // Build this once. Constraints that an update doesn't touch add little to a plan's time.
   schema = Schema([
     Constraint {
       name: "within stock",
@@ -75,7 +75,8 @@ a constraint, because **a plan means nothing for a record that isn't valid.**
 ## Answers and guards
 A rejection names constraints that would be `:broken`, and fields of the `:wrong_kind`. Those listed
 under `:certain` all apply, though others may too. Under `:one_of`, at least one applies, and the
-fields that were read didn't show which.
+fields that were read didn't show which. A constraint only counts as broken if every change fits, so
+while one may not, the two are listed under `:one_of`.
 
 A `Guard` is a tree of `:all`, `:any` and three sorts of check, which you can turn into your storage's
 query language (see guard.stet). In a guard, a field that's absent or of another kind counts as 0 in
@@ -106,31 +107,64 @@ A plan looks for the smallest set that settles the verdict on every valid record
 of the constraints that mention a changed field. So if ten parts add up to a total, and you increment
 one and set the total, it reads only the old total. Other constraints can then strike fields off.
 
-That search is NP-hard, so `schema.plan(update, Limits { steps: …, clauses: … })` bounds its time and
-memory. It also misses some facts, such as those about divisibility, or that a list with two given
-items is two long. Either way it reads more than it had to, and the verdict is still right.
+That search is NP-hard, so `schema.plan(update, Limits { steps: …, clauses: …, visits: … })` bounds
+the work on each cluster of related fields. Past a limit, a plan reads more than it had to, and the
+verdict is still right. These are the edges at the default limits, where each part is at least 0
+(limits.tests and test/large.stet):
 
-With 20,000 constraints, a plan for one or two fields took about 0.1 ms where the constraints were
-independent, 5 ms where they were all linked, and up to 0.5 s where it touched every one
-(test/large.stet).
+| Constraint and update | Reads | Up to | Past that |
+|-|-|-|-|
+| Parts add up to a total. Increment one, and set the total. | The old total | At least 20,000 parts | |
+| The same, but they add up only if `status` is "done". | It and `status` | 28 parts | Every part. Raise `steps`. |
+| Parts add up to a total. Set the total to -1. | Nothing | 48 parts | The old total. Raise `clauses`. |
+| Both of two statuses ask the same of some fields. Set the status. | Nothing | 49 fields | Some of them. Raise `clauses`. |
+
+The search also misses some facts at any limit, such as those about divisibility, or that a list of
+one item which contains `x` is `[x]`.
+
+The limits don't cover a whole plan, whose time grows with the constraints that it touches. With
+20,000 constraints (test/large.stet), plans took about:
+
+| Update | Time |
+|-|-|
+| One or two fields, each with a few constraints | 0.1 ms, or 3 ms if the constraints are all linked |
+| Every field, where the constraints are independent | 0.3 s |
+| A limit or a status that every constraint depends on | 0.1 to 0.6 s |
+| That status, if it has to be one of 5 values | 1 s (and 8 s for 200 values, timed by hand) |
+| 10,000 fields, where the constraints are all linked | 5 s |
 
 ## What's proved
-For any constraints, update and limits, and for calls that return (proved.stet and `Schema.plan`):
+For any constraints, update and limits, and for calls that return (proved.stet, `Schema.plan` and
+`Update.new`):
 - On a valid record, the final verdict is that of applying the update and checking every constraint,
   given only the fields that the plan asks for. So is an accept or a reject that needs no read.
 - On a valid record, the guard passes exactly when the update is allowed. Any series of writes under
   their guards leaves it valid. The guard looks at just the fields that the plan asks for.
+- On a valid record, a rejection's `:certain` problems all apply, and there's at least one. Of those
+  under `:one_of`, at least one applies. `broken_by` names just the constraints that a record breaks.
 - A field is read only if it's incremented or appended to, or if some constraint mentions both it and
   a changed field.
-- Applying an update removes a cleared field, and leaves an unmentioned one as it was.
+- A plan reads no more fields than the update leaves open. Those are the ones that it increments or
+  appends to, and the unchanged ones that share a constraint with a changed one. With none, there's no
+  read. (The search's answer is counted on every call, and set aside if it's larger.)
+- If an update sets or clears every field of a constraint, and so breaks it, it's rejected with no
+  read. That's given some valid record that the update fits.
+- `Update(…)` keeps each change that it's given, adds none, and fails only for a repeated field.
+  Applying an update removes a cleared field, and leaves an unmentioned one as it was.
 
-These rest on the claims of Stet's own `big` and standard libraries.
+These rest on the claims of Stet's own `big` and standard libraries. They stop at Stet values, so they
+don't cover JSON, or how your storage tests a guard.
 
 ## What's only tested
-- That the fields are the fewest, and that a plan needs none when the update alone decides. Both are
-  compared with trying every record, for small schemas of numbers and choices, and have examples for
-  lists.
+- That the fields are the fewest, and that a plan needs none whenever the update alone decides, as
+  for an increment in the safe direction. Both are compared with trying every record, for small
+  schemas of numbers, choices, texts, lengths and lists of items, whose fields may be absent, null or
+  of another kind (reads.tests).
 - That adding a constraint that mentions no changed field never adds a read.
-- Which problems a rejection names, building an `Update`, JSON, and the text of a guard.
+- How precise a rejection is, by examples. The proof would allow a needlessly long `:one_of`.
+- What kind a value is, when two texts are the same, and what a check makes of an absent field. The
+  claims share those few lines with the code (guard.tests and constraint.tests).
+- JSON, where the spelling of every check, condition and change is pinned (formats.tests), and the
+  text of a guard.
 - That planning ends, and doesn't panic. A condition that's nested many thousands deep can overflow
   the stack.

@@ -71,6 +71,13 @@ fn main() {
     400,
   )
 
+  expect_reads(
+    "half of a chain",
+    chain,
+    List.filled_by(size / 2, i => ("f{i * 2}", :increment(1))),
+    size,
+  )
+
   hub = schema_of(names(size).map(field => at_most(field, "limit")))
   expect_reads("under a shared limit", hub, [("f7", :increment(1))], 2)
   expect_reads("a shared limit rises", hub, [("limit", :increment(1))], 0)
@@ -82,6 +89,12 @@ fn main() {
   expect_reads("under a shared status", staged, [("f7", :increment(-1))], 2)
   finish = ("status", Change.set(:text("done")))
   expect_reads_within(limit, "a shared status is set", staged, [finish], size)
+
+  statuses: List<Value> = ["new", "open", "held", "done", "void"].map(word => :text(word))
+  listed = Schema(
+    staged.constraints + [Constraint { name: "status", condition: :one_of("status", statuses) }]
+  )
+  expect_reads("one of five statuses is set", listed, [finish], size)
 
   whole = schema_of([:implies(is_done, :all(names(size).map(field => :present(field))))])
   expect_reads("one huge constraint", whole, [("f7", :set(:null))], 0)
