@@ -1,7 +1,10 @@
 // What constraints that mention no changed field can do to the reads that others spare.
 
+import random
 import ./brute_force { schema_of }
 import ./patchcheck { Amount, Condition, Update, Value }
+import ./translate { translate }
+import ./worlds { some_condition, some_record, some_value }
 
 fn at_most(field: Str, limit: Amount) -> Condition { :compare(:number(field), :at_most, limit) }
 
@@ -24,4 +27,48 @@ test "fields under one limit are each spared by their own range" {
   shared = fields.map(field => at_most(field, :number("limit")))
   ranges = fields.map(field => at_most(field, :constant(10)))
   expect schema_of(shared + ranges).plan(set_limit()).answer == :accept
+}
+
+// Constraints that say nothing of these fields, since each applies only if a field of its own is
+// present. Each field gets more of them than `Limits.clauses`.
+fn crowd_around(edit rng: random.Rng, fields: [Text]) -> List<Condition> {
+  fields.flat_map(
+    field => List.filled_by(
+      110,
+      i => Condition.implies(:present("{field}{i}"), :one_of(field, [some_value(edit rng)])),
+    )
+  )
+}
+
+// Whether a rule is about just these fields, and is either about one alone or has one that's quiet.
+fn is_close(rule: Condition, fields: [Text], crowded: [Text]) -> Bool {
+  own = translate(rule).fields()
+  own.all(field => fields.has(field))
+    and (own.size == 1 or own.any(field => not crowded.has(field)))
+}
+
+test "no crowd brings back a read that the rules on a clause's own fields spare" {
+  var rng = random.new(each(20, 21)), spared = 0
+  update = Update([("go", :set(:null))])
+  for _ in 0..1500 {
+    touched = Condition.implies(:present("go"), some_condition(edit rng, 2))
+    bare = schema_of([touched]).plan(update)
+    if bare.answer is not :read(_) or bare.guard.clauses().size > 1 { continue }
+
+    var crowded = copy bare.fields()
+    rng.shuffle(edit crowded)
+    crowded.truncate(1 + rng.below(crowded.size))
+    valid = some_record(edit rng)
+    rules = List
+      .filled_by(8, _ => some_condition(edit rng, 1))
+      .filter(rule => rule.holds(valid) and is_close(rule, bare.fields(), crowded))
+    reads = schema_of(rules + [touched]).plan(update).fields().size
+    if reads == bare.fields().size { continue }
+
+    spared += 1
+    schema = schema_of(crowd_around(edit rng, crowded) + rules + [touched])
+    expect schema.plan(update).fields().size <= reads
+  }
+
+  expect spared >= 50
 }
