@@ -11,7 +11,7 @@ pub type Assumptions {
   // For each field, the positions of the clauses that look at it. Those that look at the fewest
   // other fields come first.
   users: Map<Text, List<Size>>,
-  field_counts: List<Size>,
+  clause_fields: List<List<Text>>,
 }
 
 // Some clauses that have to pass, and what's assumed about their fields and their neighbors.
@@ -44,10 +44,10 @@ pub fn Assumptions.new(guards: [Guard]) -> Assumptions {
   }
 
   clauses = distinct.keys()
-  field_counts: List<Size> = clauses.map(clause => clause.fields().size)
+  clause_fields = clauses.map(clause => clause.fields())
   var users = users_of(clauses)
-  for _, edit positions in users { positions.sort_by_int(at => field_counts[at]) }
-  Assumptions { clauses, distinct, users, field_counts }
+  for _, edit positions in users { positions.sort_by_int(at => clause_fields[at].size) }
+  Assumptions { clauses, distinct, users, clause_fields }
 }
 
 pub fn Assumptions.include(self, guard: Guard) -> Bool {
@@ -93,10 +93,25 @@ pub fn Assumptions.about_each(self, fields: [Text], max_clauses: Size) -> Guard 
   all_at(@clauses, chosen)
 }
 
+// What's assumed of these fields that looks at no others, among the first clauses of each.
+pub fn Assumptions.confined_to(self, fields: [Text], max_clauses: Size) -> Guard {
+  claim every record: Record {
+    if @hold_in(record) { result.holds_in(record) }
+  }
+
+  allowed = Set.of(fields)
+  var nearest = Set<Size>()
+  for field in fields {
+    nearest.extend(positions_under(@users, field).first_items(max_clauses))
+  }
+
+  all_at(@clauses, nearest.keys().filter(at => @clause_fields[at].all(field => allowed.has(field))))
+}
+
 // The positions of the clauses that look at this field and no other.
 fn Assumptions.only_about(self, field: Str) -> [Size] {
   positions = positions_under(@users, field)
-  positions[..positions.partition_point(at => @field_counts[at] == 1)]
+  positions[..positions.partition_point(at => @clause_fields[at].size == 1)]
 }
 
 // Splits some goals into clusters that can be worked on separately. Two goals are in one cluster if

@@ -405,15 +405,29 @@ fn strike_off_fields(
   }
 
   clusters = assumptions.clusters(goal.clauses(), limits)
-  guards = clusters.map(each => {
-    if tried.include(each.known) {
-      each.goal
-    } else {
-      with_fewest_fields(each.goal, each.known, [], limits.steps)
-    }
+  guards = clusters.map(each => retried(each.goal, each.known, tried, limits.steps))
+
+  // A cluster's assumptions can fill up with those of one busy field. So each clause that's left is
+  // also tried with what's said of just its own fields.
+  left = all_of(guards).clauses()
+  struck = left.map(clause => {
+    retried(clause, assumptions.confined_to(clause.fields(), limits.clauses), tried, limits.steps)
   })
 
-  all_of(guards)
+  all_of(struck)
+}
+
+// Rewrites the goal over the fewest of its own fields, unless all that's known was tried before.
+fn retried(goal: Guard, known: Guard, tried: Assumptions, steps: Size) -> Guard {
+  claim every record: Record {
+    if known.holds_in(record) { result.holds_in(record) == goal.holds_in(record) }
+  }
+
+  claim every name: Text {
+    if result.mentions(name) { goal.mentions(name) }
+  }
+
+  if tried.include(known) { goal } else { with_fewest_fields(goal, known, [], steps) }
 }
 
 // Whether a record is valid.
