@@ -11,9 +11,9 @@ type Stopwatch { limit: Duration, too_slow: List<Text> = [] }
 
 // The limit is a multiple of some linear work, so that it holds on a slow machine too.
 fn Stopwatch.new() -> Stopwatch {
-  changes = List.filled_by(size, i => ("f{i}", Change.increment(1)))
+  increments = List.filled_by(size, i => ("f{i}", Change.increment(1)))
   start = Clock.monotonic()
-  reads = Schema([]).plan(Update(changes)).fields().size
+  reads = Schema([]).plan(Update(increments)).fields().size
   time = Clock.monotonic() - start
   Console.print("{reads} increments: {time}")
   Stopwatch { limit: time * 4 }
@@ -34,11 +34,45 @@ fn schema_of(conditions: [Condition]) -> Schema {
 
 fn words(prefix: Str) -> List<Value> { List.filled_by(size, i => :text("{prefix}{i}")) }
 
+// Each sort of test of the field "a", and the opposite of each.
+fn conditions() -> List<(Text, Condition)> {
+  listed = words("new")
+  plain: List<(Text, Condition)> = [
+    ("present", :any(listed.map(_ => :present("a")))),
+    ("kind", :any(listed.map(_ => :kind("a", :list)))),
+    ("one_of", :one_of("a", listed)),
+    ("one_of lists", :one_of("a", listed.map(word => :list([word])))),
+    ("compare", :compare(:list_length("a"), :at_most, :text_length("b"))),
+    ("same_text", :same_text("a", "b")),
+    ("contains", :contains("a", :null)),
+    ("distinct", :distinct("a")),
+    ("items_of_kind", :items_of_kind("a", :text)),
+    ("items_among", :items_among("a", listed)),
+  ]
+
+  plain + plain.map(((name, condition)) => ("not {name}", Condition.negate(condition)))
+}
+
+fn changes() -> List<(Text, Change)> {
+  [
+    ("a long append", :append(words("new"))),
+    ("a long list", :set(:list(words("new")))),
+    ("a long text", :set(:text("word ".repeat(size)))),
+  ]
+}
+
+fn time_each_pairing(edit watch: Stopwatch) {
+  for (condition_name, condition) in conditions() {
+    schema = schema_of([condition])
+    for (change_name, change) in changes() {
+      update = Update([("a", change)])
+      _ = watch.time("plan {change_name} under {condition_name}", () => schema.plan(update))
+    }
+  }
+}
+
 fn main() {
   var watch = Stopwatch()
-  choices = schema_of([:one_of("code", words("listed"))])
-  append = Update([("code", :append(words("new")))])
-  _ = watch.time("a long append to a field with many choices", () => choices.plan(append))
-
+  time_each_pairing(edit watch)
   if not watch.too_slow.is_empty() { fail TooSlow { case_names: watch.too_slow } }
 }
