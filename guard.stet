@@ -4,9 +4,7 @@
 import big
 import json { Json }
 import ./sum { Sum, is_negative }
-import ./value {
-  Kind, Record, Value, are_among, are_distinct, are_distinct, has_no_repeats, has_same_text,
-}
+import ./value { Kind, Record, Value, are_among, are_distinct, has_no_repeats, has_same_text }
 import ./wording
 
 // An empty :all always passes, and an empty :any never does.
@@ -57,18 +55,28 @@ pub fn Check.passes(self, record: Record) -> Bool {
 pub fn Test.accepts(self, value: Value) -> Bool {
   claim result == @holds_of(value)
 
+  if value is :list(items) { return @accepts_list(items) }
   match self {
     :present => true
     :kind(kind) => value.kind() == kind
     :equals(other) => value == other
-    :contains(item) => value is :list(items) and items.has(item)
-    :distinct => if value is :list(items) { has_no_repeats(items) } else { true }
-    :items_of_kind(kind) => if value is :list(items) {
-      items.all(item => item.kind() == kind)
-    } else {
-      true
-    }
-    :items_among(values) => if value is :list(items) { are_among(items, values) } else { true }
+    :contains(_) => false
+    :distinct | :items_of_kind(_) | :items_among(_) => true
+  }
+}
+
+// Tests a list by its items, which needn't be copied into a Value.
+internal fn Test.accepts_list(self, items: [Value]) -> Bool {
+  claim result == @holds_of(:list(items))
+
+  match self {
+    :present => true
+    :kind(kind) => kind == :list
+    :equals(other) => other is :list(others) and items == others
+    :contains(item) => items.has(item)
+    :distinct => has_no_repeats(items)
+    :items_of_kind(kind) => items.all(item => item.kind() == kind)
+    :items_among(values) => are_among(items, values)
   }
 }
 

@@ -123,7 +123,7 @@ fn before_append(field: Str, test: Test, added: [Value]) -> Guard {
     if result.mentions(name) { name == field }
   }
 
-  added_pass = Guard.constant(test.accepts(:list(added)))
+  added_pass = Guard.constant(test.accepts_list(added))
   match test {
     :present | :kind(_) => added_pass
     :equals(:list(target)) => becomes_list(field, target, added)
