@@ -1,7 +1,7 @@
 // Times updates that carry a lot of data, which a service's own clients can send. The work should
 // grow with the size of the update plus that of the constraints, and not with their product.
 
-import patchcheck { Change, Condition, Constraint, Schema, Update, Value }
+import patchcheck { Change, Condition, Constraint, Record, Schema, Update, Value }
 
 const size = 50_000
 
@@ -74,5 +74,8 @@ fn time_each_pairing(edit watch: Stopwatch) {
 fn main() {
   var watch = Stopwatch()
   time_each_pairing(edit watch)
+  plan = schema_of([:distinct("a")]).plan(Update([("a", :append(words("new")))]))
+  stored: Record = Map.of_pairs([("a", :list(words("old")))])
+  _ = watch.time("decide a long append with no repeats", () => plan.decide(stored))
   if not watch.too_slow.is_empty() { fail TooSlow { case_names: watch.too_slow } }
 }
