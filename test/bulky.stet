@@ -1,5 +1,5 @@
 // Times updates that carry a lot of data, which a service's own clients can send. The work should
-// grow with the size of the update plus that of the constraints, and not with their product.
+// grow with the sizes of the update, the constraints and the record, and not with their product.
 
 import patchcheck { Change, Condition, Constraint, Record, Schema, Update, Value }
 
@@ -61,12 +61,21 @@ fn changes() -> List<(Text, Change)> {
   ]
 }
 
+// The second list ends with the last item that's appended, so that a rejection is timed too.
+fn stored_records() -> List<Record> {
+  lists = [words("old"), words("old") + [:text("new{size - 1}")]]
+  lists.map(items => Map.of_pairs([("a", Value.list(items)), ("b", :text("word ".repeat(size)))]))
+}
+
 fn time_each_pairing(edit watch: Stopwatch) {
+  records = stored_records()
   for (condition_name, condition) in conditions() {
     schema = schema_of([condition])
     for (change_name, change) in changes() {
       update = Update([("a", change)])
-      _ = watch.time("plan {change_name} under {condition_name}", () => schema.plan(update))
+      pairing = "{change_name} under {condition_name}"
+      plan = watch.time("plan {pairing}", () => schema.plan(update))
+      _ = watch.time("decide {pairing}", () => records.map(record => plan.decide(record)))
     }
   }
 }
@@ -74,8 +83,5 @@ fn time_each_pairing(edit watch: Stopwatch) {
 fn main() {
   var watch = Stopwatch()
   time_each_pairing(edit watch)
-  plan = schema_of([:distinct("a")]).plan(Update([("a", :append(words("new")))]))
-  stored: Record = Map.of_pairs([("a", :list(words("old")))])
-  _ = watch.time("decide a long append with no repeats", () => plan.decide(stored))
   if not watch.too_slow.is_empty() { fail TooSlow { case_names: watch.too_slow } }
 }
