@@ -32,9 +32,44 @@ pub Guard is Shown {
 pub fn Guard.passes(self, record: Record) -> Bool {
   claim result == @holds_in(record)
 
+  // An append to a list that can't have repeats searches it once for each new item.
+  var searches = Map<Text, Int>(), item_sets = Map<Text, Set<Value>>()
+  @count_searches(edit searches)
+  for field, count in searches {
+    if count >= searches_worth_a_set and record.get(field) is some(:list(items)) {
+      item_sets[field] = Set.of(items)
+    }
+  }
+
+  @passes_given(record, item_sets)
+}
+
+// Making a Set of a list takes about as long as searching the list this many times.
+const searches_worth_a_set = 32
+
+fn Guard.count_searches(self, edit searches: Map<Text, Int>) {
   match self {
-    :all(parts) => parts.all(part => part.passes(record))
-    :any(parts) => parts.any(part => part.passes(record))
+    :all(parts) | :any(parts) => for part in parts { part.count_searches(edit searches) }
+    :check(:field(field, :contains(_), _)) => searches.increment(field)
+    :check(_) => {}
+  }
+}
+
+// `item_sets` has the items of some of the record's lists.
+fn Guard.passes_given(self, record: Record, item_sets: Map<Text, Set<Value>>) -> Bool {
+  proved require every field, items in item_sets {
+    every item: Value {
+      items.has(item) == Test.contains(item).holds_in(record, field)
+    }
+  }
+
+  claim result == @holds_in(record)
+
+  match self {
+    :all(parts) => parts.all(part => part.passes_given(record, item_sets))
+    :any(parts) => parts.any(part => part.passes_given(record, item_sets))
+    :check(:field(field, :contains(item), wanted)) if item_sets.get(field) is some(items) =>
+      items.has(item) == wanted
     :check(check) => check.passes(record)
   }
 }

@@ -40,3 +40,9 @@ test "a field that's absent or of another kind counts as 0 in a sum" {
 
   expect totals == ["000200", "000020", "000002"]
 }
+
+test "a list that's searched many times gives the same answers" {
+  banned = List.filled_by(each(1, 100), n => Value.of_int(n)) + [:null]
+  guard = Guard.all(banned.map(item => is_not_so("a", :contains(item))))
+  expect records().map(record => guard.passes(record)) == [true, true, true, true, true, false]
+}
