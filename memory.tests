@@ -1,0 +1,31 @@
+// A plan shouldn't hold hundreds of copies of something large that it was given.
+
+import tasks
+import ./brute_force { schema_of }
+import ./patchcheck { Change, Condition, Update, Value }
+
+const megabyte = 1_000_000
+
+// Plans a change to the field "a" in limited memory, and counts the fields to read.
+fn reads_within(megabytes: Size, conditions: [Condition], change: Change) -> Size {
+  (schema, update) = (schema_of(conditions), Update([("a", change)]))
+  limits = tasks.Limits { memory: megabytes * megabyte }
+  tasks.isolated(limits, () => schema.plan(update).fields().size)
+}
+
+// The rule applies in some regions, and choices that hang on the region make the search deep.
+fn among_choices(rule: Condition) -> List<Condition> {
+  regional: List<Condition> =
+    List.filled_by(3, i => :implies(:one_of("region", [Value.of_int(i)]), rule))
+  choices: List<Condition> = List.filled_by(
+    90,
+    i => :implies(:present("region"), :any([:present("x{i}"), :present("y{i}")])),
+  )
+
+  regional + choices
+}
+
+test "a long text isn't copied for each choice that the search makes" {
+  change = Change.set(:text("x".repeat(megabyte)))
+  expect reads_within(150, among_choices(:same_text("a", "b")), change) == 2
+}
