@@ -1,5 +1,6 @@
 // A plan shouldn't hold hundreds of copies of something large that it was given.
 
+import big
 import tasks
 import ./brute_force { schema_of }
 import ./patchcheck { Change, Condition, Update, Value }
@@ -7,9 +8,9 @@ import ./patchcheck { Change, Condition, Update, Value }
 const megabyte = 1_000_000
 
 // Plans a change to the field "a" in limited memory, and counts the fields to read.
-fn reads_within(megabytes: Size, conditions: [Condition], change: Change) -> Size {
+fn reads_in_little_memory(conditions: [Condition], change: Change) -> Size {
   (schema, update) = (schema_of(conditions), Update([("a", change)]))
-  limits = tasks.Limits { memory: megabytes * megabyte }
+  limits = tasks.Limits { memory: 80 * megabyte }
   tasks.isolated(limits, () => schema.plan(update).fields().size)
 }
 
@@ -27,5 +28,21 @@ fn among_choices(rule: Condition) -> List<Condition> {
 
 test "a long text isn't copied for each choice that the search makes" {
   change = Change.set(:text("x".repeat(megabyte)))
-  expect reads_within(150, among_choices(:same_text("a", "b")), change) == 2
+  expect reads_in_little_memory(among_choices(:same_text("a", "b")), change) == 2
+}
+
+test "nor is a large value of any other kind, whichever check it ends up in" {
+  text = Value.text("x".repeat(megabyte))
+  number = Value.number(big.Nat.from_u64(1).shl(8 * megabyte).to_integer())
+  items = Value.list(List.filled(megabyte / 40, Value.null))
+  (rule, change) = each(
+    (Condition.distinct("a"), Change.append([text])),
+    (Condition.distinct("a"), Change.append([number])),
+    (Condition.distinct("a"), Change.append([items])),
+    (Condition.distinct("a"), Change.append([:list([:list([text])])])),
+    (Condition.compare(:number("a"), :at_most, :number("b")), Change.set(number)),
+    (Condition.implies(:present("a"), :items_among("b", [text])), Change.set(:null)),
+  )
+
+  expect reads_in_little_memory(among_choices(rule), change) == 2
 }
