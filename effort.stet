@@ -15,7 +15,7 @@ pub data Limits {
   visits: Size = 20,
 }
 
-// A step is about the work of looking at one check, or at one term of a sum.
+// A step is about the work of looking at one check, one term of a sum or 64 bytes of a value.
 pub type Effort { steps_left: Size }
 
 pub fn Effort.new(steps: Size) -> Effort { Effort { steps_left: steps } }

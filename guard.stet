@@ -228,11 +228,28 @@ internal fn Check.negated(self) -> Check {
 // Roughly how much work it takes to copy or compare the check.
 internal fn Check.weight(self) -> Size {
   match self {
-    :field(_, :items_among(values) | :equals(:list(values)), _) => max(values.size, 1)
+    :field(_, :equals(value) | :contains(value), _) => weight_of(value)
+    :field(_, :items_among(values), _) => weight_of_list(values)
     :field(_, _, _) | :same_text(_, _, _) => 1
-    :not_negative(sum) => max(sum.terms.size, 1)
+    :not_negative(sum) => max(sum.terms.size, 1) + weight_of_digits(sum.constant)
   }
 }
+
+// A small check takes about this much memory.
+const bytes_per_step = 64
+
+fn weight_of(value: Value) -> Size {
+  match value {
+    :null | :bool(_) => 1
+    :number(n) => 1 + weight_of_digits(n)
+    :text(text) => 1 + text.size / bytes_per_step
+    :list(items) => weight_of_list(items)
+  }
+}
+
+fn weight_of_list(items: [Value]) -> Size { 1 + items.sum(item => weight_of(item)) }
+
+fn weight_of_digits(n: big.Integer) -> Size { n.magnitude.bit_length() / 8 / bytes_per_step }
 
 // The fields that the guard looks at, in order of their names.
 pub fn Guard.fields(self) -> List<Text> {

@@ -101,3 +101,16 @@ test "comparing a whole list with one that isn't empty costs a read" {
   expect plan.answer == :read(["tags"])
   expect plan.decide(Map.of_pairs([("tags", :list([:null]))])) is :reject(_)
 }
+
+// Sets a text that's too long for the field that it would have to match.
+fn reads_for_text(size: Size, limits: Limits = Limits {}) -> List<Text> {
+  is_short = Condition.compare(:text_length("b"), :at_most, :constant(100))
+  schema = schema_of([is_short, :implies(is_status("done"), :same_text("a", "b"))])
+  copy schema.plan(Update([("a", :set(:text("x".repeat(size))))]), limits).fields()
+}
+
+test "a long value in a guard uses up steps" {
+  expect reads_for_text(2_000_000) == ["status"]
+  expect reads_for_text(4_000_000) == ["b", "status"]
+  expect reads_for_text(4_000_000, Limits { steps: 2_000_000 }) == ["status"]
+}
