@@ -46,3 +46,10 @@ test "nor is a large value of any other kind, whichever check it ends up in" {
 
   expect reads_in_little_memory(among_choices(rule), change) == 2
 }
+
+test "a field's choices aren't kept once for each constraint that hangs on it" {
+  choices = List.filled_by(500, i => Value.text("choice {i}"))
+  hanging: List<Condition> =
+    List.filled_by(2000, i => :implies(:one_of("a", [choices[0]]), :present("f{i}")))
+  expect reads_in_little_memory(hanging + [:one_of("a", choices)], :set(choices[0])) == 2000
+}
