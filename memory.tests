@@ -53,3 +53,22 @@ test "a field's choices aren't kept once for each constraint that hangs on it" {
     List.filled_by(2000, i => :implies(:one_of("a", [choices[0]]), :present("f{i}")))
   expect reads_in_little_memory(hanging + [:one_of("a", choices)], :set(choices[0])) == 2000
 }
+
+test "nor is any other large rule about a shared field, touched or not" {
+  large = Value.text("x".repeat(megabyte / 10))
+  rule = each(
+    Condition.one_of("status", [:null, large]),
+    Condition.negate(:contains("status", large)),
+    Condition.negate(:items_among("status", [large])),
+  )
+
+  var conditions: List<Condition> = [rule]
+  for i in 0..1200 {
+    conditions.push(:implies(:present("a"), :present("f{i}")))
+    conditions.push(:implies(:kind("status", :null), :present("f{i}")))
+  }
+
+  // As parts of one constraint, they're all touched.
+  if each(false, true) { conditions = [:all(conditions)] }
+  expect reads_in_little_memory(conditions, :set(:null)) == 1200
+}
