@@ -14,8 +14,9 @@ pub type Assumptions {
   clause_fields: List<List<Text>>,
 }
 
-// Some clauses that have to pass, and what's assumed about their fields and their neighbors.
-pub data Cluster { goal: Guard, known: Guard }
+// Some clauses that have to pass, and the positions of the assumptions about their fields and their
+// neighbors. Thousands of clusters can share a large assumption, so they don't hold copies.
+pub data Cluster { goal: Guard, assumed: List<Size> }
 
 pub fn Assumptions.new(guards: [Guard]) -> Assumptions {
   claim every record: Record {
@@ -121,16 +122,9 @@ pub fn Assumptions.clusters(self, goals: [Guard], limits: Limits) -> List<Cluste
     all_hold(goals, record) == every cluster in result { cluster.goal.holds_in(record) }
   }
 
-  claim every record: Record {
-    if @hold_in(record) {
-      every cluster in result { cluster.known.holds_in(record) }
-    }
-  }
-
   claim every name: Text {
     every cluster in result {
-      (if cluster.goal.mentions(name) { any_mentions(goals, name) })
-        and if cluster.known.mentions(name) { @mentions(name) }
+      if cluster.goal.mentions(name) { any_mentions(goals, name) }
     }
   }
 
@@ -148,10 +142,22 @@ pub fn Assumptions.clusters(self, goals: [Guard], limits: Limits) -> List<Cluste
     if placed.has(seed) { continue }
     (members, chosen) = @reach(seed, goals, goal_users, placed, edit visits, limits)
     placed.extend(members)
-    clusters.push(Cluster { goal: all_at(goals, members), known: all_at(@clauses, chosen) })
+    clusters.push(Cluster { goal: all_at(goals, members), assumed: chosen })
   }
 
   clusters
+}
+
+pub fn Assumptions.known_in(self, cluster: Cluster) -> Guard {
+  claim every record: Record {
+    if @hold_in(record) { result.holds_in(record) }
+  }
+
+  claim every name: Text {
+    if result.mentions(name) { @mentions(name) }
+  }
+
+  all_at(@clauses, cluster.assumed)
 }
 
 // Spreads out from one goal, a field at a time. Returns the positions of the goals that it meets

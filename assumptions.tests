@@ -8,28 +8,29 @@ fn sample() -> Assumptions {
   Assumptions([link("a", "b"), :all([link("b", "c"), has("a")]), has("a"), has("z")])
 }
 
+// Each cluster's goal, and what's known in it.
+fn clustered(goals: [Guard], limits: Limits) -> List<(Guard, Guard)> {
+  sample().clusters(goals, limits).map(cluster => (cluster.goal, sample().known_in(cluster)))
+}
+
 test "goals are clustered through the assumptions that link them" {
-  expect sample().clusters([has("a"), has("y"), has("c")], Limits {}) == [
-    Cluster {
-      goal: :all([has("a"), has("c")]),
-      known: :all([has("a"), link("a", "b"), link("b", "c")]),
-    },
-    Cluster { goal: has("y"), known: :all([]) },
+  expect clustered([has("a"), has("y"), has("c")], Limits {}) == [
+    (:all([has("a"), has("c")]), :all([has("a"), link("a", "b"), link("b", "c")])),
+    (has("y"), :all([])),
   ]
 }
 
 test "a limit keeps the nearest assumptions, and all the goals" {
-  expect sample().clusters([has("a"), has("c")], Limits { clauses: 1 }) == [
-    Cluster { goal: has("a"), known: has("a") },
-    Cluster { goal: has("c"), known: link("b", "c") },
-  ]
+  expect clustered([has("a"), has("c")], Limits { clauses: 1 })
+    == [(has("a"), has("a")), (has("c"), link("b", "c"))]
 }
 
 test "only the first clusters look past a field that many share" {
   goals = ["a", "b", "c", "d", "e", "f"].map(field => has(field))
   spokes = ["a", "b", "c", "d", "e", "f"].map(field => link(field, "hub"))
-  clusters = Assumptions(spokes + [has("hub")]).clusters(goals, Limits { clauses: 3, visits: 2 })
-  expect clusters.map(cluster => cluster.known) == [
+  assumptions = Assumptions(spokes + [has("hub")])
+  clusters = assumptions.clusters(goals, Limits { clauses: 3, visits: 2 })
+  expect clusters.map(cluster => assumptions.known_in(cluster)) == [
     :all([spokes[0], has("hub"), spokes[1]]),
     :all([spokes[2], has("hub"), spokes[0]]),
     :all([spokes[3], has("hub")]),

@@ -380,9 +380,10 @@ fn choose_fields(goal: Guard, nearby: Assumptions, limits: Limits) -> Guard {
   claim result.fields().size <= goal.fields().size
 
   clusters = nearby.clusters(goal.clauses(), limits)
-  guards = clusters.map(
-    each => with_fewest_fields(each.goal, each.known, each.known.fields(), limits.steps)
-  )
+  guards = clusters.map(each => {
+    known = nearby.known_in(each)
+    with_fewest_fields(each.goal, known, known.fields(), limits.steps)
+  })
 
   // Each cluster only gives up its fields for fewer. Counting them again holds any search to that.
   chosen = all_of(guards)
@@ -405,7 +406,7 @@ fn strike_off_fields(
   }
 
   clusters = assumptions.clusters(goal.clauses(), limits)
-  guards = clusters.map(each => retried(each.goal, each.known, tried, limits.steps))
+  guards = clusters.map(each => retried(each.goal, assumptions.known_in(each), tried, limits.steps))
 
   // A cluster's assumptions can fill up with those of one busy field. So each clause that's left is
   // also tried with what's said of just its own fields.
