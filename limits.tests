@@ -1,7 +1,7 @@
 // Where a plan stops finding the fewest fields. README.md gives these edges, so if one moves, say
 // so there.
 
-import ./patchcheck { Answer, Change, Condition, Constraint, Limits, Schema, Update, Value }
+import ./patchcheck { Amount, Answer, Change, Condition, Constraint, Limits, Schema, Update, Value }
 
 fn schema_of(conditions: [Condition]) -> Schema {
   Schema(conditions.map(condition => Constraint { name: "rule", condition }))
@@ -81,13 +81,19 @@ test "a negative total is refused with no read while its parts' clauses are with
   expect with_parts(49, adds_up(49)).plan(update, Limits { clauses: 110 }).answer is :reject(_)
 }
 
-// The next two updates break their constraint on every valid record, which the solver misses.
+// The next three updates break their constraint on every valid record, which the solver misses.
 test "facts about divisibility cost a read" {
   is_even = Condition.compare(:number("a"), :equal, :times(2, :number("half")))
   is_odd = Condition.compare(:number("a"), :equal, :sum([:times(2, :number("b")), :constant(1)]))
   plan = schema_of([is_even, :implies(is_status("done"), is_odd)])
     .plan(Update([("status", :set(:text("done")))]))
   expect plan.answer is :read(_)
+}
+
+test "a total that only fractions could make costs a read" {
+  packs = Amount.sum([:times(3, :number("f0")), :times(5, :number("f1"))])
+  schema = with_parts(2, :compare(packs, :equal, :number("total")))
+  expect schema.plan(Update([("total", :set(Value.of_int(7)))])).answer == :read(["total"])
 }
 
 test "comparing a whole list with one that isn't empty costs a read" {

@@ -2,7 +2,7 @@
 
 import random
 import ./brute_force { schema_of }
-import ./patchcheck { Amount, Condition, Update, Value }
+import ./patchcheck { Amount, Condition, Limits, Update, Value }
 import ./translate { translate }
 import ./worlds { some_condition, some_record, some_value }
 
@@ -71,4 +71,26 @@ test "no crowd brings back a read that the rules on a clause's own fields spare"
   }
 
   expect spared >= 50
+}
+
+// In the next two, the read is one that the touched constraint would ask for alone. NOTES.md puts
+// them to the owner.
+test "a crowd can still hide what spares a read by way of a third field" {
+  rules = [
+    when_done(at_most("weight", :number("limit"))),
+    at_most("weight", :number("cap")),
+    at_most("cap", :constant(10)),
+  ]
+
+  crowded = schema_of(List.filled_by(100, i => when_done(:present("f{i}"))) + rules)
+  expect schema_of(rules).plan(set_limit()).answer == :accept
+  expect crowded.plan(set_limit()).answer == :read(["status", "weight"])
+  expect crowded.plan(set_limit(), Limits { clauses: 110 }).answer == :accept
+}
+
+test "one more untouched constraint can change which field is struck off" {
+  (a, b) = (Condition.present("a"), Condition.present("b"))
+  rules: List<Condition> = [:implies(:present("limit"), :all([a, b])), :implies(a, b)]
+  expect schema_of(rules).plan(set_limit()).answer == :read(["a"])
+  expect schema_of(rules + [:implies(b, a)]).plan(set_limit()).answer == :read(["b"])
 }

@@ -125,6 +125,9 @@ fn main() {
   seating.push(:implies(is_done, :all(names(12).map(field => :negate(:one_of(field, [seats[0]]))))))
   expect_reads("a hard question", schema_of(seating), [finish], 12)
 
+  banned = schema_of([:negate(:one_of("code", List.filled_by(2000, i => Value.of_int(i * 2))))])
+  expect_reads("an increment among banned numbers", banned, [("code", :increment(1))], 1)
+
   words: List<Value> = names(size).map(word => :text(word))
   lists = schema_of([:distinct("tags"), :one_of("code", words), :items_among("codes", words)])
   expect_reads("a long append", lists, [("tags", :append(words))], 1)
