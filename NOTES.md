@@ -5,9 +5,16 @@
   field, reading `total` could replace reading `a` and `b`. But that constraint would then have
   caused a read, which the spec forbids. So "never causes a read" wins over "fewest": an untouched
   constraint can only strike fields off the list.
+- **May an untouched constraint bring back a read that another one spared?** Here it may. One more can
+  change which of two fields is struck off, and about a hundred on one field can hide a saving that
+  goes by way of a third field (untouched.tests). Ignoring untouched constraints would rule that out,
+  and would lose every read that they spare.
 - **How exact must "fewest" be?** Finding it is NP-hard. The search has a limit on its effort, which
-  the caller can change. Past that limit it reads more fields, and the verdict is still right. The
-  limits apply to each cluster of related fields, and none caps a whole plan's time.
+  the caller can change. Past that limit it reads more fields, and the verdict is still right. It
+  also misses facts that depend on numbers being whole, which would take a full integer solver.
+- **Should a limit cap a whole plan's time?** None does: they apply to each clause and each cluster of
+  related fields, so a plan can take seconds (README.md). With a cap, large updates would read fields
+  that they're now spared.
 - **Is a constraint broken if another change doesn't fit?** Not here, since there's no new record. So
   a rejection may say `:one_of` for a constraint that would be broken either way.
 - **Can an increment overflow?** Not here: numbers are whole and of any size. With 64-bit numbers,
@@ -19,7 +26,8 @@
 2. The guard passes on a valid record exactly when my update is allowed on it, so a write under the
    guard can't spoil the record, whatever other writers did since I read it.
 3. The fields that I'm asked to read are all that the verdict and the guard look at.
-4. A constraint that mentions no changed field never causes a read.
+4. A constraint that mentions no changed field never causes a read: I'm asked only for fields that I'd
+   be asked for if there were no such constraints.
 5. Clearing a field removes it, and a field that I don't mention stays as it is.
 6. I'm not asked for more fields than it takes to decide, and for none if my update decides alone.
 7. A rejection doesn't mislead me: I have every problem that it calls certain, and at least one of
@@ -37,4 +45,4 @@
 - Constraints' names needn't differ. A rejection lists a name once.
 - Constraints that no record can meet aren't refused. No record is then valid, so plans mean nothing.
 - In JSON, a value can't be an object, a number with a point or an exponent, or one of more than
-  5,000 digits, which is the limit of `big`'s reader.
+  5,000 digits, which is the limit of `big`'s reader. Nor can its lists be nested much over 100 deep.

@@ -106,11 +106,12 @@ A TEST is `"present"`, `{"kind": "text"}`, `{"equals": VALUE}`, `{"contains": VA
 A plan looks for the smallest set that settles the verdict on every valid record, among the fields
 of the constraints that mention a changed field. So if ten parts add up to a total, and you increment
 one and set the total, it reads only the old total. Other constraints can then strike fields off.
+Adding one of those can change which fields are struck, but never goes beyond that first set.
 
 That search is NP-hard, so `schema.plan(update, Limits { steps: …, clauses: …, visits: … })` bounds
 the work on each cluster of related fields. Past a limit, a plan reads more than it had to, and the
 verdict is still right. These are the edges at the default limits, where each part is at least 0
-(limits.tests and test/large.stet):
+(limits.tests, untouched.tests and test/large.stet):
 
 | Constraint and update | Reads | Up to | Past that |
 |-|-|-|-|
@@ -118,9 +119,12 @@ verdict is still right. These are the edges at the default limits, where each pa
 | The same, but they add up only if `status` is "done". | It and `status` | 28 parts | Every part. Raise `steps`. |
 | Parts add up to a total. Set the total to -1. | Nothing | 48 parts | The old total. Raise `clauses`. |
 | Both of two statuses ask the same of some fields. Set the status. | Nothing | 49 fields | Some of them. Raise `clauses`. |
+| If `status` is "done", `weight` is at most `limit`. It's always at most `cap`, which is at most 10. Set `limit` to 20. | Nothing | About 95 other constraints on `status` | It and `weight`. Raise `clauses`. |
+| If `status` is "done", a text matches a short one. Set it to a long one. | `status` | About 2 MB | The short one too. Raise `steps`. |
 
-The search also misses some facts at any limit, such as those about divisibility, or that a list of
-one item which contains `x` is `[x]`.
+The search also misses some facts at any limit, such as that a list of one item which contains `x` is
+`[x]`, or those that depend on numbers being whole, as that packs of 3 and 5 can't make 7. Those are
+commonest where constraints use `:times`.
 
 The limits don't cover a whole plan, whose time grows with the constraints that it touches. With
 20,000 constraints (test/large.stet), plans took about:
@@ -132,6 +136,9 @@ The limits don't cover a whole plan, whose time grows with the constraints that 
 | A limit or a status that every constraint depends on | 0.1 to 0.6 s |
 | That status, if it has to be one of 5 values | 1 s (and 8 s for 200 values, timed by hand) |
 | 10,000 fields, where the constraints are all linked | 5 s |
+
+One constraint can be slow too. Incrementing a field takes about 1 ms for each number that it's
+forbidden to be, so 2 s for 2,000. A lower `clauses` shortens that.
 
 ## What's proved
 For any constraints, update and limits, and for calls that return (proved.stet, `Schema.plan` and
@@ -159,8 +166,11 @@ don't cover JSON, or how your storage tests a guard.
 - That the fields are the fewest, and that a plan needs none whenever the update alone decides, as
   for an increment in the safe direction. Both are compared with trying every record, for small
   schemas of numbers, choices, texts, lengths and lists of items, whose fields may be absent, null or
-  of another kind (reads.tests).
-- That adding a constraint that mentions no changed field never adds a read.
+  of another kind (reads.tests). Their sums have up to three fields, and no `:times`.
+- That a plan reads only fields that it would read with no untouched constraints at all (schema.tests),
+  and that a crowd of those on one field doesn't hide the rules about the fields to be read
+  (untouched.tests).
+- The time and memory for long lists and texts (test/bulky.stet and memory.tests).
 - How precise a rejection is, by examples. The proof would allow a needlessly long `:one_of`.
 - What kind a value is, when two texts are the same, and what a check makes of an absent field. The
   claims share those few lines with the code (guard.tests and constraint.tests).
