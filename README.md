@@ -119,7 +119,7 @@ verdict is still right. These are the edges at the default limits, where each pa
 | The same, but they add up only if `status` is "done". | It and `status` | 28 parts | Every part. Raise `steps`. |
 | Parts add up to a total. Set the total to -1. | Nothing | 48 parts | The old total. Raise `clauses`. |
 | Both of two statuses ask the same of some fields. Set the status. | Nothing | 49 fields | Some of them. Raise `clauses`. |
-| If `status` is "done", `weight` is at most `limit`. It's always at most `cap`, which is at most 10. Set `limit` to 20. | Nothing | About 95 other constraints on `status` | It and `weight`. Raise `clauses`. |
+| If `status` is "done", `weight` is at most `limit`. It's always at most `cap`, which is at most 10. Set `limit` to 20. | Nothing | 95 other constraints on `status` | It and `weight`. Raise `clauses`. |
 | If `status` is "done", a text matches a short one. Set it to a long one. | `status` | About 2 MB | The short one too. Raise `steps`. |
 
 The search also misses some facts at any limit, such as that a list of one item which contains `x` is
@@ -172,8 +172,8 @@ don't cover JSON, or how your storage tests a guard.
   (untouched.tests).
 - The time and memory for long lists and texts (test/bulky.stet and memory.tests).
 - How precise a rejection is, by examples. The proof would allow a needlessly long `:one_of`.
-- What kind a value is, when two texts are the same, and what a check makes of an absent field. The
-  claims share those few lines with the code (guard.tests and constraint.tests).
+- What kind a value is, and what a check makes of an absent field. The claims share those few lines
+  with the code (guard.tests and constraint.tests).
 - JSON, where the spelling of every check, condition and change is pinned (formats.tests), and the
   text of a guard.
 - That planning ends, and doesn't panic. A condition that's nested many thousands deep can overflow

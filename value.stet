@@ -95,6 +95,9 @@ pub fn has_kind(record: Record, field: Str, kind: Kind) -> Bool {
 }
 
 pub fn has_same_text(record: Record, first: Str, second: Str) -> Bool {
+  // The claims about conditions and guards call this too, so they wouldn't notice a slip in it.
+  claim result == (has_kind(record, first, :text) and record.get(first) == record.get(second))
+
   record.get(first) is some(:text(a)) and record.get(second) is some(:text(b)) and a == b
 }
 
