@@ -29,6 +29,15 @@ test "fields under one limit are each spared by their own range" {
   expect schema_of(shared + ranges).plan(set_limit()).answer == :accept
 }
 
+test "a crowd doesn't hide a rule that two clauses break only together" {
+  is_small = at_most("weight", :number("limit"))
+  is_large = Condition.compare(:times(2, :number("weight")), :at_least, :number("limit"))
+  weights = Condition.one_of("weight", [Value.of_int(5), Value.of_int(30)])
+  rules = [when_done(:all([is_small, is_large])), :one_of("status", [:text("done")]), weights]
+  crowd = List.filled_by(each(0, 100), i => when_done(:present("f{i}")))
+  expect schema_of(crowd + rules).plan(set_limit()).answer is :reject(_)
+}
+
 // Constraints that say nothing of these fields, since each applies only if a field of its own is
 // present. Each field gets more of them than `Limits.clauses`.
 fn crowd_around(edit rng: random.Rng, fields: [Text]) -> List<Condition> {
@@ -48,7 +57,7 @@ fn is_close(rule: Condition, fields: [Text], crowded: [Text]) -> Bool {
 }
 
 test "no crowd brings back a read that the rules on a clause's own fields spare" {
-  var rng = random.new(each(20, 21)), spared = 0
+  var rng = random.new(each(20, 21, 100)), spared = 0
   update = Update([("go", :set(:null))])
   for _ in 0..1500 {
     touched = Condition.implies(:present("go"), some_condition(edit rng, 2))
