@@ -6,7 +6,8 @@ pub data Limits {
   // The work that's allowed on each clause of a constraint, and on each cluster of related ones.
   steps: Size = 1_000_000,
 
-  // How many clauses of other constraints are assumed at once. The nearest are chosen.
+  // How many clauses of other constraints are assumed at once. The nearest are chosen. Of those
+  // that look only at the fields to be read, this many are tried for each field.
   clauses: Size = 100,
 
   // How many clusters may look past one field to its neighbors. Later ones assume only what's said

@@ -29,6 +29,13 @@ test "fields under one limit are each spared by their own range" {
   expect schema_of(shared + ranges).plan(set_limit()).answer == :accept
 }
 
+test "so are hundreds that one status joins into a cluster" {
+  fields = List.filled_by(600, i => "f{i}")
+  shared = fields.map(field => when_done(at_most(field, :number("limit"))))
+  ranges = fields.map(field => at_most(field, :constant(10)))
+  expect schema_of(shared + ranges).plan(set_limit(), Limits { steps: 100_000 }).answer == :accept
+}
+
 test "a crowd doesn't hide a rule that two clauses break only together" {
   is_small = at_most("weight", :number("limit"))
   is_large = Condition.compare(:times(2, :number("weight")), :at_least, :number("limit"))
