@@ -125,6 +125,22 @@ fn main() {
   seating.push(:implies(is_done, :all(names(12).map(field => :negate(:one_of(field, [seats[0]]))))))
   expect_reads("a hard question", schema_of(seating), [finish], 12)
 
+  // These clauses form one cluster, so they share one limit on steps.
+  countries: List<Value> = names(2000).map(country => :text(country))
+  var caps: List<Condition> = [:one_of("country", countries)]
+  for at, country in countries {
+    is_within = Condition.compare(:number("amount"), :at_most, :constant(at))
+    caps.push(:implies(:one_of("country", [country]), is_within))
+  }
+
+  expect_reads_within(
+    limit,
+    "a cap for each country",
+    schema_of(caps),
+    [("amount", :increment(1))],
+    2,
+  )
+
   banned = schema_of([:negate(:one_of("code", List.filled_by(2000, i => Value.of_int(i * 2))))])
   expect_reads("an increment among banned numbers", banned, [("code", :increment(1))], 1)
 
