@@ -1,6 +1,6 @@
 // A record's constraints, prepared so that many updates can be checked against them.
 
-import ./assumptions { Assumptions, Cluster, is_index, positions_under, users_of }
+import ./assumptions { Assumptions, is_index, positions_under, users_of }
 import ./constraint { Constraint, meets }
 import ./effort { Limits }
 import ./guard { Guard, all_hold, all_of, sees_only_its_fields }
@@ -406,39 +406,16 @@ fn strike_off_fields(
   }
 
   clusters = assumptions.clusters(goal.clauses(), limits)
-  guards = clusters.map(cluster => strike_off_in(cluster, assumptions, tried, limits))
-  all_of(guards)
-}
+  guards = clusters.map(each => {
+    first_try = retried(each.goal, assumptions.known_in(each), tried, limits.steps)
 
-fn strike_off_in(
-  cluster: Cluster,
-  assumptions: Assumptions,
-  tried: Assumptions,
-  limits: Limits,
-) -> Guard {
-  claim every record: Record {
-    if assumptions.hold_in(record) { result.holds_in(record) == cluster.goal.holds_in(record) }
-  }
-
-  claim every name: Text {
-    if result.mentions(name) { cluster.goal.mentions(name) }
-  }
-
-  first_try = retried(cluster.goal, assumptions.known_in(cluster), tried, limits.steps)
-
-  // A cluster's assumptions can fill up with those of one busy field. So it's also tried with
-  // what's said of just its own fields.
-  own = assumptions.confined_to(cluster.goal.fields(), limits.clauses)
-  goal = retried(first_try, own, tried, limits.steps)
-
-  // A large cluster runs out of steps, where each of its clauses alone wouldn't.
-  clauses = goal.clauses()
-  if clauses.size <= 1 { return goal }
-  struck = clauses.map(clause => {
-    retried(clause, assumptions.confined_to(clause.fields(), limits.clauses), tried, limits.steps)
+    // A cluster's assumptions can fill up with those of one busy field. So it's also tried with
+    // what's said of just its own fields.
+    own = assumptions.confined_to(each.goal.fields(), limits.clauses)
+    retried(first_try, own, tried, limits.steps)
   })
 
-  all_of(struck)
+  all_of(guards)
 }
 
 // Rewrites the goal over the fewest of its own fields, unless all that's known was tried before.
