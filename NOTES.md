@@ -44,5 +44,5 @@
 - Constraints' names needn't differ. A rejection lists a name once.
 - Constraints that no record can meet aren't refused. No record is then valid, so plans mean nothing.
 - In JSON, a value can't be a number with a point or an exponent, or one of more than 5,000 digits,
-  which is the limit of `big`'s reader. An object can't have a name twice. Nor can lists and objects
-  be nested much over 100 deep.
+  which is the limit of `big`'s reader. Nor can its lists and objects be nested much over 100 deep.
+- If an object in a value repeats a name, `json.decode_strict` refuses it and `json.decode` keeps the last.

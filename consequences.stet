@@ -104,6 +104,7 @@ fn differs_within_kind(field: Str, value: Value) -> Guard {
     } else {
       Guard.constant(true)
     }
+    :object(_) => Guard.constant(true)
   }
 }
 

@@ -33,11 +33,30 @@ test "an update that could be misread is refused" {
     `{"a":{"set":1,"increment":2}}`,
     `{"a":"clear","a":{"set":1}}`,
     `{"a":{"set":1.5}}`,
-    `{"a":{"set":{"b":1}}}`,
+    `{"a":{"set":{"b":1.5}}}`,
     `{"a":{"increment":0.5}}`,
   )
 
   expect read_update(text) fails json.Error { .. }
+}
+
+test "an object is plain JSON, at any depth and inside lists" {
+  record = json.decode<Record>(`{"a":{"z":[{"k":{}}],"b.c":null}}`)
+  expect json.encode_deep(record) == `{"a":{"b.c":null,"z":[{"k":{}}]}}`
+}
+
+test "objects are equal if they have the same members, in any order" {
+  given = json.decode<Value>(`[{"w":1,"h":{"x":2,"y":3}}]`)
+  expect given == json.decode<Value>(`[{"h":{"y":3,"x":2},"w":1}]`)
+  expect given != json.decode<Value>(
+    each(`[{"w":1}]`, `[{"w":1,"h":{"x":3,"y":2}}]`, `[{"w":1,"h":{"x":2,"y":3},"d":null}]`)
+  )
+}
+
+test "of a name that an object repeats, the last is kept, unless the reader is strict" {
+  text = `{"a":[{"b":1,"b":2}]}`
+  expect json.decode<Record>(text) == json.decode<Record>(`{"a":[{"b":2}]}`)
+  expect json.decode_strict<Record>(text) fails json.Error { .. }
 }
 
 test "a number keeps all its digits" {
@@ -94,6 +113,7 @@ test "each test of a field is spelled as storage expects" {
   expect_test(:kind(:number), `{"kind":"number"}`)
   expect_test(:kind(:text), `{"kind":"text"}`)
   expect_test(:kind(:list), `{"kind":"list"}`)
+  expect_test(:kind(:object), `{"kind":"object"}`)
   expect_test(:equals(:null), `{"equals":null}`)
   expect_test(:equals(:bool(false)), `{"equals":false}`)
   expect_test(:equals(Value.of_int(-7)), `{"equals":-7}`)

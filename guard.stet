@@ -3,6 +3,7 @@
 
 import big
 import json { Json }
+import ./object { Object }
 import ./sum { Sum, is_negative }
 import ./value { Kind, Record, Value, are_among, are_distinct, has_no_repeats, has_same_text }
 import ./wording
@@ -244,7 +245,12 @@ fn weight_of(value: Value) -> Size {
     :number(n) => 1 + weight_of_digits(n)
     :text(text) => 1 + text.size / bytes_per_step
     :list(items) => weight_of_list(items)
+    :object(object) => weight_of_object(object)
   }
+}
+
+fn weight_of_object(object: Object) -> Size {
+  1 + object.members.sum(member => member.name.size / bytes_per_step + weight_of(member.value))
 }
 
 fn weight_of_list(items: [Value]) -> Size { 1 + items.sum(item => weight_of(item)) }

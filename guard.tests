@@ -5,7 +5,15 @@ import ./value { Measure }
 
 // The field "a" when it's absent, and then with a value of each kind.
 fn records() -> List<Record> {
-  values: List<Value> = [:null, :bool(false), Value.of_int(2), :text("xé"), :list([:null, :null])]
+  values: List<Value> = [
+    :null,
+    :bool(false),
+    Value.of_int(2),
+    :text("xé"),
+    :list([:null, :null]),
+    :object(Object(Map.of_pairs([("x", Value.null)]))),
+  ]
+
   [Record()] + values.map(value => Map.of_pairs([("a", value)]))
 }
 
@@ -18,19 +26,19 @@ fn outcomes(check: Check) -> Text {
 fn outcomes_of(test: Test) -> Text { outcomes(:field("a", test, true)) }
 
 test "an absent field has no kind and no value" {
-  expect outcomes_of(:present) == "nyyyyy"
+  expect outcomes_of(:present) == "nyyyyyy"
   expect Kind.all.map(kind => outcomes_of(:kind(kind)))
-    == ["nynnnn", "nnynnn", "nnnynn", "nnnnyn", "nnnnny"]
-  expect outcomes_of(:equals(:null)) == "nynnnn"
-  expect outcomes(:same_text("a", "a", true)) == "nnnnyn"
-  expect outcomes(:same_text("a", "b", true)) == "nnnnnn"
+    == ["nynnnnn", "nnynnnn", "nnnynnn", "nnnnynn", "nnnnnyn", "nnnnnny"]
+  expect outcomes_of(:equals(:null)) == "nynnnnn"
+  expect outcomes(:same_text("a", "a", true)) == "nnnnynn"
+  expect outcomes(:same_text("a", "b", true)) == "nnnnnnn"
 }
 
 test "a field that's absent or isn't a list has no items" {
-  expect outcomes_of(:contains(:null)) == "nnnnny"
-  expect outcomes_of(:distinct) == "yyyyyn"
-  expect outcomes_of(:items_of_kind(:text)) == "yyyyyn"
-  expect outcomes_of(:items_among([])) == "yyyyyn"
+  expect outcomes_of(:contains(:null)) == "nnnnnyn"
+  expect outcomes_of(:distinct) == "yyyyyny"
+  expect outcomes_of(:items_of_kind(:text)) == "yyyyyny"
+  expect outcomes_of(:items_among([])) == "yyyyyny"
 }
 
 test "a field that's absent or of another kind counts as 0 in a sum" {
@@ -38,11 +46,12 @@ test "a field that's absent or of another kind counts as 0 in a sum" {
     records().map(record => "{Sum.of_field(measure, "a").total(record)}").join("")
   })
 
-  expect totals == ["000200", "000020", "000002"]
+  expect totals == ["0002000", "0000200", "0000020"]
 }
 
 test "a list that's searched many times gives the same answers" {
   banned = List.filled_by(each(1, 100), n => Value.of_int(n)) + [:null]
   guard = Guard.all(banned.map(item => is_not_so("a", :contains(item))))
-  expect records().map(record => guard.passes(record)) == [true, true, true, true, true, false]
+  expect records().map(record => guard.passes(record))
+    == [true, true, true, true, true, false, true]
 }

@@ -3,7 +3,7 @@
 import big
 import tasks
 import ./brute_force { schema_of }
-import ./patchcheck { Change, Condition, Update, Value }
+import ./patchcheck { Change, Condition, Object, Update, Value }
 
 const megabyte = 1_000_000
 
@@ -32,7 +32,8 @@ test "a long text isn't copied for each choice that the search makes" {
 }
 
 test "nor is a large value of any other kind, whichever check it ends up in" {
-  text = Value.text("x".repeat(megabyte))
+  name = "x".repeat(megabyte)
+  text = Value.text(name)
   number = Value.number(big.Nat.from_u64(1).shl(8 * megabyte).to_integer())
   items = Value.list(List.filled(megabyte / 40, Value.null))
   (rule, change) = each(
@@ -40,6 +41,8 @@ test "nor is a large value of any other kind, whichever check it ends up in" {
     (Condition.distinct("a"), Change.append([number])),
     (Condition.distinct("a"), Change.append([items])),
     (Condition.distinct("a"), Change.append([:list([:list([text])])])),
+    (Condition.distinct("a"), Change.append([:object(Object(Map.of_pairs([("x", text)])))])),
+    (Condition.distinct("a"), Change.append([:object(Object(Map.of_pairs([(name, Value.null)])))])),
     (Condition.compare(:number("a"), :at_most, :number("b")), Change.set(number)),
     (Condition.implies(:present("a"), :items_among("b", [text])), Change.set(:null)),
   )

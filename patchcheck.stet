@@ -5,6 +5,7 @@ pub module
 import ./constraint
 import ./effort
 import ./guard
+import ./object
 import ./plan
 import ./schema
 import ./sum
@@ -14,6 +15,8 @@ import ./value
 pub type Value = value.Value
 pub type Kind = value.Kind
 pub type Record = value.Record
+pub type Object = object.Object
+pub type Member = object.Member
 
 pub type Constraint = constraint.Constraint
 pub type Condition = constraint.Condition

@@ -2,12 +2,19 @@
 
 import big
 import json { Json }
+import ./object { Object }
 import ./wording
 
 // Numbers are whole and of any size, so an increment can't overflow.
-pub type Value = null | bool(Bool) | number(big.Integer) | text(Text) | list(List<Value>)
+pub type Value =
+  | null
+  | bool(Bool)
+  | number(big.Integer)
+  | text(Text)
+  | list(List<Value>)
+  | object(Object)
 
-pub type Kind = null | bool | number | text | list
+pub type Kind = null | bool | number | text | list | object
 
 // A field that has no entry is absent, which isn't the same as holding :null.
 pub type Record = Map<Text, Value>
@@ -24,7 +31,7 @@ pub Value is Json
 pub Value is StandIn {
   fn stand_in(self) -> json.Tree { tree_of(self) }
 
-  rejection = "must be null, true, false, a whole number, a string or a list of those"
+  rejection = "must be null, true, false, a whole number, a string, or a list or an object of those"
 
   fn from_stand_in(take tree: json.Tree) -> Value? { value_of(tree) }
 }
@@ -36,6 +43,8 @@ fn tree_of(value: Value) -> json.Tree {
     :number(n) => :number(json.Number.of(n.decimal()) else panic("digits are a JSON number"))
     :text(text) => :text(text)
     :list(items) => :list(items.map(item => tree_of(item)))
+    :object(object) =>
+      json.from_members(object.members.map(member => (member.name[..], tree_of(member.value))))
   }
 }
 
@@ -50,7 +59,11 @@ fn value_of(tree: json.Tree) -> Value? {
       for item in trees { items.push(try value_of(item)) }
       Value.list(items)
     }
-    :object(_) => none
+    :object(fields) => {
+      var values = Record()
+      for at, name in fields.names { values[name] = try value_of(fields.values[at]) }
+      Value.object(Object(values))
+    }
   }
 }
 
@@ -61,6 +74,7 @@ pub fn Value.kind(self) -> Kind {
     :number(_) => :number
     :text(_) => :text
     :list(_) => :list
+    :object(_) => :object
   }
 }
 

@@ -3,6 +3,7 @@
 import big
 import json
 import ./guard { Check, Guard, Test }
+import ./object { Object }
 import ./sum { Sum, Term }
 import ./value { Value }
 
@@ -13,7 +14,13 @@ pub fn value_text(value: Value) -> Text {
     :number(n) => "{n}"
     :text(text) => json.quote(text)
     :list(items) => list_text(items)
+    :object(object) => object_text(object)
   }
+}
+
+fn object_text(object: Object) -> Text {
+  members = object.members.map(member => "{json.quote(member.name)}: {value_text(member.value)}")
+  "\{{members.join(", ")}}"
 }
 
 fn list_text(items: [Value]) -> Text { "[{items.map(item => value_text(item)).join(", ")}]" }
@@ -44,6 +51,7 @@ fn test_text(test: Test, wanted: Bool) -> Text {
   has = if wanted { "has" } else { "doesn't have" }
   match test {
     :present => if wanted { "is present" } else { "is absent" }
+    :kind(:object) => "{is_or_not(wanted)} an object"
     :kind(kind) => "{is_or_not(wanted)} a {kind.name}"
     :equals(value) => "{is_or_not(wanted)} {value_text(value)}"
     :contains(item) => "{has} the item {value_text(item)}"

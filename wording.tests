@@ -1,3 +1,4 @@
+import json
 import ./constraint { Condition }
 import ./translate { translate }
 
@@ -19,6 +20,12 @@ test "nested parts are in parentheses" {
 test "values are written as in JSON" {
   expect worded(:negate(:one_of("a", [:list([:null, :bool(true), Value.of_int(-1), :text("\"")])])))
     == `a isn't [null, true, -1, "\""]`
+}
+
+test "so are objects" {
+  size = json.decode<Value>(`{"w":1,"h":{}}`)
+  expect worded(:any([:one_of("a", [size]), :kind("b", :object)]))
+    == `a is {"h": {}, "w": 1} or b is an object`
 }
 
 expect worded(:all([])) == "always" and worded(:any([])) == "never"
