@@ -5,7 +5,7 @@ import big
 import ./guard { Check, Guard, Test, all_of, any_of, is_not_so, is_so, is_zero, not_negative }
 import ./items { has_at_most }
 import ./sum { Sum }
-import ./value { Measure, Record, Value, has_kind, has_same_text, measure_in }
+import ./value { Measure, Record, Value, has_kind, has_same_text, held_at, measure_in }
 
 // The outcome of a test on a field, if it's settled by the outcome of a known one on that field.
 pub fn outcome(test: Test, known: Test, known_outcome: Bool) -> Bool? {
@@ -68,7 +68,7 @@ fn are_not_both_empty(first: Str, second: Str) -> Guard {
 
 fn measures_as(field: Str, value: Value) -> Guard {
   claim every record: Record {
-    if record.get(field) == value { result.holds_in(record) }
+    if held_at(record, field) == value { result.holds_in(record) }
   }
 
   measure =
@@ -79,7 +79,7 @@ fn measures_as(field: Str, value: Value) -> Guard {
 // What's known of a field that has this value's kind, but isn't this value.
 fn differs_within_kind(field: Str, value: Value) -> Guard {
   claim every record: Record {
-    if has_kind(record, field, value.kind()) and record.get(field) != value {
+    if has_kind(record, field, value.kind()) and held_at(record, field) != value {
       result.holds_in(record)
     }
   }

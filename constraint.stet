@@ -4,7 +4,7 @@ import big
 import json { Json }
 import ./value {
   Kind, Measure, Record, Value, are_among, are_distinct, has_kind, has_no_repeats, has_same_text,
-  measure_in,
+  are_same_text, held_at, is_of_kind, measure_in, value_at,
 }
 
 pub data Constraint is Json { name: Text, condition: Condition }
@@ -44,19 +44,19 @@ pub fn Condition.holds(self, record: Record) -> Bool {
     :any(parts) => parts.any(part => part.holds(record))
     :negate(inner) => not inner.holds(record)
     :implies(premise, conclusion) => not premise.holds(record) or conclusion.holds(record)
-    :present(field) => record.has(field)
-    :kind(field, kind) => has_kind(record, field, kind)
-    :one_of(field, values) => record.get(field) is some(value) and values.has(value)
+    :present(field) => value_at(record, field) is not none
+    :kind(field, kind) => is_of_kind(record, field, kind)
+    :one_of(field, values) => value_at(record, field) is some(value) and values.has(value)
     :compare(left, relation, right) => left.is_known_in(record)
       and right.is_known_in(record)
       and relation.admits(left.total(record).compare(right.total(record)))
-    :same_text(first, second) => has_same_text(record, first, second)
-    :contains(field, value) => record.get(field) is some(:list(items)) and items.has(value)
-    :distinct(field) => record.get(field) is some(:list(items)) and has_no_repeats(items)
+    :same_text(first, second) => are_same_text(record, first, second)
+    :contains(field, value) => value_at(record, field) is some(:list(items)) and items.has(value)
+    :distinct(field) => value_at(record, field) is some(:list(items)) and has_no_repeats(items)
     :items_of_kind(field, kind) =>
-      record.get(field) is some(:list(items)) and items.all(item => item.kind() == kind)
+      value_at(record, field) is some(:list(items)) and items.all(item => item.kind() == kind)
     :items_among(field, values) =>
-      record.get(field) is some(:list(items)) and are_among(items, values)
+      value_at(record, field) is some(:list(items)) and are_among(items, values)
   }
 }
 
@@ -66,9 +66,9 @@ fn Amount.is_known_in(self, record: Record) -> Bool {
 
   match self {
     :constant(_) => true
-    :number(field) => has_kind(record, field, :number)
-    :text_length(field) => has_kind(record, field, :text)
-    :list_length(field) => has_kind(record, field, :list)
+    :number(field) => is_of_kind(record, field, :number)
+    :text_length(field) => is_of_kind(record, field, :text)
+    :list_length(field) => is_of_kind(record, field, :list)
     :sum(parts) => parts.all(part => part.is_known_in(record))
     :times(_, inner) => inner.is_known_in(record)
   }
@@ -114,18 +114,18 @@ pub spec fn meets(record: Record, condition: Condition) -> Bool {
     :any(parts) => any part in parts { meets(record, part) }
     :negate(inner) => not meets(record, inner)
     :implies(premise, conclusion) => not meets(record, premise) or meets(record, conclusion)
-    :present(field) => record.has(field)
+    :present(field) => held_at(record, field) is not none
     :kind(field, kind) => has_kind(record, field, kind)
-    :one_of(field, values) => record.get(field) is some(value) and values.has(value)
+    :one_of(field, values) => held_at(record, field) is some(value) and values.has(value)
     :compare(left, relation, right) => is_defined(left, record)
       and is_defined(right, record)
       and are_related(amount_in(left, record), relation, amount_in(right, record))
     :same_text(first, second) => has_same_text(record, first, second)
-    :contains(field, value) => record.get(field) is some(:list(items)) and items.has(value)
-    :distinct(field) => record.get(field) is some(:list(items)) and are_distinct(items)
-    :items_of_kind(field, kind) => record.get(field) is some(:list(items))
+    :contains(field, value) => held_at(record, field) is some(:list(items)) and items.has(value)
+    :distinct(field) => held_at(record, field) is some(:list(items)) and are_distinct(items)
+    :items_of_kind(field, kind) => held_at(record, field) is some(:list(items))
       and every item in items { item.kind() == kind }
-    :items_among(field, values) => record.get(field) is some(:list(items))
+    :items_among(field, values) => held_at(record, field) is some(:list(items))
       and every item in items { values.has(item) }
   }
 }

@@ -1,3 +1,5 @@
+import json
+
 fn sample() -> Record {
   Map.of_pairs([
     ("stock", Value.of_int(5)),
@@ -65,4 +67,29 @@ test "conditions combine" {
   expect holds(:all([])) and not holds(:any([]))
   expect holds(:implies(:present("missing"), :any([])))
   expect not holds(:implies(:present("note"), :negate(:all([]))))
+}
+
+fn holds_nested(condition: Condition) -> Bool {
+  condition.holds(
+    json.decode<Record>(
+      `{"a":{"b":{"c":2},"name":"x","tags":[{"k":1}],"d.e":1,"":{"":null}},"f.g":1,"h":"x"}`
+    )
+  )
+}
+
+test "each dot steps into an object" {
+  expect holds_nested(:kind("a", :object)) and holds_nested(:kind("a.b", :object))
+  expect holds_nested(:compare(:number("a.b.c"), :greater, :text_length("a.name")))
+  expect holds_nested(:same_text("a.name", "h"))
+  expect holds_nested(:items_of_kind("a.tags", :object))
+  expect holds_nested(:one_of("a.b", [json.decode<Value>(`{"c":2}`)]))
+  expect holds_nested(:kind("a..", :null))
+}
+
+test "a path is absent if a step on the way is absent or isn't an object" {
+  expect not holds_nested(:present(each("z.b", "a.z.c", "h.b", "a.b.c.d", "a.tags.0", "a.tags.k")))
+}
+
+test "no path reaches a member whose own name has a dot" {
+  expect not holds_nested(:present(each("f.g", "a.d.e")))
 }

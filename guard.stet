@@ -5,7 +5,10 @@ import big
 import json { Json }
 import ./object { Object }
 import ./sum { Sum, is_negative }
-import ./value { Kind, Record, Value, are_among, are_distinct, has_no_repeats, has_same_text }
+import ./value {
+  Kind, Record, Value, are_among, are_distinct, has_no_repeats, has_same_text, are_same_text,
+  held_at, value_at,
+}
 import ./wording
 
 // An empty :all always passes, and an empty :any never does.
@@ -37,7 +40,7 @@ pub fn Guard.passes(self, record: Record) -> Bool {
   var searches = Map<Text, Int>(), item_sets = Map<Text, Set<Value>>()
   @count_searches(edit searches)
   for field, count in searches {
-    if count >= searches_worth_a_set and record.get(field) is some(:list(items)) {
+    if count >= searches_worth_a_set and value_at(record, field) is some(:list(items)) {
       item_sets[field] = Set.of(items)
     }
   }
@@ -79,11 +82,11 @@ pub fn Check.passes(self, record: Record) -> Bool {
   claim result == @holds_in(record)
 
   match self {
-    :field(field, test, wanted) => wanted == match record.get(field) {
+    :field(field, test, wanted) => wanted == match value_at(record, field) {
       some(value) => test.accepts(value)
       none => test.accepts_absence()
     }
-    :same_text(first, second, wanted) => wanted == has_same_text(record, first, second)
+    :same_text(first, second, wanted) => wanted == are_same_text(record, first, second)
     :not_negative(sum) => not is_negative(sum.total(record))
   }
 }
@@ -322,7 +325,7 @@ pub spec fn Check.holds_in(self, record: Record) -> Bool {
 }
 
 pub spec fn Test.holds_in(self, record: Record, field: Str) -> Bool {
-  if record.get(field) is some(value) { @holds_of(value) } else { @accepts_absence() }
+  if held_at(record, field) is some(value) { @holds_of(value) } else { @accepts_absence() }
 }
 
 pub spec fn Test.holds_of(self, value: Value) -> Bool {
@@ -363,7 +366,7 @@ pub spec fn any_mentions(guards: [Guard], field: Str) -> Bool {
 // A guard can't tell apart two records that agree on its fields.
 pub proof fn sees_only_its_fields(guard: Guard, one: Record, other: Record) {
   require every field: Text {
-    if guard.mentions(field) { one.get(field) == other.get(field) }
+    if guard.mentions(field) { held_at(one, field) == held_at(other, field) }
   }
 
   claim guard.holds_in(one) == guard.holds_in(other)

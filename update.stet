@@ -1,7 +1,7 @@
 // Partial updates, and what they do to a record.
 
 import json { Json }
-import ./value { Record, Value, has_kind, measure_in }
+import ./value { Record, Value, has_kind, held_at, measure_in }
 
 // An increment treats an absent field as 0, and an append treats one as an empty list. Neither fits
 // a field that holds any other kind of value, including :null.
@@ -134,5 +134,5 @@ pub spec fn Change.turns(self, field: Str, before: Record, after: Record) -> Boo
 }
 
 pub spec fn items_in(record: Record, field: Str) -> [Value] {
-  if record.get(field) is some(:list(items)) { items } else { [] }
+  if held_at(record, field) is some(:list(items)) { items } else { [] }
 }

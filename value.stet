@@ -3,6 +3,7 @@
 import big
 import json { Json }
 import ./object { Object }
+import ./path { last_step, parent_of }
 import ./wording
 
 // Numbers are whole and of any size, so an increment can't overflow.
@@ -78,6 +79,16 @@ pub fn Value.kind(self) -> Kind {
   }
 }
 
+// What a record holds at a path. It's absent if a step on the way is absent or isn't an object.
+pub fn value_at(record: Record, path: Str) -> read Value? {
+  decreases path.size
+  claim result == held_at(record, path)
+
+  parent = parent_of(path) else return record.get(path)
+  :object(object) = try value_at(record, parent) else return none
+  object.get(last_step(path))
+}
+
 // A number that can be taken from a value of one kind. A text's length counts Unicode code points.
 pub table Measure | kind: Kind {
   number          | :number
@@ -101,18 +112,21 @@ pub fn Measure.of(self, value: Value) -> big.Integer {
 pub fn Measure.of_field(self, record: Record, field: Str) -> big.Integer {
   claim result.value() == measure_in(self, record, field)
 
-  if record.get(field) is some(value) { @of(value) } else { big.Integer.from_int(0) }
+  if value_at(record, field) is some(value) { @of(value) } else { big.Integer.from_int(0) }
 }
 
-pub fn has_kind(record: Record, field: Str, kind: Kind) -> Bool {
-  record.get(field) is some(value) and value.kind() == kind
+pub fn is_of_kind(record: Record, field: Str, kind: Kind) -> Bool {
+  claim result == has_kind(record, field, kind)
+
+  value_at(record, field) is some(value) and value.kind() == kind
 }
 
-pub fn has_same_text(record: Record, first: Str, second: Str) -> Bool {
-  // The claims about conditions and guards call this too, so they wouldn't notice a slip in it.
-  claim result == (has_kind(record, first, :text) and record.get(first) == record.get(second))
+pub fn are_same_text(record: Record, first: Str, second: Str) -> Bool {
+  claim result == has_same_text(record, first, second)
 
-  record.get(first) is some(:text(a)) and record.get(second) is some(:text(b)) and a == b
+  value_at(record, first) is some(:text(a))
+    and value_at(record, second) is some(:text(b))
+    and a == b
 }
 
 pub fn has_no_repeats(items: [Value]) -> Bool {
@@ -136,6 +150,26 @@ pub fn are_among(items: [Value], values: [Value]) -> Bool {
   items.all(item => allowed.has(item))
 }
 
+// What a path means.
+pub spec fn held_at(record: Record, path: Str) -> Value? {
+  decreases path.size
+
+  parent = parent_of(path) else return record.get(path)
+  member_of(held_at(record, parent), last_step(path))
+}
+
+pub spec fn member_of(value: Value?, name: Str) -> Value? {
+  if value is some(:object(object)) { object.get(name) } else { none }
+}
+
+pub spec fn has_kind(record: Record, field: Str, kind: Kind) -> Bool {
+  held_at(record, field) is some(value) and value.kind() == kind
+}
+
+pub spec fn has_same_text(record: Record, first: Str, second: Str) -> Bool {
+  has_kind(record, first, :text) and held_at(record, first) == held_at(record, second)
+}
+
 pub spec fn measure_of(measure: Measure, value: Value) -> Int {
   match (measure, value) {
     (:number, :number(n)) => n.value()
@@ -146,7 +180,7 @@ pub spec fn measure_of(measure: Measure, value: Value) -> Int {
 }
 
 pub spec fn measure_in(measure: Measure, record: Record, field: Str) -> Int {
-  if record.get(field) is some(value) { measure_of(measure, value) } else { 0 }
+  if held_at(record, field) is some(value) { measure_of(measure, value) } else { 0 }
 }
 
 pub spec fn are_distinct(items: [Value]) -> Bool {
