@@ -4,6 +4,8 @@
 - **Should a path's depth be limited?** It isn't. A plan may have to name every path around a change,
   so its time and memory grow with the square of the depth. A service that takes paths from its
   clients should limit their length (README.md).
+- **Is `Update.from_json` enough to name overlapping paths in JSON?** `json.decode<Update>` refuses them
+  too, but can't name them, since Stet's `json` keeps input out of an error's reason.
 - **Should an object be loaded whole just to ask for fewer paths?** Here it isn't. `size.w` and `size.h`
   are asked for as two paths, unless the guard itself compares `size` with an object.
 

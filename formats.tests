@@ -4,7 +4,8 @@ import big
 import json
 import random
 import ./patchcheck {
-  Condition, Constraint, Guard, Record, Relation, Schema, Sum, Term, Test, Update, Value,
+  Condition, Constraint, Guard, OverlappingFields, Record, Relation, Schema, Sum, Term, Test,
+  Update, Value,
 }
 import ./worlds { some_condition, some_record, some_update }
 
@@ -38,6 +39,15 @@ test "an update that could be misread is refused" {
   )
 
   expect read_update(text) fails json.Error { .. }
+  expect Update.from_json(text) fails json.Error { .. }
+}
+
+test "an update whose paths overlap is refused" {
+  text = each(`{"a":"clear","a.b.c":{"set":1}}`, `{"a.b.c":{"set":1},"a":"clear"}`)
+  expect Update.from_json(text) fails OverlappingFields { outer: "a", inner: "a.b.c" }
+  expect read_update(text) fails json.Error { .. }
+  expect json.decode<List<Update>>("[{text}]") fails json.Error { path: "[0]", .. }
+  expect Update.from_json(`{"a.b":"clear","a.bc":"clear","ab":"clear"}`).changes.size == 3
 }
 
 test "an object is plain JSON, at any depth and inside lists" {

@@ -26,6 +26,7 @@ pub type Relation = constraint.Relation
 pub type Update = update.Update
 pub type Change = update.Change
 pub type RepeatedField = update.RepeatedField
+pub type OverlappingFields = update.OverlappingFields
 pub type WrongKind = update.WrongKind
 
 pub type Schema = schema.Schema

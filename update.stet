@@ -1,14 +1,18 @@
 // Partial updates, and what they do to a record.
 
 import json { Json }
+import ./path { is_inside, paths_around }
 import ./value { Record, Value, has_kind, held_at, measure_in }
 
 // An increment treats an absent field as 0, and an append treats one as an empty list. Neither fits
 // a field that holds any other kind of value, including :null.
 pub type Change = set(Value) | clear | increment(Int) | append(List<Value>)
 
+pub Change is Json
+
 // A field that has no change stays as it is.
 pub type Update { pub readonly changes: Map<Text, Change> }
+  claim not has_overlap(@changes)
 
 // In JSON, an update is an object with a member for each change.
 pub Update is Json
@@ -16,7 +20,11 @@ pub Update is Json
 pub Update is StandIn {
   fn stand_in(self) -> Map<Text, Change> { @changes }
 
-  fn from_stand_in(take changes: Map<Text, Change>) -> Update? { Update { changes } }
+  rejection = "can't change both a path and one inside it"
+
+  fn from_stand_in(take changes: Map<Text, Change>) -> Update? {
+    update_of(changes) catch _ { none }
+  }
 }
 
 // An update names a field twice, so one of the changes would be lost.
@@ -26,6 +34,15 @@ pub RepeatedField is Shown {
   fn text(self) -> LogLine { "the update changes {@field} twice" }
 }
 
+// An update names a path and one inside it, so the result would depend on their order.
+pub data OverlappingFields { outer: Text, inner: Text }
+
+pub OverlappingFields is Shown {
+  fn text(self) -> LogLine {
+    "the update changes both {@outer} and {@inner}, which is inside it"
+  }
+}
+
 // An increment or an append met a value of another kind.
 pub data WrongKind { field: Text }
 
@@ -33,9 +50,14 @@ pub WrongKind is Shown {
   fn text(self) -> LogLine { "{@field} holds the wrong kind of value for its change" }
 }
 
-pub fn Update.new(take pairs: List<(Text, Change)>) -> Update fails RepeatedField {
+pub fn Update.new(take pairs: List<(Text, Change)>) -> Update
+    fails RepeatedField | OverlappingFields {
   // It has each change that was given, a clear included, and no other.
-  claim succeeds == (old pairs).all_distinct(pair => pair.0)
+  claim succeeds
+    == ((old pairs).all_distinct(pair => pair.0) and every one in old pairs {
+      every other in old pairs { not is_inside(one.0, other.0) }
+    })
+
   claim if succeeds {
     every pair in old pairs { result.changes.get(pair.0) == pair.1 }
   }
@@ -54,6 +76,25 @@ pub fn Update.new(take pairs: List<(Text, Change)>) -> Update fails RepeatedFiel
 
     if changes.has(field) { fail RepeatedField { field } }
     changes[field] = change
+  }
+
+  update_of(changes)
+}
+
+// Like `json.decode<Update>`, but it says which paths overlap. A json.Error can't, since its reason
+// never quotes the input.
+pub fn Update.from_json(source: [u8]) -> Update fails json.Error | OverlappingFields {
+  update_of(json.decode<Map<Text, Change>>(source))
+}
+
+fn update_of(take changes: Map<Text, Change>) -> Update fails OverlappingFields {
+  claim fails == has_overlap(old changes)
+  claim if succeeds { identical(result.changes, old changes) }
+
+  for inner, _ in changes {
+    for outer in paths_around(inner) {
+      if changes.has(outer) { fail OverlappingFields { outer, inner } }
+    }
   }
 
   Update { changes }
@@ -91,6 +132,12 @@ pub fn Update.apply(self, take record: Record) -> Record fails WrongKind {
   }
 
   after
+}
+
+spec fn has_overlap(changes: Map<Text, Change>) -> Bool {
+  any inner, _ in changes {
+    any outer, _ in changes { is_inside(inner, outer) }
+  }
 }
 
 pub spec fn Change.builds_on_stored(self) -> Bool { self is :increment(_) | :append(_) }

@@ -35,3 +35,16 @@ test "an update can't name a field twice" {
     field: "a",
   }
 }
+
+test "an update can't name both a path and one inside it" {
+  outer = ("a", Change.clear)
+  inner = ("a.b.c", Change.set(:null))
+  pairs: List<(Text, Change)> = each([outer, inner], [inner, outer])
+  expect Update(pairs) fails OverlappingFields { outer: "a", inner: "a.b.c" }
+  expect "{OverlappingFields { outer: "a", inner: "a.b.c" }}"
+    == "the update changes both a and a.b.c, which is inside it"
+}
+
+test "paths that only start alike don't overlap" {
+  expect Update([("a.b", :clear), ("a.bc", :clear), ("ab", :clear)]).changes.size == 3
+}

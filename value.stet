@@ -85,6 +85,8 @@ pub fn value_at(record: Record, path: Str) -> read Value? {
   claim result == held_at(record, path)
 
   parent = parent_of(path) else return record.get(path)
+
+  // allow(deep-input): it's as deep as the path, which README.md tells callers to keep short.
   :object(object) = try value_at(record, parent) else return none
   object.get(last_step(path))
 }
