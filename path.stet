@@ -9,6 +9,8 @@ pub fn parent_of(path: Str) -> Str? {
 // A field's own name among the members of its parent.
 pub fn last_step(path: Str) -> Str { path.cut_last('.').1 else path }
 
+pub spec fn is_within(inner: Str, outer: Str) -> Bool { inner == outer or is_inside(inner, outer) }
+
 pub spec fn is_inside(inner: Str, outer: Str) -> Bool {
   decreases inner.size
   claim if result { outer.size < inner.size }
@@ -31,6 +33,78 @@ pub fn paths_around(path: Str) -> List<Text> {
   }
 
   around
+}
+
+// The paths on the way to some fields, as a tree. If none of them has a dot, it's empty.
+pub type Outline { children: Map<Text, List<Text>> }
+
+pub fn Outline.new(fields: [Text]) -> Outline {
+  claim every parent: Text {
+    every child: Text {
+      result.children_of(parent).has(child)
+        == (parent_of(child) == parent and any field in fields { is_within(field, child) })
+    }
+  }
+
+  claim every parent: Text { result.children_of(parent).all_distinct(child => child) }
+
+  var paths = Set<Text>()
+  for done, field in fields {
+    invariant every path: Text {
+      if parent_of(path) is not none {
+        paths.has(path) == any each in fields[..done] { is_within(each, path) }
+      }
+    }
+
+    if parent_of(field) is none { continue }
+    paths.add(field)
+    paths.extend(paths_around(field))
+  }
+
+  var outline = Outline { children: Map() }
+  for path in paths {
+    invariant every parent: Text {
+      every child: Text {
+        outline.children_of(parent).has(child)
+          == (parent_of(child) == parent and paths.has(child) and not _rest.has(child))
+      }
+    }
+
+    invariant every parent: Text { outline.children_of(parent).all_distinct(child => child) }
+
+    if parent_of(path) is some(parent) { outline.children.get_or_insert(parent, []).push(path) }
+  }
+
+  outline
+}
+
+pub fn Outline.children_of(self, path: Str) -> [Text] {
+  if @children.get(path) is some(children) { children } else { [] }
+}
+
+pub fn Outline.parents(self) -> List<Text> {
+  claim every path: Text { result.has(path) == not @children_of(path).is_empty() }
+
+  @children.keys().filter(path => not @children_of(path).is_empty())
+}
+
+// The path that's one step from `outer` on the way to `inner`.
+pub spec fn step_toward(outer: Str, inner: Str) -> Str {
+  decreases inner.size
+  claim if is_inside(inner, outer) { parent_of(result) == outer and is_within(inner, result) }
+
+  if parent_of(inner) is some(parent) and parent != outer {
+    step_toward(outer, parent)
+  } else {
+    inner
+  }
+}
+
+pub spec fn first_step(path: Str) -> Str {
+  decreases path.size
+  claim parent_of(result) is none and is_within(path, result)
+
+  if parent_of(path) is some(parent) { first_step(parent) } else { path }
 }
 
 pub proof fn one_path_to_a_member(one: Str, other: Str) {

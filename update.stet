@@ -1,18 +1,42 @@
 // Partial updates, and what they do to a record.
 
 import json { Json }
-import ./path { is_inside, paths_around }
-import ./value { Record, Value, has_kind, held_at, measure_in }
+import ./object { Object }
+import ./path {
+  Outline, first_step, is_inside, is_within, last_step, one_path_to_a_member, parent_of,
+  paths_around, step_toward,
+}
+import ./value {
+  Record, Value, has_kind, held_at, is_object, measure_in, member_of, only_objects_hold_fields,
+  same_inside,
+}
 
 // An increment treats an absent field as 0, and an append treats one as an empty list. Neither fits
-// a field that holds any other kind of value, including :null.
+// a field that holds any other kind of value, including :null. Every change but a clear
+// creates the absent objects on its way, and doesn't fit if a step holds anything else.
 pub type Change = set(Value) | clear | increment(Int) | append(List<Value>)
 
 pub Change is Json
 
 // A field that has no change stays as it is.
-pub type Update { pub readonly changes: Map<Text, Change> }
+pub type Update {
+  pub readonly changes: Map<Text, Change>,
+  internal readonly outline: Outline,
+
+  // For each object that a change would create if it were absent, the first such change's field.
+  creators: Map<Text, Text>,
+}
   claim not has_overlap(@changes)
+  claim every parent: Text {
+    every child: Text {
+      @outline.children_of(parent).has(child)
+        == (parent_of(child) == parent and any field, _ in @changes { is_within(field, child) })
+    }
+  }
+  claim every parent: Text { @outline.children_of(parent).all_distinct(child => child) }
+  claim every path: Text {
+    @creators.has(path) == any field, change in @changes { change.creates(field, path) }
+  }
 
 // In JSON, an update is an object with a member for each change.
 pub Update is Json
@@ -43,7 +67,7 @@ pub OverlappingFields is Shown {
   }
 }
 
-// An increment or an append met a value of another kind.
+// A change met a value of another kind, in its field or on the way to it.
 pub data WrongKind { field: Text }
 
 pub WrongKind is Shown {
@@ -91,13 +115,24 @@ fn update_of(take changes: Map<Text, Change>) -> Update fails OverlappingFields 
   claim fails == has_overlap(old changes)
   claim if succeeds { identical(result.changes, old changes) }
 
-  for inner, _ in changes {
-    for outer in paths_around(inner) {
-      if changes.has(outer) { fail OverlappingFields { outer, inner } }
+  var creators = Map<Text, Text>()
+  for inner, change in changes {
+    invariant every path: Text {
+      creators.has(path)
+        == any field, each in changes { not _rest.has(field) and each.creates(field, path) }
+    }
+
+    around = paths_around(inner)
+    if around.first_where(path => changes.has(path)) is some(outer) {
+      fail OverlappingFields { outer, inner }
+    }
+
+    if change is not :clear {
+      for path in around { _ = creators.get_or_insert(path, inner) }
     }
   }
 
-  Update { changes }
+  Update { outline: Outline(changes.keys()), creators, changes }
 }
 
 // Returns the record as it is after the update. This checks no constraints.
@@ -105,33 +140,178 @@ pub fn Update.apply(self, take record: Record) -> Record fails WrongKind {
   claim succeeds == @fits(old record)
   claim if succeeds { @turns(old record, result) }
 
-  var after = record
-  for field, change in @changes {
-    invariant every other: Text {
-      if _rest.has(other) or not @changes.has(other) {
-        after.get(other) == (old record).get(other)
-      } else {
-        @changes[other].fits(old record, other) and @changes[other].turns(other, old record, after)
-      }
+  // No path reaches a member whose name has a dot, so `turns` leaves these out.
+  claim if succeeds {
+    every name: Text {
+      if parent_of(name) is not none { result.get(name) == (old record).get(name) }
+    }
+  }
+
+  spec before = record
+  outermost = @outermost_paths()
+  after = @applied_among(outermost, record)
+  prove every path: Text { @turns_at(path, before, after) } by {
+    root = first_step(path)
+    if outermost.has(root) {
+      prove has_members(before, outermost, before) and has_members(after, outermost, after)
+    } else {
+      prove held_at(before, root) == held_at(after, root)
+      untouched_stays(self, root, before, after)
     }
 
-    match change {
-      :set(value) => after[field] = value
-      :clear => after.swap_remove(field)
-      :increment(step) => after[field] = match after.get(field) {
-        none => Value.of_int(step)
-        some(:number(n)) => :number(n.add_int(step))
-        else => fail WrongKind { field }
-      }
-      :append(added) => after[field] = match after.get(field) {
-        none => :list(added)
-        some(:list(items)) => :list(copy items + added)
-        else => fail WrongKind { field }
+    prove @turns_within(root, before, after)
+  }
+
+  proof turns_only_what_fits(self, before, after)
+  after
+}
+
+// The record's own members that are changed, or have a change inside them.
+fn Update.outermost_paths(self) -> List<Text> {
+  claim every path: Text {
+    result.has(path) == (parent_of(path) is none and @leads_to_change(path))
+  }
+
+  claim result.all_distinct(path => path)
+
+  var paths = Set.of(@changes.keys())
+  paths.extend(@outline.parents())
+  paths.keys().filter(path => parent_of(path) is none)
+}
+
+// Updates some members of one object, or of the record itself, which are given by their paths.
+fn Update.applied_among(self, paths: [Text], take members: Record) -> Record fails WrongKind {
+  proved require paths.all_distinct(path => last_step(path))
+  proved require every path in paths { @leads_to_change(path) }
+
+  claim every before: Record {
+    if fails and has_members(before, paths, old members) { not @fits(before) }
+  }
+
+  claim every before: Record {
+    every after: Record {
+      if succeeds
+          and has_members(before, paths, old members)
+          and has_members(after, paths, result) {
+        every path in paths { @turns_within(path, before, after) }
       }
     }
   }
 
-  after
+  claim every name: Text {
+    if succeeds and every path in paths { last_step(path) != name } {
+      result.get(name) == (old members).get(name)
+    }
+  }
+
+  for done, path in paths {
+    invariant every name: Text {
+      if every each in paths[..done] { last_step(each) != name } {
+        members.get(name) == (old members).get(name)
+      }
+    }
+
+    invariant every before: Record {
+      every after: Record {
+        every each in paths[..done] {
+          if held_at(before, each) == (old members).get(last_step(each))
+              and held_at(after, each) == members.get(last_step(each)) {
+            @turns_within(each, before, after)
+          }
+        }
+      }
+    }
+
+    name = last_step(path)
+    match @applied_at(path, members.get(name)) {
+      some(value) => members[name] = value
+      none => members.swap_remove(name)
+    }
+  }
+
+  members
+}
+
+// What a path holds after the update, given what it held before.
+fn Update.applied_at(self, path: Str, stored: read Value?) -> Value? fails WrongKind {
+  proved require @leads_to_change(path)
+
+  claim every before: Record {
+    if fails and held_at(before, path) == stored { not @fits(before) }
+  }
+
+  claim every before: Record {
+    every after: Record {
+      if succeeds and held_at(before, path) == stored and held_at(after, path) == result {
+        @turns_within(path, before, after)
+      }
+    }
+  }
+
+  if @changes.get(path) is some(change) { return change.applied_to(path, stored) }
+  members = match (stored, @creators.get(path)) {
+    (some(:object(object)), _) => object.to_map()
+    (none, some(_)) => Record()
+    (some(_), some(field)) => fail WrongKind { field }
+    (_, none) => {
+      prove every before: Record {
+        every after: Record {
+          if held_at(before, path) == stored and held_at(after, path) == stored {
+            @turns_within(path, before, after)
+          }
+        }
+      } by {
+        nothing_to_clear(self, path, before, after)
+      }
+
+      return stored
+    }
+  }
+
+  spec old_members = members
+  children = @outline.children_of(path)
+  proof siblings_differ(children, path)
+
+  // allow(may-not-terminate): it walks down the outline.
+  updated = @applied_among(children, members)
+  spec new_members = updated
+  object = Object(updated)
+  prove every before: Record {
+    every after: Record {
+      if held_at(before, path) == stored and held_at(after, path) == Value.object(object) {
+        @turns_within(path, before, after)
+      }
+    }
+  } by {
+    prove has_members(before, children, old_members) and has_members(after, children, new_members)
+    turns_through_children(self, path, before, after)
+  }
+
+  :object(object)
+}
+
+fn Change.applied_to(self, field: Str, stored: read Value?) -> Value? fails WrongKind {
+  claim every before: Record {
+    if held_at(before, field) == stored { succeeds == @suits(before, field) }
+  }
+
+  claim every before: Record {
+    every after: Record {
+      if succeeds and held_at(before, field) == stored and held_at(after, field) == result {
+        @turns(field, before, after)
+      }
+    }
+  }
+
+  match (self, stored) {
+    (:set(value), _) => value
+    (:clear, _) => none
+    (:increment(step), none) => Value.of_int(step)
+    (:increment(step), some(:number(n))) => :number(n.add_int(step))
+    (:append(added), none) => :list(added)
+    (:append(added), some(:list(items))) => :list(copy items + added)
+    else => fail WrongKind { field }
+  }
 }
 
 spec fn has_overlap(changes: Map<Text, Change>) -> Bool {
@@ -152,34 +332,182 @@ pub spec fn Update.fits(self, record: Record) -> Bool {
 }
 
 pub spec fn Change.fits(self, record: Record, field: Str) -> Bool {
+  @suits(record, field) and every path: Text {
+    if @creates(field, path) { has_room_inside(record, path) }
+  }
+}
+
+// Whether the change fits what its own field holds.
+pub spec fn Change.suits(self, record: Record, field: Str) -> Bool {
   match self {
     :set(_) | :clear => true
-    :increment(_) => not record.has(field) or has_kind(record, field, :number)
-    :append(_) => not record.has(field) or has_kind(record, field, :list)
+    :increment(_) => held_at(record, field) is none or has_kind(record, field, :number)
+    :append(_) => held_at(record, field) is none or has_kind(record, field, :list)
+  }
+}
+
+pub spec fn has_room_inside(record: Record, path: Str) -> Bool {
+  held_at(record, path) is none or has_kind(record, path, :object)
+}
+
+// Whether this change to a field needs an object at the path, and makes one if it's absent.
+pub spec fn Change.creates(self, field: Str, path: Str) -> Bool {
+  self is not :clear and is_inside(field, path)
+}
+
+pub spec fn Update.creates(self, path: Str) -> Bool {
+  any field, change in @changes { change.creates(field, path) }
+}
+
+pub spec fn Update.changes_inside(self, path: Str) -> Bool {
+  any field, _ in @changes { is_inside(field, path) }
+}
+
+pub spec fn Update.leads_to_change(self, path: Str) -> Bool {
+  @changes.has(path) or @changes_inside(path)
+}
+
+pub spec fn Update.changes_around(self, path: Str) -> Bool {
+  any field, _ in @changes { is_inside(path, field) }
+}
+
+// Whether a member of the object at this path is changed, or is on the way to a change.
+pub spec fn Update.enters(self, path: Str, name: Str) -> Bool {
+  any child: Text {
+    parent_of(child) == path and last_step(child) == name and @leads_to_change(child)
   }
 }
 
 // What an update means: it fits the record `before`, and leaves the record `after`.
 pub spec fn Update.turns(self, before: Record, after: Record) -> Bool {
-  every field: Text {
-    match @changes.get(field) {
-      some(change) => change.fits(before, field) and change.turns(field, before, after)
-      none => after.get(field) == before.get(field)
-    }
+  every path: Text { @turns_at(path, before, after) }
+}
+
+pub spec fn Update.turns_at(self, path: Str, before: Record, after: Record) -> Bool {
+  if @changes.get(path) is some(change) {
+    return change.suits(before, path) and change.turns(path, before, after)
   }
+
+  (was, now) = (held_at(before, path), held_at(after, path))
+  if not @changes_inside(path) { return now == was or @changes_around(path) }
+  (if @creates(path) { has_room_inside(before, path) })
+    and (if @creates(path) or is_object(was) { is_object(now) } else { now == was })
+    and every name: Text {
+      @enters(path, name) or member_of(now, name) == member_of(was, name)
+    }
 }
 
 pub spec fn Change.turns(self, field: Str, before: Record, after: Record) -> Bool {
   match self {
-    :set(value) => after.get(field) == value
-    :clear => not after.has(field)
-    :increment(step) => after.get(field) is some(:number(n))
+    :set(value) => held_at(after, field) == value
+    :clear => held_at(after, field) is none
+    :increment(step) => held_at(after, field) is some(:number(n))
       and n.value() == measure_in(:number, before, field) + step
     :append(added) =>
-      after.get(field) is some(:list(items)) and items == items_in(before, field) + added
+      held_at(after, field) is some(:list(items)) and items == items_in(before, field) + added
   }
 }
 
 pub spec fn items_in(record: Record, field: Str) -> [Value] {
   if held_at(record, field) is some(:list(items)) { items } else { [] }
+}
+
+spec fn Update.turns_within(self, outer: Str, before: Record, after: Record) -> Bool {
+  every path: Text {
+    if is_within(path, outer) { @turns_at(path, before, after) }
+  }
+}
+
+// Whether the record has what these members say at each of the paths.
+spec fn has_members(record: Record, paths: [Text], members: Record) -> Bool {
+  every path in paths { held_at(record, path) == members.get(last_step(path)) }
+}
+
+pub proof fn turns_only_what_fits(update: Update, before: Record, after: Record) {
+  claim if update.turns(before, after) { update.fits(before) }
+}
+
+pub proof fn has_children(update: Update, path: Str) {
+  about update.changes_inside(path)
+
+  claim update.changes_inside(path) == not update.outline.children_of(path).is_empty()
+
+  prove every field, _ in update.changes {
+    if is_inside(field, path) {
+      update.outline.children_of(path).has(step_toward(path, field))
+    }
+  }
+
+  if update.outline.children_of(path).first() is some(child) { prove is_inside(child, path) }
+}
+
+proof fn siblings_differ(paths: [Text], parent: Str) {
+  require paths.all_distinct(path => path), every path in paths { parent_of(path) == parent }
+
+  claim paths.all_distinct(path => last_step(path))
+}
+
+proof fn untouched_stays(update: Update, outer: Str, before: Record, after: Record) {
+  claim if not update.leads_to_change(outer) and held_at(before, outer) == held_at(after, outer) {
+    update.turns_within(outer, before, after)
+  }
+
+  prove every path: Text {
+    if is_inside(path, outer) and held_at(before, outer) == held_at(after, outer) {
+      held_at(before, path) == held_at(after, path)
+    }
+  } by {
+    same_inside(before, after, path, outer)
+  }
+}
+
+proof fn turns_through_children(update: Update, outer: Str, before: Record, after: Record) {
+  require update.changes_inside(outer), is_object(held_at(after, outer))
+  require is_object(held_at(before, outer))
+    or (update.creates(outer) and held_at(before, outer) is none)
+  require every child in update.outline.children_of(outer) {
+    update.turns_within(child, before, after)
+  }
+
+  require every name: Text {
+    if every child in update.outline.children_of(outer) { last_step(child) != name } {
+      member_of(held_at(after, outer), name) == member_of(held_at(before, outer), name)
+    }
+  }
+
+  claim update.turns_within(outer, before, after)
+
+  prove update.turns_at(outer, before, after)
+  prove every path: Text {
+    if is_inside(path, outer) { update.turns_at(path, before, after) }
+  } by {
+    child = step_toward(outer, path)
+    if not update.outline.children_of(outer).has(child) {
+      prove every other in update.outline.children_of(outer) {
+        last_step(other) != last_step(child)
+      } by {
+        one_path_to_a_member(other, child)
+      }
+
+      untouched_stays(update, child, before, after)
+    }
+
+    prove update.turns_within(child, before, after)
+  }
+}
+
+proof fn nothing_to_clear(update: Update, outer: Str, before: Record, after: Record) {
+  require update.changes_inside(outer), not update.creates(outer)
+  require not is_object(held_at(before, outer)), held_at(after, outer) == held_at(before, outer)
+
+  claim update.turns_within(outer, before, after)
+
+  prove update.turns_at(outer, before, after)
+  prove every path: Text {
+    if is_inside(path, outer) { update.turns_at(path, before, after) }
+  } by {
+    only_objects_hold_fields(before, path, outer)
+    only_objects_hold_fields(after, path, outer)
+    prove not update.creates(path)
+  }
 }

@@ -1,3 +1,5 @@
+import json
+
 fn sample() -> Record {
   Map.of_pairs([("count", Value.of_int(5)), ("note", :null), ("tags", :list([:text("a")]))])
 }
@@ -47,4 +49,43 @@ test "an update can't name both a path and one inside it" {
 
 test "paths that only start alike don't overlap" {
   expect Update([("a.b", :clear), ("a.bc", :clear), ("ab", :clear)]).changes.size == 3
+}
+
+fn applied(update: Str, record: Str) -> Text {
+  json.encode_deep(Update.from_json(update).apply(json.decode<Record>(record)))
+}
+
+test "a set replaces all that was at its path, and a clear removes it all" {
+  expect applied(`{"address":{"set":{"city":"Oslo"}}}`, `{"address":{"zip":"1"}}`)
+    == `{"address":{"city":"Oslo"}}`
+  expect applied(`{"a.b":"clear"}`, `{"a":{"b":{"c":1},"d":2}}`) == `{"a":{"d":2}}`
+}
+
+test "a set, an increment or an append creates the objects on its way" {
+  expect applied(`{"a.b.c":{"set":1}}`, `{}`) == `{"a":{"b":{"c":1}}}`
+  expect applied(`{"a.b.c":{"set":1}}`, `{"a":{"x":2}}`) == `{"a":{"b":{"c":1},"x":2}}`
+  expect applied(`{"a.n":{"increment":0},"a.b.l":{"append":[]}}`, `{}`)
+    == `{"a":{"b":{"l":[]},"n":0}}`
+  expect applied(`{"a.n":{"increment":1},"a.l":{"append":[2]}}`, `{"a":{"l":[1],"n":1}}`)
+    == `{"a":{"l":[1,2],"n":2}}`
+}
+
+test "it doesn't fit a step that holds anything else" {
+  change = each(`{"set":1}`, `{"increment":1}`, `{"append":[]}`)
+  record = each(`{"a":null}`, `{"a":{"b":[1]}}`)
+  expect applied(`{"a.b.x":"clear","a.b.c":` + change + "}", record) fails WrongKind {
+    field: "a.b.c",
+  }
+}
+
+test "a clear always fits, and creates nothing" {
+  expect applied(`{"a.b":"clear"}`, `{"a":{"b":1}}`) == `{"a":{}}`
+  record = each(`{}`, `{"a":5}`, `{"a.b":1}`)
+  expect applied(`{"a.b":"clear"}`, record) == record
+  expect applied(`{"a.b.c":"clear","a.d":{"set":1}}`, `{}`) == `{"a":{"d":1}}`
+}
+
+test "a member whose own name has a dot is kept" {
+  expect applied(`{"a.b.c":{"set":1}}`, `{"a.b.c":2,"a":{"b.c":3}}`)
+    == `{"a.b.c":2,"a":{"b":{"c":1},"b.c":3}}`
 }

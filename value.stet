@@ -3,7 +3,7 @@
 import big
 import json { Json }
 import ./object { Object }
-import ./path { last_step, parent_of }
+import ./path { is_inside, last_step, parent_of }
 import ./wording
 
 // Numbers are whole and of any size, so an increment can't overflow.
@@ -162,6 +162,28 @@ pub spec fn held_at(record: Record, path: Str) -> Value? {
 
 pub spec fn member_of(value: Value?, name: Str) -> Value? {
   if value is some(:object(object)) { object.get(name) } else { none }
+}
+
+pub spec fn is_object(value: Value?) -> Bool { value is some(:object(_)) }
+
+pub proof fn only_objects_hold_fields(record: Record, inner: Str, outer: Str) {
+  decreases inner.size
+
+  claim if is_inside(inner, outer) and held_at(record, inner) is not none {
+    is_object(held_at(record, outer))
+  }
+
+  if parent_of(inner) is some(parent) { only_objects_hold_fields(record, parent, outer) }
+}
+
+pub proof fn same_inside(one: Record, other: Record, inner: Str, outer: Str) {
+  decreases inner.size
+
+  claim if is_inside(inner, outer) and held_at(one, outer) == held_at(other, outer) {
+    held_at(one, inner) == held_at(other, inner)
+  }
+
+  if parent_of(inner) is some(parent) { same_inside(one, other, parent, outer) }
 }
 
 pub spec fn has_kind(record: Record, field: Str, kind: Kind) -> Bool {
