@@ -4,8 +4,8 @@ import big
 import json
 import random
 import ./patchcheck {
-  Condition, Constraint, Guard, OverlappingFields, Record, Relation, Schema, Sum, Term, Test,
-  Update, Value,
+  Condition, Constraint, Guard, Object, OverlappingFields, Record, Relation, Schema, Sum, Term,
+  Test, Update, Value,
 }
 import ./worlds { some_condition, some_record, some_update }
 
@@ -133,6 +133,9 @@ test "each test of a field is spelled as storage expects" {
   expect_test(:distinct, `"distinct"`)
   expect_test(:items_of_kind(:text), `{"items_of_kind":"text"}`)
   expect_test(:items_among([:bool(true), Value.of_int(1)]), `{"items_among":[true,1]}`)
+  object = Object(Map.of_pairs([("h", Value.of_int(2))]))
+  expect_test(:equals(:object(object)), `{"equals":{"h":2}}`)
+  expect_test(:other_members(["w"], object), `{"other_members":[["w"],{"h":2}]}`)
 }
 
 test "a sum is spelled as storage expects, with all of its digits" {

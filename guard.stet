@@ -6,8 +6,8 @@ import json { Json }
 import ./object { Object }
 import ./sum { Sum, is_negative }
 import ./value {
-  Kind, Record, Value, are_among, are_distinct, has_no_repeats, has_same_text, are_same_text,
-  held_at, value_at,
+  Kind, Record, Value, are_among, are_distinct, has_no_repeats, has_other_members, has_same_text,
+  are_same_text, held_at, value_at,
 }
 import ./wording
 
@@ -17,7 +17,9 @@ pub type Guard = all(List<Guard>) | any(List<Guard>) | check(Check)
 // In :field and :same_text, the Bool is the answer that's wanted.
 pub type Check = field(Text, Test, Bool) | same_text(Text, Text, Bool) | not_negative(Sum)
 
-// The last four look at a list's items. A field that's absent or isn't a list has no items.
+// Four of these look at a list's items. A field that's absent or isn't a list has no items.
+// :other_members leaves out the members with some names, and compares the rest with an object. A
+// field that's absent or isn't an object has no members.
 pub type Test =
   | present
   | kind(Kind)
@@ -26,6 +28,7 @@ pub type Test =
   | distinct
   | items_of_kind(Kind)
   | items_among(List<Value>)
+  | other_members(List<Text>, Object)
 
 pub Guard is Json
 
@@ -101,6 +104,11 @@ pub fn Test.accepts(self, value: Value) -> Bool {
     :equals(other) => value == other
     :contains(_) => false
     :distinct | :items_of_kind(_) | :items_among(_) => true
+    :other_members(names, others) => if value is :object(object) {
+      object.equals_without(names, others)
+    } else {
+      @accepts_absence()
+    }
   }
 }
 
@@ -116,13 +124,20 @@ internal fn Test.accepts_list(self, items: [Value]) -> Bool {
     :distinct => has_no_repeats(items)
     :items_of_kind(kind) => items.all(item => item.kind() == kind)
     :items_among(values) => are_among(items, values)
+    :other_members(_, _) => @accepts_absence()
   }
 }
 
-pub table Test.accepts_absence(self) -> Bool {
-  :present or :kind(_) or :equals(_) or :contains(_) => false
-  :distinct or :items_of_kind(_) or :items_among(_)  => true
+pub fn Test.accepts_absence(self) -> Bool {
+  match self {
+    :present | :kind(_) | :equals(_) | :contains(_) => false
+    :distinct | :items_of_kind(_) | :items_among(_) => true
+    :other_members(_, others) => others.members.is_empty()
+  }
 }
+
+// Whether the test can tell one object from another.
+pub fn Test.needs_whole(self) -> Bool { self is :equals(:object(_)) | :other_members(_, _) }
 
 internal fn Guard.constant(passes: Bool) -> Guard {
   claim every record: Record { result.holds_in(record) == passes }
@@ -234,6 +249,8 @@ internal fn Check.weight(self) -> Size {
   match self {
     :field(_, :equals(value) | :contains(value), _) => weight_of(value)
     :field(_, :items_among(values), _) => weight_of_list(values)
+    :field(_, :other_members(names, others), _) =>
+      names.sum(name => 1 + name.size / bytes_per_step) + weight_of_object(others)
     :field(_, _, _) | :same_text(_, _, _) => 1
     :not_negative(sum) => max(sum.terms.size, 1) + weight_of_digits(sum.constant)
   }
@@ -341,6 +358,7 @@ pub spec fn Test.holds_of(self, value: Value) -> Bool {
     :items_among(values) => if value is :list(items) {
       every item in items { values.has(item) }
     }
+    :other_members(names, others) => has_other_members(value, names, others)
   }
 }
 

@@ -41,6 +41,14 @@ test "a field that's absent or isn't a list has no items" {
   expect outcomes_of(:items_among([])) == "yyyyyny"
 }
 
+test "a field that's absent or isn't an object has no members" {
+  x = Object(Map.of_pairs([("x", Value.null)]))
+  expect outcomes_of(:other_members([], Object.empty())) == "yyyyyyn"
+  expect outcomes_of(:other_members(["x"], Object.empty())) == "yyyyyyy"
+  expect outcomes_of(:other_members(["y"], x)) == "nnnnnny"
+  expect outcomes_of(:other_members(["x"], x)) == "nnnnnnn"
+}
+
 test "a field that's absent or of another kind counts as 0 in a sum" {
   totals = Measure.all.map(measure => {
     records().map(record => "{Sum.of_field(measure, "a").total(record)}").join("")

@@ -64,7 +64,7 @@ fn Clues.add(edit self, test: Test, outcome: Bool) {
     } else {
       @failed.push(test)
     }
-    :present | :kind(_) | :equals(_) => {}
+    :present | :kind(_) | :equals(_) | :other_members(_, _) => {}
   }
 }
 

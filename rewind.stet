@@ -125,7 +125,7 @@ fn before_append(field: Str, test: Test, added: [Value]) -> Guard {
 
   added_pass = Guard.constant(test.accepts_list(added))
   match test {
-    :present | :kind(_) => added_pass
+    :present | :kind(_) | :other_members(_, _) => added_pass
     :equals(:list(target)) => becomes_list(field, target, added)
     :equals(_) => Guard.constant(false)
     :contains(_) => any_of([added_pass, is_so(field, test)])

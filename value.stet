@@ -164,6 +164,23 @@ pub spec fn member_of(value: Value?, name: Str) -> Value? {
   if value is some(:object(object)) { object.get(name) } else { none }
 }
 
+// Whether the object has just the value's members, leaving out those with these names.
+pub spec fn has_other_members(value: Value?, names: [Text], object: Object) -> Bool {
+  every name: Text {
+    object.get(name) == if names.has(name) { none } else { member_of(value, name) }
+  }
+}
+
+proof fn only_objects_have_members(value: Value?, names: [Text], object: Object) {
+  about has_other_members(value, names, object)
+
+  claim if not is_object(value) {
+    has_other_members(value, names, object) == object.members.is_empty()
+  }
+
+  if object.members.first() is some(member) { prove object.get(member.name) is not none }
+}
+
 pub spec fn is_object(value: Value?) -> Bool { value is some(:object(_)) }
 
 pub proof fn only_objects_hold_fields(record: Record, inner: Str, outer: Str) {

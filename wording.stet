@@ -58,6 +58,8 @@ fn test_text(test: Test, wanted: Bool) -> Text {
     :distinct => if wanted { "has no repeats" } else { "has repeats" }
     :items_of_kind(kind) => "{has} only {kind.name} items"
     :items_among(values) => "{has} only items in {list_text(values)}"
+    :other_members(names, others) =>
+      "{has} just {object_text(others)} besides {list_text(names.map(name => :text(name)))}"
   }
 }
 

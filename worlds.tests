@@ -3,6 +3,7 @@
 
 import random
 import ./constraint { Amount, Condition, Relation }
+import ./object { Object }
 import ./update { Change, Update }
 import ./value { Kind, Record, Value }
 
@@ -36,6 +37,30 @@ pub fn some_record(edit rng: random.Rng) -> Record {
     if rng.below(6) > 0 { record[field] = some_value(edit rng) }
   }
 
+  record
+}
+
+// Its members are x and y, and now and then one that no path can reach.
+pub fn some_object(edit rng: random.Rng, depth: Int) -> Object {
+  var values = Record()
+  for name in ["x", "y"] {
+    if rng.below(3) > 0 { values[name] = some_member(edit rng, depth - 1) }
+  }
+
+  if rng.below(12) == 0 { values["x.y"] = Value.of_int(1) }
+  Object(values)
+}
+
+// It's often 0 or 1, so that objects are often equal.
+fn some_member(edit rng: random.Rng, depth: Int) -> Value {
+  if depth > 0 and rng.below(3) > 0 { return :object(some_object(edit rng, depth)) }
+  if rng.below(3) > 0 { Value.of_int(rng.below(2)) } else { some_value(edit rng) }
+}
+
+pub fn some_nested_record(edit rng: random.Rng) -> Record {
+  var record = Record()
+  if rng.below(6) > 0 { record["a"] = some_member(edit rng, 1 + rng.below(2)) }
+  if rng.below(6) > 0 { record["b"] = some_member(edit rng, rng.below(2)) }
   record
 }
 
