@@ -2,6 +2,7 @@
 
 import ./effort { Limits }
 import ./guard { Guard, all_hold, all_of, any_mentions }
+import ./path { is_inside, paths_around }
 import ./value { Record }
 
 pub type Assumptions {
@@ -81,6 +82,23 @@ pub fn users_of(guards: [Guard]) -> Map<Text, List<Size>> {
   }
 
   users
+}
+
+// For each path, the positions of the guards that look at a field inside it.
+pub fn inner_users_of(users: Map<Text, List<Size>>) -> Map<Text, List<Size>> {
+  claim every outer: Text {
+    every at: Size {
+      positions_under(result, outer).has(at)
+        == any field, positions in users { is_inside(field, outer) and positions.has(at) }
+    }
+  }
+
+  var inner_users = Map<Text, List<Size>>()
+  for field, positions in users {
+    for outer in paths_around(field) { inner_users.get_or_insert(outer, []).extend(positions) }
+  }
+
+  inner_users
 }
 
 // What's assumed of each of the fields by itself, up to a number of clauses for each.

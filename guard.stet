@@ -85,13 +85,14 @@ pub fn Check.passes(self, record: Record) -> Bool {
   claim result == @holds_in(record)
 
   match self {
-    :field(field, test, wanted) => wanted == match value_at(record, field) {
-      some(value) => test.accepts(value)
-      none => test.accepts_absence()
-    }
+    :field(field, test, wanted) => wanted == test.accepts_field(value_at(record, field))
     :same_text(first, second, wanted) => wanted == are_same_text(record, first, second)
     :not_negative(sum) => not is_negative(sum.total(record))
   }
+}
+
+internal fn Test.accepts_field(self, held: read Value?) -> Bool {
+  if held is some(value) { @accepts(value) } else { @accepts_absence() }
 }
 
 pub fn Test.accepts(self, value: Value) -> Bool {

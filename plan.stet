@@ -4,7 +4,7 @@ import json
 import ./guard { Guard, all_of, sees_only_its_fields }
 import ./value { Record }
 
-// :broken names a constraint. :wrong_kind names a field that an increment or an append doesn't fit.
+// :broken names a constraint. :wrong_kind names the field of a change that doesn't fit.
 pub type Problem = broken(Text) | wrong_kind(Text)
 
 // Fewer fields can show that an update is refused than it takes to say why. So :certain lists

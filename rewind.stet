@@ -2,9 +2,11 @@
 
 import big
 import ./guard { Check, Guard, Test, all_of, any_of, is_not_so, is_so, is_zero, not_negative }
+import ./nesting { opened }
+import ./object { Object }
 import ./sum { Sum, Term }
-import ./update { Change, Update, items_in }
-import ./value { Measure, Record, Value, has_same_text, measure_in }
+import ./update { Change, Update, has_room_inside, items_in }
+import ./value { Measure, Record, Value, has_same_text, held_at, measure_in }
 
 // The result passes on a record that the update fits exactly when `guard` passes after the update.
 pub fn rewind(guard: Guard, update: Update) -> Guard {
@@ -15,7 +17,7 @@ pub fn rewind(guard: Guard, update: Update) -> Guard {
   }
 
   claim every name: Text {
-    if result.mentions(name) { guard.mentions(name) and not update.overwrites(name) }
+    if result.mentions(name) { may_need(guard, update, name) }
   }
 
   match guard {
@@ -40,16 +42,16 @@ fn rewind_each(guards: [Guard], update: Update) -> List<Guard> {
 
   claim every name: Text {
     every at, guard in result {
-      if guard.mentions(name) { guards[at].mentions(name) and not update.overwrites(name) }
+      if guard.mentions(name) { may_need(guards[at], update, name) }
     }
   }
 
   guards.map(guard => rewind(guard, update))
 }
 
-// Passes on the records that a change to this field fits.
-pub fn fits_guard(field: Str, change: Change) -> Guard {
-  claim every record: Record { result.holds_in(record) == change.fits(record, field) }
+// Passes on the records where the field's own value fits the change.
+pub fn suits_guard(field: Str, change: Change) -> Guard {
+  claim every record: Record { result.holds_in(record) == change.suits(record, field) }
   claim every name: Text {
     if result.mentions(name) { name == field and change.builds_on_stored() }
   }
@@ -59,6 +61,16 @@ pub fn fits_guard(field: Str, change: Change) -> Guard {
     :increment(_) => :any([is_not_so(field, :present), is_so(field, :kind(:number))])
     :append(_) => :any([is_not_so(field, :present), is_so(field, :kind(:list))])
   }
+}
+
+// Passes on the records where a change inside this path can step into it.
+pub fn room_guard(path: Str) -> Guard {
+  claim every record: Record { result.holds_in(record) == has_room_inside(record, path) }
+  claim every name: Text {
+    if result.mentions(name) { name == path }
+  }
+
+  :any([is_not_so(path, :present), is_so(path, :kind(:object))])
 }
 
 fn as_wanted(take guard: Guard, wanted: Bool) -> Guard {
@@ -73,15 +85,40 @@ fn rewind_test(field: Str, test: Test, update: Update) -> Guard {
   }
 
   claim every name: Text {
-    if result.mentions(name) { name == field and not update.overwrites(name) }
+    if result.mentions(name) { update.opens_to(field, name) and not update.overwrites(name) }
   }
 
-  change = update.changes.get(field) else return is_so(field, test)
-  match change {
-    :set(value) => Guard.constant(test.accepts(value))
-    :clear => Guard.constant(test.accepts_absence())
-    :increment(step) => before_increment(field, test, step)
-    :append(added) => before_append(field, test, added)
+  claim every name: Text {
+    if result.mentions(name) and not test.needs_whole() { name == field }
+  }
+
+  if update.replaces(field) {
+    return Guard.constant(test.accepts_field(update.value_given(field)))
+  }
+
+  match update.changes.get(field) {
+    some(:increment(step)) => return before_increment(field, test, step)
+    some(:append(added)) => return before_append(field, test, added)
+    else => {}
+  }
+
+  if test.needs_whole() {
+    children = update.outline.children_of(field)
+    if children.is_empty() { return is_so(field, test) }
+
+    // allow(may-not-terminate): each part is about a child, or has no children left to open.
+    return if opened(field, test, children) is some(parts) {
+      rewind(parts, update)
+    } else {
+      is_so(field, test)
+    }
+  }
+
+  // No other test can tell one object from another, and a clear leaves an object in its place.
+  if update.makes_object(field) {
+    Guard.constant(test.accepts(:object(Object.empty())))
+  } else {
+    is_so(field, test)
   }
 }
 
@@ -113,7 +150,7 @@ fn before_increment(field: Str, test: Test, step: Int) -> Guard {
 fn before_append(field: Str, test: Test, added: [Value]) -> Guard {
   claim every before: Record {
     every after: Record {
-      if after.get(field) is some(:list(items)) and items == items_in(before, field) + added {
+      if held_at(after, field) is some(:list(items)) and items == items_in(before, field) + added {
         result.holds_in(before) == test.holds_in(after, field)
       }
     }
@@ -172,14 +209,18 @@ fn rewind_same_text(first: Str, second: Str, update: Update) -> Guard {
     }
   }
 
-  if update.changes.get(first) is some(change) { return matches_change(second, change, update) }
-  if update.changes.get(second) is some(change) { return matches_change(first, change, update) }
+  if is_given_a_kind(first, update) { return matches_change(second, first, update) }
+  if is_given_a_kind(second, update) { return matches_change(first, second, update) }
   :check(:same_text(first, second, true))
 }
 
-// Whether the field will hold the same text as another field that gets this change.
-fn matches_change(field: Str, change: Change, update: Update) -> Guard {
-  :set(:text(text)) = change else return Guard.constant(false)
+fn is_given_a_kind(field: Str, update: Update) -> Bool {
+  update.changes.has(field) or update.replaces(field) or update.makes_object(field)
+}
+
+// Whether the field will hold the same text as another, whose kind the update settles.
+fn matches_change(field: Str, changed: Str, update: Update) -> Guard {
+  some(:text(text)) = update.value_given(changed) else return Guard.constant(false)
   rewind_test(field, :equals(:text(text)), update)
 }
 
@@ -211,12 +252,18 @@ fn rewind_measure(measure: Measure, field: Str, update: Update) -> Sum {
     if result.mentions(name) { name == field and not update.overwrites(name) }
   }
 
+  if update.value_given(field) is some(value) { return Sum.of_int(0).plus(measure.of(value)) }
   stored = Sum.of_field(measure, field)
-  change = update.changes.get(field) else return stored
-  match (change, measure) {
-    (:set(value), _) => Sum.of_int(0).plus(measure.of(value))
-    (:increment(step), :number) => stored.plus(big.Integer.from_int(step))
-    (:append(added), :list_length) => stored.plus(big.Integer.from_int(added.size))
+  if not is_given_a_kind(field, update) { return stored }
+  match (update.changes.get(field), measure) {
+    (some(:increment(step)), :number) => stored.plus(big.Integer.from_int(step))
+    (some(:append(added)), :list_length) => stored.plus(big.Integer.from_int(added.size))
     else => Sum.of_int(0)
   }
+}
+
+// Whether the old value at this path could bear on the guard after the update.
+pub spec fn may_need(guard: Guard, update: Update, path: Str) -> Bool {
+  not update.overwrites(path)
+    and any field: Text { guard.mentions(field) and update.opens_to(field, path) }
 }

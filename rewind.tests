@@ -1,7 +1,8 @@
+import json
 import random
 import ./constraint { Condition }
 import ./translate { translate }
-import ./worlds { some_condition, some_record, some_update }
+import ./worlds { Shape, some_condition, some_update }
 
 fn rewound(condition: Condition, field: Str, change: Change) -> Text {
   "{rewind(translate(condition), Update([(field, change)]))}"
@@ -25,15 +26,38 @@ test "an append makes a given list only from its start" {
   expect rewound(is_pair, "a", :append([:text("x")])) == "never"
 }
 
+fn is_size(text: Str) -> Condition { :one_of("size", [json.decode<Value>(text)]) }
+
+test "a change settles the paths inside it" {
+  in_oslo = Condition.one_of("address.city", [:text("Oslo")])
+  expect rewound(in_oslo, "address", :set(json.decode<Value>(`{"city":"Oslo"}`))) == "always"
+  expect rewound(in_oslo, "address", each(:clear, :increment(1), :set(:null))) == "never"
+}
+
+test "a change leaves an object around it, unless it's a clear" {
+  expect rewound(:present("gift"), "gift.note", :set(:null)) == "always"
+  expect rewound(:present("gift"), "gift.note", :clear) == "gift is present"
+}
+
+test "an object that's changed inside is compared by its other members" {
+  expect rewound(is_size(`{"w":1,"h":2}`), "size.w", :set(Value.of_int(1)))
+    == `size has just {"h": 2} besides ["w"]`
+  expect rewound(is_size(`{"w":1,"h":2}`), "size.w", each(:clear, :set(:null))) == "never"
+  expect rewound(is_size(`{}`), "size.w", :clear)
+    == `size is an object and size has just {} besides ["w"]`
+}
+
 test "a rewound guard foretells what applying the update gives" {
   var rng = random.new(2)
+  shape = each(Shape.all)
   for _ in 0..2000 {
-    condition = some_condition(edit rng, 2)
-    update = some_update(edit rng)
+    condition = some_condition(edit rng, 2, shape)
+    update = some_update(edit rng, shape)
     guard = rewind(translate(condition), update)
     for _ in 0..10 {
-      before = some_record(edit rng)
-      fits = update.changes.all((field, change) => fits_guard(field, change).passes(before))
+      before = shape.some_record(edit rng)
+      fits = update.changes.all((field, change) => suits_guard(field, change).passes(before))
+        and update.objects_made().all(path => room_guard(path).passes(before))
       if fits {
         expect guard.passes(before) == condition.holds(update.apply(before))
       } else {

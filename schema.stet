@@ -1,24 +1,27 @@
 // A record's constraints, prepared so that many updates can be checked against them.
 
-import ./assumptions { Assumptions, is_index, positions_under, users_of }
+import ./assumptions { Assumptions, inner_users_of, is_index, positions_under, users_of }
 import ./constraint { Constraint, meets }
 import ./effort { Limits }
 import ./guard { Guard, all_hold, all_of, sees_only_its_fields }
+import ./path { is_inside, paths_around }
 import ./plan {
   Plan, Risk, all_avoided, are_avoided, depend_on, has_no_misfit, has_sure_risk, plan_of,
 }
-import ./rewind { fits_guard, rewind }
+import ./rewind { may_need, rewind, room_guard, suits_guard }
 import ./shrink { pruned, with_fewest_fields }
 import ./translate { translate }
-import ./update { Update }
+import ./update { Update, has_room_inside }
 import ./value { Record }
 
 pub type Schema {
   pub readonly constraints: List<Constraint>,
 
-  // Each constraint's guard, and for each field, the positions of the guards that look at it.
+  // Each constraint's guard, and for each field, the positions of the guards that look at it, and
+  // of those that look at a field inside it.
   guards: List<Guard>,
   users: Map<Text, List<Size>>,
+  inner_users: Map<Text, List<Size>>,
   assumptions: Assumptions,
 }
   claim @guards.size == @constraints.size
@@ -33,6 +36,13 @@ pub type Schema {
     }
   }
   claim is_index(@users, @guards)
+  claim every outer: Text {
+    every at: Size {
+      positions_under(@inner_users, outer).has(at)
+        == (at < @guards.size
+          and any field: Text { @guards[at].mentions(field) and is_inside(field, outer) })
+    }
+  }
   claim every record: Record {
     if all_hold(@guards, record) { @assumptions.hold_in(record) }
   }
@@ -41,7 +51,14 @@ pub fn Schema.new(take constraints: List<Constraint>) -> Schema {
   claim result.constraints == old constraints
 
   guards = constraints.map(constraint => translate(constraint.condition))
-  Schema { constraints, users: users_of(guards), assumptions: Assumptions(guards), guards }
+  users = users_of(guards)
+  Schema {
+    constraints,
+    inner_users: inner_users_of(users),
+    users,
+    assumptions: Assumptions(guards),
+    guards,
+  }
 }
 
 // The names of the constraints that a whole record breaks. It's valid if there are none.
@@ -91,10 +108,11 @@ pub fn Schema.plan(self, update: Update, limits: Limits = Limits {}) -> Plan {
     }
   }
 
-  // A field is read only for an increment or an append to it, or for a constraint that mentions
-  // both it and a changed field.
+  // A field is read only to see that a change fits, or for a constraint that names it and mentions
+  // a changed field. If such a constraint names an object, that covers the way to each change in
+  // it.
   claim every name in result.fields() {
-    is_built_on(name, update) or @links_to_change(name, update)
+    is_needed_to_fit(name, update) or @links_to_change(name, update)
   }
 
   // It reads no more fields than the update leaves open. So if it leaves none, it reads none.
@@ -136,37 +154,74 @@ pub fn Schema.plan(self, update: Update, limits: Limits = Limits {}) -> Plan {
     prove touched.has(at)
   }
 
-  plan_of(guard_against(risks, @assumptions, nearby, limits), risks)
+  rooms = narrowed(
+    update.objects_made().map(path => Room { path, guard: room_guard(path) }),
+    nearby,
+    limits,
+  )
+  goal = all_of([all_of(rooms.map(room => room.guard)), all_avoided(risks)])
+  guard = with_few_fields(goal, @assumptions, nearby, limits)
+
+  // Untouched constraints have no say in the goal, but can show that a change isn't to blame.
+  plan_of(guard, risks_of_no_room(update, narrowed(rooms, @assumptions, limits)) + risks)
 }
 
-// Passes on a valid record exactly when all the risks are avoided, and looks at few fields.
-fn guard_against(
-  risks: [Risk],
+// An object that a change steps into. On a valid record, the guard passes if it's absent or is one.
+type Room { path: Text, guard: Guard }
+
+// Simplifies each room's guard, and leaves out those that always pass.
+fn narrowed(rooms: [Room], assumptions: Assumptions, limits: Limits) -> List<Room> {
+  var unsure = List<Room>()
+  for room in rooms {
+    guard = pruned(room.guard, assumptions.about_each([room.path], limits.clauses), limits.steps)
+    if not guard.is_always() { unsure.push(Room { path: room.path, guard }) }
+  }
+
+  unsure
+}
+
+// A room is a risk for each change that steps into it.
+fn risks_of_no_room(update: Update, rooms: [Room]) -> List<Risk> {
+  if rooms.is_empty() { return [] }
+  guards = Map.of(rooms, room => (room.path, room.guard))
+  var risks = List<Risk>()
+  for field, change in update.changes {
+    if change is :clear { continue }
+    for path in paths_around(field) {
+      if guards.get(path) is some(guard) { risks.push(Risk { problem: :wrong_kind(field), guard }) }
+    }
+  }
+
+  risks
+}
+
+// Passes on a valid record exactly when the goal does, and looks at few fields.
+fn with_few_fields(
+  goal: Guard,
   assumptions: Assumptions,
   nearby: Assumptions,
   limits: Limits,
 ) -> Guard {
   claim every record: Record {
     if assumptions.hold_in(record) and nearby.hold_in(record) {
-      result.holds_in(record) == are_avoided(risks, record)
+      result.holds_in(record) == goal.holds_in(record)
     }
   }
 
   claim every name: Text {
-    if result.mentions(name) { depend_on(risks, name) or nearby.mentions(name) }
+    if result.mentions(name) { goal.mentions(name) or nearby.mentions(name) }
   }
 
   claim every names: List<Text> {
     if every name: Text {
-      if depend_on(risks, name) { names.has(name) }
+      if goal.mentions(name) { names.has(name) }
     } {
       result.fields().size <= names.size
     }
   }
 
-  claim if has_sure_risk(risks) { result.is_never() }
+  claim if goal.is_never() { result.is_never() }
 
-  goal = all_avoided(risks)
   if goal.is_never() { return goal }
 
   // The touched constraints alone choose the fields. The rest can then only strike some off, so
@@ -176,7 +231,7 @@ fn guard_against(
   proof pigeonhole(guard.fields(), field => field, chosen.fields())
   prove every names: List<Text> {
     if every name: Text {
-      if depend_on(risks, name) { names.has(name) }
+      if goal.mentions(name) { names.has(name) }
     } {
       goal.fields().size <= names.size
     }
@@ -187,7 +242,7 @@ fn guard_against(
   guard
 }
 
-// The positions of the constraints that look at a changed field, in order.
+// The positions of the constraints that look at a changed path, or inside or around one, in order.
 fn Schema.touched_by(self, update: Update) -> List<Size> {
   claim every at: Size {
     result.has(at) == (at < @guards.size and is_touched(@guards[at], update))
@@ -195,19 +250,15 @@ fn Schema.touched_by(self, update: Update) -> List<Size> {
 
   var touched = Set<Size>()
   for field, _ in update.changes {
-    invariant every at: Size {
-      touched.has(at)
-        == (at < @guards.size
-          and any name, _ in update.changes { not _rest.has(name) and @guards[at].mentions(name) })
-    }
-
     touched.extend(positions_under(@users, field))
+    touched.extend(positions_under(@inner_users, field))
   }
 
+  for path in update.outline.parents() { touched.extend(positions_under(@users, path)) }
   touched.keys().sorted()
 }
 
-// Each way in which the update might be refused.
+// Each way in which the update might be refused, if there's room for it.
 fn Schema.risks_of(
   self,
   update: Update,
@@ -218,7 +269,7 @@ fn Schema.risks_of(
   proved require every at in touched { at < @guards.size }
 
   claim every before: Record {
-    if nearby.hold_in(before) and not update.fits(before) { not are_avoided(result, before) }
+    if nearby.hold_in(before) and not update.suits(before) { not has_no_misfit(result, before) }
   }
 
   claim every before: Record {
@@ -230,7 +281,7 @@ fn Schema.risks_of(
   }
 
   claim every before: Record {
-    if nearby.hold_in(before) { show_misfits(result, update, before) }
+    if nearby.hold_in(before) { show_only_real_misfits(result, update, before) }
   }
 
   claim every before: Record {
@@ -243,8 +294,7 @@ fn Schema.risks_of(
 
   claim every name: Text {
     if depend_on(result, name) {
-      is_built_on(name, update)
-        or (not update.overwrites(name) and any each in touched { @guards[each].mentions(name) })
+      is_built_on(name, update) or any each in touched { may_need(@guards[each], update, name) }
     }
   }
 
@@ -270,7 +320,7 @@ fn Schema.risks_of(
 
 fn risks_of_misfit(update: Update, nearby: Assumptions, limits: Limits) -> List<Risk> {
   claim every record: Record {
-    if nearby.hold_in(record) { are_avoided(result, record) == update.fits(record) }
+    if nearby.hold_in(record) { are_avoided(result, record) == update.suits(record) }
   }
 
   claim every risk in result { risk.problem is :wrong_kind(_) }
@@ -287,11 +337,11 @@ fn risks_of_misfit(update: Update, nearby: Assumptions, limits: Limits) -> List<
     invariant every record: Record {
       if nearby.hold_in(record) {
         are_avoided(risks, record)
-          == every name, each in update.changes { _rest.has(name) or each.fits(record, name) }
+          == every name, each in update.changes { _rest.has(name) or each.suits(record, name) }
       }
     }
 
-    guard = pruned_alone(fits_guard(field, change), Guard.constant(true), nearby, limits)
+    guard = pruned_alone(suits_guard(field, change), Guard.constant(true), nearby, limits)
     if not guard.is_always() { risks.push(Risk { problem: :wrong_kind(field), guard }) }
   }
 
@@ -315,7 +365,7 @@ fn risks_of_breaking(
 
   claim every risk in result { risk.problem is :broken(blamed) and blamed == name }
   claim every field: Text {
-    if depend_on(result, field) { constraint.mentions(field) and not update.overwrites(field) }
+    if depend_on(result, field) { may_need(constraint, update, field) }
   }
 
   claim if sees_only_new_values(constraint, update) {
@@ -465,13 +515,12 @@ spec fn show_only_real_misfits(risks: [Risk], update: Update, record: Record) ->
   }
 }
 
-// Whether these names include each field whose old value could matter. Those are the fields that
-// are incremented or appended to, and the unchanged ones that share a constraint with a changed
-// one.
+// Whether these names include each field whose old value could matter. Those are the ones that a
+// change has to fit, and those that are linked to a change and aren't replaced by one.
 spec fn Schema.leaves_open_only(self, names: [Text], update: Update) -> Bool {
   every name: Text {
-    if is_built_on(name, update)
-        or (not update.changes.has(name) and @links_to_change(name, update)) {
+    if is_needed_to_fit(name, update)
+        or (not update.overwrites(name) and @links_to_change(name, update)) {
       names.has(name)
     }
   }
@@ -479,8 +528,12 @@ spec fn Schema.leaves_open_only(self, names: [Text], update: Update) -> Bool {
 
 spec fn Schema.links_to_change(self, name: Str, update: Update) -> Bool {
   any constraint in @constraints {
-    constraint.condition.mentions(name)
-      and any field, _ in update.changes { constraint.condition.mentions(field) }
+    (any field: Text {
+      constraint.condition.mentions(field) and update.opens_to(field, name)
+    })
+      and any field: Text {
+        constraint.condition.mentions(field) and update.touches(field)
+      }
   }
 }
 
@@ -497,12 +550,16 @@ spec fn sees_only_new_values(guard: Guard, update: Update) -> Bool {
   }
 }
 
+spec fn is_needed_to_fit(path: Str, update: Update) -> Bool {
+  is_built_on(path, update) or update.creates(path)
+}
+
 spec fn is_built_on(field: Str, update: Update) -> Bool {
   update.changes.get(field) is some(change) and change.builds_on_stored()
 }
 
 spec fn is_touched(guard: Guard, update: Update) -> Bool {
-  any field, _ in update.changes { guard.mentions(field) }
+  any field: Text { guard.mentions(field) and update.touches(field) }
 }
 
 proof fn untouched_is_unmoved(guard: Guard, update: Update, before: Record, after: Record) {

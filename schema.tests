@@ -1,14 +1,14 @@
 import random
 import ./plan { Problem }
 import ./value { Value }
-import ./worlds { some_condition, some_record, some_update }
+import ./worlds { Shape, some_condition, some_update }
 
 // The constraints are drawn until they hold of one record, so that at least that one is valid.
-fn some_constraints(edit rng: random.Rng, valid: Record) -> List<Constraint> {
+fn some_constraints(edit rng: random.Rng, valid: Record, shape: Shape) -> List<Constraint> {
   var constraints = List<Constraint>()
   count = 1 + rng.below(4)
   while constraints.size < count {
-    condition = some_condition(edit rng, 2)
+    condition = some_condition(edit rng, 2, shape)
     if condition.holds(valid) {
       constraints.push(Constraint { name: "{constraints.size}", condition })
     }
@@ -38,7 +38,8 @@ fn real_problems(schema: Schema, update: Update, record: Record) -> List<Problem
 }
 
 fn expect_right(plan: Plan, problems: [Problem], record: Record) {
-  verdict = plan.decide(record.filter((field, _) => plan.fields().has(field)))
+  verdict =
+    plan.decide(record.filter((field, _) => plan.fields().any(path => are_related(path, field))))
   expect (verdict == :accept) == problems.is_empty()
   expect plan.decide(record) == verdict
   expect plan.guard.passes(record) == problems.is_empty()
@@ -58,12 +59,13 @@ fn expect_right(plan: Plan, problems: [Problem], record: Record) {
 
 test "on a valid record, the verdict is that of applying the update and checking everything" {
   var rng = random.new(each(0..4))
+  shape = each(Shape.all)
   for _ in 0..250 {
-    first = some_record(edit rng)
-    schema = Schema(some_constraints(edit rng, first))
-    update = some_update(edit rng)
+    first = shape.some_record(edit rng)
+    schema = Schema(some_constraints(edit rng, first, shape))
+    update = some_update(edit rng, shape)
     plan = schema.plan(update, some_limits(edit rng))
-    for record in List.filled_by(40, _ => some_record(edit rng)) + [first] {
+    for record in List.filled_by(40, _ => shape.some_record(edit rng)) + [first] {
       if schema.broken_by(record).is_empty() {
         expect_right(plan, real_problems(schema, update, record), record)
       }
@@ -71,14 +73,21 @@ test "on a valid record, the verdict is that of applying the update and checking
   }
 }
 
+fn are_related(one: Str, other: Str) -> Bool {
+  one == other or one.starts_with("{other}.") or other.starts_with("{one}.")
+}
+
 test "taking the untouched constraints away takes no read away" {
   var rng = random.new(each(10..14))
+  shape = each(Shape.all)
   for _ in 0..250 {
-    schema = Schema(some_constraints(edit rng, some_record(edit rng)))
-    update = some_update(edit rng)
+    schema = Schema(some_constraints(edit rng, shape.some_record(edit rng), shape))
+    update = some_update(edit rng, shape)
     limits = some_limits(edit rng)
     touched = schema.constraints.filter(each => {
-      translate(each.condition).fields().any(field => update.changes.has(field))
+      translate(each.condition)
+        .fields()
+        .any(field => update.changes.any((changed, _) => are_related(field, changed)))
     })
 
     without = Schema(touched).plan(update, limits)

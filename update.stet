@@ -314,6 +314,46 @@ fn Change.applied_to(self, field: Str, stored: read Value?) -> Value? fails Wron
   }
 }
 
+// Whether the field's new state is known without its old one.
+internal fn Update.replaces(self, field: Str) -> Bool {
+  claim result == @overwrites(field)
+
+  if @changes.get(field) is some(change) { return change is :set(_) | :clear }
+  paths_around(field).any(outer => @changes.has(outer))
+}
+
+// What a set puts at this path, whether it's the set's own or one inside it.
+internal fn Update.value_given(self, path: Str) -> read Value? {
+  decreases path.size
+  claim @overwrites(path) or result is none
+  claim every before: Record {
+    every after: Record {
+      if @turns(before, after) and @overwrites(path) { held_at(after, path) == result }
+    }
+  }
+
+  if @changes.get(path) is some(change) {
+    return if change is :set(value) { value } else { none }
+  }
+
+  // allow(deep-input): it's as deep as the path, which README.md tells callers to keep short.
+  :object(object) = try @value_given(try parent_of(path)) else return none
+  object.get(last_step(path))
+}
+
+// Whether the path is sure to hold an object afterward, because of a change inside it.
+internal fn Update.makes_object(self, path: Str) -> Bool {
+  claim result == @creates(path)
+
+  @creators.has(path)
+}
+
+internal fn Update.objects_made(self) -> List<Text> {
+  claim every path: Text { result.has(path) == @creates(path) }
+
+  @creators.keys()
+}
+
 spec fn has_overlap(changes: Map<Text, Change>) -> Bool {
   any inner, _ in changes {
     any outer, _ in changes { is_inside(inner, outer) }
@@ -322,9 +362,29 @@ spec fn has_overlap(changes: Map<Text, Change>) -> Bool {
 
 pub spec fn Change.builds_on_stored(self) -> Bool { self is :increment(_) | :append(_) }
 
-// Whether the field's new state is known without its old one.
+// Whether the field is set or cleared, or is inside one that's changed.
 pub spec fn Update.overwrites(self, field: Str) -> Bool {
-  @changes.get(field) is some(change) and not change.builds_on_stored()
+  (@changes.get(field) is some(change) and not change.builds_on_stored()) or @changes_around(field)
+}
+
+// Whether the path is a changed one, or is inside or around one.
+pub spec fn Update.touches(self, path: Str) -> Bool {
+  @leads_to_change(path) or @changes_around(path)
+}
+
+// Whether the path is the field itself, or is inside it and on the way to a change.
+pub spec fn Update.opens_to(self, field: Str, path: Str) -> Bool {
+  path == field or (is_inside(path, field) and @leads_to_change(path))
+}
+
+pub spec fn Update.suits(self, record: Record) -> Bool {
+  every field, change in @changes { change.suits(record, field) }
+}
+
+pub spec fn Update.has_room_in(self, record: Record) -> Bool {
+  every path: Text {
+    if @creates(path) { has_room_inside(record, path) }
+  }
 }
 
 pub spec fn Update.fits(self, record: Record) -> Bool {

@@ -57,6 +57,24 @@ fn some_member(edit rng: random.Rng, depth: Int) -> Value {
   if rng.below(3) > 0 { Value.of_int(rng.below(2)) } else { some_value(edit rng) }
 }
 
+pub type Shape = flat | nested
+
+const nested_paths: List<Text> = ["a", "a.x", "a.y", "a.x.x", "a.x.y", "b", "b.x"]
+
+fn Shape.fields(self) -> [Text] {
+  if self is :flat { field_names } else { nested_paths }
+}
+
+fn Shape.some_field(self, edit rng: random.Rng) -> Text { pick(edit rng, @fields()) }
+
+fn Shape.some_value(self, edit rng: random.Rng) -> Value {
+  if self is :flat { some_value(edit rng) } else { some_member(edit rng, rng.below(3)) }
+}
+
+pub fn Shape.some_record(self, edit rng: random.Rng) -> Record {
+  if self is :flat { some_record(edit rng) } else { some_nested_record(edit rng) }
+}
+
 pub fn some_nested_record(edit rng: random.Rng) -> Record {
   var record = Record()
   if rng.below(6) > 0 { record["a"] = some_member(edit rng, 1 + rng.below(2)) }
@@ -64,49 +82,59 @@ pub fn some_nested_record(edit rng: random.Rng) -> Record {
   record
 }
 
-pub fn some_amount(edit rng: random.Rng, depth: Int) -> Amount {
-  field = pick(edit rng, field_names)
+pub fn some_amount(edit rng: random.Rng, depth: Int, shape: Shape = :flat) -> Amount {
+  field = shape.some_field(edit rng)
   match rng.below(if depth > 0 { 9 } else { 7 }) {
     0..=2 => :constant(rng.below(6) - 2)
     3 | 4 => :number(field)
     5 => :text_length(field)
     6 => :list_length(field)
-    7 => :sum(List.filled_by(rng.below(4), _ => some_amount(edit rng, depth - 1)))
-    else => :times(rng.below(6) - 2, some_amount(edit rng, depth - 1))
+    7 => :sum(List.filled_by(rng.below(4), _ => some_amount(edit rng, depth - 1, shape)))
+    else => :times(rng.below(6) - 2, some_amount(edit rng, depth - 1, shape))
   }
 }
 
-pub fn some_condition(edit rng: random.Rng, depth: Int) -> Condition {
-  field = pick(edit rng, field_names)
+pub fn some_condition(edit rng: random.Rng, depth: Int, shape: Shape = :flat) -> Condition {
+  field = shape.some_field(edit rng)
   match rng.below(if depth > 0 { 22 } else { 12 }) {
     0 => :present(field)
     1 => :kind(field, pick(edit rng, Kind.all))
-    2 | 3 => :one_of(field, List.filled_by(1 + rng.below(3), _ => some_value(edit rng)))
-    4..=6 =>
-      :compare(some_amount(edit rng, 2), pick(edit rng, Relation.all), some_amount(edit rng, 1))
-    7 => :same_text(field, pick(edit rng, field_names))
+    2 | 3 => :one_of(field, List.filled_by(1 + rng.below(3), _ => shape.some_value(edit rng)))
+    4..=6 => :compare(
+      some_amount(edit rng, 2, shape),
+      pick(edit rng, Relation.all),
+      some_amount(edit rng, 1, shape),
+    )
+    7 => :same_text(field, shape.some_field(edit rng))
     8 => :contains(field, some_item(edit rng))
     9 => :distinct(field)
     10 => :items_of_kind(field, pick(edit rng, [:text, :number]))
     11 => :items_among(field, some_items(edit rng))
-    12 | 13 => :all(List.filled_by(rng.below(3), _ => some_condition(edit rng, depth - 1)))
-    14..=16 => :any(List.filled_by(rng.below(4), _ => some_condition(edit rng, depth - 1)))
-    17 | 18 => :negate(some_condition(edit rng, depth - 1))
-    else => :implies(some_condition(edit rng, depth - 1), some_condition(edit rng, depth - 1))
+    12 | 13 => :all(List.filled_by(rng.below(3), _ => some_condition(edit rng, depth - 1, shape)))
+    14..=16 => :any(List.filled_by(rng.below(4), _ => some_condition(edit rng, depth - 1, shape)))
+    17 | 18 => :negate(some_condition(edit rng, depth - 1, shape))
+    else => :implies(
+      some_condition(edit rng, depth - 1, shape),
+      some_condition(edit rng, depth - 1, shape),
+    )
   }
 }
 
-pub fn some_change(edit rng: random.Rng) -> Change {
+pub fn some_change(edit rng: random.Rng, shape: Shape) -> Change {
   match rng.below(7) {
-    0..=2 => :set(some_value(edit rng))
+    0..=2 => :set(shape.some_value(edit rng))
     3 => :clear
     4 | 5 => :increment(rng.below(5) - 2)
     else => :append(some_items(edit rng))
   }
 }
 
-pub fn some_update(edit rng: random.Rng) -> Update {
-  var fields = copy field_names
-  rng.shuffle(edit fields)
-  Update(fields[..1 + rng.below(2)].map(field => (field, some_change(edit rng))))
+pub fn some_update(edit rng: random.Rng, shape: Shape = :flat) -> Update {
+  var fields = copy shape.fields()
+  loop {
+    rng.shuffle(edit fields)
+    count = 1 + rng.below(if shape is :flat { 2 } else { 3 })
+    pairs = fields[..count].map(field => (field, some_change(edit rng, shape)))
+    return Update(pairs) catch _ { continue }
+  }
 }
