@@ -46,7 +46,7 @@ pub fn Assumptions.new(guards: [Guard]) -> Assumptions {
   }
 
   clauses = distinct.keys()
-  clause_fields = clauses.map(clause => clause.fields())
+  clause_fields = clauses.map(clause => clause.paths())
   var users = users_of(clauses)
   for _, edit positions in users { positions.sort_by_int(at => clause_fields[at].size) }
   Assumptions { clauses, distinct, users, clause_fields }
@@ -68,7 +68,7 @@ pub fn users_of(guards: [Guard]) -> Map<Text, List<Size>> {
       }
     }
 
-    fields = guard.fields()
+    fields = guard.paths()
     for done, name in fields {
       invariant every field: Text {
         every i: Size {
@@ -249,7 +249,7 @@ pub fn positions_under(users: Map<Text, List<Size>>, field: Str) -> [Size] {
 }
 
 fn enqueue(guard: Guard, edit waiting: Deque<Text>, edit seen: Set<Text>) {
-  for field in guard.fields() {
+  for field in guard.paths() {
     if seen.add(field) { waiting.push_back(field) }
   }
 }

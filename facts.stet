@@ -185,7 +185,7 @@ pub fn Facts.about(self, fields: Set<Text>, edit effort: Effort) -> List<Guard> 
   for _, known in @by_field { checks.extend(known) }
   checks
     .map(check => Guard.check(check))
-    .filter(guard => guard.fields().all(field => fields.has(field)))
+    .filter(guard => guard.paths().all(field => fields.has(field)))
 }
 
 pub spec fn Facts.holds_in(self, record: Record) -> Bool {

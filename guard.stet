@@ -4,10 +4,11 @@
 import big
 import json { Json }
 import ./object { Object }
+import ./path { is_inside, is_inside_any, parent_of }
 import ./sum { Sum, is_negative }
 import ./value {
   Kind, Record, Value, are_among, are_distinct, has_no_repeats, has_other_members, has_same_text,
-  are_same_text, held_at, value_at,
+  are_same_text, held_at, look_alike, value_at,
 }
 import ./wording
 
@@ -278,23 +279,75 @@ fn weight_of_list(items: [Value]) -> Size { 1 + items.sum(item => weight_of(item
 
 fn weight_of_digits(n: big.Integer) -> Size { n.magnitude.bit_length() / 8 / bytes_per_step }
 
-// The fields that the guard looks at, in order of their names.
+// The fields that it takes to test the guard, in order of their names. Those are all that it looks
+// at, but for any inside one that it needs whole.
 pub fn Guard.fields(self) -> List<Text> {
+  claim every field: Text { result.has(field) == @needs(field) }
+  claim result.all_distinct(field => field)
+
+  compared = @compared_paths()
+  if compared.is_empty() { return @paths() }
+  @paths().filter(path => not is_inside_any(path, compared))
+}
+
+// Those of `fields()` that the guard compares with an object. If any other field holds an object,
+// its members make no difference.
+pub fn Guard.whole_fields(self) -> List<Text> {
+  claim every field: Text { result.has(field) == (@needs(field) and @compares(field)) }
+
+  compared = @compared_paths()
+  compared.keys().sorted().filter(path => not is_inside_any(path, compared))
+}
+
+// Whether the other guard needs each field that this one does, and whole if this one does.
+internal fn Guard.reads_within(self, other: Guard) -> Bool {
+  claim result == every name: Text {
+    if @needs(name) {
+      other.needs(name) and (other.compares(name) or not @compares(name))
+    }
+  }
+
+  (fields, whole) = (Set.of(other.fields()), Set.of(other.whole_fields()))
+  @fields().all(field => fields.has(field)) and @whole_fields().all(field => whole.has(field))
+}
+
+internal fn Guard.compared_paths(self) -> Set<Text> {
+  claim every path: Text { result.has(path) == @compares(path) }
+
+  var found = Set<Text>()
+  @add_compared(edit found)
+  found
+}
+
+fn Guard.add_compared(self, edit found: Set<Text>) {
+  claim every path: Text {
+    found.has(path) == ((old found).has(path) or @compares(path))
+  }
+
+  match self {
+    :all(parts) | :any(parts) => for part in parts { part.add_compared(edit found) }
+    :check(:field(field, test, _)) if test.needs_whole() => found.add(field)
+    :check(_) => {}
+  }
+}
+
+// Every path that the guard names, in order.
+internal fn Guard.paths(self) -> List<Text> {
   claim every field: Text { result.has(field) == @mentions(field) }
   claim result.all_distinct(field => field)
 
   var found = Set<Text>()
-  @add_fields(edit found)
+  @add_paths(edit found)
   found.keys().sorted()
 }
 
-fn Guard.add_fields(self, edit found: Set<Text>) {
+fn Guard.add_paths(self, edit found: Set<Text>) {
   claim every field: Text {
     found.has(field) == ((old found).has(field) or @mentions(field))
   }
 
   match self {
-    :all(parts) | :any(parts) => for part in parts { part.add_fields(edit found) }
+    :all(parts) | :any(parts) => for part in parts { part.add_paths(edit found) }
     :check(:field(field, _, _)) => found.add(field)
     :check(:same_text(first, second, _)) => {
       found.add(first)
@@ -378,6 +431,33 @@ pub spec fn Check.mentions(self, field: Str) -> Bool {
   }
 }
 
+// Whether the guard compares the field with an object.
+pub spec fn Guard.compares(self, field: Str) -> Bool {
+  claim if result { @mentions(field) }
+
+  match self {
+    :all(parts) | :any(parts) => any part in parts { part.compares(field) }
+    :check(check) => check is :field(name, test, _) and name == field and test.needs_whole()
+  }
+}
+
+pub spec fn Guard.compares_around(self, field: Str) -> Bool {
+  any outer: Text { @compares(outer) and is_inside(field, outer) }
+}
+
+pub spec fn Guard.needs(self, field: Str) -> Bool {
+  @mentions(field) and not @compares_around(field)
+}
+
+// Whether two records are the same to a check of this field.
+pub spec fn Guard.sees_same(self, field: Str, one: Record, other: Record) -> Bool {
+  if @compares(field) {
+    held_at(one, field) == held_at(other, field)
+  } else {
+    look_alike(one, other, field)
+  }
+}
+
 pub spec fn any_mentions(guards: [Guard], field: Str) -> Bool {
   any guard in guards { guard.mentions(field) }
 }
@@ -385,7 +465,36 @@ pub spec fn any_mentions(guards: [Guard], field: Str) -> Bool {
 // A guard can't tell apart two records that agree on its fields.
 pub proof fn sees_only_its_fields(guard: Guard, one: Record, other: Record) {
   require every field: Text {
-    if guard.mentions(field) { held_at(one, field) == held_at(other, field) }
+    if guard.needs(field) { guard.sees_same(field, one, other) }
+  }
+
+  claim guard.holds_in(one) == guard.holds_in(other)
+
+  prove every path: Text {
+    if guard.mentions(path) { guard.sees_same(path, one, other) }
+  } by {
+    same_in_whole_fields(guard, one, other, path)
+  }
+
+  sees_only_its_paths(guard, one, other)
+}
+
+proof fn same_in_whole_fields(guard: Guard, one: Record, other: Record, path: Str) {
+  decreases path.size
+  require every field: Text {
+    if guard.needs(field) { guard.sees_same(field, one, other) }
+  }
+
+  claim if guard.compares(path) or guard.compares_around(path) {
+    held_at(one, path) == held_at(other, path)
+  }
+
+  if parent_of(path) is some(parent) { same_in_whole_fields(guard, one, other, parent) }
+}
+
+pub proof fn sees_only_its_paths(guard: Guard, one: Record, other: Record) {
+  require every path: Text {
+    if guard.mentions(path) { guard.sees_same(path, one, other) }
   }
 
   claim guard.holds_in(one) == guard.holds_in(other)
@@ -394,7 +503,7 @@ pub proof fn sees_only_its_fields(guard: Guard, one: Record, other: Record) {
     :all(parts) | :any(parts) => prove every part in parts {
       part.holds_in(one) == part.holds_in(other)
     } by {
-      sees_only_its_fields(part, one, other)
+      sees_only_its_paths(part, one, other)
     }
     :check(:not_negative(sum)) => prove every term in sum.terms {
       term.value_in(one) == term.value_in(other)

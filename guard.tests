@@ -63,3 +63,18 @@ test "a list that's searched many times gives the same answers" {
   expect records().map(record => guard.passes(record))
     == [true, true, true, true, true, false, true]
 }
+
+test "a guard needs an object whole only to compare it, and then needs nothing inside it" {
+  empty = Value.object(Object.empty())
+  guard = Guard.all([
+    is_so("a", :kind(:object)),
+    is_so("a.b", :equals(empty)),
+    is_so("a.b.c", :equals(empty)),
+    is_so("a.b.d", :present),
+    is_so("a.e", :equals(:list([empty]))),
+    is_so("f", :other_members(["g"], Object.empty())),
+  ])
+
+  expect guard.fields() == ["a", "a.b", "a.e", "f"]
+  expect guard.whole_fields() == ["a.b", "f"]
+}

@@ -35,6 +35,12 @@ pub fn paths_around(path: Str) -> List<Text> {
   around
 }
 
+pub fn is_inside_any(path: Str, outer_paths: Set<Text>) -> Bool {
+  claim result == any outer in outer_paths { is_inside(path, outer) }
+
+  paths_around(path).any(outer => outer_paths.has(outer))
+}
+
 // The paths on the way to some fields, as a tree. If none of them has a dot, it's empty.
 pub type Outline { children: Map<Text, List<Text>> }
 

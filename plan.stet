@@ -1,8 +1,9 @@
 // What's left to do about an update, once all that can be settled without a read has been.
 
 import json
-import ./guard { Guard, all_of, sees_only_its_fields }
-import ./value { Record }
+import ./guard { Guard, all_of, sees_only_its_fields, sees_only_its_paths }
+import ./path { is_inside_any }
+import ./value { Record, held_at, look_alike }
 
 // :broken names a constraint. :wrong_kind names the field of a change that doesn't fit.
 pub type Problem = broken(Text) | wrong_kind(Text)
@@ -60,6 +61,7 @@ pub type Plan {
 
   // Passes on a valid record exactly when the update is allowed on it.
   pub readonly guard: Guard,
+  whole: List<Text>,
   risks: List<Risk>,
 }
   // An answer that asks for no read is the guard's answer on every record. Otherwise it asks for
@@ -71,7 +73,11 @@ pub type Plan {
   }
 
   claim every field: Text {
-    @guard.mentions(field) == (@answer is :read(fields) and fields.has(field))
+    @guard.needs(field) == (@answer is :read(fields) and fields.has(field))
+  }
+
+  claim every field: Text {
+    @whole.has(field) == (@guard.needs(field) and @guard.compares(field))
   }
 
   // A rejection that needs no read gives a reason that the risks bear out on every record.
@@ -111,10 +117,10 @@ pub fn plan_of(take guard: Guard, take risks: List<Risk>) -> Plan {
   } else if guard.passes(Record()) {
     :accept
   } else {
-    :reject(blame(risks, [], Record()))
+    :reject(blame(risks, [], [], Record()))
   }
 
-  Plan { answer, guard, risks }
+  Plan { answer, whole: guard.whole_fields(), guard, risks }
 }
 
 // The fields to read before calling `decide`, in order of their names.
@@ -122,30 +128,34 @@ pub fn Plan.fields(self) -> [Text] {
   if @answer is :read(fields) { fields } else { [] }
 }
 
-// Gives the final verdict. `stored` has to have each of `fields()` that the stored record has,
-// since one that's left out counts as absent. Other fields are ignored.
+// Those of `fields()` that are needed whole. Where any other holds an object, its members may be
+// left out, except those that are asked for or are on the way to one.
+pub fn Plan.whole_fields(self) -> [Text] { @whole }
+
+// Gives the final verdict. `stored` is nested as the stored record is, and has to have each of
+// `fields()` that it has, since one that's left out counts as absent. Other fields are ignored.
 pub fn Plan.decide(self, stored: Record) -> Verdict {
   claim (result is :accept) == @guard.holds_in(stored)
   claim every record: Record {
     if result is :reject(reason)
-        and agree_on(@fields(), stored, record)
+        and agree_on(@fields(), @whole, stored, record)
         and not are_avoided(@risks, record) {
       is_borne_out(reason, @risks, record)
     }
   }
 
-  if @guard.passes(stored) { :accept } else { :reject(blame(@risks, @fields(), stored)) }
+  if @guard.passes(stored) { :accept } else { :reject(blame(@risks, @fields(), @whole, stored)) }
 }
 
 // Says why an update is refused, going only by the fields that were read.
-fn blame(risks: [Risk], fields: [Text], stored: Record) -> Reason {
+fn blame(risks: [Risk], fields: [Text], whole: [Text], stored: Record) -> Reason {
   claim every record: Record {
-    if agree_on(fields, stored, record) and not are_avoided(risks, record) {
+    if agree_on(fields, whole, stored, record) and not are_avoided(risks, record) {
       is_borne_out(result, risks, record)
     }
   }
 
-  (met, unknown) = sort_out(risks, fields, stored)
+  (met, unknown) = sort_out(risks, fields, whole, stored)
   if met.is_empty() { return at_least_one_of(unknown) }
 
   // If a change doesn't fit, there's no new record for a constraint to judge. So a constraint is
@@ -157,27 +167,32 @@ fn blame(risks: [Risk], fields: [Text], stored: Record) -> Reason {
 }
 
 // The problems whose risks the fields show to be met, and those whose risks look at other fields.
-fn sort_out(risks: [Risk], fields: [Text], stored: Record) -> (List<Problem>, List<Problem>) {
+fn sort_out(
+  risks: [Risk],
+  fields: [Text],
+  whole: [Text],
+  stored: Record,
+) -> (List<Problem>, List<Problem>) {
   claim every record: Record {
-    if agree_on(fields, stored, record) {
+    if agree_on(fields, whole, stored, record) {
       (every problem in result.0 { is_met(problem, risks, record) }) and every risk in risks {
         risk.guard.holds_in(record) or result.0.has(risk.problem) or result.1.has(risk.problem)
       }
     }
   }
 
-  were_read = Set.of(fields)
+  view = View { fields: Set.of(fields), whole: Set.of(whole) }
   var met = Set<Problem>(), unknown = Set<Problem>()
   for done, risk in risks {
     invariant every record: Record {
-      if agree_on(fields, stored, record) {
+      if agree_on(fields, whole, stored, record) {
         (every problem in met { is_met(problem, risks, record) }) and every each in risks[..done] {
           each.guard.holds_in(record) or met.has(each.problem) or unknown.has(each.problem)
         }
       }
     }
 
-    match outcome_on(risk.guard, were_read, stored) {
+    match outcome_on(risk.guard, view, stored) {
       none => unknown.add(risk.problem)
       some(passes) => if not passes { met.add(risk.problem) }
     }
@@ -186,22 +201,39 @@ fn sort_out(risks: [Risk], fields: [Text], stored: Record) -> (List<Problem>, Li
   (met.keys(), unknown.keys())
 }
 
-// Whether the guard passes, if it looks only at fields that were read.
-fn outcome_on(guard: Guard, were_read: Set<Text>, stored: Record) -> Bool? {
+// The fields that were read, and those of them that were read whole.
+type View { fields: Set<Text>, whole: Set<Text> }
+
+fn View.shows(self, path: Str, is_compared: Bool) -> Bool {
+  claim every one: Record {
+    every other: Record {
+      if result and @agrees_on(one, other) {
+        if is_compared {
+          held_at(one, path) == held_at(other, path)
+        } else {
+          look_alike(one, other, path)
+        }
+      }
+    }
+  }
+
+  (@fields.has(path) and not is_compared) or @whole.has(path) or is_inside_any(path, @whole)
+}
+
+// Whether the guard passes, if it looks only at what was read.
+fn outcome_on(guard: Guard, view: View, stored: Record) -> Bool? {
   claim every record: Record {
-    if result is some(passes)
-        and every field in were_read { stored.get(field) == record.get(field) } {
+    if result is some(passes) and view.agrees_on(stored, record) {
       guard.holds_in(record) == passes
     }
   }
 
-  if not guard.fields().all(field => were_read.has(field)) { return none }
+  compared = guard.compared_paths()
+  if not guard.paths().all(path => view.shows(path, compared.has(path))) { return none }
   prove every record: Record {
-    if every field in were_read { stored.get(field) == record.get(field) } {
-      guard.holds_in(record) == guard.holds_in(stored)
-    }
+    if view.agrees_on(stored, record) { guard.holds_in(record) == guard.holds_in(stored) }
   } by {
-    sees_only_its_fields(guard, stored, record)
+    sees_only_its_paths(guard, stored, record)
   }
 
   guard.passes(stored)
@@ -225,8 +257,14 @@ pub spec fn depend_on(risks: [Risk], field: Str) -> Bool {
 
 internal spec fn Plan.all_risks(self) -> [Risk] { @risks }
 
-pub spec fn agree_on(fields: [Text], one: Record, other: Record) -> Bool {
-  every field in fields { one.get(field) == other.get(field) }
+pub spec fn agree_on(fields: [Text], whole: [Text], one: Record, other: Record) -> Bool {
+  (every field in fields { look_alike(one, other, field) })
+    and every field in whole { held_at(one, field) == held_at(other, field) }
+}
+
+spec fn View.agrees_on(self, one: Record, other: Record) -> Bool {
+  (every field in @fields { look_alike(one, other, field) })
+    and every field in @whole { held_at(one, field) == held_at(other, field) }
 }
 
 pub spec fn is_met(problem: Problem, risks: [Risk], record: Record) -> Bool {

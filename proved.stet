@@ -2,7 +2,9 @@
 // proofs, and users can't import it.
 
 import ./guard { sees_only_its_fields }
-import ./patchcheck { Limits, Problem, Reason, Record, Schema, Update }
+import ./patchcheck { Limits, Plan, Problem, Reason, Record, Schema, Update }
+import ./path { paths_around }
+import ./value { value_at }
 
 // The slow way: apply the update to the whole record, and check every constraint.
 fn is_allowed(schema: Schema, update: Update, stored: Record) -> Bool {
@@ -10,7 +12,15 @@ fn is_allowed(schema: Schema, update: Update, stored: Record) -> Bool {
   schema.broken_by(after).is_empty()
 }
 
-// `fetched` is any record that agrees with the stored one on the fields that the plan asks for.
+// Whether `fetched` agrees with the stored record on the fields that the plan asks for. Where one
+// holds an object and isn't needed whole, any object will do.
+fn has_what_is_asked(plan: Plan, stored: Record, fetched: Record) -> Bool {
+  plan.fields().all(field => match (value_at(stored, field), value_at(fetched, field)) {
+    (some(:object(_)), some(:object(_))) if not plan.whole_fields().has(field) => true
+    (held, given) => held == given
+  })
+}
+
 pub fn verdict_is_right(
   schema: Schema,
   update: Update,
@@ -22,7 +32,7 @@ pub fn verdict_is_right(
 
   if not schema.broken_by(stored).is_empty() { return true }
   plan = schema.plan(update, limits)
-  if plan.fields().any(field => fetched.get(field) != stored.get(field)) { return true }
+  if not has_what_is_asked(plan, stored, fetched) { return true }
   proof sees_only_its_fields(plan.guard, stored, fetched)
 
   allowed = is_allowed(schema, update, stored)
@@ -39,11 +49,14 @@ pub fn verdict_is_right(
 fn has_problem(schema: Schema, update: Update, stored: Record, problem: Problem) -> Bool {
   match problem {
     :wrong_kind(field) => {
-      value = stored.get(field) else return false
-      match update.changes.get(field) {
-        some(:increment(_)) => value is not :number(_)
-        some(:append(_)) => value is not :list(_)
-        else => false
+      change = update.changes.get(field) else return false
+      is_blocked = paths_around(field)
+        .any(path => value_at(stored, path) is some(held) and held is not :object(_))
+      match (change, value_at(stored, field)) {
+        (:clear, _) => false
+        (:increment(_), some(value)) => value is not :number(_)
+        (:append(_), some(value)) => value is not :list(_)
+        else => is_blocked
       }
     }
     :broken(name) => {
@@ -74,7 +87,7 @@ pub fn reason_is_right(
   if not schema.broken_by(stored).is_empty() { return true }
   plan = schema.plan(update, limits)
   if plan.answer is :reject(reason) and not is_true(reason, schema, update, stored) { return false }
-  if plan.fields().any(field => fetched.get(field) != stored.get(field)) { return true }
+  if not has_what_is_asked(plan, stored, fetched) { return true }
   proof sees_only_its_fields(plan.guard, stored, fetched)
 
   :reject(reason) = plan.decide(fetched) else return true
@@ -100,8 +113,12 @@ pub fn clearing_is_not_omitting(update: Update, stored: Record, field: Text) -> 
 
   after = update.apply(stored) catch _ { return true }
   match update.changes.get(field) {
-    none => after.get(field) == stored.get(field)
-    some(:clear) => not after.has(field)
-    some(_) => after.has(field)
+    none => is_touched(field, update) or value_at(after, field) == value_at(stored, field)
+    some(:clear) => value_at(after, field) is none
+    some(_) => value_at(after, field) is not none
   }
+}
+
+fn is_touched(path: Str, update: Update) -> Bool {
+  update.changes.any((field, _) => paths_around(field).has(path) or paths_around(path).has(field))
 }

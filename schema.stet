@@ -3,7 +3,7 @@
 import ./assumptions { Assumptions, inner_users_of, is_index, positions_under, users_of }
 import ./constraint { Constraint, meets }
 import ./effort { Limits }
-import ./guard { Guard, all_hold, all_of, sees_only_its_fields }
+import ./guard { Guard, all_hold, all_of, sees_only_its_paths }
 import ./path { is_inside, paths_around }
 import ./plan {
   Plan, Risk, all_avoided, are_avoided, depend_on, has_no_misfit, has_sure_risk, plan_of,
@@ -405,10 +405,10 @@ fn pruned_alone(goal: Guard, source: Guard, nearby: Assumptions, limits: Limits)
   claim (any name: Text { goal.mentions(name) }) or result.is_always() or result.is_never()
 
   if goal == source { return Guard.constant(true) }
-  fields = goal.fields()
+  fields = goal.paths()
   if fields.is_empty() {
     prove every record: Record { goal.holds_in(record) == goal.holds_in(Record()) } by {
-      sees_only_its_fields(goal, record, Record())
+      sees_only_its_paths(goal, record, Record())
     }
 
     return Guard.constant(goal.passes(Record()))
@@ -432,7 +432,7 @@ fn choose_fields(goal: Guard, nearby: Assumptions, limits: Limits) -> Guard {
   clusters = nearby.clusters(goal.clauses(), limits)
   guards = clusters.map(each => {
     known = nearby.known_in(each)
-    with_fewest_fields(each.goal, known, known.fields(), limits.steps)
+    with_fewest_fields(each.goal, known, known.paths(), limits.steps)
   })
 
   // Each cluster only gives up its fields for fewer. Counting them again holds any search to that.
@@ -455,17 +455,25 @@ fn strike_off_fields(
     if result.mentions(name) { goal.mentions(name) }
   }
 
+  claim every name: Text {
+    if result.needs(name) {
+      goal.needs(name) and (goal.compares(name) or not result.compares(name))
+    }
+  }
+
   clusters = assumptions.clusters(goal.clauses(), limits)
   guards = clusters.map(each => {
     first_try = retried(each.goal, assumptions.known_in(each), tried, limits.steps)
 
     // A cluster's assumptions can fill up with those of one busy field. So it's also tried with
     // what's said of just its own fields.
-    own = assumptions.confined_to(each.goal.fields(), limits.clauses)
+    own = assumptions.confined_to(each.goal.paths(), limits.clauses)
     retried(first_try, own, tried, limits.steps)
   })
 
-  all_of(guards)
+  // Dropping a comparison with an object could bare the paths inside it.
+  fewer = all_of(guards)
+  if fewer.reads_within(goal) { fewer } else { goal }
 }
 
 // Rewrites the goal over the fewest of its own fields, unless all that's known was tried before.
@@ -570,6 +578,6 @@ proof fn untouched_is_unmoved(guard: Guard, update: Update, before: Record, afte
   }
 
   if update.turns(before, after) and not is_touched(guard, update) {
-    sees_only_its_fields(guard, before, after)
+    sees_only_its_paths(guard, before, after)
   }
 }

@@ -1,7 +1,8 @@
 import random
+import ./constraint { Condition }
 import ./plan { Problem }
 import ./value { Value }
-import ./worlds { Shape, some_condition, some_update }
+import ./worlds { Shape, cut_down, some_condition, some_update }
 
 // The constraints are drawn until they hold of one record, so that at least that one is valid.
 fn some_constraints(edit rng: random.Rng, valid: Record, shape: Shape) -> List<Constraint> {
@@ -86,11 +87,40 @@ test "taking the untouched constraints away takes no read away" {
     limits = some_limits(edit rng)
     touched = schema.constraints.filter(each => {
       translate(each.condition)
-        .fields()
+        .paths()
         .any(field => update.changes.any((changed, _) => are_related(field, changed)))
     })
 
     without = Schema(touched).plan(update, limits)
-    expect schema.plan(update, limits).fields().all(field => without.fields().has(field))
+    plan = schema.plan(update, limits)
+    expect plan.fields().all(field => without.fields().has(field))
+    expect plan.whole_fields().all(field => without.whole_fields().has(field))
   }
+}
+
+// The fields that a condition compares with an object.
+fn compared_in(condition: Condition) -> List<Text> {
+  match condition {
+    :all(parts) | :any(parts) => parts.flat_map(part => compared_in(part))
+    :negate(inner) => compared_in(inner)
+    :implies(premise, conclusion) => compared_in(premise) + compared_in(conclusion)
+    :one_of(field, values) if values.any(value => value is :object(_)) => [field]
+    else => []
+  }
+}
+
+test "a field is needed whole only where a constraint compares it, or one around it, with an object" {
+  var rng = random.new(each(20..24)), needed = 0
+  for _ in 0..250 {
+    schema = Schema(some_constraints(edit rng, Shape.nested.some_record(edit rng), :nested))
+    plan = schema.plan(some_update(edit rng, :nested), some_limits(edit rng))
+    compared = schema.constraints.flat_map(each => compared_in(each.condition))
+    for field in plan.whole_fields() {
+      needed += 1
+      expect compared.any(outer => field == outer or field.starts_with("{outer}."))
+      expect plan.fields().filter(other => are_related(field, other) and other >= field) == [field]
+    }
+  }
+
+  expect needed > 0
 }

@@ -62,7 +62,7 @@ pub fn with_fewest_fields(goal: Guard, known: Guard, spare: [Text], steps: Size)
     if result.mentions(name) { goal.mentions(name) or spare.has(name) }
   }
 
-  choices = Set.of(goal.fields()).union(Set.of(spare)).keys().sorted()
+  choices = Set.of(goal.paths()).union(Set.of(spare)).keys().sorted()
   var solver = Solver(steps)
   valid = solver.case_of(known)
   simpler = prune(with_totals(goal, known, choices, steps), valid, edit solver)
@@ -70,12 +70,12 @@ pub fn with_fewest_fields(goal: Guard, known: Guard, spare: [Text], steps: Size)
 
   // Dropping one field at a time is quick, and keeps its gains if the effort then runs out.
   var best = simpler
-  for field in simpler.fields() {
+  for field in simpler.paths() {
     invariant every name: Text {
       if best.mentions(name) { choices.has(name) }
     }
 
-    fields = best.fields()
+    fields = best.paths()
     if fields.size <= 1 or solver.effort.is_spent() { return best }
     if fields.has(field)
         and task.over(fields.filter(each => each != field), edit solver) is some(guard) {
@@ -83,7 +83,7 @@ pub fn with_fewest_fields(goal: Guard, known: Guard, spare: [Text], steps: Size)
     }
   }
 
-  count = best.fields().size
+  count = best.paths().size
   if count <= 1 or count == choices.size { return best }
   task.over_fewer_than(count, choices, edit solver) else best
 }
@@ -103,7 +103,7 @@ fn Task.over_fewer_than(self, count: Size, choices: [Text], edit solver: Solver)
     if result is some(guard) and guard.mentions(name) { choices.has(name) }
   }
 
-  own = Set.of(@goal.fields())
+  own = Set.of(@goal.paths())
   var needed = List<Text>(), optional = List<Text>()
   for field in choices {
     invariant every name: Text {

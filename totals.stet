@@ -24,8 +24,8 @@ pub fn with_totals(goal: Guard, known: Guard, choices: [Text], steps: Size) -> G
   for zero in zeros {
     if effort.is_spent() { break }
     shorter = shortened(best, zero, edit effort)
-    fields = shorter.fields()
-    if fields.size < best.fields().size and fields.all(field => allowed.has(field)) {
+    fields = shorter.paths()
+    if fields.size < best.paths().size and fields.all(field => allowed.has(field)) {
       best = shorter
     }
   }

@@ -183,6 +183,12 @@ proof fn only_objects_have_members(value: Value?, names: [Text], object: Object)
 
 pub spec fn is_object(value: Value?) -> Bool { value is some(:object(_)) }
 
+// Whether two records hold the same at a path, if an object's members are left out.
+pub spec fn look_alike(one: Record, other: Record, path: Str) -> Bool {
+  held_at(one, path) == held_at(other, path)
+    or (is_object(held_at(one, path)) and is_object(held_at(other, path)))
+}
+
 pub proof fn only_objects_hold_fields(record: Record, inner: Str, outer: Str) {
   decreases inner.size
 
@@ -194,6 +200,8 @@ pub proof fn only_objects_hold_fields(record: Record, inner: Str, outer: Str) {
 }
 
 pub proof fn same_inside(one: Record, other: Record, inner: Str, outer: Str) {
+  about is_inside(inner, outer), held_at(one, outer), held_at(other, outer)
+
   decreases inner.size
 
   claim if is_inside(inner, outer) and held_at(one, outer) == held_at(other, outer) {

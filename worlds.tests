@@ -138,3 +138,20 @@ pub fn some_update(edit rng: random.Rng, shape: Shape = :flat) -> Update {
     return Update(pairs) catch _ { continue }
   }
 }
+
+// The least that a caller may fetch: the fields, with objects emptied unless they're needed whole.
+pub fn cut_down(record: Record, fields: [Text], whole: [Text], prefix: Str = "") -> Record {
+  var kept = Record()
+  for name, value in record {
+    path = "{prefix}{name}"
+    if name.has('.') { continue }
+    if value is :object(object) and not whole.has(path) {
+      members = cut_down(object.to_map(), fields, whole, "{path}.")
+      if fields.has(path) or not members.is_empty() { kept[name] = :object(Object(members)) }
+    } else if fields.has(path) {
+      kept[name] = value
+    }
+  }
+
+  kept
+}
