@@ -13,6 +13,10 @@ pub type Assumptions {
   // other fields come first.
   users: Map<Text, List<Size>>,
   clause_fields: List<List<Text>>,
+
+  // For each path, the clauses that look inside it. Those likeliest to show that it's an object
+  // come first.
+  inner_users: Map<Text, List<Size>>,
 }
 
 // Some clauses that have to pass, and the positions of the assumptions about their fields and their
@@ -49,7 +53,22 @@ pub fn Assumptions.new(guards: [Guard]) -> Assumptions {
   clause_fields = clauses.map(clause => clause.paths())
   var users = users_of(clauses)
   for _, edit positions in users { positions.sort_by_int(at => clause_fields[at].size) }
-  Assumptions { clauses, distinct, users, clause_fields }
+  var inner_users = inner_users_of(users)
+  if not inner_users.is_empty() {
+    ranks = clauses.map(clause => rank_as_witness(clause))
+    for _, edit positions in inner_users {
+      positions.sort_by(at => (ranks[at], clause_fields[at].size, at))
+      positions.dedup()
+    }
+  }
+
+  Assumptions { clauses, distinct, users, clause_fields, inner_users }
+}
+
+// A clause shows most about the objects around its fields if they can't all be absent, and nothing
+// if it has one field, which can be.
+fn rank_as_witness(clause: Guard) -> Int {
+  if not clause.passes(Record()) { 0 } else if clause.paths().size > 1 { 1 } else { 2 }
 }
 
 pub fn Assumptions.include(self, guard: Guard) -> Bool {
@@ -101,7 +120,8 @@ pub fn inner_users_of(users: Map<Text, List<Size>>) -> Map<Text, List<Size>> {
   inner_users
 }
 
-// What's assumed of each of the fields by itself, up to a number of clauses for each.
+// What's assumed of each of the fields by itself, and of the paths inside and around it, up to a
+// number of clauses for each.
 pub fn Assumptions.about_each(self, fields: [Text], max_clauses: Size) -> Guard {
   claim every record: Record {
     if @hold_in(record) { result.holds_in(record) }
@@ -109,7 +129,18 @@ pub fn Assumptions.about_each(self, fields: [Text], max_clauses: Size) -> Guard 
 
   var chosen = List<Size>()
   for field in fields { chosen.extend(@only_about(field).first_items(max_clauses)) }
-  all_at(@clauses, chosen)
+  all_at(@clauses, chosen + @nested_with(fields, max_clauses))
+}
+
+// The positions of the first clauses that look inside each field, or at just a path around it.
+fn Assumptions.nested_with(self, fields: [Text], max_clauses: Size) -> List<Size> {
+  var chosen = Set<Size>()
+  for field in fields {
+    chosen.extend(positions_under(@inner_users, field).first_items(max_clauses))
+    for outer in paths_around(field) { chosen.extend(@only_about(outer).first_items(max_clauses)) }
+  }
+
+  chosen.keys()
 }
 
 // What's assumed of these fields that looks at no others, among the first clauses of each.

@@ -4,6 +4,7 @@
 import big
 import ./guard { Check, Guard, Test, all_of, any_of, is_not_so, is_so, is_zero, not_negative }
 import ./items { has_at_most }
+import ./object { equal_by_members }
 import ./sum { Sum }
 import ./value { Measure, Record, Value, has_kind, has_same_text, held_at, measure_in }
 
@@ -25,6 +26,11 @@ pub fn outcome(test: Test, known: Test, known_outcome: Bool) -> Bool? {
     (:kind(kind), _, :equals(value)) if (value.kind() == kind) != known_outcome => false
     (:items_of_kind(kind), true, :contains(item)) if item.kind() != kind => false
     (:items_among(values), true, :contains(item)) if not values.has(item) => false
+    (:other_members(names, object), true, :other_members(same_names, other))
+        if names == same_names => {
+      proof equal_by_members(object, other)
+      false
+    }
     else => none
   }
 }
@@ -40,6 +46,8 @@ pub fn consequence(check: Check) -> Guard {
     :field(field, :equals(value), false) =>
       any_of([is_not_so(field, :kind(value.kind())), differs_within_kind(field, value)])
     :field(field, :distinct, false) => is_at_least(:list_length, field, 2)
+    :field(field, :other_members(_, others), wanted) if wanted != others.members.is_empty() =>
+      is_so(field, :kind(:object))
     :field(_, _, _) => Guard.constant(true)
     :same_text(first, second, true) => {
       gap = Sum.of_all([

@@ -1,9 +1,78 @@
 // What an object and the fields inside it say about each other.
 
-import ./guard { Guard, Test, all_of, is_not_so, is_so }
+import ./effort { Effort }
+import ./guard { Guard, Test, all_hold, all_of, any_of, is_not_so, is_so }
 import ./object { Object, equal_by_members }
-import ./path { last_step, parent_of }
+import ./path { Outline, is_inside_any, last_step, parent_of }
 import ./value { Record, Value, has_other_members, held_at, member_of }
+
+// The solver takes fields to be independent. So this adds to what's known how the paths that it and
+// the goal name bear on each other. What it adds is true of every record.
+pub fn with_nesting(known: Guard, goal: Guard, steps: Size) -> Guard {
+  claim every record: Record { result.holds_in(record) == known.holds_in(record) }
+
+  if is_flat(known) and is_flat(goal) { return known }
+  comparisons = comparisons_in(goal) + comparisons_in(known)
+  var named = Set.of(goal.paths() + known.paths())
+  for (field, test) in comparisons {
+    if test is :other_members(names, _) { named.extend(names.map(name => "{field}.{name}")) }
+  }
+
+  outline = Outline(named.keys())
+  all_of([known, links_to_parents(outline, named), links_to_members(outline, comparisons, steps)])
+}
+
+fn is_flat(guard: Guard) -> Bool {
+  match guard {
+    :all(parts) | :any(parts) => parts.all(part => is_flat(part))
+    :check(:field(field, test, _)) => not field.has('.') and test is not :other_members(_, _)
+    :check(:same_text(first, second, _)) => not first.has('.') and not second.has('.')
+    :check(:not_negative(sum)) => sum.terms.all(term => not term.field.has('.'))
+  }
+}
+
+fn comparisons_in(guard: Guard) -> List<(Text, Test)> {
+  match guard {
+    :all(parts) | :any(parts) => parts.flat_map(part => comparisons_in(part))
+    :check(:field(field, test, _)) if test.needs_whole() => [(field, test)]
+    :check(_) => []
+  }
+}
+
+// A field is only present in an object. That's said of each step between two paths that are named.
+fn links_to_parents(outline: Outline, named: Set<Text>) -> Guard {
+  claim every record: Record { result.holds_in(record) }
+
+  var links = List<Guard>()
+  for parent in outline.parents() {
+    invariant every record: Record { all_hold(links, record) }
+
+    if not named.has(parent) and not is_inside_any(parent, named) { continue }
+    are_absent = all_of(outline.children_of(parent).map(child => is_not_so(child, :present)))
+    links.push(any_of([is_so(parent, :kind(:object)), are_absent]))
+  }
+
+  all_of(links)
+}
+
+// Each comparison passes exactly when its parts do, and so on for the comparisons among those.
+fn links_to_members(outline: Outline, take waiting: List<(Text, Test)>, steps: Size) -> Guard {
+  claim every record: Record { result.holds_in(record) }
+
+  var links = List<Guard>(), seen = Set<(Text, Test)>(), effort = Effort(steps)
+  while not effort.is_spent() and waiting.pop() is some((field, test)) {
+    invariant every record: Record { all_hold(links, record) }
+
+    if not seen.add((field, test)) { continue }
+    parts = opened(field, test, outline.children_of(field)) else continue
+    for check in parts.checks() { effort.spend(check.weight()) }
+    waiting.append(comparisons_in(parts))
+    links.push(any_of([is_so(field, test), parts.negated()]))
+    links.push(any_of([is_not_so(field, test), parts]))
+  }
+
+  all_of(links)
+}
 
 // Splits a comparison with an object into tests of some of the field's children, and a test of its
 // other members. Returns none if the test doesn't look at those children.

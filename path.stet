@@ -43,6 +43,9 @@ pub fn is_inside_any(path: Str, outer_paths: Set<Text>) -> Bool {
 
 // The paths on the way to some fields, as a tree. If none of them has a dot, it's empty.
 pub type Outline { children: Map<Text, List<Text>> }
+  claim every parent, paths in @children {
+    every path in paths { parent_of(path) == parent }
+  }
 
 pub fn Outline.new(fields: [Text]) -> Outline {
   claim every parent: Text {

@@ -1,7 +1,9 @@
 // Simplifies a goal, given what's known of a valid record. On the records where that's true, each
 // function's result passes exactly when its goal does.
 
-import ./guard { Guard, all_hold, all_of, any_mentions, not_negative }
+import ./guard { Guard, all_hold, all_of, any_mentions, is_so, not_negative }
+import ./nesting { with_nesting }
+import ./path { is_inside_any }
 import ./solver { Case, Solver }
 import ./sum { Sum, Term }
 import ./totals { with_totals }
@@ -18,7 +20,7 @@ pub fn pruned(goal: Guard, known: Guard, steps: Size) -> Guard {
   }
 
   var solver = Solver(steps)
-  valid = solver.case_of(known)
+  valid = solver.case_of(with_nesting(known, goal, steps))
   prune(goal, valid, edit solver)
 }
 
@@ -53,6 +55,7 @@ fn prune(goal: Guard, valid: Case, edit solver: Solver) -> Guard {
 }
 
 // Rewrites the goal to look at as few fields as it can, chosen from its own and the spare ones.
+// Then it needs as few of those whole as it can.
 pub fn with_fewest_fields(goal: Guard, known: Guard, spare: [Text], steps: Size) -> Guard {
   claim every record: Record {
     if known.holds_in(record) { result.holds_in(record) == goal.holds_in(record) }
@@ -62,34 +65,73 @@ pub fn with_fewest_fields(goal: Guard, known: Guard, spare: [Text], steps: Size)
     if result.mentions(name) { goal.mentions(name) or spare.has(name) }
   }
 
-  choices = Set.of(goal.paths()).union(Set.of(spare)).keys().sorted()
+  choices = Set.of(goal.fields()).union(Set.of(spare)).keys().sorted()
   var solver = Solver(steps)
-  valid = solver.case_of(known)
+  linked = with_nesting(known, goal, steps)
+  valid = solver.case_of(linked)
   simpler = prune(with_totals(goal, known, choices, steps), valid, edit solver)
-  task = Task { goal: simpler, known, valid }
+  whole = goal.compared_paths().union(known.compared_paths().intersection(Set.of(spare)))
+  inner = if whole.is_empty() {
+    []
+  } else {
+    (goal.paths() + spare).filter(path => is_inside_any(path, whole))
+  }
+
+  // Dropping a comparison with an object could bare the paths inside it.
+  start = if inner.is_empty() or is_no_wider(simpler, goal, choices) { simpler } else { goal }
+  var task = Task { goal: simpler, known: linked, valid, whole, inner }
+  var best = task.over_fewest(start, choices, edit solver)
+  for field in best.whole_fields() {
+    if solver.effort.is_spent() { break }
+    task.whole = best.compared_paths()
+    task.whole.swap_remove(field)
+    best = task.over(best.fields(), edit solver) else best
+  }
+
+  best
+}
+
+fn is_no_wider(guard: Guard, other: Guard, choices: [Text]) -> Bool {
+  (fields, allowed) = (guard.fields(), Set.of(choices))
+  fields.size <= other.fields().size and fields.all(field => allowed.has(field))
+}
+
+// `valid` is `known`, as the solver has prepared it. `whole` has the paths that may be compared
+// with an object, and `inner` those inside them, which then cost no read of their own.
+type Task { goal: Guard, known: Guard, valid: Case, whole: Set<Text>, inner: List<Text> }
+
+// Improves on a guard that passes where the goal does.
+fn Task.over_fewest(self, take best: Guard, choices: [Text], edit solver: Solver) -> Guard {
+  claim every record: Record {
+    if @valid.holds_in(record) and (old best).holds_in(record) == @goal.holds_in(record) {
+      result.holds_in(record) == @goal.holds_in(record)
+    }
+  }
+
+  claim every name: Text {
+    if result.mentions(name) {
+      (old best).mentions(name) or choices.has(name) or @inner.has(name)
+    }
+  }
 
   // Dropping one field at a time is quick, and keeps its gains if the effort then runs out.
-  var best = simpler
-  for field in simpler.paths() {
+  for field in best.fields() {
     invariant every name: Text {
-      if best.mentions(name) { choices.has(name) }
+      if best.mentions(name) { (old best).mentions(name) or @inner.has(name) }
     }
 
-    fields = best.paths()
+    fields = best.fields()
     if fields.size <= 1 or solver.effort.is_spent() { return best }
     if fields.has(field)
-        and task.over(fields.filter(each => each != field), edit solver) is some(guard) {
+        and @over(fields.filter(each => each != field), edit solver) is some(guard) {
       best = guard
     }
   }
 
-  count = best.paths().size
+  count = best.fields().size
   if count <= 1 or count == choices.size { return best }
-  task.over_fewer_than(count, choices, edit solver) else best
+  @over_fewer_than(count, choices, edit solver) else best
 }
-
-// `valid` is `known`, as the solver has prepared it.
-type Task { goal: Guard, known: Guard, valid: Case }
 
 // Tries the smallest sets of fields first. Each has the fields that no others can stand in for.
 fn Task.over_fewer_than(self, count: Size, choices: [Text], edit solver: Solver) -> Guard? {
@@ -100,7 +142,7 @@ fn Task.over_fewer_than(self, count: Size, choices: [Text], edit solver: Solver)
   }
 
   claim every name: Text {
-    if result is some(guard) and guard.mentions(name) { choices.has(name) }
+    if result is some(guard) and guard.mentions(name) { choices.has(name) or @inner.has(name) }
   }
 
   own = Set.of(@goal.paths())
@@ -111,7 +153,8 @@ fn Task.over_fewer_than(self, count: Size, choices: [Text], edit solver: Solver)
     }
 
     if solver.effort.is_spent() or needed.size >= count { return none }
-    if own.has(field) and not @is_settled_by(choices.filter(each => each != field), edit solver) {
+    if own.has(field)
+        and not @is_settled_by(@with_insides(choices.filter(each => each != field)), edit solver) {
       needed.push(field)
     } else {
       optional.push(field)
@@ -155,9 +198,38 @@ fn Task.is_settled_by(self, fields: [Text], edit solver: Solver) -> Bool {
   solver.rules_out(both, Guard.constant(true))
 }
 
-// Rewrites the goal over just these fields. Each pass finds a valid record that the goal refuses
-// and the clauses so far don't, and adds a clause that refuses all the records like it.
+// Adds the paths inside those of the fields that may be read whole.
+fn Task.with_insides(self, take fields: List<Text>) -> List<Text> {
+  claim every name in result { (old fields).has(name) or @inner.has(name) }
+
+  if @inner.is_empty() { return fields }
+  whole = Set.of(fields).intersection(@whole)
+  fields + @inner.filter(path => is_inside_any(path, whole))
+}
+
+// Rewrites the goal so that it needs just these fields.
 fn Task.over(self, fields: [Text], edit solver: Solver) -> Guard? {
+  claim every record: Record {
+    if result is some(guard) and @valid.holds_in(record) {
+      guard.holds_in(record) == @goal.holds_in(record)
+    }
+  }
+
+  claim every name: Text {
+    if result is some(guard) and guard.mentions(name) { fields.has(name) or @inner.has(name) }
+  }
+
+  if @over_paths(fields, edit solver) is some(guard) { return guard }
+  paths = @with_insides(fields)
+  if paths.size == fields.size { return none }
+  guard = try @over_paths(paths, edit solver)
+  allowed = Set.of(fields)
+  if guard.fields().all(field => allowed.has(field)) { guard } else { none }
+}
+
+// Rewrites the goal over just these paths. Each pass finds a valid record that the goal refuses and
+// the clauses so far don't, and adds a clause that refuses all the records like it.
+fn Task.over_paths(self, fields: [Text], edit solver: Solver) -> Guard? {
   claim every record: Record {
     if result is some(guard) and @valid.holds_in(record) {
       guard.holds_in(record) == @goal.holds_in(record)
@@ -184,11 +256,24 @@ fn Task.over(self, fields: [Text], edit solver: Solver) -> Guard? {
       :impossible => return prune(all_of(clauses), @valid, edit solver)
       :gave_up => return none
       :possible(facts) => {
-        checks = facts.about(kept, edit solver.effort)
+        checks = facts.about(kept, edit solver.effort).filter_map(check => @as_read(check))
         clauses.push(try @clause_against(checks, edit solver))
       }
     }
   }
+}
+
+// What's left of a check if an object's members are only seen where it may be read whole.
+fn Task.as_read(self, check: Guard) -> Guard? {
+  claim every name: Text {
+    if result is some(left) and left.mentions(name) { check.mentions(name) }
+  }
+
+  if check is :check(:field(field, test, wanted)) and test.needs_whole() and not @whole.has(field) {
+    return if wanted and test is :equals(_) { is_so(field, :kind(:object)) } else { none }
+  }
+
+  check
 }
 
 // Returns a clause that the goal implies, which says that some of these checks don't all pass. It

@@ -1,0 +1,120 @@
+// Plans for nested records, through the package's public names.
+
+import json
+import ./patchcheck { Answer, Condition, Constraint, Plan, Record, Schema, Update, Value, Verdict }
+
+fn rule(name: Str, take condition: Condition) -> Constraint { Constraint { name, condition } }
+
+fn plan_for(rules: List<Constraint>, update: Str) -> Plan {
+  Schema(rules).plan(Update.from_json(update))
+}
+
+fn verdict(plan: Plan, record: Str) -> Verdict { plan.decide(json.decode<Record>(record)) }
+
+fn broken(name: Str) -> Verdict { :reject(:certain([:broken(name)])) }
+
+fn wrong_kind(field: Str) -> Verdict { :reject(:certain([:wrong_kind(field)])) }
+
+fn one_of(field: Str, values: Str) -> Condition { :one_of(field, json.decode<List<Value>>(values)) }
+
+fn at_most(small: Str, large: Str) -> Condition {
+  :compare(:number(small), :at_most, :number(large))
+}
+
+fn city() -> List<Constraint> {
+  [rule("city", :implies(one_of("status", `["shipped"]`), :kind("address.city", :text)))]
+}
+
+test "a change to an object touches the constraints inside it" {
+  plan = plan_for(city(), each(`{"address":"clear"}`, `{"address":{"set":{"zip":"1"}}}`))
+  expect plan.answer == :read(["status"])
+  expect verdict(plan, `{"status":"shipped"}`) == broken("city")
+  expect verdict(plan, `{"status":"open"}`) == :accept
+  expect plan_for(city(), `{"address":{"set":{"city":"Oslo"}}}`).answer == :accept
+}
+
+test "a change doesn't touch the constraints on its siblings" {
+  expect plan_for(city(), `{"address.zip":"clear"}`).answer == :accept
+  expect plan_for(city(), `{"address.zip":{"set":"1"}}`).answer == :read(["address"])
+}
+
+test "a set reads the paths around it, and none whole" {
+  plan = plan_for([], `{"a.b.c":{"set":1}}`)
+  expect plan.answer == :read(["a", "a.b"]) and plan.whole_fields() == []
+  expect verdict(plan, each(`{}`, `{"a":{"x":2}}`, `{"a":{"b":{}}}`)) == :accept
+  expect verdict(plan, each(`{"a":null}`, `{"a":{"b":[1]}}`)) == wrong_kind("a.b.c")
+}
+
+test "each change that meets the wrong kind on its way is blamed" {
+  plan = plan_for([], `{"a.x":{"set":1},"a.y":"clear","a.z":{"append":[]}}`)
+  expect verdict(plan, `{"a":5}`) == :reject(:certain([:wrong_kind("a.x"), :wrong_kind("a.z")]))
+}
+
+test "a clear needs no read to fit" { expect plan_for([], `{"a.b":"clear"}`).answer == :accept }
+
+fn stock() -> List<Constraint> {
+  [rule("within stock", at_most("stock.reserved", "stock.total"))]
+}
+
+test "a touched field that's always present is in an object" {
+  expect plan_for(stock(), `{"stock.total":{"increment":3}}`).answer == :accept
+  plan = plan_for(stock(), `{"stock.reserved":{"set":4}}`)
+  expect plan.answer == :read(["stock.total"])
+  expect verdict(plan, `{"stock":{"total":3}}`) == broken("within stock")
+  expect verdict(plan, `{"stock":{"total":4}}`) == :accept
+  expect plan_for(stock(), `{"stock":{"set":{"reserved":5,"total":4}}}`).answer
+    == :reject(:certain([:broken("within stock")]))
+}
+
+test "creating an object can break a constraint on it" {
+  gift = rule("gift", :implies(:present("gift"), :kind("gift.to", :text)))
+  plan = plan_for([gift], `{"gift.note":{"set":"hi"}}`)
+  expect plan.fields().size == 1 and plan.whole_fields() == []
+  expect verdict(plan, `{}`) == broken("gift")
+  expect verdict(plan, `{"gift":{"to":"Ann"}}`) == :accept
+}
+
+fn sizes() -> List<Constraint> {
+  [
+    rule("size", one_of("size", `[{"w":1,"h":2},{"w":3,"h":2},{"w":3,"h":4}]`)),
+    rule("lines", :distinct("lines")),
+  ]
+}
+
+const order = `{"size":{"h":2,"w":3},"lines":[{"sku":"a","n":1}]}`
+
+test "a change inside an object that's compared needs it whole" {
+  plan = plan_for(sizes(), each(`{"size.w":{"set":1}}`, `{"size.w":{"increment":-2}}`))
+  expect plan.answer == :read(["size"]) and plan.whole_fields() == ["size"]
+  expect verdict(plan, order) == :accept
+  expect verdict(plan, `{"size":{"h":4,"w":3}}`) == broken("size")
+}
+
+test "the objects that a field may be can settle a change inside it" {
+  expect plan_for(sizes(), each(`{"size.w":{"set":3}}`, `{"size.d":"clear"}`)).answer == :accept
+  expect plan_for(sizes(), each(`{"size.w":{"set":2}}`, `{"size.w":{"increment":1}}`)).answer
+    == :reject(:certain([:broken("size")]))
+}
+
+test "objects in a list are compared, and the list needn't be marked as whole" {
+  plan = plan_for(sizes(), `{"lines":{"append":[{"n":1,"sku":"a"}]}}`)
+  expect plan.answer == :read(["lines"]) and plan.whole_fields() == []
+  expect verdict(plan, order) == broken("lines")
+  expect verdict(plan_for(sizes(), `{"lines":{"append":[{"n":2,"sku":"a"}]}}`), order) == :accept
+}
+
+test "a member whose own name has a dot is compared" {
+  plan =
+    plan_for([rule("not this", :negate(one_of("a", `[{"x":1,"y.z":2}]`)))], `{"a.x":{"set":1}}`)
+  expect verdict(plan, `{"a":{"y.z":2}}`) == broken("not this")
+  expect verdict(plan, `{"a":{"y":{"z":2}}}`) == :accept
+}
+
+test "an object isn't needed whole if its kind settles the comparison" {
+  is_oslo = one_of("address", `[{"city":"Oslo"}]`)
+  rules = [
+    rule("oslo", :all([:implies(:present("address"), is_oslo), :implies(:present("go"), is_oslo)])),
+  ]
+  plan = plan_for(rules, `{"go":{"set":true}}`)
+  expect plan.answer == :read(["address"]) and plan.whole_fields() == []
+}
