@@ -7,7 +7,7 @@
 - **Is `Update.from_json` enough to name overlapping paths in JSON?** `json.decode<Update>` refuses them
   too, but can't name them, since Stet's `json` keeps input out of an error's reason.
 - **Should an object be loaded whole just to ask for fewer paths?** Here it isn't. `size.w` and `size.h`
-  are asked for as two paths, unless the guard itself compares `size` with an object.
+  are asked for as two paths, unless the update leaves open how `size` compares with an object.
 
 ## Rules that must always hold
 1. If my stored record is valid, the final verdict is the one I'd get by loading all of it, applying

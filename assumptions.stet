@@ -2,6 +2,7 @@
 
 import ./effort { Limits }
 import ./guard { Guard, all_hold, all_of, any_mentions }
+import ./nesting { is_flat }
 import ./path { is_inside, paths_around }
 import ./value { Record }
 
@@ -17,11 +18,16 @@ pub type Assumptions {
   // For each path, the clauses that look inside it. Those likeliest to show that it's an object
   // come first.
   inner_users: Map<Text, List<Size>>,
+  has_nesting: Bool,
 }
 
 // Some clauses that have to pass, and the positions of the assumptions about their fields and their
 // neighbors. Thousands of clusters can share a large assumption, so they don't hold copies.
 pub data Cluster { goal: Guard, assumed: List<Size> }
+
+// What leads from one field to the next as a cluster is gathered: sharing a clause, or also being
+// inside or around it.
+pub type Ties = clauses | nesting
 
 pub fn Assumptions.new(guards: [Guard]) -> Assumptions {
   claim every record: Record {
@@ -62,7 +68,8 @@ pub fn Assumptions.new(guards: [Guard]) -> Assumptions {
     }
   }
 
-  Assumptions { clauses, distinct, users, clause_fields, inner_users }
+  has_nesting = inner_users.any((path, _) => users.has(path))
+  Assumptions { clauses, distinct, users, clause_fields, inner_users, has_nesting }
 }
 
 // A clause shows most about the objects around its fields if they can't all be absent, and nothing
@@ -143,8 +150,9 @@ fn Assumptions.nested_with(self, fields: [Text], max_clauses: Size) -> List<Size
   chosen.keys()
 }
 
-// What's assumed of these fields that looks at no others, among the first clauses of each.
-pub fn Assumptions.confined_to(self, fields: [Text], max_clauses: Size) -> Guard {
+// What's assumed of these fields that looks at no others, among the first clauses of each. With
+// :nesting, that includes the first clauses inside and around them.
+pub fn Assumptions.confined_to(self, fields: [Text], max_clauses: Size, ties: Ties) -> Guard {
   claim every record: Record {
     if @hold_in(record) { result.holds_in(record) }
   }
@@ -155,7 +163,8 @@ pub fn Assumptions.confined_to(self, fields: [Text], max_clauses: Size) -> Guard
     nearest.extend(positions_under(@users, field).first_items(max_clauses))
   }
 
-  all_at(@clauses, nearest.keys().filter(at => @clause_fields[at].all(field => allowed.has(field))))
+  own = nearest.keys().filter(at => @clause_fields[at].all(field => allowed.has(field)))
+  all_at(@clauses, if ties is :nesting { own + @nested_with(fields, max_clauses) } else { own })
 }
 
 // The positions of the clauses that look at this field and no other.
@@ -164,9 +173,24 @@ fn Assumptions.only_about(self, field: Str) -> [Size] {
   positions[..positions.partition_point(at => @clause_fields[at].size == 1)]
 }
 
+// Whether any path that the goal or a clause names is inside another of those.
+pub fn Assumptions.nest_with(self, goal: Guard) -> Bool {
+  if @has_nesting { return true }
+  if @inner_users.is_empty() and is_flat(goal) { return false }
+  named = Set.of(goal.paths())
+  named.any(path => {
+    @inner_users.has(path) or paths_around(path).any(outer => named.has(outer) or @users.has(outer))
+  })
+}
+
 // Splits some goals into clusters that can be worked on separately. Two goals are in one cluster if
 // they share a field, or if its assumptions, which are the nearest ones, link their fields.
-pub fn Assumptions.clusters(self, goals: [Guard], limits: Limits) -> List<Cluster> {
+pub fn Assumptions.clusters(
+  self,
+  goals: [Guard],
+  limits: Limits,
+  ties: Ties = :clauses,
+) -> List<Cluster> {
   claim every record: Record {
     all_hold(goals, record) == every cluster in result { cluster.goal.holds_in(record) }
   }
@@ -178,6 +202,7 @@ pub fn Assumptions.clusters(self, goals: [Guard], limits: Limits) -> List<Cluste
   }
 
   goal_users = users_of(goals)
+  inner_goals = if ties is :nesting { some(inner_users_of(goal_users)) } else { none }
   var clusters = List<Cluster>(), placed = Set<Size>(), visits = Map<Text, Int>()
   for seed in 0..goals.size {
     invariant every at in 0..seed { placed.has(at) }
@@ -189,7 +214,7 @@ pub fn Assumptions.clusters(self, goals: [Guard], limits: Limits) -> List<Cluste
     }
 
     if placed.has(seed) { continue }
-    (members, chosen) = @reach(seed, goals, goal_users, placed, edit visits, limits)
+    (members, chosen) = @reach(seed, goals, goal_users, inner_goals, placed, edit visits, limits)
     placed.extend(members)
     clusters.push(Cluster { goal: all_at(goals, members), assumed: chosen })
   }
@@ -211,12 +236,13 @@ pub fn Assumptions.known_in(self, cluster: Cluster) -> Guard {
 
 // Spreads out from one goal, a field at a time. Returns the positions of the goals that it meets
 // and that aren't placed yet, and of the clauses that it passes through. `visits` counts the
-// clusters that have reached each field.
+// clusters that have reached each field. Given `inner_goals`, it follows nesting too.
 fn Assumptions.reach(
   self,
   seed: Size,
   goals: [Guard],
   goal_users: Map<Text, List<Size>>,
+  inner_goals: Map<Text, List<Size>>?,
   placed: Set<Size>,
   edit visits: Map<Text, Int>,
   limits: Limits,
@@ -241,6 +267,23 @@ fn Assumptions.reach(
 
     is_worn = earlier_visits >= limits.visits
     for at in if is_worn { @only_about(field) } else { positions_under(@users, field) } {
+      if chosen.size >= limits.clauses { break }
+      if chosen.add(at) { enqueue(@clauses[at], edit waiting, edit seen) }
+    }
+
+    goals_inside = inner_goals else continue
+    for outer in paths_around(field) {
+      if (@users.has(outer) or goal_users.has(outer)) and seen.add(outer) {
+        waiting.push_back(outer)
+      }
+    }
+
+    if is_worn { continue }
+    for at in positions_under(goals_inside, field).first_items(limits.clauses) {
+      if not placed.has(at) and members.add(at) { enqueue(goals[at], edit waiting, edit seen) }
+    }
+
+    for at in positions_under(@inner_users, field) {
       if chosen.size >= limits.clauses { break }
       if chosen.add(at) { enqueue(@clauses[at], edit waiting, edit seen) }
     }

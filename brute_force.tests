@@ -2,7 +2,8 @@
 
 import json
 import random
-import ./patchcheck { Change, Condition, Constraint, Record, Schema, Update, Value }
+import ./patchcheck { Change, Condition, Constraint, Object, Record, Schema, Update, Value }
+import ./value { value_at }
 import ./worlds { pick }
 
 // A world has to have a record for each case that its tests can tell apart and its domains allow.
@@ -15,6 +16,9 @@ pub data World {
   domains: List<Condition>,
   tests: List<Condition>,
   changes: Map<Text, List<Change>>,
+
+  // The paths inside those fields that could be read.
+  inner_paths: List<Text> = [],
 }
 
 fn World.records(self) -> List<Record> {
@@ -26,7 +30,7 @@ fn World.records(self) -> List<Record> {
   records
 }
 
-fn with_field(take record: Record, field: Str, take value: Value?) -> Record {
+pub fn with_field(take record: Record, field: Str, take value: Value?) -> Record {
   if value is some(present) { record[field] = present }
   record
 }
@@ -51,8 +55,11 @@ fn World.some_rules(self, edit rng: random.Rng, records: [Record]) -> List<Condi
 
 fn World.some_update(self, edit rng: random.Rng) -> Update {
   var order = @changes.keys()
-  rng.shuffle(edit order)
-  Update(order[..1 + rng.below(2)].map(field => (field, pick(edit rng, @changes[field]))))
+  loop {
+    rng.shuffle(edit order)
+    pairs = order[..1 + rng.below(2)].map(field => (field, pick(edit rng, @changes[field])))
+    return Update(pairs) catch _ { continue }
+  }
 }
 
 pub fn schema_of(conditions: [Condition]) -> Schema {
@@ -64,12 +71,19 @@ fn is_allowed(schema: Schema, update: Update, record: Record) -> Bool {
   schema.broken_by(after).is_empty()
 }
 
+// What's seen of a field. An object's members only show if it's read whole.
+fn seen_at(record: Record, field: Str, whole: [Text]) -> Value? {
+  value = try value_at(record, field)
+  if value is :object(_) and not whole.has(field) { :object(Object.empty()) } else { value }
+}
+
 // The sets of fields on which no two valid records agree while their verdicts differ.
 pub fn sufficient_sets(
   schema: Schema,
   update: Update,
   fields: [Text],
   records: [Record],
+  whole: [Text] = [],
 ) -> List<List<Text>> {
   valid = records.filter(record => schema.broken_by(record).is_empty())
   verdicts = valid.map(record => is_allowed(schema, update, record))
@@ -78,7 +92,7 @@ pub fn sufficient_sets(
     chosen = fields.filter(field => (bits >> (fields.find(field) else 0)) & 1 == 1)
     var seen = Map<List<Value?>, Bool>(), suffices = true
     for at, record in valid {
-      view: List<Value?> = chosen.map(field => record.get(field))
+      view: List<Value?> = chosen.map(field => seen_at(record, field, whole))
       if seen.get_or_insert(view, verdicts[at]) != verdicts[at] {
         suffices = false
         break
@@ -96,19 +110,25 @@ pub fn sufficient_sets(
 pub fn World.misses(self, seed: u64, count: Size) -> List<Text> {
   var rng = random.new(seed), misses = List<Text>()
   records = @records()
-  fields = @values.keys().sorted()
+  fields = (@values.keys() + @inner_paths).sorted()
   for _ in 0..count {
     rules = @some_rules(edit rng, records)
     update = @some_update(edit rng)
     schema = schema_of(@domains + rules)
-    sets = sufficient_sets(schema, update, fields, records)
 
     // As one constraint, all the rules are touched, so any field may be chosen. As several, an
     // untouched one can only strike fields off.
-    joined = copy schema_of([:all(@domains + rules)]).plan(update).fields()
-    apart = copy schema.plan(update).fields()
+    plans = [schema_of([:all(@domains + rules)]).plan(update), schema.plan(update)]
+    (joined, apart) = (copy plans[0].fields(), copy plans[1].fields())
+    sets = sufficient_sets(schema, update, fields, records, plans[0].whole_fields())
     is_smallest = sets.has(joined) and sets.all(set => set.size >= joined.size)
-    is_minimal = sets.filter(set => set.all(field => apart.has(field))) == [apart]
+    sets_apart = if plans[1].whole_fields() == plans[0].whole_fields() {
+      copy sets
+    } else {
+      sufficient_sets(schema, update, fields, records, plans[1].whole_fields())
+    }
+
+    is_minimal = sets_apart.filter(set => set.all(field => apart.has(field))) == [apart]
     if not is_smallest or not is_minimal {
       misses.push("{rules} {json.encode_deep(update)}: {joined}, {apart}, {sets}")
     }

@@ -66,6 +66,52 @@ test "a touched field that's always present is in an object" {
     == :reject(:certain([:broken("within stock")]))
 }
 
+test "so is an untouched one, however many optional fields come before it" {
+  optional = List.filled_by(each(0, 500), i => {
+    rule("optional", :implies(:present("stock.f{i}"), :kind("stock.f{i}", :text)))
+  })
+
+  crowd = List.filled_by(
+    each(0, 500),
+    i => rule("linked", :implies(:present("stock.f{i}"), :present("g{i}"))),
+  )
+  expect plan_for(optional + crowd + stock(), `{"stock.note":{"set":"x"}}`).answer == :accept
+}
+
+test "a change isn't blamed if an untouched constraint shows that it fits" {
+  rules = stock() + [rule("note", :implies(:present("stock.note"), :kind("stock.note", :text)))]
+  expect plan_for(rules, `{"stock.note":{"set":1}}`).answer == :reject(:certain([:broken("note")]))
+}
+
+test "a path around a change isn't read if a field that's read settles it" {
+  rules = [rule("named", :implies(:present("a.y"), :kind("a.x", :text)))]
+  expect plan_for(rules, `{"a.y":{"set":1}}`).answer == :read(["a.x"])
+}
+
+test "an untouched constraint doesn't make a path needed whole" {
+  rules = [
+    rule("ready", :implies(:present("go"), :all([:present("a"), :present("b")]))),
+    rule("tied", :all([
+      :implies(one_of("a", `[{"x":1}]`), :present("b")),
+      :implies(:present("b"), one_of("a", `[{"x":1}]`)),
+    ])),
+  ]
+
+  plan = plan_for(rules, `{"go":{"set":true}}`)
+  expect plan.answer == :read(["b"]) and plan.whole_fields() == []
+}
+
+test "nor does it trade a whole object for the paths inside it" {
+  rules = [
+    rule("size", :implies(:present("strict"), :negate(one_of("a", `[{"n":1,"m":1}]`)))),
+    rule("small", :compare(:sum([:number("a.n"), :number("a.m")]), :at_most, :constant(9))),
+  ]
+
+  update = `{"a.n":{"increment":1}}`
+  expect plan_for(rules, update).answer == :read(["a", "strict"])
+  expect plan_for(rules + [rule("lax", :negate(:present("strict")))], update).answer == :read(["a"])
+}
+
 test "creating an object can break a constraint on it" {
   gift = rule("gift", :implies(:present("gift"), :kind("gift.to", :text)))
   plan = plan_for([gift], `{"gift.note":{"set":"hi"}}`)

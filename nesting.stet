@@ -22,7 +22,7 @@ pub fn with_nesting(known: Guard, goal: Guard, steps: Size) -> Guard {
   all_of([known, links_to_parents(outline, named), links_to_members(outline, comparisons, steps)])
 }
 
-fn is_flat(guard: Guard) -> Bool {
+pub fn is_flat(guard: Guard) -> Bool {
   match guard {
     :all(parts) | :any(parts) => parts.all(part => is_flat(part))
     :check(:field(field, test, _)) => not field.has('.') and test is not :other_members(_, _)

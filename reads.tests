@@ -1,8 +1,9 @@
 // Compares the fields that a plan reads with what trying every record shows to be needed.
 
+import json
 import random
-import ./brute_force { World, schema_of, sufficient_sets }
-import ./patchcheck { Amount, Change, Condition, Kind, Record, Relation, Update, Value }
+import ./brute_force { World, schema_of, sufficient_sets, with_field }
+import ./patchcheck { Amount, Change, Condition, Kind, Object, Record, Relation, Update, Value }
 import ./worlds { pick }
 
 const numbers: List<Text> = ["a", "b", "c"]
@@ -275,6 +276,78 @@ fn items() -> World {
       ("count", setting(up_to_three()) + [:increment(1), :increment(-1)]),
     ]),
   }
+}
+
+// Each object that has one of these values, or nothing, under each name.
+fn objects(members: [(Text, List<Value?>)]) -> List<Value> {
+  var records: List<Record> = [Record()]
+  for (name, values) in members {
+    records = records.flat_map(record => values.map(value => with_field(record, name, value)))
+  }
+
+  records.map(record => :object(Object(record)))
+}
+
+// An object with a number and another object in it, and a number beside it. Each object may have a
+// member that no test names.
+fn nested(compares_objects: Bool) -> World {
+  bits = [Value.of_int(0), Value.of_int(1)]
+  (leaves, unnamed) =
+    (or_absent(bits + [:null]), or_absent(if compares_objects { [:null] } else { [] }))
+  inner = or_absent(objects([("z", leaves), ("other", unnamed)]) + bits + [:null])
+  outer = objects([("x", leaves), ("y", inner), ("other", unnamed)]) + bits + [:null]
+  paths: List<Text> = ["a", "a.x", "a.y", "a.y.z", "b"]
+  given =
+    json.decode<List<Value>>(`[{},{"x":0},{"x":1},{"x":1,"y":{}},{"x":1,"y":{"z":0}},{"y":1}]`)
+  given_inner = json.decode<List<Value>>(`[{},{"z":0},{"z":1}]`)
+  var tests = comparisons(:number("a.x"), [:number("a.y.z"), :number("b")])
+  for path in paths {
+    tests.extend([:present(path), :kind(path, :number), :one_of(path, bits[1..])])
+  }
+
+  tests.extend([:kind("a", :object), :kind("a.y", :object)])
+  if compares_objects {
+    for at in 0..given.size {
+      tests.extend([:one_of("a", [given[at]]), :one_of("a", given[at..])])
+    }
+
+    for at in 0..given_inner.size {
+      tests.extend([:one_of("a.y", [given_inner[at]]), :one_of("a.y", given_inner[at..])])
+    }
+  }
+
+  steps: List<Change> = setting(bits + [:null]) + [:clear, :increment(1), :increment(0)]
+  World {
+    values: Map.of_pairs([("a", or_absent(outer)), ("b", leaves)]),
+    inner_paths: paths[1..4],
+    domains: paths.flat_map(path => {
+      is_known = Condition.any([:kind(path, :null), :kind(path, :number), :negate(:present(path))])
+      [
+        bounded(:number(path), 1),
+        if path == "a" or path == "a.y" {
+          :any([is_known, :kind(path, :object)])
+        } else {
+          is_known
+        },
+      ]
+    }),
+    tests,
+    changes: Map.of_pairs([
+      ("a", setting(given) + steps),
+      ("a.x", steps),
+      ("a.y", setting(given_inner) + steps),
+      ("a.y.z", steps),
+      ("b", steps),
+    ]),
+  }
+}
+
+test "the fewest paths are read in nested objects" {
+  expect nested(false).misses(each(1, 2, 3), 400) == []
+}
+
+test "the fewest paths are read where objects are compared" {
+  expect nested(true).misses(each(1, 2, 3), 200) == []
 }
 
 test "the fewest fields are read for numbers that may be absent, null or of another kind" {

@@ -1,6 +1,6 @@
 // A record's constraints, prepared so that many updates can be checked against them.
 
-import ./assumptions { Assumptions, inner_users_of, is_index, positions_under, users_of }
+import ./assumptions { Assumptions, Ties, inner_users_of, is_index, positions_under, users_of }
 import ./constraint { Constraint, meets }
 import ./effort { Limits }
 import ./guard { Guard, all_hold, all_of, sees_only_its_paths }
@@ -226,8 +226,16 @@ fn with_few_fields(
 
   // The touched constraints alone choose the fields. The rest can then only strike some off, so
   // they never cause a read, even by using up the effort.
-  chosen = choose_fields(goal, nearby, limits)
-  guard = strike_off_fields(chosen, assumptions, nearby, limits)
+  //
+  // Nesting can tie all of an object's fields into one cluster, where the effort would run out. So
+  // each stage first takes what it can get without following it.
+  var chosen = choose_fields(goal, nearby, limits, :clauses)
+  if nearby.nest_with(chosen) { chosen = choose_fields(chosen, nearby, limits, :nesting) }
+  var guard = strike_off_fields(chosen, assumptions, nearby, limits, :clauses)
+  if assumptions.nest_with(guard) {
+    guard = strike_off_fields(guard, assumptions, nearby, limits, :nesting)
+  }
+
   proof pigeonhole(guard.fields(), field => field, chosen.fields())
   prove every names: List<Text> {
     if every name: Text {
@@ -418,7 +426,7 @@ fn pruned_alone(goal: Guard, source: Guard, nearby: Assumptions, limits: Limits)
 }
 
 // Rewrites the goal over the fewest of its own fields and those of the assumptions.
-fn choose_fields(goal: Guard, nearby: Assumptions, limits: Limits) -> Guard {
+fn choose_fields(goal: Guard, nearby: Assumptions, limits: Limits, ties: Ties) -> Guard {
   claim every record: Record {
     if nearby.hold_in(record) { result.holds_in(record) == goal.holds_in(record) }
   }
@@ -429,7 +437,7 @@ fn choose_fields(goal: Guard, nearby: Assumptions, limits: Limits) -> Guard {
 
   claim result.fields().size <= goal.fields().size
 
-  clusters = nearby.clusters(goal.clauses(), limits)
+  clusters = nearby.clusters(goal.clauses(), limits, ties)
   guards = clusters.map(each => {
     known = nearby.known_in(each)
     with_fewest_fields(each.goal, known, known.paths(), limits.steps)
@@ -446,6 +454,7 @@ fn strike_off_fields(
   assumptions: Assumptions,
   tried: Assumptions,
   limits: Limits,
+  ties: Ties,
 ) -> Guard {
   claim every record: Record {
     if assumptions.hold_in(record) { result.holds_in(record) == goal.holds_in(record) }
@@ -461,13 +470,13 @@ fn strike_off_fields(
     }
   }
 
-  clusters = assumptions.clusters(goal.clauses(), limits)
+  clusters = assumptions.clusters(goal.clauses(), limits, ties)
   guards = clusters.map(each => {
     first_try = retried(each.goal, assumptions.known_in(each), tried, limits.steps)
 
     // A cluster's assumptions can fill up with those of one busy field. So it's also tried with
     // what's said of just its own fields.
-    own = assumptions.confined_to(each.goal.paths(), limits.clauses)
+    own = assumptions.confined_to(each.goal.paths(), limits.clauses, ties)
     retried(first_try, own, tried, limits.steps)
   })
 

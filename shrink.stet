@@ -3,6 +3,7 @@
 
 import ./guard { Guard, all_hold, all_of, any_mentions, is_so, not_negative }
 import ./nesting { with_nesting }
+import ./object { Object }
 import ./path { is_inside_any }
 import ./solver { Case, Solver }
 import ./sum { Sum, Term }
@@ -79,7 +80,15 @@ pub fn with_fewest_fields(goal: Guard, known: Guard, spare: [Text], steps: Size)
 
   // Dropping a comparison with an object could bare the paths inside it.
   start = if inner.is_empty() or is_no_wider(simpler, goal, choices) { simpler } else { goal }
-  var task = Task { goal: simpler, known: linked, valid, whole, inner }
+  var task = Task {
+    goal: simpler,
+    known: linked,
+    valid,
+    whole,
+    inner,
+    already_whole: goal.whole_fields(),
+  }
+
   var best = task.over_fewest(start, choices, edit solver)
   for field in best.whole_fields() {
     if solver.effort.is_spent() { break }
@@ -96,9 +105,20 @@ fn is_no_wider(guard: Guard, other: Guard, choices: [Text]) -> Bool {
   fields.size <= other.fields().size and fields.all(field => allowed.has(field))
 }
 
-// `valid` is `known`, as the solver has prepared it. `whole` has the paths that may be compared
-// with an object, and `inner` those inside them, which then cost no read of their own.
-type Task { goal: Guard, known: Guard, valid: Case, whole: Set<Text>, inner: List<Text> }
+type Task {
+  goal: Guard,
+  known: Guard,
+
+  // `known`, as the solver has prepared it.
+  valid: Case,
+
+  // The paths that may be compared with an object, and those inside them, which then cost no read.
+  whole: Set<Text>,
+  inner: List<Text>,
+
+  // The fields that the goal needed whole before it was simplified.
+  already_whole: List<Text>,
+}
 
 // Improves on a guard that passes where the goal does.
 fn Task.over_fewest(self, take best: Guard, choices: [Text], edit solver: Solver) -> Guard {
@@ -222,9 +242,25 @@ fn Task.over(self, fields: [Text], edit solver: Solver) -> Guard? {
   if @over_paths(fields, edit solver) is some(guard) { return guard }
   paths = @with_insides(fields)
   if paths.size == fields.size { return none }
-  guard = try @over_paths(paths, edit solver)
+  var guard = try @over_paths(paths, edit solver)
   allowed = Set.of(fields)
+  for field in @already_whole {
+    invariant every name: Text {
+      if guard.mentions(name) { fields.has(name) or @inner.has(name) }
+    }
+
+    if allowed.has(field) and @whole.has(field) and not guard.compared_paths().has(field) {
+      guard = all_of([guard, needs_whole(field)])
+    }
+  }
+
   if guard.fields().all(field => allowed.has(field)) { guard } else { none }
+}
+
+// Always passes. It keeps an object as one read, where the paths inside it would be several.
+fn needs_whole(field: Str) -> Guard {
+  is_empty = is_so(field, :equals(:object(Object.empty())))
+  :any([is_empty.negated(), is_empty])
 }
 
 // Rewrites the goal over just these paths. Each pass finds a valid record that the goal refuses and
