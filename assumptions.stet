@@ -14,6 +14,7 @@ pub type Assumptions {
   // other fields come first.
   users: Map<Text, List<Size>>,
   clause_fields: List<List<Text>>,
+  weights: List<Size>,
 
   // For each path, the clauses that look inside it. Those likeliest to show that it's an object
   // come first.
@@ -69,7 +70,8 @@ pub fn Assumptions.new(guards: [Guard]) -> Assumptions {
   }
 
   has_nesting = inner_users.any((path, _) => users.has(path))
-  Assumptions { clauses, distinct, users, clause_fields, inner_users, has_nesting }
+  weights = clauses.map(clause => clause.weight())
+  Assumptions { clauses, distinct, users, clause_fields, weights, inner_users, has_nesting }
 }
 
 // A clause shows most about the objects around its fields if they can't all be absent, and nothing
@@ -139,12 +141,17 @@ pub fn Assumptions.about_each(self, fields: [Text], max_clauses: Size) -> Guard 
   all_at(@clauses, chosen + @nested_with(fields, max_clauses))
 }
 
-// The positions of the first clauses that look inside each field, or at just a path around it.
+// The positions of the first clauses that look inside each field, or at just a path around it. Each
+// of an object's thousands of fields may ask for the latter, so only small ones are given.
 fn Assumptions.nested_with(self, fields: [Text], max_clauses: Size) -> List<Size> {
   var chosen = Set<Size>()
   for field in fields {
     chosen.extend(positions_under(@inner_users, field).first_items(max_clauses))
-    for outer in paths_around(field) { chosen.extend(@only_about(outer).first_items(max_clauses)) }
+    for outer in paths_around(field) {
+      for at in @only_about(outer).first_items(max_clauses) {
+        if @weights[at] <= max_clauses { chosen.add(at) }
+      }
+    }
   }
 
   chosen.keys()
@@ -273,7 +280,8 @@ fn Assumptions.reach(
 
     goals_inside = inner_goals else continue
     for outer in paths_around(field) {
-      if (@users.has(outer) or goal_users.has(outer)) and seen.add(outer) {
+      is_named = @users.has(outer) or goal_users.has(outer)
+      if is_named and (visits.get(outer) else 0) < limits.visits and seen.add(outer) {
         waiting.push_back(outer)
       }
     }

@@ -7,7 +7,7 @@ import ./patchcheck {
   Condition, Constraint, Guard, Object, OverlappingFields, Record, Relation, Schema, Sum, Term,
   Test, Update, Value,
 }
-import ./worlds { some_condition, some_record, some_update }
+import ./worlds { Shape, some_condition, some_update }
 
 fn read_update(text: Str) -> Update { json.decode<Update>(text) }
 
@@ -76,10 +76,11 @@ test "a number keeps all its digits" {
 
 test "what's written reads back the same" {
   var rng = random.new(7)
+  shape = each(Shape.all)
   for _ in 0..300 {
-    constraint = Constraint { name: "rule", condition: some_condition(edit rng, 2) }
-    update = some_update(edit rng)
-    record = some_record(edit rng)
+    constraint = Constraint { name: "rule", condition: some_condition(edit rng, 2, shape) }
+    update = some_update(edit rng, shape)
+    record = shape.some_record(edit rng)
     guard = Schema([constraint]).plan(update).guard
     expect json.decode<Constraint>(json.encode_deep(constraint)) == constraint
     expect read_update(json.encode_deep(update)).changes == update.changes

@@ -246,7 +246,14 @@ internal fn Check.negated(self) -> Check {
   }
 }
 
-// Roughly how much work it takes to copy or compare the check.
+// Roughly how much work it takes to copy or compare the guard.
+internal fn Guard.weight(self) -> Size {
+  match self {
+    :all(parts) | :any(parts) => parts.sum(part => part.weight())
+    :check(check) => check.weight()
+  }
+}
+
 internal fn Check.weight(self) -> Size {
   match self {
     :field(_, :equals(value) | :contains(value), _) => weight_of(value)

@@ -120,6 +120,16 @@ test "creating an object can break a constraint on it" {
   expect verdict(plan, `{"gift":{"to":"Ann"}}`) == :accept
 }
 
+test "one path stands for all the fields that an optional object has to have" {
+  required = List.filled_by(each(1, 3, 200), i => {
+    rule("complete", :implies(:present("a"), :kind("a.f{i}", :text)))
+  })
+
+  plan = plan_for(required, `{"a.note":{"set":"hi"}}`)
+  expect plan.answer == :read(["a"]) and "{plan.guard}" == "a is an object"
+  expect verdict(plan, `{}`) == broken("complete") and verdict(plan, `{"a":{}}`) == :accept
+}
+
 fn sizes() -> List<Constraint> {
   [
     rule("size", one_of("size", `[{"w":1,"h":2},{"w":3,"h":2},{"w":3,"h":4}]`)),

@@ -18,7 +18,9 @@ pub fn with_nesting(known: Guard, goal: Guard, steps: Size) -> Guard {
     if test is :other_members(names, _) { named.extend(names.map(name => "{field}.{name}")) }
   }
 
-  outline = Outline(named.keys())
+  inner = named.keys().filter(path => is_inside_any(path, named))
+  if inner.is_empty() { return known }
+  outline = Outline(inner)
   all_of([known, links_to_parents(outline, named), links_to_members(outline, comparisons, steps)])
 }
 
@@ -40,15 +42,17 @@ fn comparisons_in(guard: Guard) -> List<(Text, Test)> {
 }
 
 // A field is only present in an object. That's said of each step between two paths that are named.
-fn links_to_parents(outline: Outline, named: Set<Text>) -> Guard {
+fn links_to_parents(outline: Outline, take named: Set<Text>) -> Guard {
   claim every record: Record { result.holds_in(record) }
 
   var links = List<Guard>()
-  for parent in outline.parents() {
+  for parent in outline.parents().sorted_by(path => path.size) {
     invariant every record: Record { all_hold(links, record) }
 
-    if not named.has(parent) and not is_inside_any(parent, named) { continue }
-    are_absent = all_of(outline.children_of(parent).map(child => is_not_so(child, :present)))
+    if not named.has(parent) { continue }
+    children = outline.children_of(parent)
+    named.extend(children)
+    are_absent = all_of(children.map(child => is_not_so(child, :present)))
     links.push(any_of([is_so(parent, :kind(:object)), are_absent]))
   }
 
@@ -65,7 +69,7 @@ fn links_to_members(outline: Outline, take waiting: List<(Text, Test)>, steps: S
 
     if not seen.add((field, test)) { continue }
     parts = opened(field, test, outline.children_of(field)) else continue
-    for check in parts.checks() { effort.spend(check.weight()) }
+    effort.spend(parts.weight())
     waiting.append(comparisons_in(parts))
     links.push(any_of([is_so(field, test), parts.negated()]))
     links.push(any_of([is_not_so(field, test), parts]))

@@ -19,10 +19,10 @@ pub spec fn is_inside(inner: Str, outer: Str) -> Bool {
 }
 
 // The paths of the objects on the way to a field, starting with the nearest.
-pub fn paths_around(path: Str) -> List<Text> {
+pub fn paths_around(path: Str) -> List<Str> {
   claim every outer: Text { result.has(outer) == is_inside(path, outer) }
 
-  var around = List<Text>(), inner = path
+  var around = List<Str>(), inner = path
   while parent_of(inner) is some(parent) {
     invariant every outer: Text {
       is_inside(path, outer) == (around.has(outer) or is_inside(inner, outer))
@@ -38,7 +38,15 @@ pub fn paths_around(path: Str) -> List<Text> {
 pub fn is_inside_any(path: Str, outer_paths: Set<Text>) -> Bool {
   claim result == any outer in outer_paths { is_inside(path, outer) }
 
-  paths_around(path).any(outer => outer_paths.has(outer))
+  var inner = path
+  while parent_of(inner) is some(parent) {
+    invariant every outer in outer_paths { is_inside(path, outer) == is_inside(inner, outer) }
+
+    if outer_paths.has(parent) { return true }
+    inner = parent
+  }
+
+  false
 }
 
 // The paths on the way to some fields, as a tree. If none of them has a dot, it's empty.
@@ -67,7 +75,9 @@ pub fn Outline.new(fields: [Text]) -> Outline {
 
     if parent_of(field) is none { continue }
     paths.add(field)
-    paths.extend(paths_around(field))
+    for outer in paths_around(field) {
+      if not paths.has(outer) { paths.add(outer) }
+    }
   }
 
   var outline = Outline { children: Map() }
@@ -86,6 +96,8 @@ pub fn Outline.new(fields: [Text]) -> Outline {
 
   outline
 }
+
+pub fn Outline.is_empty(self) -> Bool { @children.is_empty() }
 
 pub fn Outline.children_of(self, path: Str) -> [Text] {
   if @children.get(path) is some(children) { children } else { [] }

@@ -3,7 +3,7 @@
 import ./assumptions { Assumptions, Ties, inner_users_of, is_index, positions_under, users_of }
 import ./constraint { Constraint, meets }
 import ./effort { Limits }
-import ./guard { Guard, all_hold, all_of, sees_only_its_paths }
+import ./guard { Guard, all_hold, all_of, any_of, is_so, sees_only_its_paths }
 import ./path { is_inside, paths_around }
 import ./plan {
   Plan, Risk, all_avoided, are_avoided, depend_on, has_no_misfit, has_sure_risk, plan_of,
@@ -159,7 +159,7 @@ pub fn Schema.plan(self, update: Update, limits: Limits = Limits {}) -> Plan {
     nearby,
     limits,
   )
-  goal = all_of([all_of(rooms.map(room => room.guard)), all_avoided(risks)])
+  goal = goal_of(rooms, risks, update)
   guard = with_few_fields(goal, @assumptions, nearby, limits)
 
   // Untouched constraints have no say in the goal, but can show that a change isn't to blame.
@@ -178,6 +178,14 @@ fn narrowed(rooms: [Room], assumptions: Assumptions, limits: Limits) -> List<Roo
   }
 
   unsure
+}
+
+fn goal_of(rooms: [Room], risks: [Risk], update: Update) -> Guard {
+  goal = all_of([all_of(rooms.map(room => room.guard)), all_avoided(risks)])
+  if update.outline.is_empty() or goal.is_never() { return goal }
+
+  // Thousands of clauses can come down to the same test of an object.
+  all_of(Set.of(goal.clauses()).keys())
 }
 
 // A room is a risk for each change that steps into it.
@@ -229,11 +237,18 @@ fn with_few_fields(
   //
   // Nesting can tie all of an object's fields into one cluster, where the effort would run out. So
   // each stage first takes what it can get without following it.
-  var chosen = choose_fields(goal, nearby, limits, :clauses)
-  if nearby.nest_with(chosen) { chosen = choose_fields(chosen, nearby, limits, :nesting) }
-  var guard = strike_off_fields(chosen, assumptions, nearby, limits, :clauses)
-  if assumptions.nest_with(guard) {
-    guard = strike_off_fields(guard, assumptions, nearby, limits, :nesting)
+  first = choose_fields(goal, nearby, limits, :clauses)
+  chosen = if nearby.nest_with(first) {
+    choose_fields(first, nearby, limits, :nesting)
+  } else {
+    first
+  }
+
+  fewer = strike_off_fields(chosen, assumptions, nearby, limits, :clauses)
+  guard = if assumptions.nest_with(fewer) {
+    strike_off_fields(fewer, assumptions, nearby, limits, :nesting)
+  } else {
+    fewer
   }
 
   proof pigeonhole(guard.fields(), field => field, chosen.fields())
@@ -391,11 +406,36 @@ fn risks_of_breaking(
       }
     }
 
-    guard = pruned_alone(rewind(clause, update), clause, nearby, limits)
+    goal = pruned_alone(rewind(clause, update), clause, nearby, limits)
+    guard = unless_made(goal, clause, update, limits.steps)
     if not guard.is_always() { risks.push(Risk { problem: :broken(name), guard }) }
   }
 
   risks
+}
+
+// A clause about an object often holds unless the update makes that object. Saying so lets one path
+// stand for all the fields that an optional object has to have, however many there are.
+fn unless_made(take goal: Guard, source: Guard, update: Update, steps: Size) -> Guard {
+  claim every record: Record {
+    if source.holds_in(record) { result.holds_in(record) == (old goal).holds_in(record) }
+  }
+
+  claim every name: Text {
+    if result.mentions(name) {
+      (old goal).mentions(name) or (source.mentions(name) and update.creates(name))
+    }
+  }
+
+  claim if (old goal).is_always() or (old goal).is_never() { result == old goal }
+
+  if update.outline.is_empty() or goal.is_always() or goal.is_never() { return goal }
+  paths = source.paths()
+  made = paths.first_where(path => update.makes_object(path)) else return goal
+  exists = is_so(made, :kind(:object))
+  if not pruned(goal, all_of([source, exists]), steps).is_always() { return goal }
+  guard = any_of([exists, pruned(goal, exists.negated(), steps)])
+  if guard.paths().size <= goal.paths().size { guard } else { goal }
 }
 
 // Simplifies one goal by the clause that it came from, and by what's known of each of its fields.
@@ -482,7 +522,8 @@ fn strike_off_fields(
 
   // Dropping a comparison with an object could bare the paths inside it.
   fewer = all_of(guards)
-  if fewer.reads_within(goal) { fewer } else { goal }
+  is_plain = goal.compared_paths().is_empty() and fewer.compared_paths().is_empty()
+  if is_plain or fewer.reads_within(goal) { fewer } else { goal }
 }
 
 // Rewrites the goal over the fewest of its own fields, unless all that's known was tried before.

@@ -71,7 +71,9 @@ pub fn with_fewest_fields(goal: Guard, known: Guard, spare: [Text], steps: Size)
   linked = with_nesting(known, goal, steps)
   valid = solver.case_of(linked)
   simpler = prune(with_totals(goal, known, choices, steps), valid, edit solver)
-  whole = goal.compared_paths().union(known.compared_paths().intersection(Set.of(spare)))
+  var whole = goal.compared_paths()
+  comparable = known.compared_paths()
+  if not comparable.is_empty() { whole.extend(spare.filter(path => comparable.has(path))) }
   inner = if whole.is_empty() {
     []
   } else {
