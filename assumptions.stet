@@ -123,10 +123,41 @@ pub fn inner_users_of(users: Map<Text, List<Size>>) -> Map<Text, List<Size>> {
 
   var inner_users = Map<Text, List<Size>>()
   for field, positions in users {
-    for outer in paths_around(field) { inner_users.get_or_insert(outer, []).extend(positions) }
+    invariant every outer: Text {
+      every at: Size {
+        positions_under(inner_users, outer).has(at) == any name, each in users {
+          not _rest.has(name) and is_inside(name, outer) and each.has(at)
+        }
+      }
+    }
+
+    add_around(edit inner_users, field, positions)
   }
 
   inner_users
+}
+
+fn add_around(edit inner_users: Map<Text, List<Size>>, field: Str, positions: [Size]) {
+  claim every outer: Text {
+    every at: Size {
+      positions_under(inner_users, outer).has(at)
+        == (positions_under(old inner_users, outer).has(at)
+          or (is_inside(field, outer) and positions.has(at)))
+    }
+  }
+
+  around = paths_around(field)
+  for done, path in around {
+    invariant every outer: Text {
+      every at: Size {
+        positions_under(inner_users, outer).has(at)
+          == (positions_under(old inner_users, outer).has(at)
+            or (around[..done].has(outer) and positions.has(at)))
+      }
+    }
+
+    inner_users.get_or_insert(path, []).extend(positions)
+  }
 }
 
 // What's assumed of each of the fields by itself, and of the paths inside and around it, up to a

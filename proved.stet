@@ -2,9 +2,10 @@
 // proofs, and users can't import it.
 
 import ./guard { sees_only_its_fields }
-import ./patchcheck { Limits, Plan, Problem, Reason, Record, Schema, Update }
-import ./path { paths_around }
-import ./value { value_at }
+import ./patchcheck { Change, Limits, Plan, Problem, Reason, Record, Schema, Update }
+import ./path { last_step, paths_around }
+import ./plan { agree_on, are_avoided, is_borne_out }
+import ./value { held_at, member_of, value_at }
 
 // The slow way: apply the update to the whole record, and check every constraint.
 fn is_allowed(schema: Schema, update: Update, stored: Record) -> Bool {
@@ -15,6 +16,8 @@ fn is_allowed(schema: Schema, update: Update, stored: Record) -> Bool {
 // Whether `fetched` agrees with the stored record on the fields that the plan asks for. Where one
 // holds an object and isn't needed whole, any object will do.
 fn has_what_is_asked(plan: Plan, stored: Record, fetched: Record) -> Bool {
+  claim result == agree_on(plan.fields(), plan.whole_fields(), fetched, stored)
+
   plan.fields().all(field => match (value_at(stored, field), value_at(fetched, field)) {
     (some(:object(_)), some(:object(_))) if not plan.whole_fields().has(field) => true
     (held, given) => held == given
@@ -48,21 +51,25 @@ pub fn verdict_is_right(
 // The slow way to see whether an update has a problem. If it doesn't fit, it breaks no constraint.
 fn has_problem(schema: Schema, update: Update, stored: Record, problem: Problem) -> Bool {
   match problem {
-    :wrong_kind(field) => {
-      change = update.changes.get(field) else return false
-      is_blocked = paths_around(field)
-        .any(path => value_at(stored, path) is some(held) and held is not :object(_))
-      match (change, value_at(stored, field)) {
-        (:clear, _) => false
-        (:increment(_), some(value)) => value is not :number(_)
-        (:append(_), some(value)) => value is not :list(_)
-        else => is_blocked
-      }
-    }
+    :wrong_kind(field) =>
+      update.changes.get(field) is some(change) and is_misfit(change, field, stored)
     :broken(name) => {
       after = update.apply(stored) catch _ { return false }
       schema.broken_by(after).has(name)
     }
+  }
+}
+
+fn is_misfit(change: Change, field: Str, stored: Record) -> Bool {
+  claim result == not change.fits(stored, field)
+
+  is_blocked =
+    paths_around(field).any(path => value_at(stored, path) is some(held) and held is not :object(_))
+  match (change, value_at(stored, field)) {
+    (:clear, _) => false
+    (:increment(_), some(value)) => is_blocked or value is not :number(_)
+    (:append(_), some(value)) => is_blocked or value is not :list(_)
+    else => is_blocked
   }
 }
 
@@ -91,6 +98,8 @@ pub fn reason_is_right(
   proof sees_only_its_fields(plan.guard, stored, fetched)
 
   :reject(reason) = plan.decide(fetched) else return true
+  prove not are_avoided(plan.all_risks(), stored)
+  prove is_borne_out(reason, plan.all_risks(), stored)
   is_true(reason, schema, update, stored)
 }
 
@@ -121,4 +130,26 @@ pub fn clearing_is_not_omitting(update: Update, stored: Record, field: Text) -> 
 
 fn is_touched(path: Str, update: Update) -> Bool {
   update.changes.any((field, _) => paths_around(field).has(path) or paths_around(path).has(field))
+}
+
+// Around a change, an object keeps each member that isn't on the way to one, even if its name has a
+// dot. Anything else stays as it is, unless it's absent and a change other than a clear makes it.
+pub fn only_the_way_is_changed(update: Update, stored: Record, path: Text, name: Text) -> Bool {
+  claim result
+
+  after = update.apply(stored) catch _ { return true }
+  if not update.changes.any((field, _) => paths_around(field).has(path)) { return true }
+  prove update.turns_at(path, stored, after)
+  is_on_the_way = update.outline.children_of(path).any(child => last_step(child) == name)
+  prove update.changes_inside(path) and not update.changes.has(path)
+  prove is_on_the_way or not update.enters(path, name)
+  prove is_on_the_way
+    or member_of(held_at(after, path), name) == member_of(held_at(stored, path), name)
+  is_made =
+    update.changes.any((field, change) => change is not :clear and paths_around(field).has(path))
+  match (value_at(stored, path), value_at(after, path)) {
+    (some(:object(was)), some(:object(now))) => is_on_the_way or now.get(name) == was.get(name)
+    (none, some(:object(now))) => is_made and (is_on_the_way or now.get(name) is none)
+    (was, now) => now == was
+  }
 }

@@ -4,8 +4,9 @@ import big
 import ./guard { Check, Guard, Test, all_of, any_of, is_not_so, is_so, is_zero, not_negative }
 import ./nesting { opened }
 import ./object { Object }
+import ./path { is_inside }
 import ./sum { Sum, Term }
-import ./update { Change, Update, has_room_inside, items_in }
+import ./update { Change, Update, has_children, items_in, other_members_stay }
 import ./value { Measure, Record, Value, has_same_text, held_at, measure_in }
 
 // The result passes on a record that the update fits exactly when `guard` passes after the update.
@@ -63,16 +64,6 @@ pub fn suits_guard(field: Str, change: Change) -> Guard {
   }
 }
 
-// Passes on the records where a change inside this path can step into it.
-pub fn room_guard(path: Str) -> Guard {
-  claim every record: Record { result.holds_in(record) == has_room_inside(record, path) }
-  claim every name: Text {
-    if result.mentions(name) { name == path }
-  }
-
-  :any([is_not_so(path, :present), is_so(path, :kind(:object))])
-}
-
 fn as_wanted(take guard: Guard, wanted: Bool) -> Guard {
   if wanted { guard } else { guard.negated() }
 }
@@ -102,17 +93,7 @@ fn rewind_test(field: Str, test: Test, update: Update) -> Guard {
     else => {}
   }
 
-  if test.needs_whole() {
-    children = update.outline.children_of(field)
-    if children.is_empty() { return is_so(field, test) }
-
-    // allow(may-not-terminate): each part is about a child, or has no children left to open.
-    return if opened(field, test, children) is some(parts) {
-      rewind(parts, update)
-    } else {
-      is_so(field, test)
-    }
-  }
+  if test.needs_whole() { return before_comparison(field, test, update) }
 
   // No other test can tell one object from another, and a clear leaves an object in its place.
   if update.makes_object(field) {
@@ -120,6 +101,45 @@ fn rewind_test(field: Str, test: Test, update: Update) -> Guard {
   } else {
     is_so(field, test)
   }
+}
+
+// Rewinds a comparison with an object, where any changes are inside the field.
+fn before_comparison(field: Str, test: Test, update: Update) -> Guard {
+  proved require test.needs_whole(), not update.changes.has(field), not update.changes_around(field)
+
+  claim every before: Record {
+    every after: Record {
+      if update.turns(before, after) { result.holds_in(before) == test.holds_in(after, field) }
+    }
+  }
+
+  claim every name: Text {
+    if result.mentions(name) { update.opens_to(field, name) and not update.overwrites(name) }
+  }
+
+  children = update.outline.children_of(field)
+  proof has_children(update, field)
+  if children.is_empty() { return is_so(field, test) }
+  parts = opened(field, test, children) else {
+    prove every before: Record {
+      every after: Record {
+        if update.turns(before, after) {
+          test.holds_in(before, field) == test.holds_in(after, field)
+        }
+      }
+    } by {
+      if test is :other_members(names, others) {
+        other_members_stay(update, field, names, others, before, after)
+      }
+    }
+
+    return is_so(field, test)
+  }
+
+  prove every child in children { is_inside(child, field) and update.leads_to_change(child) }
+
+  // allow(may-not-terminate): each part is about a child, or has no children left to open.
+  rewind(parts, update)
 }
 
 fn before_increment(field: Str, test: Test, step: Int) -> Guard {

@@ -1,6 +1,7 @@
 import json
 import random
 import ./constraint { Condition }
+import ./rooms { rooms_for }
 import ./translate { translate }
 import ./worlds { Shape, some_condition, some_update }
 
@@ -57,7 +58,7 @@ test "a rewound guard foretells what applying the update gives" {
     for _ in 0..10 {
       before = shape.some_record(edit rng)
       fits = update.changes.all((field, change) => suits_guard(field, change).passes(before))
-        and update.objects_made().all(path => room_guard(path).passes(before))
+        and rooms_for(update).all(room => room.guard.passes(before))
       if fits {
         expect guard.passes(before) == condition.holds(update.apply(before))
       } else {

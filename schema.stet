@@ -4,14 +4,17 @@ import ./assumptions { Assumptions, Ties, inner_users_of, is_index, positions_un
 import ./constraint { Constraint, meets }
 import ./effort { Limits }
 import ./guard { Guard, all_hold, all_of, any_of, is_so, sees_only_its_paths }
-import ./path { is_inside, paths_around }
+import ./path { is_inside }
 import ./plan {
   Plan, Risk, all_avoided, are_avoided, depend_on, has_no_misfit, has_sure_risk, plan_of,
 }
-import ./rewind { may_need, rewind, room_guard, suits_guard }
+import ./rewind { may_need, rewind, suits_guard }
+import ./rooms {
+  narrowed, risks_of_no_room, room_in_all, rooms_for, show_only_real_misfits, stand_for,
+}
 import ./shrink { pruned, with_fewest_fields }
 import ./translate { translate }
-import ./update { Update, has_room_inside }
+import ./update { Update, turns_only_what_fits }
 import ./value { Record }
 
 pub type Schema {
@@ -154,53 +157,66 @@ pub fn Schema.plan(self, update: Update, limits: Limits = Limits {}) -> Plan {
     prove touched.has(at)
   }
 
-  rooms = narrowed(
-    update.objects_made().map(path => Room { path, guard: room_guard(path) }),
-    nearby,
-    limits,
-  )
-  goal = goal_of(rooms, risks, update)
+  rooms = narrowed(rooms_for(update), nearby, limits)
+  goal = goal_of(room_in_all(rooms), risks, update)
   guard = with_few_fields(goal, @assumptions, nearby, limits)
 
   // Untouched constraints have no say in the goal, but can show that a change isn't to blame.
-  plan_of(guard, risks_of_no_room(update, narrowed(rooms, @assumptions, limits)) + risks)
-}
-
-// An object that a change steps into. On a valid record, the guard passes if it's absent or is one.
-type Room { path: Text, guard: Guard }
-
-// Simplifies each room's guard, and leaves out those that always pass.
-fn narrowed(rooms: [Room], assumptions: Assumptions, limits: Limits) -> List<Room> {
-  var unsure = List<Room>()
-  for room in rooms {
-    guard = pruned(room.guard, assumptions.about_each([room.path], limits.clauses), limits.steps)
-    if not guard.is_always() { unsure.push(Room { path: room.path, guard }) }
+  steps = risks_of_no_room(update, narrowed(rooms, @assumptions, limits))
+  prove every before: Record {
+    if @allows(before) {
+      nearby.hold_in(before)
+        and @assumptions.hold_in(before)
+        and stand_for(rooms, update, before)
+        and are_avoided(steps, before) == update.has_room_in(before)
+        and guard.holds_in(before) == (update.has_room_in(before) and are_avoided(risks, before))
+    }
   }
 
-  unsure
+  prove every before: Record {
+    update.fits(before) == (update.suits(before) and update.has_room_in(before))
+  }
+
+  prove every before: Record {
+    every after: Record {
+      if @allows(before) and update.turns(before, after) {
+        update.has_room_in(before) and are_avoided(risks, before) == @allows(after)
+      }
+    }
+  } by {
+    turns_only_what_fits(update, before, after)
+  }
+
+  prove every name: Text {
+    if goal.mentions(name) {
+      is_needed_to_fit(name, update)
+        or (not update.overwrites(name) and @links_to_change(name, update))
+    }
+  }
+
+  prove every name: Text {
+    if nearby.mentions(name) { @links_to_change(name, update) }
+  }
+
+  plan_of(guard, steps + risks)
 }
 
-fn goal_of(rooms: [Room], risks: [Risk], update: Update) -> Guard {
-  goal = all_of([all_of(rooms.map(room => room.guard)), all_avoided(risks)])
+// Passes where there's room and all the risks are avoided.
+fn goal_of(room: Guard, risks: [Risk], update: Update) -> Guard {
+  claim every record: Record {
+    result.holds_in(record) == (room.holds_in(record) and are_avoided(risks, record))
+  }
+
+  claim if has_sure_risk(risks) { result.is_never() }
+  claim every name: Text {
+    if result.mentions(name) { room.mentions(name) or depend_on(risks, name) }
+  }
+
+  goal = all_of([room, all_avoided(risks)])
   if update.outline.is_empty() or goal.is_never() { return goal }
 
   // Thousands of clauses can come down to the same test of an object.
   all_of(Set.of(goal.clauses()).keys())
-}
-
-// A room is a risk for each change that steps into it.
-fn risks_of_no_room(update: Update, rooms: [Room]) -> List<Risk> {
-  if rooms.is_empty() { return [] }
-  guards = Map.of(rooms, room => (room.path, room.guard))
-  var risks = List<Risk>()
-  for field, change in update.changes {
-    if change is :clear { continue }
-    for path in paths_around(field) {
-      if guards.get(path) is some(guard) { risks.push(Risk { problem: :wrong_kind(field), guard }) }
-    }
-  }
-
-  risks
 }
 
 // Passes on a valid record exactly when the goal does, and looks at few fields.
@@ -273,11 +289,29 @@ fn Schema.touched_by(self, update: Update) -> List<Size> {
 
   var touched = Set<Size>()
   for field, _ in update.changes {
+    invariant every at: Size {
+      touched.has(at) == any name, _ in update.changes {
+        not _rest.has(name)
+          and (positions_under(@users, name).has(at) or positions_under(@inner_users, name).has(at))
+      }
+    }
+
     touched.extend(positions_under(@users, field))
     touched.extend(positions_under(@inner_users, field))
   }
 
-  for path in update.outline.parents() { touched.extend(positions_under(@users, path)) }
+  spec so_far = touched
+  parents = update.outline.parents()
+  prove every path: Text { parents.has(path) == update.changes_inside(path) }
+  for done, path in parents {
+    invariant every at: Size {
+      touched.has(at)
+        == (so_far.has(at) or any each in parents[..done] { positions_under(@users, each).has(at) })
+    }
+
+    touched.extend(positions_under(@users, path))
+  }
+
   touched.keys().sorted()
 }
 
@@ -563,14 +597,6 @@ spec fn Schema.is_broken_as_shown(self, risks: [Risk], before: Record, after: Re
 spec fn show_misfits(risks: [Risk], update: Update, record: Record) -> Bool {
   (update.fits(record) or not has_no_misfit(risks, record))
     and show_only_real_misfits(risks, update, record)
-}
-
-spec fn show_only_real_misfits(risks: [Risk], update: Update, record: Record) -> Bool {
-  every risk in risks {
-    if risk.problem is :wrong_kind(field) and not risk.guard.holds_in(record) {
-      update.changes.get(field) is some(change) and not change.fits(record, field)
-    }
-  }
 }
 
 // Whether these names include each field whose old value could matter. Those are the ones that a

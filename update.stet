@@ -7,8 +7,8 @@ import ./path {
   paths_around, step_toward,
 }
 import ./value {
-  Record, Value, has_kind, held_at, is_object, measure_in, member_of, only_objects_hold_fields,
-  same_inside,
+  Record, Value, has_kind, has_other_members, held_at, is_object, measure_in, member_of,
+  only_objects_hold_fields, same_inside,
 }
 
 // An increment treats an absent field as 0, and an append treats one as an empty list. Neither fits
@@ -499,6 +499,28 @@ pub proof fn has_children(update: Update, path: Str) {
   }
 
   if update.outline.children_of(path).first() is some(child) { prove is_inside(child, path) }
+}
+
+pub proof fn other_members_stay(
+  update: Update,
+  path: Str,
+  names: [Text],
+  others: Object,
+  before: Record,
+  after: Record,
+) {
+  require update.turns(before, after), update.changes_inside(path)
+  require every child in update.outline.children_of(path) { names.has(last_step(child)) }
+
+  claim has_other_members(held_at(before, path), names, others)
+    == has_other_members(held_at(after, path), names, others)
+
+  prove update.turns_at(path, before, after)
+  prove every name: Text { names.has(name) or not update.enters(path, name) }
+  prove every name: Text {
+    names.has(name)
+      or member_of(held_at(before, path), name) == member_of(held_at(after, path), name)
+  }
 }
 
 proof fn siblings_differ(paths: [Text], parent: Str) {
