@@ -124,3 +124,16 @@ test "a field is needed whole only where a constraint compares it, or one around
 
   expect needed > 0
 }
+
+fn some_plan(seed: u64, shape: Shape) -> Plan {
+  var rng = random.new(seed)
+  constraints = some_constraints(edit rng, shape.some_record(edit rng), shape)
+  has_id = Constraint { name: "id", condition: :present("box.id") }
+  Schema(constraints + [has_id]).plan(some_update(edit rng, shape))
+}
+
+test "fields that are moved into an object that's always there take no more reads" {
+  for seed in 0..1000 {
+    expect some_plan(u64(seed), :boxed).fields().size <= some_plan(u64(seed), :flat).fields().size
+  }
+}

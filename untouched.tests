@@ -97,8 +97,8 @@ test "no crowd brings back a read that the rules on a clause's own fields spare"
   expect spared >= 50
 }
 
-// In the next two, the read is one that the touched constraint would ask for alone. NOTES.md puts
-// them to the owner.
+// In the next two, the read is one that the touched constraint would ask for alone. Rule 4 in
+// NOTES.md allows that.
 test "a crowd can still hide what spares a read by way of a third field" {
   rules = [
     when_done(at_most("weight", :number("limit"))),

@@ -57,22 +57,32 @@ fn some_member(edit rng: random.Rng, depth: Int) -> Value {
   if rng.below(3) > 0 { Value.of_int(rng.below(2)) } else { some_value(edit rng) }
 }
 
-pub type Shape = flat | nested
+// :boxed draws what :flat does, but puts all the fields in one object.
+pub type Shape = flat | boxed | nested
 
+const boxed_paths: List<Text> = ["box.a", "box.b", "box.c"]
 const nested_paths: List<Text> = ["a", "a.x", "a.y", "a.x.x", "a.x.y", "b", "b.x"]
 
 fn Shape.fields(self) -> [Text] {
-  if self is :flat { field_names } else { nested_paths }
+  match self {
+    :flat => field_names
+    :boxed => boxed_paths
+    :nested => nested_paths
+  }
 }
 
 fn Shape.some_field(self, edit rng: random.Rng) -> Text { pick(edit rng, @fields()) }
 
 fn Shape.some_value(self, edit rng: random.Rng) -> Value {
-  if self is :flat { some_value(edit rng) } else { some_member(edit rng, rng.below(3)) }
+  if self is not :nested { some_value(edit rng) } else { some_member(edit rng, rng.below(3)) }
 }
 
 pub fn Shape.some_record(self, edit rng: random.Rng) -> Record {
-  if self is :flat { some_record(edit rng) } else { some_nested_record(edit rng) }
+  match self {
+    :flat => some_record(edit rng)
+    :boxed => Map.of_pairs([("box", Value.object(Object(some_record(edit rng))))])
+    :nested => some_nested_record(edit rng)
+  }
 }
 
 pub fn some_nested_record(edit rng: random.Rng) -> Record {
@@ -133,7 +143,7 @@ pub fn some_update(edit rng: random.Rng, shape: Shape = :flat) -> Update {
   var fields = copy shape.fields()
   loop {
     rng.shuffle(edit fields)
-    count = 1 + rng.below(if shape is :flat { 2 } else { 3 })
+    count = 1 + rng.below(if shape is :nested { 3 } else { 2 })
     pairs = fields[..count].map(field => (field, some_change(edit rng, shape)))
     return Update(pairs) catch _ { continue }
   }
