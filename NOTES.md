@@ -2,8 +2,8 @@
 
 ## Open questions about the spec
 - **Should a path's depth be limited?** It isn't. A plan may have to name every path around a change,
-  so its time and memory grow with the square of the depth. A service that takes paths from its
-  clients should limit their length (README.md).
+  so its time and memory grow at least as the square of the depth. A service that takes paths from
+  its clients should limit their length (README.md).
 - **Is `Update.from_json` enough to name overlapping paths in JSON?** `json.decode<Update>` refuses them
   too, but can't name them, since Stet's `json` keeps input out of an error's reason.
 - **Should an object be loaded whole just to ask for fewer paths?** Here it isn't. `size.w` and `size.h`
@@ -41,6 +41,8 @@
 - If a change doesn't fit its field, there's no new record, so no constraint counts as broken. While
   a change may not fit, a rejection lists it and the constraints under `:one_of`, even a constraint
   on another field. No field is read just to say why.
+- Where an untouched constraint settles how an object compares, the object may still be asked for whole,
+  in place of paths inside it (rule 4). The guard then has a comparison that always passes.
 - Any text is a path. An empty step, as in `a.` or `a..b`, is the member whose name is empty.
 - An object's members are written in order of their names.
 - Constraints' names needn't differ. A rejection lists a name once.

@@ -39,26 +39,71 @@ writer may have changed the record since you read it. If storage can test the gu
 skip the read altogether. demo/main.stet shows all of this, with two writers who race.
 
 ## Records and updates
-A `Record` maps field names to values: `:null`, `:bool`, `:number`, `:text` or `:list`. Numbers are
-whole and of any size, so keep money in cents. Records are flat. To use a nested one, name each leaf,
-as in `address.city`, and change only leaves, since a dot means nothing here.
+A `Record` maps names to values: `:null`, `:bool`, `:number`, `:text`, `:list` or `:object`. Numbers
+are whole and of any size, so keep money in cents. `Object(map)` makes an object, which may be at any
+depth and inside lists. Objects are equal if they have the same members with equal values, in any order.
+
+**Every dot in a field's name steps into an object,** in constraints, updates, reads, guards and
+rejections. A path is absent if a step on the way is absent or isn't an object, so paths never enter
+lists. **There's no escape:** a member whose own name has a dot is kept and compared, but no path
+reaches it. **This replaces flattening a record into dotted names,** so pass records nested as they're
+stored. In `{"address.city": "Oslo"}`, the field `address.city` is now absent.
 
 | Change | What it does |
 |-|-|
-| `:set(value)` | Stores the value, which may be `:null`. |
-| `:clear` | Removes the field. That differs from setting it to `:null`, and from leaving it out. |
+| `:set(value)` | Stores the value, which may be `:null`, in place of all that was there. Nothing is merged. |
+| `:clear` | Removes the field and all that's in it. That differs from setting it to `:null`, and from leaving it out. |
 | `:increment(n)` | Adds to a number. An absent field counts as 0. |
 | `:append(values)` | Adds items to the end of a list. An absent field counts as empty. |
 
-An increment or an append to any other kind of value is rejected. `Update(…)` fails if a field is
-named twice. Your storage has to apply changes as `update.apply(record)` does.
+An increment or an append to any other kind of value is rejected. A set, an increment or an append
+creates any absent objects on its way, and is rejected if a step holds anything else, even `:null`. A
+clear always fits and creates nothing, and clearing an object's last member leaves it empty. Your
+storage has to apply changes as `update.apply(record)` does.
+
+`Update(…)` fails with `RepeatedField` if a field is named twice, and with `OverlappingFields` if it
+names both a path and one inside it. **Read an update from JSON with `Update.from_json`,** which fails
+with `OverlappingFields` too. `json.decode<Update>` refuses the same updates, but can't name the paths.
+
+## Nested records
+A constraint is touched if it names a changed path, one inside it or one around it. A plan may also
+ask for the paths around a change, to see that it fits.
+
+That doesn't mean loading them. `plan.whole_fields()` lists those of `plan.fields()` that are needed
+whole, which takes a constraint that compares a field with an object. **Where any other holds an
+object, you may leave out its members,** except those that are asked for or are on the way to one.
+Always fetch a list as it is. `decide` takes the record either complete or cut down like that.
+
+```stet
+import json
+import local/patchcheck { Constraint, Record, Schema, Update, Value }
+
+fn main() {
+  sizes = json.decode<List<Value>>(`[{"w": 1, "h": 2}, {"w": 3, "h": 2}, {"w": 3, "h": 4}]`)
+  schema = Schema([
+    Constraint { name: "city", condition: :implies(:present("address"), :kind("address.city", :text)) },
+    Constraint { name: "size", condition: :one_of("size", sizes) },
+  ])
+
+  zip = schema.plan(Update.from_json(`{"address.zip": {"set": "0150"}}`))
+  Console.print("{zip.fields()} {zip.whole_fields()}")  // ["address"] []
+
+  // The stored address may be huge. It's enough to say that it's an object.
+  Console.print("{zip.decide(json.decode<Record>(`{"address": {}}`))}")  // accept
+  Console.print("{zip.decide(Record())}")  // reject, as it breaks "city"
+
+  width = schema.plan(Update.from_json(`{"size.w": {"set": 1}}`))
+  Console.print("{width.fields()} {width.whole_fields()}")  // ["size"] ["size"]
+  Console.print("{width.guard}")  // size has just {"h": 2} besides ["w"]
+}
+```
 
 ## Constraints
 | Condition | Holds if |
 |-|-|
 | `:all(conditions)`, `:any(conditions)`, `:negate(c)`, `:implies(c, d)` | The usual logic says so. |
 | `:present(field)` | The field is there, even as `:null`. |
-| `:kind(field, kind)` | It's a `:null`, `:bool`, `:number`, `:text` or `:list`. |
+| `:kind(field, kind)` | It's a `:null`, `:bool`, `:number`, `:text`, `:list` or `:object`. |
 | `:one_of(field, values)` | It's one of the values. |
 | `:compare(amount, relation, amount)` | One is `:less`, `:at_most`, `:equal`, `:at_least` or `:greater`. |
 | `:same_text(field, field)` | Both are texts, and equal. |
@@ -80,8 +125,9 @@ while one may not, the two are listed under `:one_of`.
 
 A `Guard` is a tree of `:all`, `:any` and three sorts of check, which you can turn into your storage's
 query language (see guard.stet). In a guard, a field that's absent or of another kind counts as 0 in
-a sum and as empty in a test of items, and no check is ever "unknown", so SQL needs `COALESCE`. The
-text of a guard is only for people. `guard.passes(record)` tests one in memory.
+a sum and as empty in a test of items or members, and no check is ever "unknown", so SQL needs `COALESCE`. The
+text of a guard is only for people. `guard.passes(record)` tests one in memory. It names only the
+paths that the plan asks for, and paths inside those that are needed whole.
 
 Constraints, updates, records and guards can be read and written with `json`.
 
@@ -98,15 +144,26 @@ and an empty `any` doesn't.
 | `{"not_negative": {"terms": [TERM, …], "constant": "-30"}}` | The terms and the constant add up to 0 or more. |
 
 A TEST is `"present"`, `{"kind": "text"}`, `{"equals": VALUE}`, `{"contains": VALUE}`, `"distinct"`,
-`{"items_of_kind": "text"}` or `{"items_among": [VALUE, …]}`. A TERM is
-`{"times": "2", "measure": "number", "field": "a"}`, and its measure may also be `text_length` or
-`list_length`. A sum's numbers are in quotes, and a VALUE is plain JSON.
+`{"items_of_kind": "text"}`, `{"items_among": [VALUE, …]}` or `{"other_members": [[NAME, …], OBJECT]}`.
+A TERM is `{"times": "2", "measure": "number", "field": "a"}`, and its measure may also be
+`text_length` or `list_length`. A sum's numbers are in quotes, and a VALUE is plain JSON. A kind may be
+`"object"`.
+
+`other_members` comes from a change inside an object that a constraint compares. It passes if the
+field equals OBJECT once the members with those names are left out. A field that's absent or isn't an
+object counts as `{}`. So this passes on a `size` of `{"h": 2}` or `{"h": 2, "w": 3}`:
+
+    {"field": ["size", {"other_members": [["w"], {"h": 2}]}, true]}
 
 ## How few fields
 A plan looks for the smallest set that settles the verdict on every valid record, among the fields
 of the constraints that mention a changed field. So if ten parts add up to a total, and you increment
 one and set the total, it reads only the old total. Other constraints can then strike fields off.
 Adding one of those can change which fields are struck, but never goes beyond that first set.
+
+It uses what nesting implies, so if `address.city` is always present, `address` isn't read to see that
+it's an object. A path that's needed whole counts as one, and none inside it is listed. But an object
+isn't loaded whole just to ask for fewer paths.
 
 That search is NP-hard, so `schema.plan(update, Limits { steps: …, clauses: …, visits: … })` bounds
 the work on each cluster of related fields. Past a limit, a plan reads more than it had to, and the
@@ -138,27 +195,40 @@ The limits don't cover a whole plan, whose time grows with the constraints that 
 | That status, if it has to be one of 5 values | 1 s (and 8 s for 200 values, timed by hand) |
 | 10,000 fields, where the constraints are all linked | 5 s |
 
+Times are about the same if those fields are in an object, and up to twice as long if a constraint
+names that object (test/nested.stet). A change touches every constraint that names an object around it.
+
+**A path's depth has no limit, so limit the length of those that your clients send.** A plan may have
+to name each path on the way, so time and memory grow at least as the square of the depth. A set took
+0.1 s at 100 steps, and 0.7 s at 1,000.
+
 One constraint can be slow too. Incrementing a field takes about 1 ms for each number that it's
 forbidden to be, so 2 s for 2,000. A lower `clauses` shortens that.
 
 ## What's proved
-For any constraints, update and limits, and for calls that return (proved.stet, `Schema.plan` and
-`Update.new`):
+For any constraints, update and limits, on flat and nested records, and for calls that return
+(proved.stet, `Schema.plan`, `Update.new` and `Update.apply`):
 - On a valid record, the final verdict is that of applying the update and checking every constraint,
-  given only the fields that the plan asks for. So is an accept or a reject that needs no read.
+  given only the fields that the plan asks for, with any object in place of one that isn't needed
+  whole. So is an accept or a reject that needs no read.
 - On a valid record, the guard passes exactly when the update is allowed. Any series of writes under
-  their guards leaves it valid. The guard looks at just the fields that the plan asks for.
+  their guards leaves it valid. The guard looks at just the fields that the plan asks for, and looks
+  into an object only if that's needed whole or to reach one of those fields.
 - On a valid record, a rejection's `:certain` problems all apply, and there's at least one. Of those
   under `:one_of`, at least one applies. `broken_by` names just the constraints that a record breaks.
-- A field is read only if it's incremented or appended to, or if some constraint mentions both it and
-  a changed field.
-- A plan reads no more fields than the update leaves open. Those are the ones that it increments or
-  appends to, and the unchanged ones that share a constraint with a changed one. With none, there's no
-  read. (The search's answer is counted on every call, and set aside if it's larger.)
-- If an update sets or clears every field of a constraint, and so breaks it, it's rejected with no
-  read. That's given some valid record that the update fits.
-- `Update(…)` keeps each change that it's given, adds none, and fails only for a repeated field.
-  Applying an update removes a cleared field, and leaves an unmentioned one as it was.
+- A field is read only if it's incremented or appended to, is around a change other than a clear, or
+  is named by a touched constraint. Where such a constraint names an object, that includes the paths
+  from there to each change inside it.
+- A plan reads no more fields than the update leaves open. Those are the ones above, less any that are
+  set or cleared or are inside a changed one. With none, there's no read. (The search's answer is
+  counted on every call, and set aside if it's larger.)
+- If an update sets or clears every field of a constraint, or a path around each, and so breaks it,
+  it's rejected with no read. That's given some valid record that the update fits.
+- `Update(…)` keeps each change that it's given, adds none, and fails only for a repeated field or one
+  inside another. No update has such a pair, however it was made.
+- Applying an update removes a cleared field. It alters nothing outside the changed paths, even a member
+  whose name has a dot, except to create the objects around a change other than a clear.
+- Objects are equal exactly when they have the same members with equal values.
 
 These rest on the claims of Stet's own `big` and standard libraries. They stop at Stet values, so they
 don't cover JSON, or how your storage tests a guard.
@@ -167,15 +237,20 @@ don't cover JSON, or how your storage tests a guard.
 - That the fields are the fewest, and that a plan needs none whenever the update alone decides, as
   for an increment in the safe direction. Both are compared with trying every record, for small
   schemas of numbers, choices, texts, lengths and lists of items, whose fields may be absent, null or
-  of another kind (reads.tests). Their sums have up to three fields, and no `:times`.
-- That a plan reads only fields that it would read with no untouched constraints at all (schema.tests),
+  of another kind (reads.tests). Their sums have up to three fields, and no `:times`. So are objects
+  two deep, where only those that the plan needs whole count as read whole.
+- That a field is needed whole only if a constraint compares it, or one around it, with an object, and
+  that fields cost no more reads in an object than outside one (schema.tests).
+- That a plan reads only fields that it would read with no untouched constraints at all, and needs no
+  more of them whole (schema.tests),
   and that a crowd of those on one field doesn't hide the rules about the fields to be read
   (untouched.tests).
-- The time and memory for long lists and texts (test/bulky.stet and memory.tests).
+- The time and memory for long lists and texts, and wide objects (test/bulky.stet, test/nested.stet
+  and memory.tests).
 - How precise a rejection is, by examples. The proof would allow a needlessly long `:one_of`.
-- What kind a value is, and what a check makes of an absent field. The claims share those few lines
-  with the code (guard.tests and constraint.tests).
+- What kind a value is, where a path splits, and what a check makes of an absent field. The claims
+  share those few lines with the code (guard.tests, path.tests and constraint.tests).
 - JSON, where the spelling of every check, condition and change is pinned (formats.tests), and the
   text of a guard.
-- That planning ends, and doesn't panic. A condition that's nested many thousands deep can overflow
-  the stack.
+- That planning ends, and doesn't panic. A condition, a value or a path that's nested many thousands
+  deep can overflow the stack.
