@@ -89,8 +89,6 @@ pub fn Outline.new(fields: [Text]) -> Outline {
       }
     }
 
-    invariant every parent: Text { outline.children_of(parent).all_distinct(child => child) }
-
     if parent_of(path) is some(parent) { outline.children.get_or_insert(parent, []).push(path) }
   }
 

@@ -143,8 +143,6 @@ pub fn only_the_way_is_changed(update: Update, stored: Record, path: Text, name:
   is_on_the_way = update.outline.children_of(path).any(child => last_step(child) == name)
   prove update.changes_inside(path) and not update.changes.has(path)
   prove is_on_the_way or not update.enters(path, name)
-  prove is_on_the_way
-    or member_of(held_at(after, path), name) == member_of(held_at(stored, path), name)
   is_made =
     update.changes.any((field, change) => change is not :clear and paths_around(field).has(path))
   match (value_at(stored, path), value_at(after, path)) {

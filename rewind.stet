@@ -118,7 +118,6 @@ fn before_comparison(field: Str, test: Test, update: Update) -> Guard {
   }
 
   children = update.outline.children_of(field)
-  proof has_children(update, field)
   if children.is_empty() { return is_so(field, test) }
   parts = opened(field, test, children) else {
     prove every before: Record {

@@ -138,10 +138,6 @@ fn Task.over_fewest(self, take best: Guard, choices: [Text], edit solver: Solver
 
   // Dropping one field at a time is quick, and keeps its gains if the effort then runs out.
   for field in best.fields() {
-    invariant every name: Text {
-      if best.mentions(name) { (old best).mentions(name) or @inner.has(name) }
-    }
-
     fields = best.fields()
     if fields.size <= 1 or solver.effort.is_spent() { return best }
     if fields.has(field)

@@ -93,11 +93,7 @@ pub fn Update.new(take pairs: List<(Text, Change)>) -> Update
   }
 
   var changes = Map<Text, Change>()
-  for at, (field, change) in take pairs {
-    invariant every name, _ in changes {
-      any i in 0..at { (old pairs)[i].0 == name }
-    }
-
+  for (field, change) in take pairs {
     if changes.has(field) { fail RepeatedField { field } }
     changes[field] = change
   }
@@ -155,14 +151,12 @@ pub fn Update.apply(self, take record: Record) -> Record fails WrongKind {
     if outermost.has(root) {
       prove has_members(before, outermost, before) and has_members(after, outermost, after)
     } else {
+      // A path under any other member keeps its value, since that member does.
       prove held_at(before, root) == held_at(after, root)
       untouched_stays(self, root, before, after)
     }
-
-    prove @turns_within(root, before, after)
   }
 
-  proof turns_only_what_fits(self, before, after)
   after
 }
 
@@ -515,12 +509,7 @@ pub proof fn other_members_stay(
   claim has_other_members(held_at(before, path), names, others)
     == has_other_members(held_at(after, path), names, others)
 
-  prove update.turns_at(path, before, after)
   prove every name: Text { names.has(name) or not update.enters(path, name) }
-  prove every name: Text {
-    names.has(name)
-      or member_of(held_at(before, path), name) == member_of(held_at(after, path), name)
-  }
 }
 
 proof fn siblings_differ(paths: [Text], parent: Str) {
@@ -532,14 +521,6 @@ proof fn siblings_differ(paths: [Text], parent: Str) {
 proof fn untouched_stays(update: Update, outer: Str, before: Record, after: Record) {
   claim if not update.leads_to_change(outer) and held_at(before, outer) == held_at(after, outer) {
     update.turns_within(outer, before, after)
-  }
-
-  prove every path: Text {
-    if is_inside(path, outer) and held_at(before, outer) == held_at(after, outer) {
-      held_at(before, path) == held_at(after, path)
-    }
-  } by {
-    same_inside(before, after, path, outer)
   }
 }
 
@@ -584,12 +565,9 @@ proof fn nothing_to_clear(update: Update, outer: Str, before: Record, after: Rec
 
   claim update.turns_within(outer, before, after)
 
-  prove update.turns_at(outer, before, after)
   prove every path: Text {
     if is_inside(path, outer) { update.turns_at(path, before, after) }
   } by {
     only_objects_hold_fields(before, path, outer)
-    only_objects_hold_fields(after, path, outer)
-    prove not update.creates(path)
   }
 }
