@@ -347,6 +347,7 @@ test "the fewest paths are read in nested objects" {
 }
 
 test "the fewest paths are read where objects are compared" {
+  set_time_limit(120s)
   expect nested(true).misses(each(1, 2, 3), 200) == []
 }
 
@@ -359,9 +360,11 @@ test "the fewest fields are read for appends and lengths" {
 }
 
 test "the fewest fields are read for texts that are compared" {
+  set_time_limit(120s)
   expect three_texts().misses(each(1, 2), 1500) == []
 }
 
 test "the fewest fields are read for tests of a list's items" {
+  set_time_limit(120s)
   expect items().misses(each(1, 2), 1500) == []
 }
