@@ -1,13 +1,10 @@
 # Notes
 
 ## Open questions about the spec
-- **Should a path's depth be limited?** It isn't. A plan may have to name every path around a change,
-  so its time and memory grow at least as the square of the depth. A service that takes paths from
-  its clients should limit their length (README.md).
-- **Is `Update.from_json` enough to name overlapping paths in JSON?** `json.decode<Update>` refuses them
-  too, but can't name them, since Stet's `json` keeps input out of an error's reason.
-- **Should an object be loaded whole just to ask for fewer paths?** Here it isn't. `size.w` and `size.h`
-  are asked for as two paths, unless the update leaves open how `size` compares with an object.
+- **May a plan ask for a default's own field where the verdict hangs on it?** The ticket says that it
+  isn't asked for. But if `currency` has to be "EUR" or "NOK" when it's present, a default of "XXX" is
+  allowed just where `currency` is there already, and no plan can tell that without looking. Rules 1 to
+  4 and 6 outrank the ticket, so the field is asked for where they leave no other choice (rule 9).
 
 ## Rules that must always hold
 1. If my stored record is valid, the final verdict is the one I'd get by loading all of it, applying
@@ -25,17 +22,27 @@
 6. I'm not asked for more paths than it takes to decide, and for none if my update decides alone.
 7. A rejection doesn't mislead me: I have every problem that it calls certain, and at least one of
    those that it lists under `:one_of`.
+8. A default never alters a value that's already in its field, even null, and merges nothing into it.
+9. I'm not asked for a default's own field, unless the verdict can't be had without it from as few
+   other paths that rule 4 allows.
 
 ## Other rules
+- A path's depth has no limit. A plan may have to name every path around a change, so its time and
+  memory grow at least as the square of the depth.
+- `Update.from_json` names the paths that overlap. `json.decode<Update>` refuses them without names.
+- An object isn't loaded whole just to ask for fewer paths. `size.w` and `size.h` are asked for as two
+  paths, unless the update leaves open how `size` compares with an object.
 - The search for the fewest paths has limits on its effort, which the caller can change, and it's no
-  full integer solver. So it may read more than rule 6 says, and the verdict is still right.
+  full integer solver. So it may read more than rules 6 and 9 say, and the verdict is still right.
 - Those limits apply to each clause and each cluster of related fields. A whole plan's time has no cap.
 - Numbers are whole and of any size, so an increment can't overflow. If storage has a range, write it
   as a constraint.
 - All the paths are asked for at once. There's no second round, even if one value would make another
   needless. They're listed in order of their names, and none is inside one that's needed whole.
 - An increment or an append reads its own field unless the constraints settle its kind, even if no
-  constraint mentions it. The same goes for each path around a set, an increment or an append.
+  constraint mentions it. The same goes for each path around any change but a clear.
+- A default whose value would break a constraint is still allowed where its field is present.
+- A path inside a default's field isn't the field itself, so it may be asked for in its place.
 - An increment by 0, or an append of nothing, still creates a field that's absent, and the objects
   around it.
 - If a change doesn't fit its field, there's no new record, so no constraint counts as broken. While
