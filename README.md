@@ -146,8 +146,8 @@ and an empty `any` doesn't.
 A TEST is `"present"`, `{"kind": "text"}`, `{"equals": VALUE}`, `{"contains": VALUE}`, `"distinct"`,
 `{"items_of_kind": "text"}`, `{"items_among": [VALUE, …]}` or `{"other_members": [[NAME, …], OBJECT]}`.
 A TERM is `{"times": "2", "measure": "number", "field": "a"}`, and its measure may also be
-`text_length` or `list_length`. A sum's numbers are in quotes, and a VALUE is plain JSON. A kind may be
-`"object"`.
+`text_length`, `list_length` or `presence`, which is 1 if the field holds anything, even null, and 0 if
+it's absent. A sum's numbers are in quotes, and a VALUE is plain JSON. A kind may be `"object"`.
 
 `other_members` comes from a change inside an object that a constraint compares. It passes if the
 field equals OBJECT once the members with those names are left out. A field that's absent or isn't an

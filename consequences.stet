@@ -120,12 +120,24 @@ fn differs_within_kind(field: Str, value: Value) -> Guard {
 fn range_of(measure: Measure, field: Str) -> Guard {
   claim every record: Record { result.holds_in(record) }
 
-  kind_or_zero = any_of([is_so(field, :kind(measure.kind)), is_zero(Sum.of_field(measure, field))])
+  kind = measure.kind else return range_of_presence(field)
+  kind_or_zero = any_of([is_so(field, :kind(kind)), is_zero(Sum.of_field(measure, field))])
   if measure == :number {
     kind_or_zero
   } else {
     all_of([kind_or_zero, is_at_least(measure, field, 0)])
   }
+}
+
+fn range_of_presence(field: Str) -> Guard {
+  claim every record: Record { result.holds_in(record) }
+
+  all_of([
+    is_at_least(:presence, field, 0),
+    is_at_least(:presence, field, 2).negated(),
+    any_of([is_not_so(field, :present), is_at_least(:presence, field, 1)]),
+    any_of([is_so(field, :present), is_at_least(:presence, field, 1).negated()]),
+  ])
 }
 
 fn is_at_least(measure: Measure, field: Str, least: u8) -> Guard {

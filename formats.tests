@@ -156,6 +156,16 @@ test "a sum is spelled as storage expects, with all of its digits" {
   )
 }
 
+test "a field's presence is spelled as storage expects" {
+  terms = [Term { times: big.Integer.from_int(-5), measure: :presence, field: "a" }]
+  guard = Guard.check(:not_negative(Sum { terms, constant: big.Integer.from_int(3) }))
+  expect "{guard}" == "5 * presence(a) <= 3"
+  expect_guard(
+    guard,
+    `{"check":{"not_negative":{"terms":[{"times":"-5","measure":"presence","field":"a"}],"constant":"3"}}}`,
+  )
+}
+
 fn expect_condition(condition: Condition, spelling: Str) {
   constraint = Constraint { name: "rule", condition }
   text = `{"name":"rule","condition":` + spelling + "}"

@@ -54,7 +54,7 @@ test "a field that's absent or of another kind counts as 0 in a sum" {
     records().map(record => "{Sum.of_field(measure, "a").total(record)}").join("")
   })
 
-  expect totals == ["0002000", "0000200", "0000020"]
+  expect totals == ["0002000", "0000200", "0000020", "0111111"]
 }
 
 test "a list that's searched many times gives the same answers" {

@@ -274,10 +274,15 @@ fn rewind_measure(measure: Measure, field: Str, update: Update) -> Sum {
   if update.value_given(field) is some(value) { return Sum.of_int(0).plus(measure.of(value)) }
   stored = Sum.of_field(measure, field)
   if not is_given_a_kind(field, update) { return stored }
+  if update.makes_object(field) {
+    return Sum.of_int(0).plus(measure.of(:object(Object.empty())))
+  }
+
   change = update.changes.get(field) else return Sum.of_int(0)
   match (change, measure) {
     (:increment(step), :number) => stored.plus(big.Integer.from_int(step))
     (:append(added), :list_length) => stored.plus(big.Integer.from_int(added.size))
+    (:increment(_) | :append(_), :presence) => Sum.of_int(1)
     else => Sum.of_int(0)
   }
 }

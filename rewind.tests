@@ -67,3 +67,13 @@ test "a rewound guard foretells what applying the update gives" {
     }
   }
 }
+
+test "so does a rewound count of whether a field is present" {
+  var rng = random.new(3)
+  count = Sum.of_field(:presence, each("a", "a.x"))
+  for _ in 0..2000 {
+    (update, before) = (some_update(edit rng, :nested), Shape.nested.some_record(edit rng))
+    after = update.apply(before) catch _ { continue }
+    expect rewind_sum(count, update).total(before) == count.total(after)
+  }
+}

@@ -1,5 +1,8 @@
+import big
 import random
 import ./constraint { Amount, Condition }
+import ./guard { is_zero }
+import ./sum { Sum }
 import ./translate { translate }
 import ./value { Kind, Value }
 import ./worlds { some_condition, some_record }
@@ -27,6 +30,14 @@ test "a value, its kind and its measures bear on each other" {
     :negate(holds_value("a", Value.of_int(1))),
   ])
   expect is_impossible([:items_among("a", [:text("x")]), :contains("a", :text("y"))])
+}
+
+test "a field's presence counts as 1 if it's there, and as 0 if it isn't" {
+  (count, is_present) = (each(-1..=2), each(true, false))
+  counts = is_zero(Sum.of_field(:presence, "a").plus(big.Integer.from_int(-count)))
+  var solver = Solver(1000)
+  known = solver.case_of(:check(:field("a", :present, is_present)))
+  expect solver.rules_out(known, counts) == (count != if is_present { 1 } else { 0 })
 }
 
 test "fields that are the same text pass the same tests" {

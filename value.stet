@@ -92,10 +92,12 @@ pub fn value_at(record: Record, path: Str) -> read Value? {
 }
 
 // A number that can be taken from a value of one kind. A text's length counts Unicode code points.
-pub table Measure | kind: Kind {
+// :presence is 1 for a value of any kind.
+pub table Measure | kind: Kind? {
   number          | :number
   text_length     | :text
   list_length     | :list
+  presence        | none
 }
 
 // Returns 0 for a value of another kind.
@@ -106,6 +108,7 @@ pub fn Measure.of(self, value: Value) -> big.Integer {
     (:number, :number(n)) => n
     (:text_length, :text(text)) => big.Integer.from_int(text.char_count())
     (:list_length, :list(items)) => big.Integer.from_int(items.size)
+    (:presence, _) => big.Integer.from_int(1)
     else => big.Integer.from_int(0)
   }
 }
@@ -224,6 +227,7 @@ pub spec fn measure_of(measure: Measure, value: Value) -> Int {
     (:number, :number(n)) => n.value()
     (:text_length, :text(text)) => text.char_count()
     (:list_length, :list(items)) => items.size
+    (:presence, _) => 1
     else => 0
   }
 }

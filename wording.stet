@@ -85,7 +85,7 @@ fn inequality_text(sum: Sum) -> Text {
 fn term_text(term: Term) -> Text {
   measured = match term.measure {
     :number => term.field
-    :text_length | :list_length => "{term.measure.name}({term.field})"
+    :text_length | :list_length | :presence => "{term.measure.name}({term.field})"
   }
 
   times = term.times.abs()
