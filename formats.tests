@@ -36,6 +36,8 @@ test "an update that could be misread is refused" {
     `{"a":{"set":1.5}}`,
     `{"a":{"set":{"b":1.5}}}`,
     `{"a":{"increment":0.5}}`,
+    `{"a":"default"}`,
+    `{"a":{"default":1,"set":2}}`,
   )
 
   expect read_update(text) fails json.Error { .. }
@@ -211,6 +213,13 @@ test "each change keeps its spelling" {
     Update([("a", :set(:null)), ("b", :clear), ("c", :increment(-3)), ("d", :append([:text("x")]))])
 
   text = `{"a":{"set":null},"b":"clear","c":{"increment":-3},"d":{"append":["x"]}}`
+  expect json.encode_deep(update) == text
+  expect read_update(text).changes == update.changes
+}
+
+test "so does a default, whose value may be null" {
+  text = `{"a":{"default":null},"b":{"default":{"c":[1]}}}`
+  update = Update([("a", :default(:null)), ("b", :default(json.decode<Value>(`{"c":[1]}`)))])
   expect json.encode_deep(update) == text
   expect read_update(text).changes == update.changes
 }

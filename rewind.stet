@@ -4,7 +4,7 @@ import big
 import ./guard { Check, Guard, Test, all_of, any_of, is_not_so, is_so, is_zero, not_negative }
 import ./nesting { opened }
 import ./object { Object }
-import ./path { is_inside }
+import ./path { is_inside, is_within }
 import ./sum { Sum, Term }
 import ./update { Change, Update, has_children, items_in, other_members_stay }
 import ./value { Measure, Record, Value, has_same_text, held_at, measure_in }
@@ -58,7 +58,7 @@ pub fn suits_guard(field: Str, change: Change) -> Guard {
   }
 
   match change {
-    :set(_) | :clear => Guard.constant(true)
+    :set(_) | :clear | :default(_) => Guard.constant(true)
     :increment(_) => :any([is_not_so(field, :present), is_so(field, :kind(:number))])
     :append(_) => :any([is_not_so(field, :present), is_so(field, :kind(:list))])
   }
@@ -80,7 +80,13 @@ fn rewind_test(field: Str, test: Test, update: Update) -> Guard {
   }
 
   claim every name: Text {
-    if result.mentions(name) and not test.needs_whole() { name == field }
+    if result.mentions(name) and not test.needs_whole() {
+      name == field or update.defaults_over(name, field)
+    }
+  }
+
+  if update.default_over(field) is some(defaulted) {
+    return before_default(field, test, defaulted, test.accepts_field(update.value_given(field)))
   }
 
   if update.replaces(field) {
@@ -139,6 +145,30 @@ fn before_comparison(field: Str, test: Test, update: Update) -> Guard {
 
   // allow(may-not-terminate): each part is about a child, or has no children left to open.
   rewind(parts, update)
+}
+
+// Rewinds a test of a field that's given a default, or of a path inside that field.
+fn before_default(path: Str, test: Test, defaulted: Str, passes_if_filled: Bool) -> Guard {
+  proved require is_within(path, defaulted)
+
+  claim every before: Record {
+    result.holds_in(before)
+      == if held_at(before, defaulted) is none {
+        passes_if_filled
+      } else {
+        test.holds_in(before, path)
+      }
+  }
+
+  claim every name: Text {
+    if result.mentions(name) { name == path or name == defaulted }
+  }
+
+  stored = is_so(path, test)
+  if passes_if_filled == test.accepts_absence() { return stored }
+  if not passes_if_filled { return all_of([is_so(defaulted, :present), stored]) }
+  if test is :present and path == defaulted { return Guard.constant(true) }
+  any_of([is_not_so(defaulted, :present), stored])
 }
 
 fn before_increment(field: Str, test: Test, step: Int) -> Guard {
@@ -224,20 +254,34 @@ fn rewind_same_text(first: Str, second: Str, update: Update) -> Guard {
 
   claim every name: Text {
     if result.mentions(name) {
-      (name == first or name == second) and not update.overwrites(name)
+      (name == first
+          or name == second
+          or update.defaults_over(name, first)
+          or update.defaults_over(name, second))
+        and not update.overwrites(name)
     }
   }
 
   if is_given_a_kind(first, update) { return matches_change(second, first, update) }
   if is_given_a_kind(second, update) { return matches_change(first, second, update) }
-  :check(:same_text(first, second, true))
+  stored = Guard.check(:same_text(first, second, true))
+  if update.defaulted.is_empty() { return stored }
+  any_of([stored, matches_default(second, first, update), matches_default(first, second, update)])
 }
 
 fn is_given_a_kind(field: Str, update: Update) -> Bool {
-  update.changes.has(field) or update.replaces(field) or update.makes_object(field)
+  (update.changes.has(field) and not update.defaulted.has(field))
+    or update.replaces(field)
+    or update.makes_object(field)
 }
 
-// Whether the field will hold the same text as another, whose kind the update settles.
+// Whether a default will fill in another field, and this one will hold the same text.
+fn matches_default(field: Str, other: Str, update: Update) -> Guard {
+  defaulted = update.default_over(other) else return Guard.constant(false)
+  all_of([is_not_so(defaulted, :present), matches_change(field, other, update)])
+}
+
+// Whether the field will hold the text that the update gives to another.
 fn matches_change(field: Str, changed: Str, update: Update) -> Guard {
   some(:text(text)) = update.value_given(changed) else return Guard.constant(false)
   rewind_test(field, :equals(:text(text)), update)
@@ -251,7 +295,7 @@ fn rewind_sum(sum: Sum, update: Update) -> Sum {
   }
 
   claim every name: Text {
-    if result.mentions(name) { sum.mentions(name) and not update.overwrites(name) }
+    if result.mentions(name) { may_need(:check(:not_negative(sum)), update, name) }
   }
 
   parts = sum.terms.map(term => rewind_measure(term.measure, term.field, update).scaled(term.times))
@@ -268,10 +312,18 @@ fn rewind_measure(measure: Measure, field: Str, update: Update) -> Sum {
   }
 
   claim every name: Text {
-    if result.mentions(name) { name == field and not update.overwrites(name) }
+    if result.mentions(name) { update.opens_to(field, name) and not update.overwrites(name) }
   }
 
-  if update.value_given(field) is some(value) { return Sum.of_int(0).plus(measure.of(value)) }
+  if update.value_given(field) is some(value) {
+    given = measure.of(value)
+    defaulted = update.default_over(field) else return Sum.of_int(0).plus(given)
+
+    // A default's value counts only where its field is absent, and then the stored measure is 0.
+    unless_present = Sum.of_field(:presence, defaulted).scaled(given.neg()).plus(given)
+    return Sum.of_all([Sum.of_field(measure, field), unless_present])
+  }
+
   stored = Sum.of_field(measure, field)
   if not is_given_a_kind(field, update) { return stored }
   if update.makes_object(field) {

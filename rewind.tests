@@ -48,6 +48,16 @@ test "an object that's changed inside is compared by its other members" {
     == `size is an object and size has just {} besides ["w"]`
 }
 
+test "a default counts only where its field is absent" {
+  five = Change.default(Value.of_int(5))
+  expect rewound(:present("a"), "a", five) == "always"
+  expect rewound(:kind("a", :text), "a", five) == "a is a text"
+  expect rewound(:compare(:number("a"), :at_most, :constant(9)), "a", five)
+    == "(a is absent or a is a number) and 5 * presence(a) >= a - 4"
+  expect rewound(:same_text("a.b", "c"), "a", :default(json.decode<Value>(`{"b":"x"}`)))
+    == `a.b is the same text as c or (a is absent and c is "x")`
+}
+
 test "a rewound guard foretells what applying the update gives" {
   var rng = random.new(2)
   shape = each(Shape.all)

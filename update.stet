@@ -12,9 +12,10 @@ import ./value {
 }
 
 // An increment treats an absent field as 0, and an append treats one as an empty list. Neither fits
-// a field that holds any other kind of value, including :null. Every change but a clear
-// creates the absent objects on its way, and doesn't fit if a step holds anything else.
-pub type Change = set(Value) | clear | increment(Int) | append(List<Value>)
+// a field that holds any other kind of value, including :null. A default sets a field that's
+// absent, and leaves any other as it is. Every change but a clear creates the absent objects on its
+// way, and doesn't fit if a step holds anything else.
+pub type Change = set(Value) | clear | increment(Int) | append(List<Value>) | default(Value)
 
 pub Change is Json
 
@@ -23,10 +24,16 @@ pub type Update {
   pub readonly changes: Map<Text, Change>,
   internal readonly outline: Outline,
 
+  // The fields that are given a default.
+  internal readonly defaulted: Set<Text>,
+
   // For each object that a change would create if it were absent, the first such change's field.
   creators: Map<Text, Text>,
 }
   claim not has_overlap(@changes)
+  claim every field: Text {
+    @defaulted.has(field) == (@changes.get(field) is some(:default(_)))
+  }
   claim every parent: Text {
     every child: Text {
       @outline.children_of(parent).has(child)
@@ -111,8 +118,12 @@ fn update_of(take changes: Map<Text, Change>) -> Update fails OverlappingFields 
   claim fails == has_overlap(old changes)
   claim if succeeds { identical(result.changes, old changes) }
 
-  var creators = Map<Text, Text>()
+  var creators = Map<Text, Text>(), defaulted = Set<Text>()
   for inner, change in changes {
+    invariant every field: Text {
+      defaulted.has(field) == (not _rest.has(field) and changes.get(field) is some(:default(_)))
+    }
+
     invariant every path: Text {
       creators.has(path)
         == any field, each in changes { not _rest.has(field) and each.creates(field, path) }
@@ -126,9 +137,11 @@ fn update_of(take changes: Map<Text, Change>) -> Update fails OverlappingFields 
     if change is not :clear {
       for path in around { _ = creators.get_or_insert(path, inner) }
     }
+
+    if change is :default(_) { defaulted.add(inner) }
   }
 
-  Update { outline: Outline(changes.keys()), creators, changes }
+  Update { outline: Outline(changes.keys()), defaulted, creators, changes }
 }
 
 // Returns the record as it is after the update. This checks no constraints.
@@ -304,6 +317,8 @@ fn Change.applied_to(self, field: Str, stored: read Value?) -> Value? fails Wron
     (:increment(step), some(:number(n))) => :number(n.add_int(step))
     (:append(added), none) => :list(added)
     (:append(added), some(:list(items))) => :list(copy items + added)
+    (:default(value), none) => value
+    (:default(_), some(held)) => held
     else => fail WrongKind { field }
   }
 }
@@ -313,21 +328,42 @@ internal fn Update.replaces(self, field: Str) -> Bool {
   claim result == @overwrites(field)
 
   if @changes.get(field) is some(change) { return change is :set(_) | :clear }
-  paths_around(field).any(outer => @changes.has(outer))
+  paths_around(field).any(outer => @changes.has(outer) and not @defaulted.has(outer))
 }
 
-// What a set puts at this path, whether it's the set's own or one inside it.
+// The field that's given a default, if the path is that field or is inside it.
+internal fn Update.default_over(self, path: Str) -> Text? {
+  claim every field: Text { (result == field) == @defaults_over(field, path) }
+
+  if @defaulted.is_empty() { return none }
+  if @defaulted.has(path) { return path }
+  try paths_around(path).first_where(outer => @defaulted.has(outer))
+}
+
+// What a set puts at this path, whether it's the set's own or one inside it, or what a default does
+// if its field is absent.
 internal fn Update.value_given(self, path: Str) -> read Value? {
   decreases path.size
-  claim @overwrites(path) or result is none
+  claim @overwrites(path) or @may_fill(path) or result is none
   claim every before: Record {
     every after: Record {
       if @turns(before, after) and @overwrites(path) { held_at(after, path) == result }
     }
   }
 
+  claim every before: Record {
+    every after: Record {
+      every field: Text {
+        if @turns(before, after) and @defaults_over(field, path) {
+          held_at(after, path)
+            == if held_at(before, field) is none { result } else { held_at(before, path) }
+        }
+      }
+    }
+  }
+
   if @changes.get(path) is some(change) {
-    return if change is :set(value) { value } else { none }
+    return if change is :set(value) | :default(value) { value } else { none }
   }
 
   // allow(deep-input): it's as deep as the path, which README.md tells callers to keep short.
@@ -356,9 +392,18 @@ spec fn has_overlap(changes: Map<Text, Change>) -> Bool {
 
 pub spec fn Change.builds_on_stored(self) -> Bool { self is :increment(_) | :append(_) }
 
-// Whether the field is set or cleared, or is inside one that's changed.
+// Whether the field is set or cleared, or is inside one that's changed other than by a default.
 pub spec fn Update.overwrites(self, field: Str) -> Bool {
-  (@changes.get(field) is some(change) and not change.builds_on_stored()) or @changes_around(field)
+  @changes.get(field) is some(:set(_) | :clear) or (@changes_around(field) and not @may_fill(field))
+}
+
+// Whether the field is given a default, and the path is that field or is inside it.
+pub spec fn Update.defaults_over(self, field: Str, path: Str) -> Bool {
+  @changes.get(field) is some(:default(_)) and is_within(path, field)
+}
+
+pub spec fn Update.may_fill(self, path: Str) -> Bool {
+  any field, _ in @changes { @defaults_over(field, path) }
 }
 
 // Whether the path is a changed one, or is inside or around one.
@@ -366,9 +411,12 @@ pub spec fn Update.touches(self, path: Str) -> Bool {
   @leads_to_change(path) or @changes_around(path)
 }
 
-// Whether the path is the field itself, or is inside it and on the way to a change.
+// Whether the path is the field itself, is inside it and on the way to a change, or is around it
+// and is given a default.
 pub spec fn Update.opens_to(self, field: Str, path: Str) -> Bool {
-  path == field or (is_inside(path, field) and @leads_to_change(path))
+  path == field
+    or (is_inside(path, field) and @leads_to_change(path))
+    or @defaults_over(path, field)
 }
 
 pub spec fn Update.suits(self, record: Record) -> Bool {
@@ -394,7 +442,7 @@ pub spec fn Change.fits(self, record: Record, field: Str) -> Bool {
 // Whether the change fits what its own field holds.
 pub spec fn Change.suits(self, record: Record, field: Str) -> Bool {
   match self {
-    :set(_) | :clear => true
+    :set(_) | :clear | :default(_) => true
     :increment(_) => held_at(record, field) is none or has_kind(record, field, :number)
     :append(_) => held_at(record, field) is none or has_kind(record, field, :list)
   }
@@ -459,6 +507,7 @@ pub spec fn Change.turns(self, field: Str, before: Record, after: Record) -> Boo
       and n.value() == measure_in(:number, before, field) + step
     :append(added) =>
       held_at(after, field) is some(:list(items)) and items == items_in(before, field) + added
+    :default(value) => held_at(after, field) == (held_at(before, field) else value)
   }
 }
 

@@ -131,10 +131,11 @@ pub fn some_condition(edit rng: random.Rng, depth: Int, shape: Shape = :flat) ->
 }
 
 pub fn some_change(edit rng: random.Rng, shape: Shape) -> Change {
-  match rng.below(7) {
+  match rng.below(10) {
     0..=2 => :set(shape.some_value(edit rng))
     3 => :clear
     4 | 5 => :increment(rng.below(5) - 2)
+    6..=8 => :default(shape.some_value(edit rng))
     else => :append(some_items(edit rng))
   }
 }

@@ -1,0 +1,117 @@
+// Defaults, through the package's public names.
+
+import json
+import ./patchcheck {
+  Condition, Constraint, OverlappingFields, Plan, Record, RepeatedField, Schema, Update, Value,
+  Verdict, WrongKind,
+}
+
+fn plan_for(conditions: List<Condition>, update: Str) -> Plan {
+  Schema(conditions.map(condition => Constraint { name: "rule", condition }))
+    .plan(Update.from_json(update))
+}
+
+fn verdict(plan: Plan, record: Str) -> Verdict { plan.decide(json.decode<Record>(record)) }
+
+fn broken(name: Str = "rule") -> Verdict { :reject(:certain([:broken(name)])) }
+
+fn applied(update: Str, record: Str) -> Text {
+  json.encode_deep(Update.from_json(update).apply(json.decode<Record>(record)))
+}
+
+fn one_of(field: Str, values: Str) -> Condition { :one_of(field, json.decode<List<Value>>(values)) }
+
+fn if_present(field: Str, take condition: Condition) -> Condition {
+  :implies(:present(field), condition)
+}
+
+const euros = `{"currency":{"default":"EUR"}}`
+
+test "a default fills in an absent field, and leaves any other as it is" {
+  expect plan_for([], euros).answer == :accept
+  expect applied(euros, `{}`) == `{"currency":"EUR"}`
+  expect applied(`{"currency":{"default":null}}`, `{}`) == `{"currency":null}`
+  record = each(`{"currency":"NOK"}`, `{"currency":null}`, `{"currency":5}`)
+  expect applied(euros, record) == record
+}
+
+test "a default creates the objects on its way, and reads only those" {
+  update = `{"prefs.lang":{"default":"en"}}`
+  plan = plan_for([], update)
+  expect plan.answer == :read(["prefs"]) and plan.whole_fields() == []
+  expect applied(update, `{}`) == `{"prefs":{"lang":"en"}}`
+  expect applied(update, `{"prefs":{"tz":"UTC"}}`) == `{"prefs":{"lang":"en","tz":"UTC"}}`
+  expect verdict(plan, `{"prefs":null}`) == :reject(:certain([:wrong_kind("prefs.lang")]))
+  expect applied(update, `{"prefs":null}`) fails WrongKind { field: "prefs.lang" }
+}
+
+test "a default merges nothing into an object that's there" {
+  update = `{"prefs":{"default":{"lang":"en"}}}`
+  expect plan_for([], update).answer == :accept
+  expect applied(update, `{}`) == `{"prefs":{"lang":"en"}}`
+  record = each(`{"prefs":{}}`, `{"prefs":{"tz":"UTC"}}`)
+  expect applied(update, record) == record
+}
+
+fn currency() -> Condition { if_present("currency", one_of("currency", `["EUR","NOK"]`)) }
+
+test "a default that its field's constraint allows needs no read" {
+  expect plan_for([currency()], euros).answer == :accept
+}
+
+test "a default reads the other fields of a constraint that it touches" {
+  coupon = Constraint {
+    name: "coupon",
+    condition: if_present("coupon", one_of("channel", `["web"]`)),
+  }
+
+  plan = Schema([coupon]).plan(Update.from_json(`{"coupon":{"default":"WELCOME"}}`))
+  expect plan.answer == :read(["channel"])
+  expect verdict(plan, `{"channel":"web"}`) == :accept
+  expect verdict(plan, `{"channel":"shop"}`) == broken("coupon")
+}
+
+test "a default shares an update with other changes" {
+  update = `{"currency":{"default":"EUR"},"visits":{"increment":1}}`
+  expect json.encode_deep(Update.from_json(update)) == update
+  expect plan_for([], update).answer == :read(["visits"])
+  expect Update.from_json(update).apply(json.decode<Record>(`{"visits":2}`))
+    == json.decode<Record>(`{"currency":"EUR","visits":3}`)
+}
+
+test "a default's path can't be repeated, or overlap another" {
+  text = each(`{"a":{"default":{}},"a.b":{"set":1}}`, `{"a":"clear","a.b":{"default":1}}`)
+  expect Update.from_json(text) fails OverlappingFields { outer: "a", inner: "a.b" }
+  expect Update([("a", :default(:null)), ("a", :clear)]) fails RepeatedField { field: "a" }
+}
+
+test "a default's own field is read where the verdict hangs on it" {
+  plan = plan_for([currency()], `{"currency":{"default":"XXX"}}`)
+  expect plan.answer == :read(["currency"])
+  expect verdict(plan, `{"currency":"NOK"}`) == :accept
+  expect verdict(plan, `{}`) == broken()
+}
+
+test "another change is checked against the value that stays" {
+  rule = if_present("limit", :compare(:number("spent"), :at_most, :number("limit")))
+  plan = plan_for([rule], `{"limit":{"default":100},"spent":{"set":50}}`)
+  expect plan.answer == :read(["limit"])
+  expect verdict(plan, each(`{}`, `{"limit":50}`)) == :accept
+  expect verdict(plan, `{"limit":49}`) == broken()
+}
+
+test "a default for a field that's always present needs no read, whatever its value" {
+  expect plan_for([one_of("currency", `["NOK"]`)], euros).answer == :accept
+}
+
+test "a default that no record could hold is rejected with no read" {
+  expect plan_for([:negate(:present("currency"))], euros).answer is :reject(_)
+}
+
+test "a default for an object doesn't fill in what a stored one lacks" {
+  rule = Condition.implies(one_of("status", `["live"]`), :kind("prefs.lang", :text))
+  plan = plan_for([rule], `{"prefs":{"default":{"lang":"en"}},"status":{"set":"live"}}`)
+  expect plan.answer == :read(["prefs", "prefs.lang"]) and plan.whole_fields() == []
+  expect verdict(plan, each(`{}`, `{"prefs":{"lang":"no"}}`)) == :accept
+  expect verdict(plan, each(`{"prefs":{}}`, `{"prefs":null}`)) == broken()
+}
