@@ -31,7 +31,8 @@
   memory grow at least as the square of the depth.
 - `Update.from_json` names the paths that overlap. `json.decode<Update>` refuses them without names.
 - An object isn't loaded whole just to ask for fewer paths. `size.w` and `size.h` are asked for as two
-  paths, unless the update leaves open how `size` compares with an object.
+  paths, unless the update leaves open how `size` compares with an object. Nor is one loaded whole
+  to spare a default's own field.
 - The search for the fewest paths has limits on its effort, which the caller can change, and it's no
   full integer solver. So it may read more than rules 6 and 9 say, and the verdict is still right.
 - Those limits apply to each clause and each cluster of related fields. A whole plan's time has no cap.

@@ -21,6 +21,19 @@ pub data World {
   inner_paths: List<Text> = [],
 }
 
+// The same world, where each value that can be set can also be given as a default.
+pub fn World.with_defaults(take self) -> World {
+  for _, edit changes in @changes {
+    changes.append(changes.filter_map(change => if change is :set(value) {
+      Change.default(value)
+    } else {
+      none
+    }))
+  }
+
+  self
+}
+
 fn World.records(self) -> List<Record> {
   var records: List<Record> = [Record()]
   for field, values in @values {
@@ -105,8 +118,18 @@ pub fn sufficient_sets(
   sets
 }
 
+// Whether one of the sets is as small as the fields that are read, and has just some of the
+// defaults' fields among those.
+fn could_spare_a_default(reads: [Text], sets: [List<Text>], update: Update) -> Bool {
+  asked = reads.filter(field => update.changes.get(field) is some(:default(_)))
+  sets.any(set => {
+    own = set.filter(field => update.changes.get(field) is some(:default(_)))
+    set.size <= reads.size and own.size < asked.size and own.all(field => asked.has(field))
+  })
+}
+
 // Draws some schemas and updates, and describes each plan that doesn't read the fewest fields.
-// Where the update alone decides, that's none.
+// Where the update alone decides, that's none. A default's own field has to be the last resort.
 pub fn World.misses(self, seed: u64, count: Size) -> List<Text> {
   var rng = random.new(seed), misses = List<Text>()
   records = @records()
@@ -129,7 +152,7 @@ pub fn World.misses(self, seed: u64, count: Size) -> List<Text> {
     }
 
     is_minimal = sets_apart.filter(set => set.all(field => apart.has(field))) == [apart]
-    if not is_smallest or not is_minimal {
+    if not is_smallest or not is_minimal or could_spare_a_default(joined, sets, update) {
       misses.push("{rules} {json.encode_deep(update)}: {joined}, {apart}, {sets}")
     }
   }

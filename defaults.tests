@@ -115,3 +115,29 @@ test "a default for an object doesn't fill in what a stored one lacks" {
   expect verdict(plan, each(`{}`, `{"prefs":{"lang":"no"}}`)) == :accept
   expect verdict(plan, each(`{"prefs":{}}`, `{"prefs":null}`)) == broken()
 }
+
+// The field is present just where the condition holds.
+fn present_when(field: Str, condition: Condition) -> Condition {
+  :all([if_present(field, condition), :implies(condition, :present(field))])
+}
+
+const bad_currency = `{"currency":{"default":"XXX"}}`
+
+test "another field is read in place of a default's own, if it tells as much" {
+  other = each("amount", "price")
+  plan = plan_for([currency(), present_when("currency", :present(other))], bad_currency)
+  expect plan.answer == :read([other])
+}
+
+test "it isn't if that takes more paths, or a constraint that's untouched" {
+  is_priced = Condition.any([:present("amount"), :present("price")])
+  touched = [currency(), present_when("currency", is_priced)]
+  expect plan_for(touched, bad_currency).answer == :read(["currency"])
+  expect plan_for(touched + [present_when("billed", is_priced)], bad_currency).answer
+    == :read(["currency"])
+}
+
+test "an object isn't loaded whole to spare a default inside it" {
+  plan = plan_for([one_of("a", `[{},{"x":1}]`)], `{"a.x":{"default":2}}`)
+  expect plan.answer == :read(["a.x"]) and plan.whole_fields() == []
+}

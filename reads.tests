@@ -368,3 +368,30 @@ test "the fewest fields are read for tests of a list's items" {
   set_time_limit(120s)
   expect items().misses(each(1, 2), 1500) == []
 }
+
+test "so they are with defaults, whose own fields are the last resort" {
+  set_time_limit(120s)
+  world = match each(0..6) {
+    0 => nested(false)
+    1 => nested(true)
+    2 => loose_numbers()
+    3 => lengths()
+    4 => three_texts()
+    else => items()
+  }
+
+  expect world.with_defaults().misses(each(4, 5), 400) == []
+}
+
+test "a default's field may be needed along with every other choice" {
+  (x, b) = (Amount.number("a.x"), Amount.number("b"))
+  rules: List<Condition> = [
+    :implies(:one_of("b", [Value.of_int(1)]), :compare(x, :at_most, b)),
+    :implies(:compare(x, :equal, b), :one_of("a", [json.decode<Value>(`{"x":1}`)])),
+    :negate(:compare(x, :greater, b)),
+  ]
+
+  update = Update([("a.x", :default(Value.of_int(1)))])
+  plan = schema_of([:all(nested(true).domains + rules)]).plan(update)
+  expect plan.fields() == ["a", "a.x", "b"] and plan.whole_fields() == []
+}

@@ -159,7 +159,7 @@ pub fn Schema.plan(self, update: Update, limits: Limits = Limits {}) -> Plan {
 
   rooms = narrowed(rooms_for(update), nearby, limits)
   goal = goal_of(room_in_all(rooms), risks, update)
-  guard = with_few_fields(goal, @assumptions, nearby, limits)
+  guard = with_few_fields(goal, @assumptions, nearby, update.defaulted, limits)
 
   // Untouched constraints have no say in the goal, but can show that a change isn't to blame.
   steps = risks_of_no_room(update, narrowed(rooms, @assumptions, limits))
@@ -219,11 +219,13 @@ fn goal_of(room: Guard, risks: [Risk], update: Update) -> Guard {
   all_of(Set.of(goal.clauses()).keys())
 }
 
-// Passes on a valid record exactly when the goal does, and looks at few fields.
+// Passes on a valid record exactly when the goal does, and looks at few fields. The shunned ones
+// are the last resort.
 fn with_few_fields(
   goal: Guard,
   assumptions: Assumptions,
   nearby: Assumptions,
+  shunned: Set<Text>,
   limits: Limits,
 ) -> Guard {
   claim every record: Record {
@@ -253,16 +255,16 @@ fn with_few_fields(
   //
   // Nesting can tie all of an object's fields into one cluster, where the effort would run out. So
   // each stage first takes what it can get without following it.
-  first = choose_fields(goal, nearby, limits, :clauses)
+  first = choose_fields(goal, nearby, shunned, limits, :clauses)
   chosen = if nearby.nest_with(first) {
-    choose_fields(first, nearby, limits, :nesting)
+    choose_fields(first, nearby, shunned, limits, :nesting)
   } else {
     first
   }
 
-  fewer = strike_off_fields(chosen, assumptions, nearby, limits, :clauses)
+  fewer = strike_off_fields(chosen, assumptions, nearby, shunned, limits, :clauses)
   guard = if assumptions.nest_with(fewer) {
-    strike_off_fields(fewer, assumptions, nearby, limits, :nesting)
+    strike_off_fields(fewer, assumptions, nearby, shunned, limits, :nesting)
   } else {
     fewer
   }
@@ -500,7 +502,13 @@ fn pruned_alone(goal: Guard, source: Guard, nearby: Assumptions, limits: Limits)
 }
 
 // Rewrites the goal over the fewest of its own fields and those of the assumptions.
-fn choose_fields(goal: Guard, nearby: Assumptions, limits: Limits, ties: Ties) -> Guard {
+fn choose_fields(
+  goal: Guard,
+  nearby: Assumptions,
+  shunned: Set<Text>,
+  limits: Limits,
+  ties: Ties,
+) -> Guard {
   claim every record: Record {
     if nearby.hold_in(record) { result.holds_in(record) == goal.holds_in(record) }
   }
@@ -514,7 +522,7 @@ fn choose_fields(goal: Guard, nearby: Assumptions, limits: Limits, ties: Ties) -
   clusters = nearby.clusters(goal.clauses(), limits, ties)
   guards = clusters.map(each => {
     known = nearby.known_in(each)
-    with_fewest_fields(each.goal, known, known.paths(), limits.steps)
+    with_fewest_fields(each.goal, known, known.paths(), shunned, limits.steps)
   })
 
   // Each cluster only gives up its fields for fewer. Counting them again holds any search to that.
@@ -527,6 +535,7 @@ fn strike_off_fields(
   goal: Guard,
   assumptions: Assumptions,
   tried: Assumptions,
+  shunned: Set<Text>,
   limits: Limits,
   ties: Ties,
 ) -> Guard {
@@ -546,12 +555,12 @@ fn strike_off_fields(
 
   clusters = assumptions.clusters(goal.clauses(), limits, ties)
   guards = clusters.map(each => {
-    first_try = retried(each.goal, assumptions.known_in(each), tried, limits.steps)
+    first_try = retried(each.goal, assumptions.known_in(each), tried, shunned, limits.steps)
 
     // A cluster's assumptions can fill up with those of one busy field. So it's also tried with
     // what's said of just its own fields.
     own = assumptions.confined_to(each.goal.paths(), limits.clauses, ties)
-    retried(first_try, own, tried, limits.steps)
+    retried(first_try, own, tried, shunned, limits.steps)
   })
 
   // Dropping a comparison with an object could bare the paths inside it.
@@ -561,7 +570,13 @@ fn strike_off_fields(
 }
 
 // Rewrites the goal over the fewest of its own fields, unless all that's known was tried before.
-fn retried(goal: Guard, known: Guard, tried: Assumptions, steps: Size) -> Guard {
+fn retried(
+  goal: Guard,
+  known: Guard,
+  tried: Assumptions,
+  shunned: Set<Text>,
+  steps: Size,
+) -> Guard {
   claim every record: Record {
     if known.holds_in(record) { result.holds_in(record) == goal.holds_in(record) }
   }
@@ -570,7 +585,7 @@ fn retried(goal: Guard, known: Guard, tried: Assumptions, steps: Size) -> Guard 
     if result.mentions(name) { goal.mentions(name) }
   }
 
-  if tried.include(known) { goal } else { with_fewest_fields(goal, known, [], steps) }
+  if tried.include(known) { goal } else { with_fewest_fields(goal, known, [], shunned, steps) }
 }
 
 // Whether a record is valid.

@@ -56,8 +56,14 @@ fn prune(goal: Guard, valid: Case, edit solver: Solver) -> Guard {
 }
 
 // Rewrites the goal to look at as few fields as it can, chosen from its own and the spare ones.
-// Then it needs as few of those whole as it can.
-pub fn with_fewest_fields(goal: Guard, known: Guard, spare: [Text], steps: Size) -> Guard {
+// Then it needs as few of those whole as it can, and last, as few of the shunned ones.
+pub fn with_fewest_fields(
+  goal: Guard,
+  known: Guard,
+  spare: [Text],
+  shunned: Set<Text>,
+  steps: Size,
+) -> Guard {
   claim every record: Record {
     if known.holds_in(record) { result.holds_in(record) == goal.holds_in(record) }
   }
@@ -91,7 +97,7 @@ pub fn with_fewest_fields(goal: Guard, known: Guard, spare: [Text], steps: Size)
     already_whole: goal.whole_fields(),
   }
 
-  var best = task.over_fewest(start, choices, edit solver)
+  var best = task.over_fewest(start, choices, shunned, edit solver)
   for field in best.whole_fields() {
     if solver.effort.is_spent() { break }
     task.whole = best.compared_paths()
@@ -99,7 +105,9 @@ pub fn with_fewest_fields(goal: Guard, known: Guard, spare: [Text], steps: Size)
     best = task.over(best.fields(), edit solver) else best
   }
 
-  best
+  if shunned.is_empty() { return best }
+  task.whole = best.compared_paths()
+  task.without_shunned(best, choices, shunned, edit solver)
 }
 
 fn is_no_wider(guard: Guard, other: Guard, choices: [Text]) -> Bool {
@@ -123,7 +131,13 @@ type Task {
 }
 
 // Improves on a guard that passes where the goal does.
-fn Task.over_fewest(self, take best: Guard, choices: [Text], edit solver: Solver) -> Guard {
+fn Task.over_fewest(
+  self,
+  take best: Guard,
+  choices: [Text],
+  shunned: Set<Text>,
+  edit solver: Solver,
+) -> Guard {
   claim every record: Record {
     if @valid.holds_in(record) and (old best).holds_in(record) == @goal.holds_in(record) {
       result.holds_in(record) == @goal.holds_in(record)
@@ -137,7 +151,7 @@ fn Task.over_fewest(self, take best: Guard, choices: [Text], edit solver: Solver
   }
 
   // Dropping one field at a time is quick, and keeps its gains if the effort then runs out.
-  for field in best.fields() {
+  for field in best.fields().sorted_by(each => not shunned.has(each)) {
     fields = best.fields()
     if fields.size <= 1 or solver.effort.is_spent() { return best }
     if fields.has(field)
@@ -149,6 +163,38 @@ fn Task.over_fewest(self, take best: Guard, choices: [Text], edit solver: Solver
   count = best.fields().size
   if count <= 1 or count == choices.size { return best }
   @over_fewer_than(count, choices, edit solver) else best
+}
+
+// Trades each shunned field for others, if that takes no more fields in all.
+fn Task.without_shunned(
+  self,
+  take best: Guard,
+  choices: [Text],
+  shunned: Set<Text>,
+  edit solver: Solver,
+) -> Guard {
+  claim every record: Record {
+    if @valid.holds_in(record) and (old best).holds_in(record) == @goal.holds_in(record) {
+      result.holds_in(record) == @goal.holds_in(record)
+    }
+  }
+
+  claim every name: Text {
+    if result.mentions(name) {
+      (old best).mentions(name) or choices.has(name) or @inner.has(name)
+    }
+  }
+
+  for field in best.fields().filter(each => shunned.has(each)) {
+    if solver.effort.is_spent() { break }
+    fields = Set.of(best.fields())
+    others = choices.filter(each => each != field and (fields.has(each) or not shunned.has(each)))
+    if fields.has(field) and @is_settled_by(@with_insides(others), edit solver) {
+      best = @over_fewer_than(fields.size + 1, others, edit solver) else best
+    }
+  }
+
+  best
 }
 
 // Tries the smallest sets of fields first. Each has the fields that no others can stand in for.
@@ -179,7 +225,7 @@ fn Task.over_fewer_than(self, count: Size, choices: [Text], edit solver: Solver)
     }
   }
 
-  for extra in 0..count - needed.size {
+  for extra in 0..min(count - needed.size, optional.size + 1) {
     var picks = List.filled_by(extra, i => i)
     loop {
       if solver.effort.is_spent() { return none }
