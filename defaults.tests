@@ -141,3 +141,20 @@ test "an object isn't loaded whole to spare a default inside it" {
   plan = plan_for([one_of("a", `[{},{"x":1}]`)], `{"a.x":{"default":2}}`)
   expect plan.answer == :read(["a.x"]) and plan.whole_fields() == []
 }
+
+fn codes() -> List<Value> { List.filled_by(3000, i => :text("{i}")) }
+
+test "a default is looked up in a long list of choices" {
+  rules = [if_present("code", :one_of("code", codes()))]
+  expect plan_for(rules, `{"code":{"default":"2999"}}`).answer == :accept
+  expect "{plan_for(rules, `{"code":{"default":"x"}}`).guard}" == "code is present"
+}
+
+test "an object that a default would spoil isn't read whole, nor member by member" {
+  rules = ["prefs.lang", "prefs.tz"].map(field => if_present("prefs", :kind(field, :text)))
+    + [if_present("prefs", one_of("prefs", `[{"lang":"en","tz":"UTC"},{"lang":"no","tz":"CET"}]`))]
+  plan = plan_for(rules, `{"prefs":{"default":{}}}`)
+  expect plan.fields().size == 1 and plan.whole_fields() == []
+  expect verdict(plan, `{"prefs":{"lang":"no","tz":"CET"}}`) == :accept
+  expect verdict(plan, `{}`) == broken()
+}

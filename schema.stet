@@ -2,13 +2,14 @@
 
 import ./assumptions { Assumptions, Ties, inner_users_of, is_index, positions_under, users_of }
 import ./constraint { Constraint, meets }
+import ./defaults { rewind_clause }
 import ./effort { Limits }
 import ./guard { Guard, all_hold, all_of, any_of, is_so, sees_only_its_paths }
 import ./path { is_inside }
 import ./plan {
   Plan, Risk, all_avoided, are_avoided, depend_on, has_no_misfit, has_sure_risk, plan_of,
 }
-import ./rewind { may_need, rewind, suits_guard }
+import ./rewind { may_need, suits_guard }
 import ./rooms {
   narrowed, risks_of_no_room, room_in_all, rooms_for, show_only_real_misfits, stand_for,
 }
@@ -213,9 +214,9 @@ fn goal_of(room: Guard, risks: [Risk], update: Update) -> Guard {
   }
 
   goal = all_of([room, all_avoided(risks)])
-  if update.outline.is_empty() or goal.is_never() { return goal }
+  if (update.outline.is_empty() and update.defaulted.is_empty()) or goal.is_never() { return goal }
 
-  // Thousands of clauses can come down to the same test of an object.
+  // Thousands of clauses can come down to the same test of an object, or of a default's field.
   all_of(Set.of(goal.clauses()).keys())
 }
 
@@ -442,7 +443,7 @@ fn risks_of_breaking(
       }
     }
 
-    goal = pruned_alone(rewind(clause, update), clause, nearby, limits)
+    goal = pruned_alone(rewind_clause(clause, update), clause, nearby, limits)
     guard = unless_made(goal, clause, update, limits.steps)
     if not guard.is_always() { risks.push(Risk { problem: :broken(name), guard }) }
   }
