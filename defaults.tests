@@ -2,8 +2,8 @@
 
 import json
 import ./patchcheck {
-  Condition, Constraint, OverlappingFields, Plan, Record, RepeatedField, Schema, Update, Value,
-  Verdict, WrongKind,
+  Change, Condition, Constraint, OverlappingFields, Plan, Record, RepeatedField, Schema, Update,
+  Value, Verdict, WrongKind,
 }
 
 fn plan_for(conditions: List<Condition>, update: Str) -> Plan {
@@ -150,6 +150,11 @@ test "a default is looked up in a long list of choices" {
   expect "{plan_for(rules, `{"code":{"default":"x"}}`).guard}" == "code is present"
 }
 
+test "so it is where the clause asks for more" {
+  rules = [if_present("code", :all([:one_of("code", codes()), one_of("channel", `["web"]`)]))]
+  expect plan_for(rules, `{"code":{"default":"2999"}}`).answer == :read(["channel"])
+}
+
 test "an object that a default would spoil isn't read whole, nor member by member" {
   rules = ["prefs.lang", "prefs.tz"].map(field => if_present("prefs", :kind(field, :text)))
     + [if_present("prefs", one_of("prefs", `[{"lang":"en","tz":"UTC"},{"lang":"no","tz":"CET"}]`))]
@@ -157,4 +162,16 @@ test "an object that a default would spoil isn't read whole, nor member by membe
   expect plan.fields().size == 1 and plan.whole_fields() == []
   expect verdict(plan, `{"prefs":{"lang":"no","tz":"CET"}}`) == :accept
   expect verdict(plan, `{}`) == broken()
+}
+
+test "one constraint on many optional fields reads only a default that would break it" {
+  fields = List.filled_by(40, i => "prefs.f{i}")
+  ranges = fields.map(field => if_present(field, :compare(:number(field), :at_least, :constant(0))))
+  premise = each(Condition.present("prefs"), :kind("prefs", :object), :negate(:present("draft")))
+  schema = Schema([Constraint { name: "rule", condition: :implies(premise, :all(ranges)) }])
+  var pairs = fields.map(field => (field, Change.default(Value.of_int(1))))
+  expect schema.plan(Update(pairs)).answer == :read(["prefs"])
+
+  pairs[7].1 = :default(Value.of_int(-1))
+  expect schema.plan(Update(pairs)).fields().filter(field => fields.has(field)) == ["prefs.f7"]
 }

@@ -2,7 +2,7 @@
 
 import ./assumptions { Assumptions, Ties, inner_users_of, is_index, positions_under, users_of }
 import ./constraint { Constraint, meets }
-import ./defaults { rewind_clause }
+import ./defaults { clauses_for, rewind_clause }
 import ./effort { Limits }
 import ./guard { Guard, all_hold, all_of, any_of, is_so, sees_only_its_paths }
 import ./path { is_inside }
@@ -433,7 +433,7 @@ fn risks_of_breaking(
   }
 
   var risks = List<Risk>()
-  clauses = constraint.clauses()
+  clauses = clauses_for(constraint, update, limits.clauses)
   for done, clause in clauses {
     invariant every before: Record {
       every after: Record {
