@@ -48,24 +48,29 @@ fn split(excuse: Guard, guard: Guard, max_premise: Size) -> List<Guard> {
   [any_of([excuse, guard])]
 }
 
-// Like `rewind`, for a clause that passed before the update. If it looks only into a default's
-// field, it still passes where that's present, and elsewhere the default's value decides.
-pub fn rewind_clause(clause: Guard, update: Update) -> Guard {
+// Rewinds a clause that passed before the update, if it looks only into a default's field. It still
+// passes where that's present, and elsewhere the default's value decides.
+pub fn settled_by_default(clause: Guard, update: Update) -> Guard? {
   claim every before: Record {
     every after: Record {
-      if clause.holds_in(before) and update.turns(before, after) {
-        result.holds_in(before) == clause.holds_in(after)
+      if result is some(goal) and clause.holds_in(before) and update.turns(before, after) {
+        goal.holds_in(before) == clause.holds_in(after)
       }
     }
   }
 
   claim every name: Text {
-    if result.mentions(name) { may_need(clause, update, name) }
+    if result is some(goal) and goal.mentions(name) { may_need(clause, update, name) }
   }
 
-  goal = rewind(clause, update)
-  defaulted = default_over_all(clause, update) else return goal
-  if goal.passes(Record()) { Guard.constant(true) } else { is_so(defaulted, :present) }
+  claim result is none or any path: Text { clause.mentions(path) and update.may_fill(path) }
+
+  defaulted = try default_over_all(clause, update)
+  if not clause.passes(Record()) or rewind(clause, update).passes(Record()) {
+    Guard.constant(true)
+  } else {
+    is_so(defaulted, :present)
+  }
 }
 
 // The field that's given a default, if each of the guard's paths is that field or is inside it.

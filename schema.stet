@@ -2,14 +2,14 @@
 
 import ./assumptions { Assumptions, Ties, inner_users_of, is_index, positions_under, users_of }
 import ./constraint { Constraint, meets }
-import ./defaults { clauses_for, rewind_clause }
+import ./defaults { clauses_for, settled_by_default }
 import ./effort { Limits }
 import ./guard { Guard, all_hold, all_of, any_of, is_so, sees_only_its_paths }
 import ./path { is_inside }
 import ./plan {
   Plan, Risk, all_avoided, are_avoided, depend_on, has_no_misfit, has_sure_risk, plan_of,
 }
-import ./rewind { may_need, suits_guard }
+import ./rewind { may_need, rewind, suits_guard }
 import ./rooms {
   narrowed, risks_of_no_room, room_in_all, rooms_for, show_only_real_misfits, stand_for,
 }
@@ -443,7 +443,8 @@ fn risks_of_breaking(
       }
     }
 
-    goal = pruned_alone(rewind_clause(clause, update), clause, nearby, limits)
+    goal = settled_by_default(clause, update)
+      else pruned_alone(rewind(clause, update), clause, nearby, limits)
     guard = unless_made(goal, clause, update, limits.steps)
     if not guard.is_always() { risks.push(Risk { problem: :broken(name), guard }) }
   }
