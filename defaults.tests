@@ -175,3 +175,32 @@ test "one constraint on many optional fields reads only a default that would bre
   pairs[7].1 = :default(Value.of_int(-1))
   expect schema.plan(Update(pairs)).fields().filter(field => fields.has(field)) == ["prefs.f7"]
 }
+
+fn total_at_most(fields: [Text], most: Int) -> Condition {
+  :compare(:sum(fields.map(field => :number(field))), :at_most, :constant(most))
+}
+
+fn ones_for(fields: [Text]) -> Update {
+  Update(fields.map(field => (field, Change.default(Value.of_int(1)))))
+}
+
+test "defaults for the parts of a long sum need no read, if it can't do without them" {
+  parts = List.filled_by(1000, i => "f{i}")
+  total = total_at_most(parts, 9)
+  condition = each(total, :implies(:present("final"), total))
+  expect Schema([Constraint { name: "rule", condition }]).plan(ones_for(parts)).answer == :accept
+}
+
+test "a sum over many defaults counts those that land, in one check" {
+  parts = List.filled_by(60, i => "f{i}")
+  condition = Condition.implies(:all(parts.map(part => :present(part))), total_at_most(parts, 60))
+  plan = Schema([Constraint { name: "rule", condition }]).plan(ones_for(parts))
+  expect plan.guard.checks().count(check => check is :not_negative(_)) == 1
+  expect verdict(plan, each(`{}`, `{"f1":2,"f59":0}`)) == :accept
+  expect verdict(plan, each(`{"f1":2}`, `{"f1":null}`)) == broken()
+}
+
+test "a path inside a default's field isn't read if it only matters where the field is absent" {
+  rule = Condition.negate(:compare(:number("a.x"), :equal, :number("b")))
+  expect plan_for([rule], `{"a":{"default":{"x":1}}}`).answer == :read(["a", "b"])
+}

@@ -3,9 +3,9 @@
 import ./bounds { are_met, eliminate }
 import ./consequences { consequence, joint_consequence, outcome }
 import ./effort { Effort }
-import ./guard { Check, Guard, all_of, any_mentions, any_of }
+import ./guard { Check, Guard, all_of, any_mentions, any_of, not_negative }
 import ./items { consequence_for_items, is_about_items }
-import ./sum { Sum, is_negative }
+import ./sum { Sum, Term, is_negative, total_of }
 import ./value { Kind, Record }
 
 pub type Facts {
@@ -36,12 +36,54 @@ pub fn Facts.simplify(self, guard: Guard, edit effort: Effort) -> Guard {
   match guard {
     :all(parts) => all_of(@simplify_each(parts, edit effort))
     :any(parts) => any_of(@simplify_each(parts, edit effort))
+
+    // A bound on one presence alone is kept, since earlier facts may have that presence as a term.
+    :check(:not_negative(sum))
+        if sum.terms.size > 1 and sum.terms.any(term => term.measure is :presence) => {
+      shorter = not_negative(@with_presence_counted(sum, edit effort))
+      if shorter is :check(check) and @answer(check, edit effort) is some(passes) {
+        Guard.constant(passes)
+      } else {
+        shorter
+      }
+    }
     :check(check) => if @answer(check, edit effort) is some(passes) {
       Guard.constant(passes)
     } else {
       guard
     }
   }
+}
+
+// Turns the presence of each field that's known to be there into a constant. Eliminating those as
+// unknowns would work too, but only for a hundred or so.
+fn Facts.with_presence_counted(self, sum: Sum, edit effort: Effort) -> Sum {
+  claim every record: Record {
+    if @holds_in(record) { result.value_in(record) == sum.value_in(record) }
+  }
+
+  claim every name: Text {
+    if result.mentions(name) { sum.mentions(name) }
+  }
+
+  var terms = List<Term>(), constant = sum.constant
+  for at, term in sum.terms {
+    invariant every record: Record {
+      if @holds_in(record) {
+        total_of(terms, record) + constant.value()
+          == total_of(sum.terms[..at], record) + sum.constant.value()
+      }
+    }
+
+    if term.measure is :presence
+        and @answer(:field(term.field, :present, true), edit effort) == true {
+      constant = constant.add(term.times)
+    } else {
+      terms.push(term)
+    }
+  }
+
+  Sum { terms, constant }
 }
 
 fn Facts.simplify_each(self, guards: [Guard], edit effort: Effort) -> List<Guard> {

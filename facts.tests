@@ -41,3 +41,10 @@ test "a field that's present has to have some kind" {
   for kind in Kind.all { _ = facts.add(:field("a", :kind(kind), false), edit effort) }
   expect facts.add(:field("a", :present, true), edit effort).is_never()
 }
+
+test "a field that's known to be present counts as 1 in a sum" {
+  var facts = Facts(), effort = Effort(1000)
+  _ = facts.add(:field("a", :kind(:text), true), edit effort)
+  sum = Sum.of_all([Sum.of_field(:presence, "a"), Sum.of_field(:presence, "b").negated()])
+  expect "{facts.simplify(not_negative(sum), edit effort)}" == "presence(b) <= 1"
+}
