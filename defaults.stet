@@ -2,9 +2,10 @@
 // a long list of choices, or on a clause about many optional fields.
 
 import ./guard { Guard, all_hold, all_of, any_mentions, any_of, is_so, sees_only_its_paths }
+import ./path { first_step, is_within }
 import ./rewind { may_need, rewind }
 import ./update { Update }
-import ./value { Record }
+import ./value { Record, held_at, nothing_in_absent }
 
 // A constraint's clauses. One that looks into a default's field is split further, as "if p, then a
 // and b" is into "if p, then a" and "if p, then b", unless p weighs more than `max_premise`.
@@ -35,17 +36,37 @@ fn split(excuse: Guard, guard: Guard, max_premise: Size) -> List<Guard> {
   }
 
   if guard is :all(parts) {
-    checks = any_of([excuse, all_of(parts.filter(part => part is :check(_)))])
-    choices = parts.filter(part => part is not :check(_))
-    return [checks] + choices.flat_map(part => split(excuse, part, max_premise))
+    var checks = List<Guard>(), clauses = List<Guard>()
+    for done, part in parts {
+      invariant every record: Record {
+        (all_hold(clauses, record) and (excuse.holds_in(record) or all_hold(checks, record)))
+          == (excuse.holds_in(record) or all_hold(parts[..done], record))
+      }
+
+      invariant every name: Text {
+        if any_mentions(checks, name) or any_mentions(clauses, name) {
+          excuse.mentions(name) or guard.mentions(name)
+        }
+      }
+
+      // allow(may-not-terminate): it walks down the guard.
+      if part is :check(_) {
+        checks.push(part)
+      } else {
+        clauses.append(split(excuse, part, max_premise))
+      }
+    }
+
+    clauses.push(any_of([copy excuse, all_of(checks)]))
+    return clauses
   }
 
   if guard is :any(parts) and parts.last() is some(last) and last is :all(_) {
-    wider = any_of([excuse, any_of(parts[..parts.size - 1])])
+    wider = any_of([copy excuse, any_of(parts[..parts.size - 1])])
     if wider.weight() <= max_premise { return split(wider, last, max_premise) }
   }
 
-  [any_of([excuse, guard])]
+  [any_of([copy excuse, guard])]
 }
 
 // Rewinds a clause that passed before the update, if it looks only into a default's field. It still
@@ -66,7 +87,33 @@ pub fn settled_by_default(clause: Guard, update: Update) -> Guard? {
   claim result is none or any path: Text { clause.mentions(path) and update.may_fill(path) }
 
   defaulted = try default_over_all(clause, update)
-  if not clause.passes(Record()) or rewind(clause, update).passes(Record()) {
+  goal = rewind(clause, update)
+  prove every before: Record {
+    if held_at(before, defaulted) is none {
+      clause.holds_in(before) == clause.holds_in(Record())
+        and goal.holds_in(before) == goal.holds_in(Record())
+    }
+  } by {
+    if held_at(before, defaulted) is none {
+      sees_nothing(clause, defaulted, before)
+      sees_nothing(goal, defaulted, before)
+    }
+  }
+
+  prove every before: Record {
+    every after: Record {
+      if update.turns(before, after) and held_at(before, defaulted) is not none {
+        clause.holds_in(before) == clause.holds_in(after)
+      }
+    }
+  } by {
+    if update.turns(before, after) and held_at(before, defaulted) is not none {
+      prove held_at(before, defaulted) == held_at(after, defaulted)
+      sees_only_its_paths(clause, before, after)
+    }
+  }
+
+  if not clause.passes(Record()) or goal.passes(Record()) {
     Guard.constant(true)
   } else {
     is_so(defaulted, :present)
@@ -85,4 +132,25 @@ fn default_over_all(guard: Guard, update: Update) -> Text? {
   paths = guard.paths()
   field = try update.default_over(try paths.first())
   if paths.all(path => update.default_over(path) == field) { field } else { none }
+}
+
+// To a guard that looks only into an absent field, the record might as well be empty.
+proof fn sees_nothing(guard: Guard, field: Str, record: Record) {
+  require held_at(record, field) is none
+  require every path: Text {
+    if guard.mentions(path) { is_within(path, field) }
+  }
+
+  claim guard.holds_in(record) == guard.holds_in(Record())
+
+  prove every path: Text {
+    if guard.mentions(path) { held_at(record, path) == held_at(Record(), path) }
+  } by {
+    if guard.mentions(path) {
+      nothing_in_absent(path, field)
+      nothing_in_absent(path, first_step(path))
+    }
+  }
+
+  sees_only_its_paths(guard, record, Record())
 }

@@ -66,7 +66,7 @@ fn Facts.with_presence_counted(self, sum: Sum, edit effort: Effort) -> Sum {
     if result.mentions(name) { sum.mentions(name) }
   }
 
-  var terms = List<Term>(), constant = sum.constant
+  var terms = List<Term>(), constant = copy sum.constant
   for at, term in sum.terms {
     invariant every record: Record {
       if @holds_in(record) {

@@ -141,3 +141,13 @@ pub proof fn inside_is_transitive(inner: Str, middle: Str, outer: Str) {
 
   if parent_of(inner) is some(parent) { inside_is_transitive(parent, middle, outer) }
 }
+
+pub proof fn outer_paths_nest(inner: Str, one: Str, other: Str) {
+  decreases inner.size
+
+  claim if is_within(inner, one) and is_within(inner, other) {
+    is_within(one, other) or is_within(other, one)
+  }
+
+  if parent_of(inner) is some(parent) { outer_paths_nest(parent, one, other) }
+}

@@ -3,7 +3,7 @@
 
 import ./guard { sees_only_its_fields }
 import ./patchcheck { Change, Limits, Plan, Problem, Reason, Record, Schema, Update }
-import ./path { last_step, paths_around }
+import ./path { is_inside, is_within, last_step, paths_around }
 import ./plan { agree_on, are_avoided, is_borne_out }
 import ./value { held_at, member_of, value_at }
 
@@ -126,6 +126,48 @@ pub fn clearing_is_not_omitting(update: Update, stored: Record, field: Text) -> 
     some(:clear) => value_at(after, field) is none
     some(_) => value_at(after, field) is not none
   }
+}
+
+// A default leaves alone whatever its field holds, whatever else is in the update. Where the field
+// is absent, it's given the default's value.
+pub fn default_only_fills_a_gap(update: Update, stored: Record, field: Text) -> Bool {
+  claim result
+
+  some(:default(value)) = update.changes.get(field) else return true
+  after = update.apply(stored) catch _ { return true }
+  match value_at(stored, field) {
+    some(held) => value_at(after, field) == held
+    none => value_at(after, field) == value
+  }
+}
+
+// What its own field holds never makes a default fail.
+pub fn default_fits_any_value(update: Update, stored: Record) -> Bool {
+  claim result
+
+  for field, change in update.changes {
+    if change is not :default(_) { return true }
+    if paths_around(field)
+        .any(path => value_at(stored, path) is some(held) and held is not :object(_)) {
+      return true
+    }
+  }
+
+  _ = update.apply(stored) catch _ { return false }
+  true
+}
+
+// A default's own field is read only for a constraint that names it, or a path inside or around it.
+pub fn reads_a_default(schema: Schema, update: Update, limits: Limits, field: Text) -> Bool {
+  claim if result {
+    any constraint in schema.constraints {
+      any path: Text {
+        constraint.condition.mentions(path) and (is_within(path, field) or is_inside(field, path))
+      }
+    }
+  }
+
+  update.changes.get(field) is some(:default(_)) and schema.plan(update, limits).fields().has(field)
 }
 
 fn is_touched(path: Str, update: Update) -> Bool {

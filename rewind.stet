@@ -5,9 +5,11 @@ import ./guard { Check, Guard, Test, all_of, any_of, is_not_so, is_so, is_zero, 
 import ./nesting { opened }
 import ./object { Object }
 import ./path { is_inside, is_within }
-import ./sum { Sum, Term }
+import ./sum { Sum, Term, total_of }
 import ./update { Change, Update, has_children, items_in, other_members_stay }
-import ./value { Measure, Record, Value, has_same_text, held_at, measure_in }
+import ./value {
+  Measure, Record, Value, has_kind, has_same_text, held_at, measure_in, nothing_in_absent,
+}
 
 // The result passes on a record that the update fits exactly when `guard` passes after the update.
 pub fn rewind(guard: Guard, update: Update) -> Guard {
@@ -164,6 +166,7 @@ fn before_default(path: Str, test: Test, defaulted: Str, passes_if_filled: Bool)
     if result.mentions(name) { name == path or name == defaulted }
   }
 
+  proof nothing_in_absent(path, defaulted)
   stored = is_so(path, test)
   if passes_if_filled == test.accepts_absence() { return stored }
   if not passes_if_filled { return all_of([is_so(defaulted, :present), stored]) }
@@ -264,6 +267,8 @@ fn rewind_same_text(first: Str, second: Str, update: Update) -> Guard {
 
   if is_given_a_kind(first, update) { return matches_change(second, first, update) }
   if is_given_a_kind(second, update) { return matches_change(first, second, update) }
+  proof text_stays(update, first)
+  proof text_stays(update, second)
   stored = Guard.check(:same_text(first, second, true))
   if update.defaulted.is_empty() { return stored }
   any_of([stored, matches_default(second, first, update), matches_default(first, second, update)])
@@ -277,7 +282,26 @@ fn is_given_a_kind(field: Str, update: Update) -> Bool {
 
 // Whether a default will fill in another field, and this one will hold the same text.
 fn matches_default(field: Str, other: Str, update: Update) -> Guard {
+  claim every before: Record {
+    every after: Record {
+      if update.turns(before, after) {
+        result.holds_in(before)
+          == (update.may_fill(other)
+            and held_at(before, other) is none
+            and has_same_text(after, field, other))
+      }
+    }
+  }
+
+  claim every name: Text {
+    if result.mentions(name) {
+      (name == field or update.defaults_over(name, field) or update.defaults_over(name, other))
+        and not update.overwrites(name)
+    }
+  }
+
   defaulted = update.default_over(other) else return Guard.constant(false)
+  proof nothing_in_absent(other, defaulted)
   all_of([is_not_so(defaulted, :present), matches_change(field, other, update)])
 }
 
@@ -298,7 +322,25 @@ fn rewind_sum(sum: Sum, update: Update) -> Sum {
     if result.mentions(name) { may_need(:check(:not_negative(sum)), update, name) }
   }
 
-  parts = sum.terms.map(term => rewind_measure(term.measure, term.field, update).scaled(term.times))
+  var parts = List<Sum>()
+  for done, term in sum.terms {
+    invariant every before: Record {
+      every after: Record {
+        if update.turns(before, after) {
+          parts.sum(part => part.value_in(before)) == total_of(sum.terms[..done], after)
+        }
+      }
+    }
+
+    invariant every name: Text {
+      every part in parts {
+        if part.mentions(name) { may_need(:check(:not_negative(sum)), update, name) }
+      }
+    }
+
+    parts.push(rewind_measure(term.measure, term.field, update).scaled(term.times))
+  }
+
   Sum.of_all(parts).plus(sum.constant)
 }
 
@@ -320,6 +362,7 @@ fn rewind_measure(measure: Measure, field: Str, update: Update) -> Sum {
     defaulted = update.default_over(field) else return Sum.of_int(0).plus(given)
 
     // A default's value counts only where its field is absent, and then the stored measure is 0.
+    proof nothing_in_absent(field, defaulted)
     unless_present = Sum.of_field(:presence, defaulted).scaled(given.neg()).plus(given)
     return Sum.of_all([Sum.of_field(measure, field), unless_present])
   }
@@ -343,4 +386,22 @@ fn rewind_measure(measure: Measure, field: Str, update: Update) -> Sum {
 pub spec fn may_need(guard: Guard, update: Update, path: Str) -> Bool {
   not update.overwrites(path)
     and any field: Text { guard.mentions(field) and update.opens_to(field, path) }
+}
+
+// Unless a change settles its kind, a path gains a text only from a default, and loses none.
+proof fn text_stays(update: Update, path: Str) {
+  require not update.overwrites(path), not update.creates(path)
+  require not update.changes.has(path) or update.defaulted.has(path)
+
+  claim every before: Record {
+    every after: Record {
+      if update.turns(before, after)
+          and (has_kind(before, path, :text) or has_kind(after, path, :text)) {
+        held_at(after, path) == held_at(before, path)
+          or (update.may_fill(path) and held_at(before, path) is none)
+      }
+    }
+  }
+
+  if update.default_over(path) is some(defaulted) { nothing_in_absent(path, defaulted) }
 }

@@ -3,8 +3,8 @@
 import json { Json }
 import ./object { Object }
 import ./path {
-  Outline, first_step, is_inside, is_within, last_step, one_path_to_a_member, parent_of,
-  paths_around, step_toward,
+  Outline, first_step, is_inside, is_within, last_step, one_path_to_a_member, outer_paths_nest,
+  parent_of, paths_around, step_toward,
 }
 import ./value {
   Record, Value, has_kind, has_other_members, held_at, is_object, measure_in, member_of,
@@ -327,6 +327,7 @@ fn Change.applied_to(self, field: Str, stored: read Value?) -> Value? fails Wron
 internal fn Update.replaces(self, field: Str) -> Bool {
   claim result == @overwrites(field)
 
+  proof one_change_over(self, field)
   if @changes.get(field) is some(change) { return change is :set(_) | :clear }
   paths_around(field).any(outer => @changes.has(outer) and not @defaulted.has(outer))
 }
@@ -335,6 +336,7 @@ internal fn Update.replaces(self, field: Str) -> Bool {
 internal fn Update.default_over(self, path: Str) -> Text? {
   claim every field: Text { (result == field) == @defaults_over(field, path) }
 
+  proof one_change_over(self, path)
   if @defaulted.is_empty() { return none }
   if @defaulted.has(path) { return path }
   try paths_around(path).first_where(outer => @defaulted.has(outer))
@@ -528,6 +530,22 @@ spec fn has_members(record: Record, paths: [Text], members: Record) -> Bool {
 
 pub proof fn turns_only_what_fits(update: Update, before: Record, after: Record) {
   claim if update.turns(before, after) { update.fits(before) }
+}
+
+proof fn one_change_over(update: Update, path: Str) {
+  claim every one, _ in update.changes {
+    every other, _ in update.changes {
+      if is_within(path, one) and is_within(path, other) { one == other }
+    }
+  }
+
+  prove every one, _ in update.changes {
+    every other, _ in update.changes {
+      if is_within(path, one) and is_within(path, other) { one == other }
+    }
+  } by {
+    outer_paths_nest(path, one, other)
+  }
 }
 
 pub proof fn has_children(update: Update, path: Str) {

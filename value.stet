@@ -3,7 +3,7 @@
 import big
 import json { Json }
 import ./object { Object }
-import ./path { is_inside, last_step, parent_of }
+import ./path { is_inside, is_within, last_step, parent_of }
 import ./wording
 
 // Numbers are whole and of any size, so an increment can't overflow.
@@ -200,6 +200,20 @@ pub proof fn only_objects_hold_fields(record: Record, inner: Str, outer: Str) {
   }
 
   if parent_of(inner) is some(parent) { only_objects_hold_fields(record, parent, outer) }
+}
+
+pub proof fn nothing_in_absent(inner: Str, outer: Str) {
+  require is_within(inner, outer)
+
+  claim every record: Record {
+    if held_at(record, outer) is none { held_at(record, inner) is none }
+  }
+
+  prove every record: Record {
+    if held_at(record, outer) is none { held_at(record, inner) is none }
+  } by {
+    only_objects_hold_fields(record, inner, outer)
+  }
 }
 
 pub proof fn same_inside(one: Record, other: Record, inner: Str, outer: Str) {
