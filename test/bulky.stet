@@ -58,6 +58,8 @@ fn changes() -> List<(Text, Change)> {
     ("a long append", :append(words("new"))),
     ("a long list", :set(:list(words("new")))),
     ("a long text", :set(:text("word ".repeat(size)))),
+    ("a long list by default", :default(:list(words("new")))),
+    ("a long text by default", :default(:text("word ".repeat(size)))),
   ]
 }
 
