@@ -23,8 +23,8 @@
 7. A rejection doesn't mislead me: I have every problem that it calls certain, and at least one of
    those that it lists under `:one_of`.
 8. A default never alters a value that's already in its field, even null, and merges nothing into it.
-9. I'm not asked for a default's own field, unless the verdict can't be had without it from as few
-   other paths that rule 4 allows.
+9. I'm not asked for a default's own field if as few other paths would decide, among those that rule 4
+   allows.
 
 ## Other rules
 - A path's depth has no limit. A plan may have to name every path around a change, so its time and

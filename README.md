@@ -55,11 +55,18 @@ stored. In `{"address.city": "Oslo"}`, the field `address.city` is now absent.
 | `:clear` | Removes the field and all that's in it. That differs from setting it to `:null`, and from leaving it out. |
 | `:increment(n)` | Adds to a number. An absent field counts as 0. |
 | `:append(values)` | Adds items to the end of a list. An absent field counts as empty. |
+| `:default(value)` | Stores the value, which may be `:null`, if the field is absent. If it holds anything, even `:null` or another kind of value, it stays as it is. Nothing is merged. |
 
-An increment or an append to any other kind of value is rejected. A set, an increment or an append
-creates any absent objects on its way, and is rejected if a step holds anything else, even `:null`. A
-clear always fits and creates nothing, and clearing an object's last member leaves it empty. Your
-storage has to apply changes as `update.apply(record)` does.
+An increment or an append to any other kind of value is rejected. Every change but a clear creates any
+absent objects on its way, and is rejected if a step holds anything else, even `:null`. A clear always
+fits and creates nothing, and clearing an object's last member leaves it empty. Your storage has to
+apply changes as `update.apply(record)` does.
+
+**A plan doesn't ask for a default's own field, unless the verdict hangs on it.** If `currency` has to
+be "EUR" or "NOK" when it's present, a default of "EUR" is accepted with no read. A default of "XXX" is
+allowed only where `currency` is there already, so it's read. So is a `limit` that's given a default
+while `spent` is set and has to stay under it. Even then, other paths are asked for in its place if as
+few will do, within the bounds under "How few fields".
 
 `Update(…)` fails with `RepeatedField` if a field is named twice, and with `OverlappingFields` if it
 names both a path and one inside it. **Read an update from JSON with `Update.from_json`,** which fails
@@ -132,7 +139,7 @@ paths that the plan asks for, and paths inside those that are needed whole.
 Constraints, updates, records and guards can be read and written with `json`.
 
     {"name": "no overdraft", "condition": {"compare": [{"number": "balance"}, "at_least", {"constant": 0}]}}
-    {"balance": {"increment": -30}, "note": "clear", "agent": {"set": null}}
+    {"balance": {"increment": -30}, "note": "clear", "agent": {"set": null}, "currency": {"default": "EUR"}}
 
 A guard is `{"all": [GUARD, …]}`, `{"any": [GUARD, …]}` or `{"check": CHECK}`. An empty `all` passes,
 and an empty `any` doesn't.
@@ -149,6 +156,12 @@ A TERM is `{"times": "2", "measure": "number", "field": "a"}`, and its measure m
 `text_length`, `list_length` or `presence`, which is 1 if the field holds anything, even null, and 0 if
 it's absent. A sum's numbers are in quotes, and a VALUE is plain JSON. A kind may be `"object"`.
 
+`presence` comes from a default for a field that a constraint measures, whose value counts only where
+the field is absent. After a default of 100, `limit` is `limit + 100 - 100 * presence(limit)`, and the
+last term of that is:
+
+    {"times": "-100", "measure": "presence", "field": "limit"}
+
 `other_members` comes from a change inside an object that a constraint compares. It passes if the
 field equals OBJECT once the members with those names are left out. A field that's absent or isn't an
 object counts as `{}`. So this passes on a `size` of `{"h": 2}` or `{"h": 2, "w": 3}`:
@@ -163,12 +176,12 @@ Adding one of those can change which fields are struck, but never goes beyond th
 
 It uses what nesting implies, so if `address.city` is always present, `address` isn't read to see that
 it's an object. A path that's needed whole counts as one, and none inside it is listed. But an object
-isn't loaded whole just to ask for fewer paths.
+isn't loaded whole just to ask for fewer paths, nor to spare a default's field.
 
 That search is NP-hard, so `schema.plan(update, Limits { steps: …, clauses: …, visits: … })` bounds
 the work on each cluster of related fields. Past a limit, a plan reads more than it had to, and the
 verdict is still right. These are the edges at the default limits, where each part is at least 0
-(limits.tests, untouched.tests and test/large.stet):
+(limits.tests, untouched.tests, test/large.stet and test/defaults.stet):
 
 | Constraint and update | Reads | Up to | Past that |
 |-|-|-|-|
@@ -179,6 +192,8 @@ verdict is still right. These are the edges at the default limits, where each pa
 | If `status` is "done", some fields are at most `limit`. They're always at most 10. Set `limit` to 20. | Nothing | About 400 fields | Some or all. Raise `steps`. |
 | If `status` is "done", `weight` is at most `limit`. It's always at most `cap`, which is at most 10. Set `limit` to 20. | Nothing | 95 other constraints on `status` | It and `weight`. Raise `clauses`. |
 | If `status` is "done", a text matches a short one. Set it to a long one. | `status` | About 2 MB | The short one too. Raise `steps`. |
+| If `status` is "done", `code` is one of some texts. Give it one of those as a default. | Nothing | About 700 texts, or at least 20,000 if the condition is just that `code` is present | Both. Raise `steps`. |
+| Optional parts are at most 10 each. If all are present, they add up to at most 10 times their number. Give each a default of 5. | Nothing | 8 parts | Every part. Raise `steps`. |
 
 The search also misses some facts at any limit, such as that a list of one item which contains `x` is
 `[x]`, or those that depend on numbers being whole, as that packs of 3 and 5 can't make 7. Those are
@@ -194,6 +209,7 @@ The limits don't cover a whole plan, whose time grows with the constraints that 
 | A limit or a status that every constraint depends on | 0.1 to 0.6 s |
 | That status, if it has to be one of 5 values | 1 s (and 8 s for 200 values, timed by hand) |
 | 10,000 fields, where the constraints are all linked | 5 s |
+| A default for every field (test/defaults.stet) | 0.1 to 1.3 s, or 3 to 5 s if each constraint names one other field too |
 
 Times are about the same if those fields are in an object, and up to twice as long if a constraint
 names that object (test/nested.stet). A change touches every constraint that names an object around it.
@@ -218,16 +234,20 @@ For any constraints, update and limits, on flat and nested records, and for call
   under `:one_of`, at least one applies. `broken_by` names just the constraints that a record breaks.
 - A field is read only if it's incremented or appended to, is around a change other than a clear, or
   is named by a touched constraint. Where such a constraint names an object, that includes the paths
-  from there to each change inside it.
+  from there to each change inside it. Where it names a path inside a default's field, that includes
+  the field. So a default's own field isn't read unless a constraint names it, or a path inside or
+  around it.
 - A plan reads no more fields than the update leaves open. Those are the ones above, less any that are
-  set or cleared or are inside a changed one. With none, there's no read. (The search's answer is
-  counted on every call, and set aside if it's larger.)
+  set or cleared, or are inside one that's changed other than by a default. With none, there's no read.
+  (The search's answer is counted on every call, and set aside if it's larger.)
 - If an update sets or clears every field of a constraint, or a path around each, and so breaks it,
   it's rejected with no read. That's given some valid record that the update fits.
 - `Update(…)` keeps each change that it's given, adds none, and fails only for a repeated field or one
   inside another. No update has such a pair, however it was made.
 - Applying an update removes a cleared field. It alters nothing outside the changed paths, even a member
   whose name has a dot, except to create the objects around a change other than a clear.
+- A default never alters a value that's already in its field, and gives an absent field its value. An
+  update of just defaults is applied without fail if each step on their way is absent or an object.
 - Objects are equal exactly when they have the same members with equal values.
 
 These rest on the claims of Stet's own `big` and standard libraries. They stop at Stet values, so they
@@ -239,14 +259,16 @@ don't cover JSON, or how your storage tests a guard.
   schemas of numbers, choices, texts, lengths and lists of items, whose fields may be absent, null or
   of another kind (reads.tests). Their sums have up to three fields, and no `:times`. So are objects
   two deep, where only those that the plan needs whole count as read whole.
+- That a default's own field, where a constraint names it, is read only if as few other paths won't do.
+  That's compared with trying every record too (reads.tests).
 - That a field is needed whole only if a constraint compares it, or one around it, with an object, and
   that fields cost no more reads in an object than outside one (schema.tests).
 - That a plan reads only fields that it would read with no untouched constraints at all, and needs no
   more of them whole (schema.tests),
   and that a crowd of those on one field doesn't hide the rules about the fields to be read
   (untouched.tests).
-- The time and memory for long lists and texts, and wide objects (test/bulky.stet, test/nested.stet
-  and memory.tests).
+- The time and memory for long lists and texts, and wide objects (test/bulky.stet, test/nested.stet,
+  test/defaults.stet and memory.tests).
 - How precise a rejection is, by examples. The proof would allow a needlessly long `:one_of`.
 - What kind a value is, where a path splits, and what a check makes of an absent field. The claims
   share those few lines with the code (guard.tests, path.tests and constraint.tests).

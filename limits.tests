@@ -120,3 +120,33 @@ test "a long value in a guard uses up steps" {
   expect reads_for_text(4_000_000) == ["b", "status"]
   expect reads_for_text(4_000_000, Limits { steps: 2_000_000 }) == ["status"]
 }
+
+fn reads_for_choice(count: Size, limits: Limits = Limits {}) -> List<Text> {
+  is_listed = Condition.one_of("code", List.filled_by(count, i => :text("{i}")))
+  schema = schema_of([:implies(is_status("done"), is_listed)])
+  copy schema.plan(Update([("code", :default(:text("7")))]), limits).fields()
+}
+
+test "a default is seen to be among a condition's choices while the steps last" {
+  expect reads_for_choice(700) == []
+  expect reads_for_choice(800) == ["code", "status"]
+  expect reads_for_choice(800, Limits { steps: 2_000_000 }) == []
+}
+
+// The parts can't add up to more than their limit, whichever of the defaults land.
+fn reads_for_optional_parts(count: Size, limits: Limits = Limits {}) -> Size {
+  parts = List.filled_by(count, i => "f{i}")
+  total = Amount.sum(parts.map(part => :number(part)))
+  var conditions: List<Condition> =
+    parts.map(part => :implies(:present(part), :compare(:number(part), :at_most, :constant(10))))
+  is_complete = Condition.all(parts.map(part => :present(part)))
+  conditions.push(:implies(is_complete, :compare(total, :at_most, :constant(10 * count))))
+  update = Update(parts.map(part => (part, Change.default(Value.of_int(5)))))
+  schema_of(conditions).plan(update, limits).fields().size
+}
+
+test "defaults for a sum's optional parts are tried case by case while the steps last" {
+  expect reads_for_optional_parts(8) == 0
+  expect reads_for_optional_parts(9) == 9
+  expect reads_for_optional_parts(9, Limits { steps: 4_000_000 }) == 0
+}
