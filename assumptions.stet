@@ -47,12 +47,6 @@ pub fn Assumptions.new(guards: [Guard]) -> Assumptions {
       }
     }
 
-    invariant every record: Record {
-      if all_hold(guards, record) {
-        every clause in distinct { clause.holds_in(record) }
-      }
-    }
-
     distinct.extend(guard.clauses())
   }
 

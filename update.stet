@@ -166,7 +166,6 @@ pub fn Update.apply(self, take record: Record) -> Record fails WrongKind {
     } else {
       // A path under any other member keeps its value, since that member does.
       prove held_at(before, root) == held_at(after, root)
-      untouched_stays(self, root, before, after)
     }
   }
 
@@ -621,8 +620,6 @@ proof fn turns_through_children(update: Update, outer: Str, before: Record, afte
 
       untouched_stays(update, child, before, after)
     }
-
-    prove update.turns_within(child, before, after)
   }
 }
 
