@@ -118,12 +118,8 @@ fn update_of(take changes: Map<Text, Change>) -> Update fails OverlappingFields 
   claim fails == has_overlap(old changes)
   claim if succeeds { identical(result.changes, old changes) }
 
-  var creators = Map<Text, Text>(), defaulted = Set<Text>()
+  var creators = Map<Text, Text>()
   for inner, change in changes {
-    invariant every field: Text {
-      defaulted.has(field) == (not _rest.has(field) and changes.get(field) is some(:default(_)))
-    }
-
     invariant every path: Text {
       creators.has(path)
         == any field, each in changes { not _rest.has(field) and each.creates(field, path) }
@@ -137,11 +133,22 @@ fn update_of(take changes: Map<Text, Change>) -> Update fails OverlappingFields 
     if change is not :clear {
       for path in around { _ = creators.get_or_insert(path, inner) }
     }
-
-    if change is :default(_) { defaulted.add(inner) }
   }
 
-  Update { outline: Outline(changes.keys()), defaulted, creators, changes }
+  Update { outline: Outline(changes.keys()), defaulted: defaulted_in(changes), creators, changes }
+}
+
+fn defaulted_in(changes: Map<Text, Change>) -> Set<Text> {
+  claim every field: Text {
+    result.has(field) == (changes.get(field) is some(:default(_)))
+  }
+
+  var defaulted = Set<Text>()
+  for field, change in changes {
+    if change is :default(_) { defaulted.add(field) }
+  }
+
+  defaulted
 }
 
 // Returns the record as it is after the update. This checks no constraints.
