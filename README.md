@@ -222,36 +222,43 @@ One constraint can be slow too. Incrementing a field takes about 1 ms for each n
 forbidden to be, so 2 s for 2,000. A lower `clauses` shortens that.
 
 ## What's proved
-For any constraints, update and limits, on flat and nested records, and for calls that return
-(proved.stet, `Schema.plan`, `Update.new` and `Update.apply`):
-- On a valid record, the final verdict is that of applying the update and checking every constraint,
-  given only the fields that the plan asks for, with any object in place of one that isn't needed
-  whole. So is an accept or a reject that needs no read.
-- On a valid record, the guard passes exactly when the update is allowed. Any series of writes under
-  their guards leaves it valid. The guard looks at just the fields that the plan asks for, and looks
-  into an object only if that's needed whole or to reach one of those fields.
-- On a valid record, a rejection's `:certain` problems all apply, and there's at least one. Of those
-  under `:one_of`, at least one applies. `broken_by` names just the constraints that a record breaks.
-- A field is read only if it's incremented or appended to, is around a change other than a clear, or
-  is named by a touched constraint. Where such a constraint names an object, that includes the paths
-  from there to each change inside it. Where it names a path inside a default's field, that includes
-  the field. So a default's own field isn't read unless a constraint names it, or a path inside or
-  around it.
-- A plan reads no more fields than the update leaves open. Those are the ones above, less any that are
-  set or cleared, or are inside one that's changed other than by a default. With none, there's no read.
-  (The search's answer is counted on every call, and set aside if it's larger.)
-- If an update sets or clears every field of a constraint, or a path around each, and so breaks it,
-  it's rejected with no read. That's given some valid record that the update fits.
+These hold for any constraints, update and limits, on flat and nested records (proved.stet,
+`Schema.plan`, `Update.new` and `Update.apply`).
+
+If the stored record is valid:
+- The final verdict is that of applying the update and checking every constraint. So is an accept or a
+  reject that needs no read. It's enough to pass what the plan asks for, nested as it's stored.
+- The guard passes exactly when the update is allowed, so any series of writes under their guards
+  leaves the record valid. The guard looks only at what the plan asks for.
+- A rejection's `:certain` problems all apply, and there's at least one. Of those under `:one_of`, at
+  least one applies.
+
+Of what a plan reads:
+- A path is read only if it's one of these:
+  - a field that's incremented or appended to
+  - a path around a change other than a clear
+  - a path that a touched constraint names, or one on the way from there to a change inside it
+  - a default's field, if a constraint names it or a path inside or around it
+- A plan reads no more paths than that list has, not counting those that the update overwrites. Those
+  are the set or cleared fields, and the paths inside any change but a default. So if that leaves none,
+  there's no read. This limits only the count: an old total may be read in place of its parts, even
+  though it's being set. (The search's answer is counted on every call, and set aside if it's larger.)
+- An update is rejected with no read if it overwrites every field of a constraint, and so breaks it.
+  That assumes that it fits at least one valid record.
+
+Of updates and records:
 - `Update(…)` keeps each change that it's given, adds none, and fails only for a repeated field or one
   inside another. No update has such a pair, however it was made.
 - Applying an update removes a cleared field. It alters nothing outside the changed paths, even a member
   whose name has a dot, except to create the objects around a change other than a clear.
 - A default never alters a value that's already in its field, and gives an absent field its value. An
   update of just defaults is applied without fail if each step on their way is absent or an object.
+- `broken_by` names just the constraints that a record breaks.
 - Objects are equal exactly when they have the same members with equal values.
 
-These rest on the claims of Stet's own `big` and standard libraries. They stop at Stet values, so they
-don't cover JSON, or how your storage tests a guard.
+**It isn't proved that the reads are the fewest,** nor that a default's field is spared once a
+constraint names it, nor that a call ends. The proofs rest on the claims of Stet's own `big` and
+standard libraries. They don't cover JSON, or how your storage tests a guard and applies a change.
 
 ## What's only tested
 - That the fields are the fewest, and that a plan needs none whenever the update alone decides, as
@@ -260,7 +267,8 @@ don't cover JSON, or how your storage tests a guard.
   of another kind (reads.tests). Their sums have up to three fields, and no `:times`. So are objects
   two deep, where only those that the plan needs whole count as read whole.
 - That a default's own field, where a constraint names it, is read only if as few other paths won't do.
-  That's compared with trying every record too (reads.tests).
+  That's compared with trying every record too, for updates of one or two fields (reads.tests). With
+  more, the search can run out of effort, as it does on six defaults in REVIEWS.md.
 - That a field is needed whole only if a constraint compares it, or one around it, with an object, and
   that fields cost no more reads in an object than outside one (schema.tests).
 - That a plan reads only fields that it would read with no untouched constraints at all, and needs no
