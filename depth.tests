@@ -1,7 +1,9 @@
 // How deep an update may go, through the package's public names.
 
 import json
-import ./patchcheck { Change, Record, Schema, Update, Value }
+import random
+import ./patchcheck { Change, Object, Record, Schema, Update, Value }
+import ./worlds { pick }
 
 fn path_of(steps: Size) -> Text { List.filled(steps, "a").join(".") }
 
@@ -17,4 +19,50 @@ test "an update that's allowed leaves a record that can be read back" {
   expect Schema([]).plan(update).decide(Record()) == :accept
   record = update.apply(Record())
   expect json.decode<Record>(json.encode_deep(record)) == record
+}
+
+// Lists and objects nest this deep in it, along one branch. The innermost may be empty.
+fn some_nest(edit rng: random.Rng, levels: Int) -> Value {
+  if levels == 0 { return :null }
+  var items = List<Value>()
+  if levels > 1 or rng.below(2) == 0 { items = [:null, some_nest(edit rng, levels - 1), :null] }
+  if rng.below(2) == 0 { return :list(items) }
+  var members = Record()
+  for at, item in items { members["m.{at}"] = item }
+  :object(Object(members))
+}
+
+// A change, and the depth that it adds to its path's.
+fn some_deep_change(edit rng: random.Rng, levels: Int) -> (Change, Int) {
+  match rng.below(6) {
+    0 => (:set(some_nest(edit rng, levels)), levels)
+    1 => (:default(some_nest(edit rng, levels)), levels)
+    2 => (:append([:null, some_nest(edit rng, levels)]), levels + 1)
+    3 => (:append([]), 1)
+    4 => (:increment(1), 0)
+    else => (:clear, 0)
+  }
+}
+
+test "an update of any sort is refused just if it's over 100 deep, and else its record reads back" {
+  var rng = random.new(each(0..4))
+  for _ in 0..100 {
+    (change, added) = some_deep_change(edit rng, rng.below(100))
+    steps = max(99 + rng.below(5) - added, 1)
+    path = List.filled_by(steps, _ => pick(edit rng, ["a", "", "é"])).join(".")
+    changes = Map.of_pairs([("z", Change.clear), (path, change)])
+    text = json.encode_deep(changes)
+    updates: List<Update?> = [
+      Update(changes.into_list()) catch _ { none },
+      Update.from_json(text) catch _ { none },
+      json.try_decode<Update>(text),
+    ]
+
+    for made in updates {
+      expect (made is none) == (steps + added > 100)
+      update = made else continue
+      record = update.apply(Record())
+      expect json.decode<Record>(json.encode_deep(record)) == record
+    }
+  }
 }

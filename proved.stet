@@ -1,6 +1,7 @@
 // The package's promises, stated over the calls that a user makes. This file is only here for its
 // proofs, and users can't import it.
 
+import ./depth { is_at_most_deep }
 import ./guard { sees_only_its_fields }
 import ./patchcheck { Change, Limits, Plan, Problem, Reason, Record, Schema, Update }
 import ./path { is_inside, is_within, last_step, paths_around }
@@ -192,4 +193,11 @@ pub fn only_the_way_is_changed(update: Update, stored: Record, path: Text, name:
     (none, some(:object(now))) => is_made and (is_on_the_way or now.get(name) is none)
     (was, now) => now == was
   }
+}
+
+// An update never makes a record more than 100 deep, unless it already was.
+pub fn stays_shallow(update: Update, stored: Record) -> Record {
+  claim if succeeds and is_at_most_deep(stored, 100) { is_at_most_deep(result, 100) }
+
+  update.apply(stored)
 }
