@@ -25,11 +25,11 @@
 8. A default never alters a value that's already in its field, even null, and merges nothing into it.
 9. I'm not asked for a default's own field if as few other paths would decide, among those that rule 4
    allows.
+10. An update never makes my record more than 100 deep, unless it already was.
 
 ## Other rules
-- A path's depth has no limit. A plan may have to name every path around a change, so its time and
-  memory grow at least as the square of the depth.
-- `Update.from_json` names the paths that overlap. `json.decode<Update>` refuses them without names.
+- An empty list or object is one level deep, and so is an append of nothing.
+- A value in JSON that's over 100 deep by itself may be refused as a `json.Error`, and not as `TooDeep`.
 - An object isn't loaded whole just to ask for fewer paths. `size.w` and `size.h` are asked for as two
   paths, unless the update leaves open how `size` compares with an object. Nor is one loaded whole
   to spare a default's own field.

@@ -69,8 +69,12 @@ while `spent` is set and has to stay under it. Even then, other paths are asked 
 few will do, within the bounds under "How few fields".
 
 `Update(…)` fails with `RepeatedField` if a field is named twice, and with `OverlappingFields` if it
-names both a path and one inside it. **Read an update from JSON with `Update.from_json`,** which fails
-with `OverlappingFields` too. `json.decode<Update>` refuses the same updates, but can't name the paths.
+names both a path and one inside it. It fails with `TooDeep` if a change is **more than 100 deep.** That
+counts the steps in its path, plus how deeply lists and objects nest in its value. A clear or an
+increment adds nothing, and an append's items count as one list. Constraints' paths have no limit.
+
+**Read an update from JSON with `Update.from_json`,** which fails with `OverlappingFields` and `TooDeep`
+too. `json.decode<Update>` refuses the same updates, but can't name the paths.
 
 ## Nested records
 A constraint is touched if it names a changed path, one inside it or one around it. A plan may also
@@ -214,10 +218,6 @@ The limits don't cover a whole plan, whose time grows with the constraints that 
 Times are about the same if those fields are in an object, and up to twice as long if a constraint
 names that object (test/nested.stet). A change touches every constraint that names an object around it.
 
-**A path's depth has no limit, so limit the length of those that your clients send.** A plan may have
-to name each path on the way, so time and memory grow at least as the square of the depth. A set took
-0.1 s at 100 steps, and 0.7 s at 1,000.
-
 One constraint can be slow too. Incrementing a field takes about 1 ms for each number that it's
 forbidden to be, so 2 s for 2,000. A lower `clauses` shortens that.
 
@@ -247,8 +247,10 @@ Of what a plan reads:
   That assumes that it fits at least one valid record.
 
 Of updates and records:
-- `Update(…)` keeps each change that it's given, adds none, and fails only for a repeated field or one
-  inside another. No update has such a pair, however it was made.
+- `Update(…)` keeps each change that it's given, adds none, and fails only for a repeated field, one
+  inside another or a change more than 100 deep. No update has any of those, however it was made.
+- An update never makes a record more than 100 deep, unless it already was. That JSON reads such a
+  record back is only tested (depth.tests).
 - Applying an update removes a cleared field. It alters nothing outside the changed paths, even a member
   whose name has a dot, except to create the objects around a change other than a clear.
 - A default never alters a value that's already in its field, and gives an absent field its value. An
@@ -282,5 +284,5 @@ standard libraries. They don't cover JSON, or how your storage tests a guard and
   share those few lines with the code (guard.tests, path.tests and constraint.tests).
 - JSON, where the spelling of every check, condition and change is pinned (formats.tests), and the
   text of a guard.
-- That planning ends, and doesn't panic. A condition, a value or a path that's nested many thousands
+- That planning ends, and doesn't panic. A constraint or a stored value that's nested many thousands
   deep can overflow the stack.

@@ -2,7 +2,7 @@
 
 import json
 import random
-import ./patchcheck { Change, Object, Record, Schema, Update, Value }
+import ./patchcheck { Change, Constraint, Object, Record, Schema, TooDeep, Update, Value }
 import ./worlds { pick }
 
 fn path_of(steps: Size) -> Text { List.filled(steps, "a").join(".") }
@@ -13,12 +13,49 @@ fn in_lists(count: Size) -> Value {
   value
 }
 
-test "an update that's allowed leaves a record that can be read back" {
-  (steps, lists) = each((100, 0), (102, 0), (60, 40), (60, 60))
-  update = Update([(path_of(steps), Change.set(in_lists(lists)))]) catch _ { return }
+test "an update that's 100 deep is allowed, and leaves a record that can be read back" {
+  (steps, change) = each(
+    (100, Change.set(in_lists(0))),
+    (60, Change.set(in_lists(40))),
+    (1, Change.set(in_lists(99))),
+    (99, Change.append([in_lists(0)])),
+  )
+
+  update = Update.from_json(json.encode_deep(Update([(path_of(steps), change)])))
   expect Schema([]).plan(update).decide(Record()) == :accept
   record = update.apply(Record())
   expect json.decode<Record>(json.encode_deep(record)) == record
+}
+
+test "a deeper one is refused, and its path is named" {
+  (steps, change) = each(
+    (101, Change.set(in_lists(0))),
+    (102, Change.set(in_lists(0))),
+    (101, Change.clear),
+    (60, Change.set(in_lists(41))),
+    (60, Change.set(in_lists(60))),
+    (100, Change.append([in_lists(0)])),
+    (30_000, Change.default(:null)),
+  )
+
+  field = path_of(steps)
+  text = json.encode_deep(Map.of_pairs([(field, change)]))
+  expect Update([(field, change)]) fails TooDeep(refusal) and refusal.field == field
+  expect Update.from_json(text) fails TooDeep(refusal) and refusal.field == field
+  expect json.decode<Update>(text) fails json.Error { .. }
+}
+
+expect "{TooDeep { field: "a.b" }}" == "the change to a.b is more than 100 deep"
+
+test "a value that's too deep for JSON's reader is refused by that" {
+  change = Change.set(in_lists(101))
+  expect Update([("a", change)]) fails TooDeep { field: "a" }
+  expect Update.from_json(json.encode_deep(Map.of_pairs([("a", change)]))) fails json.Error { .. }
+}
+
+test "a constraint's path may be deeper" {
+  schema = Schema([Constraint { name: "rule", condition: :negate(:present(path_of(300))) }])
+  expect schema.plan(Update([("a", :set(:null))])).answer == :accept
 }
 
 // Lists and objects nest this deep in it, along one branch. The innermost may be empty.

@@ -27,6 +27,7 @@ pub type Update = update.Update
 pub type Change = update.Change
 pub type RepeatedField = update.RepeatedField
 pub type OverlappingFields = update.OverlappingFields
+pub type TooDeep = update.TooDeep
 pub type WrongKind = update.WrongKind
 
 pub type Schema = schema.Schema

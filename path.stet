@@ -18,15 +18,25 @@ pub spec fn is_inside(inner: Str, outer: Str) -> Bool {
   parent_of(inner) is some(parent) and (parent == outer or is_inside(parent, outer))
 }
 
+pub spec fn steps_in(path: Str) -> Int {
+  decreases path.size
+  claim result >= 1
+
+  if parent_of(path) is some(parent) { steps_in(parent) + 1 } else { 1 }
+}
+
 // The paths of the objects on the way to a field, starting with the nearest.
 pub fn paths_around(path: Str) -> List<Str> {
   claim every outer: Text { result.has(outer) == is_inside(path, outer) }
+  claim result.size == steps_in(path) - 1
 
   var around = List<Str>(), inner = path
   while parent_of(inner) is some(parent) {
     invariant every outer: Text {
       is_inside(path, outer) == (around.has(outer) or is_inside(inner, outer))
     }
+
+    invariant around.size + steps_in(inner) == steps_in(path)
 
     around.push(parent)
     inner = parent
@@ -140,6 +150,14 @@ pub proof fn inside_is_transitive(inner: Str, middle: Str, outer: Str) {
   claim if is_inside(inner, middle) and is_inside(middle, outer) { is_inside(inner, outer) }
 
   if parent_of(inner) is some(parent) { inside_is_transitive(parent, middle, outer) }
+}
+
+pub proof fn inside_has_more_steps(inner: Str, outer: Str) {
+  decreases inner.size
+
+  claim if is_inside(inner, outer) { steps_in(inner) > steps_in(outer) }
+
+  if parent_of(inner) is some(parent) { inside_has_more_steps(parent, outer) }
 }
 
 pub proof fn outer_paths_nest(inner: Str, one: Str, other: Str) {

@@ -1,10 +1,10 @@
 // The package's promises, stated over the calls that a user makes. This file is only here for its
 // proofs, and users can't import it.
 
-import ./depth { is_at_most_deep }
+import ./depth { is_at_most_deep, nests_within, still_fits_at }
 import ./guard { sees_only_its_fields }
 import ./patchcheck { Change, Limits, Plan, Problem, Reason, Record, Schema, Update }
-import ./path { is_inside, is_within, last_step, paths_around }
+import ./path { is_inside, is_within, last_step, parent_of, paths_around }
 import ./plan { agree_on, are_avoided, is_borne_out }
 import ./value { held_at, member_of, value_at }
 
@@ -199,5 +199,14 @@ pub fn only_the_way_is_changed(update: Update, stored: Record, path: Text, name:
 pub fn stays_shallow(update: Update, stored: Record) -> Record {
   claim if succeeds and is_at_most_deep(stored, 100) { is_at_most_deep(result, 100) }
 
-  update.apply(stored)
+  after = update.apply(stored)
+  prove every name, value in after {
+    if is_at_most_deep(stored, 100) { nests_within(value, 99) }
+  } by {
+    if is_at_most_deep(stored, 100) and parent_of(name) is none {
+      still_fits_at(update, name, stored, after)
+    }
+  }
+
+  after
 }

@@ -1,6 +1,7 @@
 // Partial updates, and what they do to a record.
 
 import json { Json }
+import ./depth { depth_limit, is_shallow, is_too_deep }
 import ./object { Object }
 import ./path {
   Outline, first_step, is_inside, is_within, last_step, one_path_to_a_member, outer_paths_nest,
@@ -31,6 +32,7 @@ pub type Update {
   creators: Map<Text, Text>,
 }
   claim not has_overlap(@changes)
+  claim are_shallow(@changes)
   claim every field: Text {
     @defaulted.has(field) == (@changes.get(field) is some(:default(_)))
   }
@@ -51,7 +53,7 @@ pub Update is Json
 pub Update is StandIn {
   fn stand_in(self) -> Map<Text, Change> { @changes }
 
-  rejection = "can't change both a path and one inside it"
+  rejection = "can't change both a path and one inside it, nor go more than 100 deep"
 
   fn from_stand_in(take changes: Map<Text, Change>) -> Update? {
     update_of(changes) catch _ { none }
@@ -74,6 +76,13 @@ pub OverlappingFields is Shown {
   }
 }
 
+// A change's path and value are too deep together, so its record might not be read back.
+pub data TooDeep { field: Text }
+
+pub TooDeep is Shown {
+  fn text(self) -> LogLine { "the change to {@field} is more than {depth_limit} deep" }
+}
+
 // A change met a value of another kind, in its field or on the way to it.
 pub data WrongKind { field: Text }
 
@@ -82,11 +91,11 @@ pub WrongKind is Shown {
 }
 
 pub fn Update.new(take pairs: List<(Text, Change)>) -> Update
-    fails RepeatedField | OverlappingFields {
+    fails RepeatedField | OverlappingFields | TooDeep {
   // It has each change that was given, a clear included, and no other.
   claim succeeds
     == ((old pairs).all_distinct(pair => pair.0) and every one in old pairs {
-      every other in old pairs { not is_inside(one.0, other.0) }
+      is_shallow(one.0, one.1) and every other in old pairs { not is_inside(one.0, other.0) }
     })
 
   claim if succeeds {
@@ -108,16 +117,18 @@ pub fn Update.new(take pairs: List<(Text, Change)>) -> Update
   update_of(changes)
 }
 
-// Like `json.decode<Update>`, but it says which paths overlap. A json.Error can't, since its reason
-// never quotes the input.
-pub fn Update.from_json(source: [u8]) -> Update fails json.Error | OverlappingFields {
+// Like `json.decode<Update>`, but it says which paths overlap or are too deep. A json.Error can't,
+// since its reason never quotes the input.
+pub fn Update.from_json(source: [u8]) -> Update fails json.Error | OverlappingFields | TooDeep {
   update_of(json.decode<Map<Text, Change>>(source))
 }
 
-fn update_of(take changes: Map<Text, Change>) -> Update fails OverlappingFields {
-  claim fails == has_overlap(old changes)
+fn update_of(take changes: Map<Text, Change>) -> Update fails OverlappingFields | TooDeep {
+  claim fails == (has_overlap(old changes) or not are_shallow(old changes))
   claim if succeeds { identical(result.changes, old changes) }
 
+  // This comes first, since the rest takes time as the square of a path's length.
+  refuse_too_deep(changes)
   var creators = Map<Text, Text>()
   for inner, change in changes {
     invariant every path: Text {
@@ -136,6 +147,14 @@ fn update_of(take changes: Map<Text, Change>) -> Update fails OverlappingFields 
   }
 
   Update { outline: Outline(changes.keys()), defaulted: defaulted_in(changes), creators, changes }
+}
+
+fn refuse_too_deep(changes: Map<Text, Change>) fails TooDeep {
+  claim succeeds == are_shallow(changes)
+
+  for field, change in changes {
+    if is_too_deep(field, change) { fail TooDeep { field } }
+  }
 }
 
 fn defaulted_in(changes: Map<Text, Change>) -> Set<Text> {
@@ -374,7 +393,7 @@ internal fn Update.value_given(self, path: Str) -> read Value? {
     return if change is :set(value) | :default(value) { value } else { none }
   }
 
-  // allow(deep-input): it's as deep as the path, which README.md tells callers to keep short.
+  // allow(deep-input): it's as deep as a constraint's path, which no client chooses.
   :object(object) = try @value_given(try parent_of(path)) else return none
   object.get(last_step(path))
 }
@@ -396,6 +415,10 @@ spec fn has_overlap(changes: Map<Text, Change>) -> Bool {
   any inner, _ in changes {
     any outer, _ in changes { is_inside(inner, outer) }
   }
+}
+
+spec fn are_shallow(changes: Map<Text, Change>) -> Bool {
+  every field, change in changes { is_shallow(field, change) }
 }
 
 pub spec fn Change.builds_on_stored(self) -> Bool { self is :increment(_) | :append(_) }

@@ -86,7 +86,7 @@ pub fn value_at(record: Record, path: Str) -> read Value? {
 
   parent = parent_of(path) else return record.get(path)
 
-  // allow(deep-input): it's as deep as the path, which README.md tells callers to keep short.
+  // allow(deep-input): it's as deep as the path, and only a constraint's can be long.
   :object(object) = try value_at(record, parent) else return none
   object.get(last_step(path))
 }

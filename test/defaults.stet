@@ -1,7 +1,7 @@
 // Plans and applies defaults at sizes that the other tests don't reach, checks the answers and
 // prints the times.
 
-import patchcheck { Change, Condition, Constraint, Object, Record, Schema, Update, Value }
+import patchcheck { Change, Condition, Constraint, Object, Record, Schema, TooDeep, Update, Value }
 
 const size = 20_000
 
@@ -83,6 +83,11 @@ fn main() {
     fill.apply(stored) == stored and fill.apply(Record()).get("data") == wide_object(1)
   })
 
-  deep = List.filled(1000, "a").join(".")
-  expect_reads("a deep path", limit, schema_of([]), default_all([deep], :null), 999)
+  deep = List.filled(100, "a").join(".")
+  expect_reads("a deep path", limit, schema_of([]), default_all([deep], :null), 99)
+  too_deep = List.filled(30_000, "a").join(".")
+  _ = timed("one that's too deep", 1s, () => {
+    _ = default_all([too_deep], :null) catch TooDeep(refusal) { return refusal.field == too_deep }
+    false
+  })
 }

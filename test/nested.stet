@@ -106,13 +106,6 @@ fn main() {
     Update([("a.".repeat(99) + "a", :set(:null))]),
     99,
   )
-  expect_reads(
-    "a path of 1000 steps",
-    long,
-    Schema([]),
-    Update([("a.".repeat(999) + "a", :set(:null))]),
-    999,
-  )
 
   stored: Record = Map.of_pairs([("data", wide_object(1))])
   plan = required.plan(lower_all)
