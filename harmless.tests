@@ -8,8 +8,8 @@ import ./patchcheck { Condition, Plan, Record, Update }
 type Grouping = together | apart
 
 // Constraints which say that the conditions all hold where the premise does.
-fn under(premise: Condition, conditions: [Condition]) -> List<Condition> {
-  match each(Grouping.all) {
+fn Grouping.under(self, premise: Condition, conditions: [Condition]) -> List<Condition> {
+  match self {
     :together => [:implies(premise, :all(conditions))]
     :apart => conditions.map(condition => :implies(premise, condition))
   }
@@ -40,7 +40,7 @@ fn accepts(plan: Plan, record: Str) -> Bool { plan.decide(json.decode<Record>(re
 
 test "setting one field to a valid value doesn't read its neighbors" {
   choices = names("f", each(7, 1000)).map(field => one_of(field, ["a", "b", "c", "d", "e"]))
-  rules = under(is_live(), choices)
+  rules = each(Grouping.all).under(is_live(), choices)
   expect plan_for(rules, `{"f0":{"set":"a"}}`).answer == :accept
 
   plan = plan_for(rules, `{"f0":{"set":"z"}}`)
@@ -49,7 +49,8 @@ test "setting one field to a valid value doesn't read its neighbors" {
 }
 
 test "nor does setting or clearing a member of an optional object" {
-  rules = under(:present("p"), [:kind("p", :object)] + optional_shorts(names("p.f", 200)))
+  rules = each(Grouping.all)
+    .under(:present("p"), [:kind("p", :object)] + optional_shorts(names("p.f", 200)))
   expect plan_for(rules, each(`{"p.f0":{"set":"x"}}`, `{"p.f0":"clear"}`)).answer == :accept
 }
 
@@ -66,6 +67,24 @@ test "nor does setting a field that several types of record share" {
 
 test "nor does moving between statuses that ask the same" {
   is_listed = one_of("status", ["live", "sale"])
-  rules = under(is_listed, optional_shorts(names("f", 20))) + [is_listed]
+  rules = each(Grouping.all).under(is_listed, optional_shorts(names("f", 20))) + [is_listed]
   expect plan_for(rules, `{"status":{"set":"sale"}}`).answer == :accept
+}
+
+fn at_most_cap(field: Str) -> Condition { :compare(:number(field), :at_most, :number("cap")) }
+
+fn capped_sections(count: Size, grouping: Grouping) -> List<Condition> {
+  [Condition.kind("cap", :number)] + names("s", count).flat_map(section => {
+    members: List<Condition> =
+      names("{section}.f", 20).map(field => :implies(:present(field), at_most_cap(field)))
+    grouping.under(:present(section), members)
+  })
+}
+
+test "raising a cap needs no read, and lowering it is checked" {
+  rules = capped_sections(each(1, 30), each(Grouping.all))
+  expect plan_for(rules, `{"cap":{"increment":1}}`).answer == :accept
+
+  plan = plan_for(rules, `{"cap":{"increment":-1}}`)
+  expect not accepts(plan, `{"cap":5,"s0":{"f3":5}}`) and accepts(plan, `{"cap":5,"s0":{"f3":4}}`)
 }

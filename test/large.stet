@@ -84,6 +84,21 @@ fn main() {
   expect_reads("a shared limit falls", hub, [("limit", :increment(-1))], size + 1)
   expect_reads_within(limit, "a shared limit is set", hub, [("limit", :set(Value.of_int(5)))], size)
 
+  var sections: List<Condition> = [:kind("cap", :number)]
+  for section in names(1000) {
+    members = names(20).map(name => "{section}.{name}")
+    rules: List<Condition> = members.map(field => :implies(:present(field), at_most(field, "cap")))
+    sections.push(:implies(:present(section), :all(rules)))
+  }
+
+  expect_reads_within(
+    limit,
+    "a cap on sections rises",
+    schema_of(sections),
+    [("cap", :increment(1))],
+    0,
+  )
+
   is_done = Condition.one_of("status", [:text("done")])
   staged = schema_of(names(size).map(field => :implies(is_done, not_negative(field))))
   expect_reads("under a shared status", staged, [("f7", :increment(-1))], 2)
