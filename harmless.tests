@@ -3,7 +3,7 @@
 
 import json
 import ./brute_force { schema_of }
-import ./patchcheck { Condition, Plan, Record, Update }
+import ./patchcheck { Change, Condition, Plan, Record, Update }
 
 type Grouping = together | apart
 
@@ -87,4 +87,25 @@ test "raising a cap needs no read, and lowering it is checked" {
 
   plan = plan_for(rules, `{"cap":{"increment":-1}}`)
   expect not accepts(plan, `{"cap":5,"s0":{"f3":5}}`) and accepts(plan, `{"cap":5,"s0":{"f3":4}}`)
+}
+
+// Makes a record live, and gives each field a default.
+fn go_live(fields: [Text], first_default: Str) -> Update {
+  var pairs: List<(Text, Change)> = [("status", :set(:text("live")))]
+  for at, field in fields {
+    pairs.push((field, :default(:text(if at == 0 { first_default } else { "x" }))))
+  }
+
+  Update(pairs)
+}
+
+test "defaults for all that a live record needs aren't read, but for one that's not valid" {
+  fields = names("f", each(6, 50))
+  needs = each(Grouping.all).under(is_live(), fields.map(field => is_short(field)))
+  schema = schema_of(optional_shorts(fields) + needs)
+  expect schema.plan(go_live(fields, "x")).answer == :accept
+
+  plan = schema.plan(go_live(fields, ""))
+  expect plan.answer == :read(["f0"])
+  expect not accepts(plan, `{}`) and accepts(plan, `{"f0":"y"}`)
 }
