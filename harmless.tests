@@ -2,8 +2,10 @@
 // read, whether those conditions share one constraint or have one each.
 
 import json
+import random
 import ./brute_force { schema_of }
-import ./patchcheck { Change, Condition, Plan, Record, Update }
+import ./patchcheck { Change, Condition, Plan, Record, Update, Value }
+import ./worlds { pick }
 
 type Grouping = together | apart
 
@@ -108,4 +110,144 @@ test "defaults for all that a live record needs aren't read, but for one that's 
   plan = schema.plan(go_live(fields, ""))
   expect plan.answer == :read(["f0"])
   expect not accepts(plan, `{}`) and accepts(plan, `{"f0":"y"}`)
+}
+
+// The rest draws such schemas and updates. Each update is harmless by the way that it's made.
+
+// What's asked of one field.
+type Rule = choice | short | range | tags | capped
+
+fn Rule.condition(self, field: Str) -> Condition {
+  match self {
+    :choice => one_of(field, ["a", "b", "c", "d", "e"])
+    :short => is_short(field)
+    :range => :all([
+      :compare(:number(field), :at_least, :constant(0)),
+      :compare(:number(field), :less, :constant(10)),
+    ])
+    :tags => :items_of_kind(field, :text)
+    :capped => at_most_cap(field)
+  }
+}
+
+// The cap is never negative.
+fn Rule.good_value(self) -> Value {
+  match self {
+    :choice | :short => :text("a")
+    :range | :capped => Value.of_int(0)
+    :tags => :list([])
+  }
+}
+
+data Field { path: Text, rule: Rule, is_optional: Bool }
+
+fn Field.condition(self) -> Condition {
+  needed = @rule.condition(@path)
+  if @is_optional { :implies(:present(@path), needed) } else { needed }
+}
+
+fn Field.some_harmless_change(self, edit rng: random.Rng) -> Change {
+  match rng.below(4) {
+    0 if @is_optional => :clear
+    1 => :default(@rule.good_value())
+    else => :set(@rule.good_value())
+  }
+}
+
+fn some_fields(edit rng: random.Rng, are_optional: Bool) -> List<Field> {
+  rules = List.filled_by(1 + rng.below(3), _ => pick(edit rng, Rule.all))
+  prefix = if rng.below(2) == 0 { "f" } else { "p.f" }
+  names(prefix, pick(edit rng, [3, 8, 15, 60, 130])).map(path => {
+    Field { path, rule: pick(edit rng, rules), is_optional: are_optional or rng.below(3) > 0 }
+  })
+}
+
+// Says in one of several ways that the conditions hold where the premise does.
+fn some_spelling(
+  edit rng: random.Rng,
+  premise: Condition,
+  conditions: [Condition],
+) -> List<Condition> {
+  all = Condition.all(conditions)
+  match rng.below(6) {
+    0 => Grouping.apart.under(premise, conditions)
+    1 => conditions.chunks(10).list().flat_map(chunk => Grouping.together.under(premise, chunk))
+    2 => [:any([all, :negate(premise)])]
+    3 => [:negate(:all([premise, :negate(all)]))]
+    4 => [:all(Grouping.apart.under(premise, conditions))]
+    else => [:implies(premise, all)]
+  }
+}
+
+fn some_premise(edit rng: random.Rng) -> Condition {
+  pick(edit rng, [
+    is_live(),
+    one_of("status", names("s", 150)),
+    :all([is_live(), :present("shop")]),
+    :any([is_live(), :compare(:number("stock"), :greater, :constant(0))]),
+  ])
+}
+
+// Each alternative has some conditions of its own too. They may exclude each other, or not.
+fn some_alternatives(edit rng: random.Rng, conditions: [Condition]) -> Condition {
+  are_typed = rng.below(2) == 0
+  :any(names("t", 2 + rng.below(3)).map(name => {
+    mark = if are_typed { one_of("type", [name]) } else { :present(name) }
+    :all(optional_shorts(names("{name}_", rng.below(12))) + [mark] + conditions)
+  }))
+}
+
+data Drawn { rules: List<Condition>, changes: List<(Text, Change)> }
+
+// Some fields get values that their conditions allow, and the cap may rise.
+fn some_valid_changes(edit rng: random.Rng) -> Drawn {
+  layout = rng.below(4)
+  fields = some_fields(edit rng, are_optional: layout == 0)
+  conditions = fields.map(field => field.condition())
+  rules = match layout {
+    0 => some_spelling(edit rng, :present("p"), conditions)
+    1 => [some_alternatives(edit rng, conditions)]
+    2 => [:implies(some_premise(edit rng), some_alternatives(edit rng, conditions))]
+    else => some_spelling(edit rng, some_premise(edit rng), conditions)
+  }
+
+  one_in = pick(edit rng, [1, 3, fields.size])
+  var changes = fields
+    .filter(_ => rng.below(one_in) == 0)
+    .map(field => (field.path, field.some_harmless_change(edit rng)))
+  if changes.is_empty() or rng.below(2) == 0 { changes.push(("cap", :increment(1))) }
+  Drawn { rules, changes }
+}
+
+// The status becomes "live". What that asks of the fields held already, or defaults see to it.
+fn some_safe_move(edit rng: random.Rng) -> Drawn {
+  fields = some_fields(edit rng, are_optional: true)
+  held = fields.map(field => field.condition())
+  is_listed = one_of("status", ["live", "sale"])
+  var changes: List<(Text, Change)> = [("status", :set(:text("live")))], asked = copy held
+  if rng.below(2) == 0 {
+    asked = fields.map(field => field.rule.condition(field.path))
+    changes.extend(fields.map(field => (field.path, Change.default(field.rule.good_value()))))
+  }
+
+  before = match rng.below(3) {
+    0 => some_spelling(edit rng, one_of("status", ["sale"]), held) + [is_listed]
+    1 => some_spelling(edit rng, is_listed, held) + [is_listed]
+    else => held
+  }
+
+  Drawn { rules: before + some_spelling(edit rng, is_live(), asked), changes }
+}
+
+test "no harmless update is read, however its conditions are written" {
+  set_time_limit(120s)
+  var rng = random.new(each(0..4))
+  basics: List<Condition> = [
+    :compare(:number("cap"), :at_least, :constant(0)),
+    :implies(:present("p"), :kind("p", :object)),
+  ]
+  for _ in 0..40 {
+    drawn = if rng.below(2) == 0 { some_valid_changes(edit rng) } else { some_safe_move(edit rng) }
+    expect schema_of(basics + drawn.rules).plan(Update(drawn.changes)).answer == :accept
+  }
 }
