@@ -4,6 +4,7 @@ import ./effort { Limits }
 import ./guard { Guard, all_hold, all_of, any_mentions }
 import ./nesting { is_flat }
 import ./path { is_inside, paths_around }
+import ./pieces { is_wide, pieces_of }
 import ./value { Record }
 
 pub type Assumptions {
@@ -20,7 +21,13 @@ pub type Assumptions {
   // come first.
   inner_users: Map<Text, List<Size>>,
   has_nesting: Bool,
+
+  // The same assumptions with their wide clauses split, if they have any.
+  pieces: Box<Assumptions>?,
 }
+  claim every record: Record {
+    if @pieces is some(pieces) and all_hold(@clauses, record) { all_hold(pieces.clauses, record) }
+  }
 
 // Some clauses that have to pass, and the positions of the assumptions about their fields and their
 // neighbors. Thousands of clusters can share a large assumption, so they don't hold copies.
@@ -30,7 +37,34 @@ pub data Cluster { goal: Guard, assumed: List<Size> }
 // inside or around it.
 pub type Ties = clauses | nesting
 
-pub fn Assumptions.new(guards: [Guard]) -> Assumptions {
+pub fn Assumptions.new(guards: [Guard], limits: Limits = Limits {}) -> Assumptions {
+  claim every record: Record {
+    if all_hold(guards, record) { result.hold_in(record) }
+  }
+
+  claim every name: Text {
+    if result.mentions(name) { any_mentions(guards, name) }
+  }
+
+  var whole = indexed(guards)
+  if whole.clauses.any(clause => is_wide(clause)) {
+    pieces = pieces_of(whole.clauses, limits.clauses)
+    if pieces.size > whole.clauses.size { whole.pieces = Box.of(indexed(pieces)) }
+  }
+
+  whole
+}
+
+// These tell what's known of a few fields without bringing in all their neighbors.
+pub fn Assumptions.in_pieces(self) -> read Assumptions {
+  claim every record: Record {
+    if @hold_in(record) { result.hold_in(record) }
+  }
+
+  if @pieces is some(pieces) { pieces } else { self }
+}
+
+fn indexed(guards: [Guard]) -> Assumptions {
   claim every record: Record {
     if all_hold(guards, record) { result.hold_in(record) }
   }
@@ -65,7 +99,16 @@ pub fn Assumptions.new(guards: [Guard]) -> Assumptions {
 
   has_nesting = inner_users.any((path, _) => users.has(path))
   weights = clauses.map(clause => clause.weight())
-  Assumptions { clauses, distinct, users, clause_fields, weights, inner_users, has_nesting }
+  Assumptions {
+    clauses,
+    distinct,
+    users,
+    clause_fields,
+    weights,
+    inner_users,
+    has_nesting,
+    pieces: none,
+  }
 }
 
 // A clause shows most about the objects around its fields if they can't all be absent, and nothing
@@ -167,11 +210,16 @@ pub fn Assumptions.about_each(self, fields: [Text], max_clauses: Size) -> Guard 
 }
 
 // The positions of the first clauses that look inside each field, or at just a path around it. Each
-// of an object's thousands of fields may ask for the latter, so only small ones are given.
+// of an object's thousands of fields may ask for the latter, so only small ones are given. For the
+// same reason, an object that's named along with one of its members doesn't bring in the others.
 fn Assumptions.nested_with(self, fields: [Text], max_clauses: Size) -> List<Size> {
   var chosen = Set<Size>()
+  entered = Set.of(fields.flat_map(field => paths_around(field)))
   for field in fields {
-    chosen.extend(positions_under(@inner_users, field).first_items(max_clauses))
+    if not entered.has(field) {
+      chosen.extend(positions_under(@inner_users, field).first_items(max_clauses))
+    }
+
     for outer in paths_around(field) {
       for at in @only_about(outer).first_items(max_clauses) {
         if @weights[at] <= max_clauses { chosen.add(at) }

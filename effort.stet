@@ -7,8 +7,8 @@ pub data Limits {
   steps: Size = 1_000_000,
 
   // How many clauses of other constraints are assumed at once. The nearest are chosen. Of those
-  // that look only at the fields to be read, this many are tried for each field. A default's
-  // clause is split only under a premise of up to this many checks.
+  // that look only at the fields to be read, this many are tried for each field. A clause about
+  // many fields is split only under a premise of up to this many checks.
   clauses: Size = 100,
 
   // How many clusters may look past one field to its neighbors. Later ones assume only what's said

@@ -2,10 +2,11 @@
 
 import ./assumptions { Assumptions, Ties, inner_users_of, is_index, positions_under, users_of }
 import ./constraint { Constraint, meets }
-import ./defaults { clauses_for, settled_by_default }
+import ./defaults { settled_by_default }
 import ./effort { Limits }
 import ./guard { Guard, all_hold, all_of, any_of, is_so, sees_only_its_paths }
 import ./path { is_inside }
+import ./pieces { pieces_of }
 import ./plan {
   Plan, Risk, all_avoided, are_avoided, depend_on, has_no_misfit, has_sure_risk, plan_of,
 }
@@ -139,7 +140,7 @@ pub fn Schema.plan(self, update: Update, limits: Limits = Limits {}) -> Plan {
   }
 
   touched = @touched_by(update)
-  nearby = Assumptions(touched.map(at => @guards[at]))
+  nearby = Assumptions(touched.map(at => @guards[at]), limits)
   risks = @risks_of(update, touched, nearby, limits)
   prove every before: Record {
     every after: Record {
@@ -433,7 +434,7 @@ fn risks_of_breaking(
   }
 
   var risks = List<Risk>()
-  clauses = clauses_for(constraint, update, limits.clauses)
+  clauses = pieces_of(constraint.clauses(), limits.clauses)
   for done, clause in clauses {
     invariant every before: Record {
       every after: Record {
@@ -500,7 +501,8 @@ fn pruned_alone(goal: Guard, source: Guard, nearby: Assumptions, limits: Limits)
     return Guard.constant(goal.passes(Record()))
   }
 
-  pruned(goal, all_of([source, nearby.about_each(fields, limits.clauses)]), limits.steps)
+  known = nearby.in_pieces().about_each(fields, limits.clauses)
+  pruned(goal, all_of([source, known]), limits.steps)
 }
 
 // Rewrites the goal over the fewest of its own fields and those of the assumptions.

@@ -1,0 +1,133 @@
+// Splits a clause about many fields into clauses about a few. The solver tries every mix of a
+// clause's cases, so it would run out of effort on a dozen optional fields at once.
+
+import ./guard { Guard, all_hold, all_of, any_mentions, any_of, is_so }
+import ./value { Record }
+
+// The solver is quick on any guard that weighs no more than this.
+const small_weight = 16
+
+pub fn is_wide(guard: Guard) -> Bool { guard.weight() > small_weight and guard.paths().size > 1 }
+
+// Splits what's wide, as "if p, then a and b" is into "if p, then a" and "if p, then b", unless p
+// weighs more than `max_premise`.
+pub fn pieces_of(guards: [Guard], max_premise: Size) -> List<Guard> {
+  claim every record: Record { all_hold(result, record) == all_hold(guards, record) }
+  claim every name: Text {
+    if any_mentions(result, name) { any_mentions(guards, name) }
+  }
+
+  var pieces = List<Guard>()
+  for done, guard in guards {
+    invariant every record: Record { all_hold(pieces, record) == all_hold(guards[..done], record) }
+    invariant every name: Text {
+      if any_mentions(pieces, name) { any_mentions(guards, name) }
+    }
+
+    pieces.append(split(Guard.constant(false), guard, max_premise))
+  }
+
+  pieces
+}
+
+// Clauses that all pass just where the excuse or the guard does.
+fn split(excuse: Guard, guard: Guard, max_premise: Size) -> List<Guard> {
+  claim every record: Record {
+    all_hold(result, record) == (excuse.holds_in(record) or guard.holds_in(record))
+  }
+
+  claim every name: Text {
+    if any_mentions(result, name) { excuse.mentions(name) or guard.mentions(name) }
+  }
+
+  if guard is :all(parts) and is_wide(guard) {
+    var checks = List<Guard>(), pieces = List<Guard>()
+    for done, part in parts {
+      invariant every record: Record {
+        (all_hold(pieces, record) and (excuse.holds_in(record) or all_hold(checks, record)))
+          == (excuse.holds_in(record) or all_hold(parts[..done], record))
+      }
+
+      invariant every name: Text {
+        if any_mentions(checks, name) or any_mentions(pieces, name) {
+          excuse.mentions(name) or guard.mentions(name)
+        }
+      }
+
+      // allow(may-not-terminate): it walks down the guard.
+      if part is :check(_) {
+        checks.push(part)
+      } else {
+        pieces.append(split(excuse, part, max_premise))
+      }
+    }
+
+    return pieces + grouped(checks).map(group => excused(excuse, group))
+  }
+
+  if guard is :any(parts) {
+    (bodies, premise) = bodies_among(parts)
+    if bodies is [body] and excuse.weight() + premise.weight() <= max_premise {
+      return split(excused(excuse, premise), body, max_premise)
+    }
+  }
+
+  [excused(excuse, guard)]
+}
+
+fn excused(excuse: Guard, take guard: Guard) -> Guard { any_of([copy excuse, guard]) }
+
+// Sorts alternatives into those that could be split, and any of the rest.
+fn bodies_among(parts: [Guard]) -> (List<Guard>, Guard) {
+  claim every record: Record {
+    (any part in parts { part.holds_in(record) })
+      == (result.1.holds_in(record) or any body in result.0 { body.holds_in(record) })
+  }
+
+  claim every name: Text {
+    if any_mentions(result.0, name) or result.1.mentions(name) { any_mentions(parts, name) }
+  }
+
+  var bodies = List<Guard>(), rest = List<Guard>()
+  for done, part in parts {
+    invariant every each: Guard {
+      parts[..done].has(each) == (bodies.has(each) or rest.has(each))
+    }
+
+    if part is :all(_) and is_wide(part) { bodies.push(part) } else { rest.push(part) }
+  }
+
+  (bodies, any_of(rest))
+}
+
+// Gathers the checks that look at the same fields. A sum counts an absent field as 0, so its group
+// also gets the checks of its fields' kinds.
+fn grouped(checks: [Guard]) -> List<Guard> {
+  claim every record: Record { all_hold(result, record) == all_hold(checks, record) }
+  claim every name: Text {
+    if any_mentions(result, name) { any_mentions(checks, name) }
+  }
+
+  given = Set.of(checks)
+  var groups = Map<List<Text>, Set<Guard>>()
+  for done, check in checks {
+    invariant every _, group in groups {
+      every each in group { checks.has(each) }
+    }
+
+    invariant every each in checks[..done] {
+      any _, group in groups { group.has(each) }
+    }
+
+    edit group = groups.get_or_insert(check.paths(), Set())
+    group.extend(kinds_counted_by(check).filter(kind => given.has(kind)))
+    group.add(check)
+  }
+
+  groups.map((_, group) => all_of(group.keys()))
+}
+
+fn kinds_counted_by(check: Guard) -> List<Guard> {
+  :check(:not_negative(sum)) = check else return []
+  sum.terms.filter_map(term => is_so(term.field, :kind(try term.measure.kind)))
+}
