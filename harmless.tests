@@ -67,7 +67,26 @@ test "nor does setting a field that several types of record share" {
   expect plan_for([one_of_three_types(50)], `{"f0":{"set":"x"}}`).answer == :accept
 }
 
-test "nor does moving between statuses that ask the same" {
+test "a value that only one type forbids reads the type" {
+  plan = plan_for([one_of_three_types(20)], `{"x0":{"set":""}}`)
+  expect plan.answer == :read(["type"])
+  expect not accepts(plan, `{"type":"x"}`) and accepts(plan, `{"type":"y"}`)
+  expect plan_for([one_of_three_types(1000)], `{"f0":{"set":""}}`).answer is :reject(_)
+}
+
+test "alternatives needn't have anything in common" {
+  rule = Condition.any(["x", "y"].map(name => Condition.all(optional_shorts(names(name, 50)))))
+  expect plan_for([rule], `{"x0":{"set":"x"},"y1":{"default":"x"},"y2":"clear"}`).answer == :accept
+}
+
+test "a premise may be too long to repeat for each field" {
+  rules =
+    Grouping.together.under(one_of("status", names("s", 150)), optional_shorts(names("f", 50)))
+  expect plan_for(rules, `{"f0":{"set":"x"},"f1":{"default":"x"}}`).answer == :accept
+  expect plan_for(rules, `{"f0":{"set":""}}`).answer == :read(["status"])
+}
+
+test "moving between statuses that ask the same needs no read" {
   is_listed = one_of("status", ["live", "sale"])
   rules = each(Grouping.all).under(is_listed, optional_shorts(names("f", 20))) + [is_listed]
   expect plan_for(rules, `{"status":{"set":"sale"}}`).answer == :accept

@@ -67,7 +67,7 @@ fn split(excuse: Guard, guard: Guard, max_premise: Size) -> List<Guard> {
 
   if guard is :any(parts) {
     (bodies, premise) = bodies_among(parts)
-    if bodies is [body] and excuse.weight() + premise.weight() <= max_premise {
+    if excuse.weight() + premise.weight() <= max_premise and factored(bodies) is some(body) {
       return split(excused(excuse, premise), body, max_premise)
     }
   }
@@ -98,6 +98,55 @@ fn bodies_among(parts: [Guard]) -> (List<Guard>, Guard) {
   }
 
   (bodies, any_of(rest))
+}
+
+// Passes where any of the alternatives does, and has what they all ask for as clauses of its own.
+// Returns none if they have nothing in common.
+fn factored(alternatives: [Guard]) -> Guard? {
+  claim every record: Record {
+    if result is some(guard) {
+      guard.holds_in(record) == any each in alternatives { each.holds_in(record) }
+    }
+  }
+
+  claim every name: Text {
+    if result is some(guard) and guard.mentions(name) { any_mentions(alternatives, name) }
+  }
+
+  if alternatives.size < 2 { return try alternatives.first() }
+  var common = Set.of(alternatives[0].clauses())
+  for done, each in alternatives {
+    invariant every record: Record {
+      if any other in alternatives[..done] { other.holds_in(record) } {
+        every clause in common { clause.holds_in(record) }
+      }
+    }
+
+    invariant every name: Text {
+      every clause in common {
+        if clause.mentions(name) { any_mentions(alternatives, name) }
+      }
+    }
+
+    common = common.intersection(Set.of(each.clauses()))
+  }
+
+  if common.is_empty() { return none }
+  all_of([all_of(common.keys()), any_of(alternatives.map(each => apart_from(common, each)))])
+}
+
+fn apart_from(known: Set<Guard>, guard: Guard) -> Guard {
+  claim every record: Record {
+    if every clause in known { clause.holds_in(record) } {
+      result.holds_in(record) == guard.holds_in(record)
+    }
+  }
+
+  claim every name: Text {
+    if result.mentions(name) { guard.mentions(name) }
+  }
+
+  all_of(guard.clauses().filter(clause => not known.has(clause)))
 }
 
 // Gathers the checks that look at the same fields. A sum counts an absent field as 0, so its group

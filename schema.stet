@@ -4,9 +4,9 @@ import ./assumptions { Assumptions, Ties, inner_users_of, is_index, positions_un
 import ./constraint { Constraint, meets }
 import ./defaults { settled_by_default }
 import ./effort { Limits }
-import ./guard { Guard, all_hold, all_of, any_of, is_so, sees_only_its_paths }
+import ./guard { Guard, all_hold, all_of, any_mentions, any_of, is_so, sees_only_its_paths }
 import ./path { is_inside }
-import ./pieces { pieces_of }
+import ./pieces { is_wide, pieces_of }
 import ./plan {
   Plan, Risk, all_avoided, are_avoided, depend_on, has_no_misfit, has_sure_risk, plan_of,
 }
@@ -444,13 +444,106 @@ fn risks_of_breaking(
       }
     }
 
-    goal = settled_by_default(clause, update)
-      else pruned_alone(rewind(clause, update), clause, nearby, limits)
+    goal = goal_for(clause, update, nearby, limits)
     guard = unless_made(goal, clause, update, limits.steps)
     if not guard.is_always() { risks.push(Risk { problem: :broken(name), guard }) }
   }
 
   risks
+}
+
+// What it takes for a clause that passes now to pass after the update.
+fn goal_for(clause: Guard, update: Update, nearby: Assumptions, limits: Limits) -> Guard {
+  claim still_passes_where(result, clause, update, nearby)
+  claim every field: Text {
+    if result.mentions(field) { may_need(clause, update, field) }
+  }
+
+  claim if sees_only_new_values(clause, update) { result.is_always() or result.is_never() }
+
+  if settled_by_default(clause, update) is some(goal) { return goal }
+  goal = if clause is :any(parts) and is_wide(clause) {
+    goal_for_alternatives(parts, update, nearby, limits)
+  } else {
+    rewind(clause, update)
+  }
+
+  pruned_alone(goal, clause, nearby, limits)
+}
+
+// The same, for a wide clause that couldn't be split. Alternatives that the update leaves alone are
+// set aside. If it breaks none of the others, whichever one passed still does.
+fn goal_for_alternatives(
+  parts: [Guard],
+  update: Update,
+  nearby: Assumptions,
+  limits: Limits,
+) -> Guard {
+  claim still_passes_where(result, :any(parts), update, nearby)
+  claim every field: Text {
+    if result.mentions(field) { may_need(:any(parts), update, field) }
+  }
+
+  var same = List<Guard>(), changed = List<Guard>()
+  for done, part in parts {
+    invariant every each: Guard {
+      parts[..done].has(each) == (same.has(each) or changed.has(each))
+    }
+
+    invariant every each in same {
+      every before: Record {
+        every after: Record {
+          if update.turns(before, after) { each.holds_in(before) == each.holds_in(after) }
+        }
+      }
+    }
+
+    invariant every each in same {
+      every field: Text {
+        if each.mentions(field) { may_need(each, update, field) }
+      }
+    }
+
+    if rewind(part, update) == part { same.push(part) } else { changed.push(part) }
+  }
+
+  if not same.is_empty() {
+    return any_of([any_of(same), goal_by_pieces(any_of(changed), update, nearby, limits)])
+  }
+
+  if parts.all(part => goal_by_pieces(part, update, nearby, limits).is_always()) {
+    return Guard.constant(true)
+  }
+
+  rewind(:any(parts), update)
+}
+
+fn goal_by_pieces(guard: Guard, update: Update, nearby: Assumptions, limits: Limits) -> Guard {
+  claim still_passes_where(result, guard, update, nearby)
+  claim every field: Text {
+    if result.mentions(field) { may_need(guard, update, field) }
+  }
+
+  pieces = pieces_of([guard], limits.clauses)
+  var goals = List<Guard>()
+  for done, piece in pieces {
+    invariant every before: Record {
+      every after: Record {
+        if all_hold(pieces, before) and nearby.hold_in(before) and update.turns(before, after) {
+          all_hold(goals, before) == all_hold(pieces[..done], after)
+        }
+      }
+    }
+
+    invariant every field: Text {
+      if any_mentions(goals, field) { may_need(guard, update, field) }
+    }
+
+    // allow(may-not-terminate): the guard is a part of the clause that the caller was given.
+    goals.push(goal_for(piece, update, nearby, limits))
+  }
+
+  all_of(goals)
 }
 
 // A clause about an object often holds unless the update makes that object. Saying so lets one path
@@ -644,6 +737,17 @@ spec fn Schema.links_to_change(self, name: Str, update: Update) -> Bool {
 spec fn is_overwritten(constraint: Constraint, update: Update) -> Bool {
   every name: Text {
     if constraint.condition.mentions(name) { update.overwrites(name) }
+  }
+}
+
+// Whether the goal tells if a guard that passes before the update also passes after it.
+spec fn still_passes_where(goal: Guard, guard: Guard, update: Update, nearby: Assumptions) -> Bool {
+  every before: Record {
+    every after: Record {
+      if guard.holds_in(before) and nearby.hold_in(before) and update.turns(before, after) {
+        goal.holds_in(before) == guard.holds_in(after)
+      }
+    }
   }
 }
 
