@@ -22,6 +22,9 @@ pub type Assumptions {
   inner_users: Map<Text, List<Size>>,
   has_nesting: Bool,
 
+  // The paths that a clause compares with an object.
+  compared: Set<Text>,
+
   // The same assumptions with their wide clauses split, if they have any.
   pieces: Box<Assumptions>?,
 }
@@ -86,6 +89,7 @@ fn indexed(guards: [Guard]) -> Assumptions {
 
   clauses = distinct.keys()
   clause_fields = clauses.map(clause => clause.paths())
+  compared = Set.of(clauses.flat_map(clause => clause.compared_paths().keys()))
   var users = users_of(clauses)
   for _, edit positions in users { positions.sort_by_int(at => clause_fields[at].size) }
   var inner_users = inner_users_of(users)
@@ -107,6 +111,7 @@ fn indexed(guards: [Guard]) -> Assumptions {
     weights,
     inner_users,
     has_nesting,
+    compared,
     pieces: none,
   }
 }
@@ -211,12 +216,13 @@ pub fn Assumptions.about_each(self, fields: [Text], max_clauses: Size) -> Guard 
 
 // The positions of the first clauses that look inside each field, or at just a path around it. Each
 // of an object's thousands of fields may ask for the latter, so only small ones are given. For the
-// same reason, an object that's named along with one of its members doesn't bring in the others.
+// same reason, an object that's named along with one of its members doesn't bring in the others,
+// unless it's compared.
 fn Assumptions.nested_with(self, fields: [Text], max_clauses: Size) -> List<Size> {
   var chosen = Set<Size>()
   entered = Set.of(fields.flat_map(field => paths_around(field)))
   for field in fields {
-    if not entered.has(field) {
+    if not entered.has(field) or @compared.has(field) {
       chosen.extend(positions_under(@inner_users, field).first_items(max_clauses))
     }
 

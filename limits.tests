@@ -69,9 +69,9 @@ fn reads_when_done(count: Size, limits: Limits = Limits {}) -> Size {
 }
 
 test "a total that adds up only under a condition is found while the steps last" {
-  expect reads_when_done(28) == 2
-  expect reads_when_done(29) == 30
-  expect reads_when_done(29, Limits { steps: 2_000_000 }) == 2
+  expect reads_when_done(each(28, 29)) == 2
+  expect reads_when_done(30) == 31
+  expect reads_when_done(30, Limits { steps: 2_000_000 }) == 2
 }
 
 test "a negative total is refused with no read while its parts' clauses are within the limit" {
@@ -121,16 +121,14 @@ test "a long value in a guard uses up steps" {
   expect reads_for_text(4_000_000, Limits { steps: 2_000_000 }) == ["status"]
 }
 
-fn reads_for_choice(count: Size, limits: Limits = Limits {}) -> List<Text> {
+fn reads_for_choice(count: Size) -> List<Text> {
   is_listed = Condition.one_of("code", List.filled_by(count, i => :text("{i}")))
   schema = schema_of([:implies(is_status("done"), is_listed)])
-  copy schema.plan(Update([("code", :default(:text("7")))]), limits).fields()
+  copy schema.plan(Update([("code", :default(:text("7")))])).fields()
 }
 
-test "a default is seen to be among a condition's choices while the steps last" {
-  expect reads_for_choice(700) == []
-  expect reads_for_choice(800) == ["code", "status"]
-  expect reads_for_choice(800, Limits { steps: 2_000_000 }) == []
+test "a default is seen to be among a condition's choices, however many" {
+  expect reads_for_choice(each(700, 800, 20_000)) == []
 }
 
 // The parts can't add up to more than their limit, whichever of the defaults land.
