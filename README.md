@@ -192,11 +192,12 @@ verdict is still right. These are the edges at the default limits, where each pa
 | Parts add up to a total. Increment one, and set the total. | The old total | At least 20,000 parts | |
 | The same, but they add up only if `status` is "done". | It and `status` | 29 parts | Every part. Raise `steps`. |
 | Parts add up to a total. Set the total to -1. | Nothing | 48 parts | The old total. Raise `clauses`. |
-| Both of two statuses ask the same of some fields. Set the status. | Nothing | 49 fields | Some of them. Raise `clauses`. |
-| If `status` is "done", some fields are at most `limit`. They're always at most 10. Set `limit` to 20. | Nothing | About 400 fields | Some or all. Raise `steps`. |
+| Both of two statuses ask the same of some fields. Set the status. | Nothing | At least 20,000 fields | |
+| If `status` is "done", some fields are at most `limit`. They're always at most 10. Set `limit` to 20. | Nothing | At least 20,000 fields | |
 | If `status` is "done", `weight` is at most `limit`. It's always at most `cap`, which is at most 10. Set `limit` to 20. | Nothing | 95 other constraints on `status` | It and `weight`. Raise `clauses`. |
 | If `status` is "done", a text matches a short one. Set it to a long one. | `status` | About 2 MB | The short one too. Raise `steps`. |
 | If `status` is "done", `code` is one of some texts. Give it one of those as a default. | Nothing | At least 20,000 texts | |
+| If `status` is one of some texts, optional fields are at most `cap`. Another constraint says that it's at least 0. Give one a default of 0. | Nothing | About 60 texts | It, `cap` and `status`. Raise `steps`. |
 | Optional parts are at most 10 each. If all are present, they add up to at most 10 times their number. Give each a default of 5. | Nothing | 8 parts | Every part. Raise `steps`. |
 
 The search also misses some facts at any limit, such as that a list of one item which contains `x` is

@@ -253,6 +253,34 @@ pub fn Assumptions.confined_to(self, fields: [Text], max_clauses: Size, ties: Ti
   all_at(@clauses, if ties is :nesting { own + @nested_with(fields, max_clauses) } else { own })
 }
 
+// The clauses that link these fields to each other or to busier ones, such as a status that many
+// hang on, and what's assumed of those busier ones alone. A field with too many clauses is skipped.
+pub fn Assumptions.linked_to(self, fields: [Text], max_clauses: Size) -> Guard {
+  claim every record: Record {
+    if @hold_in(record) { result.holds_in(record) }
+  }
+
+  own = Set.of(fields)
+  var chosen = Set<Size>(), named = Set<Text>()
+  for field in fields {
+    users = positions_under(@users, field)
+    if users.size > max_clauses { continue }
+    for at in users {
+      others = @clause_fields[at]
+      if 1 < others.size <= max_clauses
+          and others.all(
+            other => own.has(other) or positions_under(@users, other).size > users.size
+          ) {
+        chosen.add(at)
+        named.extend(others)
+      }
+    }
+  }
+
+  for field in named.difference(own) { chosen.extend(@only_about(field).first_items(max_clauses)) }
+  all_at(@clauses, chosen.keys())
+}
+
 // The positions of the clauses that look at this field and no other.
 fn Assumptions.only_about(self, field: Str) -> [Size] {
   positions = positions_under(@users, field)

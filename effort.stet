@@ -18,7 +18,7 @@ pub data Limits {
 }
 
 // A step is about the work of looking at one check, one term of a sum or 64 bytes of a value.
-pub type Effort { steps_left: Size }
+pub type Effort { pub readonly steps_left: Size }
 
 pub fn Effort.new(steps: Size) -> Effort { Effort { steps_left: steps } }
 

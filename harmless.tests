@@ -88,7 +88,8 @@ test "a premise may be too long to repeat for each field" {
 
 test "moving between statuses that ask the same needs no read" {
   is_listed = one_of("status", ["live", "sale"])
-  rules = each(Grouping.all).under(is_listed, optional_shorts(names("f", 20))) + [is_listed]
+  rules =
+    each(Grouping.all).under(is_listed, optional_shorts(names("f", each(20, 1000)))) + [is_listed]
   expect plan_for(rules, `{"status":{"set":"sale"}}`).answer == :accept
 }
 
@@ -223,18 +224,28 @@ fn some_valid_changes(edit rng: random.Rng) -> Drawn {
   layout = rng.below(4)
   fields = some_fields(edit rng, are_optional: layout == 0)
   conditions = fields.map(field => field.condition())
+  premise = some_premise(edit rng)
   rules = match layout {
     0 => some_spelling(edit rng, :present("p"), conditions)
     1 => [some_alternatives(edit rng, conditions)]
-    2 => [:implies(some_premise(edit rng), some_alternatives(edit rng, conditions))]
-    else => some_spelling(edit rng, some_premise(edit rng), conditions)
+    2 => [:implies(premise, some_alternatives(edit rng, conditions))]
+    else => some_spelling(edit rng, premise, conditions)
   }
 
   one_in = pick(edit rng, [1, 3, fields.size])
   var changes = fields
     .filter(_ => rng.below(one_in) == 0)
     .map(field => (field.path, field.some_harmless_change(edit rng)))
-  if changes.is_empty() or rng.below(2) == 0 { changes.push(("cap", :increment(1))) }
+
+  // Under a long premise, a default may be read if it takes an untouched constraint to clear it
+  // (limits.tests). Raising the cap touches the only such constraint.
+  is_past_edge = premise is :one_of(_, choices)
+    and choices.size > 60
+    and changes.any(((_, change)) => change is :default(_))
+  if changes.is_empty() or is_past_edge or rng.below(2) == 0 {
+    changes.push(("cap", :increment(1)))
+  }
+
   Drawn { rules, changes }
 }
 

@@ -12,7 +12,7 @@ fn not_negative(field: Str) -> Condition { :compare(:number(field), :at_least, :
 fn is_status(word: Str) -> Condition { :one_of("status", [:text(word)]) }
 
 // Each status asks the same of every field, so the status can change with no read.
-fn reads_to_finish(count: Size, limits: Limits = Limits {}) -> Size {
+fn reads_to_finish(count: Size) -> Size {
   var conditions: List<Condition> = [:any([is_status("open"), is_status("done")])]
   for i in 0..count {
     for word in ["open", "done"] {
@@ -20,20 +20,13 @@ fn reads_to_finish(count: Size, limits: Limits = Limits {}) -> Size {
     }
   }
 
-  plan = schema_of(conditions).plan(Update([("status", :set(:text("done")))]), limits)
+  plan = schema_of(conditions).plan(Update([("status", :set(:text("done")))]))
   expect plan.answer is not :reject(_)
   plan.fields().size
 }
 
-test "a status is seen to be safe while its clauses are within the limit" {
-  expect reads_to_finish(49) == 0
-  expect reads_to_finish(50) > 0
-  expect reads_to_finish(50, Limits { clauses: 101 }) == 0
-}
-
-test "past the limit on visits, what's said of a status alone still spares reads" {
-  // Only the first cluster, which the limit on clauses cuts short, reads anything.
-  expect reads_to_finish(300) == reads_to_finish(60)
+test "a status is seen to be safe, even past the limits on clauses and visits" {
+  expect reads_to_finish(each(49, 50, 60, 300)) == 0
 }
 
 fn adds_up(count: Size) -> Condition {
@@ -147,4 +140,21 @@ test "defaults for a sum's optional parts are tried case by case while the steps
   expect reads_for_optional_parts(8) == 0
   expect reads_for_optional_parts(9) == 9
   expect reads_for_optional_parts(9, Limits { steps: 4_000_000 }) == 0
+}
+
+// A default of 0 is under the cap, but only an untouched constraint says so.
+fn reads_under_choices(count: Size, limits: Limits = Limits {}) -> Size {
+  is_listed = Condition.one_of("status", List.filled_by(count, i => :text("{i}")))
+  capped: List<Condition> = List.filled_by(20, i => {
+    :implies(:present("f{i}"), :compare(:number("f{i}"), :at_most, :number("cap")))
+  })
+
+  schema = schema_of([not_negative("cap"), :implies(is_listed, :all(capped))])
+  schema.plan(Update([("f0", :default(Value.of_int(0)))]), limits).fields().size
+}
+
+test "an untouched constraint clears a default under a long premise while the steps last" {
+  expect reads_under_choices(60) == 0
+  expect reads_under_choices(90) == 3
+  expect reads_under_choices(90, Limits { steps: 4_000_000 }) == 0
 }

@@ -5,6 +5,7 @@ import ./constraint { Constraint, meets }
 import ./defaults { settled_by_default }
 import ./effort { Limits }
 import ./guard { Guard, all_hold, all_of, any_mentions, any_of, is_so, sees_only_its_paths }
+import ./implied { without_implied }
 import ./path { is_inside }
 import ./pieces { is_wide, pieces_of }
 import ./plan {
@@ -619,7 +620,8 @@ fn choose_fields(
   clusters = nearby.clusters(goal.clauses(), limits, ties)
   guards = clusters.map(each => {
     known = nearby.known_in(each)
-    with_fewest_fields(each.goal, known, known.paths(), shunned, limits.steps)
+    open = if ties is :clauses { without_implied(each, nearby, nearby, limits) } else { each.goal }
+    with_fewest_fields(open, known, known.paths(), shunned, limits.steps)
   })
 
   // Each cluster only gives up its fields for fewer. Counting them again holds any search to that.
@@ -652,7 +654,14 @@ fn strike_off_fields(
 
   clusters = assumptions.clusters(goal.clauses(), limits, ties)
   guards = clusters.map(each => {
-    first_try = retried(each.goal, assumptions.known_in(each), tried, shunned, limits.steps)
+    known = assumptions.known_in(each)
+    open = if ties is :clauses and not tried.include(known) {
+      without_implied(each, assumptions, tried, limits)
+    } else {
+      each.goal
+    }
+
+    first_try = retried(open, known, tried, shunned, limits.steps)
 
     // A cluster's assumptions can fill up with those of one busy field. So it's also tried with
     // what's said of just its own fields.

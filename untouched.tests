@@ -29,19 +29,17 @@ test "fields under one limit are each spared by their own range" {
   expect schema_of(shared + ranges).plan(set_limit()).answer == :accept
 }
 
-fn reads_when_joined(count: Size, limits: Limits = Limits {}) -> Size {
+fn reads_when_joined(count: Size) -> Size {
   fields = List.filled_by(count, i => "f{i}")
   shared = fields.map(field => when_done(at_most(field, :number("limit"))))
   ranges = fields.map(field => at_most(field, :constant(10)))
-  plan = schema_of(shared + ranges).plan(set_limit(), limits)
+  plan = schema_of(shared + ranges).plan(set_limit())
   expect plan.answer is not :reject(_)
   plan.fields().size
 }
 
-test "so are hundreds that one status joins into a cluster, while the steps last" {
-  expect reads_when_joined(400) == 0
-  expect reads_when_joined(600) == 600
-  expect reads_when_joined(600, Limits { steps: 2_000_000 }) == 0
+test "so are any number that one status joins into a cluster" {
+  expect reads_when_joined(each(400, 600, 3000)) == 0
 }
 
 test "a crowd doesn't hide a rule that two clauses break only together" {

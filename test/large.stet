@@ -111,6 +111,23 @@ fn main() {
   )
   expect_reads("one of five statuses is set", listed, [finish], size)
 
+  is_open = Condition.one_of("status", [:text("open")])
+  alike = [is_open, is_done].map(status => {
+    Condition.implies(status, :all(names(size).map(field => not_negative(field))))
+  })
+
+  expect_reads(
+    "two statuses ask the same",
+    schema_of(alike + [:any([is_open, is_done])]),
+    [finish],
+    0,
+  )
+
+  small: List<Condition> =
+    names(size).map(field => :compare(:number(field), :at_most, :constant(10)))
+  limited = schema_of(small + names(size).map(field => :implies(is_done, at_most(field, "limit"))))
+  expect_reads("a limit that's never reached", limited, [("limit", :set(Value.of_int(20)))], 0)
+
   whole = schema_of([:implies(is_done, :all(names(size).map(field => :present(field))))])
   expect_reads("one huge constraint", whole, [("f7", :set(:null))], 0)
 
