@@ -1,7 +1,9 @@
 // Plans for nested records, through the package's public names.
 
 import json
-import ./patchcheck { Answer, Condition, Constraint, Plan, Record, Schema, Update, Value, Verdict }
+import ./patchcheck {
+  Answer, Change, Condition, Constraint, Plan, Record, Schema, Update, Value, Verdict,
+}
 
 fn rule(name: Str, take condition: Condition) -> Constraint { Constraint { name, condition } }
 
@@ -173,4 +175,10 @@ test "an object isn't needed whole if its kind settles the comparison" {
   ]
   plan = plan_for(rules, `{"go":{"set":true}}`)
   expect plan.answer == :read(["address"]) and plan.whole_fields() == []
+}
+
+test "counters in an object read themselves and it, and none whole" {
+  counters = List.filled_by(100, i => "stats.c{i}")
+  plan = Schema([]).plan(Update(counters.map(field => (field, Change.increment(1)))))
+  expect plan.fields() == (counters + ["stats"]).sorted() and plan.whole_fields() == []
 }
