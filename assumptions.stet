@@ -3,7 +3,8 @@
 import ./effort { Limits }
 import ./guard { Guard, all_hold, all_of, any_mentions }
 import ./nesting { is_flat }
-import ./path { is_inside, paths_around }
+import ./object { Object }
+import ./path { is_inside, is_inside_any, paths_around }
 import ./pieces { is_wide, pieces_of }
 import ./value { Record }
 
@@ -18,7 +19,7 @@ pub type Assumptions {
   weights: List<Size>,
 
   // For each path, the clauses that look inside it. Those likeliest to show that it's an object
-  // come first.
+  // come first, and those that can't are left out, unless it's compared.
   inner_users: Map<Text, List<Size>>,
   has_nesting: Bool,
 
@@ -95,7 +96,8 @@ fn indexed(guards: [Guard]) -> Assumptions {
   var inner_users = inner_users_of(users)
   if not inner_users.is_empty() {
     ranks = clauses.map(clause => rank_as_witness(clause))
-    for _, edit positions in inner_users {
+    for path, edit positions in inner_users {
+      if not compared.has(path) { positions.retain(at => ranks[at] < 2) }
       positions.sort_by(at => (ranks[at], clause_fields[at].size, at))
       positions.dedup()
     }
@@ -120,6 +122,18 @@ fn indexed(guards: [Guard]) -> Assumptions {
 // if it has one field, which can be.
 fn rank_as_witness(clause: Guard) -> Int {
   if not clause.passes(Record()) { 0 } else if clause.paths().size > 1 { 1 } else { 2 }
+}
+
+pub fn Assumptions.name(self, path: Str) -> Bool { @users.has(path) }
+
+// Whether a clause names this path along with another.
+pub fn Assumptions.link(self, path: Str) -> Bool {
+  positions_under(@users, path).size > @only_about(path).size
+}
+
+// Whether a clause inside this path could tell of it, or a comparison around it could.
+pub fn Assumptions.tell_by_nesting(self, path: Str) -> Bool {
+  not positions_under(@inner_users, path).is_empty() or is_inside_any(path, @compared)
 }
 
 pub fn Assumptions.include(self, guard: Guard) -> Bool {
@@ -228,12 +242,23 @@ fn Assumptions.nested_with(self, fields: [Text], max_clauses: Size) -> List<Size
 
     for outer in paths_around(field) {
       for at in @only_about(outer).first_items(max_clauses) {
-        if @weights[at] <= max_clauses { chosen.add(at) }
+        if @weights[at] <= max_clauses and not allows_any_object(@clauses[at]) { chosen.add(at) }
       }
     }
   }
 
   chosen.keys()
+}
+
+// Such a clause about one path says nothing of the paths inside it.
+fn allows_any_object(clause: Guard) -> Bool {
+  match clause {
+    :all(parts) => parts.all(part => allows_any_object(part))
+    :any(parts) => parts.any(part => allows_any_object(part))
+    :check(:field(_, test, wanted)) =>
+      not test.needs_whole() and test.accepts(:object(Object.empty())) == wanted
+    :check(_) => false
+  }
 }
 
 // What's assumed of these fields that looks at no others, among the first clauses of each. With

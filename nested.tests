@@ -182,3 +182,15 @@ test "counters in an object read themselves and it, and none whole" {
   plan = Schema([]).plan(Update(counters.map(field => (field, Change.increment(1)))))
   expect plan.fields() == (counters + ["stats"]).sorted() and plan.whole_fields() == []
 }
+
+test "paths inside an object aren't read if the update is only allowed where it's absent" {
+  rules = [rule("one", :implies(:present("a"), one_of("a.n", `[1]`)))]
+  plan = plan_for(rules, `{"a.n":{"increment":1},"a.x.y.z":{"set":1}}`)
+  expect plan.fields().size == 1
+  expect verdict(plan, `{}`) == :accept and verdict(plan, `{"a":{"n":1}}`) is :reject(_)
+}
+
+test "a field isn't read if it matters only where the change doesn't fit" {
+  rules = [rule("both", :implies(:present("b"), :present("a.x")))]
+  expect plan_for(rules, `{"a":{"increment":1}}`).answer == :read(["a"])
+}

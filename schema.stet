@@ -16,6 +16,7 @@ import ./rooms {
   narrowed, risks_of_no_room, room_in_all, rooms_for, show_only_real_misfits, stand_for,
 }
 import ./shrink { pruned, with_fewest_fields }
+import ./ties { worth_following }
 import ./translate { translate }
 import ./update { Update, turns_only_what_fits }
 import ./value { Record }
@@ -617,7 +618,8 @@ fn choose_fields(
 
   claim result.fields().size <= goal.fields().size
 
-  clusters = nearby.clusters(goal.clauses(), limits, ties)
+  (clauses, rest) = worth_following(goal, nearby, limits, ties)
+  clusters = nearby.clusters(clauses, limits, ties)
   guards = clusters.map(each => {
     known = nearby.known_in(each)
     open = if ties is :clauses { without_implied(each, nearby, nearby, limits) } else { each.goal }
@@ -625,7 +627,7 @@ fn choose_fields(
   })
 
   // Each cluster only gives up its fields for fewer. Counting them again holds any search to that.
-  chosen = all_of(guards)
+  chosen = all_of([all_of(guards), rest])
   if chosen.fields().size <= goal.fields().size { chosen } else { goal }
 }
 
@@ -652,7 +654,8 @@ fn strike_off_fields(
     }
   }
 
-  clusters = assumptions.clusters(goal.clauses(), limits, ties)
+  (clauses, rest) = worth_following(goal, assumptions, limits, ties)
+  clusters = assumptions.clusters(clauses, limits, ties)
   guards = clusters.map(each => {
     known = assumptions.known_in(each)
     open = if ties is :clauses and not tried.include(known) {
@@ -670,7 +673,7 @@ fn strike_off_fields(
   })
 
   // Dropping a comparison with an object could bare the paths inside it.
-  fewer = all_of(guards)
+  fewer = all_of([all_of(guards), rest])
   is_plain = goal.compared_paths().is_empty() and fewer.compared_paths().is_empty()
   if is_plain or fewer.reads_within(goal) { fewer } else { goal }
 }

@@ -21,7 +21,7 @@ fn timed(conditions: [Condition], update: Update) -> (Size, Duration) {
     start = Clock.monotonic()
     reads = schema.plan(update).fields().size
     best = min(best, Clock.monotonic() - start)
-    if best > 2s { break }
+    if best > 200ms { break }
   }
 
   (reads, best)
