@@ -124,6 +124,8 @@ fn rank_as_witness(clause: Guard) -> Int {
   if not clause.passes(Record()) { 0 } else if clause.paths().size > 1 { 1 } else { 2 }
 }
 
+pub fn Assumptions.size(self) -> Size { @clauses.size }
+
 pub fn Assumptions.name(self, path: Str) -> Bool { @users.has(path) }
 
 // Whether a clause names this path along with another.

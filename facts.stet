@@ -99,6 +99,7 @@ fn Facts.simplify_each(self, guards: [Guard], edit effort: Effort) -> List<Guard
   }
 
   var simpler = List<Guard>()
+  simpler.reserve(guards.size)
   for done, guard in guards {
     invariant simpler.size == done
 

@@ -132,7 +132,7 @@ fn factored(alternatives: [Guard]) -> Guard? {
   }
 
   if common.is_empty() { return none }
-  all_of([all_of(common.keys()), any_of(alternatives.map(each => apart_from(common, each)))])
+  all_of([all_in(common), any_of(alternatives.map(each => apart_from(common, each)))])
 }
 
 fn apart_from(known: Set<Guard>, guard: Guard) -> Guard {
@@ -149,8 +149,8 @@ fn apart_from(known: Set<Guard>, guard: Guard) -> Guard {
   all_of(guard.clauses().filter(clause => not known.has(clause)))
 }
 
-// Gathers the checks that look at the same fields. A sum counts an absent field as 0, so its group
-// also gets the checks of its fields' kinds.
+// Gathers the checks that look at the same fields. A sum counts an absent field as 0, so the
+// checks of its fields' kinds go with it.
 fn grouped(checks: [Guard]) -> List<Guard> {
   claim every record: Record { all_hold(result, record) == all_hold(checks, record) }
   claim every name: Text {
@@ -158,22 +158,41 @@ fn grouped(checks: [Guard]) -> List<Guard> {
   }
 
   given = Set.of(checks)
-  var groups = Map<List<Text>, Set<Guard>>()
-  for done, check in checks {
+  sums_first = checks.sorted_by(check => check is not :check(:not_negative(_)))
+  var groups = Map<List<Text>, Set<Guard>>(), placed = Set<Guard>()
+  for done, check in sums_first {
     invariant every _, group in groups {
       every each in group { checks.has(each) }
     }
 
-    invariant every each in checks[..done] {
+    invariant every each in placed {
       any _, group in groups { group.has(each) }
     }
 
-    edit group = groups.get_or_insert(check.paths(), Set())
-    group.extend(kinds_counted_by(check).filter(kind => given.has(kind)))
-    group.add(check)
+    invariant every each in sums_first[..done] { placed.has(each) }
+
+    if placed.has(check) { continue }
+    together = kinds_counted_by(check).filter(kind => given.has(kind)) + [check]
+    groups.get_or_insert(check.paths(), Set()).extend(together)
+    placed.extend(together)
   }
 
-  groups.map((_, group) => all_of(group.keys()))
+  prove every check in checks { placed.has(check) }
+  groups.map((_, group) => all_in(group))
+}
+
+fn all_in(guards: Set<Guard>) -> Guard {
+  claim every record: Record {
+    result.holds_in(record) == every guard in guards { guard.holds_in(record) }
+  }
+
+  claim every name: Text {
+    if result.mentions(name) {
+      any guard in guards { guard.mentions(name) }
+    }
+  }
+
+  all_of(guards.keys())
 }
 
 fn kinds_counted_by(check: Guard) -> List<Guard> {

@@ -464,7 +464,9 @@ fn goal_for(clause: Guard, update: Update, nearby: Assumptions, limits: Limits) 
   claim if sees_only_new_values(clause, update) { result.is_always() or result.is_never() }
 
   if settled_by_default(clause, update) is some(goal) { return goal }
-  goal = if clause is :any(parts) and is_wide(clause) {
+
+  // Setting a premise aside often leaves what a default's value settles, even in a small clause.
+  goal = if clause is :any(parts) and (is_wide(clause) or not update.defaulted.is_empty()) {
     goal_for_alternatives(parts, update, nearby, limits)
   } else {
     rewind(clause, update)
@@ -473,8 +475,8 @@ fn goal_for(clause: Guard, update: Update, nearby: Assumptions, limits: Limits) 
   pruned_alone(goal, clause, nearby, limits)
 }
 
-// The same, for a wide clause that couldn't be split. Alternatives that the update leaves alone are
-// set aside. If it breaks none of the others, whichever one passed still does.
+// The same, for a clause's alternatives. Those that the update leaves alone are set aside. If it
+// breaks none of the others, whichever one passed still does.
 fn goal_for_alternatives(
   parts: [Guard],
   update: Update,
@@ -654,6 +656,7 @@ fn strike_off_fields(
     }
   }
 
+  if assumptions.size() == tried.size() { return goal }
   (clauses, rest) = worth_following(goal, assumptions, limits, ties)
   clusters = assumptions.clusters(clauses, limits, ties)
   guards = clusters.map(each => {
