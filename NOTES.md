@@ -1,10 +1,7 @@
 # Notes
 
 ## Open questions about the spec
-- **May a plan ask for a default's own field where the verdict hangs on it?** The ticket says that it
-  isn't asked for. But if `currency` has to be "EUR" or "NOK" when it's present, a default of "XXX" is
-  allowed just where `currency` is there already, and no plan can tell that without looking. Rules 1 to
-  4 and 6 outrank the ticket, so the field is asked for where they leave no other choice (rule 9).
+None.
 
 ## Rules that must always hold
 1. If my stored record is valid, the final verdict is the one I'd get by loading all of it, applying
@@ -24,8 +21,10 @@
    those that it lists under `:one_of`.
 8. A default never alters a value that's already in its field, even null, and merges nothing into it.
 9. I'm not asked for a default's own field if as few other paths would decide, among those that rule 4
-   allows.
+   allows. Where the verdict hangs on it and they wouldn't, I am.
 10. An update never makes my record more than 100 deep, unless it already was.
+11. A harmless update, such as a valid set, clear or default, or a raised cap, needs no read, whether
+    its conditions share one constraint or have one each.
 
 ## Other rules
 - An empty list or object is one level deep, and so is an append of nothing.
@@ -34,8 +33,9 @@
   paths, unless the update leaves open how `size` compares with an object. Nor is one loaded whole
   to spare a default's own field.
 - The search for the fewest paths has limits on its effort, which the caller can change, and it's no
-  full integer solver. So it may read more than rules 6 and 9 say, and the verdict is still right.
-- Those limits apply to each clause and each cluster of related fields. A whole plan's time has no cap.
+  full integer solver. So it may read more than rules 6, 9 and 11 say, and the verdict is still right.
+- Those limits apply to each clause, or each piece of a large one, and to each cluster of related
+  fields. A whole plan's time has no cap.
 - Numbers are whole and of any size, so an increment can't overflow. If storage has a range, write it
   as a constraint.
 - All the paths are asked for at once. There's no second round, even if one value would make another

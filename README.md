@@ -178,6 +178,10 @@ of the constraints that mention a changed field. So if ten parts add up to a tot
 one and set the total, it reads only the old total. Other constraints can then strike fields off.
 Adding one of those can change which fields are struck, but never goes beyond that first set.
 
+**Conditions on many fields may share one constraint.** "If `status` is "live", then all of these" is
+weighed a field at a time, as if each had its own, and so is what all of an `:any`'s alternatives ask
+for. So setting one field to a valid value doesn't read its neighbors, and nor does raising their cap.
+
 It uses what nesting implies, so if `address.city` is always present, `address` isn't read to see that
 it's an object. A path that's needed whole counts as one, and none inside it is listed. But an object
 isn't loaded whole just to ask for fewer paths, nor to spare a default's field.
@@ -213,11 +217,14 @@ The limits don't cover a whole plan, whose time grows with the constraints that 
 | Every field, where the constraints are independent | 0.3 s |
 | A limit or a status that every constraint depends on | 0.1 to 0.6 s |
 | That status, if it has to be one of 5 values | 1 s (and 8 s for 200 values, timed by hand) |
+| A cap that rises, where they're grouped as 1,000 constraints on optional sections | 0.7 s |
 | 10,000 fields, where the constraints are all linked | 5 s |
 | A default for every field (test/defaults.stet) | 0.1 to 1.3 s, or 3 to 5 s if each constraint names one other field too |
 
 Times are about the same if those fields are in an object, and up to twice as long if a constraint
 names that object (test/nested.stet). A change touches every constraint that names an object around it.
+Each path on the way to a change costs about what a field does, so with no constraints, 100 sets that
+are each 30 deep take 0.1 s (test/inside.stet).
 
 One constraint can be slow too. Incrementing a field takes about 1 ms for each number that it's
 forbidden to be, so 2 s for 2,000. A lower `clauses` shortens that.
@@ -259,9 +266,10 @@ Of updates and records:
 - `broken_by` names just the constraints that a record breaks.
 - Objects are equal exactly when they have the same members with equal values.
 
-**It isn't proved that the reads are the fewest,** nor that a default's field is spared once a
-constraint names it, nor that a call ends. The proofs rest on the claims of Stet's own `big` and
-standard libraries. They don't cover JSON, or how your storage tests a guard and applies a change.
+**It isn't proved that the reads are the fewest,** nor that a harmless update needs none, nor that a
+default's field is spared once a constraint names it, nor that a call ends. The proofs rest on the claims
+of Stet's own `big` and standard libraries. They don't cover JSON, or how your storage tests a guard and
+applies a change.
 
 ## What's only tested
 - That the fields are the fewest, and that a plan needs none whenever the update alone decides, as
@@ -271,15 +279,18 @@ standard libraries. They don't cover JSON, or how your storage tests a guard and
   two deep, where only those that the plan needs whole count as read whole.
 - That a default's own field, where a constraint names it, is read only if as few other paths won't do.
   That's compared with trying every record too, for updates of one or two fields (reads.tests). With
-  more, the search can run out of effort, as it does on six defaults in REVIEWS.md.
+  more, the search can run out of effort.
+- That harmless updates need no read, however their conditions are grouped. Those are drawn for up to
+  130 fields: valid sets, clears and defaults, a rising cap, and a move to a status that asks nothing
+  new (harmless.tests).
 - That a field is needed whole only if a constraint compares it, or one around it, with an object, and
   that fields cost no more reads in an object than outside one (schema.tests).
 - That a plan reads only fields that it would read with no untouched constraints at all, and needs no
   more of them whole (schema.tests),
   and that a crowd of those on one field doesn't hide the rules about the fields to be read
   (untouched.tests).
-- The time and memory for long lists and texts, and wide objects (test/bulky.stet, test/nested.stet,
-  test/defaults.stet and memory.tests).
+- The time and memory for long lists and texts, and wide or deep objects (test/bulky.stet,
+  test/nested.stet, test/inside.stet, test/defaults.stet and memory.tests).
 - How precise a rejection is, by examples. The proof would allow a needlessly long `:one_of`.
 - What kind a value is, where a path splits, and what a check makes of an absent field. The claims
   share those few lines with the code (guard.tests, path.tests and constraint.tests).
