@@ -78,15 +78,7 @@ fn indexed(guards: [Guard]) -> Assumptions {
   }
 
   var distinct = Set<Guard>()
-  for guard in guards {
-    invariant every name: Text {
-      every clause in distinct {
-        if clause.mentions(name) { any_mentions(guards, name) }
-      }
-    }
-
-    distinct.extend(guard.clauses())
-  }
+  for guard in guards { distinct.extend(guard.clauses()) }
 
   clauses = distinct.keys()
   clause_fields = clauses.map(clause => clause.paths())

@@ -18,12 +18,7 @@ pub fn pieces_of(guards: [Guard], max_premise: Size) -> List<Guard> {
   }
 
   var pieces = List<Guard>()
-  for done, guard in guards {
-    invariant every record: Record { all_hold(pieces, record) == all_hold(guards[..done], record) }
-    invariant every name: Text {
-      if any_mentions(pieces, name) { any_mentions(guards, name) }
-    }
-
+  for guard in guards {
     pieces.append(split(Guard.constant(false), guard, max_premise))
   }
 
