@@ -466,26 +466,27 @@ fn goal_for(clause: Guard, update: Update, nearby: Assumptions, limits: Limits) 
   if settled_by_default(clause, update) is some(goal) { return goal }
 
   // Setting a premise aside often leaves what a default's value settles, even in a small clause.
-  goal = if clause is :any(parts) and (is_wide(clause) or not update.defaulted.is_empty()) {
-    goal_for_alternatives(parts, update, nearby, limits)
-  } else {
-    rewind(clause, update)
+  if clause is :any(parts)
+      and (is_wide(clause) or not update.defaulted.is_empty())
+      and goal_for_alternatives(parts, update, nearby, limits) is some(goal) {
+    // Its parts have been pruned, and thousands of pieces may share its premise, so this is brief.
+    return pruned_alone(goal, clause, nearby, Limits { ..limits, steps: limits.steps / 100 })
   }
 
-  pruned_alone(goal, clause, nearby, limits)
+  pruned_alone(rewind(clause, update), clause, nearby, limits)
 }
 
 // The same, for a clause's alternatives. Those that the update leaves alone are set aside. If it
-// breaks none of the others, whichever one passed still does.
+// breaks none of the others, whichever one passed still does. Returns none if neither helps.
 fn goal_for_alternatives(
   parts: [Guard],
   update: Update,
   nearby: Assumptions,
   limits: Limits,
-) -> Guard {
-  claim still_passes_where(result, :any(parts), update, nearby)
+) -> Guard? {
+  claim if result is some(goal) { still_passes_where(goal, :any(parts), update, nearby) }
   claim every field: Text {
-    if result.mentions(field) { may_need(:any(parts), update, field) }
+    if result is some(goal) and goal.mentions(field) { may_need(:any(parts), update, field) }
   }
 
   var same = List<Guard>(), changed = List<Guard>()
@@ -515,11 +516,8 @@ fn goal_for_alternatives(
     return any_of([any_of(same), goal_by_pieces(any_of(changed), update, nearby, limits)])
   }
 
-  if parts.all(part => goal_by_pieces(part, update, nearby, limits).is_always()) {
-    return Guard.constant(true)
-  }
-
-  rewind(:any(parts), update)
+  is_safe = parts.all(part => goal_by_pieces(part, update, nearby, limits).is_always())
+  if is_safe { Guard.constant(true) } else { none }
 }
 
 fn goal_by_pieces(guard: Guard, update: Update, nearby: Assumptions, limits: Limits) -> Guard {

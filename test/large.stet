@@ -99,6 +99,17 @@ fn main() {
     0,
   )
 
+  is_listed = Condition.one_of("status", names(60).map(word => :text(word)))
+  long_premise =
+    schema_of([:implies(is_listed, :all(names(1000).map(field => at_most(field, "cap"))))])
+  expect_reads_within(
+    limit / 4,
+    "a cap falls under a long premise",
+    long_premise,
+    [("cap", :increment(-1))],
+    1002,
+  )
+
   is_done = Condition.one_of("status", [:text("done")])
   staged = schema_of(names(size).map(field => :implies(is_done, not_negative(field))))
   expect_reads("under a shared status", staged, [("f7", :increment(-1))], 2)
