@@ -29,17 +29,17 @@ fn is_deeper(value: Value, levels: Int) -> Bool {
   }
 }
 
-// Whether the path's steps, and the lists and objects in the value, are within the limit together.
+// Whether the path's steps, and the lists and objects in the value, are at most 100 together.
 pub spec fn is_shallow(field: Str, change: Change) -> Bool {
   match change {
     :set(value) | :default(value) => fits_at(field, value)
     :append(items) => fits_at(field, Value.list(items))
-    :clear | :increment(_) => steps_in(field) <= depth_limit
+    :clear | :increment(_) => steps_in(field) <= 100
   }
 }
 
 spec fn fits_at(path: Str, held: Value?) -> Bool {
-  if held is some(value) { nests_within(value, depth_limit - steps_in(path)) }
+  if held is some(value) { nests_within(value, 100 - steps_in(path)) }
 }
 
 // Whether lists and objects nest at most this deep in the value.
