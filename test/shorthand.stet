@@ -1,0 +1,36 @@
+// Short ways to write schemas, updates and verdicts, for the tests and for the scripts beside this.
+
+import json
+import patchcheck { Condition, Constraint, Plan, Record, Schema, Update, Value, Verdict }
+
+pub fn names(prefix: Str, count: Size) -> List<Text> { List.filled_by(count, i => "{prefix}{i}") }
+
+pub fn if_present(field: Str, take condition: Condition) -> Condition {
+  :implies(:present(field), condition)
+}
+
+pub fn at_most(small: Str, large: Str) -> Condition {
+  :compare(:number(small), :at_most, :number(large))
+}
+
+pub fn is_among(field: Str, words: [Text]) -> Condition {
+  :one_of(field, words.map(word => :text(word)))
+}
+
+pub fn rule(name: Str, take condition: Condition) -> Constraint { Constraint { name, condition } }
+
+// The rest take updates and records as JSON.
+
+pub fn plan_under(constraints: List<Constraint>, update: Str) -> Plan {
+  Schema(constraints).plan(Update.from_json(update))
+}
+
+pub fn verdict(plan: Plan, record: Str) -> Verdict { plan.decide(json.decode<Record>(record)) }
+
+pub fn applied(update: Str, record: Str) -> Text {
+  json.encode_deep(Update.from_json(update).apply(json.decode<Record>(record)))
+}
+
+pub fn broken(name: Str) -> Verdict { :reject(:certain([:broken(name)])) }
+
+pub fn wrong_kind(field: Str) -> Verdict { :reject(:certain([:wrong_kind(field)])) }
