@@ -1,10 +1,9 @@
 // A record's constraints, prepared so that many updates can be checked against them.
 
-import ./assumptions { Assumptions, Ties, inner_users_of, is_index, positions_under, users_of }
+import ./assumptions { Assumptions, inner_users_of, is_index, positions_under, users_of }
 import ./constraint { Constraint, meets }
 import ./effort { Limits }
 import ./guard { Guard, all_hold, all_of, sees_only_its_paths }
-import ./implied { without_implied }
 import ./path { is_inside }
 import ./plan {
   Plan, Risk, all_avoided, are_avoided, depend_on, has_no_misfit, has_sure_risk, plan_of,
@@ -14,8 +13,7 @@ import ./risks { is_built_on, risks_of_breaking, risks_of_misfit, sees_only_new_
 import ./rooms {
   narrowed, risks_of_no_room, room_in_all, rooms_for, show_only_real_misfits, stand_for,
 }
-import ./shrink { with_fewest_fields }
-import ./ties { worth_following }
+import ./search { minimize_reads }
 import ./translate { translate }
 import ./update { Update, turns_only_what_fits }
 import ./value { Record }
@@ -162,7 +160,7 @@ pub fn Schema.plan(self, update: Update, limits: Limits = Limits {}) -> Plan {
 
   rooms = narrowed(rooms_for(update), nearby, limits)
   goal = goal_of(room_in_all(rooms), risks, update)
-  guard = with_few_fields(goal, @assumptions, nearby, update.defaulted, limits)
+  guard = minimize_reads(goal, @assumptions, nearby, update.defaulted, limits)
 
   // Untouched constraints have no say in the goal, but can show that a change isn't to blame.
   steps = risks_of_no_room(update, narrowed(rooms, @assumptions, limits))
@@ -220,70 +218,6 @@ fn goal_of(room: Guard, risks: [Risk], update: Update) -> Guard {
 
   // Thousands of clauses can come down to the same test of an object, or of a default's field.
   all_of(Set.of(goal.clauses()).keys())
-}
-
-// Passes on a valid record exactly when the goal does, and looks at few fields. The shunned ones
-// are the last resort.
-fn with_few_fields(
-  goal: Guard,
-  assumptions: Assumptions,
-  nearby: Assumptions,
-  shunned: Set<Text>,
-  limits: Limits,
-) -> Guard {
-  claim every record: Record {
-    if assumptions.hold_in(record) and nearby.hold_in(record) {
-      result.holds_in(record) == goal.holds_in(record)
-    }
-  }
-
-  claim every name: Text {
-    if result.mentions(name) { goal.mentions(name) or nearby.mentions(name) }
-  }
-
-  claim every names: List<Text> {
-    if every name: Text {
-      if goal.mentions(name) { names.has(name) }
-    } {
-      result.fields().size <= names.size
-    }
-  }
-
-  claim if goal.is_never() { result.is_never() }
-
-  if goal.is_never() { return goal }
-
-  // The touched constraints alone choose the fields. The rest can then only strike some off, so
-  // they never cause a read, even by using up the effort.
-  //
-  // Nesting can tie all of an object's fields into one cluster, where the effort would run out. So
-  // each stage first takes what it can get without following it.
-  first = choose_fields(goal, nearby, shunned, limits, :clauses)
-  chosen = if nearby.nest_with(first) {
-    choose_fields(first, nearby, shunned, limits, :nesting)
-  } else {
-    first
-  }
-
-  fewer = strike_off_fields(chosen, assumptions, nearby, shunned, limits, :clauses)
-  guard = if assumptions.nest_with(fewer) {
-    strike_off_fields(fewer, assumptions, nearby, shunned, limits, :nesting)
-  } else {
-    fewer
-  }
-
-  proof pigeonhole(guard.fields(), field => field, chosen.fields())
-  prove every names: List<Text> {
-    if every name: Text {
-      if goal.mentions(name) { names.has(name) }
-    } {
-      goal.fields().size <= names.size
-    }
-  } by {
-    pigeonhole(goal.fields(), field => field, names)
-  }
-
-  guard
 }
 
 // The positions of the constraints that look at a changed path, or inside or around one, in order.
@@ -378,104 +312,6 @@ fn Schema.risks_of(
   }
 
   risks
-}
-
-// Rewrites the goal over the fewest of its own fields and those of the assumptions.
-fn choose_fields(
-  goal: Guard,
-  nearby: Assumptions,
-  shunned: Set<Text>,
-  limits: Limits,
-  ties: Ties,
-) -> Guard {
-  claim every record: Record {
-    if nearby.hold_in(record) { result.holds_in(record) == goal.holds_in(record) }
-  }
-
-  claim every name: Text {
-    if result.mentions(name) { goal.mentions(name) or nearby.mentions(name) }
-  }
-
-  claim result.fields().size <= goal.fields().size
-
-  (clauses, rest) = worth_following(goal, nearby, limits, ties)
-  clusters = nearby.clusters(clauses, limits, ties)
-  guards = clusters.map(each => {
-    known = nearby.known_in(each)
-    open = if ties is :clauses { without_implied(each, nearby, nearby, limits) } else { each.goal }
-    with_fewest_fields(open, known, known.paths(), shunned, limits.steps)
-  })
-
-  // Each cluster only gives up its fields for fewer. Counting them again holds any search to that.
-  chosen = all_of([all_of(guards), rest])
-  if chosen.fields().size <= goal.fields().size { chosen } else { goal }
-}
-
-// Rewrites the goal over the fewest of its own fields, where there's more to assume than was tried.
-fn strike_off_fields(
-  goal: Guard,
-  assumptions: Assumptions,
-  tried: Assumptions,
-  shunned: Set<Text>,
-  limits: Limits,
-  ties: Ties,
-) -> Guard {
-  claim every record: Record {
-    if assumptions.hold_in(record) { result.holds_in(record) == goal.holds_in(record) }
-  }
-
-  claim every name: Text {
-    if result.mentions(name) { goal.mentions(name) }
-  }
-
-  claim every name: Text {
-    if result.needs(name) {
-      goal.needs(name) and (goal.compares(name) or not result.compares(name))
-    }
-  }
-
-  if assumptions.size() == tried.size() { return goal }
-  (clauses, rest) = worth_following(goal, assumptions, limits, ties)
-  clusters = assumptions.clusters(clauses, limits, ties)
-  guards = clusters.map(each => {
-    known = assumptions.known_in(each)
-    open = if ties is :clauses and not tried.include(known) {
-      without_implied(each, assumptions, tried, limits)
-    } else {
-      each.goal
-    }
-
-    first_try = retried(open, known, tried, shunned, limits.steps)
-
-    // A cluster's assumptions can fill up with those of one busy field. So it's also tried with
-    // what's said of just its own fields.
-    own = assumptions.confined_to(each.goal.paths(), limits.clauses, ties)
-    retried(first_try, own, tried, shunned, limits.steps)
-  })
-
-  // Dropping a comparison with an object could bare the paths inside it.
-  fewer = all_of([all_of(guards), rest])
-  is_plain = goal.compared_paths().is_empty() and fewer.compared_paths().is_empty()
-  if is_plain or fewer.reads_within(goal) { fewer } else { goal }
-}
-
-// Rewrites the goal over the fewest of its own fields, unless all that's known was tried before.
-fn retried(
-  goal: Guard,
-  known: Guard,
-  tried: Assumptions,
-  shunned: Set<Text>,
-  steps: Size,
-) -> Guard {
-  claim every record: Record {
-    if known.holds_in(record) { result.holds_in(record) == goal.holds_in(record) }
-  }
-
-  claim every name: Text {
-    if result.mentions(name) { goal.mentions(name) }
-  }
-
-  if tried.include(known) { goal } else { with_fewest_fields(goal, known, [], shunned, steps) }
 }
 
 // Whether a record is valid.
