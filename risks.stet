@@ -77,15 +77,15 @@ pub fn risks_of_breaking(
       }
     }
 
-    goal = goal_for(clause, update, nearby, limits)
-    guard = unless_made(goal, clause, update, limits.steps)
+    guard = goal_for(clause, update, nearby, limits)
     if not guard.is_always() { risks.push(Risk { problem: :broken(name), guard }) }
   }
 
   risks
 }
 
-// What it takes for a clause that passes now to pass after the update.
+// What it takes for a clause that passes now to pass after the update. The clause is put in terms
+// of the old values, and then an object that the update may make stands in for its fields.
 fn goal_for(clause: Guard, update: Update, nearby: Assumptions, limits: Limits) -> Guard {
   claim still_passes_where(result, clause, update, nearby)
   claim every field: Text {
@@ -94,22 +94,75 @@ fn goal_for(clause: Guard, update: Update, nearby: Assumptions, limits: Limits) 
 
   claim if sees_only_new_values(clause, update) { result.is_always() or result.is_never() }
 
-  if settled_by_default(clause, update) is some(goal) { return goal }
-
-  // Setting a premise aside often leaves what a default's value settles, even in a small clause.
-  if clause is :any(parts)
-      and (is_wide(clause) or not update.defaulted.is_empty())
-      and goal_for_alternatives(parts, update, nearby, limits) is some(goal) {
-    // Its parts have been pruned, and thousands of pieces may share its premise, so this is brief.
-    return pruned_alone(goal, clause, nearby, Limits { ..limits, steps: limits.steps / 100 })
-  }
-
-  pruned_alone(rewind(clause, update), clause, nearby, limits)
+  unless_made(rewind_clause(clause, update, nearby, limits), clause, update, limits.steps)
 }
 
-// The same, for a clause's alternatives. Those that the update leaves alone are set aside. If it
-// breaks none of the others, whichever one passed still does. Returns none if neither helps.
-fn goal_for_alternatives(
+// A clause about an object often holds unless the update makes that object. Saying so lets one path
+// stand for all the fields that an optional object has to have, however many there are.
+fn unless_made(take goal: Guard, source: Guard, update: Update, steps: Size) -> Guard {
+  claim every record: Record {
+    if source.holds_in(record) { result.holds_in(record) == (old goal).holds_in(record) }
+  }
+
+  claim every name: Text {
+    if result.mentions(name) {
+      (old goal).mentions(name) or (source.mentions(name) and update.creates(name))
+    }
+  }
+
+  claim if (old goal).is_always() or (old goal).is_never() { result == old goal }
+
+  if update.outline.is_empty() or goal.is_always() or goal.is_never() { return goal }
+  paths = source.paths()
+  made = paths.first_where(path => update.makes_object(path)) else return goal
+  exists = is_so(made, :kind(:object))
+  if not pruned(goal, all_of([source, exists]), steps).is_always() { return goal }
+  guard = any_of([exists, pruned(goal, exists.negated(), steps)])
+  if guard.paths().size <= goal.paths().size { guard } else { goal }
+}
+
+// Rewinds a clause that passes now, in the first of three ways that suits it. The last suits any.
+fn rewind_clause(clause: Guard, update: Update, nearby: Assumptions, limits: Limits) -> Guard {
+  claim still_passes_where(result, clause, update, nearby)
+  claim every field: Text {
+    if result.mentions(field) { may_need(clause, update, field) }
+  }
+
+  claim if sees_only_new_values(clause, update) { result.is_always() or result.is_never() }
+
+  settled_by_default(clause, update)
+    else rewind_by_alternatives(clause, update, nearby, limits)
+    else pruned_alone(rewind(clause, update), clause, nearby, limits)
+}
+
+// This suits alternatives that are too wide to weigh together. It suits small ones too if there's a
+// default, since setting a premise aside often leaves what the default's value settles.
+fn rewind_by_alternatives(
+  clause: Guard,
+  update: Update,
+  nearby: Assumptions,
+  limits: Limits,
+) -> Guard? {
+  claim if result is some(goal) { still_passes_where(goal, clause, update, nearby) }
+  claim every field: Text {
+    if result is some(goal) and goal.mentions(field) { may_need(clause, update, field) }
+  }
+
+  claim if result is some(goal) and sees_only_new_values(clause, update) {
+    goal.is_always() or goal.is_never()
+  }
+
+  :any(parts) = clause else return none
+  if not is_wide(clause) and update.defaulted.is_empty() { return none }
+  goal = try weigh_alternatives(parts, update, nearby, limits)
+
+  // Its parts have been pruned, and thousands of pieces may share its premise, so this is brief.
+  pruned_alone(goal, clause, nearby, Limits { ..limits, steps: limits.steps / 100 })
+}
+
+// The alternatives that the update leaves alone are set aside. If it breaks none of the others,
+// whichever one passed still does. Returns none if neither helps.
+fn weigh_alternatives(
   parts: [Guard],
   update: Update,
   nearby: Assumptions,
@@ -144,14 +197,14 @@ fn goal_for_alternatives(
   }
 
   if not same.is_empty() {
-    return any_of([any_of(same), goal_by_pieces(any_of(changed), update, nearby, limits)])
+    return any_of([any_of(same), rewind_by_pieces(any_of(changed), update, nearby, limits)])
   }
 
-  is_safe = parts.all(part => goal_by_pieces(part, update, nearby, limits).is_always())
+  is_safe = parts.all(part => rewind_by_pieces(part, update, nearby, limits).is_always())
   if is_safe { Guard.constant(true) } else { none }
 }
 
-fn goal_by_pieces(guard: Guard, update: Update, nearby: Assumptions, limits: Limits) -> Guard {
+fn rewind_by_pieces(guard: Guard, update: Update, nearby: Assumptions, limits: Limits) -> Guard {
   claim still_passes_where(result, guard, update, nearby)
   claim every field: Text {
     if result.mentions(field) { may_need(guard, update, field) }
@@ -173,34 +226,10 @@ fn goal_by_pieces(guard: Guard, update: Update, nearby: Assumptions, limits: Lim
     }
 
     // allow(may-not-terminate): the guard is a part of the clause that the caller was given.
-    goals.push(goal_for(piece, update, nearby, limits))
+    goals.push(rewind_clause(piece, update, nearby, limits))
   }
 
   all_of(goals)
-}
-
-// A clause about an object often holds unless the update makes that object. Saying so lets one path
-// stand for all the fields that an optional object has to have, however many there are.
-fn unless_made(take goal: Guard, source: Guard, update: Update, steps: Size) -> Guard {
-  claim every record: Record {
-    if source.holds_in(record) { result.holds_in(record) == (old goal).holds_in(record) }
-  }
-
-  claim every name: Text {
-    if result.mentions(name) {
-      (old goal).mentions(name) or (source.mentions(name) and update.creates(name))
-    }
-  }
-
-  claim if (old goal).is_always() or (old goal).is_never() { result == old goal }
-
-  if update.outline.is_empty() or goal.is_always() or goal.is_never() { return goal }
-  paths = source.paths()
-  made = paths.first_where(path => update.makes_object(path)) else return goal
-  exists = is_so(made, :kind(:object))
-  if not pruned(goal, all_of([source, exists]), steps).is_always() { return goal }
-  guard = any_of([exists, pruned(goal, exists.negated(), steps)])
-  if guard.paths().size <= goal.paths().size { guard } else { goal }
 }
 
 // Simplifies one goal by the clause that it came from, and by what's known of each of its fields.
