@@ -255,21 +255,33 @@ fn allows_any_object(clause: Guard) -> Bool {
   }
 }
 
-// What's assumed of these fields that looks at no others, among the first clauses of each. With
-// :nesting, that includes the first clauses inside and around them.
-pub fn Assumptions.confined_to(self, fields: [Text], max_clauses: Size, ties: Ties) -> Guard {
+// What's assumed of these fields that looks at no others, among the first clauses of each.
+pub fn Assumptions.confined_to(self, fields: [Text], max_clauses: Size) -> Guard {
   claim every record: Record {
     if @hold_in(record) { result.holds_in(record) }
   }
 
+  all_at(@clauses, @only_among(fields, max_clauses))
+}
+
+// The same, along with the first clauses inside and around them.
+pub fn Assumptions.confined_with_nesting(self, fields: [Text], max_clauses: Size) -> Guard {
+  claim every record: Record {
+    if @hold_in(record) { result.holds_in(record) }
+  }
+
+  all_at(@clauses, @only_among(fields, max_clauses) + @nested_with(fields, max_clauses))
+}
+
+// The positions of those of each field's first clauses that look only at these fields.
+fn Assumptions.only_among(self, fields: [Text], max_clauses: Size) -> List<Size> {
   allowed = Set.of(fields)
   var nearest = Set<Size>()
   for field in fields {
     nearest.extend(positions_under(@users, field).first_items(max_clauses))
   }
 
-  own = nearest.keys().filter(at => @clause_fields[at].all(field => allowed.has(field)))
-  all_at(@clauses, if ties is :nesting { own + @nested_with(fields, max_clauses) } else { own })
+  nearest.keys().filter(at => @clause_fields[at].all(field => allowed.has(field)))
 }
 
 // The clauses that link these fields to each other or to busier ones, such as a status that many

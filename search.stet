@@ -1,7 +1,7 @@
 // Looks for a guard that decides a plan's goal from few fields. It takes one cluster of the goal at
 // a time, and leaves the work on each to shrink.stet.
 
-import ./assumptions { Assumptions, Ties }
+import ./assumptions { Assumptions }
 import ./effort { Limits }
 import ./guard { Guard, all_of }
 import ./implied { without_implied }
@@ -45,19 +45,10 @@ pub fn minimize_reads(
   //
   // Nesting can tie all of an object's fields into one cluster, where the effort would run out. So
   // each stage first takes what it can get without following it.
-  first = choose_fields(goal, nearby, shunned, limits, :clauses)
-  chosen = if nearby.nest_with(first) {
-    choose_fields(first, nearby, shunned, limits, :nesting)
-  } else {
-    first
-  }
-
-  fewer = strike_off_fields(chosen, assumptions, nearby, shunned, limits, :clauses)
-  guard = if assumptions.nest_with(fewer) {
-    strike_off_fields(fewer, assumptions, nearby, shunned, limits, :nesting)
-  } else {
-    fewer
-  }
+  first = choose_by_clauses(goal, nearby, shunned, limits)
+  chosen = choose_by_nesting(first, nearby, shunned, limits)
+  fewer = strike_off_by_clauses(chosen, assumptions, nearby, shunned, limits)
+  guard = strike_off_by_nesting(fewer, assumptions, nearby, shunned, limits)
 
   proof pigeonhole(guard.fields(), field => field, chosen.fields())
   prove every names: List<Text> {
@@ -73,13 +64,13 @@ pub fn minimize_reads(
   guard
 }
 
-// Rewrites the goal over the fewest of its own fields and those of the assumptions.
-fn choose_fields(
+// Rewrites the goal over the fewest of its own fields and those of the assumptions, going by the
+// clauses that link them.
+fn choose_by_clauses(
   goal: Guard,
   nearby: Assumptions,
   shunned: Set<Text>,
   limits: Limits,
-  ties: Ties,
 ) -> Guard {
   claim every record: Record {
     if nearby.hold_in(record) { result.holds_in(record) == goal.holds_in(record) }
@@ -91,27 +82,56 @@ fn choose_fields(
 
   claim result.fields().size <= goal.fields().size
 
-  (clauses, rest) = worth_following(goal, nearby, limits, ties)
-  clusters = nearby.clusters(clauses, limits, ties)
+  clusters = nearby.clusters(goal.clauses(), limits, :clauses)
   guards = clusters.map(each => {
     known = nearby.known_in(each)
-    open = if ties is :clauses { without_implied(each, nearby, nearby, limits) } else { each.goal }
+    open = without_implied(each, nearby, nearby, limits)
     with_fewest_fields(open, known, known.paths(), shunned, limits.steps)
   })
 
-  // Each cluster only gives up its fields for fewer. Counting them again holds any search to that.
-  chosen = all_of([all_of(guards), rest])
+  unless_more_fields(all_of(guards), goal)
+}
+
+// The same, going by nesting too, for the part of the goal where that could help.
+fn choose_by_nesting(
+  goal: Guard,
+  nearby: Assumptions,
+  shunned: Set<Text>,
+  limits: Limits,
+) -> Guard {
+  claim every record: Record {
+    if nearby.hold_in(record) { result.holds_in(record) == goal.holds_in(record) }
+  }
+
+  claim every name: Text {
+    if result.mentions(name) { goal.mentions(name) or nearby.mentions(name) }
+  }
+
+  claim result.fields().size <= goal.fields().size
+
+  if not nearby.nest_with(goal) { return goal }
+  (tied, rest) = worth_following(goal, nearby, limits)
+  clusters = nearby.clusters(tied, limits, :nesting)
+  guards = clusters.map(each => {
+    known = nearby.known_in(each)
+    with_fewest_fields(each.goal, known, known.paths(), shunned, limits.steps)
+  })
+
+  unless_more_fields(all_of([all_of(guards), rest]), goal)
+}
+
+// Each cluster only gives up its fields for fewer. Counting them again holds any search to that.
+fn unless_more_fields(take chosen: Guard, goal: Guard) -> Guard {
   if chosen.fields().size <= goal.fields().size { chosen } else { goal }
 }
 
 // Rewrites the goal over the fewest of its own fields, where there's more to assume than was tried.
-fn strike_off_fields(
+fn strike_off_by_clauses(
   goal: Guard,
   assumptions: Assumptions,
   tried: Assumptions,
   shunned: Set<Text>,
   limits: Limits,
-  ties: Ties,
 ) -> Guard {
   claim every record: Record {
     if assumptions.hold_in(record) { result.holds_in(record) == goal.holds_in(record) }
@@ -128,26 +148,62 @@ fn strike_off_fields(
   }
 
   if assumptions.size() == tried.size() { return goal }
-  (clauses, rest) = worth_following(goal, assumptions, limits, ties)
-  clusters = assumptions.clusters(clauses, limits, ties)
+  clusters = assumptions.clusters(goal.clauses(), limits, :clauses)
   guards = clusters.map(each => {
     known = assumptions.known_in(each)
-    open = if ties is :clauses and not tried.include(known) {
-      without_implied(each, assumptions, tried, limits)
-    } else {
+    open = if tried.include(known) {
       each.goal
+    } else {
+      without_implied(each, assumptions, tried, limits)
     }
 
     first_try = retried(open, known, tried, shunned, limits.steps)
 
     // A cluster's assumptions can fill up with those of one busy field. So it's also tried with
     // what's said of just its own fields.
-    own = assumptions.confined_to(each.goal.paths(), limits.clauses, ties)
+    own = assumptions.confined_to(each.goal.paths(), limits.clauses)
     retried(first_try, own, tried, shunned, limits.steps)
   })
 
-  // Dropping a comparison with an object could bare the paths inside it.
-  fewer = all_of([all_of(guards), rest])
+  unless_new_reads(all_of(guards), goal)
+}
+
+// The same, going by nesting too, for the part of the goal where that could help.
+fn strike_off_by_nesting(
+  goal: Guard,
+  assumptions: Assumptions,
+  tried: Assumptions,
+  shunned: Set<Text>,
+  limits: Limits,
+) -> Guard {
+  claim every record: Record {
+    if assumptions.hold_in(record) { result.holds_in(record) == goal.holds_in(record) }
+  }
+
+  claim every name: Text {
+    if result.mentions(name) { goal.mentions(name) }
+  }
+
+  claim every name: Text {
+    if result.needs(name) {
+      goal.needs(name) and (goal.compares(name) or not result.compares(name))
+    }
+  }
+
+  if assumptions.size() == tried.size() or not assumptions.nest_with(goal) { return goal }
+  (tied, rest) = worth_following(goal, assumptions, limits)
+  clusters = assumptions.clusters(tied, limits, :nesting)
+  guards = clusters.map(each => {
+    first_try = retried(each.goal, assumptions.known_in(each), tried, shunned, limits.steps)
+    own = assumptions.confined_with_nesting(each.goal.paths(), limits.clauses)
+    retried(first_try, own, tried, shunned, limits.steps)
+  })
+
+  unless_new_reads(all_of([all_of(guards), rest]), goal)
+}
+
+// Dropping a comparison with an object could bare the paths inside it.
+fn unless_new_reads(take fewer: Guard, goal: Guard) -> Guard {
   is_plain = goal.compared_paths().is_empty() and fewer.compared_paths().is_empty()
   if is_plain or fewer.reads_within(goal) { fewer } else { goal }
 }

@@ -2,7 +2,7 @@
 // object have no bearing on each other, and a search over all of them would spare nothing, slowly.
 // A wrong choice here can cost a read or some time, but can't make a verdict wrong.
 
-import ./assumptions { Assumptions, Cluster, Ties }
+import ./assumptions { Assumptions, Cluster }
 import ./effort { Limits }
 import ./guard { Guard, all_hold, all_of, any_mentions, is_so }
 import ./nesting { with_nesting }
@@ -10,12 +10,11 @@ import ./path { Outline, is_inside_any, parent_of, paths_around }
 import ./solver { Solver }
 import ./value { Record }
 
-// The clauses that these ties could simplify, and the rest of the goal.
+// The clauses that nesting could simplify, and the rest of the goal.
 pub fn worth_following(
   goal: Guard,
   assumptions: Assumptions,
   limits: Limits,
-  ties: Ties,
 ) -> (List<Guard>, Guard) {
   claim every record: Record {
     goal.holds_in(record) == (all_hold(result.0, record) and result.1.holds_in(record))
@@ -25,7 +24,6 @@ pub fn worth_following(
     if any_mentions(result.0, name) or result.1.mentions(name) { goal.mentions(name) }
   }
 
-  if ties is :clauses { return (goal.clauses(), Guard.constant(true)) }
   clusters = assumptions.clusters(goal.clauses(), limits)
   positions = tied_among(clusters, goal.paths(), assumptions, limits)
   var tied = List<Guard>(), rest = List<Guard>()
