@@ -1,26 +1,23 @@
 // What may be assumed of a valid record, and which of that bears on a guard.
 
 import ./effort { Limits }
-import ./guard { Guard, all_hold, all_of, any_mentions }
+import ./guard { Guard, all_hold, any_mentions }
+import ./index { PathIndex, Users, all_at }
 import ./nesting { is_flat }
 import ./object { Object }
-import ./path { is_inside, is_inside_any, paths_around }
+import ./path { is_inside_any, paths_around }
 import ./pieces { is_wide, pieces_of }
 import ./value { Record }
 
 pub type Assumptions {
   clauses: List<Guard>,
   distinct: Set<Guard>,
-
-  // For each field, the positions of the clauses that look at it. Those that look at the fewest
-  // other fields come first.
-  users: Map<Text, List<Size>>,
   clause_fields: List<List<Text>>,
   weights: List<Size>,
 
-  // For each path, the clauses that look inside it. Those likeliest to show that it's an object
-  // come first, and those that can't are left out, unless it's compared.
-  inner_users: Map<Text, List<Size>>,
+  // Of a path's users, those that look at the fewest other fields come first. Of its inner users,
+  // the best witnesses come first, and the useless ones are left out, unless it's compared.
+  index: PathIndex,
   has_nesting: Bool,
 
   // The paths that a clause compares with an object.
@@ -83,131 +80,56 @@ fn indexed(guards: [Guard]) -> Assumptions {
   clauses = distinct.keys()
   clause_fields = clauses.map(clause => clause.paths())
   compared = Set.of(clauses.flat_map(clause => clause.compared_paths().keys()))
-  var users = users_of(clauses)
-  for _, edit positions in users { positions.sort_by_int(at => clause_fields[at].size) }
-  var inner_users = inner_users_of(users)
-  if not inner_users.is_empty() {
-    ranks = clauses.map(clause => rank_as_witness(clause))
-    for path, edit positions in inner_users {
-      if not compared.has(path) { positions.retain(at => ranks[at] < 2) }
-      positions.sort_by(at => (ranks[at], clause_fields[at].size, at))
+  var index = PathIndex(clauses)
+  index.sort_users(at => clause_fields[at].size)
+  if not index.inner_users.is_empty() {
+    witnesses = clauses.map(clause => as_witness(clause))
+    index.edit_inner_users((path, edit positions) => {
+      if not compared.has(path) { positions.retain(at => witnesses[at] is not :useless) }
+      positions.sort_by(at => (Int(witnesses[at]), clause_fields[at].size, at))
       positions.dedup()
-    }
+    })
   }
 
-  has_nesting = inner_users.any((path, _) => users.has(path))
+  has_nesting = index.has_nesting()
   weights = clauses.map(clause => clause.weight())
   Assumptions {
     clauses,
     distinct,
-    users,
     clause_fields,
     weights,
-    inner_users,
+    index,
     has_nesting,
     compared,
     pieces: none,
   }
 }
 
-// A clause shows most about the objects around its fields if they can't all be absent, and nothing
-// if it has one field, which can be.
-fn rank_as_witness(clause: Guard) -> Int {
-  if not clause.passes(Record()) { 0 } else if clause.paths().size > 1 { 1 } else { 2 }
+// How much a clause can show about the objects around its fields, from most to least.
+type Witness = strong | weak | useless
+
+// A clause shows most if its fields can't all be absent, and nothing if it has one, which can be.
+fn as_witness(clause: Guard) -> Witness {
+  if not clause.passes(Record()) { return :strong }
+  if clause.paths().size > 1 { :weak } else { :useless }
 }
 
 pub fn Assumptions.size(self) -> Size { @clauses.size }
 
-pub fn Assumptions.name(self, path: Str) -> Bool { @users.has(path) }
+pub fn Assumptions.name(self, path: Str) -> Bool { @index.users.has(path) }
 
 // Whether a clause names this path along with another.
 pub fn Assumptions.link(self, path: Str) -> Bool {
-  positions_under(@users, path).size > @only_about(path).size
+  @index.users.of(path).size > @only_about(path).size
 }
 
 // Whether a clause inside this path could tell of it, or a comparison around it could.
 pub fn Assumptions.tell_by_nesting(self, path: Str) -> Bool {
-  not positions_under(@inner_users, path).is_empty() or is_inside_any(path, @compared)
+  not @index.inner_users.of(path).is_empty() or is_inside_any(path, @compared)
 }
 
 pub fn Assumptions.include(self, guard: Guard) -> Bool {
   guard.clauses().all(clause => @distinct.has(clause))
-}
-
-// For each field, the positions of the guards that look at it.
-pub fn users_of(guards: [Guard]) -> Map<Text, List<Size>> {
-  claim is_index(result, guards)
-
-  var users = Map<Text, List<Size>>()
-  for at, guard in guards {
-    invariant every field: Text {
-      every i: Size {
-        positions_under(users, field).has(i) == (i < at and guards[i].mentions(field))
-      }
-    }
-
-    fields = guard.paths()
-    for done, name in fields {
-      invariant every field: Text {
-        every i: Size {
-          positions_under(users, field).has(i)
-            == ((i < at and guards[i].mentions(field)) or (i == at and fields[..done].has(field)))
-        }
-      }
-
-      users.get_or_insert(name, []).push(at)
-    }
-  }
-
-  users
-}
-
-// For each path, the positions of the guards that look at a field inside it.
-pub fn inner_users_of(users: Map<Text, List<Size>>) -> Map<Text, List<Size>> {
-  claim every outer: Text {
-    every at: Size {
-      positions_under(result, outer).has(at)
-        == any field, positions in users { is_inside(field, outer) and positions.has(at) }
-    }
-  }
-
-  var inner_users = Map<Text, List<Size>>()
-  for field, positions in users {
-    invariant every outer: Text {
-      every at: Size {
-        positions_under(inner_users, outer).has(at) == any name, each in users {
-          not _rest.has(name) and is_inside(name, outer) and each.has(at)
-        }
-      }
-    }
-
-    add_around(edit inner_users, field, positions)
-  }
-
-  inner_users
-}
-
-fn add_around(edit inner_users: Map<Text, List<Size>>, field: Str, positions: [Size]) {
-  claim every outer: Text {
-    every at: Size {
-      positions_under(inner_users, outer).has(at)
-        == (positions_under(old inner_users, outer).has(at)
-          or (is_inside(field, outer) and positions.has(at)))
-    }
-  }
-
-  around = paths_around(field)
-  for done, path in around {
-    invariant every outer: Text {
-      every at: Size {
-        positions_under(inner_users, outer).has(at)
-          == (positions_under(old inner_users, outer).has(at)
-            or (around[..done].has(outer) and positions.has(at)))
-      }
-    }
-
-    inner_users.get_or_insert(path, []).extend(positions)
-  }
 }
 
 // What's assumed of each of the fields by itself, and of the paths inside and around it, up to a
@@ -231,7 +153,7 @@ fn Assumptions.nested_with(self, fields: [Text], max_clauses: Size) -> List<Size
   entered = Set.of(fields.flat_map(field => paths_around(field)))
   for field in fields {
     if not entered.has(field) or @compared.has(field) {
-      chosen.extend(positions_under(@inner_users, field).first_items(max_clauses))
+      chosen.extend(@index.inner_users.of(field).first_items(max_clauses))
     }
 
     for outer in paths_around(field) {
@@ -278,7 +200,7 @@ fn Assumptions.only_among(self, fields: [Text], max_clauses: Size) -> List<Size>
   allowed = Set.of(fields)
   var nearest = Set<Size>()
   for field in fields {
-    nearest.extend(positions_under(@users, field).first_items(max_clauses))
+    nearest.extend(@index.users.of(field).first_items(max_clauses))
   }
 
   nearest.keys().filter(at => @clause_fields[at].all(field => allowed.has(field)))
@@ -294,14 +216,12 @@ pub fn Assumptions.linked_to(self, fields: [Text], max_clauses: Size) -> Guard {
   own = Set.of(fields)
   var chosen = Set<Size>(), named = Set<Text>()
   for field in fields {
-    users = positions_under(@users, field)
+    users = @index.users.of(field)
     if users.size > max_clauses { continue }
     for at in users {
       others = @clause_fields[at]
       if 1 < others.size <= max_clauses
-          and others.all(
-            other => own.has(other) or positions_under(@users, other).size > users.size
-          ) {
+          and others.all(other => own.has(other) or @index.users.of(other).size > users.size) {
         chosen.add(at)
         named.extend(others)
       }
@@ -314,17 +234,18 @@ pub fn Assumptions.linked_to(self, fields: [Text], max_clauses: Size) -> Guard {
 
 // The positions of the clauses that look at this field and no other.
 fn Assumptions.only_about(self, field: Str) -> [Size] {
-  positions = positions_under(@users, field)
+  positions = @index.users.of(field)
   positions[..positions.partition_point(at => @clause_fields[at].size == 1)]
 }
 
 // Whether any path that the goal or a clause names is inside another of those.
 pub fn Assumptions.nest_with(self, goal: Guard) -> Bool {
   if @has_nesting { return true }
-  if @inner_users.is_empty() and is_flat(goal) { return false }
+  if @index.inner_users.is_empty() and is_flat(goal) { return false }
   named = Set.of(goal.paths())
   named.any(path => {
-    @inner_users.has(path) or paths_around(path).any(outer => named.has(outer) or @users.has(outer))
+    @index.inner_users.has(path)
+      or paths_around(path).any(outer => named.has(outer) or @index.users.has(outer))
   })
 }
 
@@ -346,8 +267,8 @@ pub fn Assumptions.clusters(
     }
   }
 
-  goal_users = users_of(goals)
-  inner_goals = if ties is :nesting { some(inner_users_of(goal_users)) } else { none }
+  goal_users = Users(goals)
+  inner_goals = if ties is :nesting { some(PathIndex(goals).inner_users) } else { none }
   var clusters = List<Cluster>(), placed = Set<Size>(), visits = Map<Text, Int>()
   for seed in 0..goals.size {
     invariant every at in 0..seed { placed.has(at) }
@@ -386,8 +307,8 @@ fn Assumptions.reach(
   self,
   seed: Size,
   goals: [Guard],
-  goal_users: Map<Text, List<Size>>,
-  inner_goals: Map<Text, List<Size>>?,
+  goal_users: Users,
+  inner_goals: Users?,
   placed: Set<Size>,
   edit visits: Map<Text, Int>,
   limits: Limits,
@@ -405,67 +326,37 @@ fn Assumptions.reach(
 
     // The first cluster to reach a field takes all of its goals.
     if earlier_visits == 0 {
-      for at in positions_under(goal_users, field) {
+      for at in goal_users.of(field) {
         if not placed.has(at) and members.add(at) { enqueue(goals[at], edit waiting, edit seen) }
       }
     }
 
     is_worn = earlier_visits >= limits.visits
-    for at in if is_worn { @only_about(field) } else { positions_under(@users, field) } {
+    for at in if is_worn { @only_about(field) } else { @index.users.of(field) } {
       if chosen.size >= limits.clauses { break }
       if chosen.add(at) { enqueue(@clauses[at], edit waiting, edit seen) }
     }
 
     goals_inside = inner_goals else continue
     for outer in paths_around(field) {
-      is_named = @users.has(outer) or goal_users.has(outer)
+      is_named = @index.users.has(outer) or goal_users.has(outer)
       if is_named and (visits.get(outer) else 0) < limits.visits and seen.add(outer) {
         waiting.push_back(outer)
       }
     }
 
     if is_worn { continue }
-    for at in positions_under(goals_inside, field).first_items(limits.clauses) {
+    for at in goals_inside.of(field).first_items(limits.clauses) {
       if not placed.has(at) and members.add(at) { enqueue(goals[at], edit waiting, edit seen) }
     }
 
-    for at in positions_under(@inner_users, field) {
+    for at in @index.inner_users.of(field) {
       if chosen.size >= limits.clauses { break }
       if chosen.add(at) { enqueue(@clauses[at], edit waiting, edit seen) }
     }
   }
 
   (members.keys(), chosen.keys())
-}
-
-fn all_at(guards: [Guard], positions: [Size]) -> Guard {
-  claim every at in positions { at < guards.size }
-  claim every record: Record {
-    result.holds_in(record) == every at in positions { guards[at].holds_in(record) }
-  }
-
-  claim every name: Text {
-    if result.mentions(name) { any_mentions(guards, name) }
-  }
-
-  var parts = List<Guard>()
-  for done, at in positions {
-    invariant every name: Text {
-      if any_mentions(parts, name) { any_mentions(guards, name) }
-    }
-
-    invariant every record: Record {
-      all_hold(parts, record) == every each in positions[..done] { guards[each].holds_in(record) }
-    }
-
-    parts.push(guards[at])
-  }
-
-  all_of(parts)
-}
-
-pub fn positions_under(users: Map<Text, List<Size>>, field: Str) -> [Size] {
-  if users.get(field) is some(positions) { positions } else { [] }
 }
 
 fn enqueue(guard: Guard, edit waiting: Deque<Text>, edit seen: Set<Text>) {
@@ -475,13 +366,5 @@ fn enqueue(guard: Guard, edit waiting: Deque<Text>, edit seen: Set<Text>) {
 }
 
 pub spec fn Assumptions.hold_in(self, record: Record) -> Bool { all_hold(@clauses, record) }
-
-pub spec fn is_index(users: Map<Text, List<Size>>, guards: [Guard]) -> Bool {
-  every field: Text {
-    every at: Size {
-      positions_under(users, field).has(at) == (at < guards.size and guards[at].mentions(field))
-    }
-  }
-}
 
 pub spec fn Assumptions.mentions(self, field: Str) -> Bool { any_mentions(@clauses, field) }

@@ -1,10 +1,10 @@
 // A record's constraints, prepared so that many updates can be checked against them.
 
-import ./assumptions { Assumptions, inner_users_of, is_index, positions_under, users_of }
+import ./assumptions { Assumptions }
 import ./constraint { Constraint, meets }
 import ./effort { Limits }
 import ./guard { Guard, all_hold, all_of, sees_only_its_paths }
-import ./path { is_inside }
+import ./index { PathIndex }
 import ./plan {
   Plan, Risk, all_avoided, are_avoided, depend_on, has_no_misfit, has_sure_risk, plan_of,
 }
@@ -21,11 +21,9 @@ import ./value { Record }
 pub type Schema {
   pub readonly constraints: List<Constraint>,
 
-  // Each constraint's guard, and for each field, the positions of the guards that look at it, and
-  // of those that look at a field inside it.
+  // Each constraint's guard.
   guards: List<Guard>,
-  users: Map<Text, List<Size>>,
-  inner_users: Map<Text, List<Size>>,
+  index: PathIndex,
   assumptions: Assumptions,
 }
   claim @guards.size == @constraints.size
@@ -39,14 +37,7 @@ pub type Schema {
       if guard.mentions(name) { @constraints[at].condition.mentions(name) }
     }
   }
-  claim is_index(@users, @guards)
-  claim every outer: Text {
-    every at: Size {
-      positions_under(@inner_users, outer).has(at)
-        == (at < @guards.size
-          and any field: Text { @guards[at].mentions(field) and is_inside(field, outer) })
-    }
-  }
+  claim @index.is_index_of(@guards)
   claim every record: Record {
     if all_hold(@guards, record) { @assumptions.hold_in(record) }
   }
@@ -55,14 +46,7 @@ pub fn Schema.new(take constraints: List<Constraint>) -> Schema {
   claim result.constraints == old constraints
 
   guards = constraints.map(constraint => translate(constraint.condition))
-  users = users_of(guards)
-  Schema {
-    constraints,
-    inner_users: inner_users_of(users),
-    users,
-    assumptions: Assumptions(guards),
-    guards,
-  }
+  Schema { constraints, index: PathIndex(guards), assumptions: Assumptions(guards), guards }
 }
 
 // The names of the constraints that a whole record breaks. It's valid if there are none.
@@ -231,12 +215,12 @@ fn Schema.touched_by(self, update: Update) -> List<Size> {
     invariant every at: Size {
       touched.has(at) == any name, _ in update.changes {
         not _rest.has(name)
-          and (positions_under(@users, name).has(at) or positions_under(@inner_users, name).has(at))
+          and (@index.users.of(name).has(at) or @index.inner_users.of(name).has(at))
       }
     }
 
-    touched.extend(positions_under(@users, field))
-    touched.extend(positions_under(@inner_users, field))
+    touched.extend(@index.users.of(field))
+    touched.extend(@index.inner_users.of(field))
   }
 
   spec so_far = touched
@@ -245,10 +229,10 @@ fn Schema.touched_by(self, update: Update) -> List<Size> {
   for done, path in parents {
     invariant every at: Size {
       touched.has(at)
-        == (so_far.has(at) or any each in parents[..done] { positions_under(@users, each).has(at) })
+        == (so_far.has(at) or any each in parents[..done] { @index.users.of(each).has(at) })
     }
 
-    touched.extend(positions_under(@users, path))
+    touched.extend(@index.users.of(path))
   }
 
   touched.keys().sorted()
