@@ -2,7 +2,7 @@
 
 import ./effort { Limits }
 import ./guard { Guard, all_hold, any_mentions }
-import ./index { PathIndex, Users, all_at }
+import ./index { PathIndex, all_at }
 import ./nesting { is_flat }
 import ./object { Object }
 import ./path { is_inside_any, paths_around }
@@ -10,14 +10,14 @@ import ./pieces { is_wide, pieces_of }
 import ./value { Record }
 
 pub type Assumptions {
-  clauses: List<Guard>,
+  pub readonly clauses: List<Guard>,
   distinct: Set<Guard>,
   clause_fields: List<List<Text>>,
   weights: List<Size>,
 
   // Of a path's users, those that look at the fewest other fields come first. Of its inner users,
   // the best witnesses come first, and the useless ones are left out, unless it's compared.
-  index: PathIndex,
+  pub readonly index: PathIndex,
   has_nesting: Bool,
 
   // The paths that a clause compares with an object.
@@ -29,14 +29,6 @@ pub type Assumptions {
   claim every record: Record {
     if @pieces is some(pieces) and all_hold(@clauses, record) { all_hold(pieces.clauses, record) }
   }
-
-// Some clauses that have to pass, and the positions of the assumptions about their fields and their
-// neighbors. Thousands of clusters can share a large assumption, so they don't hold copies.
-pub data Cluster { goal: Guard, assumed: List<Size> }
-
-// What leads from one field to the next as a cluster is gathered: sharing a clause, or also being
-// inside or around it.
-pub type Ties = clauses | nesting
 
 pub fn Assumptions.new(guards: [Guard], limits: Limits = Limits {}) -> Assumptions {
   claim every record: Record {
@@ -233,7 +225,7 @@ pub fn Assumptions.linked_to(self, fields: [Text], max_clauses: Size) -> Guard {
 }
 
 // The positions of the clauses that look at this field and no other.
-fn Assumptions.only_about(self, field: Str) -> [Size] {
+pub fn Assumptions.only_about(self, field: Str) -> [Size] {
   positions = @index.users.of(field)
   positions[..positions.partition_point(at => @clause_fields[at].size == 1)]
 }
@@ -247,122 +239,6 @@ pub fn Assumptions.nest_with(self, goal: Guard) -> Bool {
     @index.inner_users.has(path)
       or paths_around(path).any(outer => named.has(outer) or @index.users.has(outer))
   })
-}
-
-// Splits some goals into clusters that can be worked on separately. Two goals are in one cluster if
-// they share a field, or if its assumptions, which are the nearest ones, link their fields.
-pub fn Assumptions.clusters(
-  self,
-  goals: [Guard],
-  limits: Limits,
-  ties: Ties = :clauses,
-) -> List<Cluster> {
-  claim every record: Record {
-    all_hold(goals, record) == every cluster in result { cluster.goal.holds_in(record) }
-  }
-
-  claim every name: Text {
-    every cluster in result {
-      if cluster.goal.mentions(name) { any_mentions(goals, name) }
-    }
-  }
-
-  goal_users = Users(goals)
-  inner_goals = if ties is :nesting { some(PathIndex(goals).inner_users) } else { none }
-  var clusters = List<Cluster>(), placed = Set<Size>(), visits = Map<Text, Int>()
-  for seed in 0..goals.size {
-    invariant every at in 0..seed { placed.has(at) }
-    invariant every at in placed { at < goals.size }
-
-    invariant every record: Record {
-      (every at in placed { goals[at].holds_in(record) })
-        == every cluster in clusters { cluster.goal.holds_in(record) }
-    }
-
-    if placed.has(seed) { continue }
-    (members, chosen) = @reach(seed, goals, goal_users, inner_goals, placed, edit visits, limits)
-    placed.extend(members)
-    clusters.push(Cluster { goal: all_at(goals, members), assumed: chosen })
-  }
-
-  clusters
-}
-
-pub fn Assumptions.known_in(self, cluster: Cluster) -> Guard {
-  claim every record: Record {
-    if @hold_in(record) { result.holds_in(record) }
-  }
-
-  claim every name: Text {
-    if result.mentions(name) { @mentions(name) }
-  }
-
-  all_at(@clauses, cluster.assumed)
-}
-
-// Spreads out from one goal, a field at a time. Returns the positions of the goals that it meets
-// and that aren't placed yet, and of the clauses that it passes through. `visits` counts the
-// clusters that have reached each field. Given `inner_goals`, it follows nesting too.
-fn Assumptions.reach(
-  self,
-  seed: Size,
-  goals: [Guard],
-  goal_users: Users,
-  inner_goals: Users?,
-  placed: Set<Size>,
-  edit visits: Map<Text, Int>,
-  limits: Limits,
-) -> (List<Size>, List<Size>) {
-  claim result.0.has(seed)
-
-  var members = Set<Size>(), chosen = Set<Size>(), waiting = Deque<Text>(), seen = Set<Text>()
-  members.add(seed)
-  enqueue(goals[seed], edit waiting, edit seen)
-  while waiting.pop_front() is some(field) {
-    invariant members.has(seed)
-
-    earlier_visits = visits.get(field) else 0
-    visits.increment(field)
-
-    // The first cluster to reach a field takes all of its goals.
-    if earlier_visits == 0 {
-      for at in goal_users.of(field) {
-        if not placed.has(at) and members.add(at) { enqueue(goals[at], edit waiting, edit seen) }
-      }
-    }
-
-    is_worn = earlier_visits >= limits.visits
-    for at in if is_worn { @only_about(field) } else { @index.users.of(field) } {
-      if chosen.size >= limits.clauses { break }
-      if chosen.add(at) { enqueue(@clauses[at], edit waiting, edit seen) }
-    }
-
-    goals_inside = inner_goals else continue
-    for outer in paths_around(field) {
-      is_named = @index.users.has(outer) or goal_users.has(outer)
-      if is_named and (visits.get(outer) else 0) < limits.visits and seen.add(outer) {
-        waiting.push_back(outer)
-      }
-    }
-
-    if is_worn { continue }
-    for at in goals_inside.of(field).first_items(limits.clauses) {
-      if not placed.has(at) and members.add(at) { enqueue(goals[at], edit waiting, edit seen) }
-    }
-
-    for at in @index.inner_users.of(field) {
-      if chosen.size >= limits.clauses { break }
-      if chosen.add(at) { enqueue(@clauses[at], edit waiting, edit seen) }
-    }
-  }
-
-  (members.keys(), chosen.keys())
-}
-
-fn enqueue(guard: Guard, edit waiting: Deque<Text>, edit seen: Set<Text>) {
-  for field in guard.paths() {
-    if seen.add(field) { waiting.push_back(field) }
-  }
 }
 
 pub spec fn Assumptions.hold_in(self, record: Record) -> Bool { all_hold(@clauses, record) }

@@ -1,6 +1,7 @@
 // Drops the clauses of a goal that always pass, where there are too many to weigh together.
 
-import ./assumptions { Assumptions, Cluster }
+import ./assumptions { Assumptions }
+import ./clusters { Cluster }
 import ./effort { Limits }
 import ./guard { Guard, all_hold, all_of, any_mentions }
 import ./nesting { with_nesting }

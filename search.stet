@@ -2,6 +2,7 @@
 // a time, and leaves the work on each to shrink.stet.
 
 import ./assumptions { Assumptions }
+import ./clusters { clusters_by_clauses, clusters_by_nesting }
 import ./effort { Limits }
 import ./guard { Guard, all_of }
 import ./implied { without_implied }
@@ -82,9 +83,9 @@ fn choose_by_clauses(
 
   claim result.fields().size <= goal.fields().size
 
-  clusters = nearby.clusters(goal.clauses(), limits, :clauses)
+  clusters = clusters_by_clauses(goal.clauses(), nearby, limits)
   guards = clusters.map(each => {
-    known = nearby.known_in(each)
+    known = each.known_from(nearby)
     open = without_implied(each, nearby, nearby, limits)
     with_fewest_fields(open, known, known.paths(), shunned, limits.steps)
   })
@@ -111,9 +112,9 @@ fn choose_by_nesting(
 
   if not nearby.nest_with(goal) { return goal }
   (tied, rest) = worth_following(goal, nearby, limits)
-  clusters = nearby.clusters(tied, limits, :nesting)
+  clusters = clusters_by_nesting(tied, nearby, limits)
   guards = clusters.map(each => {
-    known = nearby.known_in(each)
+    known = each.known_from(nearby)
     with_fewest_fields(each.goal, known, known.paths(), shunned, limits.steps)
   })
 
@@ -148,9 +149,9 @@ fn strike_off_by_clauses(
   }
 
   if assumptions.size() == tried.size() { return goal }
-  clusters = assumptions.clusters(goal.clauses(), limits, :clauses)
+  clusters = clusters_by_clauses(goal.clauses(), assumptions, limits)
   guards = clusters.map(each => {
-    known = assumptions.known_in(each)
+    known = each.known_from(assumptions)
     open = if tried.include(known) {
       each.goal
     } else {
@@ -192,9 +193,9 @@ fn strike_off_by_nesting(
 
   if assumptions.size() == tried.size() or not assumptions.nest_with(goal) { return goal }
   (tied, rest) = worth_following(goal, assumptions, limits)
-  clusters = assumptions.clusters(tied, limits, :nesting)
+  clusters = clusters_by_nesting(tied, assumptions, limits)
   guards = clusters.map(each => {
-    first_try = retried(each.goal, assumptions.known_in(each), tried, shunned, limits.steps)
+    first_try = retried(each.goal, each.known_from(assumptions), tried, shunned, limits.steps)
     own = assumptions.confined_with_nesting(each.goal.paths(), limits.clauses)
     retried(first_try, own, tried, shunned, limits.steps)
   })

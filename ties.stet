@@ -2,7 +2,8 @@
 // object have no bearing on each other, and a search over all of them would spare nothing, slowly.
 // A wrong choice here can cost a read or some time, but can't make a verdict wrong.
 
-import ./assumptions { Assumptions, Cluster }
+import ./assumptions { Assumptions }
+import ./clusters { Cluster, clusters_by_clauses, clusters_by_nesting }
 import ./effort { Limits }
 import ./guard { Guard, all_hold, all_of, any_mentions, is_so }
 import ./nesting { with_nesting }
@@ -24,7 +25,7 @@ pub fn worth_following(
     if any_mentions(result.0, name) or result.1.mentions(name) { goal.mentions(name) }
   }
 
-  clusters = assumptions.clusters(goal.clauses(), limits)
+  clusters = clusters_by_clauses(goal.clauses(), assumptions, limits)
   positions = tied_among(clusters, goal.paths(), assumptions, limits)
   var tied = List<Guard>(), rest = List<Guard>()
   for at, cluster in clusters {
@@ -54,7 +55,7 @@ fn tied_among(
   limits: Limits,
 ) -> Set<Size> {
   summaries = clusters.map(cluster => {
-    both = all_of([cluster.goal, assumptions.known_in(cluster)])
+    both = all_of([cluster.goal, cluster.known_from(assumptions)])
     Summary { paths: both.paths(), may_be_absent: both.passes(Record()) }
   })
 
@@ -122,11 +123,12 @@ fn doubtful_among(
 ) -> Set<Text> {
   var doubtful = Set<Text>()
   supposed = objects.map(path => is_so(path, :kind(:object))) + goals
-  for cluster in assumptions.clusters(supposed, limits, :nesting) {
+  for cluster in clusters_by_nesting(supposed, assumptions, limits) {
     paths = cluster.goal.paths().filter(path => objects.has(path))
     if paths.is_empty() { continue }
     var solver = Solver(limits.steps)
-    valid = solver.case_of(with_nesting(assumptions.known_in(cluster), cluster.goal, limits.steps))
+    valid =
+      solver.case_of(with_nesting(cluster.known_from(assumptions), cluster.goal, limits.steps))
     if solver.rules_out(valid, cluster.goal) { doubtful.extend(paths) }
   }
 
