@@ -108,19 +108,19 @@ fn as_witness(clause: Guard) -> Witness {
 
 pub fn Assumptions.size(self) -> Size { @clauses.size }
 
-pub fn Assumptions.name(self, path: Str) -> Bool { @index.users.has(path) }
+pub fn Assumptions.has_clause_on(self, path: Str) -> Bool { @index.users.has(path) }
 
 // Whether a clause names this path along with another.
-pub fn Assumptions.link(self, path: Str) -> Bool {
+pub fn Assumptions.has_link_from(self, path: Str) -> Bool {
   @index.users.of(path).size > @only_about(path).size
 }
 
 // Whether a clause inside this path could tell of it, or a comparison around it could.
-pub fn Assumptions.tell_by_nesting(self, path: Str) -> Bool {
+pub fn Assumptions.can_tell_by_nesting(self, path: Str) -> Bool {
   not @index.inner_users.of(path).is_empty() or is_inside_any(path, @compared)
 }
 
-pub fn Assumptions.include(self, guard: Guard) -> Bool {
+pub fn Assumptions.has_all_of(self, guard: Guard) -> Bool {
   guard.clauses().all(clause => @distinct.has(clause))
 }
 
@@ -133,14 +133,14 @@ pub fn Assumptions.about_each(self, fields: [Text], max_clauses: Size) -> Guard 
 
   var chosen = List<Size>()
   for field in fields { chosen.extend(@only_about(field).first_items(max_clauses)) }
-  all_at(@clauses, chosen + @nested_with(fields, max_clauses))
+  all_at(@clauses, chosen + @inside_and_around(fields, max_clauses))
 }
 
 // The positions of the first clauses that look inside each field, or at just a path around it. Each
-// of an object's thousands of fields may ask for the latter, so only small ones are given. For the
-// same reason, an object that's named along with one of its members doesn't bring in the others,
-// unless it's compared.
-fn Assumptions.nested_with(self, fields: [Text], max_clauses: Size) -> List<Size> {
+// of an object's thousands of fields may ask for the latter, so `max_clauses` bounds their weight
+// too. For the same reason, an object that's named along with one of its members doesn't bring in
+// the others, unless it's compared.
+fn Assumptions.inside_and_around(self, fields: [Text], max_clauses: Size) -> List<Size> {
   var chosen = Set<Size>()
   entered = Set.of(fields.flat_map(field => paths_around(field)))
   for field in fields {
@@ -184,7 +184,7 @@ pub fn Assumptions.confined_with_nesting(self, fields: [Text], max_clauses: Size
     if @hold_in(record) { result.holds_in(record) }
   }
 
-  all_at(@clauses, @only_among(fields, max_clauses) + @nested_with(fields, max_clauses))
+  all_at(@clauses, @only_among(fields, max_clauses) + @inside_and_around(fields, max_clauses))
 }
 
 // The positions of those of each field's first clauses that look only at these fields.
@@ -199,7 +199,8 @@ fn Assumptions.only_among(self, fields: [Text], max_clauses: Size) -> List<Size>
 }
 
 // The clauses that link these fields to each other or to busier ones, such as a status that many
-// hang on, and what's assumed of those busier ones alone. A field with too many clauses is skipped.
+// hang on, and what's assumed of those busier ones alone. A field with over `max_clauses` clauses
+// is skipped, and so is a clause with over that many fields.
 pub fn Assumptions.linked_to(self, fields: [Text], max_clauses: Size) -> Guard {
   claim every record: Record {
     if @hold_in(record) { result.holds_in(record) }
@@ -231,7 +232,7 @@ pub fn Assumptions.only_about(self, field: Str) -> [Size] {
 }
 
 // Whether any path that the goal or a clause names is inside another of those.
-pub fn Assumptions.nest_with(self, goal: Guard) -> Bool {
+pub fn Assumptions.has_nesting_with(self, goal: Guard) -> Bool {
   if @has_nesting { return true }
   if @index.inner_users.is_empty() and is_flat(goal) { return false }
   named = Set.of(goal.paths())

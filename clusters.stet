@@ -123,7 +123,7 @@ fn Walk.follow_clauses(edit self, field: Str, goal_users: Users, visits: Visits)
 // Goes on to the paths around the field that are named, and takes in what looks inside it.
 fn Walk.follow_nesting(edit self, field: Str, goal_index: PathIndex, visits: Visits) {
   for outer in paths_around(field) {
-    is_named = @assumptions.index.users.has(outer) or goal_index.users.has(outer)
+    is_named = @assumptions.has_clause_on(outer) or goal_index.users.has(outer)
     if is_named and not @is_worn(outer, visits) { @frontier.add(outer) }
   }
 

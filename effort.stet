@@ -7,8 +7,14 @@ pub data Limits {
   steps: Size = 1_000_000,
 
   // How many clauses of other constraints are assumed at once. The nearest are chosen. Of those
-  // that look only at the fields to be read, this many are tried for each field. A clause about
-  // many fields is split only under a premise of up to this many checks.
+  // that look only at the fields to be read, this many are tried for each field, and an object
+  // brings this many of the clauses inside it into a cluster.
+  //
+  // It also bounds how large a clause may be, in three places:
+  // - One about many fields is split only under a premise of up to this many checks.
+  // - One about an object is assumed for each field in it only if it has up to this many checks.
+  // - When a large cluster's clauses are tried one at a time, one that links a field to others is
+  //   assumed only if it has up to this many fields.
   clauses: Size = 100,
 
   // How many clusters may look past one field to its neighbors. Later ones assume only what's said

@@ -60,6 +60,6 @@ fn news_about(clause: Guard, pieces: Assumptions, tried: Assumptions, limits: Li
   fields = clause.paths()
   linked = pieces.linked_to(fields, limits.clauses)
   own = pieces.about_each(fields, limits.clauses)
-  is_news = (linked is :all(parts) and parts.size > 1) or not tried.include(own)
+  is_news = (linked is :all(parts) and parts.size > 1) or not tried.has_all_of(own)
   if is_news { all_of([linked, own]) } else { none }
 }

@@ -110,7 +110,7 @@ fn choose_by_nesting(
 
   claim result.fields().size <= goal.fields().size
 
-  if not nearby.nest_with(goal) { return goal }
+  if not nearby.has_nesting_with(goal) { return goal }
   (tied, rest) = worth_following(goal, nearby, limits)
   clusters = clusters_by_nesting(tied, nearby, limits)
   guards = clusters.map(each => {
@@ -152,7 +152,7 @@ fn strike_off_by_clauses(
   clusters = clusters_by_clauses(goal.clauses(), assumptions, limits)
   guards = clusters.map(each => {
     known = each.known_from(assumptions)
-    open = if tried.include(known) {
+    open = if tried.has_all_of(known) {
       each.goal
     } else {
       without_implied(each, assumptions, tried, limits)
@@ -191,7 +191,7 @@ fn strike_off_by_nesting(
     }
   }
 
-  if assumptions.size() == tried.size() or not assumptions.nest_with(goal) { return goal }
+  if assumptions.size() == tried.size() or not assumptions.has_nesting_with(goal) { return goal }
   (tied, rest) = worth_following(goal, assumptions, limits)
   clusters = clusters_by_nesting(tied, assumptions, limits)
   guards = clusters.map(each => {
@@ -225,5 +225,5 @@ fn retried(
     if result.mentions(name) { goal.mentions(name) }
   }
 
-  if tried.include(known) { goal } else { with_fewest_fields(goal, known, [], shunned, steps) }
+  if tried.has_all_of(known) { goal } else { with_fewest_fields(goal, known, [], shunned, steps) }
 }

@@ -65,14 +65,15 @@ fn tied_among(
   for at, summary in summaries {
     is_tied = summary.paths.any(path => {
       shown.has(path)
-        or assumptions.tell_by_nesting(path)
-        or (assumptions.name(path) and not outline.children_of(path).is_empty())
+        or assumptions.can_tell_by_nesting(path)
+        or (assumptions.has_clause_on(path) and not outline.children_of(path).is_empty())
     })
 
     if is_tied { tied.add(at) }
     if tied.has(at) { continue }
     for outer in summary.paths.flat_map(path => paths_around(path)) {
-      if assumptions.name(outer) or (asked.has(outer) and assumptions.tell_by_nesting(outer)) {
+      if assumptions.has_clause_on(outer)
+          or (asked.has(outer) and assumptions.can_tell_by_nesting(outer)) {
         objects.add(outer)
       }
     }
@@ -104,7 +105,7 @@ fn witnesses_among(
     parents = Set.of(summary.paths.map(path => parent_of(path).map(parent => copy parent)))
     if parents.keys() is [parent] and not settled.add(parent) { continue }
     for outer in summary.paths.flat_map(path => paths_around(path)) {
-      if asked.has(outer) or assumptions.link(outer) {
+      if asked.has(outer) or assumptions.has_link_from(outer) {
         witnesses.add(at)
         shown.add(outer)
       }
