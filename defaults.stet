@@ -68,8 +68,8 @@ fn default_over_all(guard: Guard, update: Update) -> Text? {
 
   if update.defaulted.is_empty() { return none }
   paths = guard.paths()
-  field = try update.default_over(try paths.first())
-  if paths.all(path => update.default_over(path) == field) { field } else { none }
+  field = try update.find_default_over(try paths.first())
+  if paths.all(path => update.find_default_over(path) == field) { field } else { none }
 }
 
 // To a guard that looks only into an absent field, the record might as well be empty.

@@ -87,11 +87,11 @@ fn rewind_test(field: Str, test: Test, update: Update) -> Guard {
     }
   }
 
-  if update.default_over(field) is some(defaulted) {
+  if update.find_default_over(field) is some(defaulted) {
     return before_default(field, test, defaulted, test.accepts_field(update.value_given(field)))
   }
 
-  if update.replaces(field) {
+  if update.does_overwrite(field) {
     return Guard.constant(test.accepts_field(update.value_given(field)))
   }
 
@@ -104,7 +104,7 @@ fn rewind_test(field: Str, test: Test, update: Update) -> Guard {
   if test.needs_whole() { return before_comparison(field, test, update) }
 
   // No other test can tell one object from another, and a clear leaves an object in its place.
-  if update.makes_object(field) {
+  if update.does_create(field) {
     Guard.constant(test.accepts(:object(Object.empty())))
   } else {
     is_so(field, test)
@@ -276,8 +276,8 @@ fn rewind_same_text(first: Str, second: Str, update: Update) -> Guard {
 
 fn is_given_a_kind(field: Str, update: Update) -> Bool {
   (update.changes.has(field) and not update.defaulted.has(field))
-    or update.replaces(field)
-    or update.makes_object(field)
+    or update.does_overwrite(field)
+    or update.does_create(field)
 }
 
 // Whether a default will fill in another field, and this one will hold the same text.
@@ -300,7 +300,7 @@ fn matches_default(field: Str, other: Str, update: Update) -> Guard {
     }
   }
 
-  defaulted = update.default_over(other) else return Guard.constant(false)
+  defaulted = update.find_default_over(other) else return Guard.constant(false)
   proof nothing_in_absent(other, defaulted)
   all_of([is_not_so(defaulted, :present), matches_change(field, other, update)])
 }
@@ -359,7 +359,7 @@ fn rewind_measure(measure: Measure, field: Str, update: Update) -> Sum {
 
   if update.value_given(field) is some(value) {
     given = measure.of(value)
-    defaulted = update.default_over(field) else return Sum.of_int(0).plus(given)
+    defaulted = update.find_default_over(field) else return Sum.of_int(0).plus(given)
 
     // A default's value counts only where its field is absent, and then the stored measure is 0.
     proof nothing_in_absent(field, defaulted)
@@ -369,7 +369,7 @@ fn rewind_measure(measure: Measure, field: Str, update: Update) -> Sum {
 
   stored = Sum.of_field(measure, field)
   if not is_given_a_kind(field, update) { return stored }
-  if update.makes_object(field) {
+  if update.does_create(field) {
     return Sum.of_int(0).plus(measure.of(:object(Object.empty())))
   }
 
@@ -403,5 +403,5 @@ proof fn text_stays(update: Update, path: Str) {
     }
   }
 
-  if update.default_over(path) is some(defaulted) { nothing_in_absent(path, defaulted) }
+  if update.find_default_over(path) is some(defaulted) { nothing_in_absent(path, defaulted) }
 }

@@ -114,7 +114,7 @@ fn unless_made(take goal: Guard, source: Guard, update: Update, steps: Size) -> 
 
   if update.outline.is_empty() or goal.is_always() or goal.is_never() { return goal }
   paths = source.paths()
-  made = paths.first_where(path => update.makes_object(path)) else return goal
+  made = paths.first_where(path => update.does_create(path)) else return goal
   exists = is_so(made, :kind(:object))
   if not pruned(goal, all_of([source, exists]), steps).is_always() { return goal }
   guard = any_of([exists, pruned(goal, exists.negated(), steps)])

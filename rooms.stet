@@ -16,7 +16,7 @@ pub fn rooms_for(update: Update) -> List<Room> {
   claim every record: Record { stand_for(result, update, record) }
   claim stay_on_the_way(result, update)
 
-  update.objects_made().map(path => {
+  update.list_created().map(path => {
     Room { path, guard: :any([is_not_so(path, :present), is_so(path, :kind(:object))]) }
   })
 }

@@ -1,9 +1,11 @@
-// What the planner asks about an update.
+// What the planner asks about an update. Where a function is proved to agree with a spec function
+// in meaning.stet, its name is that one's behind `does_`, `list_` or `find_`. Each pair is written
+// apart on purpose, so that one slip can't change both.
 
 part of update
 
 // Whether the field's new state is known without its old one.
-internal fn Update.replaces(self, field: Str) -> Bool {
+internal fn Update.does_overwrite(self, field: Str) -> Bool {
   claim result == @overwrites(field)
 
   proof one_change_over(self, field)
@@ -12,7 +14,7 @@ internal fn Update.replaces(self, field: Str) -> Bool {
 }
 
 // The field that's given a default, if the path is that field or is inside it.
-internal fn Update.default_over(self, path: Str) -> Text? {
+internal fn Update.find_default_over(self, path: Str) -> Text? {
   claim every field: Text { (result == field) == @defaults_over(field, path) }
 
   proof one_change_over(self, path)
@@ -53,13 +55,13 @@ internal fn Update.value_given(self, path: Str) -> read Value? {
 }
 
 // Whether the path is sure to hold an object afterward, because of a change inside it.
-internal fn Update.makes_object(self, path: Str) -> Bool {
+internal fn Update.does_create(self, path: Str) -> Bool {
   claim result == @creates(path)
 
   @creators.has(path)
 }
 
-internal fn Update.objects_made(self) -> List<Text> {
+internal fn Update.list_created(self) -> List<Text> {
   claim every path: Text { result.has(path) == @creates(path) }
 
   @creators.keys()
