@@ -29,6 +29,9 @@ fn is_deeper(value: Value, levels: Int) -> Bool {
   }
 }
 
+// The spec functions write 100, and not `depth_limit`, because they check the code that uses it. If
+// they shared the constant, a slip in it would leave every claim true.
+
 // Whether the path's steps, and the lists and objects in the value, are at most 100 together.
 pub spec fn is_shallow(field: Str, change: Change) -> Bool {
   match change {

@@ -105,18 +105,19 @@ pub fn opened(field: Str, test: Test, children: [Text]) -> Guard? {
         if held_at(record, field) is some(:object(held)) { equal_by_members(held, object) }
       }
 
-      all_of([is_so(field, :kind(:object)), split(field, [], object, children)])
+      all_of([is_so(field, :kind(:object)), split_by_members(field, [], object, children)])
     }
     :other_members(names, object) => {
       skipped = Set.of(names)
       seen = children.filter(child => not skipped.has(last_step(child)))
-      if seen.is_empty() { none } else { split(field, names, object, seen) }
+      if seen.is_empty() { none } else { split_by_members(field, names, object, seen) }
     }
     else => none
   }
 }
 
-fn split(field: Str, skipped: [Text], object: Object, children: [Text]) -> Guard {
+// An `:other_members` test, as a test of each child and one of the members that are left.
+fn split_by_members(field: Str, skipped: [Text], object: Object, children: [Text]) -> Guard {
   proved require every child in children {
     parent_of(child) == field and not skipped.has(last_step(child))
   }

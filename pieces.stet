@@ -19,14 +19,14 @@ pub fn pieces_of(guards: [Guard], max_premise: Size) -> List<Guard> {
 
   var pieces = List<Guard>()
   for guard in guards {
-    pieces.append(split(Guard.constant(false), guard, max_premise))
+    pieces.append(excused_pieces(Guard.constant(false), guard, max_premise))
   }
 
   pieces
 }
 
 // Clauses that all pass just where the excuse or the guard does.
-fn split(excuse: Guard, guard: Guard, max_premise: Size) -> List<Guard> {
+fn excused_pieces(excuse: Guard, guard: Guard, max_premise: Size) -> List<Guard> {
   claim every record: Record {
     all_hold(result, record) == (excuse.holds_in(record) or guard.holds_in(record))
   }
@@ -53,7 +53,7 @@ fn split(excuse: Guard, guard: Guard, max_premise: Size) -> List<Guard> {
       if part is :check(_) {
         checks.push(part)
       } else {
-        pieces.append(split(excuse, part, max_premise))
+        pieces.append(excused_pieces(excuse, part, max_premise))
       }
     }
 
@@ -63,7 +63,7 @@ fn split(excuse: Guard, guard: Guard, max_premise: Size) -> List<Guard> {
   if guard is :any(parts) {
     (bodies, premise) = bodies_among(parts)
     if excuse.weight() + premise.weight() <= max_premise and factored(bodies) is some(body) {
-      return split(excused(excuse, premise), body, max_premise)
+      return excused_pieces(excused(excuse, premise), body, max_premise)
     }
   }
 

@@ -123,7 +123,8 @@ pub fn clearing_is_not_omitting(update: Update, stored: Record, field: Text) -> 
 
   after = update.apply(stored) catch _ { return true }
   match update.changes.get(field) {
-    none => is_touched(field, update) or value_at(after, field) == value_at(stored, field)
+    none => is_inside_or_around_a_change(field, update)
+      or value_at(after, field) == value_at(stored, field)
     some(:clear) => value_at(after, field) is none
     some(_) => value_at(after, field) is not none
   }
@@ -171,7 +172,7 @@ pub fn reads_a_default(schema: Schema, update: Update, limits: Limits, field: Te
   update.changes.get(field) is some(:default(_)) and schema.plan(update, limits).fields().has(field)
 }
 
-fn is_touched(path: Str, update: Update) -> Bool {
+fn is_inside_or_around_a_change(path: Str, update: Update) -> Bool {
   update.changes.any((field, _) => paths_around(field).has(path) or paths_around(path).has(field))
 }
 

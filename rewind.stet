@@ -265,8 +265,8 @@ fn rewind_same_text(first: Str, second: Str, update: Update) -> Guard {
     }
   }
 
-  if is_given_a_kind(first, update) { return matches_change(second, first, update) }
-  if is_given_a_kind(second, update) { return matches_change(first, second, update) }
+  if settles_kind_or_absence(first, update) { return matches_change(second, first, update) }
+  if settles_kind_or_absence(second, update) { return matches_change(first, second, update) }
   proof text_stays(update, first)
   proof text_stays(update, second)
   stored = Guard.check(:same_text(first, second, true))
@@ -274,7 +274,8 @@ fn rewind_same_text(first: Str, second: Str, update: Update) -> Guard {
   any_of([stored, matches_default(second, first, update), matches_default(first, second, update)])
 }
 
-fn is_given_a_kind(field: Str, update: Update) -> Bool {
+// Whether the update alone says what kind of value the field will hold, or that it will be absent.
+fn settles_kind_or_absence(field: Str, update: Update) -> Bool {
   (update.changes.has(field) and not update.defaulted.has(field))
     or update.does_overwrite(field)
     or update.does_create(field)
@@ -368,7 +369,7 @@ fn rewind_measure(measure: Measure, field: Str, update: Update) -> Sum {
   }
 
   stored = Sum.of_field(measure, field)
-  if not is_given_a_kind(field, update) { return stored }
+  if not settles_kind_or_absence(field, update) { return stored }
   if update.does_create(field) {
     return Sum.of_int(0).plus(measure.of(:object(Object.empty())))
   }
@@ -388,7 +389,8 @@ pub spec fn may_need(guard: Guard, update: Update, path: Str) -> Bool {
     and any field: Text { guard.mentions(field) and update.opens_to(field, path) }
 }
 
-// Unless a change settles its kind, a path gains a text only from a default, and loses none.
+// Unless a change settles its kind or its absence, a path gains a text only from a default, and
+// loses none.
 proof fn text_stays(update: Update, path: Str) {
   require not update.overwrites(path), not update.creates(path)
   require not update.changes.has(path) or update.defaulted.has(path)

@@ -22,7 +22,7 @@ pub fn rooms_for(update: Update) -> List<Room> {
 }
 
 // Simplifies each room's guard, and leaves out those that always pass.
-pub fn narrowed(rooms: [Room], assumptions: Assumptions, limits: Limits) -> List<Room> {
+pub fn rooms_in_doubt(rooms: [Room], assumptions: Assumptions, limits: Limits) -> List<Room> {
   claim every update: Update {
     every record: Record {
       if assumptions.hold_in(record) and stand_for(rooms, update, record) {

@@ -11,7 +11,7 @@ import ./plan {
 import ./rewind { may_need }
 import ./risks { is_built_on, risks_of_breaking, risks_of_misfit, sees_only_new_values }
 import ./rooms {
-  narrowed, risks_of_no_room, room_in_all, rooms_for, show_only_real_misfits, stand_for,
+  rooms_in_doubt, risks_of_no_room, room_in_all, rooms_for, show_only_real_misfits, stand_for,
 }
 import ./search { minimize_reads }
 import ./translate { translate }
@@ -142,12 +142,12 @@ pub fn Schema.plan(self, update: Update, limits: Limits = Limits {}) -> Plan {
     prove touched.has(at)
   }
 
-  rooms = narrowed(rooms_for(update), nearby, limits)
+  rooms = rooms_in_doubt(rooms_for(update), nearby, limits)
   goal = goal_of(room_in_all(rooms), risks, update)
   guard = minimize_reads(goal, @assumptions, nearby, update.defaulted, limits)
 
   // Untouched constraints have no say in the goal, but can show that a change isn't to blame.
-  steps = risks_of_no_room(update, narrowed(rooms, @assumptions, limits))
+  steps = risks_of_no_room(update, rooms_in_doubt(rooms, @assumptions, limits))
   prove every before: Record {
     if @allows(before) {
       nearby.hold_in(before)

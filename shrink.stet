@@ -294,7 +294,7 @@ fn Task.over(self, fields: [Text], edit solver: Solver) -> Guard? {
     }
 
     if allowed.has(field) and @whole.has(field) and not guard.compared_paths().has(field) {
-      guard = all_of([guard, needs_whole(field)])
+      guard = all_of([guard, keep_whole(field)])
     }
   }
 
@@ -302,7 +302,7 @@ fn Task.over(self, fields: [Text], edit solver: Solver) -> Guard? {
 }
 
 // Always passes. It keeps an object as one read, where the paths inside it would be several.
-fn needs_whole(field: Str) -> Guard {
+fn keep_whole(field: Str) -> Guard {
   is_empty = is_so(field, :equals(:object(Object.empty())))
   :any([is_empty.negated(), is_empty])
 }
