@@ -11,7 +11,7 @@ import ./plan {
 import ./rewind { may_need }
 import ./risks { is_built_on, risks_of_breaking, risks_of_misfit, sees_only_new_values }
 import ./rooms {
-  rooms_in_doubt, risks_of_no_room, room_in_all, rooms_for, show_only_real_misfits, stand_for,
+  risks_of_no_room, room_in_all, rooms_for, rooms_in_doubt, show_only_real_misfits, stand_for,
 }
 import ./search { minimize_reads }
 import ./translate { translate }
