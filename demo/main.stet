@@ -6,7 +6,12 @@ import patchcheck { Change, Constraint, Guard, Record, Schema, Update, Value }
 // Stands in for a database that can read some fields of a record, and write on a condition.
 type Storage { record: Record }
 
-fn Storage.read(self, fields: [Text]) -> Record { @record.filter((field, _) => fields.has(field)) }
+// A field may be a path into an object, so this fetches the outermost member that each is in,
+// nested as it's stored. That's always enough. README.md says what may be left out of a large
+// object.
+fn Storage.read(self, fields: [Text]) -> Record {
+  @record.filter((name, _) => fields.any(field => field.cut('.').0 == name))
+}
 
 // A real database would test the guard and write in one step, as in UPDATE … WHERE.
 fn Storage.write_if(edit self, guard: Guard, update: Update) -> Bool {

@@ -1,3 +1,5 @@
+import json
+import patchcheck { Condition }
 import system { FakeLog, FakeStdout }
 
 test "each update reads what it needs, and only the first of two racing buyers gets to write" {
@@ -12,4 +14,15 @@ test "each update reads what it needs, and only the first of two racing buyers g
     `Ann reserves 4: accept, written: true`,
     `Bo reserves 4: accept, written: false`,
   ]
+}
+
+test "a path into an object is read" {
+  under_limit = Condition.compare(:number("spent"), :at_most, :number("card.limit"))
+  schema =
+    Schema([Constraint { name: "limit", condition: :implies(:present("card.limit"), under_limit) }])
+  plan = schema.plan(Update([("spent", :set(Value.of_int(50)))]))
+  storage = Storage { record: json.decode<Record>(`{"card":{"limit":10},"spent":0}`) }
+  expect plan.fields() == ["card.limit"]
+  expect storage.read(plan.fields()) == json.decode<Record>(`{"card":{"limit":10}}`)
+  expect plan.decide(storage.read(plan.fields())) is :reject(_)
 }
