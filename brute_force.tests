@@ -2,7 +2,8 @@
 
 import json
 import random
-import ./patchcheck { Change, Condition, Constraint, Object, Record, Schema, Update, Value }
+import ./patchcheck { Change, Condition, Object, Record, Schema, Update, Value }
+import ./test/shorthand { schema_of }
 import ./value { value_at }
 import ./worlds { pick }
 
@@ -73,10 +74,6 @@ fn World.some_update(self, edit rng: random.Rng) -> Update {
     pairs = order[..1 + rng.below(2)].map(field => (field, pick(edit rng, @changes[field])))
     return Update(pairs) catch _ { continue }
   }
-}
-
-pub fn schema_of(conditions: [Condition]) -> Schema {
-  Schema(conditions.map(condition => Constraint { name: "rule", condition }))
 }
 
 fn is_allowed(schema: Schema, update: Update, record: Record) -> Bool {

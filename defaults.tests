@@ -2,27 +2,11 @@
 
 import json
 import ./patchcheck {
-  Change, Condition, Constraint, OverlappingFields, Plan, Record, RepeatedField, Schema, Update,
-  Value, Verdict, WrongKind,
+  Change, Condition, OverlappingFields, Record, RepeatedField, Update, Value, WrongKind,
 }
-
-fn plan_for(conditions: List<Condition>, update: Str) -> Plan {
-  Schema(conditions.map(condition => Constraint { name: "rule", condition }))
-    .plan(Update.from_json(update))
-}
-
-fn verdict(plan: Plan, record: Str) -> Verdict { plan.decide(json.decode<Record>(record)) }
-
-fn broken(name: Str = "rule") -> Verdict { :reject(:certain([:broken(name)])) }
-
-fn applied(update: Str, record: Str) -> Text {
-  json.encode_deep(Update.from_json(update).apply(json.decode<Record>(record)))
-}
-
-fn one_of(field: Str, values: Str) -> Condition { :one_of(field, json.decode<List<Value>>(values)) }
-
-fn if_present(field: Str, take condition: Condition) -> Condition {
-  :implies(:present(field), condition)
+import ./test/shorthand {
+  applied, at_most, broken, change_all, if_present, names, not_negative, one_of, plan_for,
+  plan_under, rule, schema_of, verdict,
 }
 
 const euros = `{"currency":{"default":"EUR"}}`
@@ -60,12 +44,8 @@ test "a default that its field's constraint allows needs no read" {
 }
 
 test "a default reads the other fields of a constraint that it touches" {
-  coupon = Constraint {
-    name: "coupon",
-    condition: if_present("coupon", one_of("channel", `["web"]`)),
-  }
-
-  plan = Schema([coupon]).plan(Update.from_json(`{"coupon":{"default":"WELCOME"}}`))
+  coupon = rule("coupon", if_present("coupon", one_of("channel", `["web"]`)))
+  plan = plan_under([coupon], `{"coupon":{"default":"WELCOME"}}`)
   expect plan.answer == :read(["channel"])
   expect verdict(plan, `{"channel":"web"}`) == :accept
   expect verdict(plan, `{"channel":"shop"}`) == broken("coupon")
@@ -89,15 +69,15 @@ test "a default's own field is read where the verdict hangs on it" {
   plan = plan_for([currency()], `{"currency":{"default":"XXX"}}`)
   expect plan.answer == :read(["currency"])
   expect verdict(plan, `{"currency":"NOK"}`) == :accept
-  expect verdict(plan, `{}`) == broken()
+  expect verdict(plan, `{}`) == broken("rule")
 }
 
 test "another change is checked against the value that stays" {
-  rule = if_present("limit", :compare(:number("spent"), :at_most, :number("limit")))
-  plan = plan_for([rule], `{"limit":{"default":100},"spent":{"set":50}}`)
+  condition = if_present("limit", at_most("spent", "limit"))
+  plan = plan_for([condition], `{"limit":{"default":100},"spent":{"set":50}}`)
   expect plan.answer == :read(["limit"])
   expect verdict(plan, each(`{}`, `{"limit":50}`)) == :accept
-  expect verdict(plan, `{"limit":49}`) == broken()
+  expect verdict(plan, `{"limit":49}`) == broken("rule")
 }
 
 test "a default for a field that's always present needs no read, whatever its value" {
@@ -109,11 +89,11 @@ test "a default that no record could hold is rejected with no read" {
 }
 
 test "a default for an object doesn't fill in what a stored one lacks" {
-  rule = Condition.implies(one_of("status", `["live"]`), :kind("prefs.lang", :text))
-  plan = plan_for([rule], `{"prefs":{"default":{"lang":"en"}},"status":{"set":"live"}}`)
+  condition = Condition.implies(one_of("status", `["live"]`), :kind("prefs.lang", :text))
+  plan = plan_for([condition], `{"prefs":{"default":{"lang":"en"}},"status":{"set":"live"}}`)
   expect plan.answer == :read(["prefs", "prefs.lang"]) and plan.whole_fields() == []
   expect verdict(plan, each(`{}`, `{"prefs":{"lang":"no"}}`)) == :accept
-  expect verdict(plan, each(`{"prefs":{}}`, `{"prefs":null}`)) == broken()
+  expect verdict(plan, each(`{"prefs":{}}`, `{"prefs":null}`)) == broken("rule")
 }
 
 // The field is present just where the condition holds.
@@ -161,14 +141,14 @@ test "an object that a default would spoil isn't read whole, nor member by membe
   plan = plan_for(rules, `{"prefs":{"default":{}}}`)
   expect plan.fields().size == 1 and plan.whole_fields() == []
   expect verdict(plan, `{"prefs":{"lang":"no","tz":"CET"}}`) == :accept
-  expect verdict(plan, `{}`) == broken()
+  expect verdict(plan, `{}`) == broken("rule")
 }
 
 test "one constraint on many optional fields reads only a default that would break it" {
-  fields = List.filled_by(40, i => "prefs.f{i}")
-  ranges = fields.map(field => if_present(field, :compare(:number(field), :at_least, :constant(0))))
+  fields = names("prefs.f", 40)
+  ranges = fields.map(field => if_present(field, not_negative(field)))
   premise = each(Condition.present("prefs"), :kind("prefs", :object), :negate(:present("draft")))
-  schema = Schema([Constraint { name: "rule", condition: :implies(premise, :all(ranges)) }])
+  schema = schema_of([:implies(premise, :all(ranges))])
   var pairs = fields.map(field => (field, Change.default(Value.of_int(1))))
   expect schema.plan(Update(pairs)).answer == :read(["prefs"])
 
@@ -180,27 +160,25 @@ fn total_at_most(fields: [Text], most: Int) -> Condition {
   :compare(:sum(fields.map(field => :number(field))), :at_most, :constant(most))
 }
 
-fn ones_for(fields: [Text]) -> Update {
-  Update(fields.map(field => (field, Change.default(Value.of_int(1)))))
-}
+fn ones_for(fields: [Text]) -> Update { change_all(fields, :default(Value.of_int(1))) }
 
 test "defaults for the parts of a long sum need no read, if it can't do without them" {
-  parts = List.filled_by(1000, i => "f{i}")
+  parts = names("f", 1000)
   total = total_at_most(parts, 9)
   condition = each(total, :implies(:present("final"), total))
-  expect Schema([Constraint { name: "rule", condition }]).plan(ones_for(parts)).answer == :accept
+  expect schema_of([condition]).plan(ones_for(parts)).answer == :accept
 }
 
 test "a sum over many defaults counts those that land, in one check" {
-  parts = List.filled_by(60, i => "f{i}")
+  parts = names("f", 60)
   condition = Condition.implies(:all(parts.map(part => :present(part))), total_at_most(parts, 60))
-  plan = Schema([Constraint { name: "rule", condition }]).plan(ones_for(parts))
+  plan = schema_of([condition]).plan(ones_for(parts))
   expect plan.guard.checks().count(check => check is :not_negative(_)) == 1
   expect verdict(plan, each(`{}`, `{"f1":2,"f59":0}`)) == :accept
-  expect verdict(plan, each(`{"f1":2}`, `{"f1":null}`)) == broken()
+  expect verdict(plan, each(`{"f1":2}`, `{"f1":null}`)) == broken("rule")
 }
 
 test "a path inside a default's field isn't read if it only matters where the field is absent" {
-  rule = Condition.negate(:compare(:number("a.x"), :equal, :number("b")))
-  expect plan_for([rule], `{"a":{"default":{"x":1}}}`).answer == :read(["a", "b"])
+  condition = Condition.negate(:compare(:number("a.x"), :equal, :number("b")))
+  expect plan_for([condition], `{"a":{"default":{"x":1}}}`).answer == :read(["a", "b"])
 }

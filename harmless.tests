@@ -1,10 +1,9 @@
 // Updates that break nothing on any valid record, under conditions about many fields. They need no
 // read, whether those conditions share one constraint or have one each.
 
-import json
 import random
-import ./brute_force { schema_of }
-import ./patchcheck { Change, Condition, Plan, Record, Update, Value }
+import ./patchcheck { Change, Condition, Plan, Update, Value }
+import ./test/shorthand { at_most, is_among, names, not_negative, plan_for, schema_of, verdict }
 import ./worlds { pick }
 
 type Grouping = together | apart
@@ -17,11 +16,7 @@ fn Grouping.under(self, premise: Condition, conditions: [Condition]) -> List<Con
   }
 }
 
-fn names(prefix: Str, count: Size) -> List<Text> { List.filled_by(count, i => "{prefix}{i}") }
-
-fn one_of(field: Str, words: [Text]) -> Condition { :one_of(field, words.map(word => :text(word))) }
-
-fn is_live() -> Condition { one_of("status", ["live"]) }
+fn is_live() -> Condition { is_among("status", ["live"]) }
 
 fn is_short(field: Str) -> Condition {
   :all([
@@ -34,14 +29,10 @@ fn optional_shorts(fields: [Text]) -> List<Condition> {
   fields.map(field => :implies(:present(field), is_short(field)))
 }
 
-fn plan_for(conditions: [Condition], update: Str) -> Plan {
-  schema_of(conditions).plan(Update.from_json(update))
-}
-
-fn accepts(plan: Plan, record: Str) -> Bool { plan.decide(json.decode<Record>(record)) is :accept }
+fn accepts(plan: Plan, record: Str) -> Bool { verdict(plan, record) is :accept }
 
 test "setting one field to a valid value doesn't read its neighbors" {
-  choices = names("f", each(7, 1000)).map(field => one_of(field, ["a", "b", "c", "d", "e"]))
+  choices = names("f", each(7, 1000)).map(field => is_among(field, ["a", "b", "c", "d", "e"]))
   rules = each(Grouping.all).under(is_live(), choices)
   expect plan_for(rules, `{"f0":{"set":"a"}}`).answer == :accept
 
@@ -59,7 +50,7 @@ test "nor does setting or clearing a member of an optional object" {
 // Each type has two fields of its own, besides those that they share.
 fn one_of_three_types(shared_count: Size) -> Condition {
   :any(["x", "y", "z"].map(name => {
-    :all([one_of("type", [name])] + optional_shorts(names("f", shared_count) + names(name, 2)))
+    :all([is_among("type", [name])] + optional_shorts(names("f", shared_count) + names(name, 2)))
   }))
 }
 
@@ -81,24 +72,22 @@ test "alternatives needn't have anything in common" {
 
 test "a premise may be too long to repeat for each field" {
   rules =
-    Grouping.together.under(one_of("status", names("s", 150)), optional_shorts(names("f", 50)))
+    Grouping.together.under(is_among("status", names("s", 150)), optional_shorts(names("f", 50)))
   expect plan_for(rules, `{"f0":{"set":"x"},"f1":{"default":"x"}}`).answer == :accept
   expect plan_for(rules, `{"f0":{"set":""}}`).answer == :read(["status"])
 }
 
 test "moving between statuses that ask the same needs no read" {
-  is_listed = one_of("status", ["live", "sale"])
+  is_listed = is_among("status", ["live", "sale"])
   rules =
     each(Grouping.all).under(is_listed, optional_shorts(names("f", each(20, 1000)))) + [is_listed]
   expect plan_for(rules, `{"status":{"set":"sale"}}`).answer == :accept
 }
 
-fn at_most_cap(field: Str) -> Condition { :compare(:number(field), :at_most, :number("cap")) }
-
 fn capped_sections(count: Size, grouping: Grouping) -> List<Condition> {
   [Condition.kind("cap", :number)] + names("s", count).flat_map(section => {
     members: List<Condition> =
-      names("{section}.f", 20).map(field => :implies(:present(field), at_most_cap(field)))
+      names("{section}.f", 20).map(field => :implies(:present(field), at_most(field, "cap")))
     grouping.under(:present(section), members)
   })
 }
@@ -139,14 +128,11 @@ type Rule = choice | short | range | tags | capped
 
 fn Rule.condition(self, field: Str) -> Condition {
   match self {
-    :choice => one_of(field, ["a", "b", "c", "d", "e"])
+    :choice => is_among(field, ["a", "b", "c", "d", "e"])
     :short => is_short(field)
-    :range => :all([
-      :compare(:number(field), :at_least, :constant(0)),
-      :compare(:number(field), :less, :constant(10)),
-    ])
+    :range => :all([not_negative(field), :compare(:number(field), :less, :constant(10))])
     :tags => :items_of_kind(field, :text)
-    :capped => at_most_cap(field)
+    :capped => at_most(field, "cap")
   }
 }
 
@@ -202,7 +188,7 @@ fn some_spelling(
 fn some_premise(edit rng: random.Rng) -> Condition {
   pick(edit rng, [
     is_live(),
-    one_of("status", names("s", 150)),
+    is_among("status", names("s", 150)),
     :all([is_live(), :present("shop")]),
     :any([is_live(), :compare(:number("stock"), :greater, :constant(0))]),
   ])
@@ -212,7 +198,7 @@ fn some_premise(edit rng: random.Rng) -> Condition {
 fn some_alternatives(edit rng: random.Rng, conditions: [Condition]) -> Condition {
   are_typed = rng.below(2) == 0
   :any(names("t", 2 + rng.below(3)).map(name => {
-    mark = if are_typed { one_of("type", [name]) } else { :present(name) }
+    mark = if are_typed { is_among("type", [name]) } else { :present(name) }
     :all(optional_shorts(names("{name}_", rng.below(12))) + [mark] + conditions)
   }))
 }
@@ -253,7 +239,7 @@ fn some_valid_changes(edit rng: random.Rng) -> Drawn {
 fn some_safe_move(edit rng: random.Rng) -> Drawn {
   fields = some_fields(edit rng, are_optional: true)
   held = fields.map(field => field.condition())
-  is_listed = one_of("status", ["live", "sale"])
+  is_listed = is_among("status", ["live", "sale"])
   var changes: List<(Text, Change)> = [("status", :set(:text("live")))], asked = copy held
   if rng.below(2) == 0 {
     asked = fields.map(field => field.rule.condition(field.path))
@@ -261,7 +247,7 @@ fn some_safe_move(edit rng: random.Rng) -> Drawn {
   }
 
   before = match rng.below(3) {
-    0 => some_spelling(edit rng, one_of("status", ["sale"]), held) + [is_listed]
+    0 => some_spelling(edit rng, is_among("status", ["sale"]), held) + [is_listed]
     1 => some_spelling(edit rng, is_listed, held) + [is_listed]
     else => held
   }
@@ -272,10 +258,7 @@ fn some_safe_move(edit rng: random.Rng) -> Drawn {
 test "no harmless update is read, however its conditions are written" {
   set_time_limit(120s)
   var rng = random.new(each(0..4))
-  basics: List<Condition> = [
-    :compare(:number("cap"), :at_least, :constant(0)),
-    :implies(:present("p"), :kind("p", :object)),
-  ]
+  basics: List<Condition> = [not_negative("cap"), :implies(:present("p"), :kind("p", :object))]
   for _ in 0..40 {
     drawn = if rng.below(2) == 0 { some_valid_changes(edit rng) } else { some_safe_move(edit rng) }
     expect schema_of(basics + drawn.rules).plan(Update(drawn.changes)).answer == :accept

@@ -1,13 +1,8 @@
 // Where a plan stops finding the fewest fields. README.md gives these edges, so if one moves, say
 // so there.
 
-import ./patchcheck { Amount, Answer, Change, Condition, Constraint, Limits, Schema, Update, Value }
-
-fn schema_of(conditions: [Condition]) -> Schema {
-  Schema(conditions.map(condition => Constraint { name: "rule", condition }))
-}
-
-fn not_negative(field: Str) -> Condition { :compare(:number(field), :at_least, :constant(0)) }
+import ./patchcheck { Amount, Change, Condition, Limits, Schema, Update, Value }
+import ./test/shorthand { names, not_negative, schema_of }
 
 fn is_status(word: Str) -> Condition { :one_of("status", [:text(word)]) }
 
@@ -126,7 +121,7 @@ test "a default is seen to be among a condition's choices, however many" {
 
 // The parts can't add up to more than their limit, whichever of the defaults land.
 fn reads_for_optional_parts(count: Size, limits: Limits = Limits {}) -> Size {
-  parts = List.filled_by(count, i => "f{i}")
+  parts = names("f", count)
   total = Amount.sum(parts.map(part => :number(part)))
   var conditions: List<Condition> =
     parts.map(part => :implies(:present(part), :compare(:number(part), :at_most, :constant(10))))

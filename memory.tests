@@ -2,8 +2,8 @@
 
 import big
 import tasks
-import ./brute_force { schema_of }
 import ./patchcheck { Change, Condition, Object, Update, Value }
+import ./test/shorthand { schema_of }
 
 const megabyte = 1_000_000
 

@@ -1,6 +1,4 @@
-fn rule(name: Str, take condition: Condition) -> Constraint { Constraint { name, condition } }
-
-fn at_least(field: Str, n: Int) -> Condition { :compare(:number(field), :at_least, :constant(n)) }
+import ./test/shorthand { names, not_negative, rule }
 
 fn numbers(pairs: [(Text, Int)]) -> Record {
   Map.of(pairs, ((field, n)) => (field, Value.of_int(n)))
@@ -8,7 +6,7 @@ fn numbers(pairs: [(Text, Int)]) -> Record {
 
 fn shop() -> Schema {
   Schema([
-    rule("reserved isn't negative", at_least("reserved", 0)),
+    rule("reserved isn't negative", not_negative("reserved")),
     rule("within stock", :compare(:number("reserved"), :at_most, :number("stock"))),
     rule("has a title", :compare(:text_length("title"), :greater, :constant(0))),
     rule("note is text", :implies(:present("note"), :kind("note", :text))),
@@ -17,22 +15,22 @@ fn shop() -> Schema {
   ])
 }
 
-fn plan_for(field: Str, change: Change) -> Plan { shop().plan(Update([(field, change)])) }
+fn shop_plan(field: Str, change: Change) -> Plan { shop().plan(Update([(field, change)])) }
 
 test "an update that settles its constraints needs no read" {
-  expect plan_for("title", :set(:text("Lamp"))).answer == :accept
-  expect plan_for("title", :set(:text(""))).answer == :reject(:certain([:broken("has a title")]))
-  expect plan_for("unconstrained", :clear).answer == :accept
+  expect shop_plan("title", :set(:text("Lamp"))).answer == :accept
+  expect shop_plan("title", :set(:text(""))).answer == :reject(:certain([:broken("has a title")]))
+  expect shop_plan("unconstrained", :clear).answer == :accept
   expect shop().plan(Update([])).answer == :accept
 }
 
 test "the guard of a settled update is a constant" {
-  expect plan_for("title", :set(:text("Lamp"))).guard == :all([])
-  expect plan_for("title", :clear).guard == :any([])
+  expect shop_plan("title", :set(:text("Lamp"))).guard == :all([])
+  expect shop_plan("title", :clear).guard == :any([])
 }
 
 test "a read settles the rest" {
-  plan = plan_for("reserved", :set(Value.of_int(4)))
+  plan = shop_plan("reserved", :set(Value.of_int(4)))
   expect plan.answer == :read(["stock"]) and "{plan.guard}" == "stock >= 4"
   expect plan.decide(numbers([("stock", 4)])) == :accept
   expect plan.decide(numbers([("stock", 3)])) == :reject(:certain([:broken("within stock")]))
@@ -45,8 +43,8 @@ test "clearing a field, setting it to null and leaving it out are different requ
   expect shop().plan(Update([on_sale, ("ends", :clear)])).answer
     == :reject(:certain([:broken("sale has an end")]))
 
-  expect plan_for("note", :clear).answer == :accept
-  expect plan_for("note", :set(:null)).answer == :reject(:certain([:broken("note is text")]))
+  expect shop_plan("note", :clear).answer == :accept
+  expect shop_plan("note", :set(:null)).answer == :reject(:certain([:broken("note is text")]))
 }
 
 test "a rejection lists each constraint that the update alone breaks" {
@@ -59,16 +57,16 @@ test "a rejection lists each constraint that the update alone breaks" {
 }
 
 test "an increment of a field of unknown kind has to read it" {
-  plan = plan_for("views", :increment(1))
+  plan = shop_plan("views", :increment(1))
   expect plan.answer == :read(["views"])
   expect plan.decide(Record()) == :accept and plan.decide(numbers([("views", 7)])) == :accept
   expect plan.decide(Map.of_pairs([("views", :null)])) == :reject(:certain([:wrong_kind("views")]))
 }
 
 test "an increment in the safe direction needs no read" {
-  expect plan_for("stock", :increment(3)).answer == :accept
-  expect "{plan_for("stock", :increment(-3)).guard}" == "stock >= reserved + 3"
-  expect "{plan_for("reserved", :increment(-3)).guard}" == "reserved >= 3"
+  expect shop_plan("stock", :increment(3)).answer == :accept
+  expect "{shop_plan("stock", :increment(-3)).guard}" == "stock >= reserved + 3"
+  expect "{shop_plan("reserved", :increment(-3)).guard}" == "reserved >= 3"
 }
 
 test "equal increments of both sides of a comparison cancel" {
@@ -77,11 +75,11 @@ test "equal increments of both sides of a comparison cancel" {
 }
 
 test "a value that's safe on every valid record needs no read" {
-  expect plan_for("reserved", :set(Value.of_int(0))).answer == :accept
+  expect shop_plan("reserved", :set(Value.of_int(0))).answer == :accept
 }
 
 test "a change that fits no valid record is rejected with no read" {
-  expect plan_for("title", :increment(1)).answer == :reject(:certain([:wrong_kind("title")]))
+  expect shop_plan("title", :increment(1)).answer == :reject(:certain([:wrong_kind("title")]))
 }
 
 test "a constraint isn't blamed for certain while a change may not fit" {
@@ -124,7 +122,7 @@ fn adds_up(parts: [Text], total: Str) -> Constraint {
 }
 
 test "an old total is read in place of its parts" {
-  schema = Schema([adds_up(List.filled_by(10, i => "part{i}"), "total")])
+  schema = Schema([adds_up(names("part", 10), "total")])
   plan = schema.plan(Update([("part0", :increment(5)), ("total", :set(Value.of_int(100)))]))
   expect plan.answer == :read(["total"])
   expect plan.decide(numbers([("total", 95)])) == :accept
@@ -147,8 +145,8 @@ test "a field isn't read if another's limit is always as strict" {
 }
 
 test "an untouched constraint causes no read, and can spare one" {
-  expect plan_for("status", :set(:text("draft"))).answer == :accept
-  expect plan_for("stock", :set(Value.of_int(-1))).answer
+  expect shop_plan("status", :set(:text("draft"))).answer == :accept
+  expect shop_plan("stock", :set(Value.of_int(-1))).answer
     == :reject(:certain([:broken("within stock")]))
 
   schema =
@@ -167,7 +165,7 @@ test "an untouched constraint doesn't bring in a field of its own" {
 }
 
 test "setting one part of a total reads that part and the total" {
-  schema = Schema([adds_up(List.filled_by(10, i => "part{i}"), "total")])
+  schema = Schema([adds_up(names("part", 10), "total")])
   plan = schema.plan(Update([("part0", :set(Value.of_int(5))), ("total", :set(Value.of_int(9)))]))
   expect plan.answer == :read(["part0", "total"])
   expect plan.decide(numbers([("part0", 1), ("total", 5)])) == :accept
@@ -194,8 +192,8 @@ test "an append reads its list only if the old items matter" {
 }
 
 test "increments at the ends of an Int are exact" {
-  expect plan_for("stock", :increment(Int.max_value())).answer == :accept
-  expect "{plan_for("stock", :increment(Int.min_value())).guard}"
+  expect shop_plan("stock", :increment(Int.max_value())).answer == :accept
+  expect "{shop_plan("stock", :increment(Int.min_value())).guard}"
     == "stock >= reserved + 9223372036854775808"
 }
 
@@ -204,7 +202,7 @@ test "an empty schema accepts whatever fits" {
 }
 
 test "answers and verdicts can be printed" {
-  plan = plan_for("reserved", :increment(1))
+  plan = shop_plan("reserved", :increment(1))
   expect "{plan.answer}" == "read reserved, stock"
   expect "{plan.decide(numbers([("reserved", 1), ("stock", 1)]))}"
     == `reject, as it breaks "within stock"`

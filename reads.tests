@@ -2,8 +2,9 @@
 
 import json
 import random
-import ./brute_force { World, schema_of, sufficient_sets, with_field }
+import ./brute_force { World, sufficient_sets, with_field }
 import ./patchcheck { Amount, Change, Condition, Kind, Object, Record, Relation, Update, Value }
+import ./test/shorthand { schema_of }
 import ./worlds { pick }
 
 const numbers: List<Text> = ["a", "b", "c"]

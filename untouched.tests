@@ -1,12 +1,12 @@
 // What constraints that mention no changed field can do to the reads that others spare.
 
 import random
-import ./brute_force { schema_of }
-import ./patchcheck { Amount, Condition, Limits, Update, Value }
+import ./patchcheck { Condition, Limits, Update, Value }
+import ./test/shorthand { at_most, names, schema_of }
 import ./translate { translate }
 import ./worlds { some_condition, some_record, some_value }
 
-fn at_most(field: Str, limit: Amount) -> Condition { :compare(:number(field), :at_most, limit) }
+fn at_most_ten(field: Str) -> Condition { :compare(:number(field), :at_most, :constant(10)) }
 
 fn when_done(condition: Condition) -> Condition {
   :implies(:one_of("status", [:text("done")]), condition)
@@ -17,22 +17,22 @@ fn set_limit() -> Update { Update([("limit", :set(Value.of_int(20)))]) }
 test "many untouched constraints on a status don't cause a read of it" {
   // One of these comes before "status" in order of names, and the other after it.
   field = each("amount", "weight")
-  rules = [when_done(at_most(field, :number("limit"))), at_most(field, :constant(10))]
+  rules = [when_done(at_most(field, "limit")), at_most_ten(field)]
   crowd = List.filled_by(each(0, 100, 500), i => when_done(:present("f{i}")))
   expect schema_of(crowd + rules).plan(set_limit()).answer == :accept
 }
 
 test "fields under one limit are each spared by their own range" {
-  fields = List.filled_by(each(33, 34, 100), i => "f{i}")
-  shared = fields.map(field => at_most(field, :number("limit")))
-  ranges = fields.map(field => at_most(field, :constant(10)))
+  fields = names("f", each(33, 34, 100))
+  shared = fields.map(field => at_most(field, "limit"))
+  ranges = fields.map(field => at_most_ten(field))
   expect schema_of(shared + ranges).plan(set_limit()).answer == :accept
 }
 
 fn reads_when_joined(count: Size) -> Size {
-  fields = List.filled_by(count, i => "f{i}")
-  shared = fields.map(field => when_done(at_most(field, :number("limit"))))
-  ranges = fields.map(field => at_most(field, :constant(10)))
+  fields = names("f", count)
+  shared = fields.map(field => when_done(at_most(field, "limit")))
+  ranges = fields.map(field => at_most_ten(field))
   plan = schema_of(shared + ranges).plan(set_limit())
   expect plan.answer is not :reject(_)
   plan.fields().size
@@ -43,7 +43,7 @@ test "so are any number that one status joins into a cluster" {
 }
 
 test "a crowd doesn't hide a rule that two clauses break only together" {
-  is_small = at_most("weight", :number("limit"))
+  is_small = at_most("weight", "limit")
   is_large = Condition.compare(:times(2, :number("weight")), :at_least, :number("limit"))
   weights = Condition.one_of("weight", [Value.of_int(5), Value.of_int(30)])
   rules = [when_done(:all([is_small, is_large])), :one_of("status", [:text("done")]), weights]
@@ -98,11 +98,7 @@ test "no crowd brings back a read that the rules on a clause's own fields spare"
 // In the next two, the read is one that the touched constraint would ask for alone. Rule 4 in
 // NOTES.md allows that.
 test "a crowd can still hide what spares a read by way of a third field" {
-  rules = [
-    when_done(at_most("weight", :number("limit"))),
-    at_most("weight", :number("cap")),
-    at_most("cap", :constant(10)),
-  ]
+  rules = [when_done(at_most("weight", "limit")), at_most("weight", "cap"), at_most_ten("cap")]
 
   crowded = schema_of(List.filled_by(100, i => when_done(:present("f{i}"))) + rules)
   expect schema_of(rules).plan(set_limit()).answer == :accept

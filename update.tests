@@ -1,4 +1,4 @@
-import json
+import ./test/shorthand { applied }
 
 fn sample() -> Record {
   Map.of_pairs([("count", Value.of_int(5)), ("note", :null), ("tags", :list([:text("a")]))])
@@ -49,10 +49,6 @@ test "an update can't name both a path and one inside it" {
 
 test "paths that only start alike don't overlap" {
   expect Update([("a.b", :clear), ("a.bc", :clear), ("ab", :clear)]).changes.size == 3
-}
-
-fn applied(update: Str, record: Str) -> Text {
-  json.encode_deep(Update.from_json(update).apply(json.decode<Record>(record)))
 }
 
 test "a set replaces all that was at its path, and a clear removes it all" {
