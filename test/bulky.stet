@@ -1,36 +1,11 @@
 // Times updates that carry a lot of data, which a service's own clients can send. The work should
 // grow with the sizes of the update, the constraints and the record, and not with their product.
 
-import patchcheck { Change, Condition, Constraint, Record, Schema, Update, Value }
+import patchcheck { Change, Condition, Record, Schema, Update, Value }
+import ./shorthand { names, schema_of }
+import ./stopwatch { Stopwatch }
 
 const size = 50_000
-
-data TooSlow { case_names: List<Text> }
-
-type Stopwatch { limit: Duration, too_slow: List<Text> = [] }
-
-// The limit is a multiple of some linear work, so that it holds on a slow machine too.
-fn Stopwatch.new() -> Stopwatch {
-  increments = List.filled_by(size, i => ("f{i}", Change.increment(1)))
-  start = Clock.monotonic()
-  reads = Schema([]).plan(Update(increments)).fields().size
-  time = Clock.monotonic() - start
-  Console.print("{reads} increments: {time}")
-  Stopwatch { limit: time * 4 }
-}
-
-fn Stopwatch.time<R>(edit self, case_name: Str, work: fn() -> R) -> R {
-  start = Clock.monotonic()
-  outcome = work()
-  time = Clock.monotonic() - start
-  Console.print("{case_name}: {time}")
-  if time > @limit { @too_slow.push(case_name) }
-  outcome
-}
-
-fn schema_of(conditions: [Condition]) -> Schema {
-  Schema(conditions.map(condition => Constraint { name: "rule", condition }))
-}
 
 fn words(prefix: Str) -> List<Value> { List.filled_by(size, i => :text("{prefix}{i}")) }
 
@@ -69,21 +44,22 @@ fn stored_records() -> List<Record> {
   lists.map(items => Map.of_pairs([("a", Value.list(items)), ("b", :text("word ".repeat(size)))]))
 }
 
-fn time_each_pairing(edit watch: Stopwatch) {
+fn time_each_pairing(watch: Stopwatch) {
   records = stored_records()
   for (condition_name, condition) in conditions() {
     schema = schema_of([condition])
     for (change_name, change) in changes() {
       update = Update([("a", change)])
       pairing = "{change_name} under {condition_name}"
-      plan = watch.time("plan {pairing}", () => schema.plan(update))
-      _ = watch.time("decide {pairing}", () => records.map(record => plan.decide(record)))
+      (plan, _) = watch.run("plan {pairing}", () => schema.plan(update))
+      _ = watch.run("decide {pairing}", () => records.map(record => plan.decide(record)))
     }
   }
 }
 
 fn main() {
-  var watch = Stopwatch()
-  time_each_pairing(edit watch)
-  if not watch.too_slow.is_empty() { fail TooSlow { case_names: watch.too_slow } }
+  increments = names("f", size).map(field => (field, Change.increment(1)))
+  (_, linear) =
+    Stopwatch {}.run("increments", () => Schema([]).plan(Update(increments)).fields().size)
+  time_each_pairing(Stopwatch { limit: linear * 4 })
 }

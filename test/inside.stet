@@ -1,44 +1,12 @@
 // Times changes inside objects, which a service's own clients can send. Each path that's read
 // should cost about what a field outside any object does.
 
-import patchcheck { Change, Condition, Constraint, Schema, Update, Value }
+import patchcheck { Change, Condition, Schema, Value }
 import random
+import ./shorthand { change_all, if_present, names, not_negative, schema_of }
+import ./stopwatch { Stopwatch }
 
-data WrongAnswer { case_name: Text }
-data TooSlow { case_name: Text }
-
-fn names(prefix: Str, count: Size) -> List<Text> { List.filled_by(count, i => "{prefix}{i}") }
-
-fn change_all(fields: [Text], change: Change) -> Update {
-  Update(fields.map(field => (field, change)))
-}
-
-// Returns how many paths are read, and the best of a few times, which a busy machine spoils less.
-fn timed(conditions: [Condition], update: Update) -> (Size, Duration) {
-  schema = Schema(conditions.map(condition => Constraint { name: "rule", condition }))
-  var reads: Size = 0, best = 1h
-  for _ in 0..5 {
-    start = Clock.monotonic()
-    reads = schema.plan(update).fields().size
-    best = min(best, Clock.monotonic() - start)
-    if best > 200ms { break }
-  }
-
-  (reads, best)
-}
-
-fn expect_reads(case_name: Str, limit: Duration, update: Update, count: Size) {
-  (reads, time) = timed([], update)
-  Console.print("{case_name}: {time}")
-  if reads != count { fail WrongAnswer { case_name } }
-  if time > limit { fail TooSlow { case_name } }
-}
-
-fn if_present(field: Str, take condition: Condition) -> Condition {
-  :implies(:present(field), condition)
-}
-
-fn not_negative(field: Str) -> Condition { :compare(:number(field), :at_least, :constant(0)) }
+const tries = 5
 
 type ObjectRule = unnamed | required | optional | has_id | has_optional_member | has_id_if_present
 
@@ -77,26 +45,26 @@ fn time_drawn(edit rng: random.Rng, per_field: Duration) {
 
   rules = objects.flat_map(object => object_rule.about(object))
     + fields.flat_map(field => field_rule.about(field))
-  (_, time) = timed(rules, change_all(fields, change))
+  (schema, update) = (schema_of(rules), change_all(fields, change))
   paths = objects.size + fields.size * (depth + 1)
-  if time > per_field * paths * 20 {
-    fail TooSlow {
-      case_name: "{objects.size} x {width} x {depth}, {object_rule}, {field_rule}, {change}: {time}",
-    }
-  }
+  case_name = "{objects.size} x {width} x {depth}, {object_rule}, {field_rule}, {change}"
+  watch = Stopwatch { limit: per_field * paths * 20, tries }
+  _ = watch.run(case_name, () => schema.plan(update).fields().size)
 }
 
 fn main() {
-  (_, outside) = timed([], change_all(names("c", 100), :increment(1)))
-  Console.print("100 counters: {outside}")
-  expect_reads("in an object", outside * 10, change_all(names("stats.c", 100), :increment(1)), 101)
+  (no_rules, flat) = (Schema([]), names("c", 100))
+  unlimited = Stopwatch { tries }
+  outside = unlimited.time_reads("100 counters", no_rules, change_all(flat, :increment(1)), 100)
+  inside = change_all(names("stats.c", 100), :increment(1))
+  Stopwatch { limit: outside * 10, tries }.expect_reads("in an object", no_rules, inside, 101)
 
-  deep = names("f", 100).map(name => name + ".a".repeat(29))
-  expect_reads("100 sets, each 30 deep", 1s, change_all(deep, :set(Value.of_int(1))), 2900)
+  deep = change_all(names("f", 100).map(name => name + ".a".repeat(29)), :set(Value.of_int(1)))
+  Stopwatch { limit: 1s, tries }.expect_reads("100 sets, each 30 deep", no_rules, deep, 2900)
 
-  flat = names("c", 100)
-  (_, checked) =
-    timed(flat.flat_map(field => FieldRule.optional.about(field)), change_all(flat, :increment(-1)))
+  optional = schema_of(flat.flat_map(field => FieldRule.optional.about(field)))
+  checked =
+    unlimited.time_reads("100 checked counters", optional, change_all(flat, :increment(-1)), 100)
   var rng = random.new(1)
   for _ in 0..100 { time_drawn(edit rng, checked / 100) }
 }

@@ -1,9 +1,16 @@
 // Short ways to write schemas, updates and verdicts, for the tests and for the scripts beside this.
 
 import json
-import patchcheck { Change, Condition, Constraint, Plan, Record, Schema, Update, Value, Verdict }
+import patchcheck {
+  Change, Condition, Constraint, Object, Plan, Record, Schema, Update, Value, Verdict,
+}
 
 pub fn names(prefix: Str, count: Size) -> List<Text> { List.filled_by(count, i => "{prefix}{i}") }
+
+// An object that holds this number under each of the names.
+pub fn wide_object(members: [Text], n: Int) -> Value {
+  :object(Object(Map.of(members, name => (name, Value.of_int(n)))))
+}
 
 pub fn if_present(field: Str, take condition: Condition) -> Condition {
   :implies(:present(field), condition)
