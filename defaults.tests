@@ -5,7 +5,7 @@ import ./patchcheck {
   Change, Condition, OverlappingFields, Record, RepeatedField, Update, Value, WrongKind,
 }
 import ./test/shorthand {
-  applied, at_most, broken, change_all, if_present, names, not_negative, one_of, plan_for,
+  applied, at_most, broken, change_all, if_present, is_among, names, not_negative, one_of, plan_for,
   plan_under, rule, schema_of, verdict,
 }
 
@@ -133,6 +133,12 @@ test "a default is looked up in a long list of choices" {
 test "so it is where the clause asks for more" {
   rules = [if_present("code", :all([:one_of("code", codes()), one_of("channel", `["web"]`)]))]
   expect plan_for(rules, `{"code":{"default":"2999"}}`).answer == :read(["channel"])
+}
+
+test "so it is under a premise, however many choices there are" {
+  is_listed = is_among("code", names("", each(700, 800, 20_000)))
+  rules = [Condition.implies(is_among("status", ["done"]), is_listed)]
+  expect plan_for(rules, `{"code":{"default":"7"}}`).answer == :accept
 }
 
 test "an object that a default would spoil isn't read whole, nor member by member" {

@@ -84,6 +84,13 @@ test "moving between statuses that ask the same needs no read" {
   expect plan_for(rules, `{"status":{"set":"sale"}}`).answer == :accept
 }
 
+test "nor does it with a constraint for each status and field, past the limits on clauses and visits" {
+  statuses = ["open", "done"].map(word => is_among("status", [word]))
+  asked = names("f", each(49, 50, 60, 300))
+    .flat_map(field => statuses.map(status => Condition.implies(status, not_negative(field))))
+  expect plan_for([Condition.any(statuses)] + asked, `{"status":{"set":"done"}}`).answer == :accept
+}
+
 fn capped_sections(count: Size, grouping: Grouping) -> List<Condition> {
   [Condition.kind("cap", :number)] + names("s", count).flat_map(section => {
     members: List<Condition> =

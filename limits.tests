@@ -2,27 +2,9 @@
 // so there.
 
 import ./patchcheck { Amount, Change, Condition, Limits, Schema, Update, Value }
-import ./test/shorthand { names, not_negative, schema_of }
+import ./test/shorthand { is_among, names, not_negative, schema_of }
 
-fn is_status(word: Str) -> Condition { :one_of("status", [:text(word)]) }
-
-// Each status asks the same of every field, so the status can change with no read.
-fn reads_to_finish(count: Size) -> Size {
-  var conditions: List<Condition> = [:any([is_status("open"), is_status("done")])]
-  for i in 0..count {
-    for word in ["open", "done"] {
-      conditions.push(:implies(is_status(word), not_negative("f{i}")))
-    }
-  }
-
-  plan = schema_of(conditions).plan(Update([("status", :set(:text("done")))]))
-  expect plan.answer is not :reject(_)
-  plan.fields().size
-}
-
-test "a status is seen to be safe, even past the limits on clauses and visits" {
-  expect reads_to_finish(each(49, 50, 60, 300)) == 0
-}
+fn is_done() -> Condition { is_among("status", ["done"]) }
 
 fn adds_up(count: Size) -> Condition {
   :compare(:sum(List.filled_by(count, i => :number("f{i}"))), :equal, :number("total"))
@@ -36,6 +18,7 @@ fn grow_total() -> Update {
   Update([("f0", :increment(1)), ("total", :set(Value.of_int(9)))])
 }
 
+// This has no edge, unlike the same total under a condition, which comes next.
 test "a total that always adds up is read in place of its parts, however many" {
   count: Size = each(2, 30, 35, 150)
   schema = with_parts(count, adds_up(count))
@@ -51,9 +34,7 @@ test "a total that always adds up is read in place of its parts, however many" {
 }
 
 fn reads_when_done(count: Size, limits: Limits = Limits {}) -> Size {
-  with_parts(count, :implies(is_status("done"), adds_up(count)))
-    .plan(grow_total(), limits)
-    .fields().size
+  with_parts(count, :implies(is_done(), adds_up(count))).plan(grow_total(), limits).fields().size
 }
 
 test "a total that adds up only under a condition is found while the steps last" {
@@ -73,7 +54,7 @@ test "a negative total is refused with no read while its parts' clauses are with
 test "facts about divisibility cost a read" {
   is_even = Condition.compare(:number("a"), :equal, :times(2, :number("half")))
   is_odd = Condition.compare(:number("a"), :equal, :sum([:times(2, :number("b")), :constant(1)]))
-  plan = schema_of([is_even, :implies(is_status("done"), is_odd)])
+  plan = schema_of([is_even, :implies(is_done(), is_odd)])
     .plan(Update([("status", :set(:text("done")))]))
   expect plan.answer is :read(_)
 }
@@ -89,7 +70,7 @@ test "comparing a whole list with one that isn't empty costs a read" {
   plan = schema_of([
     :contains("tags", :null),
     :compare(:list_length("tags"), :equal, :constant(1)),
-    :implies(is_status("done"), is_other),
+    :implies(is_done(), is_other),
   ]).plan(Update([("status", :set(:text("done")))]))
 
   expect plan.answer == :read(["tags"])
@@ -99,7 +80,7 @@ test "comparing a whole list with one that isn't empty costs a read" {
 // Sets a text that's too long for the field that it would have to match.
 fn reads_for_text(size: Size, limits: Limits = Limits {}) -> List<Text> {
   is_short = Condition.compare(:text_length("b"), :at_most, :constant(100))
-  schema = schema_of([is_short, :implies(is_status("done"), :same_text("a", "b"))])
+  schema = schema_of([is_short, :implies(is_done(), :same_text("a", "b"))])
   copy schema.plan(Update([("a", :set(:text("x".repeat(size))))]), limits).fields()
 }
 
@@ -107,16 +88,6 @@ test "a long value in a guard uses up steps" {
   expect reads_for_text(2_000_000) == ["status"]
   expect reads_for_text(4_000_000) == ["b", "status"]
   expect reads_for_text(4_000_000, Limits { steps: 2_000_000 }) == ["status"]
-}
-
-fn reads_for_choice(count: Size) -> List<Text> {
-  is_listed = Condition.one_of("code", List.filled_by(count, i => :text("{i}")))
-  schema = schema_of([:implies(is_status("done"), is_listed)])
-  copy schema.plan(Update([("code", :default(:text("7")))])).fields()
-}
-
-test "a default is seen to be among a condition's choices, however many" {
-  expect reads_for_choice(each(700, 800, 20_000)) == []
 }
 
 // The parts can't add up to more than their limit, whichever of the defaults land.
