@@ -88,12 +88,12 @@ fn seen_at(record: Record, field: Str, whole: [Text]) -> Value? {
 }
 
 // The sets of fields on which no two valid records agree while their verdicts differ.
-pub fn sufficient_sets(
+fn sufficient_sets(
   schema: Schema,
   update: Update,
   fields: [Text],
   records: [Record],
-  whole: [Text] = [],
+  whole: [Text],
 ) -> List<List<Text>> {
   valid = records.filter(record => schema.broken_by(record).is_empty())
   verdicts = valid.map(record => is_allowed(schema, update, record))

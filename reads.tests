@@ -1,116 +1,11 @@
 // Compares the fields that a plan reads with what trying every record shows to be needed.
 
 import json
-import random
-import ./brute_force { World, sufficient_sets, with_field }
+import ./brute_force { World, with_field }
 import ./patchcheck { Amount, Change, Condition, Kind, Object, Record, Relation, Update, Value }
-import ./test/shorthand { schema_of }
-import ./worlds { pick }
+import ./test/shorthand { if_present, not_negative, schema_of }
 
 const numbers: List<Text> = ["a", "b", "c"]
-const fields: List<Text> = ["a", "b", "c", "state"]
-const states: List<Text> = ["x", "y"]
-
-// Each number is from 0 to 3, and the state is one of two texts, or absent.
-fn all_records() -> List<Record> {
-  var records = List<Record>()
-  for code in 0..64 {
-    var record: Record = Map.of_pairs([
-      ("a", Value.of_int(code % 4)),
-      ("b", Value.of_int(code / 4 % 4)),
-      ("c", Value.of_int(code / 16)),
-    ])
-
-    records.push(record)
-    for state in states {
-      record["state"] = :text(state)
-      records.push(record)
-    }
-  }
-
-  records
-}
-
-fn domains() -> List<Condition> {
-  ranges: List<Condition> = numbers.map(field => :all([
-    :compare(:number(field), :at_least, :constant(0)),
-    :compare(:number(field), :at_most, :constant(3)),
-  ]))
-
-  ranges + [:implies(:present("state"), :one_of("state", states.map(state => :text(state))))]
-}
-
-fn some_test(edit rng: random.Rng) -> Condition {
-  var order = copy numbers
-  rng.shuffle(edit order)
-  relation = pick(edit rng, Relation.all)
-  match rng.below(7) {
-    0 => :present("state")
-    1 => :one_of("state", [:text(pick(edit rng, states))])
-    2 => :one_of(order[0], [Value.of_int(rng.below(4))])
-    3 => :compare(:number(order[0]), relation, :constant(rng.below(4)))
-    4 => :compare(:sum([:number(order[0]), :number(order[1])]), relation, :number(order[2]))
-    else => :compare(:number(order[0]), relation, :number(order[1]))
-  }
-}
-
-fn some_rule(edit rng: random.Rng) -> Condition {
-  if rng.below(2) == 0 {
-    some_test(edit rng)
-  } else {
-    :implies(some_test(edit rng), some_test(edit rng))
-  }
-}
-
-// The spec assumes a valid stored record, so some record has to meet the rules.
-fn some_rules(edit rng: random.Rng, records: [Record]) -> List<Condition> {
-  loop {
-    rules = List.filled_by(1 + rng.below(3), _ => some_rule(edit rng))
-    if records.any(record => rules.all(rule => rule.holds(record))) { return rules }
-  }
-}
-
-fn some_update(edit rng: random.Rng) -> Update {
-  var order = copy fields
-  rng.shuffle(edit order)
-  Update(order[..1 + rng.below(2)].map(field => (field, some_change(edit rng, field))))
-}
-
-fn some_change(edit rng: random.Rng, field: Str) -> Change {
-  if field == "state" {
-    return pick(edit rng, [:clear, :set(:text("x")), :set(:text("y"))])
-  }
-
-  if rng.below(2) == 0 {
-    :set(Value.of_int(rng.below(4)))
-  } else {
-    :increment(pick(edit rng, [-1, 1]))
-  }
-}
-
-test "when every constraint is touched, no smaller set of fields would do" {
-  var rng = random.new(each(0..4))
-  records = all_records()
-  for _ in 0..60 {
-    schema = schema_of([:all(domains() + some_rules(edit rng, records))])
-    update = some_update(edit rng)
-    reads = copy schema.plan(update).fields()
-    sets = sufficient_sets(schema, update, fields, records)
-    expect sets.has(reads) and sets.all(set => set.size >= reads.size)
-  }
-}
-
-test "no field that's read could be left out" {
-  var rng = random.new(each(10..14))
-  records = all_records()
-  for _ in 0..60 {
-    schema = schema_of(domains() + some_rules(edit rng, records))
-    update = some_update(edit rng)
-    reads = copy schema.plan(update).fields()
-    sets = sufficient_sets(schema, update, fields, records)
-    expect sets.filter(set => set.all(field => reads.has(field))) == [reads]
-  }
-}
 
 fn texts(words: [Text]) -> List<Value> { words.map(word => :text(word)) }
 
@@ -134,6 +29,41 @@ fn bounded(amount: Amount, most: Int) -> Condition {
 
 fn comparisons(left: Amount, rights: [Amount]) -> List<Condition> {
   rights.flat_map(right => Relation.all.map(relation => Condition.compare(left, relation, right)))
+}
+
+// Numbers that are always from 0 to 3, and a state that's one of two texts, or absent.
+fn small_numbers() -> World {
+  states = texts(["x", "y"])
+  var tests = List<Condition>()
+  for at, field in numbers {
+    (next, last) = (Amount.number(numbers[(at + 1) % 3]), Amount.number(numbers[(at + 2) % 3]))
+
+    // Tests are repeated, so that those with few forms are drawn often enough.
+    for n in 0..4 {
+      tests.extend(comparisons(:number(field), [:constant(n), next, last]))
+      tests.extend(comparisons(:sum([next, last]), [:number(field)]))
+      for _ in Relation.all {
+        tests.extend([:present("state"), :one_of("state", [states[n % 2]])])
+        tests.push(:one_of(field, [Value.of_int(n)]))
+      }
+    }
+  }
+
+  steps: List<Change> = [:increment(-1), :increment(1)]
+  var world = World {
+    values: Map.of(numbers, field => (field, up_to_three().map(n => some(n)))),
+    domains: numbers.map(field => :all([
+      not_negative(field),
+      :compare(:number(field), :at_most, :constant(3)),
+    ])),
+    tests,
+    changes: Map.of(numbers, field => (field, setting(up_to_three()) + steps + steps)),
+  }
+
+  world.values["state"] = or_absent(states)
+  world.domains.push(if_present("state", :one_of("state", states)))
+  world.changes["state"] = setting(states) + [:clear]
+  world
 }
 
 // Numbers that may be absent, null or of another kind.
@@ -341,6 +271,10 @@ fn nested(compares_objects: Bool) -> World {
       ("b", steps),
     ]),
   }
+}
+
+test "the fewest fields are read for small numbers and a state" {
+  expect small_numbers().misses(each(1, 2, 3), 400) == []
 }
 
 test "the fewest paths are read in nested objects" {
