@@ -79,3 +79,16 @@ test "a number in JSON may have 5,000 digits, and no more" {
   expect applied(`{"a":{"set":` + nines + "}}", `{}`) == `{"a":` + nines + "}"
   expect Update.from_json(`{"a":{"set":9` + nines + "}}") fails json.Error { .. }
 }
+
+// README.md warns of the next two.
+test "an update in JSON loses a repeated member, and half a surrogate pair" {
+  expect applied(`{"a":{"set":{"x":1,"x":2}}}`, `{}`) == `{"a":{"x":2}}`
+  expect applied(`{"a":{"set":"\ud800"}}`, `{}`) == applied(`{"a":{"set":"\ufffd"}}`, `{}`)
+}
+
+test "a value that's passed under its dotted name counts as absent" {
+  rules = [rule("limit", if_present("card.limit", at_most("spent", "card.limit")))]
+  plan = plan_under(rules, `{"spent":{"set":50}}`)
+  expect verdict(plan, `{"card":{"limit":10}}`) == broken("limit")
+  expect verdict(plan, `{"card.limit":10}`) == :accept
+}

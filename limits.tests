@@ -2,7 +2,9 @@
 // so there.
 
 import ./patchcheck { Amount, Change, Condition, Limits, Schema, Update, Value }
-import ./test/shorthand { is_among, names, not_negative, schema_of }
+import ./test/shorthand {
+  at_most, if_present, is_among, names, not_negative, schema_of, wide_object,
+}
 
 fn is_done() -> Condition { is_among("status", ["done"]) }
 
@@ -123,4 +125,29 @@ test "an untouched constraint clears a default under a long premise while the st
   expect reads_under_choices(60) == 0
   expect reads_under_choices(90) == 3
   expect reads_under_choices(90, Limits { steps: 4_000_000 }) == 0
+}
+
+// Just `cap` and `p` would do, since the update is allowed where `p` is present or `cap` is 1 or
+// more.
+fn reads_for_capped_object(count: Size) -> Size {
+  capped = names("p.f", count).map(field => if_present(field, at_most(field, "cap")))
+  update = Update([("p", :default(wide_object(names("f", count), 1)))])
+  schema_of([if_present("p", :all(capped))]).plan(update).fields().size
+}
+
+test "a default for a wide object under a cap reads some of its members" {
+  expect reads_for_capped_object(40) == 2
+  expect reads_for_capped_object(50) == 21
+}
+
+// Any one of the fields would do.
+fn reads_for_matching(count: Size, limits: Limits = Limits {}) -> Size {
+  schema = schema_of(names("f", count).map(field => :same_text(field, "currency")))
+  schema.plan(Update([("currency", :set(:text("EUR")))]), limits).fields().size
+}
+
+test "one of the texts that have to match stands for the rest while the steps last" {
+  expect reads_for_matching(14) == 1
+  expect reads_for_matching(15) == 15
+  expect reads_for_matching(15, Limits { steps: 10_000_000 }) == 1
 }
